@@ -1,0 +1,118 @@
+// What it means to settle some entries: how many hours are confirmed, rejected and credited.
+import time
+import ./entries { Part, Side, figure_of, hours_from, hours_on }
+import ./program { Goal, Kind }
+
+// The page pairs what agrees. The other rulings are the coordinator's.
+pub type Ruling = paired | joined | accepted(Side) | rejected
+
+// If the hours credited aren't the hours logged, the kind `adjusted` gains or loses the difference.
+pub data Verdict { ruling: Ruling, adjusted: Kind = :other, note: Text = "" }
+
+pub type Flaw = no_entries | figures_differ | no_note
+
+pub type Decision { pub readonly parts: List<Part>, pub readonly verdict: Verdict }
+  claim flaw_in(@parts, @verdict) is none
+
+fn flaw_in(parts: [Part], verdict: Verdict) -> Flaw? {
+  if parts.is_empty() { return :no_entries }
+  match verdict.ruling {
+    :paired | :joined => if figures_agree(parts) { none } else { :figures_differ }
+    :accepted(_) | :rejected => if verdict.note.is_blank() { :no_note } else { none }
+  }
+}
+
+pub fn figures_agree(parts: [Part]) -> Bool {
+  logged = figure_of(parts, :logbook)
+  logged > 0 and logged == figure_of(parts, :timesheets)
+}
+
+pub fn Decision.new(take parts: List<Part>, take verdict: Verdict) -> Decision fails Flaw {
+  if flaw_in(parts, verdict) is some(flaw) { fail flaw }
+  Decision { parts, verdict }
+}
+
+// The hours that this ruling would credit for these parts.
+pub fn Ruling.figure(self, parts: [Part]) -> Int {
+  match self {
+    :paired | :joined => figure_of(parts, :logbook)
+    :accepted(side) => figure_of(parts, side)
+    :rejected => 0
+  }
+}
+
+pub fn Decision.figure(self) -> Int {
+  // An hour that's in both records is credited once, and not once for each.
+  claim 0 <= result <= max(hours_on(@parts, :logbook), hours_from(@parts, :worked))
+
+  @verdict.ruling.figure(@parts)
+}
+
+pub fn Decision.confirmed(self, side: Side) -> Int { min(figure_of(@parts, side), @figure()) }
+
+pub fn Decision.rejected(self, side: Side) -> Int {
+  claim result >= 0
+
+  hours_on(@parts, side) - @confirmed(side)
+}
+
+// The hours that are credited although only this side records them.
+pub fn Decision.on_word_of(self, side: Side) -> Int {
+  claim result >= 0
+  claim if result > 0 { not @verdict.note.is_blank() }
+
+  @figure() - @confirmed(if side == :logbook { :timesheets } else { :logbook })
+}
+
+pub fn Decision.credit(self, goal: Goal) -> Int {
+  claim result >= 0
+
+  match goal {
+    :total => @figure()
+    :kind(kind) => @credit_for(kind)
+  }
+}
+
+// The other kinds are credited as they were logged, for as long as the figure lasts, and the
+// adjusted kind gets what's left.
+fn Decision.credit_for(self, kind: Kind) -> Int {
+  // No kind is credited with more than she logged, apart from hours that only the timesheets have.
+  spec added = if kind == @verdict.adjusted { @on_word_of(:timesheets) } else { 0 }
+  claim 0 <= result <= hours_from(@parts, :logged(kind)) + added
+
+  if kind == @verdict.adjusted { return @figure() - @credit_before(Kind.all.size) }
+  @credit_before(Int(kind) + 1) - @credit_before(Int(kind))
+}
+
+// The hours credited to the first `count` kinds, leaving out the adjusted one.
+fn Decision.credit_before(self, count: Int) -> Int {
+  min(@figure(), logged_before(@parts, count, @verdict.adjusted))
+}
+
+fn logged_before(parts: [Part], count: Int, skipped: Kind) -> Int {
+  parts.sum(part => match part.entry.source {
+    :logged(kind) if kind != skipped and Int(kind) < count => part.hours
+    else => 0
+  })
+}
+
+// Every hour that's credited goes to just one kind of work.
+pub proof fn kinds_add_up(decision: Decision) {
+  claim Kind.all.sum(kind => decision.credit(:kind(kind))) == decision.credit(:total)
+}
+
+// Whether one decision takes the logbook's word, and the other the timesheets', for what may well
+// be the same hours: those of one week, or the same number in weeks that touch.
+pub fn may_credit_twice(by_logbook: Decision, by_timesheets: Decision) -> Bool {
+  // This is asked of every two decisions, and most can be ruled out without adding anything up.
+  if by_logbook.verdict.ruling != :accepted(:logbook) { return false }
+
+  logged = by_logbook.on_word_of(:logbook)
+  paid = by_timesheets.on_word_of(:timesheets)
+  if logged == 0 or paid == 0 { return false }
+
+  reach = if logged == paid { 7 } else { 0 }
+  by_logbook.parts.any(one => by_timesheets.parts.any(other => {
+    time.days_between(one.entry.week_ending, other.entry.week_ending).abs() <= reach
+  }))
+}

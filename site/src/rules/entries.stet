@@ -1,0 +1,65 @@
+// The entries that were pasted, and the parts that they can be split into.
+import time { Date }
+import ./hours { Hours }
+import ./program { Kind }
+
+pub table Side | label: Str {
+  logbook      | "Logbook"
+  timesheets   | "Timesheets"
+}
+
+// The logbook says what kind of work was done. The timesheets only say that hours were paid, either
+// for work or for leave.
+pub type Source = logged(Kind) | worked | leave
+
+// One line of either record. A timesheet's date is the end of its week, and a logbook has no job.
+pub data Entry {
+  source: Source,
+  date: Date,
+  week_ending: Date,
+  hours: Hours,
+  job: Text = "",
+  remark: Text = "",
+}
+
+pub fn Entry.side(self) -> Side {
+  if @source is :logged(_) { :logbook } else { :timesheets }
+}
+
+// Some or all of an entry's hours. `index` is the entry's place in its ledger, and `start` is how
+// many of its hours come before these, which tells two equal halves apart.
+pub data Part { index: Size, entry: Entry, start: Int, hours: Hours }
+
+pub fn Part.whole(index: Size, entry: Entry) -> Part {
+  Part { index, entry, start: 0, hours: entry.hours }
+}
+
+pub fn Part.side(self) -> Side { @entry.side() }
+
+pub fn Part.kind(self) -> Kind? {
+  if @entry.source is :logged(kind) { kind } else { none }
+}
+
+pub fn Part.is_split(self) -> Bool { @hours != @entry.hours }
+
+pub fn hours_on(parts: [Part], side: Side) -> Int {
+  claim result >= 0
+
+  parts.sum(part => if part.side() == side { part.hours } else { 0 })
+}
+
+pub fn hours_from(parts: [Part], source: Source) -> Int {
+  claim result >= 0
+
+  parts.sum(part => if part.entry.source == source { part.hours } else { 0 })
+}
+
+// How many hours one side says were worked. Paid leave isn't work.
+pub fn figure_of(parts: [Part], side: Side) -> Int {
+  claim 0 <= result <= hours_on(parts, side)
+
+  match side {
+    :logbook => hours_on(parts, :logbook)
+    :timesheets => hours_from(parts, :worked)
+  }
+}

@@ -1,0 +1,30 @@
+// Short ways to write entries for tests. A date is a day of July 2026, whose 6th is a Monday.
+import time { Date }
+import ./dates { days_after, week_ending }
+import ./decision { Verdict }
+import ./entries { Entry, Part, Side }
+import ./hours { Hours }
+import ./program { Kind }
+
+pub fn july(day: Int) -> Date { days_after(Date { year: 2026, month: 6, day: 30 }, day) }
+
+pub fn logged(day: Int, kind: Kind, hours: Hours, remark: Str = "") -> Entry {
+  date = july(day)
+  Entry { source: :logged(kind), date, week_ending: week_ending(date, 7), hours, remark }
+}
+
+pub fn paid(sunday: Int, hours: Hours, job: Str = "Mercy Clinic", remark: Str = "") -> Entry {
+  Entry { source: :worked, date: july(sunday), week_ending: july(sunday), hours, job, remark }
+}
+
+pub fn holiday(sunday: Int) -> Entry {
+  Entry { ..paid(sunday, 8_00, job: "Holiday"), source: :leave }
+}
+
+pub fn whole_parts(entries: [Entry]) -> List<Part> {
+  List.filled_by(entries.size, index => Part.whole(index, entries[index]))
+}
+
+pub fn accept(side: Side, adjusted: Kind = :other) -> Verdict {
+  Verdict { ruling: :accepted(side), adjusted, note: "Phoned." }
+}
