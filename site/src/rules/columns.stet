@@ -1,0 +1,73 @@
+// Finds which cell of a pasted row holds what.
+import ./entries { Side }
+
+// `subject` is the kind of work in a logbook, and the job in a timesheet. Rows that have no
+// headings above them are in the order given here.
+pub data Columns {
+  date: Size = 0,
+  subject: Size = 1,
+  hours: Size = 2,
+  remark: Size = 3,
+  count: Size = 4,
+  dates_start_weeks: Bool = false,
+}
+
+pub data BadRow { message: Text }
+
+const hours_words = ["hours", "hrs", "reg", "regular", "ot", "overtime", "total"]
+
+// In these, the likeliest word comes first.
+table date_words(side: Side) -> List<Str> {
+  :logbook    => ["date", "day"]
+  :timesheets => ["ending", "w/e", "week", "date"]
+}
+
+table subject_words(side: Side) -> List<Str> {
+  :logbook    => ["kind", "category", "process", "type", "work"]
+  :timesheets => ["job", "project", "site", "customer"]
+}
+
+// Returns none if the row isn't a row of headings.
+pub fn read_headings(cells: [Text], side: Side) -> Columns? {
+  if cells.any(cell => cell.bytes.any(byte => byte.is_digit())) { return none }
+  date = try find_heading(cells, date_words(side))
+  hours = try find_heading(cells, hours_words)
+  if cells.count(cell => has_word(cell, hours_words)) > 1 {
+    fail BadRow { message: "There's more than one column of hours. Keep just their total." }
+  }
+
+  subject = find_heading(cells, subject_words(side))
+    else fail BadRow { message: "One of the headings has to be “{subject_words(side)[0]}”." }
+  remark = find_heading(cells, ["note", "notes", "memo", "remarks", "description", "code"])
+  Columns {
+    date,
+    subject,
+    hours,
+    remark: remark else cells.size,
+    count: cells.size,
+    dates_start_weeks: ["week of", "start", "beginning"].any(
+      it => cells[date].lower_ascii().contains(it)
+    ),
+  }
+}
+
+fn find_heading(cells: [Text], words: [Str]) -> Size? {
+  for word in words {
+    if cells.find_where(cell => has_word(cell, [word])) is some(at) { return at }
+  }
+
+  none
+}
+
+fn has_word(cell: Str, words: [Str]) -> Bool {
+  lowered = cell.lower_ascii()
+  lowered.words().list().any(word => words.has(word))
+}
+
+pub fn cell_at(cells: [Text], at: Size) -> Text { cells.get(at)?.trim() else "" }
+
+// A remark that comes last may have had commas in it, which split it into further cells.
+pub fn Columns.remark_in(self, cells: [Text]) -> Text {
+  if @remark + 1 < @count or @remark >= cells.size { return cell_at(cells, @remark) }
+  cells[@remark..].map(cell => cell.trim()).filter(cell => not cell.is_empty()).join(", ")
+}

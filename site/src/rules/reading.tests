@@ -1,0 +1,65 @@
+import ./helpers { holiday, july, logged, paid }
+import ./hours { figure }
+
+fn problems_in(logbook: Str, timesheets: Str = "") -> List<Text> {
+  read_records(logbook, timesheets).problems.map(it => "{it.line}: {it.message}")
+}
+
+test "a logbook is read from a spreadsheet or a CSV file, with or without headings" {
+  text = each(
+    "7/6/26, EMT, 7.5, ran 3/4\" pipe, level 2",
+    "Mon 7/6/26\tConduit and raceway\t7:30\tran 3/4\" pipe, level 2\r\n\t\t\t\r\nTotal\t\t7.5",
+    "Hours,Notes,Date,Kind of work\n7.5,\"ran 3/4\"\" pipe, level 2\",2026-07-06,conduit",
+    "Date\tKind\tHours\n7/5/26\toff\t0\n7/6/26, pipe, 7.5, ran 3/4\" pipe, level 2",
+  )
+
+  expected = logged(6, :conduit, 7_50, remark: "ran 3/4\" pipe, level 2")
+  expect read_records(text, "") == Reading { entries: [expected] }
+}
+
+test "days fall in the employer's weeks" {
+  reading = read_records("7/11/26,wire,4\n7/10/26,wire,8", "7/10/26,Mercy Clinic,8")
+  expect reading.entries.map(it => it.week_ending) == [july(10), july(10), july(17)]
+}
+
+test "a timesheet can be dated by the start of its week" {
+  expect read_records("", "Week of,Job,Hours\n7/6/26,Mercy Clinic,40").entries == [paid(12, 40_00)]
+}
+
+test "holiday pay is leave, and the Holiday Inn is a job" {
+  reading = read_records("", "7/12/26,Holiday,8\n7/12/26,Holiday Inn,8\n7/12/26,Depot,8,Sick pay")
+  expect reading.entries[0] == holiday(12)
+  expect reading.entries.map(it => it.source) == [:leave, :worked, :leave]
+}
+
+test "every bad line is reported by its number" {
+  text = "7/6,wire,8\n\n7/7/26,lunch,8\n7/8/26,wire,-8\n7/9/26,wire\n7/9/26,wire,7:20\n7/10/26,control wiring,8"
+  expect problems_in(text) == [
+    "1: “7/6” isn't a date such as 7/6/2026.",
+    "3: “lunch” isn't one of the program's kinds of work.",
+    "4: The hours have to be from 0 to 168.",
+    "5: The hours are missing.",
+    "6: “7:20” isn't a number of hours such as 7.5 or 7.33.",
+    "7: “control wiring” could be Wire and cable or Motors and controls. Name one.",
+  ]
+}
+
+test "hours are never dropped from a second column, a decimal comma or an open quote" {
+  expect problems_in("", timesheets: "Week ending,Job,Reg,OT\n7/12/26,Depot,40,6").size == 2
+  expect problems_in("7/6/26,wire,7,5").size == 1
+  expect problems_in("7/6/26,wire,8,\"level 2\n7/7/26,wire,8").size == 1
+}
+
+test "the hours that are read add up to those that were written" (days: List<(u8, Kind, Hours)>) {
+  lines = days.map(((day, kind, hours)) => "{july(day)}\t{kind.label}\t{figure(hours)}")
+  reading = read_records(lines.join("\n"), "")
+  expect reading.problems.is_empty()
+  for kind in Kind.all {
+    found = reading.entries.filter(it => it.source == :logged(kind)).sum(it => it.hours)
+    expect found == days.filter(it => it.1 == kind).sum(it => it.2)
+  }
+}
+
+test "no text makes the reader panic" (logbook: Text, timesheets: Text) {
+  _ = read_records(logbook, timesheets)
+}
