@@ -42,6 +42,8 @@ pub fn Part.kind(self) -> Kind? {
 
 pub fn Part.is_split(self) -> Bool { @hours != @entry.hours }
 
+pub fn Part.is_weekend_day(self) -> Bool { @side() == :logbook and @entry.date.weekday() >= 6 }
+
 pub fn hours_on(parts: [Part], side: Side) -> Int {
   claim result >= 0
 
@@ -62,4 +64,22 @@ pub fn figure_of(parts: [Part], side: Side) -> Int {
     :logbook => hours_on(parts, :logbook)
     :timesheets => hours_from(parts, :worked)
   }
+}
+
+// The weeks that these parts fall in, from the earliest.
+pub fn weeks_of(parts: [Part]) -> List<Date> {
+  var weeks = List<Date>()
+  for part in parts {
+    if not weeks.has(part.entry.week_ending) { weeks.push(part.entry.week_ending) }
+  }
+
+  weeks.sorted_by(week => week.day_number())
+}
+
+pub fn in_week(parts: [Part], week_ending: Date) -> List<Part> {
+  parts.filter(part => part.entry.week_ending == week_ending)
+}
+
+pub fn on_side(parts: [Part], side: Side) -> List<Part> {
+  parts.filter(part => part.side() == side)
 }
