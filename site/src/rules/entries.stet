@@ -83,3 +83,8 @@ pub fn in_week(parts: [Part], week_ending: Date) -> List<Part> {
 pub fn on_side(parts: [Part], side: Side) -> List<Part> {
   parts.filter(part => part.side() == side)
 }
+
+// How far the logbook is over the timesheets. It's negative if the logbook is under.
+pub fn excess_of(parts: [Part]) -> Int {
+  figure_of(parts, :logbook) - figure_of(parts, :timesheets)
+}

@@ -2,7 +2,7 @@
 import time { Date }
 import ./dates { days_after, week_ending }
 import ./decision { Verdict }
-import ./entries { Entry, Part, Side }
+import ./entries { Entry, Part, Side, Source }
 import ./hours { Hours }
 import ./program { Kind }
 
@@ -27,4 +27,15 @@ pub fn whole_parts(entries: [Entry]) -> List<Part> {
 
 pub fn accept(side: Side, adjusted: Kind = :other) -> Verdict {
   Verdict { ruling: :accepted(side), adjusted, note: "Phoned." }
+}
+
+// Generated entries come from few days and figures, so that they often collide and agree.
+pub type SampleDay = Int where 6 <= it <= 26
+pub type Shifts = Int where 1 <= it <= 3
+pub data Jotting { source: Source, day: SampleDay, shifts: Shifts }
+
+pub fn Jotting.entry(self, shift: Hours = 4_00) -> Entry {
+  week = week_ending(july(@day), 7)
+  date = if @source is :logged(_) { july(@day) } else { week }
+  Entry { source: @source, date, week_ending: week, hours: @shifts * shift }
 }

@@ -1,0 +1,61 @@
+// Gathers the open parts into disputes, each of which can be settled by one decision.
+import time { Date }
+import ./decision { figures_agree }
+import ./entries { Entry, Part, excess_of, in_week, on_side, weeks_of }
+import ./ledger { Ledger }
+import ./pairing { is_repeat }
+import ./reasons { Reason, guess_reason }
+
+pub data Dispute { parts: List<Part>, reason: Reason }
+
+pub fn find_disputes(ledger: Ledger) -> List<Dispute> {
+  work = ledger.open.filter(part => part.entry.source != :leave)
+  var weeks = by_week(work), found = List<Dispute>()
+  while not weeks.is_empty() {
+    week = weeks.remove(0)
+    if weeks.first() is some(next) and (slip(week, next) else slip(next, week)) is some(reason) {
+      found.push(Dispute { parts: week + weeks.remove(0), reason })
+    } else {
+      found.append(disputes_in_week(week, ledger.entries))
+    }
+  }
+
+  leave = ledger.open.filter(part => part.entry.source == :leave)
+  found + by_week(leave).map(parts => Dispute { parts, reason: :paid_leave })
+}
+
+fn by_week(parts: [Part]) -> List<List<Part>> { weeks_of(parts).map(week => in_week(parts, week)) }
+
+// A date has slipped if one week is over by just one day's hours, and its neighbor is as far under.
+fn slip(over: [Part], under: [Part]) -> Reason? {
+  to_week = under[0].entry.week_ending
+  if days_apart(over[0].entry.week_ending, to_week) != 7 { return none }
+  if excess_of(over) != -excess_of(under) { return none }
+
+  // The likeliest day is on an overfull date, or else the nearest to the other week.
+  days = on_side(over, :logbook).map(part => part.entry)
+  day = try days.filter(it => it.hours == excess_of(over)).max_by(it => {
+    that_date = days.filter(other => other.date == it.date).sum(other => other.hours)
+    (that_date, -days_apart(it.date, to_week))
+  })
+
+  :slipped_date(day, to_week)
+}
+
+fn days_apart(a: Date, b: Date) -> Int { time.days_between(a, b).abs() }
+
+// Each repeated line is a dispute of its own, unless the week needs it to add up.
+fn disputes_in_week(parts: [Part], all: [Entry]) -> List<Dispute> {
+  rest = parts.filter(part => not is_repeat(all, part))
+  if figures_agree(parts) and excess_of(rest) != 0 {
+    return [Dispute { parts, reason: :agreement }]
+  }
+
+  repeats = parts.filter(part => is_repeat(all, part))
+  var found = repeats.map(part => Dispute { parts: [part], reason: :duplicate })
+  if not rest.is_empty() {
+    found.push(Dispute { parts: rest, reason: guess_reason(rest, all) })
+  }
+
+  found
+}

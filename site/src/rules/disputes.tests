@@ -1,0 +1,57 @@
+import ./helpers { Jotting, holiday, july, logged, paid }
+import ./pairing { pair_what_agrees }
+
+fn reasons_for(take all: List<Entry>) -> List<Reason> {
+  var ledger = Ledger(all)
+  pair_what_agrees(edit ledger)
+  find_disputes(ledger).map(dispute => dispute.reason)
+}
+
+fn days_of(dates: [Int], hours: Int = 8_00) -> List<Entry> {
+  dates.map(day => logged(day, :wiring, hours))
+}
+
+const full_week = days_of([6, 7, 8, 9, 10])
+
+test "a day that's logged twice is a duplicate, and so is a timesheet" {
+  expect reasons_for(full_week + [logged(7, :wiring, 8_00), paid(12, 40_00)]) == [:duplicate]
+  expect reasons_for(full_week + [paid(12, 40_00), paid(12, 40_00)]) == [:duplicate]
+}
+
+test "a week that's pasted twice on both sides is all duplicates, and not an agreement" {
+  week = [logged(6, :wiring, 8_00), paid(12, 8_00)]
+  expect reasons_for(week[..] + week) == [:duplicate, :duplicate]
+}
+
+test "a date can slip into the week before or after" {
+  early = days_of([6, 7, 6, 14]) + [paid(12, 16_00), paid(19, 16_00)]
+  expect reasons_for(early) == [:slipped_date(logged(6, :wiring, 8_00), july(19))]
+  late = days_of([9, 13, 14]) + [paid(12, 16_00), paid(19, 8_00)]
+  expect reasons_for(late) == [:slipped_date(logged(13, :wiring, 8_00), july(12))]
+}
+
+test "weeks that don't touch aren't a slipped date" {
+  expect reasons_for([logged(6, :wiring, 8_00), paid(26, 8_00)]) == [:no_timesheet, :not_logged]
+}
+
+test "the size of a difference suggests its reason" {
+  expect reasons_for(days_of([6, 7, 8], hours: 8_50) + [paid(12, 24_00)]) == [:lunch_breaks]
+  expect reasons_for(days_of([6, 7, 8, 9]) + [paid(12, 23_00)]) == [:swapped_digits]
+  expect reasons_for(full_week + [paid(12, 39_75)]) == [:rounding]
+  expect reasons_for(days_of([6, 7, 9, 10]) + [paid(12, 40_00)]) == [:unlogged_day(july(8))]
+  expect reasons_for(full_week + [paid(12, 37_00)]) == [:unexplained]
+}
+
+test "a Saturday, a class and a holiday are each recognized" {
+  saturday = logged(11, :panels, 6_00)
+  lesson = logged(10, :other, 3_00, remark: "Code class")
+  expect reasons_for(full_week + [saturday, paid(12, 40_00)]) == [:weekend(saturday)]
+  expect reasons_for(full_week + [lesson, paid(12, 40_00)]) == [:class_time(lesson)]
+  expect reasons_for([holiday(12)]) == [:paid_leave]
+}
+
+test "every open part is in just one dispute" (jottings: List<Jotting>) {
+  ledger = Ledger(jottings.map(it => it.entry()))
+  parts = find_disputes(ledger).flat_map(dispute => dispute.parts)
+  expect parts.sorted_by(part => part.index) == ledger.open
+}
