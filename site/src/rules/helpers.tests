@@ -34,8 +34,8 @@ pub type SampleDay = Int where 6 <= it <= 26
 pub type Shifts = Int where 1 <= it <= 3
 pub data Jotting { source: Source, day: SampleDay, shifts: Shifts }
 
-pub fn Jotting.entry(self, shift: Hours = 4_00) -> Entry {
+pub fn Jotting.entry(self) -> Entry {
   week = week_ending(july(@day), 7)
   date = if @source is :logged(_) { july(@day) } else { week }
-  Entry { source: @source, date, week_ending: week, hours: @shifts * shift }
+  Entry { source: @source, date, week_ending: week, hours: @shifts * 4_00 }
 }

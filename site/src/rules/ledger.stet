@@ -78,6 +78,13 @@ pub fn Ledger.credit(self, goal: Goal) -> Int { @decisions.sum(it => it.credit(g
 
 pub fn Ledger.on_word_of(self, side: Side) -> Int { @decisions.sum(it => it.on_word_of(side)) }
 
+// The hours credited are one side's confirmed hours, and those accepted on the other's word alone.
+// So no unresolved or rejected hour is among them.
+pub proof fn only_confirmed_hours_count(ledger: Ledger) {
+  claim ledger.credit(:total) == ledger.account(:logbook).confirmed + ledger.on_word_of(:timesheets)
+  claim ledger.credit(:total) == ledger.account(:timesheets).confirmed + ledger.on_word_of(:logbook)
+}
+
 // Returns the decision that `settle` would make.
 pub fn Ledger.propose(self, picked: [Part], verdict: Verdict) -> Decision fails Flaw | Refusal {
   if not picked.all(part => @open.has(part)) { fail Refusal.not_open }

@@ -49,7 +49,12 @@ fn Reading.add_record(edit self, side: Side, text: Str) {
 
 fn Reading.add_row(edit self, side: Side, row: [Text], edit layout: Columns) {
   // Tab can't be typed in the box, so a line that's added to a spreadsheet's rows has commas.
-  cells: List<Text> = if row is [line] { line.split(',').list().map(cell => "{cell}") } else { row }
+  cells: List<Text> = if row is [line] {
+    line.split(',').list().map(cell => "{cell}")
+  } else {
+    copy row
+  }
+
   first = cells.first_where(cell => not cell.is_blank()) else return
   if first.trim().lower_ascii() is "total" | "totals" | "subtotal" | "grand total" { return }
 

@@ -1,0 +1,109 @@
+// Where the apprentice stands against a step's requirements, and which disputes matter.
+import ./disputes { Dispute, find_disputes }
+import ./entries { excess_of }
+import ./ledger { Ledger, only_confirmed_hours_count }
+import ./program { Goal, Step, goals }
+import ./stakes { Stake, logged_toward, stake_of }
+
+// `assured` means that it will be met when the disputes are settled, whoever's figures are taken.
+pub type Outlook = met | assured | in_doubt | short
+
+// `least` and `most` are what would be confirmed if every dispute went against her, or for her.
+pub data Progress { goal: Goal, required: Int, confirmed: Int, least: Int, most: Int }
+
+pub fn Progress.outlook(self) -> Outlook {
+  if @confirmed >= @required { return :met }
+  if @least >= @required { :assured } else if @most >= @required { :in_doubt } else { :short }
+}
+
+pub fn Progress.lacking(self) -> Int { max(0, @required - @confirmed) }
+
+fn Progress.turns_on(self, stake: Stake) -> Bool {
+  @outlook() == :in_doubt and stake.low < stake.high
+}
+
+// If a requirement doesn't turn on a dispute, it makes no difference how that one is settled,
+// whatever hours the rest bring in.
+pub proof fn no_call_is_missed(progress: Progress, stake: Stake, rest: Int) {
+  require progress.confirmed <= progress.least and stake.low <= stake.high
+  require progress.least - stake.low <= rest <= progress.most - stake.high
+  require not progress.turns_on(stake)
+  claim (rest + stake.low >= progress.required) == (rest + stake.high >= progress.required)
+}
+
+pub type Urgency = phone | close | wait
+
+// `decides` has the requirements that turn on whose figure is right.
+pub data Ranked { dispute: Dispute, urgency: Urgency, decides: List<Goal> }
+
+pub data Standing { outlook: Outlook, progress: List<Progress>, disputes: List<Ranked> }
+
+pub fn standing_of(ledger: Ledger, step: Step) -> Standing {
+  // Settled hours alone earn the raise.
+  claim (result.outlook == :met) == every goal: Goal { ledger.credit(goal) >= step.required(goal) }
+  claim if result.outlook == :met {
+    spec logbook = ledger.account(:logbook)
+    logbook.pasted - logbook.unresolved - logbook.rejected + ledger.on_word_of(:timesheets)
+      >= step.required(:total)
+  }
+
+  proof only_confirmed_hours_count(ledger)
+  found = find_disputes(ledger)
+  progress = goals.map(goal => progress_toward(goal, step, ledger, found))
+  is_earned = goals.all(goal => ledger.credit(goal) >= step.required(goal))
+  outlook = if is_earned { Outlook.met } else { prospects(progress, found) }
+  Standing { outlook, progress, disputes: rank(found, progress, outlook) }
+}
+
+fn progress_toward(goal: Goal, step: Step, ledger: Ledger, found: [Dispute]) -> Progress {
+  confirmed = ledger.credit(goal)
+  at_stake = found.map(dispute => stake_of(dispute, goal))
+  Progress {
+    goal,
+    required: step.required(goal),
+    confirmed,
+    least: confirmed + at_stake.sum(stake => stake.low),
+    most: confirmed + at_stake.sum(stake => stake.high),
+  }
+}
+
+fn prospects(progress: [Progress], found: [Dispute]) -> Outlook {
+  claim result != :met
+
+  // An hour that she didn't log could be of any kind, but it can't make up for two kinds at once.
+  unlogged = found.sum(dispute => max(0, -excess_of(dispute.parts)))
+  needed = progress.filter(it => it.goal != :total).sum(it => {
+    max(0, it.lacking() - found.sum(dispute => logged_toward(dispute.parts, it.goal)))
+  })
+
+  if needed > unlogged or progress.any(it => it.outlook() == :short) { return :short }
+  if progress.any(it => it.outlook() == :in_doubt) { :in_doubt } else { :assured }
+}
+
+// Among the calls to make, those that could bring in most of the missing hours come first.
+fn rank(found: [Dispute], progress: [Progress], outlook: Outlook) -> List<Ranked> {
+  found.map(dispute => weigh(dispute, progress, outlook)).sorted_by(it => {
+    swings = it.decides.map(goal => stake_of(it.dispute, goal)).map(stake => stake.high - stake.low)
+    (Int(it.urgency), -(swings.max() else 0), it.dispute.parts[0].index)
+  })
+}
+
+fn weigh(dispute: Dispute, progress: [Progress], outlook: Outlook) -> Ranked {
+  if outlook is :met | :short { return Ranked { dispute, urgency: :wait, decides: [] } }
+
+  decides = progress.filter(it => it.turns_on(stake_of(dispute, it.goal))).map(it => it.goal)
+  is_needed = progress.any(it => it.lacking() > 0 and stake_of(dispute, it.goal).low > 0)
+  urgency: Urgency = if not decides.is_empty() {
+    :phone
+  } else if is_needed {
+    :close
+  } else {
+    :wait
+  }
+
+  Ranked { dispute, urgency, decides }
+}
+
+pub fn Standing.with_urgency(self, urgency: Urgency) -> List<Ranked> {
+  @disputes.filter(it => it.urgency == urgency)
+}
