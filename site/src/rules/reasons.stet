@@ -50,7 +50,7 @@ pub fn guess_reason(parts: [Part], all: [Entry]) -> Reason {
 }
 
 fn is_class(day: Entry) -> Bool {
-  words_of(day.remark).any(word => word is "class" | "classroom" | "course" | "exam")
+  words_of(day.remark).any(word => word is "class" | "course" | "exam")
 }
 
 fn with_digits_swapped(hundredths: Int) -> Int? {

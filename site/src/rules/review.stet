@@ -1,0 +1,27 @@
+// One apprentice's application for a raise, and the coordinator's work on it.
+import ./ledger { Ledger }
+import ./pairing { pair_what_agrees }
+import ./program { Step }
+import ./reading { read_records }
+
+// What the coordinator types and pastes.
+pub data Records {
+  apprentice: Text = "",
+  employer: Text = "",
+  coordinator: Text = "",
+  step: Step = :second,
+  logbook: Text = "",
+  timesheets: Text = "",
+}
+
+pub data Review { records: Records, ledger: Ledger }
+
+// Returns none unless every line can be read, since the totals would leave its hours out.
+pub fn Review.of(take records: Records) -> Review? {
+  found = read_records(records.logbook, records.timesheets)
+  if not found.problems.is_empty() { return none }
+
+  var ledger = Ledger(found.entries)
+  pair_what_agrees(edit ledger)
+  Review { records, ledger }
+}

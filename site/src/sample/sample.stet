@@ -1,0 +1,18 @@
+// An invented half year, for the first visit.
+import ../rules/review { Records, Review }
+
+const logbook: Str = embed "logbook.csv"
+const timesheets: Str = embed "timesheets.csv"
+
+pub const sample_records = Records {
+  apprentice: "Marisol Vega",
+  employer: "Harlan & Pike Electric",
+  coordinator: "Dale Okafor",
+  step: :third,
+  logbook,
+  timesheets,
+}
+
+pub fn sample_review() -> Review {
+  Review.of(sample_records) else panic("the sample can be read")
+}
