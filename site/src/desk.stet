@@ -1,0 +1,9 @@
+// The review that's on the coordinator's desk. Other files change it only by the functions here.
+import ./rules/standing { standing_of }
+import ./sample/sample { sample_review }
+
+var current = sample_review()
+
+pub live records = @current.records
+pub live ledger = @current.ledger
+pub live standing = standing_of(@ledger, @records.step)

@@ -1,0 +1,50 @@
+// Puts the apprentice's standing into words, for the top of the page and for the statement.
+import ./hours { in_words }
+import ./program { Goal, Step }
+import ./standing { Outlook, Progress, Standing }
+
+pub fn headline(outlook: Outlook, step: Step) -> Text {
+  match outlook {
+    :met => "Step {step.number} is earned."
+    :assured | :in_doubt => "Step {step.number} is not yet confirmed."
+    :short => "Step {step.number} is not earned."
+  }
+}
+
+pub fn grounds(standing: Standing) -> Text {
+  shortfalls = standing.progress
+    .filter(it => it.lacking() > 0)
+    .map(it => "{in_words(it.lacking())} in {goal_in_words(it.goal)}")
+  if shortfalls.is_empty() { return "The confirmed hours meet every requirement." }
+  "The confirmed hours fall short by {listed(shortfalls)}."
+}
+
+pub fn what_remains(standing: Standing) -> Text {
+  calls = standing.with_urgency(:phone).size
+  if standing.disputes.is_empty() { return "No hours remain unresolved." }
+  match standing.outlook {
+    :met => "The unresolved hours are not counted, and are not needed."
+    :assured => "It will be earned once the open disputes are settled, whichever side is right."
+    :in_doubt => "{calls.with_noun("dispute", "disputes")} could decide it."
+    :short => "The open disputes can't make that up, even at their higher figures."
+  }
+}
+
+pub fn status_of(progress: Progress) -> Text {
+  match progress.outlook() {
+    :met => if progress.required == 0 { "No minimum" } else { "Met" }
+    :assured => "Met once settled"
+    :in_doubt => "In doubt"
+    :short => "Short"
+  }
+}
+
+pub fn goal_in_words(goal: Goal) -> Text { goal.label().lower_ascii() }
+
+pub fn listed(items: [Text]) -> Text {
+  if items.size <= 2 { return items.join(" and ") }
+  "{items[..items.size - 1].join(", ")}, and {items[items.size - 1]}"
+}
+
+expect listed(["a", "b"]) == "a and b"
+expect listed(["a", "b", "c"]) == "a, b, and c"

@@ -1,0 +1,94 @@
+// The finding so far, beside the confirmed hours for each of the program's requirements.
+import fields
+import extra/data_table { column }
+import ../desk
+import ../rules/findings { grounds, headline, status_of, what_remains }
+import ../rules/hours { figure, short_figure }
+import ../rules/stakes { logged_toward }
+import ../rules/standing { Outlook }
+
+data Line {
+  work: Text,
+  confirmed: Int,
+  unresolved: Int,
+  required: Int,
+  outlook: Outlook,
+  status: Text,
+}
+
+Line is fields.Fields
+
+live lines = desk.standing.progress.map(it => Line {
+  work: it.goal.label(),
+  confirmed: it.confirmed,
+  unresolved: logged_toward(desk.ledger.open, it.goal),
+  required: it.required,
+  outlook: it.outlook(),
+  status: status_of(it),
+})
+
+pub view Overview() {
+  step = desk.records.step
+
+  <section class="overview" aria-label="Standing">
+    <div class="finding {desk.standing.outlook.name}">
+      <p class="eyebrow">"Raise to {step.percent}% of journey rate"</p>
+      <h2>{headline(desk.standing.outlook, step)}</h2>
+      <p class="grounds">{grounds(desk.standing)}</p>
+      <p class="remains">{what_remains(desk.standing)}</p>
+    </div>
+    <div>
+      <RequirementsTable has_bars={true}/>
+      <p class="legend">
+        <span><i class="confirmed"></i>"Confirmed"</span>
+        <span><i class="unresolved"></i>"Logged but unresolved, and not counted"</span>
+        <span><i class="minimum"></i>"Required"</span>
+      </p>
+    </div>
+  </section>
+}
+
+pub view RequirementsTable(has_bars: Bool) {
+  live columns = [
+    column("work", "Kind of work", sortable: false),
+    column("bar", "Progress", hidden: not has_bars, cell_class: "bar-cell", has_data: false),
+    column("confirmed", "Confirmed", sortable: false),
+    column("required", "Required", sortable: false),
+    column("unresolved", "Unresolved", sortable: false),
+    column("status", "Standing", sortable: false, cell_class: "card-top"),
+  ]
+
+  live table = data_table.table(@lines, line => line.work, @columns)
+
+  <data_table.Table table={@table} label="Requirements" class="requirements totaled">
+    view cell(line, field) {
+      match field {
+        "bar" => if line.required > 0 { <Bar line={line}/> }
+        "confirmed" => <b>{figure(line.confirmed)}</b>
+        "required" => "{short_figure(line.required)}"
+        "unresolved" => <span class="muted">{figure(line.unresolved)}</span>
+        "status" => <span class="outlook {line.outlook.name}" class.muted={line.required == 0}>
+          {line.status}
+        </span>
+        else => "{line.work}"
+      }
+    }
+  </data_table.Table>
+}
+
+// Every bar has its minimum at this percentage of its width, so one line runs down through them
+// all.
+const minimum_at = 70
+
+view Bar(line: Line) {
+  <span class="bar" aria-hidden="true">
+    <i
+      class="unresolved"
+      style.width="{reach(line.confirmed + line.unresolved, line.required)}%"
+    ></i>
+    <i class="confirmed" style.width="{reach(line.confirmed, line.required)}%"></i>
+    <i class="minimum" style.left="{minimum_at}%"></i>
+  </span>
+}
+
+fn reach(hours: Int, required: Int) -> Int { min(100, hours * minimum_at / required) }
