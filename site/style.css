@@ -36,3 +36,7 @@ thead th { background: var(--card) }
 @media (min-width: 48rem), print { th, td { height: auto; padding-block: 0.35rem } }
 .totaled tbody tr:last-child > * { font-weight: 700 }
 .bar-cell { width: 32% }
+
+.heading { display: flex; flex-wrap: wrap; align-items: baseline; gap: 0.1rem 0.75rem; margin: 1.5rem 0 0.6rem }
+.heading h2 { font-size: 1.3rem }
+.heading p { color: var(--muted-foreground) }

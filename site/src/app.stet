@@ -1,10 +1,11 @@
 import ./desk
+import ./views/docket { Docket }
 import ./views/requirements { Overview }
 
 view Page() {
   <div class="page">
     <Masthead/>
-    <main><Overview/></main>
+    <main><Overview/><Docket/></main>
   </div>
 }
 

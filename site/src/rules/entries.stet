@@ -26,6 +26,10 @@ pub fn Entry.side(self) -> Side {
   if @source is :logged(_) { :logbook } else { :timesheets }
 }
 
+pub fn Entry.kind(self) -> Kind? {
+  if @source is :logged(kind) { kind } else { none }
+}
+
 // Some or all of an entry's hours. `index` is the entry's place in its ledger, and `start` is how
 // many of its hours come before these, which tells two equal halves apart.
 pub data Part { index: Size, entry: Entry, start: Int, hours: Hours }
@@ -35,10 +39,6 @@ pub fn Part.whole(index: Size, entry: Entry) -> Part {
 }
 
 pub fn Part.side(self) -> Side { @entry.side() }
-
-pub fn Part.kind(self) -> Kind? {
-  if @entry.source is :logged(kind) { kind } else { none }
-}
 
 pub fn Part.is_split(self) -> Bool { @hours != @entry.hours }
 

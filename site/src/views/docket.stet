@@ -1,0 +1,88 @@
+// The open disputes, with those that could decide the raise first.
+import icons { Icon }
+import ../desk
+import ../rules/advice { explanation, question, title_of, weeks_in_words }
+import ../rules/disputes { Dispute }
+import ../rules/entries { Side, hours_on }
+import ../rules/hours { short_figure }
+import ../rules/standing { Ranked }
+
+pub view Docket() {
+  calls = desk.standing.with_urgency(:phone)
+
+  if not calls.is_empty() {
+    <section class="calls">
+      <header class="heading">
+        <h2>"Phone about these first"</h2>
+        <p>"The raise could turn on whose figure is right."</p>
+      </header>
+      <ol>
+        for ranked in calls key ranked.dispute.parts[0] { <Call ranked={ranked}/> }
+      </ol>
+    </section>
+  }
+  <div class="routine">
+    <Routine
+      class="to-close"
+      title="Then close these"
+      disputes={desk.standing.with_urgency(:close)}
+    >
+      "Their hours are needed, but either figure will do."
+    </Routine>
+    <Routine class="can-wait" title="These can wait" disputes={desk.standing.with_urgency(:wait)}>
+      "They don't change the outcome."
+    </Routine>
+  </div>
+}
+
+view Call(ranked: Ranked) {
+  dispute = ranked.dispute
+
+  <li>
+    <p class="eyebrow">{weeks_in_words(dispute.parts)}</p>
+    <header>
+      <h3>{title_of(dispute.reason)}</h3>
+      <Figures dispute={dispute}/>
+    </header>
+    <p class="why">{explanation(dispute)}</p>
+    <p class="decides">
+      "At stake:"
+      for goal in ranked.decides key goal { <span>{goal.label()}</span> }
+    </p>
+    <p class="question"><Icon name={icons.phone}/>{question(dispute)}</p>
+  </li>
+}
+
+view Routine(title: Str, disputes: List<Ranked>, children: view(), ...section) {
+  if disputes.is_empty() { return }
+
+  <section ...>
+    <header class="heading"><h2>{title}</h2><p>children()</p></header>
+    <ul>
+      for ranked in disputes key ranked.dispute.parts[0] {
+        dispute = ranked.dispute
+        <li>
+          <div>
+            <h3>{title_of(dispute.reason)}</h3>
+            <small>{weeks_in_words(dispute.parts)}</small>
+            <p class="why">{explanation(dispute)}</p>
+          </div>
+          <Figures dispute={dispute}/>
+        </li>
+      }
+    </ul>
+  </section>
+}
+
+view Figures(dispute: Dispute) {
+  <dl>
+    for side in Side.all {
+      <div>
+        <dt>
+          if side == :logbook { "Logged" } else { "Paid" }
+        </dt>
+        <dd>{short_figure(hours_on(dispute.parts, side))}</dd>
+      </div>
+    }
+  </dl>
+}

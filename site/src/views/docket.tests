@@ -1,0 +1,30 @@
+import test_tabs { css, open_tab }
+
+with test_tabs
+
+test "the three calls come first, each with its figures, its stake and a question" {
+  tab = open_tab("/")
+  expect tab.texts(css(".calls h3")) == ["Missing timesheet", "Day not logged", "Weekend not paid"]
+  expect tab.texts(css(".calls .eyebrow"))
+    == ["Week ending Dec 6", "Week ending Nov 8", "Week ending Oct 25"]
+  expect tab.texts(css(".calls dd")) == ["16", "0", "16", "24", "7", "0"]
+  expect tab.texts(css(".decides span"))
+    == ["Fire alarm", "Motors and controls", "Fire alarm", "Motors and controls"]
+  expect tab.texts(css(".question")) == [
+    "Ask payroll how many hours were worked on Nov 30 and Dec 1.",
+    "Ask the foreman at 2452 Eastside Waterworks what kind of work was done on Nov 4.",
+    "Ask payroll how many hours were worked on Oct 24.",
+  ]
+}
+
+test "the largest difference needs no call, since she has enough conduit either way" {
+  tab = open_tab("/")
+  expect tab.texts(css(".to-close h3"))
+    == ["Swapped digits", "Slipped date", "Lunch breaks logged", "Rounding"]
+  expect tab.texts(css(".to-close dd")) == ["42", "24", "80", "80", "42.5", "40", "24.25", "24"]
+  expect tab.is_visible(
+    "Both weeks would agree if the 8 hours dated Mon Aug 10 moved to the week ending Aug 23."
+  )
+  expect tab.texts(css(".can-wait h3"))
+    == ["Paid leave", "Entered twice", "Paid leave", "Class logged as work", "Paid leave"]
+}
