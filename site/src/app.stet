@@ -1,11 +1,15 @@
+import widgets/toasts
 import ./desk
 import ./views/docket { Docket }
 import ./views/requirements { Overview }
+import ./views/settling { SettleDialog }
 
 view Page() {
   <div class="page">
     <Masthead/>
     <main><Overview/><Docket/></main>
+    <SettleDialog/>
+    <toasts.ToastList/>
   </div>
 }
 

@@ -1,4 +1,6 @@
 // The review that's on the coordinator's desk. Other files change it only by the functions here.
+import ./rules/decision { Verdict }
+import ./rules/entries { Part }
 import ./rules/standing { standing_of }
 import ./sample/sample { sample_review }
 
@@ -7,3 +9,5 @@ var current = sample_review()
 pub live records = @current.records
 pub live ledger = @current.ledger
 pub live standing = standing_of(@ledger, @records.step)
+
+pub fn settle(parts: List<Part>, verdict: Verdict) { @current.ledger.settle(parts, verdict) }

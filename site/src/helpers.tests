@@ -1,5 +1,5 @@
 // Ways to read and work the page, for its tests.
-import test_tabs { BrowserTab, css }
+import test_tabs { BrowserTab, css, role }
 
 // Each row of a table, with its cells that aren't empty.
 pub fn rows_of(tab: BrowserTab, table: Str) -> List<Text> {
@@ -11,3 +11,15 @@ pub fn rows_of(tab: BrowserTab, table: Str) -> List<Text> {
 
   rows
 }
+
+// Finishes the dialog that's open.
+pub fn record(tab: BrowserTab, choice: Str, note: Str = "Phoned.") {
+  tab.click(role(:radio, choice))
+  tab.type("Note for the statement", note)
+  tab.click("Record decision")
+}
+
+// The confirmed hours for each kind of work, and then their total.
+pub fn confirmed(tab: BrowserTab) -> List<Text> { tab.texts(css(".requirements b")) }
+
+pub fn total_confirmed(tab: BrowserTab) -> Text { confirmed(tab)[7] }

@@ -3,7 +3,7 @@ import ./dates { day_name, month_and_day, short_date }
 import ./decision { Verdict }
 import ./disputes { Dispute }
 import ./entries { Part, excess_of, hours_from, on_side, weeks_of }
-import ./findings { goal_in_words, listed }
+import ./findings { listed }
 import ./hours { in_words }
 import ./program { Kind }
 import ./reasons { Reason }

@@ -1,6 +1,7 @@
 // Puts the apprentice's standing into words, for the top of the page and for the statement.
+import ./decision { Decision }
 import ./hours { in_words }
-import ./program { Goal, Step }
+import ./program { Goal, Kind, Step }
 import ./standing { Outlook, Progress, Standing }
 
 pub fn headline(outlook: Outlook, step: Step) -> Text {
@@ -39,7 +40,14 @@ pub fn status_of(progress: Progress) -> Text {
   }
 }
 
-pub fn goal_in_words(goal: Goal) -> Text { goal.label().lower_ascii() }
+pub fn credit_in_words(decision: Decision) -> Text {
+  shares = Kind.all
+    .filter(kind => decision.credit(:kind(kind)) > 0)
+    .map(kind => "{in_words(decision.credit(:kind(kind)))} to {goal_in_words(:kind(kind))}")
+  if shares.is_empty() { "Credits no hours." } else { "Credits {listed(shares)}." }
+}
+
+fn goal_in_words(goal: Goal) -> Text { goal.label().lower_ascii() }
 
 pub fn listed(items: [Text]) -> Text {
   if items.size <= 2 { return items.join(" and ") }

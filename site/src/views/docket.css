@@ -31,3 +31,5 @@ dd { margin: 0; font-size: 1.05rem; font-weight: 700; line-height: 1.2; font-var
 .routine h3 { display: inline; margin-inline-end: 0.5rem; font-size: 1.02rem }
 .routine small { white-space: nowrap }
 .routine .why { font-size: 0.82rem; color: var(--muted-foreground) }
+
+.actions { display: flex; gap: 0.35rem }

@@ -1,11 +1,12 @@
 // The open disputes, with those that could decide the raise first.
 import icons { Icon }
 import ../desk
-import ../rules/advice { explanation, question, title_of, weeks_in_words }
+import ../rules/advice { explanation, question, suggestion, title_of, weeks_in_words }
 import ../rules/disputes { Dispute }
 import ../rules/entries { Side, hours_on }
 import ../rules/hours { short_figure }
 import ../rules/standing { Ranked }
+import ./settling { start_settling }
 
 pub view Docket() {
   calls = desk.standing.with_urgency(:phone)
@@ -50,6 +51,7 @@ view Call(ranked: Ranked) {
       for goal in ranked.decides key goal { <span>{goal.label()}</span> }
     </p>
     <p class="question"><Icon name={icons.phone}/>{question(dispute)}</p>
+    <Actions dispute={dispute} is_call={true}/>
   </li>
 }
 
@@ -68,6 +70,7 @@ view Routine(title: Str, disputes: List<Ranked>, children: view(), ...section) {
             <p class="why">{explanation(dispute)}</p>
           </div>
           <Figures dispute={dispute}/>
+          <Actions dispute={dispute} is_call={false}/>
         </li>
       }
     </ul>
@@ -85,4 +88,19 @@ view Figures(dispute: Dispute) {
       </div>
     }
   </dl>
+}
+
+view Actions(dispute: Dispute, is_call: Bool) {
+  name = "{title_of(dispute.reason)}, {weeks_in_words(dispute.parts)}"
+
+  <div class="actions">
+    <button
+      class.primary={is_call}
+      class.small={not is_call}
+      aria-label="Settle: {name}"
+      on.click={start_settling(dispute.parts, suggestion(dispute))}
+    >
+      "Settle…"
+    </button>
+  </div>
 }

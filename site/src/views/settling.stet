@@ -1,0 +1,173 @@
+// The dialog in which the coordinator joins some entries, or accepts one side's figure for them.
+import widgets/dialog
+import widgets/toasts
+import ../desk
+import ../rules/advice { main_kind, weeks_in_words }
+import ../rules/decision { Decision, Flaw, Ruling, Verdict, figures_agree }
+import ../rules/entries { Part, Side, figure_of, on_side }
+import ../rules/findings { credit_in_words }
+import ../rules/hours { in_words, short_figure }
+import ../rules/ledger { Refusal }
+import ../rules/program { Kind }
+import ./entry_line { EntryLine }
+
+data Request { parts: List<Part>, suggested: Verdict? }
+
+var request: Request? = none
+
+pub fn start_settling(take parts: List<Part>, take suggested: Verdict?) {
+  @request = Request { parts, suggested }
+}
+
+pub view SettleDialog() {
+  asked = @request else return
+
+  // A stray click outside mustn't throw away a note that was taken on the phone.
+  <dialog.AlertDialog class="settling" aria-label="Settle these hours" on.close={@request = none}>
+    <p class="eyebrow">{weeks_in_words(asked.parts)}</p>
+    <h2>"Settle these hours"</h2>
+    <div class="evidence">
+      for side in Side.all {
+        <Evidence side={side} parts={on_side(asked.parts, side)}/>
+      }
+    </div>
+    <VerdictForm parts={asked.parts} suggested={asked.suggested}/>
+  </dialog.AlertDialog>
+}
+
+view Evidence(side: Side, parts: List<Part>) {
+  <div>
+    <h3>{side.label}</h3>
+    for part in parts key part { <EntryLine part={part}/> }
+    if parts.is_empty() { <p class="muted">"No entry"</p> }
+  </div>
+}
+
+view VerdictForm(parts: List<Part>, suggested: Verdict?) {
+  var ruling: Ruling? = suggested?.ruling
+  var note: Text = suggested?.note else ""
+  var loser: Kind = suggested?.adjusted else main_kind(parts)
+
+  // The kind that gains hours may decide the raise, so it has no default.
+  var gainer: Kind? = none
+  var was_sent = false
+
+  live credited = @ruling?.figure(parts) else 0
+  live gain = @credited - figure_of(parts, :logbook)
+  live adjusted = if @gain > 0 { @gainer } else { some(@loser) }
+  live draft = draft_of(parts, @ruling, @adjusted, @note.trim())
+
+  fn choose(chosen: Ruling) {
+    // The suggested note would be a false reason for any other ruling.
+    if @note == suggested?.note or @note.is_blank() {
+      @note = if chosen == suggested?.ruling { suggested?.note else "" } else { "" }
+    }
+
+    @ruling = chosen
+  }
+
+  fn send() {
+    @was_sent = true
+    :ready(decision) = @draft else return
+    desk.settle(decision.parts, decision.verdict)
+    toasts.show("Recorded. {credit_in_words(decision)}", kind: :success)
+    @request = none
+  }
+
+  <form on.submit={send()}>
+    <div class="rulings" role="radiogroup" aria-label="Figure to credit">
+      for option in rulings_for(parts) key option {
+        <label>
+          <input
+            type="radio"
+            name="ruling"
+            aria-label={label_of(option)}
+            checked={@ruling == option}
+            on.change={choose(option)}
+          />
+          <span>{label_of(option)}<b>{in_words(option.figure(parts))}</b></span>
+        </label>
+      }
+    </div>
+    logged_kinds = Kind.all.filter(kind => parts.any(part => part.entry.kind() == kind))
+    if @gain > 0 {
+      <label>
+        "Kind of work for the extra {in_words(@gain)}"
+        <select value={edit @gainer}>
+          <option value="">"Choose one"</option>
+          for kind in Kind.all { <option value={kind.name}>{kind.label}</option> }
+        </select>
+      </label>
+    } else if @gain < 0 and @credited > 0 and logged_kinds.size > 1 {
+      <label>
+        "Take the {in_words(-@gain)} first from"
+        <select value={edit @loser}>
+          for kind in logged_kinds { <option value={kind.name}>{kind.label}</option> }
+        </select>
+      </label>
+    }
+    <label>
+      "Note for the statement"
+      <textarea placeholder="Who you spoke to, and what they said" value={edit @note}></textarea>
+    </label>
+    // The effect of a choice is shown before its note has been written.
+    if draft_of(parts, @ruling, @adjusted, "Preview") is :ready(decision) {
+      <Effect decision={decision}/>
+    }
+    match @draft {
+      :refused(why) => <p class="alert danger" role="alert">{why}</p>
+      :incomplete(why) if @was_sent => <p class="alert warning" role="alert">{why}</p>
+      else => {}
+    }
+    <footer>
+      <button type="button" on.click={@request = none}>"Cancel"</button>
+      <button class="primary" disabled={@draft is :refused(_)}>"Record decision"</button>
+    </footer>
+  </form>
+}
+
+view Effect(decision: Decision) {
+  <div class="effect" role="status">
+    <p><b>{credit_in_words(decision)}</b></p>
+    for side in Side.all {
+      <p>
+        "{side.label}: {short_figure(decision.confirmed(side))} confirmed, {short_figure(decision.rejected(side))} rejected."
+      </p>
+    }
+  </div>
+}
+
+fn rulings_for(parts: [Part]) -> List<Ruling> {
+  if figures_agree(parts) { return [:joined, :rejected] }
+  sides = Side.all.filter(side => figure_of(parts, side) > 0)
+  sides.map(side => Ruling.accepted(side)) + [Ruling.rejected]
+}
+
+table label_of(ruling: Ruling) -> Text {
+  :paired or :joined     => "Join them"
+  :accepted(:logbook)    => "Accept the logbook"
+  :accepted(:timesheets) => "Accept the timesheets"
+  :rejected              => "Reject these hours"
+}
+
+type Draft = ready(Decision) | incomplete(Text) | refused(Text)
+
+fn draft_of(parts: [Part], chosen: Ruling?, kind: Kind?, note: Str) -> Draft {
+  ruling = chosen else return :incomplete("Choose which figure to credit.")
+  adjusted = kind else return :incomplete("Choose the kind of work for the extra hours.")
+  decision = desk.ledger.propose(parts, Verdict { ruling, adjusted, note }) catch error {
+    return match error {
+      Flaw(:no_note) => :incomplete("Write a note that says why.")
+      Refusal(:credited_on_other_side) => :refused(twice_warning)
+      else => :refused("These entries have been changed in another tab.")
+    }
+  }
+
+  :ready(decision)
+}
+
+const twice_warning = """
+  That might credit the same hours twice. Hours in this week or one beside it were already accepted
+  from the other record alone. Undo that decision, and settle the entries together. If the hours
+  really are different, have the missing line added to its record.
+  """
