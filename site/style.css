@@ -7,6 +7,7 @@
   --font-heading: Charter, "Iowan Old Style", Georgia, "Liberation Serif", serif;
   --desk: light-dark(#f4f1ea, #141311);
   --ink: light-dark(#1f3a5f, #9dbbe4);
+  --ink-tint: light-dark(#ebf0f8, #1a2230);
   --agreed: light-dark(#22633f, #7fcb9d);
   --agreed-tint: light-dark(#edf5ef, #18261e);
   --pending: light-dark(#c98a1b, #c99a45);
@@ -40,3 +41,7 @@ thead th { background: var(--card) }
 .heading { display: flex; flex-wrap: wrap; align-items: baseline; gap: 0.1rem 0.75rem; margin: 1.5rem 0 0.6rem }
 .heading h2 { font-size: 1.3rem }
 .heading p { color: var(--muted-foreground) }
+
+.legend { display: flex; flex-wrap: wrap; gap: 0.25rem 1.25rem; margin-top: 0.6rem; font-size: 0.8rem; color: var(--muted-foreground) }
+.legend span { display: flex; align-items: center; gap: 0.4rem }
+:where(.legend) i { width: 1.1rem; height: 0.7rem }

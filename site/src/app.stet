@@ -1,13 +1,14 @@
 import widgets/toasts
 import ./desk
 import ./views/docket { Docket }
+import ./views/lists { Lists }
 import ./views/requirements { Overview }
 import ./views/settling { SettleDialog }
 
 view Page() {
   <div class="page">
     <Masthead/>
-    <main><Overview/><Docket/></main>
+    <main><Overview/><Docket/><Lists/></main>
     <SettleDialog/>
     <toasts.ToastList/>
   </div>

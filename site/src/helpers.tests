@@ -23,3 +23,9 @@ pub fn record(tab: BrowserTab, choice: Str, note: Str = "Phoned.") {
 pub fn confirmed(tab: BrowserTab) -> List<Text> { tab.texts(css(".requirements b")) }
 
 pub fn total_confirmed(tab: BrowserTab) -> Text { confirmed(tab)[7] }
+
+// The pasted, confirmed, rejected and unresolved hours of the logbook, and then of the timesheets.
+pub fn accounts(tab: BrowserTab) -> List<Text> {
+  figures = tab.texts(css(".account dd"))
+  [figures[..4].join(" "), figures[4..].join(" ")]
+}

@@ -1,5 +1,5 @@
 // Puts the apprentice's standing into words, for the top of the page and for the statement.
-import ./decision { Decision }
+import ./decision { Decision, Ruling }
 import ./hours { in_words }
 import ./program { Goal, Kind, Step }
 import ./standing { Outlook, Progress, Standing }
@@ -38,6 +38,14 @@ pub fn status_of(progress: Progress) -> Text {
     :in_doubt => "In doubt"
     :short => "Short"
   }
+}
+
+pub table ruling_in_words(ruling: Ruling) -> Text {
+  :paired                => "Paired"
+  :joined                => "Joined"
+  :accepted(:logbook)    => "Logbook accepted"
+  :accepted(:timesheets) => "Timesheets accepted"
+  :rejected              => "Rejected"
 }
 
 pub fn credit_in_words(decision: Decision) -> Text {

@@ -28,10 +28,6 @@
 .unresolved { background: repeating-linear-gradient(135deg, var(--pending) 0 2px, var(--pending-tint) 2px 5px) }
 i.minimum { width: 2px; background: var(--foreground); outline: 1px solid var(--card) }
 
-.legend { display: flex; flex-wrap: wrap; gap: 0.25rem 1.25rem; margin-top: 0.6rem; font-size: 0.8rem; color: var(--muted-foreground) }
-.legend span { display: flex; align-items: center; gap: 0.4rem }
-:where(.legend) i { width: 1.1rem; height: 0.7rem }
-
 @media (max-width: 68rem) {
   .overview { grid-template-columns: minmax(0, 1fr); padding-inline: 1rem }
 }

@@ -1,0 +1,126 @@
+// The logbook and the timesheets, side by side.
+import time { Date }
+import ../desk
+import ../rules/advice { title_of, weeks_in_words }
+import ../rules/dates { month_and_day }
+import ../rules/decision { Decision }
+import ../rules/entries { Part, Side, hours_on, on_side }
+import ../rules/findings { credit_in_words, ruling_in_words }
+import ../rules/hours { figure, short_figure }
+import ../rules/matches { Match, State, in_disputed_weeks, line_up, week_states }
+import ./entry_line { EntryLine }
+
+var wants_all_weeks = false
+
+live all = line_up(desk.ledger, desk.standing.disputes)
+live disputed = in_disputed_weeks(@all)
+
+pub view Lists() {
+  shown = if @wants_all_weeks { @all } else { @disputed }
+
+  <section>
+    <header class="heading">
+      <h2>"The two records"</h2>
+      <div class="segmented end" role="group" aria-label="Weeks to show">
+        <button aria-pressed={not @wants_all_weeks} on.click={@wants_all_weeks = false}>
+          "Disputed weeks"
+        </button>
+        <button aria-pressed={@wants_all_weeks} on.click={@wants_all_weeks = true}>
+          "All weeks"
+        </button>
+      </div>
+    </header>
+    <WeekStrip/>
+    <div class="accounts">
+      for side in Side.all { <Account side={side}/> }
+    </div>
+    <ol class="matches" tabindex="-1">
+      for found in shown key found.parts()[0] { <MatchRow found={found}/> }
+    </ol>
+    if shown.is_empty() { <p class="empty">"The two records agree in every week."</p> }
+  </section>
+}
+
+view WeekStrip() {
+  <div class="weeks" role="group" aria-label="Go to a week">
+    for (week, state) in week_states(@all) key week {
+      <button
+        class="plain {state.name}"
+        aria-label="{month_and_day(week)}: {state.label}"
+        on.click={go_to_week(week)}
+      >
+        {month_and_day(week)}
+      </button>
+    }
+  </div>
+  <p class="legend">
+    for state in State.all { <span><i class="{state.name}"></i>{state.label}</span> }
+  </p>
+}
+
+action go_to_week(week: Date) {
+  restart if running
+
+  part = (@all.first_where(it => it.touches(week)) else return).parts()[0]
+  if not @disputed.any(it => it.touches(week)) { @wants_all_weeks = true }
+  await next_draw()
+  Window.scroll_to("match-{part.index}-{part.start}")
+}
+
+view Account(side: Side) {
+  account = desk.ledger.account(side)
+
+  <div class="account">
+    <h3>{side.label}</h3>
+    <dl>
+      <div><dt>"pasted"</dt><dd>{figure(account.pasted)}</dd></div>
+      <div><dt>"confirmed"</dt><dd>{figure(account.confirmed)}</dd></div>
+      <div><dt>"rejected"</dt><dd>{figure(account.rejected)}</dd></div>
+      <div><dt>"unresolved"</dt><dd>{figure(account.unresolved)}</dd></div>
+    </dl>
+  </div>
+}
+
+view MatchRow(found: Match) {
+  parts = found.parts()
+  (logged, paid) = (hours_on(parts, :logbook), hours_on(parts, :timesheets))
+
+  <li id="match-{parts[0].index}-{parts[0].start}" class="{found.state().name}">
+    <div class="between">
+      <small>{weeks_in_words(parts)}</small>
+      <p class="sums">
+        "{short_figure(logged)} {if logged == paid { "=" } else { "≠" }} {short_figure(paid)}"
+      </p>
+      match found {
+        :open(ranked) => <p class="state">{title_of(ranked.dispute.reason)}</p>
+        :settled(decision) => <Outcome decision={decision}/>
+      }
+    </div>
+    for side in Side.all {
+      <div class="entries {side.name}" role="group" aria-label={side.label}>
+        for part in on_side(parts, side) key part {
+          <div class="line"><EntryLine part={part}/></div>
+        }
+        if hours_on(parts, side) == 0 { <p class="line muted">"No entry"</p> }
+      </div>
+    }
+    if found is :settled(decision) and found.state() == :decided {
+      <p class="note"><b>{credit_in_words(decision)}</b>" {decision.verdict.note}"</p>
+    }
+  </li>
+}
+
+view Outcome(decision: Decision) {
+  ruling = ruling_in_words(decision.verdict.ruling)
+
+  <p class="state">
+    <span>{ruling}</span>
+    <button
+      class="link"
+      aria-label="Undo: {ruling}, {weeks_in_words(decision.parts)}"
+      on.click={desk.undo(decision)}
+    >
+      "Undo"
+    </button>
+  </p>
+}
