@@ -45,3 +45,6 @@ thead th { background: var(--card) }
 .legend { display: flex; flex-wrap: wrap; gap: 0.25rem 1.25rem; margin-top: 0.6rem; font-size: 0.8rem; color: var(--muted-foreground) }
 .legend span { display: flex; align-items: center; gap: 0.4rem }
 :where(.legend) i { width: 1.1rem; height: 0.7rem }
+
+/* Toasts stay clear of the bar for ticked entries, which is along the bottom. */
+.toasts { --toasts-inset: auto 1rem 5.5rem auto }

@@ -4,12 +4,14 @@ import ./views/docket { Docket }
 import ./views/lists { Lists }
 import ./views/requirements { Overview }
 import ./views/settling { SettleDialog }
+import ./views/splitting { SplitDialog }
 
 view Page() {
   <div class="page">
     <Masthead/>
     <main><Overview/><Docket/><Lists/></main>
     <SettleDialog/>
+    <SplitDialog/>
     <toasts.ToastList/>
   </div>
 }

@@ -6,6 +6,7 @@ import ../rules/disputes { Dispute }
 import ../rules/entries { Side, hours_on }
 import ../rules/hours { short_figure }
 import ../rules/standing { Ranked }
+import ./lists
 import ./settling { start_settling }
 
 pub view Docket() {
@@ -102,5 +103,14 @@ view Actions(dispute: Dispute, is_call: Bool) {
     >
       "Settle…"
     </button>
+    if is_call {
+      <button
+        class="ghost"
+        aria-label="See the week: {name}"
+        on.click={lists.go_to_week(dispute.parts[0].entry.week_ending)}
+      >
+        "See the week"
+      </button>
+    }
   </div>
 }

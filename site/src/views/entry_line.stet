@@ -1,6 +1,6 @@
 import ../rules/dates { month_and_day, short_date }
 import ../rules/entries { Part }
-import ../rules/hours { figure, short_figure }
+import ../rules/hours { figure, in_words, short_figure }
 
 // One entry, or a part of one, as it's shown in the two lists and in the dialogs.
 pub view EntryLine(part: Part) {
@@ -12,6 +12,10 @@ pub view EntryLine(part: Part) {
       if part.is_split() { <small>" of {short_figure(part.entry.hours)}"</small> }
     </span>
   </span>
+}
+
+pub fn name_of(part: Part) -> Text {
+  "{date_of(part)}, {subject_of(part)}, {in_words(part.hours)}"
 }
 
 fn date_of(part: Part) -> Text {

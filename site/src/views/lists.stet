@@ -9,6 +9,7 @@ import ../rules/findings { credit_in_words, ruling_in_words }
 import ../rules/hours { figure, short_figure }
 import ../rules/matches { Match, State, in_disputed_weeks, line_up, week_states }
 import ./entry_line { EntryLine }
+import ./picking { PickBar, PickableLine }
 
 var wants_all_weeks = false
 
@@ -21,6 +22,7 @@ pub view Lists() {
   <section>
     <header class="heading">
       <h2>"The two records"</h2>
+      <p>"Tick unresolved entries to join, split or settle them by hand."</p>
       <div class="segmented end" role="group" aria-label="Weeks to show">
         <button aria-pressed={not @wants_all_weeks} on.click={@wants_all_weeks = false}>
           "Disputed weeks"
@@ -39,6 +41,7 @@ pub view Lists() {
     </ol>
     if shown.is_empty() { <p class="empty">"The two records agree in every week."</p> }
   </section>
+  <PickBar/>
 }
 
 view WeekStrip() {
@@ -58,7 +61,7 @@ view WeekStrip() {
   </p>
 }
 
-action go_to_week(week: Date) {
+pub action go_to_week(week: Date) {
   restart if running
 
   part = (@all.first_where(it => it.touches(week)) else return).parts()[0]
@@ -99,7 +102,11 @@ view MatchRow(found: Match) {
     for side in Side.all {
       <div class="entries {side.name}" role="group" aria-label={side.label}>
         for part in on_side(parts, side) key part {
-          <div class="line"><EntryLine part={part}/></div>
+          if found is :open(_) {
+            <PickableLine class="line pickable" part={part}/>
+          } else {
+            <div class="line"><EntryLine part={part}/></div>
+          }
         }
         if hours_on(parts, side) == 0 { <p class="line muted">"No entry"</p> }
       </div>

@@ -3,7 +3,7 @@ import widgets/dialog
 import widgets/toasts
 import ../desk
 import ../rules/advice { main_kind, weeks_in_words }
-import ../rules/decision { Decision, Flaw, Ruling, Verdict, figures_agree }
+import ../rules/decision { Decision, Ruling, Verdict, figures_agree }
 import ../rules/entries { Part, Side, figure_of, on_side }
 import ../rules/findings { credit_in_words }
 import ../rules/hours { in_words, short_figure }
@@ -110,20 +110,26 @@ view VerdictForm(parts: List<Part>, suggested: Verdict?) {
       "Note for the statement"
       <textarea placeholder="Who you spoke to, and what they said" value={edit @note}></textarea>
     </label>
-    // The effect of a choice is shown before its note has been written.
-    if draft_of(parts, @ruling, @adjusted, "Preview") is :ready(decision) {
-      <Effect decision={decision}/>
-    }
-    match @draft {
-      :refused(why) => <p class="alert danger" role="alert">{why}</p>
-      :incomplete(why) if @was_sent => <p class="alert warning" role="alert">{why}</p>
-      else => {}
-    }
+    <Feedback draft={@draft} was_sent={@was_sent}/>
     <footer>
       <button type="button" on.click={@request = none}>"Cancel"</button>
       <button class="primary" disabled={@draft is :refused(_)}>"Record decision"</button>
     </footer>
   </form>
+}
+
+view Feedback(draft: Draft, was_sent: Bool) {
+  match draft {
+    :ready(decision) => <Effect decision={decision}/>
+    :needs_note(decision) => {
+      <Effect decision={decision}/>
+      if was_sent {
+        <p class="alert warning" role="alert">"Write a note that says why."</p>
+      }
+    }
+    :incomplete(why) => if was_sent { <p class="alert warning" role="alert">{why}</p> }
+    :refused(why) => <p class="alert danger" role="alert">{why}</p>
+  }
 }
 
 view Effect(decision: Decision) {
@@ -150,20 +156,30 @@ table label_of(ruling: Ruling) -> Text {
   :rejected              => "Reject these hours"
 }
 
-type Draft = ready(Decision) | incomplete(Text) | refused(Text)
+// A decision that only lacks its note can already be previewed.
+type Draft = ready(Decision) | needs_note(Decision) | incomplete(Text) | refused(Text)
 
+// The ledger is asked before the form is complete, so that a refusal comes before a note is
+// written.
 fn draft_of(parts: [Part], chosen: Ruling?, kind: Kind?, note: Str) -> Draft {
   ruling = chosen else return :incomplete("Choose which figure to credit.")
-  adjusted = kind else return :incomplete("Choose the kind of work for the extra hours.")
-  decision = desk.ledger.propose(parts, Verdict { ruling, adjusted, note }) catch error {
-    return match error {
-      Flaw(:no_note) => :incomplete("Write a note that says why.")
-      Refusal(:credited_on_other_side) => :refused(twice_warning)
-      else => :refused("These entries have been changed in another tab.")
-    }
+  lacks_note = note.is_blank() and ruling != :joined
+  verdict = Verdict {
+    ruling,
+    adjusted: kind else :other,
+    note: if lacks_note { "…" } else { note },
   }
 
-  :ready(decision)
+  decision = desk.ledger.propose(parts, verdict) catch error {
+    if error is Refusal(:credited_on_other_side) { return :refused(twice_warning) }
+    return :refused("These entries have been changed in another tab.")
+  }
+
+  if kind is none {
+    return :incomplete("Choose the kind of work for the extra hours.")
+  }
+
+  if lacks_note { :needs_note(decision) } else { :ready(decision) }
 }
 
 const twice_warning = """
