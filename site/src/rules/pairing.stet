@@ -5,14 +5,18 @@ import ./entries { Entry, Part, in_week, on_side, weeks_of }
 import ./ledger { Ledger }
 import ./reading { words_of }
 
-pub fn pair_what_agrees(edit ledger: Ledger) {
+pub fn pair_what_agrees(edit ledger: Ledger, except_weeks: [Date] = []) {
   for week in weeks_of(ledger.open) {
-    if try_pairing(edit ledger, pairable(ledger, week)) { continue }
-    for group in by_job(pairable(ledger, week)) { try_pairing(edit ledger, group) }
-
-    // A weekend call-out is often missing from a timesheet that's otherwise right.
-    try_pairing(edit ledger, pairable(ledger, week).filter(part => not part.is_weekend_day()))
+    if not except_weeks.has(week) { pair_week(edit ledger, week) }
   }
+}
+
+fn pair_week(edit ledger: Ledger, week: Date) {
+  if try_pairing(edit ledger, pairable(ledger, week)) { return }
+  for group in by_job(pairable(ledger, week)) { try_pairing(edit ledger, group) }
+
+  // A weekend call-out is often missing from a timesheet that's otherwise right.
+  try_pairing(edit ledger, pairable(ledger, week).filter(part => not part.is_weekend_day()))
 }
 
 fn try_pairing(edit ledger: Ledger, take parts: List<Part>) -> ignorable Bool {
@@ -21,7 +25,7 @@ fn try_pairing(edit ledger: Ledger, take parts: List<Part>) -> ignorable Bool {
 }
 
 // Leave and repeated lines are left to the coordinator, even if they'd make a week add up.
-pub fn pairable(ledger: Ledger, week: Date) -> List<Part> {
+fn pairable(ledger: Ledger, week: Date) -> List<Part> {
   in_week(ledger.open, week)
     .filter(part => part.entry.source != :leave and not is_repeat(ledger.entries, part))
 }

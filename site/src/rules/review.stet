@@ -1,8 +1,8 @@
 // One apprentice's application for a raise, and the coordinator's work on it.
 import ./ledger { Ledger }
-import ./pairing { pair_what_agrees }
 import ./program { Step }
 import ./reading { read_records }
+import ./revising { revise }
 
 // What the coordinator types and pastes.
 pub data Records {
@@ -17,11 +17,8 @@ pub data Records {
 pub data Review { records: Records, ledger: Ledger }
 
 // Returns none unless every line can be read, since the totals would leave its hours out.
-pub fn Review.of(take records: Records) -> Review? {
+pub fn Review.of(take records: Records, earlier: Ledger) -> Review? {
   found = read_records(records.logbook, records.timesheets)
   if not found.problems.is_empty() { return none }
-
-  var ledger = Ledger(found.entries)
-  pair_what_agrees(edit ledger)
-  Review { records, ledger }
+  Review { records, ledger: revise(earlier, found.entries) }
 }

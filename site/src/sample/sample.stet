@@ -1,4 +1,5 @@
 // An invented half year, for the first visit.
+import ../rules/ledger { Ledger }
 import ../rules/review { Records, Review }
 
 const logbook: Str = embed "logbook.csv"
@@ -14,5 +15,5 @@ pub const sample_records = Records {
 }
 
 pub fn sample_review() -> Review {
-  Review.of(sample_records) else panic("the sample can be read")
+  Review.of(sample_records, Ledger([])) else panic("the sample can be read")
 }
