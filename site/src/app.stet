@@ -1,15 +1,37 @@
+import widgets/tabs
 import widgets/toasts
 import ./desk
+import ./rules/review { Records }
+import ./sample/sample { sample_records }
 import ./views/docket { Docket }
 import ./views/lists { Lists }
+import ./views/pasting { RecordsForm }
 import ./views/requirements { Overview }
 import ./views/settling { SettleDialog }
 import ./views/splitting { SplitDialog }
 
+table Screen | label: Str {
+  records    | "Records"
+  reconcile  | "Reconcile"
+}
+
+var screen = Screen.reconcile
+
 view Page() {
   <div class="page">
     <Masthead/>
-    <main><Overview/><Docket/><Lists/></main>
+    <main>
+      <tabs.Panel id="screens">
+        match @screen {
+          :records => <RecordsForm on.done={@screen = :reconcile}/>
+          :reconcile => {
+            <Overview/>
+            <Docket/>
+            <Lists/>
+          }
+        }
+      </tabs.Panel>
+    </main>
     <SettleDialog/>
     <SplitDialog/>
     <toasts.ToastList/>
@@ -21,7 +43,32 @@ view Masthead() {
     <hgroup>
       <p class="eyebrow">"Apprentice Hours Reconciliation"</p>
       <h1>{desk.records.apprentice}</h1>
-      <p>"Electrical apprentice at {desk.records.employer}"</p>
+      <p>
+        "Electrical apprentice at {desk.records.employer}"
+        if desk.records == sample_records {
+          " · These are sample records. "
+          <button class="link" on.click={paste_own_records()}>"Paste your own"</button>
+        }
+      </p>
     </hgroup>
+    <tabs.Tabs
+      id="screens"
+      aria-label="Screens"
+      items={Screen.all}
+      selected={@screen}
+      on.select={@screen = value}
+    >
+      view label(item) {
+        {item.label}
+        if item == :records and pasting.is_edited {
+          <span class="badge warning">"Not matched yet"</span>
+        }
+      }
+    </tabs.Tabs>
   </header>
+}
+
+fn paste_own_records() {
+  if not pasting.is_edited { pasting.start_new(Records {}) }
+  @screen = :records
 }

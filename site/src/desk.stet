@@ -21,6 +21,8 @@ fn change<E>(make_change: fn(edit Review) fails E) fails E {
   clear_picks()
 }
 
+pub fn replace_review(review: Review) { change(it => it = copy review) }
+
 pub fn settle(parts: List<Part>, verdict: Verdict) {
   change(it => { it.ledger.settle(parts, verdict) })
 }

@@ -29,3 +29,17 @@ pub fn accounts(tab: BrowserTab) -> List<Text> {
   figures = tab.texts(css(".account dd"))
   [figures[..4].join(" "), figures[4..].join(" ")]
 }
+
+pub fn paste_records(tab: BrowserTab, logbook: Str, timesheets: Str) {
+  tab.click("Paste your own")
+  tab.type("Apprentice", "Ann Lee")
+  tab.type("Employer", "Volt Co.")
+  tab.type(role(:field, "Logbook"), logbook)
+  tab.type(role(:field, "Timesheets"), timesheets)
+}
+
+// Settles a dispute in the way that the page suggests.
+pub fn take_suggestion(tab: BrowserTab, dispute: Str) {
+  tab.click("Settle: {dispute}")
+  tab.click("Record decision")
+}

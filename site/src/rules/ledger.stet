@@ -78,6 +78,10 @@ pub fn Ledger.credit(self, goal: Goal) -> Int { @decisions.sum(it => it.credit(g
 
 pub fn Ledger.on_word_of(self, side: Side) -> Int { @decisions.sum(it => it.on_word_of(side)) }
 
+pub fn Ledger.decided_by_hand(self) -> List<Decision> {
+  @decisions.filter(it => it.verdict.ruling != :paired)
+}
+
 // The hours credited are one side's confirmed hours, and those accepted on the other's word alone.
 // So no unresolved or rejected hour is among them.
 pub proof fn only_confirmed_hours_count(ledger: Ledger) {

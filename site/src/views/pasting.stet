@@ -1,0 +1,169 @@
+// The form in which the two records are pasted.
+import uploads
+import widgets/toasts
+import ../desk
+import ../rules/entries { Side }
+import ../rules/hours { in_words }
+import ../rules/ledger { Ledger }
+import ../rules/program { Kind, Step }
+import ../rules/reading { read_records }
+import ../rules/review { Records, Review }
+import ../sample/sample { sample_records }
+
+const problems_shown = 6
+
+// The draft is kept here, so that it outlasts a look at another tab of the page.
+var draft: Records = desk.records
+
+// A new review takes over none of the decisions of the one that it replaces.
+var is_new = false
+
+pub live is_edited = @is_new or @draft != desk.records
+
+live found = read_records(@draft.logbook, @draft.timesheets)
+live proposed = Review.of(@draft, if @is_new { Ledger([]) } else { desk.ledger })
+
+task follow_the_desk {
+  restart on desk.records
+
+  discard_edits()
+}
+
+fn discard_edits() {
+  @draft = desk.records
+  @is_new = false
+}
+
+pub fn start_new(take records: Records) {
+  @draft = records
+  @is_new = true
+}
+
+pub view RecordsForm(on.done) {
+  fn send() {
+    desk.replace_review(@proposed else return)
+    discard_edits()
+    on.done()
+  }
+
+  <form on.submit={send()}>
+    <header>
+      <h2>"Paste the two records"</h2>
+      <button type="button" on.click={start_new(Records {})}>"Start a new review"</button>
+      <button type="button" on.click={start_new(sample_records)}>"Load the sample"</button>
+    </header>
+    <Particulars/>
+    <div class="boxes">
+      <PasteBox side={:logbook} text={edit @draft.logbook}/>
+      <PasteBox side={:timesheets} text={edit @draft.timesheets}/>
+    </div>
+    <p class="muted">
+      "Copy the rows from a spreadsheet, or separate them with commas. Nothing leaves this browser. "
+      "The kinds of work are: {Kind.all.map(kind => kind.label).join(", ")}. "
+      "One word will do, such as “conduit” or “motors”."
+    </p>
+    <Footer/>
+  </form>
+}
+
+view Particulars() {
+  <div class="particulars">
+    <label>"Apprentice"<input value={edit @draft.apprentice}/></label>
+    <label>"Employer"<input value={edit @draft.employer}/></label>
+    <label>"Training coordinator"<input value={edit @draft.coordinator}/></label>
+    <label>
+      "Applying for"
+      <select value={edit @draft.step}>
+        for step in Step.all { <option value={step.name}>"Step {step.number}"</option> }
+      </select>
+    </label>
+  </div>
+}
+
+table columns_of(side: Side) -> Str {
+  :logbook    => "A line for each day and kind of work: date, kind, hours, notes."
+  :timesheets => "A line for each week and job: week ending, job, hours, pay code."
+}
+
+table example_of(side: Side) -> Str {
+  :logbook    => "7/6/2026, Conduit, 8, Mercy Clinic second floor"
+  :timesheets => "7/12/2026, Mercy Clinic, 40, REG"
+}
+
+view PasteBox(side: Side, edit text: Text) {
+  action open_file(file: File) {
+    queue if running
+
+    match await Files.read_text(file) {
+      some(content) => @text = content
+      none => toasts.show("That file isn't text. Save it as CSV first.", kind: :error)
+    }
+  }
+
+  <div class="box {side.name}">
+    <header>
+      <h3>{side.label}</h3>
+      <uploads.FileButton
+        class="small ghost"
+        accept=".csv,.tsv,.txt"
+        multiple={false}
+        on.files={for file in value { open_file(file) }}
+      >
+        "Open a {side.name} file"
+      </uploads.FileButton>
+    </header>
+    <p class="muted">{columns_of(side)}</p>
+    <textarea
+      aria-label={side.label}
+      placeholder={example_of(side)}
+      spellcheck="false"
+      value={edit @text}
+    ></textarea>
+    <Tally side={side}/>
+  </div>
+}
+
+view Tally(side: Side) {
+  lines = @found.entries.filter(it => it.side() == side)
+  problems = @found.problems.filter(it => it.side == side)
+
+  <p class="tally">
+    "{lines.size.with_noun("entry", "entries")}, {in_words(lines.sum(it => it.hours))}"
+  </p>
+  if not problems.is_empty() {
+    <ul class="problems" role="alert">
+      for problem in problems[..min(problems.size, problems_shown)] key problem.line {
+        <li>"Line {problem.line}: {problem.message}"</li>
+      }
+      if problems.size > problems_shown { <li>"And {problems.size - problems_shown} more."</li> }
+    </ul>
+  }
+}
+
+live obstacle: Text? = if not @found.problems.is_empty() {
+  "Correct the lines listed above, so that no hours are left out."
+} else if @found.entries.is_empty() {
+  "Paste some entries first."
+} else if @draft.apprentice.is_blank() or @draft.employer.is_blank() {
+  "Name the apprentice and the employer."
+} else {
+  none
+}
+
+view Footer() {
+  <footer>
+    <p role="status">{@obstacle else consequence()}</p>
+    if @is_edited {
+      <button type="button" on.click={discard_edits()}>"Discard changes"</button>
+    }
+    <button class="primary" disabled={@obstacle is not none}>"Match the records"</button>
+  </footer>
+}
+
+fn consequence() -> Text {
+  made = desk.ledger.decided_by_hand().size
+  lost = made - (@proposed?.ledger.decided_by_hand().size else 0)
+  if made == 0 { return "" }
+  if lost == 0 { return "Your decisions will be kept." }
+  "This drops {lost.with_noun("decision", "decisions")} of yours{if @is_new { "" } else { ", where the lines have changed" }}."
+}

@@ -1,0 +1,67 @@
+import test_tabs { css, open_tab, role }
+import ../helpers { accounts, paste_records, record, rows_of, take_suggestion, total_confirmed }
+
+with test_tabs
+
+test "his own records replace the sample, and stand against the step that he chose" {
+  tab = open_tab("/")
+  paste_records(tab, "7/6/26\tEMT\t8\n7/7/26\twire\t7.5\n7/13/26\twire\t4", "7/11/26\tDepot\t15.5")
+  tab.type("Applying for", "Step 4")
+  expect tab.texts(css(".tally")) == ["3 entries, 19.5 hours", "1 entry, 15.5 hours"]
+  tab.click("Match the records")
+  expect tab.is_visible("Ann Lee") and tab.is_visible("Step 4 is not earned.")
+  expect accounts(tab) == ["19.50 15.50 0.00 4.00", "15.50 15.50 0.00 0.00"]
+  expect rows_of(tab, ".requirements")[1] == "Wire and cable | 7.50 | 140 | 4.00 | Short"
+}
+
+test "nothing is matched while a line can't be read, or the form is half filled" {
+  tab = open_tab("/")
+  paste_records(tab, "", "")
+  expect tab.is_visible("Paste some entries first.") and tab.is_disabled("Match the records")
+  tab.type(role(:field, "Logbook"), "7/6/26, wire, 8\n7/7/26, wire")
+  expect tab.texts(css(".problems li")) == ["Line 2: The hours are missing."]
+  expect tab.is_disabled("Match the records")
+  tab.type(role(:field, "Logbook"), "7/6/26, wire, 8")
+  tab.type("Employer", "")
+  expect tab.is_visible("Name the apprentice and the employer.")
+}
+
+test "a draft outlasts a look at the review, which it leaves alone" {
+  tab = open_tab("/")
+  paste_records(tab, "7/6/26, wire, 8", "")
+  tab.click("Reconcile")
+  expect total_confirmed(tab) == "763.00" and tab.is_visible("Not matched yet")
+  tab.click("Paste your own")
+  expect tab.value("Apprentice") == "Ann Lee"
+  tab.click("Discard changes")
+  expect tab.value("Apprentice") == "Marisol Vega" and not tab.is_visible("Not matched yet")
+}
+
+test "a late timesheet reopens only its own week" {
+  tab = open_tab("/")
+  take_suggestion(tab, "Entered twice, Week ending Jul 19")
+  tab.click("Settle: Missing timesheet, Week ending Dec 6")
+  record(tab, "Reject these hours")
+  tab.click("Records")
+  expect tab.is_visible("Your decisions will be kept.")
+  tab.type(role(:field, "Timesheets"), "{sample_records.timesheets}12/6/26, Alder Lofts, 16")
+  expect tab.is_visible("This drops 1 decision of yours, where the lines have changed.")
+  tab.click("Match the records")
+  expect accounts(tab) == ["1,006.75 779.00 8.00 219.75", "1,003.00 779.00 0.00 224.00"]
+}
+
+test "loading the sample starts it afresh" {
+  tab = open_tab("/")
+  take_suggestion(tab, "Rounding, Week ending Oct 18")
+  for target in ["Records", "Load the sample", "Match the records"] { tab.click(target) }
+
+  expect total_confirmed(tab) == "763.00"
+}
+
+test "a record can be opened from a file" {
+  tab = open_tab("/")
+  tab.click("Paste your own")
+  tab.add_file("pay.csv", "text/csv", "7/12/26,Depot,40".bytes)
+  tab.type(css(".timesheets input[type=file]"), "pay.csv")
+  expect tab.texts(css(".tally")) == ["0 entries, 0 hours", "1 entry, 40 hours"]
+}
