@@ -48,3 +48,11 @@ thead th { background: var(--card) }
 
 /* Toasts stay clear of the bar for ticked entries, which is along the bottom. */
 .toasts { --toasts-inset: auto 1rem 5.5rem auto }
+
+@page { margin: 0.8in }
+
+@media print {
+  html, body { background: none }
+  .page { padding: 0 }
+  .page:has(.statement) .masthead, .toasts { display: none }
+}

@@ -9,10 +9,12 @@ import ./views/pasting { RecordsForm }
 import ./views/requirements { Overview }
 import ./views/settling { SettleDialog }
 import ./views/splitting { SplitDialog }
+import ./views/statement { Statement }
 
 table Screen | label: Str {
   records    | "Records"
   reconcile  | "Reconcile"
+  statement  | "Statement"
 }
 
 var screen = Screen.reconcile
@@ -29,6 +31,7 @@ view Page() {
             <Docket/>
             <Lists/>
           }
+          :statement => <Statement/>
         }
       </tabs.Panel>
     </main>

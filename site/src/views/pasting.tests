@@ -44,7 +44,7 @@ test "a late timesheet reopens only its own week" {
   record(tab, "Reject these hours")
   tab.click("Records")
   expect tab.is_visible("Your decisions will be kept.")
-  tab.type(role(:field, "Timesheets"), "{sample_records.timesheets}12/6/26, Alder Lofts, 16")
+  tab.paste(role(:field, "Timesheets"), "12/6/26, Alder Lofts, 16\n")
   expect tab.is_visible("This drops 1 decision of yours, where the lines have changed.")
   tab.click("Match the records")
   expect accounts(tab) == ["1,006.75 779.00 8.00 219.75", "1,003.00 779.00 0.00 224.00"]

@@ -1,0 +1,65 @@
+import test_tabs { css, open_tab }
+import ../helpers { record, rows_of, take_suggestion }
+
+with test_tabs
+
+test "three calls and three closed disputes earn the raise, and the statement says how" {
+  tab = open_tab("/")
+  for dispute in ["Missing timesheet, Week ending Dec 6", "Weekend not paid, Week ending Oct 25"] {
+    tab.click("Settle: {dispute}")
+    record(tab, "Accept the logbook", note: "Payroll agrees.")
+  }
+
+  expect tab.is_visible(
+    "It will be earned once the open disputes are settled, whichever side is right."
+  )
+  take_suggestion(tab, "Slipped date, Weeks ending Aug 16 and Aug 23")
+  take_suggestion(tab, "Rounding, Week ending Oct 18")
+  expect tab.is_visible(
+    "The confirmed hours fall short by 15 hours in motors and controls and 10 hours in all work."
+  )
+  take_suggestion(tab, "Lunch breaks logged, Week ending Sep 20")
+  tab.click("Settle: Day not logged, Week ending Nov 8")
+  record(tab, "Accept the timesheets", note: "She was in the shop.")
+  tab.type("Kind of work for the extra 8 hours", "Other site work")
+  tab.click("Record decision")
+
+  tab.click("Statement")
+  expect tab.texts(css(".finding")) == [
+    "Step 3 is earned. The confirmed hours meet every requirement. The unresolved hours are not counted, and are not needed.",
+  ]
+
+  expect rows_of(tab, ".requirements")[7] == "All work | 954.00 | 900 | 58.00 | Met"
+  expect rows_of(tab, ".two-records")
+    == ["Logbook | 946.00 | 2.75 | 58.00 | 1,006.75", "Timesheets | 931.00 | 0.00 | 56.00 | 987.00"]
+
+  expect tab.texts(css(".sources")) == [
+    "Of the 954 hours credited, both records show 923, the logbook alone 23, and the timesheets alone 8.",
+  ]
+
+  expect tab.texts(css(".decisions li")) == [
+    "Weeks ending Aug 16 and Aug 23. Logged 80, paid 80. Joined. Credits 8 hours to conduit and raceway, 32 hours to wire and cable, and 40 hours to lighting and devices. One day is dated in the wrong week.",
+    "Week ending Sep 20. Logged 42.5, paid 40. Timesheets accepted. Credits 40 hours to lighting and devices. Unpaid lunch breaks were logged as work.",
+    "Week ending Oct 18. Logged 24.25, paid 24. Timesheets accepted. Credits 24 hours to panels and gear. The difference is rounding.",
+    "Week ending Oct 25. Logged 7, paid 0. Logbook accepted. Credits 7 hours to motors and controls. Payroll agrees.",
+    "Week ending Nov 8. Logged 16, paid 24. Timesheets accepted. Credits 16 hours to motors and controls and 8 hours to other site work. She was in the shop.",
+    "Week ending Dec 6. Logged 16, paid 0. Logbook accepted. Credits 16 hours to fire alarm. Payroll agrees.",
+  ]
+
+  expect tab.count(css(".unresolved li")) == 6
+}
+
+test "an early statement says who it's for, and what could still decide the raise" {
+  tab = open_tab("/")
+  tab.click("Statement")
+  expect tab.texts(css(".particulars dd"))[..4] == [
+    "Marisol Vega",
+    "Harlan & Pike Electric",
+    "Step 3, at 55% of journey rate",
+    "June 22, 2026 to December 20, 2026",
+  ]
+
+  expect tab.texts(css(".unresolved li"))[0]
+    == "Week ending Dec 6. Logged 16, paid 0. Apparent reason: missing timesheet. This could decide the raise."
+  expect tab.count(css(".unresolved i")) == 3
+}
