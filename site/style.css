@@ -23,6 +23,7 @@ h1, h2, h3, h4, p { margin: 0 }
 .page { max-width: 78rem; margin: 0 auto; padding: 1.25rem clamp(0.75rem, 3vw, 2rem) 3rem }
 .masthead { display: flex; flex-wrap: wrap; align-items: end; justify-content: space-between; gap: 0.75rem; margin-bottom: 0.75rem }
 .masthead h1 { font-size: 1.9rem; overflow-wrap: anywhere }
+.history { display: flex; margin-inline-start: auto }
 
 .eyebrow {
   font: 600 0.72rem var(--font-sans);

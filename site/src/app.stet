@@ -1,5 +1,7 @@
+import icons { Icon }
 import widgets/tabs
 import widgets/toasts
+import widgets/tooltips
 import ./desk
 import ./rules/review { Records }
 import ./sample/sample { sample_records }
@@ -23,6 +25,11 @@ view Page() {
   <div class="page">
     <Masthead/>
     <main>
+      if desk.is_save_unreadable {
+        <p class="alert warning" role="alert">
+          "The review that was saved here can't be read, so this is the sample."
+        </p>
+      }
       <tabs.Panel id="screens">
         match @screen {
           :records => <RecordsForm on.done={@screen = :reconcile}/>
@@ -38,6 +45,7 @@ view Page() {
     <SettleDialog/>
     <SplitDialog/>
     <toasts.ToastList/>
+    <tooltips.Tooltips/>
   </div>
 }
 
@@ -54,6 +62,7 @@ view Masthead() {
         }
       </p>
     </hgroup>
+    <HistoryButtons/>
     <tabs.Tabs
       id="screens"
       aria-label="Screens"
@@ -69,6 +78,29 @@ view Masthead() {
       }
     </tabs.Tabs>
   </header>
+}
+
+view HistoryButtons() {
+  <div class="history">
+    <button
+      class="ghost icon"
+      aria-label="Undo the last change"
+      data-tip="Undo the last change"
+      disabled={not desk.can_step_back}
+      on.click={desk.step_back()}
+    >
+      <Icon name={icons.undo_2}/>
+    </button>
+    <button
+      class="ghost icon"
+      aria-label="Redo"
+      data-tip="Redo"
+      disabled={not desk.can_step_forward}
+      on.click={desk.step_forward()}
+    >
+      <Icon name={icons.redo_2}/>
+    </button>
+  </div>
 }
 
 fn paste_own_records() {

@@ -1,23 +1,53 @@
 // The review that's on the coordinator's desk. Other files change it only by the functions here.
+import storage
+import extra/undo { History }
 import ./rules/decision { Decision, Verdict }
 import ./rules/entries { Part }
 import ./rules/review { Review }
 import ./rules/standing { standing_of }
 import ./sample/sample { sample_review }
 
-var current = sample_review()
+live saved =
+  storage.slot("review", sample_review(), area: :unsent, on.outside_change: start_afresh())
+
+var history = History<Review>.new(max_steps: 100)
 
 // The open parts that are ticked in the two lists.
 pub var picked = List<Part>()
 
-pub live records = @current.records
-pub live ledger = @current.ledger
+pub live records = @saved.value.records
+pub live ledger = @saved.value.ledger
 pub live standing = standing_of(@ledger, @records.step)
+pub live can_step_back = @history.can_undo()
+pub live can_step_forward = @history.can_redo()
+pub live is_save_unreadable = @saved.is_unreadable
 
-fn change<E>(make_change: fn(edit Review) fails E) fails E {
-  var next = @current
-  make_change(edit next)
-  @current = next
+// After another tab has saved, a step back here would erase its work.
+fn start_afresh() {
+  @history.clear()
+  clear_picks()
+}
+
+fn change<E>(make_change: pure fn(edit Review) fails E) fails E {
+  before = @saved.change(review => {
+    unchanged = copy review
+    make_change(edit review)
+    unchanged
+  })
+
+  if before != @saved.value { @history.record(before) }
+  clear_picks()
+}
+
+pub fn step_back() {
+  var review = copy @saved.value
+  if @history.undo(edit review) { @saved.set(review) }
+  clear_picks()
+}
+
+pub fn step_forward() {
+  var review = copy @saved.value
+  if @history.redo(edit review) { @saved.set(review) }
   clear_picks()
 }
 
@@ -27,7 +57,7 @@ pub fn settle(parts: List<Part>, verdict: Verdict) {
   change(it => { it.ledger.settle(parts, verdict) })
 }
 
-pub fn undo(decision: Decision) { change(it => it.ledger.undo(decision)) }
+pub fn undo_decision(decision: Decision) { change(it => it.ledger.undo(decision)) }
 
 pub fn split(part: Part, first: Int) { change(it => it.ledger.split(part, first)) }
 

@@ -1,4 +1,5 @@
 // What it means to settle some entries: how many hours are confirmed, rejected and credited.
+import json { Json }
 import time
 import ./entries { Part, Side, figure_of, hours_from, hours_on }
 import ./program { Goal, Kind }
@@ -13,6 +14,8 @@ pub type Flaw = no_entries | figures_differ | no_note
 
 pub type Decision { pub readonly parts: List<Part>, pub readonly verdict: Verdict }
   claim flaw_in(@parts, @verdict) is none
+
+pub Decision is Json
 
 fn flaw_in(parts: [Part], verdict: Verdict) -> Flaw? {
   if parts.is_empty() { return :no_entries }

@@ -1,5 +1,6 @@
 // The ledger holds every hour that was pasted. A part is either open or owned by one decision, and
 // it only ever moves between the two.
+import json { Json }
 import ./decision { Decision, Flaw, Verdict, may_credit_twice }
 import ./entries { Entry, Part, Side, hours_on }
 import ./program { Goal }
@@ -12,20 +13,26 @@ pub type Ledger {
   pub readonly decisions: List<Decision>,
 }
   // Each hour of each entry is in just one place, so none is lost and none is used twice.
+  // allow(slow-guard): A pay step has a few hundred entries.
   claim every index, entry in @entries {
     hours_of(@open, index) + @decisions.sum(it => hours_of(it.parts, index)) == entry.hours
   }
-  claim every side: Side {
+  claim every side in Side.all {
     hours_on(@open, side) + @decisions.sum(it => hours_on(it.parts, side)) == pasted(@entries, side)
   }
   // Nor is an hour credited once from each record.
+  // allow(slow-guard): A pay step has a few hundred entries.
   claim every one in @decisions {
     every other in @decisions { not may_credit_twice(one, other) }
   }
   // The open parts have just one possible order, which is what makes an undo exact.
+  // allow(slow-guard): A pay step has a few hundred entries.
   claim is_in_order(@open)
   claim are_parts_of(@open, @entries)
   claim every decision in @decisions { are_parts_of(decision.parts, @entries) }
+
+// A saved ledger is loaded only if those claims hold.
+pub Ledger is Json
 
 fn are_parts_of(parts: [Part], entries: [Entry]) -> Bool {
   parts.all(part => part.index < entries.size and part.entry == entries[part.index])

@@ -1,4 +1,5 @@
 // One apprentice's application for a raise, and the coordinator's work on it.
+import json { Json }
 import ./ledger { Ledger }
 import ./program { Step }
 import ./reading { read_records }
@@ -15,6 +16,7 @@ pub data Records {
 }
 
 pub data Review { records: Records, ledger: Ledger }
+pub Review is Json
 
 // Returns none unless every line can be read, since the totals would leave its hours out.
 pub fn Review.of(take records: Records, earlier: Ledger) -> Review? {

@@ -125,7 +125,7 @@ view Outcome(decision: Decision) {
     <button
       class="link"
       aria-label="Undo: {ruling}, {weeks_in_words(decision.parts)}"
-      on.click={desk.undo(decision)}
+      on.click={desk.undo_decision(decision)}
     >
       "Undo"
     </button>

@@ -1,0 +1,51 @@
+import json
+import test_tabs { open_tab, role, wait }
+import ./helpers { paste_records, take_suggestion, total_confirmed }
+
+with test_tabs
+
+const rounding = "Rounding, Week ending Oct 18"
+
+test "the work is still there after a reload" {
+  tab = open_tab("/")
+  take_suggestion(tab, rounding)
+  tab.reload()
+  expect total_confirmed(tab) == "787.00"
+}
+
+test "any change can be taken back and made again, even a new paste" {
+  tab = open_tab("/")
+  take_suggestion(tab, rounding)
+  paste_records(tab, "7/6/26, wire, 8", "7/12/26, Depot, 8")
+  tab.click("Match the records")
+  expect total_confirmed(tab) == "8.00" and tab.is_visible("The two records agree in every week.")
+  tab.click("Undo the last change")
+  expect total_confirmed(tab) == "787.00"
+  tab.click("Undo the last change")
+  expect total_confirmed(tab) == "763.00" and tab.is_disabled("Undo the last change")
+  tab.click("Redo")
+  expect total_confirmed(tab) == "787.00"
+}
+
+test "two tabs can't both credit one dispute, or undo each other's work" {
+  (one, other) = (open_tab("/"), open_tab("/"))
+  take_suggestion(one, "Entered twice, Week ending Jul 19")
+  one.click("Settle: {rounding}")
+  take_suggestion(other, rounding)
+  wait(1s)
+  expect one.is_visible("These entries have been changed in another tab.")
+  expect one.is_disabled("Record decision")
+  one.click("Cancel")
+  expect total_confirmed(one) == "787.00" and one.is_disabled("Undo the last change")
+}
+
+test "a saved review whose hours don't add up isn't loaded" {
+  text = json.encode(sample_review())
+  expect json.try_decode<Review>(text) == sample_review()
+  damaged = text.replace(`"start":0,"hours":700`, `"start":0,"hours":900`)
+  expect damaged != text and json.try_decode<Review>(damaged) is none
+
+  tab = open_tab("/")
+  tab.store(:unsent, "review", damaged)
+  expect tab.has_text(role(:alert), "can't be read")
+}
