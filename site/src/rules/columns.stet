@@ -9,6 +9,7 @@ pub data Columns {
   hours: Size = 2,
   remark: Size = 3,
   count: Size = 4,
+  has_remark_heading: Bool = false,
   dates_start_weeks: Bool = false,
 }
 
@@ -27,6 +28,11 @@ table subject_words(side: Side) -> List<Str> {
   :timesheets => ["job", "project", "site", "customer"]
 }
 
+table remark_words(side: Side) -> List<Str> {
+  :logbook    => ["note", "notes", "remarks", "description", "job"]
+  :timesheets => ["code", "type", "earning", "memo", "note", "notes", "description"]
+}
+
 // Returns none if the row isn't a row of headings.
 pub fn read_headings(cells: [Text], side: Side) -> Columns? {
   if cells.any(cell => cell.bytes.any(byte => byte.is_digit())) { return none }
@@ -38,13 +44,15 @@ pub fn read_headings(cells: [Text], side: Side) -> Columns? {
 
   subject = find_heading(cells, subject_words(side))
     else fail BadRow { message: "One of the headings has to be “{subject_words(side)[0]}”." }
-  remark = find_heading(cells, ["note", "notes", "memo", "remarks", "description", "code"])
+  others = cells.map(cell => if cell == cells[subject] { "" } else { "{cell}" })
+  remark = find_heading(others, remark_words(side))
   Columns {
     date,
     subject,
     hours,
     remark: remark else cells.size,
     count: cells.size,
+    has_remark_heading: remark is not none,
     dates_start_weeks: ["week of", "start", "beginning"].any(
       it => cells[date].lower_ascii().contains(it)
     ),

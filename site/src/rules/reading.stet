@@ -69,8 +69,7 @@ fn Reading.add_row(edit self, side: Side, row: [Text], edit layout: Columns) {
 fn read_entry(side: Side, cells: [Text], layout: Columns) -> Entry? {
   written = date_in(cell_at(cells, layout.date))
   remark = layout.remark_in(cells)
-  if layout.remark == layout.hours + 1
-      and read_hours(cell_at(cells, layout.remark)) is some(1..=99_00) {
+  if has_stray_figure(cells, layout) {
     fail BadRow { message: "There are two figures for the hours. Write one, such as 7.5." }
   }
 
@@ -96,6 +95,13 @@ fn read_entry(side: Side, cells: [Text], layout: Columns) -> Entry? {
     job: if subject.is_empty() { "No job" } else { subject },
     remark,
   }
+}
+
+// A number after the hours, under no heading, may be overtime or the end of "7,5".
+fn has_stray_figure(cells: [Text], layout: Columns) -> Bool {
+  next = layout.hours + 1
+  is_unnamed = next >= layout.count or (next == layout.remark and not layout.has_remark_heading)
+  is_unnamed and read_hours(cell_at(cells, next)) is some(1..=99_00)
 }
 
 fn date_in(cell: Str) -> Date {

@@ -63,3 +63,9 @@ test "the hours that are read add up to those that were written" (days: List<(u8
 test "no text makes the reader panic" (logbook: Text, timesheets: Text) {
   _ = read_records(logbook, timesheets)
 }
+
+test "a payroll report may have numbers for pay codes, and a code for the job too" {
+  found =
+    read_records("", "W/E,Job code,Hours,Pay type\n7/12/26,2417,32,01\n7/12/26,2417,8,Holiday")
+  expect found.entries.map(it => it.source) == [:worked, :leave]
+}
