@@ -15,10 +15,13 @@ const problems_shown = 6
 // The draft is kept here, so that it outlasts a look at another tab of the page.
 var draft: Records = desk.records
 
+// What the draft was before he began to edit it.
+var original: Records = desk.records
+
 // A new review takes over none of the decisions of the one that it replaces.
 var is_new = false
 
-pub live is_edited = @is_new or @draft != desk.records
+pub live is_edited = @is_new or @draft != @original
 
 live found = read_records(@draft.logbook, @draft.timesheets)
 live proposed = Review.of(@draft, if @is_new { Ledger([]) } else { desk.ledger })
@@ -26,11 +29,12 @@ live proposed = Review.of(@draft, if @is_new { Ledger([]) } else { desk.ledger }
 task follow_the_desk {
   restart on desk.records
 
-  discard_edits()
+  if not @is_edited { discard_edits() }
 }
 
 fn discard_edits() {
   @draft = desk.records
+  @original = desk.records
   @is_new = false
 }
 
@@ -114,6 +118,7 @@ view PasteBox(side: Side, edit text: Text) {
     </header>
     <p class="muted">{columns_of(side)}</p>
     <textarea
+      id="pasted-{side.name}"
       aria-label={side.label}
       placeholder={example_of(side)}
       spellcheck="false"
@@ -133,11 +138,22 @@ view Tally(side: Side) {
   if not problems.is_empty() {
     <ul class="problems" role="alert">
       for problem in problems[..min(problems.size, problems_shown)] key problem.line {
-        <li>"Line {problem.line}: {problem.message}"</li>
+        <li>
+          <button type="button" class="link" on.click={go_to_line(side, problem.line)}>
+            "Line {problem.line}"
+          </button>
+          ": {problem.message}"
+        </li>
       }
       if problems.size > problems_shown { <li>"And {problems.size - problems_shown} more."</li> }
     </ul>
   }
+}
+
+fn go_to_line(side: Side, line: Int) {
+  lines = if side == :logbook { @draft.logbook.lines() } else { @draft.timesheets.lines() }
+  Window.focus("pasted-{side.name}")
+  Window.place_caret("pasted-{side.name}", lines[..min(line, lines.size)].join("\n"))
 }
 
 live obstacle: Text? = if not @found.problems.is_empty() {

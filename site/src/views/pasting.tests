@@ -65,3 +65,23 @@ test "a record can be opened from a file" {
   tab.type(css(".timesheets input[type=file]"), "pay.csv")
   expect tab.texts(css(".tally")) == ["0 entries, 0 hours", "1 entry, 40 hours"]
 }
+
+test "a bad line's number leads to that line" {
+  tab = open_tab("/")
+  paste_records(tab, "7/6/26, wire\n7/7/26, wire, 8", "")
+  tab.click("Line 1")
+  for key in [",", "4"] { tab.press(key) }
+
+  expect tab.texts(css(".tally"))[0] == "2 entries, 12 hours"
+}
+
+test "the form follows an undone paste, unless it has edits that would be lost" {
+  tab = open_tab("/")
+  paste_records(tab, "7/6/26, wire, 8", "")
+  for target in ["Match the records", "Records", "Undo the last change"] { tab.click(target) }
+
+  expect tab.value("Apprentice") == "Marisol Vega"
+  tab.type("Apprentice", "Bo")
+  tab.click("Redo")
+  expect tab.value("Apprentice") == "Bo"
+}
