@@ -3,11 +3,11 @@ import widgets/dialog
 import widgets/toasts
 import ../desk
 import ../rules/advice { main_kind, weeks_in_words }
-import ../rules/decision { Decision, Ruling, Verdict, figures_agree }
+import ../rules/decision { Decision, Ruling, Verdict }
+import ../rules/drafts { Draft, draft_of, relies_on_a_repeat, rulings_for }
 import ../rules/entries { Part, Side, figure_of, on_side }
 import ../rules/findings { credit_in_words }
 import ../rules/hours { in_words, short_figure }
-import ../rules/ledger { Refusal }
 import ../rules/program { Kind }
 import ./entry_line { EntryLine }
 
@@ -55,7 +55,7 @@ view VerdictForm(parts: List<Part>, suggested: Verdict?) {
   live credited = @ruling?.figure(parts) else 0
   live gain = @credited - figure_of(parts, :logbook)
   live adjusted = if @gain > 0 { @gainer } else { some(@loser) }
-  live draft = draft_of(parts, @ruling, @adjusted, @note.trim())
+  live draft = draft_of(desk.ledger, parts, @ruling, @adjusted, @note.trim())
 
   fn choose(chosen: Ruling) {
     // The suggested note would be a false reason for any other ruling.
@@ -77,16 +77,12 @@ view VerdictForm(parts: List<Part>, suggested: Verdict?) {
   <form on.submit={send()}>
     <div class="rulings" role="radiogroup" aria-label="Figure to credit">
       for option in rulings_for(parts) key option {
-        <label>
-          <input
-            type="radio"
-            name="ruling"
-            aria-label={label_of(option)}
-            checked={@ruling == option}
-            on.change={choose(option)}
-          />
-          <span>{label_of(option)}<b>{in_words(option.figure(parts))}</b></span>
-        </label>
+        <Choice
+          ruling={option}
+          parts={parts}
+          is_chosen={@ruling == option}
+          on.choose={choose(option)}
+        />
       }
     </div>
     logged_kinds = Kind.all.filter(kind => parts.any(part => part.entry.kind() == kind))
@@ -118,6 +114,19 @@ view VerdictForm(parts: List<Part>, suggested: Verdict?) {
   </form>
 }
 
+view Choice(ruling: Ruling, parts: List<Part>, is_chosen: Bool, on.choose) {
+  <label>
+    <input
+      type="radio"
+      name="ruling"
+      aria-label={label_of(ruling)}
+      checked={is_chosen}
+      on.change={on.choose()}
+    />
+    <span>{label_of(ruling)}<b>{in_words(ruling.figure(parts))}</b></span>
+  </label>
+}
+
 view Feedback(draft: Draft, was_sent: Bool) {
   match draft {
     :ready(decision) => <Effect decision={decision}/>
@@ -141,12 +150,11 @@ view Effect(decision: Decision) {
       </p>
     }
   </div>
-}
-
-fn rulings_for(parts: [Part]) -> List<Ruling> {
-  if figures_agree(parts) { return [:joined, :rejected] }
-  sides = Side.all.filter(side => figure_of(parts, side) > 0)
-  sides.map(side => Ruling.accepted(side)) + [Ruling.rejected]
+  if relies_on_a_repeat(desk.ledger, decision) {
+    <p class="alert warning">
+      "This counts a line that repeats another. Check that both were worked."
+    </p>
+  }
 }
 
 table label_of(ruling: Ruling) -> Text {
@@ -155,35 +163,3 @@ table label_of(ruling: Ruling) -> Text {
   :accepted(:timesheets) => "Accept the timesheets"
   :rejected              => "Reject these hours"
 }
-
-// A decision that only lacks its note can already be previewed.
-type Draft = ready(Decision) | needs_note(Decision) | incomplete(Text) | refused(Text)
-
-// The ledger is asked before the form is complete, so that a refusal comes before a note is
-// written.
-fn draft_of(parts: [Part], chosen: Ruling?, kind: Kind?, note: Str) -> Draft {
-  ruling = chosen else return :incomplete("Choose which figure to credit.")
-  lacks_note = note.is_blank() and ruling != :joined
-  verdict = Verdict {
-    ruling,
-    adjusted: kind else :other,
-    note: if lacks_note { "…" } else { note },
-  }
-
-  decision = desk.ledger.propose(parts, verdict) catch error {
-    if error is Refusal(:credited_on_other_side) { return :refused(twice_warning) }
-    return :refused("These entries have been changed in another tab.")
-  }
-
-  if kind is none {
-    return :incomplete("Choose the kind of work for the extra hours.")
-  }
-
-  if lacks_note { :needs_note(decision) } else { :ready(decision) }
-}
-
-const twice_warning = """
-  That might credit the same hours twice. Hours in this week or one beside it were already accepted
-  from the other record alone. Undo that decision, and settle the entries together. If the hours
-  really are different, have the missing line added to its record.
-  """

@@ -1,5 +1,5 @@
 import test_tabs { css, open_tab, role }
-import ../helpers { confirmed, record, total_confirmed }
+import ../helpers { confirmed, paste_records, record, total_confirmed }
 
 with test_tabs
 
@@ -64,4 +64,24 @@ test "a dialog that's abandoned changes nothing, and leaves nothing for the next
   tab.click("Settle: Weekend not paid, Week ending Oct 25")
   expect tab.value("Note for the statement") == ""
   expect not tab.is_checked(role(:radio, "Accept the logbook"))
+}
+
+test "crediting a repeated line comes with a warning" {
+  tab = open_tab("/")
+  warning = "This counts a line that repeats another. Check that both were worked."
+  tab.click("Settle: Entered twice, Week ending Jul 19")
+  expect not tab.is_visible(warning)
+  tab.click(role(:radio, "Accept the logbook"))
+  expect tab.is_visible(warning)
+}
+
+test "he chooses which kind of work loses the rejected hours" {
+  tab = open_tab("/")
+  paste_records(tab, "7/6/26, pipe, 8\n7/7/26, wire, 6", "7/12/26, Depot, 11")
+  tab.click("Match the records")
+  tab.click("Settle: No clear reason, Week ending Jul 12")
+  tab.click(role(:radio, "Accept the timesheets"))
+  tab.type("Take the 3 hours first from", "Wire and cable")
+  record(tab, "Accept the timesheets")
+  expect confirmed(tab)[..2] == ["8.00", "3.00"]
 }

@@ -1,0 +1,50 @@
+// A decision that the coordinator is still filling in.
+import ./decision { Decision, Ruling, Verdict, figures_agree }
+import ./entries { Part, Side, figure_of }
+import ./ledger { Ledger, Refusal }
+import ./pairing { is_repeat }
+import ./program { Kind }
+
+pub fn rulings_for(parts: [Part]) -> List<Ruling> {
+  if figures_agree(parts) { return [:joined, :rejected] }
+  sides = Side.all.filter(side => figure_of(parts, side) > 0)
+  sides.map(side => Ruling.accepted(side)) + [Ruling.rejected]
+}
+
+// A decision that only lacks its note can already be previewed.
+pub type Draft = ready(Decision) | needs_note(Decision) | incomplete(Text) | refused(Text)
+
+// The ledger is asked before the form is complete, so that a refusal comes before a note is
+// written.
+pub fn draft_of(ledger: Ledger, parts: [Part], chosen: Ruling?, kind: Kind?, note: Str) -> Draft {
+  ruling = chosen else return :incomplete("Choose which figure to credit.")
+  lacks_note = note.is_blank() and ruling != :joined
+  verdict = Verdict {
+    ruling,
+    adjusted: kind else :other,
+    note: if lacks_note { "…" } else { note },
+  }
+
+  decision = ledger.propose(parts, verdict) catch error {
+    if error is Refusal(:credited_on_other_side) { return :refused(twice_warning) }
+    return :refused("These entries have been changed in another tab.")
+  }
+
+  if kind is none {
+    return :incomplete("Choose the kind of work for the extra hours.")
+  }
+
+  if lacks_note { :needs_note(decision) } else { :ready(decision) }
+}
+
+const twice_warning = """
+  That might credit the same hours twice. Hours in this week or one beside it were already accepted
+  from the other record alone. Undo that decision, and settle the entries together. If the hours
+  really are different, have the missing line added to its record.
+  """
+
+// Two equal lines on one date may both be real, so this is a warning and not a refusal.
+pub fn relies_on_a_repeat(ledger: Ledger, decision: Decision) -> Bool {
+  originals = decision.parts.filter(part => not is_repeat(ledger.entries, part))
+  Side.all.any(side => decision.confirmed(side) > figure_of(originals, side))
+}
