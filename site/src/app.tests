@@ -28,5 +28,20 @@ test "fire alarm's bar stops short of the line, and its unresolved hours cross i
   tab = open_tab("/")
   (part, style) =
     each(("confirmed", "width: 60%"), ("minimum", "left: 70%"), ("unresolved", "width: 79%"))
-  expect tab.attribute(css("tr:nth-child(6) .bar .{part}"), "style")?.contains(style) == true
+  expect tab.attribute(css("tr:nth-child(6) .bar-cell .{part}"), "style")?.contains(style) == true
+}
+
+test "every screen fits a phone" {
+  tab = open_tab("/")
+  tab.resize(360, 800)
+  for name in ["Records", "Reconcile", "Statement"] {
+    tab.click(name)
+    expect not tab.overflows_horizontally(css("html"))
+  }
+}
+
+test "clicking and typing at random never breaks the page" {
+  set_time_limit(120s)
+  tab = open_tab("/")
+  tab.run_random_steps(150)
 }

@@ -29,6 +29,7 @@ pub type Ledger {
   // allow(slow-guard): A pay step has a few hundred entries.
   claim is_in_order(@open)
   claim are_parts_of(@open, @entries)
+  // allow(slow-guard): This looks at each part only once.
   claim every decision in @decisions { are_parts_of(decision.parts, @entries) }
 
 // A saved ledger is loaded only if those claims hold.

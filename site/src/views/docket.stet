@@ -26,7 +26,7 @@ pub view Docket() {
   <div class="routine">
     <Routine
       class="to-close"
-      title="Then close these"
+      title={if calls.is_empty() { "Close these" } else { "Then close these" }}
       disputes={desk.standing.with_urgency(:close)}
     >
       "Their hours are needed, but either figure will do."

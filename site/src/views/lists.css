@@ -40,7 +40,7 @@
 .entries { display: grid; grid-row: 1; align-content: center; padding: 0.45rem 0.4rem }
 .logbook { grid-column: 1 }
 .timesheets { grid-column: 3 }
-.line { display: flex; align-items: center; gap: 0.5rem; padding: 0.15rem 0.5rem 0.15rem 2rem }
+.line { display: flex; align-items: start; gap: 0.5rem; padding: 0.15rem 0.5rem 0.15rem 2rem }
 .pickable { margin: 0; padding-inline-start: 0.5rem; border-radius: var(--radius); cursor: pointer }
 .pickable:hover { background: var(--muted) }
 .pickable:has(:checked) { background: var(--ink-tint) }

@@ -1,15 +1,17 @@
 // The logbook and the timesheets, side by side.
 import time { Date }
 import ../desk
-import ../rules/advice { title_of, weeks_in_words }
+import ../rules/advice { suggestion, title_of, weeks_in_words }
 import ../rules/dates { month_and_day }
 import ../rules/decision { Decision }
+import ../rules/disputes { Dispute }
 import ../rules/entries { Part, Side, hours_on, on_side }
 import ../rules/findings { credit_in_words, ruling_in_words }
 import ../rules/hours { figure, short_figure }
 import ../rules/matches { Match, State, in_disputed_weeks, line_up, week_states }
 import ./entry_line { EntryLine }
 import ./picking { PickBar, PickableLine }
+import ./settling { start_settling }
 
 var wants_all_weeks = false
 
@@ -95,7 +97,7 @@ view MatchRow(found: Match) {
         "{short_figure(logged)} {if logged == paid { "=" } else { "≠" }} {short_figure(paid)}"
       </p>
       match found {
-        :open(ranked) => <p class="state">{title_of(ranked.dispute.reason)}</p>
+        :open(ranked) => <Pending dispute={ranked.dispute}/>
         :settled(decision) => <Outcome decision={decision}/>
       }
     </div>
@@ -115,6 +117,21 @@ view MatchRow(found: Match) {
       <p class="note"><b>{credit_in_words(decision)}</b>" {decision.verdict.note}"</p>
     }
   </li>
+}
+
+view Pending(dispute: Dispute) {
+  title = title_of(dispute.reason)
+
+  <p class="state">
+    <span>{title}</span>
+    <button
+      class="link"
+      aria-label="Settle these entries: {title}, {weeks_in_words(dispute.parts)}"
+      on.click={start_settling(dispute.parts, suggestion(dispute))}
+    >
+      "Settle…"
+    </button>
+  </p>
 }
 
 view Outcome(decision: Decision) {

@@ -31,7 +31,7 @@ test "the strip marks the weeks that matter, and leads to a pairing that can be 
   tab.click("Jun 28: Paired")
   tab.click("Undo: Paired, Week ending Jun 28")
   expect total_confirmed(tab) == "723.00"
-  tab.click("Settle: The totals agree, Week ending Jun 28")
+  tab.click("Settle these entries: The totals agree, Week ending Jun 28")
   tab.click("Record decision")
   expect total_confirmed(tab) == "763.00"
 }

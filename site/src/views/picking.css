@@ -16,3 +16,11 @@
 
 p { display: flex; flex: 1 1 20rem; flex-wrap: wrap; gap: 0 1.25rem }
 .muted { color: #c9d6e8 }
+button { color: #fff; background: #ffffff24 }
+button.ghost { background: none }
+button:enabled:hover { background: #ffffff3d }
+button.primary, button.primary:enabled:hover { color: #162a45; background: #fff; font-weight: 600 }
+
+@media (max-width: 30rem) {
+  .pick-bar, button { padding-inline: 0.55rem }
+}

@@ -28,6 +28,9 @@
 .unresolved { background: repeating-linear-gradient(135deg, var(--pending) 0 2px, var(--pending-tint) 2px 5px) }
 i.minimum { width: 2px; background: var(--foreground); outline: 1px solid var(--card) }
 
+.summary { float: left; width: 100%; font-size: 0.8rem; font-weight: 400; color: var(--muted-foreground) }
+.summary .bar { width: 12.5rem; margin-block: 0.4rem }
+
 @media (max-width: 68rem) {
   .overview { grid-template-columns: minmax(0, 1fr); padding-inline: 1rem }
 }

@@ -51,10 +51,16 @@ pub view Overview() {
 pub view RequirementsTable(has_bars: Bool) {
   live columns = [
     column("work", "Kind of work", sortable: false),
-    column("bar", "Progress", hidden: not has_bars, cell_class: "bar-cell", has_data: false),
-    column("confirmed", "Confirmed", sortable: false),
-    column("required", "Required", sortable: false),
-    column("unresolved", "Unresolved", sortable: false),
+    column(
+      "bar",
+      "Progress",
+      hidden: not has_bars,
+      cell_class: "bar-cell wide-only",
+      has_data: false,
+    ),
+    column("confirmed", "Confirmed", sortable: false, cell_class: "wide-only"),
+    column("required", "Required", sortable: false, cell_class: "wide-only"),
+    column("unresolved", "Unresolved", sortable: false, cell_class: "wide-only"),
     column("status", "Standing", sortable: false, cell_class: "card-top"),
   ]
 
@@ -70,10 +76,21 @@ pub view RequirementsTable(has_bars: Bool) {
         "status" => <span class="outlook {line.outlook.name}" class.muted={line.required == 0}>
           {line.status}
         </span>
-        else => "{line.work}"
+        else => <Work line={line} has_bar={has_bars and line.required > 0}/>
       }
     }
   </data_table.Table>
+}
+
+// A phone has no room for the middle columns, so their figures go under the name.
+view Work(line: Line, has_bar: Bool) {
+  "{line.work}"
+  <span class="summary narrow-only">
+    if has_bar { <Bar line={line}/> }
+    "{short_figure(line.confirmed)}"
+    if line.required > 0 { " of {short_figure(line.required)}" }
+    ", {short_figure(line.unresolved)} unresolved"
+  </span>
 }
 
 // Every bar has its minimum at this percentage of its width, so one line runs down through them

@@ -128,5 +128,6 @@ view Unresolved() {
 
 view Subject(parts: List<Part>) {
   <b>"{weeks_in_words(parts)}."</b>
-  " Logged {short_figure(hours_on(parts, :logbook))}, paid {short_figure(hours_on(parts, :timesheets))}. "
+  " Hours at issue: {short_figure(hours_on(parts, :logbook))} logged, "
+  "{short_figure(hours_on(parts, :timesheets))} paid. "
 }
