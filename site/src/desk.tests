@@ -1,6 +1,8 @@
 import json
 import test_tabs { open_tab, role, wait }
+import time
 import ./helpers { paste_records, take_suggestion, total_confirmed }
+import ./rules/dates { days_after }
 
 with test_tabs
 
@@ -48,4 +50,22 @@ test "a saved review whose hours don't add up isn't loaded" {
   tab = open_tab("/")
   tab.store(:unsent, "review", damaged)
   expect tab.has_text(role(:alert), "can't be read")
+}
+
+test "five years of records can be pasted, settled and reloaded" {
+  set_time_limit(120s)
+  monday = time.Date { year: 2026, month: 7, day: 6 }
+  var days = "", weeks = ""
+  for week in 0..260 {
+    for day in 0..5 { days += "{days_after(monday, week * 7 + day)}, wire, 8\n" }
+
+    weeks += "{days_after(monday, week * 7 + 6)}, Depot, {if week == 0 { 39 } else if week % 4 == 0 { 37 } else { 40 }}\n"
+  }
+
+  tab = open_tab("/")
+  paste_records(tab, days, weeks)
+  tab.click("Match the records")
+  take_suggestion(tab, "Rounding, Week ending Jul 12")
+  tab.reload()
+  expect total_confirmed(tab) == "7,839.00"
 }

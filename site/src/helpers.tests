@@ -34,8 +34,8 @@ pub fn paste_records(tab: BrowserTab, logbook: Str, timesheets: Str) {
   tab.click("Paste your own")
   tab.type("Apprentice", "Ann Lee")
   tab.type("Employer", "Volt Co.")
-  tab.type(role(:field, "Logbook"), logbook)
-  tab.type(role(:field, "Timesheets"), timesheets)
+  tab.paste(role(:field, "Logbook"), logbook)
+  tab.paste(role(:field, "Timesheets"), timesheets)
 }
 
 // Settles a dispute in the way that the page suggests.

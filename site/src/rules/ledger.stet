@@ -1,9 +1,9 @@
 // The ledger holds every hour that was pasted. A part is either open or owned by one decision, and
 // it only ever moves between the two.
 import json { Json }
-import ./decision { Decision, Flaw, Verdict, may_credit_twice }
+import ./decision { Decision, Flaw, Verdict, kinds_add_up, may_credit_twice }
 import ./entries { Entry, Part, Side, hours_on }
-import ./program { Goal }
+import ./program { Goal, Kind }
 
 pub type Refusal = not_open | credited_on_other_side | split_out_of_range
 
@@ -95,6 +95,12 @@ pub fn Ledger.decided_by_hand(self) -> List<Decision> {
 pub proof fn only_confirmed_hours_count(ledger: Ledger) {
   claim ledger.credit(:total) == ledger.account(:logbook).confirmed + ledger.on_word_of(:timesheets)
   claim ledger.credit(:total) == ledger.account(:timesheets).confirmed + ledger.on_word_of(:logbook)
+}
+
+// Nor can an unresolved hour reach the total for one kind of work.
+pub proof fn open_parts_count_for_nothing(one: Ledger, another: Ledger, goal: Goal) {
+  claim if one.decisions == another.decisions { one.credit(goal) == another.credit(goal) }
+  claim if one.decisions.is_empty() { one.credit(goal) == 0 }
 }
 
 // Returns the decision that `settle` would make.
