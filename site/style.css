@@ -21,7 +21,16 @@ h1, h2, h3 { font-family: var(--font-heading); letter-spacing: 0 }
 h1, h2, h3, h4, p { margin: 0 }
 
 .page { max-width: 78rem; margin: 0 auto; padding: 1.25rem clamp(0.75rem, 3vw, 2rem) 3rem }
-.masthead { display: flex; flex-wrap: wrap; align-items: end; justify-content: space-between; gap: 0.75rem; margin-bottom: 0.75rem }
+
+.masthead {
+  display: flex;
+  flex-wrap: wrap;
+  align-items: end;
+  justify-content: space-between;
+  gap: 0.75rem;
+  margin-bottom: 0.75rem;
+}
+
 .masthead h1 { font-size: 1.9rem; overflow-wrap: anywhere }
 .history { display: flex; margin-inline-start: auto }
 
@@ -39,11 +48,26 @@ thead th { background: var(--card) }
 .totaled tbody tr:last-child > * { font-weight: 700 }
 .bar-cell { width: 32% }
 
-.heading { display: flex; flex-wrap: wrap; align-items: baseline; gap: 0.1rem 0.75rem; margin: 1.5rem 0 0.6rem }
+.heading {
+  display: flex;
+  flex-wrap: wrap;
+  align-items: baseline;
+  gap: 0.1rem 0.75rem;
+  margin: 1.5rem 0 0.6rem;
+}
+
 .heading h2 { font-size: 1.3rem }
 .heading p { color: var(--muted-foreground) }
 
-.legend { display: flex; flex-wrap: wrap; gap: 0.25rem 1.25rem; margin-top: 0.6rem; font-size: 0.8rem; color: var(--muted-foreground) }
+.legend {
+  display: flex;
+  flex-wrap: wrap;
+  gap: 0.25rem 1.25rem;
+  margin-top: 0.6rem;
+  font-size: 0.8rem;
+  color: var(--muted-foreground);
+}
+
 .legend span { display: flex; align-items: center; gap: 0.4rem }
 :where(.legend) i { width: 1.1rem; height: 0.7rem }
 

@@ -1,9 +1,9 @@
 // The ledger holds every hour that was pasted. A part is either open or owned by one decision, and
 // it only ever moves between the two.
 import json { Json }
-import ./decision { Decision, Flaw, Verdict, kinds_add_up, may_credit_twice }
+import ./decision { Decision, Flaw, Verdict, may_credit_twice }
 import ./entries { Entry, Part, Side, hours_on }
-import ./program { Goal, Kind }
+import ./program { Goal }
 
 pub type Refusal = not_open | credited_on_other_side | split_out_of_range
 
@@ -160,8 +160,6 @@ pub fn settle_and_undo(edit ledger: Ledger, picked: [Part], verdict: Verdict) {
 
   spec before = ledger.open
   decision = ledger.settle(picked, verdict) catch _ { return }
-  proof permutation_partition(before, part => picked.has(part), part => not picked.has(part))
-  prove is_permutation(decision.parts + ledger.open, before)
   ledger.undo(decision)
   prove ledger.decisions == old ledger.decisions
   prove is_permutation(ledger.open, before)

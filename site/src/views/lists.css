@@ -18,25 +18,59 @@
   /* This puts the day under the month. */
   word-spacing: 3rem;
 }
+
 .weeks .paired { background: var(--card) }
 .weeks .deciding { color: var(--card); background: var(--urgent); font-weight: 700 }
 .weeks button:hover { outline: 1px solid var(--tone) }
 .legend i { background: var(--tone) }
 
-.accounts, .matches li { display: grid; grid-template-columns: minmax(0, 6fr) 13.5rem minmax(0, 5fr) }
-.accounts { margin-top: 0.9rem; background: var(--card); border: 1px solid var(--border); border-bottom: 2px solid var(--ink) }
-.account { display: flex; flex-wrap: wrap; align-items: center; justify-content: space-between; gap: 0 0.75rem; padding: 0.6rem 0.9rem }
+.accounts, .matches li {
+  display: grid;
+  grid-template-columns: minmax(0, 6fr) 13.5rem minmax(0, 5fr);
+}
+
+.accounts {
+  margin-top: 0.9rem;
+  background: var(--card);
+  border: 1px solid var(--border);
+  border-bottom: 2px solid var(--ink);
+}
+
+.account {
+  display: flex;
+  flex-wrap: wrap;
+  align-items: center;
+  justify-content: space-between;
+  gap: 0 0.75rem;
+  padding: 0.6rem 0.9rem;
+}
+
 .account:last-child { grid-column: -2 }
 .account h3 { font-size: 1.15rem }
 .account dl { display: flex; margin: 0; font-variant-numeric: tabular-nums }
 .account dl div { display: flex; flex-direction: column-reverse; text-align: end }
 .account dt { margin: 0; font-size: 0.72rem; font-weight: 400; color: var(--muted-foreground) }
 .account dd { margin: 0; font-weight: 700 }
-.account div + div dd::before { content: "+"; margin-inline: 0.5rem; font-weight: 400; color: var(--muted-foreground) }
+
+.account div + div dd::before {
+  content: "+";
+  margin-inline: 0.5rem;
+  font-weight: 400;
+  color: var(--muted-foreground);
+}
+
 .account dl div:nth-child(2) dd::before { content: "=" }
 
 .matches { margin: 0; padding: 0; list-style: none; outline: none }
-.matches li { margin: 0; background: var(--card); border: 1px solid var(--border); border-top: 0; scroll-margin-top: 5rem }
+
+.matches li {
+  margin: 0;
+  background: var(--card);
+  border: 1px solid var(--border);
+  border-top: 0;
+  scroll-margin-top: 5rem;
+}
+
 .entries { display: grid; grid-row: 1; align-content: center; padding: 0.45rem 0.4rem }
 .logbook { grid-column: 1 }
 .timesheets { grid-column: 3 }
@@ -55,10 +89,27 @@
   text-align: center;
   background: var(--tint);
 }
+
 .between small { font-size: 0.75rem; color: var(--muted-foreground) }
 .sums { font-size: 1.1rem; font-weight: 700; line-height: 1.3 }
-.state { display: flex; flex-wrap: wrap; justify-content: center; align-items: baseline; gap: 0 0.5rem; font-size: 0.85rem }
-.note { grid-column: 1 / -1; padding: 0.1rem 1rem 0.6rem; font-family: var(--font-heading); font-size: 0.98rem; text-align: center; overflow-wrap: anywhere }
+
+.state {
+  display: flex;
+  flex-wrap: wrap;
+  justify-content: center;
+  align-items: baseline;
+  gap: 0 0.5rem;
+  font-size: 0.85rem;
+}
+
+.note {
+  grid-column: 1 / -1;
+  padding: 0.1rem 1rem 0.6rem;
+  font-family: var(--font-heading);
+  font-size: 0.98rem;
+  text-align: center;
+  overflow-wrap: anywhere;
+}
 
 @media (min-width: 56.01rem) {
   .accounts { position: sticky; top: 0; z-index: 1 }

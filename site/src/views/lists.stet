@@ -5,7 +5,7 @@ import ../rules/advice { suggestion, title_of, weeks_in_words }
 import ../rules/dates { month_and_day }
 import ../rules/decision { Decision }
 import ../rules/disputes { Dispute }
-import ../rules/entries { Part, Side, hours_on, on_side }
+import ../rules/entries { Side, hours_on, on_side }
 import ../rules/findings { credit_in_words, ruling_in_words }
 import ../rules/hours { figure, short_figure }
 import ../rules/matches { Match, State, in_disputed_weeks, line_up, week_states }

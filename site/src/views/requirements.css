@@ -21,14 +21,33 @@
 .outlook.in_doubt, .outlook.short { color: var(--urgent) }
 .outlook.muted { color: var(--muted-foreground); font-weight: 400 }
 
-.bar { display: block; position: relative; width: 100%; min-width: 6rem; height: 0.7rem; background: var(--muted) }
+.bar {
+  display: block;
+  position: relative;
+  width: 100%;
+  min-width: 6rem;
+  height: 0.7rem;
+  background: var(--muted);
+}
+
 .bar i { position: absolute; inset-block: 0; left: 0; transition: width 0.4s }
 .bar .minimum { inset-block: -0.3rem }
 .confirmed { background: var(--ink) }
-.unresolved { background: repeating-linear-gradient(135deg, var(--pending) 0 2px, var(--pending-tint) 2px 5px) }
+
+.unresolved {
+  background: repeating-linear-gradient(135deg, var(--pending) 0 2px, var(--pending-tint) 2px 5px);
+}
+
 i.minimum { width: 2px; background: var(--foreground); outline: 1px solid var(--card) }
 
-.summary { float: left; width: 100%; font-size: 0.8rem; font-weight: 400; color: var(--muted-foreground) }
+.summary {
+  float: left;
+  width: 100%;
+  font-size: 0.8rem;
+  font-weight: 400;
+  color: var(--muted-foreground);
+}
+
 .summary .bar { width: 12.5rem; margin-block: 0.4rem }
 
 @media (max-width: 68rem) {

@@ -24,7 +24,14 @@ dt { color: #555 }
 ol { margin: 0; padding-inline-start: 1.6rem; list-style: lower-alpha }
 li { margin-top: 0.4rem; break-inside: avoid }
 
-footer { display: grid; grid-template-columns: 1fr 1fr; gap: 2.5rem; padding-top: 4rem; break-inside: avoid }
+footer {
+  display: grid;
+  grid-template-columns: 1fr 1fr;
+  gap: 2.5rem;
+  padding-top: 4rem;
+  break-inside: avoid;
+}
+
 footer p { padding-top: 0.3rem; border-top: 1px solid #111 }
 footer b { display: block }
 

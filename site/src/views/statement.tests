@@ -63,3 +63,12 @@ test "an early statement says who it's for, and what could still decide the rais
     == "Week ending Dec 6. Hours at issue: 16 logged, 0 paid. Apparent reason: missing timesheet. This could decide the raise."
   expect tab.count(css(".unresolved i")) == 3
 }
+
+test "a printout has the statement with all of its columns, and none of the page's controls" {
+  tab = open_tab("/")
+  tab.click("Statement")
+  tab.resize(640, 900)
+  tab.set_printing(true)
+  expect not tab.is_visible("Reconcile") and not tab.is_visible(css(".print-bar"))
+  expect rows_of(tab, ".requirements")[5] == "Fire alarm | 52.00 | 60 | 16.00 | In doubt"
+}
