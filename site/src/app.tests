@@ -38,6 +38,8 @@ test "every screen fits a phone" {
     tab.click(name)
     expect not tab.overflows_horizontally(css("html"))
   }
+
+  expect tab.texts(css(".summary"))[5] == "52 of 60, 16 unresolved"
 }
 
 test "clicking and typing at random never breaks the page" {

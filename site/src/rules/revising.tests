@@ -33,3 +33,9 @@ test "a late timesheet replaces the decision that was made without it" {
   expect ledger.decisions.map(it => it.verdict.ruling) == [:paired]
   expect ledger.credit(:total) == 8_00
 }
+
+test "a decision across two weeks is dropped whole if either one changes" {
+  var earlier = Ledger([logged(10, :wiring, 8_00), paid(19, 6_00)])
+  earlier.settle(copy earlier.open, accept(:logbook))
+  expect revise(earlier, [logged(10, :wiring, 8_00), paid(19, 7_00)]).decisions == []
+}

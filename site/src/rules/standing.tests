@@ -83,3 +83,8 @@ test "only the calls change the outcome" (
   expect first == second
   expect standing_of(ledger, :third).outlook != if first { Outlook.short } else { Outlook.assured }
 }
+
+test "a slipped date needs a call if the raise depends on that day" {
+  expect summary(lacking(8_00, 0, [logged(10, :controls, 8_00), paid(19, 8_00)]))
+    == (:in_doubt, [:phone])
+}

@@ -21,10 +21,19 @@ test "the largest difference needs no call, since she has enough conduit either 
   tab = open_tab("/")
   expect tab.texts(css(".to-close h3"))
     == ["Swapped digits", "Slipped date", "Lunch breaks logged", "Rounding"]
+  expect tab.is_visible("The difference is only 0.25 hours, so one side probably rounded.")
   expect tab.texts(css(".to-close dd")) == ["42", "24", "80", "80", "42.5", "40", "24.25", "24"]
   expect tab.is_visible(
     "Both weeks would agree if the 8 hours dated Mon Aug 10 moved to the week ending Aug 23."
   )
   expect tab.texts(css(".can-wait h3"))
     == ["Paid leave", "Entered twice", "Paid leave", "Class logged as work", "Paid leave"]
+}
+
+test "each call explains its difference in hours and dates" {
+  expect open_tab("/").texts(css(".calls .why")) == [
+    "No timesheet line is left to cover these days. One may not have been sent.",
+    "The employer paid 8 hours more than was logged, and the logbook is blank for Wed Nov 4.",
+    "The logbook has 7 hours on Saturday, Oct 24. Payroll may have missed a call-out.",
+  ]
 }

@@ -19,6 +19,7 @@ test "a timesheet is split, and the part that agrees is joined to its days" {
   ask_to_split(tab, "16")
   expect tab.is_visible("That leaves 8 hours in the second part.")
   tab.click("Split")
+  expect tab.texts(css(".deciding .timesheets .hours")) == ["16.00 of 24", "8.00 of 24"]
   expect accounts(tab)[1] == "987.00 763.00 0.00 224.00"
 
   tab.click(timesheet(16))

@@ -1,5 +1,5 @@
 import test_tabs { css, open_tab, role }
-import ../helpers { confirmed, paste_records, record, total_confirmed }
+import ../helpers { confirmed, paste_records, record, take_suggestion, total_confirmed }
 
 with test_tabs
 
@@ -84,4 +84,12 @@ test "he chooses which kind of work loses the rejected hours" {
   tab.type("Take the 3 hours first from", "Wire and cable")
   record(tab, "Accept the timesheets")
   expect confirmed(tab)[..2] == ["8.00", "3.00"]
+}
+
+test "class time is taken from its own kind of work, and not from the week's largest" {
+  tab = open_tab("/")
+  paste_records(tab, "7/6/26, pipe, 8\n7/7/26, wire, 3, code class", "7/12/26, Depot, 8")
+  tab.click("Match the records")
+  take_suggestion(tab, "Class logged as work, Week ending Jul 12")
+  expect confirmed(tab)[..2] == ["8.00", "0.00"]
 }
