@@ -85,3 +85,33 @@ test "the form follows an undone paste, unless it has edits that would be lost" 
   tab.click("Redo")
   expect tab.value("Apprentice") == "Bo"
 }
+
+test "a ditto mark for a note loses no day" {
+  days = """
+    7/6/26, Conduit, 8, Mercy second floor
+    7/7/26, Conduit, 8, "
+    7/8/26, Conduit, 8, "
+    7/9/26, Conduit, 8, "
+    7/10/26, Conduit, 8
+    """
+  logbook = "{days}{each(`, "`, "")}".replace(", ", each(", ", "\t"))
+  tab = open_tab("/")
+  paste_records(tab, logbook, "7/12/26, Mercy, 40, REG")
+  expect tab.texts(css(".tally"))[0] == "5 entries, 40 hours"
+  tab.click("Match the records")
+  expect accounts(tab) == ["40.00 40.00 0.00 0.00", "40.00 40.00 0.00 0.00"]
+}
+
+test "a quoted note may run over several lines, but not over an entry" {
+  tab = open_tab("/")
+  paste_records(
+    tab,
+    "7/6/26, Conduit, 8, \"Second floor,\neast wing\"\n7/7/26, Conduit, 8, 3/4\" EMT",
+    "",
+  )
+  expect tab.texts(css(".tally"))[0] == "2 entries, 16 hours"
+  expect tab.is_enabled("Match the records")
+  tab.type(role(:field, "Logbook"), "7/6/26, Conduit, 8, \"big room\n7/7/26, Conduit, 8, bent 2\"")
+  expect tab.texts(css(".problems button")) == ["Line 1"]
+  expect tab.is_disabled("Match the records")
+}
