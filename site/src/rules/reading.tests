@@ -1,4 +1,4 @@
-import ./helpers { holiday, july, logged, paid }
+import ./helpers { SampleDay, holiday, july, logged, paid }
 import ./hours { figure }
 
 fn problems_in(logbook: Str, timesheets: Str = "") -> List<Text> {
@@ -68,4 +68,44 @@ test "a payroll report may have numbers for pay codes, and a code for the job to
   found =
     read_records("", "W/E,Job code,Hours,Pay type\n7/12/26,2417,32,01\n7/12/26,2417,8,Holiday")
   expect found.entries.map(it => it.source) == [:worked, :leave]
+}
+
+// The ways in which a quotation mark gets into a note.
+table Note   | written: Str                | meant: Str {
+  plain      | "level 2"                   | "level 2"
+  ditto      | `"`                         | `"`
+  inches     | `bent 2"`                   | `bent 2"`
+  pipe_size  | `3/4" EMT`                  | `3/4" EMT`
+  quoted     | `"3/4"" EMT, "", level 2,"` | `3/4" EMT, ", level 2,`
+  two_lines  | "\"level 2,\neast wing\""   | "level 2,\neast wing"
+  ends_alone | "\"level 2\n\""             | "level 2"
+  left_open  | `"big room`                 | ""
+}
+
+type NoteColumn = Int where 0 <= it <= 3
+
+test "whatever the notes, every entry is read, or the quotation that's left open is named" (
+  side: Side,
+  days: List<(SampleDay, Hours, Note)>,
+  note_column: NoteColumn,
+) {
+  separator = each(",", ", ", "\t", ";")
+  var headings: List<Text> = ["Date", if side == :logbook { "Kind" } else { "Job" }, "Hours"]
+  headings.insert(note_column, "Notes")
+  var text = if note_column == 3 { "" } else { "{headings.join(separator)}\n" }
+  var left_open = List<Int>()
+  for (day, hours, note) in days {
+    if note == :left_open { left_open.push(text.count("\n") + 1) }
+    var cells: List<Text> = ["{july(day)}", "Conduit", figure(hours)]
+    cells.insert(note_column, note.written)
+    text += "{cells.join(separator)}\n"
+  }
+
+  text = text.replace("\n", each("\n", "\r\n", "\r"))
+  found = if side == :logbook { read_records(text, "") } else { read_records("", text) }
+  expect found.problems.first()?.line == left_open.first()
+  if left_open.is_empty() {
+    expect found.entries.map(it => (it.date, it.hours, it.remark))
+      == days.sorted_by(it => it.0).map(((day, hours, note)) => (july(day), hours, "{note.meant}"))
+  }
 }
