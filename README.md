@@ -21,6 +21,12 @@ The page opens on an invented half year, with twelve disputes, of which three ar
    two lists, to join, split or settle them by hand. Every match has an **Undo**.
 3. **Statement.** Print the finding, the hours and every decision, to be signed.
 
+## How a paste is read
+
+**Quotation marks.** In either record, a cell that's only a `"` is plain text. It doesn't repeat the
+line above. A quoted note may run over several lines. But if one of them has a date and hours of its
+own, as an entry does, the paste is refused, and the line where the quotation opens is named.
+
 ## The rules that it keeps
 
 These are proved, in `site/src/rules/`, for the entries that were read from the paste.

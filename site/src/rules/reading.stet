@@ -6,6 +6,7 @@ import ./dates { days_after, read_date, week_ending }
 import ./entries { Entry, Side, Source }
 import ./hours { Hours, read_hours }
 import ./program { Kind }
+import ./quoting { lines_of, separators, strict_csv }
 
 pub data Problem { side: Side, line: Int, message: Text }
 pub data Reading { entries: List<Entry> = [], problems: List<Problem> = [] }
@@ -30,21 +31,60 @@ fn usual_last_weekday(entries: [Entry]) -> Int {
 }
 
 fn Reading.add_record(edit self, side: Side, text: Str) {
-  separator = csv.guess_separator(text)
-  repaired =
-    csv.repair(text, separator, csv.Leniency { quotes: :allow_bare, trim_around_quotes: true })
-  var rows = csv.reader(repaired, separator), layout = Columns {}
+  lines = lines_of(text)
+  (strict, separator) = strict_csv(lines)
+  var rows = csv.reader(strict, separator), layout = Columns {}
   loop {
     has_row = rows.next() catch error {
+      // Text after a quotation is found where that closes, which may be lines below its start.
+      line = if error.kind == :text_after_quote { rows.line } else { error.line }
       message = "A quotation mark is out of place, so the rest can't be read."
-      return @problems.push(Problem { side, line: error.line, message })
+      return @problems.push(Problem { side, line, message })
     }
 
     if not has_row { return }
+    if quotation_over_entry(rows, lines, layout) is some(line) {
+      message = "A quotation opens here and runs over another entry. Close it or take it out."
+      @problems.push(Problem { side, line, message })
+      continue
+    }
+
     @add_row(side, rows.row, edit layout) catch bad {
       @problems.push(Problem { side, line: rows.line, message: bad.message })
     }
   }
+}
+
+// If a quoted cell of the current row has taken in an entry, returns the line where it opens.
+fn quotation_over_entry(rows: csv.Reader, lines: [Text], layout: Columns) -> Int? {
+  var opens: Int = rows.line
+  for at, cell in rows.row {
+    closes = opens + cell.count("\n")
+    spanned = lines[opens - 1..closes]
+
+    // One of these lines has the row's own entry. That's the last, if the notes come first.
+    others = if at < min(layout.date, layout.hours) {
+      spanned[..spanned.size - 1]
+    } else {
+      spanned[1..]
+    }
+
+    if others.any(line => has_date_and_hours(line, layout)) { return opens }
+    opens = closes
+  }
+
+  none
+}
+
+// This asks less than `read_entry` does, so that an entry with a slip in it, such as an unknown
+// kind of work or 7:20 for its hours, doesn't pass for part of a note.
+fn has_date_and_hours(line: Str, layout: Columns) -> Bool {
+  unquoted = line.replace(`"`, "")
+  separators.any(separator => {
+    cells = unquoted.split(separator).list().map(cell => "{cell}")
+    read_date(cell_at(cells, layout.date)) is not none
+      and read_hours(cell_at(cells, layout.hours).replace(":", ".")) is not none | some(0)
+  })
 }
 
 fn Reading.add_row(edit self, side: Side, row: [Text], edit layout: Columns) {

@@ -109,3 +109,41 @@ test "whatever the notes, every entry is read, or the quotation that's left open
       == days.sorted_by(it => it.0).map(((day, hours, note)) => (july(day), hours, "{note.meant}"))
   }
 }
+
+test "a quotation can't hide an entry that has a slip in it, or that's separated another way" {
+  first = each(
+    `7/6/26, wire, 8, "big`,
+    `7/6/26, off, 0, "big`,
+    `Total, , 8, "big`,
+    "7/6/26\twire\t8\t\"big",
+  )
+  later = each(
+    `7/7/26, lunch, 8, 2"`,
+    `7/7/26, wire, 7:20, "`,
+    `7/7/26, wire, 8"`,
+    "7/7/26\twire\t8\t2\"",
+  )
+  expect problems_in("{first}\n{later}")
+    == ["1: A quotation opens here and runs over another entry. Close it or take it out."]
+}
+
+test "the line that's named is the quotation's, and not its row's" {
+  text = "7/6/26, wire, 8, \"level 2,\neast\", \"big\n7/7/26, wire, 8{each("", `, 2"`)}"
+  expect read_records(text, "").problems.map(it => it.line) == [2]
+}
+
+test "a quoted note may have dates and numbers in it, and may begin with a comma" {
+  note = each(
+    "rooms\n101, 102, 103",
+    "failed\n7/7/26, wire, 2nd try",
+    "then\n7/7/26, off, 0",
+    ", level 2",
+  )
+  expect read_records("7/6/26, wire, 8, \"{note}\"", "")
+    == Reading { entries: [logged(6, :wiring, 8_00, remark: note)] }
+}
+
+test "ditto marks side by side are two cells" {
+  text = "Date,Job,Notes,Kind,Hours\n7/6/26,\",\",wire,8".replace(",", each(",", ", ", "\t"))
+  expect read_records(text, "") == Reading { entries: [logged(6, :wiring, 8_00, remark: `"`)] }
+}

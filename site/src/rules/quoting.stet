@@ -1,0 +1,66 @@
+// Turns a paste into strict CSV, telling a ditto mark from the start of a quotation.
+import csv { Separator }
+
+// These are the ones that `csv.guess_separator` chooses from.
+pub const separators: List<Separator> = [',', '\t', ';', '|']
+
+// A paste's lines, as its box numbers them.
+pub fn lines_of(text: Str) -> List<Text> {
+  plain = text.trim_prefix("\u{feff}").replace("\r\n", "\n").replace("\r", "\n")
+  plain.lines().map(line => "{line}")
+}
+
+// Each line keeps its number.
+pub fn strict_csv(lines: [Text]) -> (Text, Separator) {
+  // A ditto mark would hide lines from the guess too.
+  separator = csv.guess_separator(with_dittos_quoted(lines, separators))
+  leniency = csv.Leniency { quotes: :allow_bare, trim_around_quotes: true }
+  (csv.repair(with_dittos_quoted(lines, [separator]), separator, leniency), separator)
+}
+
+// Writes each cell that's only a quotation mark as CSV would, so that it opens no quotation.
+fn with_dittos_quoted(lines: [Text], between: [Separator]) -> Text {
+  var text = "", is_in_quotation = false
+  for line in lines {
+    pieces = pieces_of(line, between)
+    for at, piece in pieces {
+      if not is_in_quotation and is_ditto(piece, pieces[at + 1..]) {
+        text.add(piece.written.replace(`"`, `""""`))
+        continue
+      }
+
+      text.add(piece.written)
+      if piece.has_odd_quotes() and (is_in_quotation or piece.content.starts_with(`"`)) {
+        is_in_quotation = not is_in_quotation
+      }
+    }
+
+    text.push('\n')
+  }
+
+  text
+}
+
+// A line's text up to a separator. `content` leaves out that separator and the spaces around it.
+data Piece { written: Str, content: Str }
+
+fn Piece.has_odd_quotes(self) -> Bool { @content.count(`"`) % 2 == 1 }
+
+fn pieces_of(line: Str, between: [Separator]) -> List<Piece> {
+  var pieces = List<Piece>(), rest = line
+  while rest.bytes.find_where(byte => between.any(it => it == byte)) is some(end) {
+    pieces.push(Piece { written: rest[..end + 1], content: rest[..end].trim() })
+    rest = rest[end + 1..]
+  }
+
+  pieces.push(Piece { written: rest, content: rest.trim() })
+  pieces
+}
+
+// A quotation may begin with a comma, as ", then level 2" does, if it closes on the same line.
+fn is_ditto(piece: Piece, later: [Piece]) -> Bool {
+  if piece.content != `"` { return false }
+  next = later.first_where(it => it.has_odd_quotes()) else return true
+  is_closed = next.content.ends_with(`"`) and not next.content.starts_with(`"`)
+  not (piece.written.ends_with(",") and is_closed)
+}
