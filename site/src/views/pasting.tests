@@ -1,4 +1,4 @@
-import test_tabs { css, open_tab, role }
+import test_tabs { BrowserTab, css, open_tab, role }
 import ../helpers { accounts, paste_records, record, rows_of, take_suggestion, total_confirmed }
 
 with test_tabs
@@ -114,4 +114,60 @@ test "a quoted note may run over several lines, but not over an entry" {
   tab.type(role(:field, "Logbook"), "7/6/26, Conduit, 8, \"big room\n7/7/26, Conduit, 8, bent 2\"")
   expect tab.texts(css(".problems button")) == ["Line 1"]
   expect tab.is_disabled("Match the records")
+}
+
+// Matches 8 hours a day, up to Friday, September 11, against these timesheets.
+fn labor_day_week(timesheets: Str, first_day: Int = 7) -> BrowserTab {
+  var logbook = ""
+  for day in first_day..=11 { logbook += "9/{day}/26, Conduit, 8\n" }
+
+  tab = open_tab("/")
+  paste_records(tab, logbook, timesheets)
+  tab.click("Match the records")
+  tab
+}
+
+fn with_cost_codes(heading: Str) -> Text {
+  """
+    Week ending, Job, Cost code, Hours, {heading}
+    9/13/26, Mercy, 16-100, 32, REG
+    9/13/26, Mercy, 16-100, 8, HOL
+    """
+}
+
+fn with_second_code(code: Str) -> Text { "9/13/26, Mercy, 32, REG\n9/13/26, Mercy, 8, {code}" }
+
+test "a day of leave isn't paired with a day that she logged" {
+  tab = labor_day_week(
+    each(
+      with_cost_codes("Pay code"),
+      with_cost_codes("Pay type"),
+      with_second_code("Holiday - Labor Day"),
+      with_second_code("HOL, Labor Day"),
+      with_second_code("Bereavement leave"),
+      with_second_code("Jury duty"),
+      with_second_code("Personal day"),
+    )
+  )
+  expect accounts(tab) == ["40.00 0.00 0.00 40.00", "40.00 0.00 0.00 40.00"]
+  expect tab.texts(css(".sums")) == ["40 ≠ 32", "0 ≠ 8"]
+  expect tab.texts(css(".state span")) == ["No clear reason", "Paid leave"]
+}
+
+test "leave that she didn't log is the only dispute" {
+  tab = labor_day_week(with_cost_codes(each("Pay code", "Pay type")), first_day: 8)
+  expect accounts(tab) == ["32.00 32.00 0.00 0.00", "40.00 32.00 0.00 8.00"]
+  expect tab.texts(css(".state span")) == ["Paired", "Paid leave"]
+  expect tab.texts(css(".timesheets .what")) == ["Mercy REG", "Mercy HOL"]
+}
+
+test "work on a holiday is credited, and so is work at the Holiday Inn" {
+  tab = labor_day_week(
+    each(
+      with_second_code("Holiday worked"),
+      with_second_code("Holiday OT"),
+      "9/13/26, Holiday Inn, 40, REG",
+    )
+  )
+  expect accounts(tab) == ["40.00 40.00 0.00 0.00", "40.00 40.00 0.00 0.00"]
 }
