@@ -147,3 +147,69 @@ test "ditto marks side by side are two cells" {
   text = "Date,Job,Notes,Kind,Hours\n7/6/26,\",\",wire,8".replace(",", each(",", ", ", "\t"))
   expect read_records(text, "") == Reading { entries: [logged(6, :wiring, 8_00, remark: `"`)] }
 }
+
+type Sense = leave | work | neither
+
+table CodeWord | sense: Sense {
+  holiday      | :leave
+  hol          | :leave
+  vacation     | :leave
+  vac          | :leave
+  sick         | :leave
+  pto          | :leave
+  leave        | :leave
+  bereavement  | :leave
+  jury         | :leave
+  personal     | :leave
+  reg          | :work
+  regular      | :work
+  ot           | :work
+  overtime     | :work
+  worked       | :work
+  day          | :neither
+  hvac         | :neither
+  injury       | :neither
+  holdover     | :neither
+  other        | :neither
+  region       | :neither
+}
+
+table PayHeading | text: Str {
+  code           | "Pay code"
+  kind           | "PAY TYPE"
+  earning        | "Earning Code"
+}
+
+// Columns that could be taken for the pay code.
+table Decoy | heading: Str {
+  cost      | "Cost code"
+  work      | "Work type"
+  code      | "Code"
+  notes     | "Notes"
+}
+
+type Code = List<CodeWord> where it.size <= 3
+
+test "a line is leave just if its pay code says so, in any column and beside any others" (
+  code: Code,
+  heading: PayHeading,
+  decoys: List<(u8, Decoy, CodeWord)>,
+  places: [u8; 4],
+) {
+  names = code.map(it => it.name).join(each(" ", " - ", "/"))
+  written = each(names, names.upper_ascii())
+  var columns: List<(u8, Text, Text)> = [
+    (places[0], "Week ending", "7/12/26"),
+    (places[1], "Job", "Holiday Inn"),
+    (places[2], "Hours", "8"),
+    (places[3], heading.text, written),
+  ]
+  for (place, decoy, word) in decoys { columns.push((place, decoy.heading, word.name)) }
+  columns.sort_by(it => it.0)
+
+  headed = "{columns.map(it => it.1).join(",")}\n{columns.map(it => it.2).join(",")}"
+  found = read_records("", each(headed, "7/12/26, Holiday Inn, 8, {written}"))
+  senses = code.map(it => it.sense)
+  expected: Source = if senses.has(:leave) and not senses.has(:work) { :leave } else { :worked }
+  expect found.entries.map(it => (it.source, it.remark)) == [(expected, written)]
+}
