@@ -27,6 +27,19 @@ The page opens on an invented half year, with twelve disputes, of which three ar
 line above. A quoted note may run over several lines. But if one of them has a date and hours of its
 own, as an entry does, the paste is refused, and the line where the quotation opens is named.
 
+**Paid leave.** The pay code is in the column headed Pay code, Pay type or Earning code, wherever it
+stands. Failing that, it's under any other heading with “code”, “type” or “earning” that isn't about
+the job or its cost, and with no headings it's the fourth column. If a line has several pay codes,
+one that means leave is enough.
+
+A pay code means leave if it has any of the whole words holiday, hol, vacation, vac, sick, PTO, leave,
+bereavement, jury or personal, unless it also has REG, regular, OT, overtime or worked. Capitals don't
+matter. No list can cover every payroll, and **any other code is taken for work.**
+
+A job's name means leave only if it has nothing but holiday, hol, vacation, vac, sick, PTO or leave,
+with or without paid, pay, day, days or time. So the Holiday Inn is a job. The same goes for a note,
+on timesheets that have no pay code.
+
 ## The rules that it keeps
 
 These are proved, in `site/src/rules/`, for the entries that were read from the paste.

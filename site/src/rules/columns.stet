@@ -1,5 +1,6 @@
 // Finds which cell of a pasted row holds what.
 import ./entries { Side }
+import ./words { words_of }
 
 // `subject` is the kind of work in a logbook, and the job in a timesheet. Rows that have no
 // headings above them are in the order given here.
@@ -8,6 +9,7 @@ pub data Columns {
   subject: Size = 1,
   hours: Size = 2,
   remark: Size = 3,
+  pay_codes: List<Size> = [3],
   count: Size = 4,
   has_remark_heading: Bool = false,
   dates_start_weeks: Bool = false,
@@ -51,12 +53,31 @@ pub fn read_headings(cells: [Text], side: Side) -> Columns? {
     subject,
     hours,
     remark: remark else cells.size,
+    pay_codes: find_pay_codes(cells),
     count: cells.size,
     has_remark_heading: remark is not none,
     dates_start_weeks: ["week of", "start", "beginning"].any(
       it => cells[date].lower_ascii().contains(it)
     ),
   }
+}
+
+// A vaguer heading, such as "Code", counts only if there's none that plainly means the pay code.
+fn find_pay_codes(cells: [Text]) -> List<Size> {
+  var plain = List<Size>(), vague = List<Size>()
+  for at, cell in cells {
+    if words_of(cell).join("") is "paycode" | "paytype" | "earningcode" | "earningscode" {
+      plain.push(at)
+    } else if has_word(cell, ["code", "type", "earning"]) and not is_about_the_job(cell) {
+      vague.push(at)
+    }
+  }
+
+  if plain.is_empty() { vague } else { plain }
+}
+
+fn is_about_the_job(heading: Str) -> Bool {
+  has_word(heading, ["cost"]) or has_word(heading, subject_words(:timesheets))
 }
 
 fn find_heading(cells: [Text], words: [Str]) -> Size? {
@@ -74,8 +95,8 @@ fn has_word(cell: Str, words: [Str]) -> Bool {
 
 pub fn cell_at(cells: [Text], at: Size) -> Text { cells.get(at)?.trim() else "" }
 
-// A remark that comes last may have had commas in it, which split it into further cells.
-pub fn Columns.remark_in(self, cells: [Text]) -> Text {
-  if @remark + 1 < @count or @remark >= cells.size { return cell_at(cells, @remark) }
-  cells[@remark..].map(cell => cell.trim()).filter(cell => not cell.is_empty()).join(", ")
+// Text that comes last may have had commas in it, which split it into further cells.
+pub fn Columns.text_at(self, cells: [Text], at: Size) -> Text {
+  if at + 1 < @count or at >= cells.size { return cell_at(cells, at) }
+  cells[at..].map(cell => cell.trim()).filter(cell => not cell.is_empty()).join(", ")
 }

@@ -3,7 +3,7 @@ import time { Date }
 import ./decision { Verdict }
 import ./entries { Entry, Part, in_week, on_side, weeks_of }
 import ./ledger { Ledger }
-import ./reading { words_of }
+import ./words { words_of }
 
 pub fn pair_what_agrees(edit ledger: Ledger, except_weeks: [Date] = []) {
   for week in weeks_of(ledger.open) {

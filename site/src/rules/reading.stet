@@ -3,10 +3,11 @@ import csv
 import time { Date }
 import ./columns { BadRow, Columns, cell_at, read_headings }
 import ./dates { days_after, read_date, week_ending }
-import ./entries { Entry, Side, Source }
+import ./entries { Entry, Side }
 import ./hours { Hours, read_hours }
 import ./program { Kind }
 import ./quoting { lines_of, separators, strict_csv }
+import ./words { words_of }
 
 pub data Problem { side: Side, line: Int, message: Text }
 pub data Reading { entries: List<Entry> = [], problems: List<Problem> = [] }
@@ -108,7 +109,7 @@ fn Reading.add_row(edit self, side: Side, row: [Text], edit layout: Columns) {
 // Returns none for a line of no hours, such as a day off.
 fn read_entry(side: Side, cells: [Text], layout: Columns) -> Entry? {
   written = date_in(cell_at(cells, layout.date))
-  remark = layout.remark_in(cells)
+  remark = layout.text_at(cells, layout.remark)
   if has_stray_figure(cells, layout) {
     fail BadRow { message: "There are two figures for the hours. Write one, such as 7.5." }
   }
@@ -126,14 +127,16 @@ fn read_entry(side: Side, cells: [Text], layout: Columns) -> Entry? {
   }
 
   date = if layout.dates_start_weeks { days_after(written, 6) } else { written }
-  source: Source = if names_leave(subject) or names_leave(remark) { :leave } else { :worked }
+  codes = layout.pay_codes.map(at => layout.text_at(cells, at))
+  shown = if codes.is_empty() { remark } else { codes.filter(it => not it.is_empty()).join(", ") }
+  is_leave = codes.any(code => means_leave(code)) or names_leave(subject) or names_leave(shown)
   Entry {
-    source,
+    source: if is_leave { :leave } else { :worked },
     date,
     week_ending: date,
     hours,
     job: if subject.is_empty() { "No job" } else { subject },
-    remark,
+    remark: shown,
   }
 }
 
@@ -171,19 +174,20 @@ fn kind_in(cell: Str) -> Kind {
   }
 }
 
-// The whole cell has to be about leave, since a job can be at the Holiday Inn.
+const leave_words = [
+  "holiday", "hol", "vacation", "vac", "sick", "pto", "leave", "bereavement", "jury", "personal",
+]
+
+const work_words = ["reg", "regular", "ot", "overtime", "worked"]
+
+fn means_leave(pay_code: Str) -> Bool {
+  words = words_of(pay_code)
+  words.any(word => leave_words.has(word)) and not words.any(word => work_words.has(word))
+}
+
+// All of a job's name or a note has to be about leave, since a job can be at the Holiday Inn.
 fn names_leave(cell: Str) -> Bool {
   words = words_of(cell).filter(word => word is not "paid" | "pay" | "day" | "days" | "time")
   not words.is_empty()
     and words.all(word => word is "holiday" | "hol" | "vacation" | "vac" | "sick" | "pto" | "leave")
-}
-
-// The runs of letters in a text, in lower case.
-pub fn words_of(text: Str) -> List<Text> {
-  var spaced = ""
-  for letter in text.lower_ascii().chars {
-    spaced.push_char(if letter is 'a'..='z' { letter } else { ' ' })
-  }
-
-  spaced.words().list().map(word => "{word}")
 }

@@ -1,3 +1,4 @@
+import ./entries { Source }
 import ./helpers { SampleDay, holiday, july, logged, paid }
 import ./hours { figure }
 
@@ -212,4 +213,22 @@ test "a line is leave just if its pay code says so, in any column and beside any
   senses = code.map(it => it.sense)
   expected: Source = if senses.has(:leave) and not senses.has(:work) { :leave } else { :worked }
   expect found.entries.map(it => (it.source, it.remark)) == [(expected, written)]
+}
+
+fn sources_under(headings: Str, cells: Str) -> List<Source> {
+  text = "Week ending,Job,Hours,{headings}\n7/12/26,Mercy,8,{cells}"
+  read_records("", text).entries.map(it => it.source)
+}
+
+test "with two columns of pay codes, either one can mean leave" {
+  headings = each("Pay type,Earning code", "Earning code,Pay type", "PayCode,Pay_type:")
+  expect sources_under(headings, each("Regular,HOL", "HOL,Regular")) == [:leave]
+}
+
+test "a vaguer heading gives the pay code, but a note or a code for the job doesn't" {
+  expect sources_under("Cost code,{each("Code", "Type", "Earning")}", "16-100,Jury duty")
+    == [:leave]
+  heading = each("Notes", "Cost code", "Job type")
+  expect sources_under(heading, "Jury room") == [:worked]
+  expect sources_under(heading, "Holiday") == [:leave]
 }

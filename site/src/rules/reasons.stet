@@ -2,7 +2,7 @@
 import time { Date }
 import ./dates { days_after }
 import ./entries { Entry, Part, excess_of, figure_of, on_side }
-import ./reading { words_of }
+import ./words { words_of }
 
 pub type Reason =
   | agreement
