@@ -1,5 +1,7 @@
 import test_tabs { BrowserTab, css, open_tab, role }
-import ../helpers { accounts, paste_records, record, rows_of, take_suggestion, total_confirmed }
+import ../helpers {
+  accounts, confirmed, paste_records, record, rows_of, take_suggestion, total_confirmed,
+}
 
 with test_tabs
 
@@ -170,4 +172,25 @@ test "work on a holiday is credited, and so is work at the Holiday Inn" {
     )
   )
   expect accounts(tab) == ["40.00 40.00 0.00 0.00", "40.00 40.00 0.00 0.00"]
+}
+
+test "work that only sounds like a kind is refused, and plain forms of its name are credited" {
+  tab = open_tab("/")
+  paste_records(
+    tab,
+    july_week(["Firestopping", "Fire caulk", "Fire watch", "Lightning protection", "Wireway"]),
+    "7/12/26, Mercy, 40, REG",
+  )
+  expect tab.texts(css(".problems button")) == ["Line 1", "Line 2", "Line 3", "Line 4", "Line 5"]
+  tab.type(
+    role(:field, "Logbook"),
+    july_week(["Fire alarm", "Wire pull", "lights", "Bending conduit", "panel work"]),
+  )
+  tab.click("Match the records")
+  expect confirmed(tab) == ["8.00", "8.00", "8.00", "8.00", "0.00", "8.00", "0.00", "40.00"]
+}
+
+// A logbook with 8 hours a day, from July 6.
+fn july_week(kinds: [Str]) -> Text {
+  List.filled_by(kinds.size, i => "7/{6 + i}/26, {kinds[i]}, 8").join("\n")
 }
