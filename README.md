@@ -40,6 +40,20 @@ A job's name means leave only if it has nothing but holiday, hol, vacation, vac,
 with or without paid, pay, day, days or time. So the Holiday Inn is a job. The same goes for a note,
 on timesheets that have no pay code.
 
+**Kinds of work.** A kind is named only by one of these whole words, in the logbook's column for it.
+Capitals don't matter. The page goes by these words alone: “Fire” and “Wireway” name nothing, and
+“burglar alarm” is taken for Fire alarm. A line that names no kind, or two, is refused.
+
+| Kind | Words |
+|-|-|
+| Conduit and raceway | conduit, conduits, raceway, raceways, pipe, pipes, piped, piping, EMT, tray, trays |
+| Wire and cable | wire, wires, wired, wiring, cable, cables, cabled, cabling |
+| Lighting and devices | light, lights, lighting, device, devices, fixture, fixtures |
+| Panels and gear | panel, panels, panelboard, panelboards, gear, switchgear, distribution |
+| Motors and controls | motor, motors, control, controls, controller, controllers, ctrl |
+| Fire alarm | alarm, alarms |
+| Other site work | other, general, material, materials, cleanup |
+
 ## The rules that it keeps
 
 These are proved, in `site/src/rules/`, for the entries that were read from the paste.

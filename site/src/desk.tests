@@ -1,5 +1,5 @@
 import json
-import test_tabs { open_tab, role, wait }
+import test_tabs { css, open_tab, role, wait }
 import time
 import ./helpers { paste_records, take_suggestion, total_confirmed }
 import ./rules/dates { days_after }
@@ -68,4 +68,17 @@ test "five years of records can be pasted, settled and reloaded" {
   take_suggestion(tab, "Rounding, Week ending Jul 12")
   tab.reload()
   expect total_confirmed(tab) == "7,839.00"
+}
+
+// An earlier version of the page saved this. It has one decision of the coordinator's, in July, and
+// a September in which Fire watch was read as fire alarm, and paired with a holiday.
+const earlier_review: Str = embed "earlier_review.json"
+
+test "a review that an earlier version saved opens with its decisions" {
+  tab = open_tab("/")
+  tab.store(:unsent, "review", earlier_review)
+  tab.reload()
+  expect total_confirmed(tab) == "16.00"
+  expect tab.texts(css(".note"))
+    == ["Credits 8 hours to conduit and raceway. The difference is rounding."]
 }

@@ -1,14 +1,25 @@
 // The apprenticeship program's requirements. The program is invented.
 
-// The kinds of work. A logbook can call one by any word that starts with one of its stems.
-pub table Kind | label: Str             | stems: Str {
-  conduit      | "Conduit and raceway"  | "conduit raceway pipe emt tray"
-  wiring       | "Wire and cable"       | "wir cabl"
-  lighting     | "Lighting and devices" | "light device fixture"
-  panels       | "Panels and gear"      | "panel gear switchgear distribution"
-  controls     | "Motors and controls"  | "motor control ctrl"
-  alarm        | "Fire alarm"           | "fire alarm"
-  other        | "Other site work"      | "other general material cleanup"
+// The kinds of work.
+pub table Kind | label: Str {
+  conduit | "Conduit and raceway"
+  wiring | "Wire and cable"
+  lighting | "Lighting and devices"
+  panels | "Panels and gear"
+  controls | "Motors and controls"
+  alarm | "Fire alarm"
+  other | "Other site work"
+}
+
+// A logbook names a kind by one of these whole words, and in no other way.
+pub table words_for(kind: Kind) -> Str {
+  :conduit => "conduit conduits raceway raceways pipe pipes piped piping emt tray trays"
+  :wiring => "wire wires wired wiring cable cables cabled cabling"
+  :lighting => "light lights lighting device devices fixture fixtures"
+  :panels => "panel panels panelboard panelboards gear switchgear distribution"
+  :controls => "motor motors control controls controller controllers ctrl"
+  :alarm => "alarm alarms"
+  :other => "other general material materials cleanup"
 }
 
 // Something that a step sets a minimum for.

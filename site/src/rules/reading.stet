@@ -5,7 +5,7 @@ import ./columns { BadRow, Columns, cell_at, read_headings }
 import ./dates { days_after, read_date, week_ending }
 import ./entries { Entry, Side }
 import ./hours { Hours, read_hours }
-import ./program { Kind }
+import ./program { Kind, words_for }
 import ./quoting { lines_of, separators, strict_csv }
 import ./words { words_of }
 
@@ -161,9 +161,7 @@ fn hours_in(cell: Str) -> Hours? {
 
 fn kind_in(cell: Str) -> Kind {
   words = words_of(cell)
-  kinds = Kind.all.filter(kind => {
-    kind.stems.words().list().any(stem => words.any(word => word.starts_with(stem)))
-  })
+  kinds = Kind.all.filter(kind => words_for(kind).words().list().any(word => words.has(word)))
 
   match kinds {
     [kind] => kind
