@@ -43,3 +43,5 @@ pub fn take_suggestion(tab: BrowserTab, dispute: Str) {
   tab.click("Settle: {dispute}")
   tab.click("Record decision")
 }
+
+pub const repeat_warning = "This counts a line that repeats another. Check that both were worked."

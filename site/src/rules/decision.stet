@@ -55,6 +55,7 @@ pub fn Decision.confirmed(self, side: Side) -> Int { min(figure_of(@parts, side)
 
 pub fn Decision.rejected(self, side: Side) -> Int {
   claim result >= 0
+
   // Paid leave is rejected, whatever the ruling.
   claim if side == :timesheets { result >= hours_from(@parts, :leave) }
 

@@ -1,5 +1,5 @@
 import test_tabs { BrowserTab, css, open_tab, role }
-import ../helpers { accounts, confirmed, record, total_confirmed }
+import ../helpers { accounts, confirmed, paste_records, record, repeat_warning, total_confirmed }
 
 with test_tabs
 
@@ -64,4 +64,25 @@ test "accepting the days and then their timesheet doesn't credit them twice" {
   expect tab.is_disabled("Record decision")
   tab.click("Cancel")
   expect total_confirmed(tab) == "779.00"
+}
+
+test "repeated lines are joined only after a warning, which can be cancelled" {
+  tab = open_tab("/")
+  paste_records(tab, "7/6/26, Conduit, 8\n".repeat(2), "7/12/26, Mercy, 8, REG\n".repeat(2))
+  tab.click("Match the records")
+  before: List<Text> = ["16.00 8.00 0.00 8.00", "16.00 8.00 0.00 8.00"]
+  for target in [
+    "Mon Jul 6, Conduit and raceway, 8 hours",
+    "Week to Jul 12, Mercy, 8 hours",
+    "Join",
+  ] {
+    tab.click(target)
+  }
+
+  expect accounts(tab) == before and tab.is_visible(repeat_warning)
+  tab.click("Cancel")
+  expect accounts(tab) == before
+  tab.click("Join")
+  tab.click("Record decision")
+  expect accounts(tab) == ["16.00 16.00 0.00 0.00", "16.00 16.00 0.00 0.00"]
 }

@@ -1,5 +1,7 @@
 import test_tabs { css, open_tab, role }
-import ../helpers { confirmed, paste_records, record, take_suggestion, total_confirmed }
+import ../helpers {
+  confirmed, paste_records, record, repeat_warning, take_suggestion, total_confirmed,
+}
 
 with test_tabs
 
@@ -68,11 +70,10 @@ test "a dialog that's abandoned changes nothing, and leaves nothing for the next
 
 test "crediting a repeated line comes with a warning" {
   tab = open_tab("/")
-  warning = "This counts a line that repeats another. Check that both were worked."
   tab.click("Settle: Entered twice, Week ending Jul 19")
-  expect not tab.is_visible(warning)
+  expect not tab.is_visible(repeat_warning)
   tab.click(role(:radio, "Accept the logbook"))
-  expect tab.is_visible(warning)
+  expect tab.is_visible(repeat_warning)
 }
 
 test "he chooses which kind of work loses the rejected hours" {
@@ -92,4 +93,25 @@ test "class time is taken from its own kind of work, and not from the week's lar
   tab.click("Match the records")
   take_suggestion(tab, "Class logged as work, Week ending Jul 12")
   expect confirmed(tab)[..2] == ["8.00", "0.00"]
+}
+
+test "there's a warning if another kind of work loses hours in place of a repeated line" {
+  tab = open_tab("/")
+  paste_records(tab, "7/6/26, alarm, 8\n7/6/26, alarm, 8\n7/7/26, wire, 8", "7/12/26, Depot, 15")
+  tab.click("Match the records")
+  for line in [
+    "0-0 .logbook :nth-child(1)",
+    "0-0 .logbook :nth-child(2)",
+    "0-0 .timesheets",
+    "1-0",
+  ] {
+    tab.click(css("#match-{line} input"))
+  }
+
+  tab.click("Settle with a note…")
+  tab.click(role(:radio, "Accept the timesheets"))
+  expect not tab.is_visible(repeat_warning)
+  tab.type("Take the 9 hours first from", "Wire and cable")
+  expect tab.is_visible("Credits 15 hours to fire alarm.")
+  expect tab.is_visible(repeat_warning)
 }
