@@ -1,7 +1,8 @@
 // The review that's on the coordinator's desk. Other files change it only by the functions here.
 import storage
 import extra/undo { History }
-import ./rules/decision { Decision, Verdict }
+import ./rules/decision { Decision }
+import ./rules/drafts { relies_on_a_repeat }
 import ./rules/entries { Part }
 import ./rules/review { Review }
 import ./rules/standing { standing_of }
@@ -53,8 +54,11 @@ pub fn step_forward() {
 
 pub fn replace_review(review: Review) { change(it => it = copy review) }
 
-pub fn settle(parts: List<Part>, verdict: Verdict) {
-  change(it => { it.ledger.settle(parts, verdict) })
+// `shows_warning` is for a caller that has drawn the warning about repeated lines, if one was due.
+pub fn settle(decision: Decision, shows_warning: Bool = false) {
+  proved require shows_warning or not relies_on_a_repeat(@ledger, decision)
+
+  change(it => { it.ledger.settle(decision.parts, decision.verdict) })
 }
 
 pub fn undo_decision(decision: Decision) { change(it => it.ledger.undo(decision)) }

@@ -1,6 +1,6 @@
 // A decision that the coordinator is still filling in.
 import ./decision { Decision, Ruling, Verdict, figures_agree }
-import ./entries { Part, Side, figure_of }
+import ./entries { Part, Side, figure_of, hours_from }
 import ./ledger { Ledger, Refusal }
 import ./pairing { is_repeat }
 import ./program { Kind }
@@ -45,6 +45,20 @@ const twice_warning = """
 
 // Two equal lines on one date may both be real, so this is a warning and not a refusal.
 pub fn relies_on_a_repeat(ledger: Ledger, decision: Decision) -> Bool {
+  spec others = decision.parts.filter(part => not is_repeat(ledger.entries, part))
+  spec has_repeat =
+    decision.parts.any(part => is_repeat(ledger.entries, part) and part.entry.source != :leave)
+
+  // Where there's no warning, the other lines bear out all that's credited, kind by kind.
+  claim result
+    or decision.figure() <= max(figure_of(others, :logbook), figure_of(others, :timesheets))
+  claim result or every kind: Kind {
+    decision.credit(:kind(kind))
+      <= hours_from(others, :logged(kind)) + decision.on_word_of(:timesheets)
+  }
+
+  claim if decision.verdict.ruling == :joined { result == has_repeat }
+
   originals = decision.parts.filter(part => not is_repeat(ledger.entries, part))
   Side.all.any(side => decision.confirmed(side) > figure_of(originals, side))
 }

@@ -61,6 +61,6 @@ fn comparison(parts: [Part]) -> Text {
 }
 
 fn join(parts: List<Part>) {
-  desk.settle(parts, Verdict { ruling: :joined })
+  desk.settle(desk.ledger.propose(parts, Verdict { ruling: :joined }))
   toasts.show("Joined. Credits {in_words(hours_on(parts, :logbook))}.", kind: :success)
 }

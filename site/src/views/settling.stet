@@ -69,7 +69,7 @@ view VerdictForm(parts: List<Part>, suggested: Verdict?) {
   fn send() {
     @was_sent = true
     :ready(decision) = @draft else return
-    desk.settle(decision.parts, decision.verdict)
+    desk.settle(decision, shows_warning: true)
     toasts.show("Recorded. {credit_in_words(decision)}", kind: :success)
     @request = none
   }
