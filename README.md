@@ -68,6 +68,10 @@ These are proved, in `site/src/rules/`, for the entries that were read from the 
 - **Undoing a match returns both sides exactly as they were.** Undoing an older one reopens just
   its own entries, and leaves the other decisions alone.
 - **Hours that only one record shows are credited only with a note.**
+- **A line that was read as paid leave is never confirmed.** Any decision on it rejects its hours.
+- **Pairing never credits a repeated line, and neither does one press of Join.** Join opens the
+  Settle dialog just when a repeated line of work is ticked. The dialog's warning is due whenever
+  the other lines don't bear out the credit, in all or for a kind of work.
 
 These are only tested.
 
@@ -77,6 +81,7 @@ These are only tested.
   together across disputes and requirements is tested, on generated records too.
 - Telling when a logbook entry and a timesheet line, settled apart, might be the same hours (see
   below). It's proved that no two decisions which that check objects to are ever both on record.
+- Telling which lines are repeats, and that the dialog shows its warning when that's due.
 - That fair decisions are accepted, saving, the Undo and Redo buttons at the top, and everything
   that's drawn.
 

@@ -1,6 +1,6 @@
 // A decision that the coordinator is still filling in.
 import ./decision { Decision, Ruling, Verdict, figures_agree }
-import ./entries { Part, Side, figure_of, hours_from }
+import ./entries { Entry, Part, Side, figure_of, hours_from }
 import ./ledger { Ledger, Refusal }
 import ./pairing { is_repeat }
 import ./program { Kind }
@@ -60,5 +60,23 @@ pub fn relies_on_a_repeat(ledger: Ledger, decision: Decision) -> Bool {
   claim if decision.verdict.ruling == :joined { result == has_repeat }
 
   originals = decision.parts.filter(part => not is_repeat(ledger.entries, part))
+  proof leaving_out_repeats(ledger.entries, decision.parts)
   Side.all.any(side => decision.confirmed(side) > figure_of(originals, side))
+    or Kind.all.any(kind => {
+      confirmed = min(decision.credit(:kind(kind)), hours_from(decision.parts, :logged(kind)))
+      confirmed > hours_from(originals, :logged(kind))
+    })
+}
+
+proof fn leaving_out_repeats(all: [Entry], parts: [Part]) {
+  require every part in parts { part.index <= all.size }
+
+  spec others = parts.filter(part => not is_repeat(all, part))
+  claim every side: Side { figure_of(others, side) <= figure_of(parts, side) }
+  claim if parts.any(part => is_repeat(all, part) and part.entry.source != :leave) {
+    figure_of(others, :logbook) < figure_of(parts, :logbook)
+      or figure_of(others, :timesheets) < figure_of(parts, :timesheets)
+  }
+
+  if not parts.is_empty() { leaving_out_repeats(all, parts[..parts.size - 1]) }
 }

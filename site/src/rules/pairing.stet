@@ -20,6 +20,11 @@ fn pair_week(edit ledger: Ledger, week: Date) {
 }
 
 fn try_pairing(edit ledger: Ledger, take parts: List<Part>) -> ignorable Bool {
+  // Nobody is warned about what's paired here.
+  proved require every part in parts {
+    part.index < ledger.entries.size and not is_repeat(ledger.entries, part)
+  }
+
   ledger.settle(parts, Verdict { ruling: :paired }) catch _ { return false }
   true
 }

@@ -2,6 +2,7 @@
 import widgets/toasts
 import ../desk
 import ../rules/decision { Verdict, figures_agree }
+import ../rules/drafts { relies_on_a_repeat }
 import ../rules/entries { Part, Side, excess_of, hours_on }
 import ../rules/hours { figure, in_words }
 import ./entry_line { EntryLine, name_of }
@@ -61,6 +62,10 @@ fn comparison(parts: [Part]) -> Text {
 }
 
 fn join(parts: List<Part>) {
-  desk.settle(desk.ledger.propose(parts, Verdict { ruling: :joined }))
+  decision = desk.ledger.propose(parts, Verdict { ruling: :joined })
+
+  // The dialog has the warning, and can be cancelled.
+  if relies_on_a_repeat(desk.ledger, decision) { return start_settling(parts, decision.verdict) }
+  desk.settle(decision)
   toasts.show("Joined. Credits {in_words(hours_on(parts, :logbook))}.", kind: :success)
 }
