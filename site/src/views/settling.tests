@@ -115,3 +115,25 @@ test "there's a warning if another kind of work loses hours in place of a repeat
   expect tab.is_visible("Credits 15 hours to fire alarm.")
   expect tab.is_visible(repeat_warning)
 }
+
+test "the notices of two decisions don't hide the buttons for a third" {
+  tab = open_tab("/")
+  tab.resize(1280, 800)
+  for dispute in ["Missing timesheet, Week ending Dec 6", "Weekend not paid, Week ending Oct 25"] {
+    tab.click("Settle: {dispute}")
+    record(tab, "Accept the logbook")
+  }
+
+  expect tab.bounding_boxes(css(".toast")).size == 2
+  tab.click("Settle: Day not logged, Week ending Nov 8")
+  tab.click(role(:radio, "Accept the timesheets"))
+  tab.type("Kind of work for the extra 8 hours", "Motors and controls")
+  for name in ["Record decision", "Cancel"] {
+    button = tab.bounding_box(name)
+    expect button.y + button.height <= 800.0
+    expect not tab.bounding_boxes(css(".toast")).any(it => it.overlaps(button))
+  }
+
+  record(tab, "Accept the timesheets")
+  expect (confirmed(tab)[4], total_confirmed(tab)) == ("89.00", "810.00")
+}
