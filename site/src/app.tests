@@ -1,5 +1,5 @@
-import test_tabs { css, open_tab }
-import ./helpers { rows_of }
+import test_tabs { css, open_tab, role }
+import ./helpers { rows_of, take_suggestion }
 
 with test_tabs
 
@@ -40,6 +40,28 @@ test "every screen fits a phone" {
   }
 
   expect tab.texts(css(".summary"))[5] == "52 of 60, 16 unresolved"
+}
+
+test "no notice covers a dialog's fields or buttons, in a window of any size" {
+  set_time_limit(120s)
+  tab = open_tab("/")
+  tab.set_storage_full(true)
+  take_suggestion(tab, "Rounding, Week ending Oct 18")
+  notices = css(".toast, #notices > *")
+  expect tab.bounding_boxes(notices).size == 2
+
+  tab.click("Mon Nov 2, Motors and controls, 8 hours")
+  tab.click(each("Settle with a note…", "Split…"))
+  for (width, height) in [(1280, 800), (1024, 600), (360, 640), (640, 360)] {
+    tab.resize(width, height)
+    form = tab.bounding_box(css("dialog form"))
+    expect not tab.bounding_boxes(notices).any(it => it.overlaps(form))
+  }
+
+  // He still has to learn that his work wasn't saved.
+  tab.click("Cancel")
+  expect tab.bounding_boxes(notices).size == 2
+  expect tab.has_text(role(:alert), "couldn't be saved")
 }
 
 test "clicking and typing at random never breaks the page" {
