@@ -21,6 +21,8 @@ The page opens on an invented half year, with twelve disputes, of which three ar
    two lists, to join, split or settle them by hand. Every match has an **Undo**.
 3. **Statement.** Print the finding, the hours and every decision, to be signed.
 
+Notices are hidden while a dialog is open, so that none covers its fields or buttons.
+
 ## How a paste is read
 
 **Quotation marks.** In either record, a cell that's only a `"` is plain text. It doesn't repeat the

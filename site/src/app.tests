@@ -1,5 +1,5 @@
 import test_tabs { css, open_tab, role }
-import ./helpers { rows_of, take_suggestion }
+import ./helpers { is_under_a_notice, notices, rows_of, take_suggestion }
 
 with test_tabs
 
@@ -47,20 +47,18 @@ test "no notice covers a dialog's fields or buttons, in a window of any size" {
   tab = open_tab("/")
   tab.set_storage_full(true)
   take_suggestion(tab, "Rounding, Week ending Oct 18")
-  notices = css(".toast, #notices > *")
-  expect tab.bounding_boxes(notices).size == 2
+  expect tab.bounding_boxes(notices()).size == 2
 
   tab.click("Mon Nov 2, Motors and controls, 8 hours")
   tab.click(each("Settle with a note…", "Split…"))
   for (width, height) in [(1280, 800), (1024, 600), (360, 640), (640, 360)] {
     tab.resize(width, height)
-    form = tab.bounding_box(css("dialog form"))
-    expect not tab.bounding_boxes(notices).any(it => it.overlaps(form))
+    expect not is_under_a_notice(tab, css("dialog form"))
   }
 
   // He still has to learn that his work wasn't saved.
   tab.click("Cancel")
-  expect tab.bounding_boxes(notices).size == 2
+  expect tab.bounding_boxes(notices()).size == 2
   expect tab.has_text(role(:alert), "couldn't be saved")
 }
 

@@ -45,3 +45,11 @@ pub fn take_suggestion(tab: BrowserTab, dispute: Str) {
 }
 
 pub const repeat_warning = "This counts a line that repeats another. Check that both were worked."
+
+// The page's toasts, and Stet's own messages, such as the one for a save that failed.
+pub fn notices() -> Text { css(".toast, #notices > *") }
+
+pub fn is_under_a_notice(tab: BrowserTab, target: Str) -> Bool {
+  box = tab.bounding_box(target)
+  tab.is_visible(notices()) and tab.bounding_boxes(notices()).any(it => it.overlaps(box))
+}

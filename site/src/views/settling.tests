@@ -1,6 +1,7 @@
 import test_tabs { css, open_tab, role }
 import ../helpers {
-  confirmed, paste_records, record, repeat_warning, take_suggestion, total_confirmed,
+  confirmed, is_under_a_notice, paste_records, record, repeat_warning, take_suggestion,
+  total_confirmed,
 }
 
 with test_tabs
@@ -131,7 +132,7 @@ test "the notices of two decisions don't hide the buttons for a third" {
   for name in ["Record decision", "Cancel"] {
     button = tab.bounding_box(name)
     expect button.y + button.height <= 800.0
-    expect not tab.bounding_boxes(css(".toast")).any(it => it.overlaps(button))
+    expect not is_under_a_notice(tab, name)
   }
 
   record(tab, "Accept the timesheets")
