@@ -56,6 +56,10 @@ Capitals don't matter. The page goes by these words alone: “Fire” and “Wir
 | Fire alarm | alarm, alarms |
 | Other site work | other, general, material, materials, cleanup |
 
+**A saved review** opens with the figures and decisions that it was saved with. If these rules would
+read its records differently, every screen says so until they're matched again. That reopens only
+the weeks that differ. A pay code makes a week differ only if it turns work into leave, or back.
+
 ## The rules that it keeps
 
 These are proved, in `site/src/rules/`, for the entries that were read from the paste.

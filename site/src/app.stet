@@ -30,6 +30,12 @@ view Page() {
           "The review that was saved here can't be read, so this is the sample."
         </p>
       }
+      if desk.is_save_misread {
+        <p class="alert warning" role="alert">
+          "Some lines are read differently since this review was saved, so its figures may be wrong. "
+          "Go to Records, and match the records again."
+        </p>
+      }
       <tabs.Panel id="screens">
         match @screen {
           :records => <RecordsForm on.done={@screen = :reconcile}/>

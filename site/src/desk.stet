@@ -23,6 +23,10 @@ pub live can_step_back = @history.can_undo()
 pub live can_step_forward = @history.can_redo()
 pub live is_save_unreadable = @saved.is_unreadable
 
+// This stays the same from one decision to the next, so the records aren't read again for each.
+live saved_entries = @ledger.entries
+pub live is_save_misread = not @records.read_as(@saved_entries)
+
 // After another tab has saved, a step back here would erase its work.
 fn start_afresh() {
   @history.clear()

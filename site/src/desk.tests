@@ -82,3 +82,27 @@ test "a review that an earlier version saved opens with its decisions" {
   expect tab.texts(css(".note"))
     == ["Credits 8 hours to conduit and raceway. The difference is rounding."]
 }
+
+test "a review that was misread says so, and matching it again reopens only the misread week" {
+  tab = open_tab("/")
+  expect not tab.is_visible(role(:alert))
+  tab.store(:unsent, "review", earlier_review)
+  tab.click("Statement")
+  expect tab.has_text(role(:alert), "its figures may be wrong")
+  tab.click("Records")
+  expect tab.texts(css(".problems button")) == ["Line 2"]
+  tab.type(role(:field, "Logbook"), "7/6/26, Conduit, 8.5\n9/7/26, Other, 8")
+  tab.click("Match the records")
+  expect total_confirmed(tab) == "8.00" and not tab.is_visible(role(:alert))
+  expect tab.texts(css(".state span")) == ["Timesheets accepted", "Missing timesheet", "Paid leave"]
+}
+
+test "saved entries are misread if a line has become leave, or is now refused" {
+  review = json.decode<Review>(earlier_review.replace("Fire watch", "Fire alarm"))
+  var mended = review.records
+  expect not mended.read_as(review.ledger.entries)
+  mended.timesheets = mended.timesheets.replace("HOL", "REG")
+  expect mended.read_as(review.ledger.entries)
+  mended.logbook += "\n9/8/26, Wireway, 8"
+  expect not mended.read_as(review.ledger.entries)
+}

@@ -30,6 +30,11 @@ pub fn Entry.kind(self) -> Kind? {
   if @source is :logged(kind) { kind } else { none }
 }
 
+// Once a line is known to be work or leave, no decision rests on the text of its pay code.
+pub fn Entry.without_pay_code(self) -> Entry {
+  if @side() == :timesheets { Entry { ..self, remark: "" } } else { self }
+}
+
 // Some or all of an entry's hours. `index` is the entry's place in its ledger, and `start` is how
 // many of its hours come before these, which tells two equal halves apart.
 pub data Part { index: Size, entry: Entry, start: Int, hours: Hours }

@@ -1,5 +1,6 @@
 // One apprentice's application for a raise, and the coordinator's work on it.
 import json { Json }
+import ./entries { Entry }
 import ./ledger { Ledger }
 import ./program { Step }
 import ./reading { read_records }
@@ -13,6 +14,13 @@ pub data Records {
   step: Step = :second,
   logbook: Text = "",
   timesheets: Text = "",
+}
+
+// A saved review's entries may have been read by the rules of an earlier version of the page.
+pub fn Records.read_as(self, saved: [Entry]) -> Bool {
+  found = read_records(@logbook, @timesheets)
+  found.problems.is_empty()
+    and found.entries.map(it => it.without_pay_code()) == saved.map(it => it.without_pay_code())
 }
 
 pub data Review { records: Records, ledger: Ledger }
