@@ -268,3 +268,8 @@ test "a line is credited to a kind just if its whole words name that kind alone"
   outcome = (found.entries.filter_map(it => it.kind()), found.problems.map(it => it.line))
   expect outcome == if named.size == 1 { (named.keys(), []) } else { ([], [1]) }
 }
+
+test "a ditto mark and an inch mark in the next column don't shift the pay code" {
+  notes = each(`",bent 2"`, `", bent 2"`, `", level 2",east`)
+  expect sources_under("Memo,Notes,Pay code,Foreman", "{notes},HOL,Ray") == [:leave]
+}
