@@ -20,11 +20,16 @@ pub fn strict_csv(lines: [Text]) -> (Text, Separator) {
 
 // Writes each cell that's only a quotation mark as CSV would, so that it opens no quotation.
 fn with_dittos_quoted(lines: [Text], between: [Separator]) -> Text {
-  var text = "", is_in_quotation = false
+  var text = "", is_in_quotation = false, heading_count = 0
   for line in lines {
     pieces = pieces_of(line, between)
+    if not is_in_quotation and pieces.size >= 3 and not line.bytes.any(byte => byte.is_digit()) {
+      heading_count = pieces.size
+    }
+
+    fits_headings = pieces.size == heading_count
     for at, piece in pieces {
-      if not is_in_quotation and is_ditto(piece, pieces[at + 1..]) {
+      if not is_in_quotation and is_ditto(piece, pieces[at + 1..], fits_headings) {
         text.add(piece.written.replace(`"`, `""""`))
         continue
       }
@@ -57,10 +62,11 @@ fn pieces_of(line: Str, between: [Separator]) -> List<Piece> {
   pieces
 }
 
-// A quotation may begin with a comma, as ", then level 2" does, if it closes on the same line.
-fn is_ditto(piece: Piece, later: [Piece]) -> Bool {
+// A quotation may begin with a comma, as ", then level 2" does, if it closes on the same line. But
+// where that would leave a heading with no cell, it's a ditto mark and then a size in inches.
+fn is_ditto(piece: Piece, later: [Piece], fits_headings: Bool) -> Bool {
   if piece.content != `"` { return false }
   next = later.first_where(it => it.has_odd_quotes()) else return true
   is_closed = next.content.ends_with(`"`) and not next.content.starts_with(`"`)
-  not (piece.written.ends_with(",") and is_closed)
+  fits_headings or not (piece.written.ends_with(",") and is_closed)
 }
