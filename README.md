@@ -62,7 +62,7 @@ the weeks that differ. A pay code makes a week differ only if it turns work into
 
 ## The rules that it keeps
 
-These are proved, in `site/src/rules/`, for the entries that were read from the paste.
+These are proved, in `site/src/rules/` and `desk.stet`, for the entries that were read from the paste.
 
 - **No hour is credited twice.** Each entry's hours are shared out exactly between its unresolved
   parts and the decisions that hold them. A decision credits no more than the higher of its two
@@ -75,9 +75,9 @@ These are proved, in `site/src/rules/`, for the entries that were read from the 
   its own entries, and leaves the other decisions alone.
 - **Hours that only one record shows are credited only with a note.**
 - **A line that was read as paid leave is never confirmed.** Any decision on it rejects its hours.
-- **Pairing never credits a repeated line, and neither does one press of Join.** Join opens the
-  Settle dialog just when a repeated line of work is ticked. The dialog's warning is due whenever
-  the other lines don't bear out the credit, in all or for a kind of work.
+- **Pairing never credits a repeated line, and neither does one press of Join.** A join is due a
+  warning just when it has a repeated line of work. Any decision is due one if its other lines don't
+  bear out its credit, in all or for a kind of work.
 
 These are only tested.
 
@@ -87,7 +87,10 @@ These are only tested.
   together across disputes and requirements is tested, on generated records too.
 - Telling when a logbook entry and a timesheet line, settled apart, might be the same hours (see
   below). It's proved that no two decisions which that check objects to are ever both on record.
-- Telling which lines are repeats, and that the dialog shows its warning when that's due.
+- That no quotation mark hides an entry, and telling leave and the kinds of work by their words.
+  These are tried on generated records too.
+- Telling which lines are repeats. Also that when a warning is due, Join opens the Settle dialog,
+  which shows it and can be cancelled.
 - That fair decisions are accepted, saving, the Undo and Redo buttons at the top, and everything
   that's drawn.
 
