@@ -1,17 +1,30 @@
 // Gathers the open parts into disputes, each of which can be settled by one decision.
 import time { Date }
+import ./counting { counting_in_groups }
 import ./decision { figures_agree }
 import ./entries { Entry, Part, excess_of, in_week, on_side, weeks_of }
 import ./ledger { Ledger }
 import ./pairing { is_repeat }
 import ./reasons { Reason, guess_reason }
 
-pub data Dispute { parts: List<Part>, reason: Reason }
+part proofs/disputes
+
+pub type Dispute { pub readonly parts: List<Part>, pub readonly reason: Reason }
+  claim not @parts.is_empty()
 
 pub fn find_disputes(ledger: Ledger) -> List<Dispute> {
+  // Every unresolved part is in just one dispute, and nothing else is in any.
+  claim is_permutation(result.flat_map(it => it.parts), ledger.open)
+
   work = ledger.open.filter(part => part.entry.source != :leave)
   var weeks = by_week(work), found = List<Dispute>()
   while not weeks.is_empty() {
+    invariant every part: Part {
+      times_in(found, part) + weeks.sum(it => it.count_of(part)) == work.count_of(part)
+    }
+
+    invariant every parts in weeks { not parts.is_empty() }
+
     week = weeks.remove(0)
     if weeks.first() is some(next) and (slip(week, next) else slip(next, week)) is some(reason) {
       found.push(Dispute { parts: week + weeks.remove(0), reason })
@@ -21,10 +34,24 @@ pub fn find_disputes(ledger: Ledger) -> List<Dispute> {
   }
 
   leave = ledger.open.filter(part => part.entry.source == :leave)
-  found + by_week(leave).map(parts => Dispute { parts, reason: :paid_leave })
+  found.append(by_week(leave).map(parts => Dispute { parts, reason: :paid_leave }))
+  prove every part: Part { times_in(found, part) == ledger.open.count_of(part) }
+  proof counting_in_groups(found, it => it.parts)
+  found
 }
 
-fn by_week(parts: [Part]) -> List<List<Part>> { weeks_of(parts).map(week => in_week(parts, week)) }
+fn by_week(parts: [Part]) -> List<List<Part>> {
+  claim every part: Part { result.sum(it => it.count_of(part)) == parts.count_of(part) }
+  claim every week in result { not week.is_empty() }
+
+  weeks = weeks_of(parts)
+  groups = weeks.map(week => in_week(parts, week))
+  prove every part: Part { groups.sum(it => it.count_of(part)) == parts.count_of(part) } by {
+    counting_by_week(parts, weeks, groups, part)
+  }
+
+  groups
+}
 
 // A date has slipped if one week is over by just one day's hours, and its neighbor is as far under.
 fn slip(over: [Part], under: [Part]) -> Reason? {
@@ -46,6 +73,8 @@ fn days_apart(a: Date, b: Date) -> Int { time.days_between(a, b).abs() }
 
 // Each repeated line is a dispute of its own, unless the week needs it to add up.
 fn disputes_in_week(parts: [Part], all: [Entry]) -> List<Dispute> {
+  claim every part: Part { times_in(result, part) == parts.count_of(part) }
+
   rest = parts.filter(part => not is_repeat(all, part))
   if figures_agree(parts) and excess_of(rest) != 0 {
     return [Dispute { parts, reason: :agreement }]

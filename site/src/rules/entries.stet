@@ -73,6 +73,10 @@ pub fn figure_of(parts: [Part], side: Side) -> Int {
 
 // The weeks that these parts fall in, from the earliest.
 pub fn weeks_of(parts: [Part]) -> List<Date> {
+  claim every part in parts { result.has(part.entry.week_ending) }
+  claim every week in result { parts.any(part => part.entry.week_ending == week) }
+  claim every week: Date { result.count_of(week) <= 1 }
+
   var weeks = List<Date>()
   for part in parts {
     if not weeks.has(part.entry.week_ending) { weeks.push(part.entry.week_ending) }

@@ -32,6 +32,13 @@ pub fn Match.state(self) -> State {
 pub fn Match.touches(self, week: Date) -> Bool { weeks_of(@parts()).has(week) }
 
 pub fn line_up(ledger: Ledger, disputes: [Ranked]) -> List<Match> {
+  // The two lists have each decision and each dispute just once.
+  claim every decision: Decision {
+    result.count_of(:settled(decision)) == ledger.decisions.count_of(decision)
+  }
+
+  claim every ranked: Ranked { result.count_of(:open(ranked)) == disputes.count_of(ranked) }
+
   all = ledger.decisions.map(it => Match.settled(it)) + disputes.map(it => Match.open(it))
   all.sorted_by(it => it.parts()[0].index)
 }

@@ -1,9 +1,12 @@
 // Where the apprentice stands against a step's requirements, and which disputes matter.
-import ./disputes { Dispute, find_disputes }
-import ./entries { excess_of }
+import ./counting { counting_in_groups }
+import ./disputes { Dispute, find_disputes, times_in }
+import ./entries { Part, excess_of }
 import ./ledger { Ledger, only_confirmed_hours_count }
 import ./program { Goal, Step, goals }
 import ./stakes { Stake, logged_toward, stake_of }
+
+part proofs/standing
 
 // `assured` means that it will be met when the disputes are settled, whoever's figures are taken.
 pub type Outlook = met | assured | in_doubt | short
@@ -47,12 +50,17 @@ pub fn standing_of(ledger: Ledger, step: Step) -> Standing {
       >= step.required(:total)
   }
 
+  // Every unresolved part is listed in just one dispute.
+  claim is_permutation(result.disputes.flat_map(it => it.dispute.parts), ledger.open)
+
   proof only_confirmed_hours_count(ledger)
   found = find_disputes(ledger)
   progress = goals.map(goal => progress_toward(goal, step, ledger, found))
   is_earned = goals.all(goal => ledger.credit(goal) >= step.required(goal))
   outlook = if is_earned { Outlook.met } else { prospects(progress, found) }
-  Standing { outlook, progress, disputes: rank(found, progress, outlook) }
+  disputes = rank(found, progress, outlook)
+  proof ranking_keeps_the_parts(disputes, found)
+  Standing { outlook, progress, disputes }
 }
 
 fn progress_toward(goal: Goal, step: Step, ledger: Ledger, found: [Dispute]) -> Progress {
@@ -82,6 +90,8 @@ fn prospects(progress: [Progress], found: [Dispute]) -> Outlook {
 
 // Among the calls to make, those that could bring in most of the missing hours come first.
 fn rank(found: [Dispute], progress: [Progress], outlook: Outlook) -> List<Ranked> {
+  claim is_permutation(result.map(it => it.dispute), found)
+
   found.map(dispute => weigh(dispute, progress, outlook)).sorted_by(it => {
     swings = it.decides.map(goal => stake_of(it.dispute, goal)).map(stake => stake.high - stake.low)
     (Int(it.urgency), -(swings.max() else 0), it.dispute.parts[0].index)
