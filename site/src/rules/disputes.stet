@@ -2,7 +2,7 @@
 import time { Date }
 import ./counting { counting_in_groups }
 import ./decision { figures_agree }
-import ./entries { Entry, Part, excess_of, in_week, on_side, weeks_of }
+import ./entries { Entry, Part, excess_of, in_week, is_one_week, on_side, weeks_of }
 import ./ledger { Ledger }
 import ./pairing { is_repeat }
 import ./reasons { Reason, guess_reason }
@@ -11,6 +11,8 @@ part proofs/disputes
 
 pub type Dispute { pub readonly parts: List<Part>, pub readonly reason: Reason }
   claim not @parts.is_empty()
+  // Only a slipped date covers two weeks.
+  claim is_one_week(@parts) or excess_of(@parts) == 0
 
 pub fn find_disputes(ledger: Ledger) -> List<Dispute> {
   // Every unresolved part is in just one dispute, and nothing else is in any.
@@ -23,7 +25,7 @@ pub fn find_disputes(ledger: Ledger) -> List<Dispute> {
       times_in(found, part) + weeks.sum(it => it.count_of(part)) == work.count_of(part)
     }
 
-    invariant every parts in weeks { not parts.is_empty() }
+    invariant every parts in weeks { not parts.is_empty() and is_one_week(parts) }
 
     week = weeks.remove(0)
     if weeks.first() is some(next) and (slip(week, next) else slip(next, week)) is some(reason) {
@@ -42,7 +44,7 @@ pub fn find_disputes(ledger: Ledger) -> List<Dispute> {
 
 fn by_week(parts: [Part]) -> List<List<Part>> {
   claim every part: Part { result.sum(it => it.count_of(part)) == parts.count_of(part) }
-  claim every week in result { not week.is_empty() }
+  claim every week in result { not week.is_empty() and is_one_week(week) }
 
   weeks = weeks_of(parts)
   groups = weeks.map(week => in_week(parts, week))
@@ -55,6 +57,8 @@ fn by_week(parts: [Part]) -> List<List<Part>> {
 
 // A date has slipped if one week is over by just one day's hours, and its neighbor is as far under.
 fn slip(over: [Part], under: [Part]) -> Reason? {
+  claim if result is not none { excess_of(over) + excess_of(under) == 0 }
+
   to_week = under[0].entry.week_ending
   if days_apart(over[0].entry.week_ending, to_week) != 7 { return none }
   if excess_of(over) != -excess_of(under) { return none }
@@ -73,6 +77,7 @@ fn days_apart(a: Date, b: Date) -> Int { time.days_between(a, b).abs() }
 
 // Each repeated line is a dispute of its own, unless the week needs it to add up.
 fn disputes_in_week(parts: [Part], all: [Entry]) -> List<Dispute> {
+  proved require not parts.is_empty() and is_one_week(parts)
   claim every part: Part { times_in(result, part) == parts.count_of(part) }
 
   rest = parts.filter(part => not is_repeat(all, part))
@@ -82,6 +87,11 @@ fn disputes_in_week(parts: [Part], all: [Entry]) -> List<Dispute> {
 
   repeats = parts.filter(part => is_repeat(all, part))
   var found = repeats.map(part => Dispute { parts: [part], reason: :duplicate })
+  prove every part: Part { times_in(found, part) == repeats.count_of(part) }
+  prove every part: Part {
+    repeats.count_of(part) + rest.count_of(part) == parts.count_of(part)
+  }
+
   if not rest.is_empty() {
     found.push(Dispute { parts: rest, reason: guess_reason(rest, all) })
   }

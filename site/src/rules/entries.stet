@@ -85,6 +85,10 @@ pub fn weeks_of(parts: [Part]) -> List<Date> {
   weeks.sorted_by(week => week.day_number())
 }
 
+pub fn is_one_week(parts: [Part]) -> Bool {
+  parts.all(part => part.entry.week_ending == parts[0].entry.week_ending)
+}
+
 pub fn in_week(parts: [Part], week_ending: Date) -> List<Part> {
   parts.filter(part => part.entry.week_ending == week_ending)
 }

@@ -1,10 +1,13 @@
 // Where the apprentice stands against a step's requirements, and which disputes matter.
-import ./counting { counting_in_groups }
+import ./counting { adding_in_step, counting_in_groups }
+import ./decision { Decision }
 import ./disputes { Dispute, find_disputes, times_in }
-import ./entries { Part, excess_of }
+import ./entries { Part }
 import ./ledger { Ledger, only_confirmed_hours_count }
-import ./program { Goal, Step, goals }
-import ./stakes { Stake, logged_toward, stake_of }
+import ./program { Goal, Kind, Step, goals }
+import ./stakes {
+  Stake, gain_of, logged_toward, only_one_kind_gains, stake_of, takes_a_figure, unlogged_in,
+}
 
 part proofs/standing
 
@@ -41,6 +44,30 @@ pub data Ranked { dispute: Dispute, urgency: Urgency, decides: List<Goal> }
 
 pub data Standing { outlook: Outlook, progress: List<Progress>, disputes: List<Ranked> }
 
+// One decision for each dispute, each with its own side and kind of work. A dispute that can wait
+// may also be rejected outright, which credits the same as leaving it open.
+spec fn settles(answers: [Decision], disputes: [Ranked]) -> Bool {
+  answers.size == disputes.size and every i, ranked in disputes {
+    is_permutation(answers[i].parts, ranked.dispute.parts)
+      and (takes_a_figure(answers[i]) or ranked.urgency == :wait)
+  }
+}
+
+spec fn agree_on_calls(one: [Decision], another: [Decision], disputes: [Ranked]) -> Bool {
+  settles(one, disputes)
+    and settles(another, disputes)
+    and every i, ranked in disputes { ranked.urgency != :phone or one[i] == another[i] }
+}
+
+spec fn is_earned_with(answers: [Decision], ledger: Ledger, step: Step) -> Bool {
+  every goal: Goal { is_met_with(answers, ledger, step, goal) }
+}
+
+spec fn is_met_with(answers: [Decision], ledger: Ledger, step: Step, goal: Goal) -> Bool {
+  ledger.decisions.sum(it => it.credit(goal)) + answers.sum(it => it.credit(goal))
+    >= step.required(goal)
+}
+
 pub fn standing_of(ledger: Ledger, step: Step) -> Standing {
   // Settled hours alone earn the raise.
   claim (result.outlook == :met) == every goal: Goal { ledger.credit(goal) >= step.required(goal) }
@@ -53,6 +80,28 @@ pub fn standing_of(ledger: Ledger, step: Step) -> Standing {
   // Every unresolved part is listed in just one dispute.
   claim is_permutation(result.disputes.flat_map(it => it.dispute.parts), ledger.open)
 
+  // Only the calls change the outcome.
+  claim every one: List<Decision> {
+    every another: List<Decision> {
+      if agree_on_calls(one, another, result.disputes) {
+        is_earned_with(one, ledger, step) == is_earned_with(another, ledger, step)
+      }
+    }
+  }
+
+  // She isn't promised a raise that a dispute could cost her, or denied one that they could bring.
+  claim every answers: List<Decision> {
+    if settles(answers, result.disputes) and result.outlook != :in_doubt {
+      is_earned_with(answers, ledger, step) == (result.outlook != :short)
+    }
+  }
+
+  // He's asked to phone only while the raise is in doubt, and the calls come first.
+  claim every ranked in result.disputes { ranked.urgency != :phone or result.outlook == :in_doubt }
+  claim every i in 1..result.disputes.size {
+    result.disputes[i].urgency != :phone or result.disputes[i - 1].urgency == :phone
+  }
+
   proof only_confirmed_hours_count(ledger)
   found = find_disputes(ledger)
   progress = goals.map(goal => progress_toward(goal, step, ledger, found))
@@ -60,10 +109,30 @@ pub fn standing_of(ledger: Ledger, step: Step) -> Standing {
   outlook = if is_earned { Outlook.met } else { prospects(progress, found) }
   disputes = rank(found, progress, outlook)
   proof ranking_keeps_the_parts(disputes, found)
+  prove every one: List<Decision> {
+    every another: List<Decision> {
+      if agree_on_calls(one, another, disputes) and outlook == :in_doubt {
+        is_earned_with(one, ledger, step) == is_earned_with(another, ledger, step)
+      }
+    }
+  } by {
+    calls_decide(ledger, step, found, progress, disputes, one, another)
+  }
+
+  prove every answers: List<Decision> {
+    if settles(answers, disputes) and outlook != :in_doubt {
+      is_earned_with(answers, ledger, step) == (outlook != :short)
+    }
+  } by {
+    outlook_holds(ledger, step, found, progress, disputes, outlook, answers)
+  }
+
   Standing { outlook, progress, disputes }
 }
 
 fn progress_toward(goal: Goal, step: Step, ledger: Ledger, found: [Dispute]) -> Progress {
+  claim result.goal == goal and is_measured(result, ledger, step, found)
+
   confirmed = ledger.credit(goal)
   at_stake = found.map(dispute => stake_of(dispute, goal))
   Progress {
@@ -76,10 +145,10 @@ fn progress_toward(goal: Goal, step: Step, ledger: Ledger, found: [Dispute]) -> 
 }
 
 fn prospects(progress: [Progress], found: [Dispute]) -> Outlook {
-  claim result != :met
+  claim result != :met and follows_from(result, progress, found)
 
   // An hour that she didn't log could be of any kind, but it can't make up for two kinds at once.
-  unlogged = found.sum(dispute => max(0, -excess_of(dispute.parts)))
+  unlogged = found.sum(dispute => unlogged_in(dispute.parts))
   needed = progress.filter(it => it.goal != :total).sum(it => {
     max(0, it.lacking() - found.sum(dispute => logged_toward(dispute.parts, it.goal)))
   })
@@ -91,6 +160,8 @@ fn prospects(progress: [Progress], found: [Dispute]) -> Outlook {
 // Among the calls to make, those that could bring in most of the missing hours come first.
 fn rank(found: [Dispute], progress: [Progress], outlook: Outlook) -> List<Ranked> {
   claim is_permutation(result.map(it => it.dispute), found)
+  claim every ranked in result { is_weighed(ranked, progress, outlook) }
+  claim every i in 1..result.size { Int(result[i - 1].urgency) <= Int(result[i].urgency) }
 
   found.map(dispute => weigh(dispute, progress, outlook)).sorted_by(it => {
     swings = it.decides.map(goal => stake_of(it.dispute, goal)).map(stake => stake.high - stake.low)
@@ -99,6 +170,8 @@ fn rank(found: [Dispute], progress: [Progress], outlook: Outlook) -> List<Ranked
 }
 
 fn weigh(dispute: Dispute, progress: [Progress], outlook: Outlook) -> Ranked {
+  claim result.dispute == dispute and is_weighed(result, progress, outlook)
+
   if outlook is :met | :short { return Ranked { dispute, urgency: :wait, decides: [] } }
 
   decides = progress.filter(it => it.turns_on(stake_of(dispute, it.goal))).map(it => it.goal)

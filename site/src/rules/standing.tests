@@ -1,16 +1,16 @@
-import ./entries { Entry, Side }
+import ./entries { Entry, Side, excess_of }
 import ./helpers { Jotting, accept, logged, paid }
 import ./pairing { pair_what_agrees }
-import ./program { Kind }
 
 // Earlier weeks meet all of step 3's minimums, but for the given hours of controls and fire alarm.
-fn lacking(controls: Int, alarm: Int, disputed: [Entry]) -> Ledger {
+// With those made up, the total would have `spare` hours more than it needs.
+fn lacking(controls: Int, alarm: Int, disputed: [Entry], spare: Int = 80_00) -> Ledger {
   var all = List<Entry>()
   weeks = [
     (Kind.conduit, 150_00),
     (:conduit, 150_00),
     (:wiring, 150_00),
-    (:wiring, 150_00),
+    (Kind.wiring, 70_00 + spare),
     (:lighting, 140_00),
     (:panels, 100_00),
     (Kind.controls, 80_00 - controls),
@@ -82,6 +82,99 @@ test "only the calls change the outcome" (
   second = is_earned_after(ledger, calls, another) catch :credited_on_other_side { return }
   expect first == second
   expect standing_of(ledger, :third).outlook != if first { Outlook.short } else { Outlook.assured }
+}
+
+type Shortfall = Int where 0 <= it <= 2
+type Trade = Kind where it is :controls | :alarm | :wiring
+
+// One week's records, counted in shifts of four hours. A line of no shifts is left out.
+data Week { days: [(Trade, Shortfall); 2], paid: Shortfall }
+
+fn entries_of(weeks: [Week]) -> List<Entry> {
+  var all = List<Entry>()
+  for at, week in weeks {
+    for (kind, shifts) in week.days {
+      if shifts > 0 { all.push(logged(6 + at * 7, kind, shifts * 4_00)) }
+    }
+
+    if week.paid > 0 { all.push(paid(12 + at * 7, week.paid * 4_00)) }
+  }
+
+  all
+}
+
+// The hours of controls, fire alarm and all work that each verdict on a dispute would bring in.
+fn gains_from(dispute: Dispute) -> List<(Int, Int, Int)> {
+  var gains = Set<(Int, Int, Int)>()
+  for side in Side.all {
+    for kind in Kind.all {
+      it = Decision(dispute.parts, accept(side, kind))
+      gains.add((it.credit(:kind(:controls)), it.credit(:kind(:alarm)), it.credit(:total)))
+    }
+  }
+
+  gains.keys()
+}
+
+// One way to settle the disputes: which answer each call got, and the hours that are still lacking.
+data Ending { answers: List<Int>, controls: Int, alarm: Int, total: Int }
+
+test "with several requirements short, every mix of verdicts leaves the outcome to the calls" (
+  weeks: [Week; 3],
+  controls: Shortfall,
+  alarm: Shortfall,
+) {
+  spare = each(80_00, -4_00)
+  ledger = lacking(controls * 4_00, alarm * 4_00, entries_of(weeks), spare: spare)
+  standing = standing_of(ledger, :third)
+  var endings: List<Ending> = [
+    Ending {
+      answers: [],
+      controls: 80_00 - ledger.credit(:kind(:controls)),
+      alarm: 60_00 - ledger.credit(:kind(:alarm)),
+      total: 900_00 - ledger.credit(:total),
+    },
+  ]
+
+  for ranked in standing.disputes {
+    gains = gains_from(ranked.dispute)
+    var next = List<Ending>()
+    for ending in endings {
+      for answer, gain in gains {
+        var answers = copy ending.answers
+        if ranked.urgency == :phone { answers.push(answer) }
+        next.push(Ending {
+          answers,
+          controls: ending.controls - gain.0,
+          alarm: ending.alarm - gain.1,
+          total: ending.total - gain.2,
+        })
+      }
+    }
+
+    endings = next
+
+    // No call is about a dispute that comes out the same whoever is right.
+    expect ranked.urgency != :phone
+      or gains.size > 1
+      or ranked.dispute.reason is :slipped_date(_, _)
+  }
+
+  var outcomes = Map<List<Int>, Bool>()
+  for ending in endings {
+    is_earned = ending.controls <= 0 and ending.alarm <= 0 and ending.total <= 0
+    expect outcomes.get_or_insert(ending.answers, is_earned) == is_earned
+    expect standing.outlook == :in_doubt or is_earned == (standing.outlook != :short)
+  }
+}
+
+test "each call names just the requirements that it could decide" {
+  days = [logged(6, :controls, 8_00), logged(13, :alarm, 6_00), logged(20, :wiring, 4_00)]
+  (controls, alarm) = (Goal.kind(:controls), Goal.kind(:alarm))
+  expect standing_of(lacking(8_00, 6_00, days), :third).disputes.map(it => it.decides)
+    == [[controls], [alarm], []]
+  expect standing_of(lacking(8_00, 6_00, days, spare: -4_00), :third).disputes.map(it => it.decides)
+    == [[controls, :total], [alarm, :total], [:total]]
 }
 
 test "a slipped date needs a call if the raise depends on that day" {
