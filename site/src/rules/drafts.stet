@@ -1,6 +1,6 @@
 // A decision that the coordinator is still filling in.
 import ./decision { Decision, Ruling, Verdict, figures_agree }
-import ./entries { Entry, Part, Side, figure_of, hours_from }
+import ./entries { Entry, Part, Side, figure_of, hours_from, is_second_copy }
 import ./ledger { Ledger, Refusal }
 import ./pairing { is_repeat }
 import ./program { Kind }
@@ -45,9 +45,9 @@ const twice_warning = """
 
 // Two equal lines on one date may both be real, so this is a warning and not a refusal.
 pub fn relies_on_a_repeat(ledger: Ledger, decision: Decision) -> Bool {
-  spec others = decision.parts.filter(part => not is_repeat(ledger.entries, part))
+  spec others = decision.parts.filter(part => not is_second_copy(ledger.entries, part))
   spec has_repeat =
-    decision.parts.any(part => is_repeat(ledger.entries, part) and part.entry.source != :leave)
+    decision.parts.any(part => is_second_copy(ledger.entries, part) and part.entry.source != :leave)
 
   // Where there's no warning, the other lines bear out all that's credited, kind by kind.
   claim result
@@ -60,6 +60,12 @@ pub fn relies_on_a_repeat(ledger: Ledger, decision: Decision) -> Bool {
   claim if decision.verdict.ruling == :joined { result == has_repeat }
 
   originals = decision.parts.filter(part => not is_repeat(ledger.entries, part))
+  proof filter_same(
+    decision.parts,
+    part => not is_repeat(ledger.entries, part),
+    part => not is_second_copy(ledger.entries, part),
+  )
+  prove originals == others
   proof leaving_out_repeats(ledger.entries, decision.parts)
   Side.all.any(side => decision.confirmed(side) > figure_of(originals, side))
     or Kind.all.any(kind => {
@@ -69,11 +75,9 @@ pub fn relies_on_a_repeat(ledger: Ledger, decision: Decision) -> Bool {
 }
 
 proof fn leaving_out_repeats(all: [Entry], parts: [Part]) {
-  require every part in parts { part.index <= all.size }
-
-  spec others = parts.filter(part => not is_repeat(all, part))
+  spec others = parts.filter(part => not is_second_copy(all, part))
   claim every side: Side { figure_of(others, side) <= figure_of(parts, side) }
-  claim if parts.any(part => is_repeat(all, part) and part.entry.source != :leave) {
+  claim if parts.any(part => is_second_copy(all, part) and part.entry.source != :leave) {
     figure_of(others, :logbook) < figure_of(parts, :logbook)
       or figure_of(others, :timesheets) < figure_of(parts, :timesheets)
   }

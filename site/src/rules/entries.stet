@@ -49,6 +49,15 @@ pub fn Part.is_split(self) -> Bool { @hours != @entry.hours }
 
 pub fn Part.is_weekend_day(self) -> Bool { @side() == :logbook and @entry.date.weekday() >= 6 }
 
+// Whether an earlier line is this part's line in other words. A line's week follows from its date.
+pub spec fn is_second_copy(all: [Entry], part: Part) -> Bool {
+  line = part.entry
+  any index, earlier in all {
+    index < part.index
+      and Entry { ..earlier, remark: line.remark, week_ending: line.week_ending } == line
+  }
+}
+
 pub fn hours_on(parts: [Part], side: Side) -> Int {
   claim result >= 0
 

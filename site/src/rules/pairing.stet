@@ -1,19 +1,54 @@
 // Pairs the entries that agree exactly. This only proposes, and the ledger decides.
 import time { Date }
-import ./decision { Verdict }
-import ./entries { Entry, Part, in_week, on_side, weeks_of }
+import ./decision { Decision, Verdict }
+import ./entries { Entry, Part, in_week, is_second_copy, on_side, weeks_of }
 import ./ledger { Ledger }
 import ./words { words_of }
 
-pub fn pair_what_agrees(edit ledger: Ledger, except_weeks: [Date] = []) {
+pub fn pair_what_agrees(edit ledger: Ledger, except_weeks: List<Date> = []) {
+  claim only_pairs(old ledger, ledger, except_weeks)
+
   for week in weeks_of(ledger.open) {
+    invariant only_pairs(old ledger, ledger, except_weeks)
+
     if not except_weeks.has(week) { pair_week(edit ledger, week) }
   }
 }
 
+// Pairing keeps every decision. What it adds has no leave, no second copy of a line, and nothing
+// from the weeks that it's told to leave.
+pub spec fn only_pairs(before: Ledger, after: Ledger, except_weeks: [Date]) -> Bool {
+  made = before.decisions.size
+  after.entries == before.entries
+    and made <= after.decisions.size
+    and (every i in 0..made { after.decisions[i] == before.decisions[i] })
+    and (every i in made..after.decisions.size {
+      is_safe_pairing(after.decisions[i], after.entries, except_weeks)
+    })
+    and every part in before.open {
+      after.open.has(part) or not except_weeks.has(part.entry.week_ending)
+    }
+}
+
+pub spec fn is_safe_pairing(decision: Decision, all: [Entry], except_weeks: [Date]) -> Bool {
+  decision.verdict.ruling == :paired and every part in decision.parts {
+    part.entry.source != :leave
+      and not is_second_copy(all, part)
+      and not except_weeks.has(part.entry.week_ending)
+  }
+}
+
 fn pair_week(edit ledger: Ledger, week: Date) {
+  claim every others: List<Date> { others.has(week) or only_pairs(old ledger, ledger, others) }
+
   if try_pairing(edit ledger, pairable(ledger, week)) { return }
-  for group in by_job(pairable(ledger, week)) { try_pairing(edit ledger, group) }
+  for group in by_job(pairable(ledger, week)) {
+    invariant every others: List<Date> {
+      others.has(week) or only_pairs(old ledger, ledger, others)
+    }
+
+    try_pairing(edit ledger, group)
+  }
 
   // A weekend call-out is often missing from a timesheet that's otherwise right.
   try_pairing(edit ledger, pairable(ledger, week).filter(part => not part.is_weekend_day()))
@@ -23,6 +58,11 @@ fn try_pairing(edit ledger: Ledger, take parts: List<Part>) -> ignorable Bool {
   // Nobody is warned about what's paired here.
   proved require every part in parts {
     part.index < ledger.entries.size and not is_repeat(ledger.entries, part)
+  }
+
+  proved require every part in parts { part.entry.source != :leave }
+  claim every others: List<Date> {
+    parts.any(it => others.has(it.entry.week_ending)) or only_pairs(old ledger, ledger, others)
   }
 
   ledger.settle(parts, Verdict { ruling: :paired }) catch _ { return false }
@@ -37,6 +77,8 @@ fn pairable(ledger: Ledger, week: Date) -> List<Part> {
 
 // A day that's written up twice is seldom worded the same way, so remarks aren't compared.
 pub fn is_repeat(all: [Entry], part: Part) -> Bool {
+  claim result == is_second_copy(all, part)
+
   entry = part.entry
   all[..part.index].any(it => {
     it.date == entry.date

@@ -1,4 +1,5 @@
-import ./helpers { holiday, logged, paid }
+import ./helpers { Jotting, holiday, july, logged, paid, whole_parts }
+import ./hours { Hours }
 
 // The places of the entries that are still open after pairing.
 fn left_open(take all: List<Entry>) -> List<Int> {
@@ -37,4 +38,42 @@ test "leave and repeated lines are never paired" {
   expect left_open([day, paid(12, 8_00), holiday(12)]) == [2]
   expect left_open([day, day, paid(12, 8_00), paid(12, 8_00)]) == [1, 3]
   expect left_open([day, day, paid(12, 16_00)]) == [0, 1, 2]
+}
+
+test "a line repeats another whatever its remark, but not if anything else differs" {
+  (day, week) = (logged(6, :conduit, 8_00), paid(12, 8_00))
+  (later, expected) = each(
+    (logged(6, :conduit, 8_00, remark: "level 2"), true),
+    (paid(12, 8_00, remark: "OT"), true),
+    (logged(7, :conduit, 8_00), false),
+    (logged(6, :wiring, 8_00), false),
+    (logged(6, :conduit, 8_01), false),
+    (paid(12, 8_00, job: "Depot"), false),
+    (Entry { ..week, source: :leave }, false),
+  )
+
+  all = [day, week, logged(8, :alarm, 1_00), later]
+  expect whole_parts(all).map(part => is_repeat(all, part)) == [false, false, false, expected]
+}
+
+test "pasting lines a second time pairs no more hours, and no fewer" (
+  jottings: List<(Jotting, Bool)>,
+) {
+  once = jottings.map(it => it.0.entry())
+  again = jottings.filter(it => it.1).map(it => Entry { ..it.0.entry(), remark: "again" })
+  var plain = Ledger(once), doubled = Ledger(once + again)
+  pair_what_agrees(edit plain)
+  pair_what_agrees(edit doubled)
+  expect doubled.decisions == plain.decisions
+}
+
+test "any days are paired with timesheets that have their totals" (jottings: List<Jotting>) {
+  days = Set.of(jottings.map(it => it.entry()).filter(it => it.side() == :logbook)).keys()
+  weeks = [12, 19, 26].filter_map(sunday => {
+    total = days.filter(it => it.week_ending == july(sunday)).sum(it => it.hours)
+    some(paid(sunday, try Hours.of(total)))
+  })
+
+  unpaid = days.count(day => not weeks.any(it => it.date == day.week_ending))
+  expect left_open(days + weeks).size == unpaid
 }
