@@ -3,7 +3,8 @@ import widgets/tabs
 import widgets/toasts
 import widgets/tooltips
 import ./desk
-import ./rules/review { Records }
+import ./rules/ledger { Ledger }
+import ./rules/review { Records, Review }
 import ./sample/sample { sample_records }
 import ./views/docket { Docket }
 import ./views/lists { Lists }
@@ -18,6 +19,9 @@ table Screen | label: Str {
   reconcile  | "Reconcile"
   statement  | "Statement"
 }
+
+// No handler goes around `desk.settle`, and its warning. A new paste only pairs and carries over.
+claim never uses Ledger.settle except [desk.settle, Review.of]
 
 var screen = Screen.reconcile
 

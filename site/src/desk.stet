@@ -1,6 +1,7 @@
 // The review that's on the coordinator's desk. Other files change it only by the functions here.
 import storage
 import extra/undo { History }
+import ./repeats
 import ./rules/decision { Decision }
 import ./rules/drafts { relies_on_a_repeat }
 import ./rules/entries { Part }
@@ -58,9 +59,12 @@ pub fn step_forward() {
 
 pub fn replace_review(review: Review) { change(it => it = copy review) }
 
-// `shows_warning` is for a caller that has drawn the warning about repeated lines, if one was due.
-pub fn settle(decision: Decision, shows_warning: Bool = false) {
-  proved require shows_warning or not relies_on_a_repeat(@ledger, decision)
+pub fn settle(decision: Decision) {
+  // A repeated line is credited only while the warning for this very decision is drawn.
+  proved require repeats.warned_of == decision or not relies_on_a_repeat(@ledger, decision)
+
+  // So what's recorded has to be this decision, and not another that's made from its parts.
+  proved require decision.parts == @ledger.open.filter(part => decision.parts.has(part))
 
   change(it => { it.ledger.settle(decision.parts, decision.verdict) })
 }

@@ -105,6 +105,9 @@ pub proof fn open_parts_count_for_nothing(one: Ledger, another: Ledger, goal: Go
 
 // Returns the decision that `settle` would make.
 pub fn Ledger.propose(self, picked: [Part], verdict: Verdict) -> Decision fails Flaw | Refusal {
+  claim if succeeds { result.verdict == verdict }
+  claim if succeeds { result.parts == @open.filter(part => result.parts.has(part)) }
+
   if not picked.all(part => @open.has(part)) { fail Refusal.not_open }
   decision = Decision(@open.filter(part => picked.has(part)), verdict)
   if @decisions.any(it => may_credit_twice(it, decision) or may_credit_twice(decision, it)) {
@@ -118,6 +121,7 @@ pub fn Ledger.settle(edit self, picked: [Part], verdict: Verdict) -> ignorable D
     fails Flaw | Refusal {
   claim if fails { identical(self, old self) } else { @decisions == old @decisions + [result] }
   claim if succeeds { result.parts == old @open.filter(part => picked.has(part)) }
+  claim if succeeds { result.verdict == verdict }
   claim if succeeds { @open == old @open.filter(part => not picked.has(part)) }
   claim @entries == old @entries
 

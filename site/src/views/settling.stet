@@ -2,6 +2,7 @@
 import widgets/dialog
 import widgets/toasts
 import ../desk
+import ../repeats { RepeatWarning }
 import ../rules/advice { main_kind, weeks_in_words }
 import ../rules/decision { Decision, Ruling, Verdict }
 import ../rules/drafts { Draft, draft_of, relies_on_a_repeat, rulings_for }
@@ -69,7 +70,8 @@ view VerdictForm(parts: List<Part>, suggested: Verdict?) {
   fn send() {
     @was_sent = true
     :ready(decision) = @draft else return
-    desk.settle(decision, shows_warning: true)
+    if relies_on_a_repeat(desk.ledger, decision) and repeats.warned_of != decision { return }
+    desk.settle(decision)
     toasts.show("Recorded. {credit_in_words(decision)}", kind: :success)
     @request = none
   }
@@ -150,11 +152,7 @@ view Effect(decision: Decision) {
       </p>
     }
   </div>
-  if relies_on_a_repeat(desk.ledger, decision) {
-    <p class="alert warning">
-      "This counts a line that repeats another. Check that both were worked."
-    </p>
-  }
+  <RepeatWarning ledger={desk.ledger} decision={decision}/>
 }
 
 table label_of(ruling: Ruling) -> Text {

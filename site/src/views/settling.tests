@@ -1,4 +1,4 @@
-import test_tabs { css, open_tab, role }
+import test_tabs { css, open_tab, role, wait }
 import ../helpers {
   confirmed, is_under_a_notice, paste_records, record, repeat_warning, take_suggestion,
   total_confirmed,
@@ -75,6 +75,20 @@ test "crediting a repeated line comes with a warning" {
   expect not tab.is_visible(repeat_warning)
   tab.click(role(:radio, "Accept the logbook"))
   expect tab.is_visible(repeat_warning)
+}
+
+test "a repeated line can be credited after he rewords the note, changes his mind or takes days" {
+  tab = open_tab("/")
+  tab.click("Settle: Entered twice, Week ending Jul 19")
+  for choice in ["Accept the logbook", "Reject these hours", "Accept the logbook"] {
+    tab.click(role(:radio, choice))
+  }
+
+  tab.type("Note for the statement", "Two shifts.")
+  wait(each(0s, 50h))
+  expect tab.is_visible(repeat_warning)
+  tab.click("Record decision")
+  expect total_confirmed(tab) == "771.00"
 }
 
 test "he chooses which kind of work loses the rejected hours" {
