@@ -27,3 +27,11 @@ pub proof fn adding_in_step<A: Exact, B: Exact>(
     adding_in_step(lower[..lower.size - 1], low, higher[..higher.size - 1], high)
   }
 }
+
+pub proof fn adding_in_groups<G: Exact, T: Exact>(
+  groups: [G],
+  items_of: fn(G) -> List<T>,
+  value: fn(T) -> Int,
+) {
+  claim groups.flat_map(items_of).sum(value) == groups.sum(it => items_of(it).sum(value))
+}

@@ -1,7 +1,7 @@
 // What it means to settle some entries: how many hours are confirmed, rejected and credited.
 import json { Json }
 import time
-import ./entries { Part, Side, figure_of, hours_from, hours_on }
+import ./entries { Part, Side, Source, are_alike, figure_of, hours_from, hours_on }
 import ./program { Goal, Kind }
 
 // The page pairs what agrees. The other rulings are the coordinator's.
@@ -121,4 +121,41 @@ pub fn may_credit_twice(by_logbook: Decision, by_timesheets: Decision) -> Bool {
   by_logbook.parts.any(one => by_timesheets.parts.any(other => {
     time.days_between(one.entry.week_ending, other.entry.week_ending).abs() <= reach
   }))
+}
+
+pub spec fn is_same_decision(one: Decision, other: Decision) -> Bool {
+  one.verdict == other.verdict and are_alike(one.parts, other.parts)
+}
+
+// The same decision, about those lines in another paste.
+pub fn Decision.about(self, take parts: List<Part>) -> Decision {
+  proved require are_alike(@parts, parts)
+  claim result.parts == parts and result.verdict == @verdict
+
+  proof alike_parts_add_up_alike(@parts, parts)
+  Decision { parts, verdict: @verdict }
+}
+
+pub proof fn same_decision_same_credit(one: Decision, other: Decision) {
+  require is_same_decision(one, other)
+  claim one.figure() == other.figure()
+  claim every goal: Goal { one.credit(goal) == other.credit(goal) }
+  claim every side: Side { one.on_word_of(side) == other.on_word_of(side) }
+
+  alike_parts_add_up_alike(one.parts, other.parts)
+}
+
+proof fn alike_parts_add_up_alike(ones: [Part], others: [Part]) {
+  require are_alike(ones, others)
+  claim every side: Side { hours_on(ones, side) == hours_on(others, side) }
+  claim every source: Source { hours_from(ones, source) == hours_from(others, source) }
+  claim every count: Int {
+    every kind: Kind {
+      logged_before(ones, count, kind) == logged_before(others, count, kind)
+    }
+  }
+
+  if not ones.is_empty() {
+    alike_parts_add_up_alike(ones[..ones.size - 1], others[..others.size - 1])
+  }
 }

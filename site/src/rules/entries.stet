@@ -32,6 +32,9 @@ pub fn Entry.kind(self) -> Kind? {
 
 // Once a line is known to be work or leave, no decision rests on the text of its pay code.
 pub fn Entry.without_pay_code(self) -> Entry {
+  claim Entry { ..result, remark: @remark } == self
+  claim result.remark == if @source is :logged(_) { @remark } else { "" }
+
   if @side() == :timesheets { Entry { ..self, remark: "" } } else { self }
 }
 
@@ -48,6 +51,17 @@ pub fn Part.side(self) -> Side { @entry.side() }
 pub fn Part.is_split(self) -> Bool { @hours != @entry.hours }
 
 pub fn Part.is_weekend_day(self) -> Bool { @side() == :logbook and @entry.date.weekday() >= 6 }
+
+// The same hours of lines that read the same, wherever they stand in their pastes.
+pub spec fn is_alike(one: Part, other: Part) -> Bool {
+  one.entry.without_pay_code() == other.entry.without_pay_code()
+    and one.start == other.start
+    and one.hours == other.hours
+}
+
+pub spec fn are_alike(ones: [Part], others: [Part]) -> Bool {
+  ones.size == others.size and every i, one in ones { is_alike(one, others[i]) }
+}
 
 // Whether an earlier line is this part's line in other words. A line's week follows from its date.
 pub spec fn is_second_copy(all: [Entry], part: Part) -> Bool {

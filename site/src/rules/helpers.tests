@@ -1,9 +1,10 @@
 // Short ways to write entries for tests. A date is a day of July 2026, whose 6th is a Monday.
 import time { Date }
 import ./dates { days_after, week_ending }
-import ./decision { Verdict }
+import ./decision { Ruling, Verdict }
 import ./entries { Entry, Part, Side, Source }
 import ./hours { Hours }
+import ./ledger { Ledger }
 import ./program { Kind }
 
 pub fn july(day: Int) -> Date { days_after(Date { year: 2026, month: 6, day: 30 }, day) }
@@ -38,4 +39,36 @@ pub fn Jotting.entry(self) -> Entry {
   week = week_ending(july(@day), 7)
   date = if @source is :logged(_) { july(@day) } else { week }
   Entry { source: @source, date, week_ending: week, hours: @shifts * 4_00 }
+}
+
+pub type Move =
+  | settle(picks: List<u8>, Ruling, Kind)
+  | undo(u8)
+  | split(u8, first: u8)
+  | unsplit(u8)
+
+fn pick<T: Copy + Owned>(items: [T], choice: u8) -> T? {
+  if items.is_empty() { none } else { items[choice % items.size] }
+}
+
+pub fn play(edit ledger: Ledger, move: Move) {
+  match move {
+    :settle(picks, ruling, adjusted) => {
+      picked = picks.filter_map(choice => pick(ledger.open, choice))
+      ledger.settle(picked, Verdict { ruling, adjusted, note: "Phoned." })
+    }
+    :undo(choice) => ledger.undo(pick(ledger.decisions, choice) else return)
+    :split(choice, first) => ledger.split(pick(ledger.open, choice) else return, Int(first) * 25)
+    :unsplit(choice) => ledger.unsplit(pick(ledger.open, choice) else return)
+  }
+}
+
+// A ledger as he might leave it. A move that's refused is passed over.
+pub fn after_moves(jottings: [Jotting], moves: [Move]) -> Ledger {
+  var ledger = Ledger(jottings.map(it => it.entry()))
+  for move in moves {
+    play(edit ledger, move) catch _ { continue }
+  }
+
+  ledger
 }

@@ -1,9 +1,12 @@
 // The ledger holds every hour that was pasted. A part is either open or owned by one decision, and
 // it only ever moves between the two.
 import json { Json }
+import ./counting { adding_in_groups, adding_in_step, adding_just_one }
 import ./decision { Decision, Flaw, Verdict, may_credit_twice }
 import ./entries { Entry, Part, Side, hours_on }
 import ./program { Goal }
+
+part proofs/ledger
 
 pub type Refusal = not_open | credited_on_other_side | split_out_of_range
 
@@ -35,11 +38,11 @@ pub type Ledger {
 // A saved ledger is loaded only if those claims hold.
 pub Ledger is Json
 
-fn are_parts_of(parts: [Part], entries: [Entry]) -> Bool {
+pub fn are_parts_of(parts: [Part], entries: [Entry]) -> Bool {
   parts.all(part => part.index < entries.size and part.entry == entries[part.index])
 }
 
-fn hours_of(parts: [Part], index: Int) -> Int {
+pub fn hours_of(parts: [Part], index: Int) -> Int {
   parts.sum(part => if part.index == index { part.hours } else { 0 })
 }
 
@@ -64,6 +67,35 @@ pub fn Ledger.new(take entries: List<Entry>) -> Ledger {
   for index, entry in entries { open.push(Part.whole(index, entry)) }
 
   Ledger { entries, open, decisions: [] }
+}
+
+// A ledger in which some work has been done already.
+pub fn Ledger.holding(
+  take entries: List<Entry>,
+  take open: List<Part>,
+  take decisions: List<Decision>,
+) -> Ledger {
+  proved require every index, entry in entries {
+    hours_of(open, index) + decisions.sum(it => hours_of(it.parts, index)) == entry.hours
+  }
+
+  proved require every one in decisions {
+    every other in decisions { not may_credit_twice(one, other) }
+  }
+
+  proved require are_parts_of(open, entries)
+  proved require every decision in decisions { are_parts_of(decision.parts, entries) }
+  claim result.entries == entries and result.decisions == decisions
+  claim is_permutation(result.open, open)
+
+  prove every side in Side.all {
+    hours_on(open, side) + decisions.sum(it => hours_on(it.parts, side)) == pasted(entries, side)
+  } by {
+    sharing_out(entries, open, decisions, entry => entry.side() == side)
+  }
+
+  open.sort_with(comes_before)
+  Ledger { entries, open, decisions }
 }
 
 // Where one side's hours have gone.

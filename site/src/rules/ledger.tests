@@ -1,6 +1,4 @@
-import ./decision { Ruling }
-import ./helpers { accept, holiday, logged, paid }
-import ./program { Kind }
+import ./helpers { Move, accept, holiday, logged, paid, play }
 
 fn short_week() -> Ledger {
   Ledger([logged(6, :conduit, 8_00), logged(7, :panels, 6_00), paid(12, 12_00), holiday(12)])
@@ -58,24 +56,6 @@ test "equal halves are settled one at a time, and are put together only when bot
 test "a split has to leave hours in both parts" {
   var ledger = short_week()
   expect ledger.split(ledger.open[0], each(-1, 0, 8_00, 9_00)) fails :split_out_of_range
-}
-
-type Move = settle(picks: List<u8>, Ruling, Kind) | undo(u8) | split(u8, first: u8) | unsplit(u8)
-
-fn pick<T: Copy + Owned>(items: [T], choice: u8) -> T? {
-  if items.is_empty() { none } else { items[choice % items.size] }
-}
-
-fn play(edit ledger: Ledger, move: Move) {
-  match move {
-    :settle(picks, ruling, adjusted) => {
-      picked = picks.filter_map(choice => pick(ledger.open, choice))
-      ledger.settle(picked, Verdict { ruling, adjusted, note: "Phoned." })
-    }
-    :undo(choice) => ledger.undo(pick(ledger.decisions, choice) else return)
-    :split(choice, first) => ledger.split(pick(ledger.open, choice) else return, Int(first) * 25)
-    :unsplit(choice) => ledger.unsplit(pick(ledger.open, choice) else return)
-  }
 }
 
 test "however a week is cut up, it's never worth more than the higher of its figures" (
