@@ -99,7 +99,9 @@ These are only tested.
 - The program is invented. Steps 2 to 5 each need a total and a minimum for each kind of work,
   since the last raise. They're in `program.stet`. Paste only the records since that raise.
 - If hours were accepted from one record alone, hours from the other record alone are refused in
-  the same week, and so is the same number of hours in a neighboring week. Settle them together,
+  the same week, or in weeks that are settled together with it. Weeks are settled together when a
+  decision credits hours across them, directly or through other weeks, so a join can be refused too.
+  So is a decision for the same number of hours in a neighboring week. Settle the entries together,
   or add the missing line to its record. The page can't recognize hours that are further apart.
 - Paid leave is never credited. A repeated line is never paired for you, but you can credit it
   after a warning, since two equal lines may both be real.

@@ -38,9 +38,9 @@ pub fn draft_of(ledger: Ledger, parts: [Part], chosen: Ruling?, kind: Kind?, not
 }
 
 const twice_warning = """
-  That might credit the same hours twice. Hours in this week or one beside it were already accepted
-  from the other record alone. Undo that decision, and settle the entries together. If the hours
-  really are different, have the missing line added to its record.
+  That might credit the same hours twice. Hours were already accepted from one record alone in this
+  week, one beside it or one that's settled with it. Undo that decision, and settle the entries
+  together. If the hours really are different, have the missing line added to its record.
   """
 
 // Two equal lines on one date may both be real, so this is a warning and not a refusal.

@@ -4,6 +4,7 @@ import json { Json }
 import ./counting { adding_in_groups, adding_in_step, adding_just_one }
 import ./decision { Decision, Flaw, Verdict, may_credit_twice }
 import ./entries { Entry, Part, Side, hours_on }
+import ./linking { is_harmless, weeks_on_both_words }
 import ./program { Goal }
 
 part proofs/ledger
@@ -143,6 +144,11 @@ pub fn Ledger.propose(self, picked: [Part], verdict: Verdict) -> Decision fails 
   if not picked.all(part => @open.has(part)) { fail Refusal.not_open }
   decision = Decision(@open.filter(part => picked.has(part)), verdict)
   if @decisions.any(it => may_credit_twice(it, decision) or may_credit_twice(decision, it)) {
+    fail Refusal.credited_on_other_side
+  }
+
+  if not is_harmless(decision)
+      and weeks_on_both_words(@decisions + [decision], decision) is not none {
     fail Refusal.credited_on_other_side
   }
 

@@ -61,11 +61,11 @@ fn comparison(parts: [Part]) -> Text {
   }
 }
 
+// The dialog explains a refusal or has the warning, and can be cancelled.
 fn join(parts: List<Part>) {
-  decision = desk.ledger.propose(parts, Verdict { ruling: :joined })
-
-  // The dialog has the warning, and can be cancelled.
-  if relies_on_a_repeat(desk.ledger, decision) { return start_settling(parts, decision.verdict) }
+  verdict = Verdict { ruling: :joined }
+  decision = desk.ledger.propose(parts, verdict) catch _ { return start_settling(parts, verdict) }
+  if relies_on_a_repeat(desk.ledger, decision) { return start_settling(parts, verdict) }
   desk.settle(decision)
   toasts.show("Joined. Credits {in_words(hours_on(parts, :logbook))}.", kind: :success)
 }

@@ -86,3 +86,28 @@ test "repeated lines are joined only after a warning, which can be cancelled" {
   tab.click("Record decision")
   expect accounts(tab) == ["16.00 16.00 0.00 0.00", "16.00 16.00 0.00 0.00"]
 }
+
+test "a join that would credit two weeks more than either record has is refused, and says why" {
+  tab = open_tab("/")
+  paste_records(tab, "7/6/26, wire, 8\n7/7/26, wire, 5", "7/26/26, Depot, 8\n7/26/26, Mercy, 4")
+  tab.click("Match the records")
+  for (line, choice) in [
+    ("Tue Jul 7, Wire and cable, 5 hours", "Accept the logbook"),
+    ("Week to Jul 26, Mercy, 4 hours", "Accept the timesheets"),
+  ] {
+    for target in [line, "Settle with a note…"] { tab.click(target) }
+
+    tab.click(role(:radio, choice))
+    if line.starts_with("Week") { tab.type("Kind of work for the extra 4 hours", "Fire alarm") }
+    record(tab, choice)
+  }
+
+  for target in ["Mon Jul 6, Wire and cable, 8 hours", "Week to Jul 26, Depot, 8 hours", "Join"] {
+    tab.click(target)
+  }
+
+  expect tab.has_text(css("dialog .alert"), "That might credit the same hours twice.")
+  expect tab.is_disabled("Record decision")
+  tab.click("Cancel")
+  expect total_confirmed(tab) == "9.00"
+}

@@ -149,5 +149,7 @@ proof fn origins_are_kept(before: [Entry], after: [Entry], weeks: [Date]) {
   claim every index in 0..after.size {
     spec origin = origin_of(index, before, after, weeks)
     origin == -1 or (origin < before.size and weeks.has(before[origin].week_ending))
-  } by { tracing_back(index, before, after, weeks) }
+  } by {
+    tracing_back(index, before, after, weeks)
+  }
 }
