@@ -1,10 +1,14 @@
 // The ledger holds every hour that was pasted. A part is either open or owned by one decision, and
 // it only ever moves between the two.
 import json { Json }
-import ./counting { adding_in_groups, adding_in_step, adding_just_one }
+import time { Date }
+import ./counting { adding_in_groups }
 import ./decision { Decision, Flaw, Verdict, may_credit_twice }
-import ./entries { Entry, Part, Side, hours_on }
-import ./linking { is_harmless, weeks_on_both_words }
+import ./entries { Entry, Part, Side, figure_of, hours_on }
+import ./linking {
+  are_settled_together, is_harmless, keeping_to_one_word, lies_in, takes_one_word,
+  weeks_on_both_words,
+}
 import ./program { Goal }
 
 part proofs/ledger
@@ -35,8 +39,13 @@ pub type Ledger {
   claim are_parts_of(@open, @entries)
   // allow(slow-guard): This looks at each part only once.
   claim every decision in @decisions { are_parts_of(decision.parts, @entries) }
+  // Nor is an hour credited twice by way of a decision that spans weeks. An earlier version allowed
+  // that, and its reviews still have to open, so this is about each change and not each ledger.
+  claim every method {
+    if takes_one_word(old @decisions) { takes_one_word(@decisions) }
+  }
 
-// A saved ledger is loaded only if those claims hold.
+// A saved ledger is loaded only if the other claims hold.
 pub Ledger is Json
 
 pub fn are_parts_of(parts: [Part], entries: [Entry]) -> Bool {
@@ -63,6 +72,7 @@ fn is_in_order(parts: [Part]) -> Bool {
 
 pub fn Ledger.new(take entries: List<Entry>) -> Ledger {
   claim result.entries == entries and result.decisions.is_empty()
+  claim takes_one_word(result.decisions)
 
   var open = List<Part>()
   for index, entry in entries { open.push(Part.whole(index, entry)) }
@@ -130,6 +140,24 @@ pub proof fn only_confirmed_hours_count(ledger: Ledger) {
   claim ledger.credit(:total) == ledger.account(:timesheets).confirmed + ledger.on_word_of(:logbook)
 }
 
+// One week, or several that are settled together, never gets more hours than the higher of the two
+// records has for it.
+pub proof fn no_week_is_credited_twice(ledger: Ledger, weeks: List<Date>) {
+  require takes_one_word(ledger.decisions) and are_settled_together(weeks, ledger.decisions)
+
+  spec lines = ledger.entries.filter(it => weeks.has(it.week_ending))
+  spec logged = lines.sum(it => if it.source is :logged(_) { it.hours } else { 0 })
+  spec worked = lines.sum(it => if it.source == :worked { it.hours } else { 0 })
+  spec credited = ledger.decisions.sum(it => if lies_in(it, weeks) { it.credit(:total) } else { 0 })
+  claim credited <= max(logged, worked)
+
+  if ledger.decisions.any(it => lies_in(it, weeks) and it.on_word_of(:logbook) > 0) {
+    one_record_bears_it_out(ledger, weeks, :logbook, :timesheets)
+  } else {
+    one_record_bears_it_out(ledger, weeks, :timesheets, :logbook)
+  }
+}
+
 // Nor can an unresolved hour reach the total for one kind of work.
 pub proof fn open_parts_count_for_nothing(one: Ledger, another: Ledger, goal: Goal) {
   claim if one.decisions == another.decisions { one.credit(goal) == another.credit(goal) }
@@ -140,6 +168,7 @@ pub proof fn open_parts_count_for_nothing(one: Ledger, another: Ledger, goal: Go
 pub fn Ledger.propose(self, picked: [Part], verdict: Verdict) -> Decision fails Flaw | Refusal {
   claim if succeeds { result.verdict == verdict }
   claim if succeeds { result.parts == @open.filter(part => result.parts.has(part)) }
+  claim if succeeds and takes_one_word(@decisions) { takes_one_word(@decisions + [result]) }
 
   if not picked.all(part => @open.has(part)) { fail Refusal.not_open }
   decision = Decision(@open.filter(part => picked.has(part)), verdict)
@@ -152,6 +181,7 @@ pub fn Ledger.propose(self, picked: [Part], verdict: Verdict) -> Decision fails 
     fail Refusal.credited_on_other_side
   }
 
+  proof keeping_to_one_word(@decisions, @decisions + [decision])
   decision
 }
 
@@ -191,6 +221,7 @@ pub fn Ledger.undo(edit self, decision: Decision) {
   }
 
   at = @decisions.find_last_where(it => it == decision) else return
+  proof keeping_to_one_word(@decisions, @decisions.without(at))
   @open = @decisions.remove(at).parts + @open
   @open.sort_with(comes_before)
 }

@@ -3,6 +3,7 @@ import time { Date }
 import ./decision { Decision, Verdict }
 import ./entries { Entry, Part, in_week, is_second_copy, on_side, weeks_of }
 import ./ledger { Ledger }
+import ./linking { takes_one_word }
 import ./words { words_of }
 
 pub fn pair_what_agrees(edit ledger: Ledger, except_weeks: List<Date> = []) {
@@ -20,6 +21,7 @@ pub fn pair_what_agrees(edit ledger: Ledger, except_weeks: List<Date> = []) {
 pub spec fn only_pairs(before: Ledger, after: Ledger, except_weeks: [Date]) -> Bool {
   made = before.decisions.size
   after.entries == before.entries
+    and (takes_one_word(after.decisions) or not takes_one_word(before.decisions))
     and made <= after.decisions.size
     and (every i in 0..made { after.decisions[i] == before.decisions[i] })
     and (every i in made..after.decisions.size {

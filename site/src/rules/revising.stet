@@ -3,6 +3,7 @@ import time { Date }
 import ./decision { Decision, is_same_decision, may_credit_twice, same_decision_same_credit }
 import ./entries { Entry, Part, are_alike, is_alike }
 import ./ledger { Ledger, are_parts_of, hours_of }
+import ./linking { keeping_to_one_word, takes_one_word }
 import ./pairing { is_safe_pairing, pair_what_agrees }
 
 part proofs/revising
@@ -20,6 +21,7 @@ pub fn revise(earlier: Ledger, all: List<Entry>) -> Ledger {
   })
 
   claim result.entries == all
+  claim if takes_one_word(earlier.decisions) { takes_one_word(result.decisions) }
 
   // Each decision whose weeks are all unchanged is carried over once, with its verdict and its
   // note.
@@ -84,6 +86,7 @@ fn carry_over(earlier: Ledger, all: List<Entry>, weeks: [Date]) -> Ledger {
   proved require every week in weeks { is_unchanged(week, earlier.entries, all) }
   claim never panics
   claim result.entries == all
+  claim if takes_one_word(earlier.decisions) { takes_one_word(result.decisions) }
   claim are_carried(earlier.decisions.filter(it => is_within(it.parts, weeks)), result.decisions)
   claim every part in earlier.open {
     if weeks.has(part.entry.week_ending) { result.open.any(it => is_alike(part, it)) }
@@ -128,6 +131,7 @@ fn carry_over(earlier: Ledger, all: List<Entry>, weeks: [Date]) -> Ledger {
     earlier.decisions.filter(it => is_within(it.parts, weeks)),
     decisions,
   )
+  proof keeping_to_one_word(earlier.decisions, decisions)
   Ledger.holding(all, open, decisions)
 }
 

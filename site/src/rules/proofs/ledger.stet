@@ -77,3 +77,48 @@ proof fn adding_by_entry(
     if is_chosen(entries[count - 1]) { prove now == before + last } else { prove now == before }
   }
 }
+
+spec fn is_work_in(entry: Entry, weeks: [Date], side: Side) -> Bool {
+  weeks.has(entry.week_ending) and entry.side() == side and entry.source != :leave
+}
+
+proof fn one_record_bears_it_out(ledger: Ledger, weeks: [Date], side: Side, other: Side) {
+  require side != other
+  require every it in ledger.decisions {
+    if lies_in(it, weeks) { it.on_word_of(other) == 0 }
+  }
+
+  claim ledger.decisions.sum(it => if lies_in(it, weeks) { it.credit(:total) } else { 0 })
+    <= ledger.entries.sum(entry => if is_work_in(entry, weeks, side) { entry.hours } else { 0 })
+
+  sharing_out(
+    ledger.entries,
+    ledger.open,
+    ledger.decisions,
+    entry => is_work_in(entry, weeks, side),
+  )
+  prove every it in ledger.decisions {
+    (if lies_in(it, weeks) { it.credit(:total) } else { 0 }) <= work_in(it.parts, weeks, side)
+  } by {
+    adding_up_work(it.parts, weeks, side)
+  }
+
+  sum_le(
+    ledger.decisions,
+    it => if lies_in(it, weeks) { it.credit(:total) } else { 0 },
+    it => work_in(it.parts, weeks, side),
+  )
+}
+
+spec fn work_in(parts: [Part], weeks: [Date], side: Side) -> Int {
+  parts.sum(part => if is_work_in(part.entry, weeks, side) { part.hours } else { 0 })
+}
+
+proof fn adding_up_work(parts: [Part], weeks: [Date], side: Side) {
+  claim work_in(parts, weeks, side) >= 0
+  claim if every part in parts { weeks.has(part.entry.week_ending) } {
+    work_in(parts, weeks, side) == figure_of(parts, side)
+  } by {
+    cases side
+  }
+}
