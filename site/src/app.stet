@@ -3,6 +3,8 @@ import widgets/tabs
 import widgets/toasts
 import widgets/tooltips
 import ./desk
+import ./rules/dates { month_and_day }
+import ./rules/findings { listed }
 import ./rules/ledger { Ledger }
 import ./rules/review { Records, Review }
 import ./sample/sample { sample_records }
@@ -38,6 +40,12 @@ view Page() {
         <p class="alert warning" role="alert">
           "Some lines are read differently since this review was saved, so its figures may be wrong. "
           "Go to Records, and match the records again."
+        </p>
+      }
+      if desk.doubtful_weeks is some(weeks) {
+        <p class="alert warning" role="alert">
+          "The weeks ending {listed(weeks.map(month_and_day))} are settled together, and may have "
+          "the same hours credited once from each record. Undo one of their decisions."
         </p>
       }
       <tabs.Panel id="screens">

@@ -5,6 +5,7 @@ import ./repeats
 import ./rules/decision { Decision }
 import ./rules/drafts { relies_on_a_repeat }
 import ./rules/entries { Part }
+import ./rules/linking { overcredited_weeks }
 import ./rules/review { Review }
 import ./rules/standing { standing_of }
 import ./sample/sample { sample_review }
@@ -20,6 +21,7 @@ pub var picked = List<Part>()
 pub live records = @saved.value.records
 pub live ledger = @saved.value.ledger
 pub live standing = standing_of(@ledger, @records.step)
+pub live doubtful_weeks = overcredited_weeks(@ledger.decisions)
 pub live can_step_back = @history.can_undo()
 pub live can_step_forward = @history.can_redo()
 pub live is_save_unreadable = @saved.is_unreadable

@@ -106,3 +106,20 @@ test "saved entries are misread if a line has become leave, or is now refused" {
   mended.logbook += "\n9/8/26, Wireway, 8"
   expect not mended.read_as(review.ledger.entries)
 }
+
+// An earlier version saved this too. Each record has 16 hours in two weeks, and 24 are credited.
+const overcredited_review: Str = embed "overcredited_review.json"
+
+test "a review that was saved with hours credited twice opens, and says so until one is undone" {
+  tab = open_tab("/")
+  tab.store(:unsent, "review", overcredited_review)
+  tab.reload()
+  for target in ["Statement", "Records", "Match the records"] {
+    tab.click(target)
+    expect tab.has_text(role(:alert), "The weeks ending Jul 12 and Jul 26 are settled together")
+  }
+
+  expect total_confirmed(tab) == "24.00"
+  tab.click("Undo: Logbook accepted, Week ending Jul 26")
+  expect total_confirmed(tab) == "16.00" and not tab.is_visible(role(:alert))
+}

@@ -43,6 +43,22 @@ pub spec fn takes_one_word(decisions: [Decision]) -> Bool {
   }
 }
 
+// Only a review that an earlier version of the page saved can have any such weeks.
+pub fn overcredited_weeks(decisions: [Decision]) -> List<Date>? {
+  claim (result is none) == takes_one_word(decisions)
+
+  for at, decision in decisions {
+    invariant every it in decisions[..at] { is_harmless(it) or is_clear(it, decisions) }
+
+    if weeks_on_both_words(decisions, decision) is some(weeks) {
+      return weeks.sorted_by(week => week.day_number())
+    }
+  }
+
+  proof keeping_to_one_word([], decisions)
+  none
+}
+
 // If this decision's weeks, with all that are settled together with them, have hours on each
 // record's word alone, returns those weeks.
 pub fn weeks_on_both_words(decisions: [Decision], decision: Decision) -> List<Date>? {
