@@ -31,6 +31,14 @@ pub fn figures_agree(parts: [Part]) -> Bool {
 }
 
 pub fn Decision.new(take parts: List<Part>, take verdict: Verdict) -> Decision fails Flaw {
+  spec logged = hours_on(old parts, :logbook)
+  claim succeeds
+    == if old verdict.ruling is :paired | :joined {
+      logged > 0 and logged == hours_from(old parts, :worked)
+    } else {
+      not (old parts).is_empty() and not (old verdict).note.is_blank()
+    }
+
   if flaw_in(parts, verdict) is some(flaw) { fail flaw }
   Decision { parts, verdict }
 }
@@ -47,6 +55,15 @@ pub fn Ruling.figure(self, parts: [Part]) -> Int {
 pub fn Decision.figure(self) -> Int {
   // An hour that's in both records is credited once, and not once for each.
   claim 0 <= result <= max(hours_on(@parts, :logbook), hours_from(@parts, :worked))
+
+  // It's the figure that he chose.
+  claim match @verdict.ruling {
+    :paired | :joined =>
+      result == hours_on(@parts, :logbook) and result == hours_from(@parts, :worked)
+    :accepted(:logbook) => result == hours_on(@parts, :logbook)
+    :accepted(:timesheets) => result == hours_from(@parts, :worked)
+    :rejected => result == 0
+  }
 
   @verdict.ruling.figure(@parts)
 }

@@ -1,3 +1,7 @@
+import ./advice { suggestion }
+import ./decision { Decision, Verdict }
+import ./drafts { rulings_for }
+import ./entries { Side, figure_of }
 import ./helpers { Jotting, holiday, july, logged, paid }
 import ./pairing { pair_what_agrees }
 
@@ -54,4 +58,27 @@ test "every open part is in just one dispute" (jottings: List<Jotting>) {
   ledger = Ledger(jottings.map(it => it.entry()))
   parts = find_disputes(ledger).flat_map(dispute => dispute.parts)
   expect parts.sorted_by(part => part.index) == ledger.open
+}
+
+test "each dispute offers both its figures, and every suggestion is accepted" (
+  jottings: List<(Jotting, Bool)>,
+) {
+  var ledger = Ledger(jottings.map(((jotting, has_lunch)) => {
+    entry = jotting.entry()
+    Entry { ..entry, hours: if has_lunch { entry.hours + 50 } else { entry.hours } }
+  }))
+
+  if each(true, false) { pair_what_agrees(edit ledger) }
+  for dispute in find_disputes(ledger) {
+    offered = rulings_for(dispute.parts)
+    figures =
+      offered.map(ruling => Decision(dispute.parts, Verdict { ruling, note: "Why." }).figure())
+    expect Side.all.all(side => figures.has(figure_of(dispute.parts, side)))
+
+    verdict = suggestion(dispute) else Verdict { ruling: :rejected, note: "Nobody knows." }
+    expect offered.has(verdict.ruling)
+    ledger.settle(dispute.parts, verdict)
+  }
+
+  expect ledger.open.is_empty()
 }

@@ -17,6 +17,16 @@ pub type Draft = ready(Decision) | needs_note(Decision) | incomplete(Text) | ref
 // The ledger is asked before the form is complete, so that a refusal comes before a note is
 // written.
 pub fn draft_of(ledger: Ledger, parts: [Part], chosen: Ruling?, kind: Kind?, note: Str) -> Draft {
+  // A fair decision that's filled in can be recorded, and it's the one that he chose.
+  claim if chosen is some(choice) and kind is some(adjusted) and choice != :paired {
+    spec filled_in = Verdict { ruling: choice, adjusted, note }
+    if result is :ready(made) {
+      made.verdict == filled_in
+    } else {
+      not ledger.should_accept(parts, filled_in)
+    }
+  }
+
   ruling = chosen else return :incomplete("Choose which figure to credit.")
   lacks_note = note.is_blank() and ruling != :joined
   verdict = Verdict {

@@ -4,9 +4,9 @@ import json { Json }
 import time { Date }
 import ./counting { adding_in_groups }
 import ./decision { Decision, Flaw, Verdict, may_credit_twice }
-import ./entries { Entry, Part, Side, figure_of, hours_on }
+import ./entries { Entry, Part, Side, figure_of, hours_on, is_one_week }
 import ./linking {
-  are_settled_together, is_harmless, keeping_to_one_word, lies_in, takes_one_word,
+  are_settled_together, is_harmless, keeping_to_one_word, one_word_a_week, lies_in, takes_one_word,
   weeks_on_both_words,
 }
 import ./program { Goal }
@@ -164,14 +164,46 @@ pub proof fn open_parts_count_for_nothing(one: Ledger, another: Ledger, goal: Go
   claim if one.decisions.is_empty() { one.credit(goal) == 0 }
 }
 
+// Crediting nothing is always fair, and so is crediting what both records show for one week. Any
+// other decision is, unless it might count the same hours from each record.
+pub spec fn is_fair(decision: Decision, earlier: [Decision]) -> Bool {
+  shown_by_both = min(figure_of(decision.parts, :logbook), figure_of(decision.parts, :timesheets))
+  decision.figure() == 0
+    or (decision.figure() == shown_by_both and is_one_week(decision.parts))
+    or (takes_one_word(earlier + [decision]) and every other in earlier {
+      not may_have_slipped(decision, other) and not may_have_slipped(other, decision)
+    })
+}
+
+spec fn may_have_slipped(one: Decision, other: Decision) -> Bool {
+  0 < one.on_word_of(:logbook)
+    and one.on_word_of(:logbook) == other.on_word_of(:timesheets)
+    and any day in one.parts {
+      any line in other.parts {
+        -7 <= day.entry.week_ending.day_number() - line.entry.week_ending.day_number() <= 7
+      }
+    }
+}
+
+// Whether these are open parts, on which this verdict makes a fair decision.
+pub spec fn Ledger.should_accept(self, picked: [Part], verdict: Verdict) -> Bool {
+  parts = @open.filter(part => picked.has(part))
+  picked.all(part => @open.has(part)) and any decision: Decision {
+    decision.parts == parts and decision.verdict == verdict and is_fair(decision, @decisions)
+  }
+}
+
 // Returns the decision that `settle` would make.
 pub fn Ledger.propose(self, picked: [Part], verdict: Verdict) -> Decision fails Flaw | Refusal {
   claim if succeeds { result.verdict == verdict }
   claim if succeeds { result.parts == @open.filter(part => result.parts.has(part)) }
   claim if succeeds and takes_one_word(@decisions) { takes_one_word(@decisions + [result]) }
+  claim if @should_accept(picked, verdict) { succeeds }
 
   if not picked.all(part => @open.has(part)) { fail Refusal.not_open }
   decision = Decision(@open.filter(part => picked.has(part)), verdict)
+  prove if @should_accept(picked, verdict) { is_fair(decision, @decisions) }
+  proof fair_decision_passes(decision, @decisions)
   if @decisions.any(it => may_credit_twice(it, decision) or may_credit_twice(decision, it)) {
     fail Refusal.credited_on_other_side
   }
@@ -187,6 +219,7 @@ pub fn Ledger.propose(self, picked: [Part], verdict: Verdict) -> Decision fails 
 
 pub fn Ledger.settle(edit self, picked: [Part], verdict: Verdict) -> ignorable Decision
     fails Flaw | Refusal {
+  claim if (old self).should_accept(picked, verdict) { succeeds }
   claim if fails { identical(self, old self) } else { @decisions == old @decisions + [result] }
   claim if succeeds { result.parts == old @open.filter(part => picked.has(part)) }
   claim if succeeds { result.verdict == verdict }

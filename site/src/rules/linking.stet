@@ -66,6 +66,7 @@ pub fn weeks_on_both_words(decisions: [Decision], decision: Decision) -> List<Da
     are_settled_together(found, decisions) and has_both_words(found, decisions)
   }
 
+  claim if takes_one_word(decisions) { result is none }
   claim if result is none and decisions.has(decision) and not is_harmless(decision) {
     is_clear(decision, decisions)
   }

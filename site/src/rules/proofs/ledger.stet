@@ -122,3 +122,20 @@ proof fn adding_up_work(parts: [Part], weeks: [Date], side: Side) {
     cases side
   }
 }
+
+proof fn fair_decision_passes(decision: Decision, earlier: [Decision]) {
+  claim if is_fair(decision, earlier) {
+    is_harmless(decision) or takes_one_word(earlier + [decision])
+  }
+
+  claim every other in earlier {
+    if is_fair(decision, earlier) {
+      not may_credit_twice(other, decision) and not may_credit_twice(decision, other)
+    }
+  } by {
+    if takes_one_word(earlier + [decision]) {
+      one_word_a_week(earlier + [decision], other, decision)
+      one_word_a_week(earlier + [decision], decision, other)
+    }
+  }
+}

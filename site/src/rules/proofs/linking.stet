@@ -128,3 +128,17 @@ proof fn same_decision_same_weeks(one: Decision, other: Decision, weeks: [Date])
 
   prove every i, part in one.parts { part.entry.week_ending == other.parts[i].entry.week_ending }
 }
+
+pub proof fn one_word_a_week(decisions: [Decision], one: Decision, other: Decision) {
+  require takes_one_word(decisions) and decisions.has(one) and decisions.has(other)
+  claim if one.on_word_of(:logbook) > 0 and other.on_word_of(:timesheets) > 0 {
+    every day in one.parts {
+      every line in other.parts { day.entry.week_ending != line.entry.week_ending }
+    }
+  }
+
+  prove every day in one.parts { not has_both_words([day.entry.week_ending], decisions) } by {
+    spec week: List<Date> = [day.entry.week_ending]
+    prove are_settled_together(week, decisions)
+  }
+}
