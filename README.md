@@ -25,6 +25,11 @@ Notices are hidden while a dialog is open, so that none covers its fields or but
 
 ## How a paste is read
 
+**Skipped lines.** Only these are skipped: a blank line, a line of 0 hours, headings and a total.
+Headings have no digits, and name the date and the hours in different cells. A total's first filled
+cell is Total, Totals, Subtotal or Grand total. If it also has a date in the date's column, it's
+refused, since it could be an entry for a job of that name.
+
 **Quotation marks.** In either record, a cell that's only a `"` is plain text. It doesn't repeat the
 line above. A quoted note may run over several lines. But if one of them has a date and hours of its
 own, as an entry does, the paste is refused, and the line where the quotation opens is named.

@@ -40,6 +40,7 @@ pub fn read_headings(cells: [Text], side: Side) -> Columns? {
   if cells.any(cell => cell.bytes.any(byte => byte.is_digit())) { return none }
   date = try find_heading(cells, date_words(side))
   hours = try find_heading(cells, hours_words)
+  if date == hours { return none }  // That's a note, such as "regular day".
   if cells.count(cell => has_word(cell, hours_words)) > 1 {
     fail BadRow { message: "There's more than one column of hours. Keep just their total." }
   }

@@ -97,7 +97,12 @@ fn Reading.add_row(edit self, side: Side, row: [Text], edit layout: Columns) {
   }
 
   first = cells.first_where(cell => not cell.is_blank()) else return
-  if first.trim().lower_ascii() is "total" | "totals" | "subtotal" | "grand total" { return }
+  if first.trim().lower_ascii() is "total" | "totals" | "subtotal" | "grand total" {
+    if read_date(cell_at(cells, layout.date)) is none { return }
+    fail BadRow {
+      message: "This could be a total or an entry. Take it out, or reword “{first.trim()}”.",
+    }
+  }
 
   if read_headings(cells, side) is some(found) {
     layout = found

@@ -273,3 +273,19 @@ test "a ditto mark and an inch mark in the next column don't shift the pay code"
   notes = each(`",bent 2"`, `", bent 2"`, `", level 2",east`)
   expect sources_under("Memo,Notes,Pay code,Foreman", "{notes},HOL,Ray") == [:leave]
 }
+
+test "a line that begins with Total is refused if it has a date of its own, and else is skipped" {
+  expect problems_in("", timesheets: "Job,Week ending,Hours\nTotal,7/12/26,40\nTotal,,40")
+    == ["2: This could be a total or an entry. Take it out, or reword “Total”."]
+  expect problems_in("Notes,Date,Kind,Hours\ntotal,7/6/26,wire,8").size == 1
+}
+
+test "a line of ditto marks isn't taken for headings because of its note" {
+  expect problems_in("7/6/26, wire, 8\n\", Other work, \", regular day")
+    == ["2: “\"” isn't a date such as 7/6/2026."]
+}
+
+test "headings with no column for the kind of work or the job are refused" {
+  expect problems_in("Date,Hours", timesheets: "Week ending,Hours")
+    == ["1: One of the headings has to be “kind”.", "1: One of the headings has to be “job”."]
+}
