@@ -37,6 +37,12 @@ table remark_words(side: Side) -> List<Str> {
 
 // Returns none if the row isn't a row of headings.
 pub fn read_headings(cells: [Text], side: Side) -> Columns? {
+  // Headings have no digits, so they can't be a line with a date or a figure.
+  claim if succeeds and result is some(found) {
+    found.date != found.hours
+      and every cell in cells { not cell.bytes.any(byte => byte.is_digit()) }
+  }
+
   if cells.any(cell => cell.bytes.any(byte => byte.is_digit())) { return none }
   date = try find_heading(cells, date_words(side))
   hours = try find_heading(cells, hours_words)

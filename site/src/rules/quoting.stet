@@ -10,10 +10,35 @@ pub fn lines_of(text: Str) -> List<Text> {
   plain.lines().map(line => "{line}")
 }
 
+// A row begins on `line`, and a quoted cell may run on below it. A broken row stands for all that
+// follows a quotation mark that's out of place.
+pub data Row { line: Size, fields: List<Text> = [], is_broken: Bool = false }
+
+pub fn rows_of(lines: [Text]) -> List<Row> {
+  (strict, separator) = strict_csv(lines)
+  var reader = csv.reader(strict, separator), rows = List<Row>()
+  loop {
+    has_row = reader.next() catch error {
+      // Text after a quotation is found where that closes, which may be lines below its start.
+      line = if error.kind == :text_after_quote { reader.line } else { error.line }
+      return rows + [Row { line, is_broken: true }]
+    }
+
+    if not has_row { return rows }
+    rows.push(Row { line: reader.line, fields: reader.row })
+  }
+}
+
+// Tab can't be typed in the box, so a line that's added to a spreadsheet's rows has commas.
+pub fn Row.cells(self) -> List<Text> {
+  if @fields is [line] { line.split(',').list().map(cell => "{cell}") } else { copy @fields }
+}
+
 // Each line keeps its number.
-pub fn strict_csv(lines: [Text]) -> (Text, Separator) {
-  // A ditto mark would hide lines from the guess too.
-  separator = csv.guess_separator(with_dittos_quoted(lines, separators))
+fn strict_csv(lines: [Text]) -> (Text, Separator) {
+  // A title can throw the guess off, and a ditto mark would hide lines from it.
+  first = lines.find_where(line => pieces_of(line, separators).size > 1) else 0
+  separator = csv.guess_separator(with_dittos_quoted(lines[first..], separators))
   leniency = csv.Leniency { quotes: :allow_bare, trim_around_quotes: true }
   (csv.repair(with_dittos_quoted(lines, [separator]), separator, leniency), separator)
 }

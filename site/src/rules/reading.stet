@@ -1,28 +1,48 @@
 // Reads the two pasted records. A line that can't be read is reported, and never left out quietly.
-import csv
 import time { Date }
 import ./columns { BadRow, Columns, cell_at, read_headings }
 import ./dates { days_after, read_date, week_ending }
 import ./entries { Entry, Side }
 import ./hours { Hours, read_hours }
 import ./program { Kind, words_for }
-import ./quoting { lines_of, separators, strict_csv }
+import ./quoting { Row, lines_of, rows_of, separators }
 import ./words { words_of }
 
 pub data Problem { side: Side, line: Int, message: Text }
 pub data Reading { entries: List<Entry> = [], problems: List<Problem> = [] }
 
+// What becomes of one row.
+type Fate = entry(Entry) | refused(Problem) | headings(Columns) | skipped
+
 // The entries come out in order of date.
 pub fn read_records(logbook: Str, timesheets: Str) -> Reading {
-  var reading = Reading {}
-  reading.add_record(:logbook, logbook)
-  reading.add_record(:timesheets, timesheets)
+  spec rows = read_record(:logbook, logbook) + read_record(:timesheets, timesheets)
 
-  last_weekday = usual_last_weekday(reading.entries)
-  for edit entry in reading.entries { entry.week_ending = week_ending(entry.date, last_weekday) }
+  // Every row's entry or refusal comes out just once, and nothing else does.
+  claim is_permutation(
+    result.entries.map(it => Entry { ..it, week_ending: it.date }),
+    rows.filter_map(it => it.as_entry()).map(it => Entry { ..it, week_ending: it.date }),
+  )
+  claim result.problems == rows.filter_map(it => it.as_problem())
 
-  reading.entries.sort_by(entry => entry.date.day_number())
-  reading
+  fates = read_record(:logbook, logbook) + read_record(:timesheets, timesheets)
+  found = fates.filter_map(it => it.as_entry())
+  last_weekday = usual_last_weekday(found)
+  var entries = found.map(it => Entry { ..it, week_ending: week_ending(it.date, last_weekday) })
+  entries.sort_by(entry => entry.date.day_number())
+  Reading { entries, problems: fates.filter_map(it => it.as_problem()) }
+}
+
+fn Fate.as_entry(self) -> Entry? {
+  claim result == if self is :entry(found) { some(found) } else { none }
+
+  if self is :entry(entry) { entry } else { none }
+}
+
+fn Fate.as_problem(self) -> Problem? {
+  claim result == if self is :refused(found) { some(found) } else { none }
+
+  if self is :refused(problem) { problem } else { none }
 }
 
 // Employers end their weeks on different days. With no timesheets to go by, it's Sunday.
@@ -31,35 +51,99 @@ fn usual_last_weekday(entries: [Entry]) -> Int {
   weekdays.max_by(day => weekdays.count(other => other == day)) else 7
 }
 
-fn Reading.add_record(edit self, side: Side, text: Str) {
-  lines = lines_of(text)
-  (strict, separator) = strict_csv(lines)
-  var rows = csv.reader(strict, separator), layout = Columns {}
-  loop {
-    has_row = rows.next() catch error {
-      // Text after a quotation is found where that closes, which may be lines below its start.
-      line = if error.kind == :text_after_quote { rows.line } else { error.line }
-      message = "A quotation mark is out of place, so the rest can't be read."
-      return @problems.push(Problem { side, line, message })
-    }
+spec fn accounts_for(fate: Fate, row: Row, side: Side, layout: Columns) -> Bool {
+  if fate is :refused(problem) {
+    last_line = row.line + row.fields.sum(cell => cell.count("\n"))
+    return problem.side == side and row.line <= problem.line <= last_line
+  }
 
-    if not has_row { return }
-    if quotation_over_entry(rows, lines, layout) is some(line) {
-      message = "A quotation opens here and runs over another entry. Close it or take it out."
-      @problems.push(Problem { side, line, message })
-      continue
-    }
+  not row.is_broken and does_justice(fate, row.cells(), side, layout)
+}
 
-    @add_row(side, rows.row, edit layout) catch bad {
-      @problems.push(Problem { side, line: rows.line, message: bad.message })
-    }
+spec fn does_justice(fate: Fate, cells: [Text], side: Side, layout: Columns) -> Bool {
+  match fate {
+    :entry(entry) =>
+      entry.side() == side and read_hours(cell_at(cells, layout.hours)) == entry.hours
+    :headings(_) => every cell in cells { not cell.bytes.any(byte => byte.is_digit()) }
+    :skipped => may_be_skipped(cells, layout)
+    :refused(_) => false
   }
 }
 
-// If a quoted cell of the current row has taken in an entry, returns the line where it opens.
-fn quotation_over_entry(rows: csv.Reader, lines: [Text], layout: Columns) -> Int? {
-  var opens: Int = rows.line
-  for at, cell in rows.row {
+// A blank line, a total with no date, or a line of 0 hours.
+spec fn may_be_skipped(cells: [Text], layout: Columns) -> Bool {
+  first = cells.first_where(cell => not cell.is_blank()) else return true
+  if first.trim().lower_ascii() is "total" | "totals" | "subtotal" | "grand total" {
+    read_date(cell_at(cells, layout.date)) is none
+  } else {
+    read_hours(cell_at(cells, layout.hours)) == 0
+  }
+}
+
+// A row is read by the nearest headings above it.
+spec fn layout_after(fates: [Fate]) -> Columns {
+  match fates.last() {
+    some(:headings(found)) => found
+    some(_) => layout_after(fates[..fates.size - 1])
+    none => Columns {}
+  }
+}
+
+fn read_record(side: Side, text: Str) -> List<Fate> {
+  spec pasted = rows_of(lines_of(text))
+
+  // Each row becomes an entry with the hours that it gives, is refused by one of its own lines'
+  // numbers, or is one of those that README.md says are skipped.
+  claim result.size == pasted.size and every at, row in pasted {
+    accounts_for(result[at], row, side, layout_after(result[..at]))
+  }
+
+  lines = lines_of(text)
+  rows = rows_of(lines)
+  var fates = List<Fate>(), layout = Columns {}
+  for done, row in rows {
+    invariant fates.size == done and layout == layout_after(fates)
+    invariant every at in 0..done {
+      accounts_for(fates[at], rows[at], side, layout_after(fates[..at]))
+    }
+
+    fate = fate_of(row, side, lines, layout)
+    if fate is :headings(found) { layout = found }
+    prove every at in 0..=done { identical((fates + [fate])[..at], fates[..at]) }
+    fates.push(fate)
+  }
+
+  fates
+}
+
+fn fate_of(row: Row, side: Side, lines: [Text], layout: Columns) -> Fate {
+  claim accounts_for(result, row, side, layout)
+
+  if row.is_broken {
+    message = "A quotation mark is out of place, so the rest can't be read."
+    return :refused(Problem { side, line: row.line, message })
+  }
+
+  if quotation_over_entry(row, lines, layout) is some(line) {
+    message = "A quotation opens here and runs over another entry. Close it or take it out."
+    return :refused(Problem { side, line, message })
+  }
+
+  read_cells(side, row.cells(), layout) catch bad {
+    :refused(Problem { side, line: row.line, message: bad.message })
+  }
+}
+
+// If a quoted cell of this row has taken in an entry, returns the line where it opens.
+fn quotation_over_entry(row: Row, lines: [Text], layout: Columns) -> Int? {
+  claim if result is some(line) {
+    row.line <= line <= row.line + row.fields.sum(cell => cell.count("\n"))
+  }
+
+  var opens: Int = row.line
+  for at, cell in row.fields {
+    invariant opens == row.line + row.fields[..at].sum(it => it.count("\n"))
+
     closes = opens + cell.count("\n")
     spanned = lines[opens - 1..closes]
 
@@ -88,31 +172,29 @@ fn has_date_and_hours(line: Str, layout: Columns) -> Bool {
   })
 }
 
-fn Reading.add_row(edit self, side: Side, row: [Text], edit layout: Columns) {
-  // Tab can't be typed in the box, so a line that's added to a spreadsheet's rows has commas.
-  cells: List<Text> = if row is [line] {
-    line.split(',').list().map(cell => "{cell}")
-  } else {
-    copy row
-  }
+fn read_cells(side: Side, cells: [Text], layout: Columns) -> Fate {
+  claim if succeeds { does_justice(result, cells, side, layout) }
 
-  first = cells.first_where(cell => not cell.is_blank()) else return
+  first = cells.first_where(cell => not cell.is_blank()) else return :skipped
   if first.trim().lower_ascii() is "total" | "totals" | "subtotal" | "grand total" {
-    if read_date(cell_at(cells, layout.date)) is none { return }
+    if read_date(cell_at(cells, layout.date)) is none { return :skipped }
     fail BadRow {
       message: "This could be a total or an entry. Take it out, or reword “{first.trim()}”.",
     }
   }
 
-  if read_headings(cells, side) is some(found) {
-    layout = found
-  } else if read_entry(side, cells, layout) is some(entry) {
-    @entries.push(entry)
-  }
+  if read_headings(cells, side) is some(found) { return :headings(found) }
+  if read_entry(side, cells, layout) is some(entry) { :entry(entry) } else { :skipped }
 }
 
 // Returns none for a line of no hours, such as a day off.
 fn read_entry(side: Side, cells: [Text], layout: Columns) -> Entry? {
+  claim if succeeds {
+    read_hours(cell_at(cells, layout.hours)) == (result?.hours else 0)
+  }
+
+  claim if succeeds and result is some(entry) { entry.side() == side }
+
   written = date_in(cell_at(cells, layout.date))
   remark = layout.text_at(cells, layout.remark)
   if has_stray_figure(cells, layout) {

@@ -289,3 +289,64 @@ test "headings with no column for the kind of work or the job are refused" {
   expect problems_in("Date,Hours", timesheets: "Week ending,Hours")
     == ["1: One of the headings has to be “kind”.", "1: One of the headings has to be “job”."]
 }
+
+type Outcome = read | refused | skipped
+
+// Each of these means the same in either record. A slash stands for the separator.
+table PastedRow | cells: Str                          | outcome: Outcome {
+  plain         | "DAY/wire/HOURS"                    | :read
+  ditto         | `DAY/wire/HOURS/"`                  | :read
+  long_note     | "DAY/wire/HOURS/\"total\n\nhours\"" | :read
+  total_note    | "DAY/wire/HOURS/total"              | :read
+  blank         | ""                                  | :skipped
+  spaces        | "  "                                | :skipped
+  empty_cells   | "///"                               | :skipped
+  headings      | "Date/Job type/Hours/Notes"         | :skipped
+  total         | "Total//HOURS"                      | :skipped
+  subtotal      | "/SUBTOTAL/HOURS"                   | :skipped
+  grand_total   | "Grand total/wire/HOURS"            | :skipped
+  day_off       | "DAY/off/0"                         | :skipped
+  no_date       | "/wire/HOURS"                       | :refused
+  no_hours      | "DAY/wire/"                         | :refused
+  too_many      | "DAY/wire/169"                      | :refused
+  two_figures   | "DAY/wire/HOURS HOURS"              | :refused
+  dittos        | `"/other work/"/regular day`        | :refused
+  prose         | "See the other side"                | :refused
+}
+
+test "in any mix of lines, each is an entry, is refused by its number, or is rightly skipped" (
+  side: Side,
+  rows: List<(PastedRow, SampleDay, Hours)>,
+) {
+  separator = each(",", ", ", "\t", ";", "|")
+  var text = "", read = List<(Date, Hours)>(), refused = List<Int>()
+  for (row, day, hours) in rows {
+    if row.outcome == :read { read.push((july(day), hours)) }
+    if row.outcome == :refused { refused.push(text.count("\n") + 1) }
+    written = row.cells.replace("DAY", "{july(day)}").replace("HOURS", figure(hours))
+    text += "{written.replace("/", separator)}\n"
+  }
+
+  found = if side == :logbook { read_records(text, "") } else { read_records("", text) }
+  expect found.problems.map(it => (it.side, it.line)) == refused.map(line => (side, line))
+  expect found.entries.map(it => (it.date, it.hours)) == read.sorted_by(it => it.0.day_number())
+}
+
+test "every entry falls in its week, and all the weeks end on the same day" (
+  days: List<u8>,
+  weeks: List<u8>,
+) {
+  (logbook, timesheets) =
+    (days.map(it => "{july(it)},wire,8"), weeks.map(it => "{july(it)},Depot,8"))
+  found = read_records(logbook.join("\n"), timesheets.join("\n")).entries
+  expect found.size == days.size + weeks.size
+  for entry in found {
+    expect time.days_between(entry.date, entry.week_ending) is 0..=6
+    expect entry.week_ending.weekday() == found[0].week_ending.weekday()
+  }
+}
+
+test "a title or a line of spaces above a spreadsheet's rows doesn't get them refused" {
+  expect problems_in("  \n7/6/26\twire\t8") == []
+  expect problems_in("Logbook\n7/6/26\twire\t8") == ["1: “Logbook” isn't a date such as 7/6/2026."]
+}

@@ -2,6 +2,7 @@
 import json { Json }
 import ./entries { Entry }
 import ./ledger { Ledger }
+import ./linking { takes_one_word }
 import ./program { Step }
 import ./reading { read_records }
 import ./revising { revise }
@@ -28,6 +29,16 @@ pub Review is Json
 
 // Returns none unless every line can be read, since the totals would leave its hours out.
 pub fn Review.of(take records: Records, earlier: Ledger) -> Review? {
+  spec pasted = read_records(old records.logbook, old records.timesheets)
+  claim (result is none) == not pasted.problems.is_empty()
+  claim if result is some(review) {
+    review.ledger.entries == pasted.entries and review.records == old records
+  }
+
+  claim if result is some(review) and takes_one_word(earlier.decisions) {
+    takes_one_word(review.ledger.decisions)
+  }
+
   found = read_records(records.logbook, records.timesheets)
   if not found.problems.is_empty() { return none }
   Review { records, ledger: revise(earlier, found.entries) }
