@@ -55,6 +55,7 @@ pub fn overcredited_weeks(decisions: [Decision]) -> List<Date>? {
     }
   }
 
+  // It's as if every decision were new, and had been cleared.
   proof keeping_to_one_word([], decisions)
   none
 }
@@ -77,7 +78,6 @@ pub fn weeks_on_both_words(decisions: [Decision], decision: Decision) -> List<Da
     it.on_word_of(side) > 0 and it.parts.any(part => weeks.has(part.entry.week_ending))
   }))
 
-  prove has_both == has_both_words(weeks, decisions)
   prove if not has_both and decisions.has(decision) { is_clear(decision, decisions) } by {
     clearing(decision, weeks, decisions)
   }
@@ -97,8 +97,6 @@ fn settled_with(week: Date, decisions: [Decision]) -> List<Date> {
 
   var weeks: List<Date> = [week]
   while decisions.first_where(it => leads_out_of(weeks, it)) is some(link) {
-    invariant weeks.has(week) and are_settled_together(weeks, decisions)
-
     for other in weeks_of(link.parts) {
       invariant weeks.has(week) and are_settled_together(weeks, decisions) and touches(link, weeks)
 

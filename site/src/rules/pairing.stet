@@ -10,8 +10,6 @@ pub fn pair_what_agrees(edit ledger: Ledger, except_weeks: List<Date> = []) {
   claim only_pairs(old ledger, ledger, except_weeks)
 
   for week in weeks_of(ledger.open) {
-    invariant only_pairs(old ledger, ledger, except_weeks)
-
     if not except_weeks.has(week) { pair_week(edit ledger, week) }
   }
 }
@@ -73,6 +71,8 @@ fn try_pairing(edit ledger: Ledger, take parts: List<Part>) -> ignorable Bool {
 
 // Leave and repeated lines are left to the coordinator, even if they'd make a week add up.
 fn pairable(ledger: Ledger, week: Date) -> List<Part> {
+  claim every part in result { part.index < ledger.entries.size }
+
   in_week(ledger.open, week)
     .filter(part => part.entry.source != :leave and not is_repeat(ledger.entries, part))
 }
@@ -92,6 +92,8 @@ pub fn is_repeat(all: [Entry], part: Part) -> Bool {
 
 // Each job's timesheet lines, with the days whose remarks name that job and no other.
 fn by_job(parts: [Part]) -> List<List<Part>> {
+  claim every group in result { group.all(part => parts.has(part)) }
+
   jobs = Set.of(on_side(parts, :timesheets).map(part => part.entry.job)).keys()
   jobs.map(job => parts.filter(part => job_of(part, jobs) == job))
 }

@@ -109,7 +109,6 @@ fn read_record(side: Side, text: Str) -> List<Fate> {
 
     fate = fate_of(row, side, lines, layout)
     if fate is :headings(found) { layout = found }
-    prove every at in 0..=done { identical((fates + [fate])[..at], fates[..at]) }
     fates.push(fate)
   }
 
@@ -142,8 +141,6 @@ fn quotation_over_entry(row: Row, lines: [Text], layout: Columns) -> Int? {
 
   var opens: Int = row.line
   for at, cell in row.fields {
-    invariant opens == row.line + row.fields[..at].sum(it => it.count("\n"))
-
     closes = opens + cell.count("\n")
     spanned = lines[opens - 1..closes]
 

@@ -63,8 +63,6 @@ fn unchanged_weeks(before: [Entry], after: [Entry]) -> List<Date> {
     if is_unchanged(entry.week_ending, before, after) {
       before.any(it => it.week_ending == entry.week_ending)
     }
-  } by {
-    unchanged_week_keeps_its_size(entry.week_ending, before, after)
   }
 
   weeks = Set.of(before.map(it => it.week_ending)).keys()
@@ -171,7 +169,6 @@ fn moved(parts: [Part], before: [Entry], after: [Entry], weeks: [Date]) -> List<
   proof origins_are_kept(before, after, weeks)
   var found = List<Part>()
   for at, part in parts {
-    invariant are_parts_of(found, after)
     invariant if is_within(parts, weeks) { are_alike(parts[..at], found) }
     invariant every done in parts[..at] {
       if weeks.has(done.entry.week_ending) { found.any(it => is_alike(done, it)) }
@@ -184,9 +181,6 @@ fn moved(parts: [Part], before: [Entry], after: [Entry], weeks: [Date]) -> List<
     if not weeks.has(part.entry.week_ending) { continue }
     successor = successor_of(part, before, after)
     proof tracing_forward(part.index, successor.index, before, after, weeks)
-    proof adding_a_part(found, successor)
-    proof adding_a_part(parts[..at], part)
-    prove parts[..at + 1] == parts[..at] + [part]
     found.push(successor)
   }
 
@@ -204,9 +198,10 @@ fn successor_of(part: Part, before: [Entry], after: [Entry]) -> Part {
   claim result.start == part.start and result.hours == part.hours
 
   week = part.entry.week_ending
-  proof unchanged_week_keeps_its_size(week, before, after)
-  proof ranking(before, part.index)
   rank = before[..part.index].count(it => it.week_ending == week)
+
+  // The new week has as many lines as the old, so it has one of this rank.
+  proof unchanged_week_keeps_its_size(week, before, after)
   index = line_at_rank(after, week, rank) else never
   Part { ..part, index, entry: after[index] }
 }

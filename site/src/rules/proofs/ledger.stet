@@ -63,19 +63,7 @@ proof fn adding_by_entry(
   claim parts.sum(part => if part.index < count and is_chosen(part.entry) { part.hours } else { 0 })
     == entries[..count].sum(entry => if is_chosen(entry) { entry.hours } else { 0 })
 
-  if count > 0 {
-    adding_by_entry(entries, parts, is_chosen, count - 1)
-    spec before = parts.sum(part => if part.index < count - 1 and is_chosen(part.entry) {
-      part.hours
-    } else {
-      0
-    })
-
-    spec last = parts.sum(part => if part.index == count - 1 { part.hours } else { 0 })
-    spec now =
-      parts.sum(part => if part.index < count and is_chosen(part.entry) { part.hours } else { 0 })
-    if is_chosen(entries[count - 1]) { prove now == before + last } else { prove now == before }
-  }
+  if count > 0 { adding_by_entry(entries, parts, is_chosen, count - 1) }
 }
 
 spec fn is_work_in(entry: Entry, weeks: [Date], side: Side) -> Bool {
@@ -102,12 +90,6 @@ proof fn one_record_bears_it_out(ledger: Ledger, weeks: [Date], side: Side, othe
   } by {
     adding_up_work(it.parts, weeks, side)
   }
-
-  sum_le(
-    ledger.decisions,
-    it => if lies_in(it, weeks) { it.credit(:total) } else { 0 },
-    it => work_in(it.parts, weeks, side),
-  )
 }
 
 spec fn work_in(parts: [Part], weeks: [Date], side: Side) -> Int {
@@ -118,8 +100,6 @@ proof fn adding_up_work(parts: [Part], weeks: [Date], side: Side) {
   claim work_in(parts, weeks, side) >= 0
   claim if every part in parts { weeks.has(part.entry.week_ending) } {
     work_in(parts, weeks, side) == figure_of(parts, side)
-  } by {
-    cases side
   }
 }
 
@@ -134,7 +114,6 @@ proof fn fair_decision_passes(decision: Decision, earlier: [Decision]) {
     }
   } by {
     if takes_one_word(earlier + [decision]) {
-      one_word_a_week(earlier + [decision], other, decision)
       one_word_a_week(earlier + [decision], decision, other)
     }
   }

@@ -19,8 +19,6 @@ pub spec fn is_clear(decision: Decision, decisions: [Decision]) -> Bool {
 proof fn tying_on(week: Date, weeks: [Date], decisions: [Decision]) {
   require are_settled_together(weeks, decisions) and is_tied(week, weeks, decisions)
   claim are_settled_together(weeks + [week], decisions)
-
-  prove every at in 1..=weeks.size { identical((weeks + [week])[..at], weeks[..at]) }
 }
 
 // No chain of weeks leads into or out of a closed set of them.
@@ -29,12 +27,7 @@ proof fn staying_inside(weeks: [Date], closed: [Date], decisions: [Decision], co
   require 0 <= count <= weeks.size
   claim every at in 0..count { closed.has(weeks[at]) == closed.has(weeks[0]) }
 
-  if count > 1 {
-    staying_inside(weeks, closed, decisions, count - 1)
-    prove is_tied(weeks[count - 1], weeks[..count - 1], decisions)
-    prove every week in weeks[..count - 1] { closed.has(week) == closed.has(weeks[0]) }
-    prove closed.has(weeks[count - 1]) == closed.has(weeks[0])
-  }
+  if count > 1 { staying_inside(weeks, closed, decisions, count - 1) }
 }
 
 proof fn clearing(decision: Decision, closed: [Date], decisions: [Decision]) {
@@ -48,10 +41,6 @@ proof fn clearing(decision: Decision, closed: [Date], decisions: [Decision]) {
     }
   } by {
     staying_inside(weeks, closed, decisions, weeks.size)
-    prove every week in weeks { closed.has(week) }
-    prove every it in decisions {
-      if touches(it, weeks) { touches(it, closed) }
-    }
   }
 }
 
@@ -72,10 +61,6 @@ pub proof fn keeping_to_one_word(before: [Decision], after: [Decision]) {
       are_settled_together(weeks, before) and has_both_words(weeks, before)
     }
   } by {
-    prove every it in after {
-      if touches(it, weeks) { is_among(it, before) or is_harmless(it) }
-    }
-
     prove every at in 1..weeks.size { is_tied(weeks[at], weeks[..at], before) } by {
       tie_was_there(weeks[at], weeks[..at], before, after)
     }
@@ -96,10 +81,8 @@ proof fn tie_was_there(week: Date, others: [Date], before: [Decision], after: [D
   if not others.has(week)
       and after.first_where(it => it.figure() > 0 and is_in(it, week) and touches(it, others))
         is some(link) {
-    prove not is_harmless(link)
     if before.first_where(it => is_same_decision(it, link)) is some(original) {
       same_decision_same_credit(original, link)
-      same_decision_same_weeks(original, link, others)
       same_decision_same_weeks(original, link, [week])
     }
   }
@@ -125,8 +108,6 @@ proof fn word_was_there(weeks: [Date], side: Side, before: [Decision], after: [D
 proof fn same_decision_same_weeks(one: Decision, other: Decision, weeks: [Date]) {
   require is_same_decision(one, other)
   claim touches(one, weeks) == touches(other, weeks)
-
-  prove every i, part in one.parts { part.entry.week_ending == other.parts[i].entry.week_ending }
 }
 
 pub proof fn one_word_a_week(decisions: [Decision], one: Decision, other: Decision) {
@@ -137,8 +118,5 @@ pub proof fn one_word_a_week(decisions: [Decision], one: Decision, other: Decisi
     }
   }
 
-  prove every day in one.parts { not has_both_words([day.entry.week_ending], decisions) } by {
-    spec week: List<Date> = [day.entry.week_ending]
-    prove are_settled_together(week, decisions)
-  }
+  prove every day in one.parts { not has_both_words([day.entry.week_ending], decisions) }
 }

@@ -52,7 +52,6 @@ proof fn ranking(all: [Entry], index: Int) {
   }
 
   prove identical(all, all[..index] + all[index..])
-  filter_join(all[..index], all[index..], it => it.week_ending == week)
   prove every other, entry in all {
     if entry.week_ending == week and other != index { rank_in(all, other) != rank_in(all, index) }
   } by {
@@ -95,7 +94,6 @@ proof fn origin_has_the_hours(index: Int, earlier: Ledger, all: [Entry], weeks: 
     == if weeks.has(all[index].week_ending) { all[index].hours } else { 0 }
 
   tracing_back(index, earlier.entries, all, weeks)
-  prove every decision in earlier.decisions { hours_of(decision.parts, -1) == 0 }
 }
 
 proof fn tracing_forward(from: Int, to: Int, before: [Entry], after: [Entry], weeks: [Date]) {
@@ -133,14 +131,6 @@ proof fn carrying_adds_no_clash(kept: [Decision], carried: [Decision]) {
   } by {
     same_decision_same_credit(kept[i], one)
     same_decision_same_credit(kept[j], other)
-    prove not may_credit_twice(kept[i], kept[j])
-  }
-}
-
-proof fn adding_a_part(parts: [Part], last: Part) {
-  claim every index: Int {
-    (parts + [last]).sum(part => if part.index == index { part.hours } else { 0 })
-      == hours_of(parts, index) + if last.index == index { last.hours } else { 0 }
   }
 }
 

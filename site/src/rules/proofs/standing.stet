@@ -79,9 +79,6 @@ proof fn answers_are_in_range(
   claim if none_is_needed { total >= progress.least }
 
   spec listed = disputes.map(it => it.dispute)
-  prove every dispute in listed { stake_of(dispute, goal) returns _ }
-  permutation_sum(listed, found, it => stake_of(it, goal).low)
-  permutation_sum(listed, found, it => stake_of(it, goal).high)
   prove every answer in answers { takes_a_figure(answer) or answer.credit(goal) == 0 }
   adding_in_step(answers, it => it.credit(goal), listed, it => stake_of(it, goal).high)
   if none_is_needed {
@@ -115,10 +112,7 @@ proof fn calls_decide(
     spec progress = all[place_of(goal)]
     answers_are_in_range(ledger, step, found, progress, disputes, one)
     answers_are_in_range(ledger, step, found, progress, disputes, another)
-    if progress.outlook() == :in_doubt {
-      prove every dispute in disputes.map(it => it.dispute) { stake_of(dispute, goal) returns _ }
-      the_rest_are_fixed(disputes, one, another, goal)
-    }
+    if progress.outlook() == :in_doubt { the_rest_are_fixed(disputes, one, another, goal) }
   }
 }
 
@@ -220,6 +214,5 @@ proof fn gains_are_shared(found: [Dispute], disputes: [Ranked], answers: [Decisi
       listed,
       it => logged_toward(it.parts, :kind(kind)),
     )
-    permutation_sum(listed, found, it => logged_toward(it.parts, :kind(kind)))
   }
 }
