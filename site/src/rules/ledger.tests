@@ -159,3 +159,19 @@ test "a decision is refused just if its weeks would get more than either record 
     expect ledger.credit(:total) == model.sum(it => it.credited)
   }
 }
+
+test "two years of days that are each a week early can be joined, and then take one word" {
+  var ledger = Ledger(
+    List
+        .filled_by(104, week => [logged(6 + week * 7, :wiring, 8_00), paid(19 + week * 7, 8_00)])
+        .flat_map(lines => lines)
+      + [logged(7, :alarm, 3_00), paid(19 + 103 * 7, 2_00)]
+  )
+  for _ in 0..104 {
+    ledger.settle(copy ledger.open[..2], Verdict { ruling: :joined })
+  }
+
+  ledger.settle([ledger.open[0]], accept(:logbook))
+  expect ledger.settle([ledger.open[0]], accept(:timesheets)) fails Refusal.credited_on_other_side
+  expect linking.overcredited_weeks(ledger.decisions) is none
+}

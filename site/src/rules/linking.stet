@@ -48,15 +48,16 @@ pub fn overcredited_weeks(decisions: [Decision]) -> List<Date>? {
   claim (result is none) == takes_one_word(decisions)
 
   for at, decision in decisions {
-    invariant every it in decisions[..at] { is_harmless(it) or is_clear(it, decisions) }
+    invariant every it in decisions[..at] {
+      it.on_word_of(:logbook) == 0 or is_clear(it, decisions)
+    }
 
+    if decision.on_word_of(:logbook) == 0 { continue }
     if weeks_on_both_words(decisions, decision) is some(weeks) {
       return weeks.sorted_by(week => week.day_number())
     }
   }
 
-  // It's as if every decision were new, and had been cleared.
-  proof keeping_to_one_word([], decisions)
   none
 }
 
