@@ -61,6 +61,16 @@ table minimums(goal: Goal) -> [Int; 4] {
 expect Step.third.required(:kind(:controls)) == 80_00
 expect Step.fifth.required(:total) == 950_00
 
+// These are written out again, step by step, since a slip in one would decide a raise.
+test "each step asks for its own hours" {
+  expect Step.all.map(step => goals.map(goal => step.required(goal) / 100)) == [
+    [280, 240, 160, 40, 0, 0, 0, 900],
+    [220, 180, 140, 100, 80, 60, 0, 900],
+    [160, 140, 120, 160, 140, 80, 0, 950],
+    [120, 120, 80, 200, 200, 100, 0, 950],
+  ]
+}
+
 test "every step leaves room for work of any kind" (step: Step) {
   expect Kind.all.sum(kind => step.required(:kind(kind))) < step.required(:total)
 }

@@ -16,6 +16,9 @@ data Request { parts: List<Part>, suggested: Verdict? }
 
 var request: Request? = none
 
+// A warning stops counting once its dialog has closed.
+tested claim @request is not none or repeats.warned_of is none
+
 pub fn start_settling(take parts: List<Part>, take suggested: Verdict?) {
   @request = Request { parts, suggested }
 }
