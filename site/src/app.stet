@@ -24,6 +24,7 @@ table Screen | label: Str {
 
 // No handler goes around `desk.settle`, and its warning. A new paste only pairs and carries over.
 claim never uses Ledger.settle except [desk.settle, Review.of]
+claim never uses Ledger.holding except [Review.of]
 
 var screen = Screen.reconcile
 
