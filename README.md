@@ -9,6 +9,15 @@ whose pages are experimental.
     stet test
     stet prove
 
+## Open questions
+
+- **Should a slipped date be a call whenever any kind of work is short?** Today its two weeks count
+  for no more than she logged. If the guess is wrong, the week that was paid and not logged could
+  bring in hours of another kind, and so earn a raise that the page called out of reach.
+- **Should neighboring weeks be added up before they're compared?** Today one decision is compared
+  with one other. So two days of 8 hours that are accepted one at a time don't stop 16 hours from
+  being accepted from the next week's timesheet, unless those weeks are settled together.
+
 ## Using it
 
 The page opens on an invented half year, with twelve disputes, of which three are worth a call.
@@ -64,40 +73,69 @@ Capitals don't matter. The page goes by these words alone: “Fire” and “Wir
 **A saved review** opens with the figures and decisions that it was saved with. If these rules would
 read its records differently, every screen says so until they're matched again. That reopens only
 the weeks that differ. A pay code makes a week differ only if it turns work into leave, or back.
+An earlier version could credit weeks that are settled together once from each record. If a review
+has such weeks, every screen names them until one of their decisions is undone.
 
 ## The rules that it keeps
 
-These are proved, in `site/src/rules/` and `desk.stet`, for the entries that were read from the paste.
+These are proved, in `site/src/rules/` and `desk.stet`, for every call that returns. Under each is
+where its proof stops, and what's named there is only tested.
 
+- **No pasted row is lost.** Each becomes one entry with the hours in its hours column, is refused by
+  its line number, or is skipped. A skipped row is blank, a total with no date, a line of 0 hours,
+  or, as headings are, free of digits. The records are matched just when no row is refused, and the
+  review then has exactly those entries.
+  - Cutting the text into rows, quotation marks included, and finding the columns. Reading a date, a
+    figure, a kind of work or a pay code, and finding a line's week. That a good row isn't refused.
 - **No hour is credited twice.** Each entry's hours are shared out exactly between its unresolved
-  parts and the decisions that hold them. A decision credits no more than the higher of its two
-  figures, and its credits to the kinds of work add up to its total.
+  parts and the decisions that hold them. A decision credits the figure that was chosen, and its
+  credits to the kinds of work add up to that.
+- **The decisions within a week, or within weeks settled together, never credit more than the higher
+  of the two records' figures for those weeks.** Paid leave is in neither figure. A new review starts
+  out so, and every change and new paste keeps it so. A saved review is checked for it instead.
+  - Refusing the same number of hours in a neighboring week. It's proved only that no two decisions
+    which that check objects to are ever both on record.
+- **A fair decision on unresolved entries is accepted.** It needs equal figures or a note. Beyond
+  that, it's refused only if it might count the same hours from each record (see below). Rejecting
+  hours, and crediting what both records show for one week, are never refused.
+  - That the dialog offers both figures, and that the page's suggestions are accepted.
 - **On each side, confirmed, rejected and unresolved hours add up to what was pasted,** and none of
   the three is negative.
 - **Unresolved hours never count.** Credit comes from decisions alone, and the raise is found to be
   earned exactly when that credit meets every requirement.
+- **Every unresolved part is in exactly one dispute.**
+  - Guessing its reason.
+- **Only the calls change the outcome, and they come first.** Say that each dispute is settled whole,
+  at either of its figures and for any kind of work, though one that can wait may also be rejected.
+  Then the same answers to the calls give the same finding, however many requirements are short. And
+  if the page said that the raise would be earned, or couldn't be, that comes true. Nothing is
+  claimed about a dispute that's settled in pieces, or together with another.
+  - That a dispute which can't matter isn't made a call, and the order among the calls.
 - **Undoing a match returns both sides exactly as they were.** Undoing an older one reopens just
   its own entries, and leaves the other decisions alone.
+  - The Undo and Redo buttons at the top.
+- **A new paste keeps each decision whose weeks are unchanged,** with its note and its credit. What
+  was unresolved in those weeks stays so, split as it was. Any other decision is a new pairing in a
+  week that changed. Moving the decisions over can't panic.
 - **Hours that only one record shows are credited only with a note.**
 - **A line that was read as paid leave is never confirmed.** Any decision on it rejects its hours.
-- **Pairing never credits a repeated line, and neither does one press of Join.** A join is due a
-  warning just when it has a repeated line of work. Any decision is due one if its other lines don't
-  bear out its credit, in all or for a kind of work.
+- **A repeated line is credited only with a warning.** A line is a repeat just if an earlier one has
+  the same date, job and hours, and the same kind of work or leave. Pairing never takes one. A join
+  is due a warning just when it has a repeated line of work. Any decision is due one if its other
+  lines don't bear out its credit, in all or for a kind of work. Such a decision is recorded only
+  while the warning's own view says that it's drawn for that decision, and no handler can go around
+  that.
+  - That the warning can then be seen, and stops counting when its dialog closes. That pairing does
+    pair what agrees.
 
-These are only tested.
+Saving, and everything that's drawn, are only tested.
 
-- Reading the paste, pairing, guessing reasons, and carrying decisions over to a new paste.
-- Which disputes need a call. It's proved that either figure falls within the range worked out for
-  its entries, and that one requirement can't turn on a range that it doesn't flag. Putting those
-  together across disputes and requirements is tested, on generated records too.
-- Telling when a logbook entry and a timesheet line, settled apart, might be the same hours (see
-  below). It's proved that no two decisions which that check objects to are ever both on record.
-- That no quotation mark hides an entry, and telling leave and the kinds of work by their words.
-  These are tried on generated records too.
-- Telling which lines are repeats. Also that when a warning is due, Join opens the Settle dialog,
-  which shows it and can be cancelled.
-- That fair decisions are accepted, saving, the Undo and Redo buttons at the top, and everything
-  that's drawn.
+These are checked as the page runs.
+
+- A saved review is loaded only if its hours are shared out exactly, and its decisions are complete
+  and don't clash two at a time.
+- The review is searched for weeks that are settled together and credited from each record alone.
+  It's proved that if none are found, the limit above holds.
 
 ## Where the brief was silent
 
