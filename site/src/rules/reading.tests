@@ -350,3 +350,8 @@ test "a title or a line of spaces above a spreadsheet's rows doesn't get them re
   expect problems_in("  \n7/6/26\twire\t8") == []
   expect problems_in("Logbook\n7/6/26\twire\t8") == ["1: “Logbook” isn't a date such as 7/6/2026."]
 }
+
+test "a week's subtotal isn't read as a third job" {
+  expect problems_in("", timesheets: "7/12/26,Mercy,24\n7/12/26,Depot,16\n7/12/26,Total,40")
+    == ["3: This could be a total or an entry. Take it out, or reword “Total”."]
+}
