@@ -355,3 +355,38 @@ test "a week's subtotal isn't read as a third job" {
   expect problems_in("", timesheets: "7/12/26,Mercy,24\n7/12/26,Depot,16\n7/12/26,Total,40")
     == ["3: This could be a total or an entry. Take it out, or reword “Total”."]
 }
+
+// The job and the pay code of a line that adds up others.
+table Subtotal | job: Str             | code: Str {
+  plain        | "Total"              | ""
+  colon        | "TOTALS:"            | ""
+  hyphen       | "Sub-total"          | ""
+  weekly       | "Weekly total"       | "REG"
+  hours        | "Total hours"        | ""
+  of_week      | "Total for the week" | ""
+  of_job       | "Mercy subtotal"     | ""
+  for_job      | "Total for Mercy"    | ""
+  no_job       | ""                   | "Total"
+  of_codes     | "Mercy"              | "Total"
+}
+
+test "a dated subtotal never adds to the hours, however it's worded and wherever it stands" (
+  subtotal: Subtotal,
+  places: [u8; 4],
+) {
+  columns: List<(u8, List<Text>)> = [
+    (places[0], ["Week ending", "7/12/26", "7/12/26"]),
+    (places[1], ["Job", each("Mercy", "Total Wine"), subtotal.job]),
+    (places[2], ["Hours", "8", "8"]),
+    (places[3], ["Pay code", "REG", subtotal.code]),
+  ]
+
+  found = read_records("", pasted_from(columns))
+  expect (found.entries.sum(it => it.hours), found.problems.map(it => it.line)) == (8_00, [3])
+}
+
+// Lays out columns, each with its heading first, in the order of their places.
+fn pasted_from(columns: [(u8, List<Text>)], separator: Str = ",") -> Text {
+  ordered = columns.sorted_by(it => it.0)
+  List.filled_by(columns[0].1.size, row => ordered.map(it => it.1[row]).join(separator)).join("\n")
+}
