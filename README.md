@@ -37,7 +37,8 @@ Notices are hidden while a dialog is open, so that none covers its fields or but
 **Skipped lines.** Only these are skipped: a blank line, a line of 0 hours, headings and a total.
 Headings have no digits, and name the date and the hours in different cells. A total's first filled
 cell is Total, Totals, Subtotal or Grand total. If it also has a date in the date's column, it's
-refused, since it could be an entry for a job of that name.
+refused, since it could be an entry for a job of that name. So is a dated line that has something like
+“Weekly total” or “Total hours” for its job or kind of work, or under Pay code. Total Wine is a job.
 
 **Quotation marks.** In either record, a cell that's only a `"` is plain text. It doesn't repeat the
 line above. A quoted note may run over several lines. But if one of them has a date and hours of its

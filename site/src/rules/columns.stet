@@ -12,6 +12,7 @@ pub data Columns {
   pay_codes: List<Size> = [3],
   count: Size = 4,
   has_remark_heading: Bool = false,
+  has_pay_code_heading: Bool = false,
   dates_start_weeks: Bool = false,
 }
 
@@ -63,6 +64,7 @@ pub fn read_headings(cells: [Text], side: Side) -> Columns? {
     pay_codes: find_pay_codes(cells),
     count: cells.size,
     has_remark_heading: remark is not none,
+    has_pay_code_heading: cells.any(cell => is_pay_code_heading(cell)),
     dates_start_weeks: ["week of", "start", "beginning"].any(
       it => cells[date].lower_ascii().contains(it)
     ),
@@ -73,7 +75,7 @@ pub fn read_headings(cells: [Text], side: Side) -> Columns? {
 fn find_pay_codes(cells: [Text]) -> List<Size> {
   var plain = List<Size>(), vague = List<Size>()
   for at, cell in cells {
-    if words_of(cell).join("") is "paycode" | "paytype" | "earningcode" | "earningscode" {
+    if is_pay_code_heading(cell) {
       plain.push(at)
     } else if has_word(cell, ["code", "type", "earning"]) and not is_about_the_job(cell) {
       vague.push(at)
@@ -81,6 +83,10 @@ fn find_pay_codes(cells: [Text]) -> List<Size> {
   }
 
   if plain.is_empty() { vague } else { plain }
+}
+
+fn is_pay_code_heading(heading: Str) -> Bool {
+  words_of(heading).join("") is "paycode" | "paytype" | "earningcode" | "earningscode"
 }
 
 fn is_about_the_job(heading: Str) -> Bool {

@@ -175,9 +175,7 @@ fn read_cells(side: Side, cells: [Text], layout: Columns) -> Fate {
   first = cells.first_where(cell => not cell.is_blank()) else return :skipped
   if first.trim().lower_ascii() is "total" | "totals" | "subtotal" | "grand total" {
     if read_date(cell_at(cells, layout.date)) is none { return :skipped }
-    fail BadRow {
-      message: "This could be a total or an entry. Take it out, or reword “{first.trim()}”.",
-    }
+    fail doubtful_total(first)
   }
 
   if read_headings(cells, side) is some(found) { return :headings(found) }
@@ -199,6 +197,8 @@ fn read_entry(side: Side, cells: [Text], layout: Columns) -> Entry? {
   }
 
   hours = try hours_in(cell_at(cells, layout.hours))
+  if total_label(cells, layout) is some(label) { fail doubtful_total(label) }
+
   subject = cell_at(cells, layout.subject)
   if side == :logbook {
     return Entry {
@@ -222,6 +222,26 @@ fn read_entry(side: Side, cells: [Text], layout: Columns) -> Entry? {
     job: if subject.is_empty() { "No job" } else { subject },
     remark: shown,
   }
+}
+
+// A subtotal may keep its date, and say what it is in place of the job or the pay code.
+fn total_label(cells: [Text], layout: Columns) -> Text? {
+  subject = cell_at(cells, layout.subject)
+  if subject.is_empty() { return copy cells.first_where(cell => names_total(cell)) }
+  if names_total(subject) { return subject }
+  if not layout.has_pay_code_heading { return none }
+  copy layout.pay_codes.map(at => cell_at(cells, at)).first_where(code => names_total(code))
+}
+
+// As in "Weekly total", "Total hours" or "Total for Mercy". A job can be at Total Wine.
+fn names_total(cell: Str) -> Bool {
+  words = words_of(cell)
+  at = words.find_where(word => word is "total" | "totals" | "subtotal") else return false
+  (words.get(at + 1) else "") is "" | "for" | "hours" | "hrs" | "week" | "this"
+}
+
+fn doubtful_total(label: Str) -> BadRow {
+  BadRow { message: "This could be a total or an entry. Take it out, or reword “{label.trim()}”." }
 }
 
 // A number after the hours, under no heading, may be overtime or the end of "7,5".
