@@ -390,3 +390,14 @@ fn pasted_from(columns: [(u8, List<Text>)], separator: Str = ",") -> Text {
   ordered = columns.sorted_by(it => it.0)
   List.filled_by(columns[0].1.size, row => ordered.map(it => it.1[row]).join(separator)).join("\n")
 }
+
+test "straight time isn't dropped in favor of overtime" {
+  expect problems_in(
+    "",
+    timesheets: "Week ending,Job,ST,OT\n7/12/26,Mercy,40,6\n7/19/26,Mercy,40,0",
+  ).size == 2
+}
+
+test "a room's number in a note isn't taken for the hours" {
+  expect problems_in("Date,Kind,Notes,Hours\n7/6/26,wire,rooms 4, 5, and 6,8").size == 1
+}
