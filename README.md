@@ -40,6 +40,12 @@ cell is Total, Totals, Subtotal or Grand total. If it also has a date in the dat
 refused, since it could be an entry for a job of that name. So is a dated line that has something like
 “Weekly total” or “Total hours” for its job or kind of work, or under Pay code. Total Wine is a job.
 
+**One figure to a line.** A line is refused if it also has a figure under a heading that suggests
+hours, such as Hrs., ST, O/T, Double time or PTO, or in the next filled cell if that has no heading.
+If the hours are headed OT or Overtime, a figure under any heading but a rate's is enough. A line is
+also refused if commas in its note may have pushed its hours along. **Other columns aren't read for
+hours,** so overtime under a heading such as Extra would be missed.
+
 **Quotation marks.** In either record, a cell that's only a `"` is plain text. It doesn't repeat the
 line above. A quoted note may run over several lines. But if one of them has a date and hours of its
 own, as an entry does, the paste is refused, and the line where the quotation opens is named.

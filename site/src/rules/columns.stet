@@ -8,6 +8,7 @@ pub data Columns {
   date: Size = 0,
   subject: Size = 1,
   hours: Size = 2,
+  more_hours: List<Size> = [],
   remark: Size = 3,
   pay_codes: List<Size> = [3],
   count: Size = 4,
@@ -17,6 +18,10 @@ pub data Columns {
 }
 
 pub data BadRow { message: Text }
+
+pub fn two_columns_of_hours() -> BadRow {
+  BadRow { message: "There's more than one column of hours. Keep one, with all the hours worked." }
+}
 
 const hours_words = ["hours", "hrs", "reg", "regular", "ot", "overtime", "total"]
 
@@ -48,20 +53,20 @@ pub fn read_headings(cells: [Text], side: Side) -> Columns? {
   date = try find_heading(cells, date_words(side))
   hours = try find_heading(cells, hours_words)
   if date == hours { return none }  // That's a note, such as "regular day".
-  if cells.count(cell => has_word(cell, hours_words)) > 1 {
-    fail BadRow { message: "There's more than one column of hours. Keep just their total." }
-  }
+  if cells.count(cell => has_word(cell, hours_words)) > 1 { fail two_columns_of_hours() }
 
   subject = find_heading(cells, subject_words(side))
     else fail BadRow { message: "One of the headings has to be “{subject_words(side)[0]}”." }
   others = cells.map(cell => if cell == cells[subject] { "" } else { "{cell}" })
   remark = find_heading(others, remark_words(side))
+  pay_codes = find_pay_codes(cells)
   Columns {
     date,
     subject,
     hours,
+    more_hours: find_more_hours(cells, hours, taken: pay_codes + [date, subject, hours]),
     remark: remark else cells.size,
-    pay_codes: find_pay_codes(cells),
+    pay_codes,
     count: cells.size,
     has_remark_heading: remark is not none,
     has_pay_code_heading: cells.any(cell => is_pay_code_heading(cell)),
@@ -69,6 +74,30 @@ pub fn read_headings(cells: [Text], side: Side) -> Columns? {
       it => cells[date].lower_ascii().contains(it)
     ),
   }
+}
+
+// These are too vague to choose a column by, since "St" may be a state.
+const hints_of_hours = [
+  "hours", "hour", "hrs", "hr", "reg", "regular", "st", "straight", "ot", "overtime", "dt", "double",
+  "doubletime", "holiday", "hol", "vacation", "vac", "sick", "pto", "leave",
+]
+
+// The other columns that may hold hours. Beside overtime, any of them may.
+fn find_more_hours(cells: [Text], hours: Size, taken: [Size]) -> List<Size> {
+  is_overtime = mentions(cells[hours], ["ot", "overtime"])
+  var found = List<Size>()
+  for at, cell in cells {
+    if taken.has(at) or cell.has('$') or mentions(cell, ["rate", "wage", "per"]) { continue }
+    if is_overtime or mentions(cell, hints_of_hours) { found.push(at) }
+  }
+
+  found
+}
+
+// Unlike `has_word`, this sees through punctuation, as in "Hrs." or "O/T".
+fn mentions(heading: Str, words: [Str]) -> Bool {
+  written = words_of(heading)
+  words.any(word => written.has(word) or written.join("") == word)
 }
 
 // A vaguer heading, such as "Code", counts only if there's none that plainly means the pay code.
@@ -107,6 +136,11 @@ fn has_word(cell: Str, words: [Str]) -> Bool {
 }
 
 pub fn cell_at(cells: [Text], at: Size) -> Text { cells.get(at)?.trim() else "" }
+
+// Where a column's cell may have got to, if commas in some text before it gave the row too many.
+pub fn Columns.pushed_along(self, cells: [Text], at: Size) -> [Text] {
+  if cells.size <= @count { cells[..0] } else { cells[at + 1..at + 1 + cells.size - @count] }
+}
 
 // Text that comes last may have had commas in it, which split it into further cells.
 pub fn Columns.text_at(self, cells: [Text], at: Size) -> Text {

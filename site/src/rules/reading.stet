@@ -1,6 +1,6 @@
 // Reads the two pasted records. A line that can't be read is reported, and never left out quietly.
 import time { Date }
-import ./columns { BadRow, Columns, cell_at, read_headings }
+import ./columns { BadRow, Columns, cell_at, read_headings, two_columns_of_hours }
 import ./dates { days_after, read_date, week_ending }
 import ./entries { Entry, Side }
 import ./hours { Hours, read_hours }
@@ -192,6 +192,15 @@ fn read_entry(side: Side, cells: [Text], layout: Columns) -> Entry? {
 
   written = date_in(cell_at(cells, layout.date))
   remark = layout.text_at(cells, layout.remark)
+  if layout.more_hours.any(at => looks_like_hours(cell_at(cells, at))) {
+    fail two_columns_of_hours()
+  }
+
+  if layout.remark < layout.hours
+      and layout.pushed_along(cells, layout.hours).any(cell => looks_like_hours(cell)) {
+    fail too_many_cells()
+  }
+
   if has_stray_figure(cells, layout) {
     fail BadRow { message: "There are two figures for the hours. Write one, such as 7.5." }
   }
@@ -248,7 +257,18 @@ fn doubtful_total(label: Str) -> BadRow {
 fn has_stray_figure(cells: [Text], layout: Columns) -> Bool {
   next = layout.hours + 1
   is_unnamed = next >= layout.count or (next == layout.remark and not layout.has_remark_heading)
-  is_unnamed and read_hours(cell_at(cells, next)) is some(1..=99_00)
+  filled =
+    cells[min(next, cells.size)..].first_where(it => not it.is_blank() and read_hours(it) != 0)
+  is_unnamed and filled is some(cell) and read_hours(cell) is some(1..=99_00)
+}
+
+// That includes 7:20, which can't be read exactly.
+fn looks_like_hours(cell: Str) -> Bool { read_hours(cell.replace(":", ".")) is some(1..=168_00) }
+
+fn too_many_cells() -> BadRow {
+  BadRow {
+    message: "This has more cells than there are headings. Take the commas out of its text.",
+  }
 }
 
 fn date_in(cell: Str) -> Date {
