@@ -460,3 +460,12 @@ test "whatever commas and numbers a note has before the hours, they're read righ
   expect found.entries.map(it => Int(it.hours)) == [7_50]
     or (rooms.size > 1 and found.problems.size == 1)
 }
+
+test "a holiday isn't taken for work under the heading Earnings" {
+  expect sources_under("Earnings", "HOL") == [:leave]
+}
+
+test "a note in a spreadsheet's fifth column doesn't turn a holiday into work" {
+  found = read_records("", "7/12/26\tMercy\t8\tHOL\tpaid at regular rate")
+  expect found.entries.map(it => it.source) == [:leave]
+}
