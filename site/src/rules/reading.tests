@@ -469,3 +469,46 @@ test "a note in a spreadsheet's fifth column doesn't turn a holiday into work" {
   found = read_records("", "7/12/26\tMercy\t8\tHOL\tpaid at regular rate")
   expect found.entries.map(it => it.source) == [:leave]
 }
+
+test "a line that says it's leave is leave, whatever that column is called" (places: [u8; 5]) {
+  (heading, code) = each(
+    ("Earnings", "Jury duty"),
+    ("Pay codes", "Bereavement"),
+    ("Earn_Code", "Personal day"),
+    ("EarnType", "Holiday - Labor Day"),
+    ("Payroll item", "Holiday pay"),
+    ("Description", "VAC"),
+    ("", "PTO"),
+  )
+
+  columns: List<(u8, List<Text>)> = [
+    (places[0], ["Week ending", "7/12/26", "7/12/26"]),
+    (places[1], ["Job", "Holiday Inn", "Holiday Inn"]),
+    (places[2], ["Hours", "32", "8"]),
+    (places[3], [heading, "Hourly", code]),
+    (places[4], [each("Union code", "Notes", "Local"), "L5", "L5"]),
+  ]
+
+  expect read_records("", pasted_from(columns)).entries.map(it => it.source) == [:worked, :leave]
+}
+
+test "no note in another column turns leave into work, or work into leave" (note: Code) {
+  (code, source) = each(("HOL", Source.leave), ("Jury duty", Source.leave), ("REG", Source.worked))
+  words = note.map(it => it.name).join(", ")
+  found = read_records(
+    "",
+    each(
+      "7/12/26\tMercy\t8\t{code}\t{words}",
+      "Week ending\tJob\tHours\tPay code\n7/12/26\tMercy\t8\t{code}\t{words}",
+      "Week ending,Job,Hours,Pay code,Notes\n7/12/26,Mercy,8,{code},{words}",
+    ),
+  )
+  expect found.entries.map(it => it.source) == [source]
+}
+
+test "leave is never taken for work when a note's commas push its pay code along" (note: Code) {
+  (heading, cell) = each(("", ""), (",Foreman", ",Ray"))
+  cells = "{note.map(it => it.name).join(", ")},{each("HOL", "Jury duty")}{cell}"
+  found = sources_under("Notes,Pay code{heading}", cells)
+  expect found == [:leave] or (note.size > 1 and found == [])
+}
