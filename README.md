@@ -53,15 +53,16 @@ own, as an entry does, the paste is refused, and the line where the quotation op
 **Paid leave.** The pay code is in the column headed Pay code, Pay type or Earning code, wherever it
 stands. Failing that, it's under any other heading with “code”, “type” or “earning” that isn't about
 the job or its cost, and with no headings it's the fourth column. If a line has several pay codes,
-one that means leave is enough.
+one that means leave is enough. In the last column of a line with commas, a pay code runs to the end.
 
 A pay code means leave if it has any of the whole words holiday, hol, vacation, vac, sick, PTO, leave,
 bereavement, jury or personal, unless it also has REG, regular, OT, overtime or worked. Capitals don't
 matter. No list can cover every payroll, and **any other code is taken for work.**
 
 A job's name means leave only if it has nothing but holiday, hol, vacation, vac, sick, PTO or leave,
-with or without paid, pay, day, days or time. So the Holiday Inn is a job. The same goes for a note,
-on timesheets that have no pay code.
+with or without paid, pay, day, days or time. So the Holiday Inn is a job. The same goes for a note
+or any other cell, unless a column is headed Pay code, Pay type or Earning code, or the line's pay
+code has one of the words for work.
 
 **Kinds of work.** A kind is named only by one of these whole words, in the logbook's column for it.
 Capitals don't matter. The page goes by these words alone: “Fire” and “Wireway” name nothing, and

@@ -70,9 +70,7 @@ pub fn read_headings(cells: [Text], side: Side) -> Columns? {
     count: cells.size,
     has_remark_heading: remark is not none,
     has_pay_code_heading: cells.any(cell => is_pay_code_heading(cell)),
-    dates_start_weeks: ["week of", "start", "beginning"].any(
-      it => cells[date].lower_ascii().contains(it)
-    ),
+    dates_start_weeks: has_text(cells[date], ["week of", "start", "beginning"]),
   }
 }
 
@@ -106,7 +104,7 @@ fn find_pay_codes(cells: [Text]) -> List<Size> {
   for at, cell in cells {
     if is_pay_code_heading(cell) {
       plain.push(at)
-    } else if has_word(cell, ["code", "type", "earning"]) and not is_about_the_job(cell) {
+    } else if has_text(cell, ["code", "type", "earning"]) and not is_about_the_job(cell) {
       vague.push(at)
     }
   }
@@ -119,7 +117,7 @@ fn is_pay_code_heading(heading: Str) -> Bool {
 }
 
 fn is_about_the_job(heading: Str) -> Bool {
-  has_word(heading, ["cost"]) or has_word(heading, subject_words(:timesheets))
+  has_text(heading, ["cost"]) or has_text(heading, subject_words(:timesheets))
 }
 
 fn find_heading(cells: [Text], words: [Str]) -> Size? {
@@ -134,6 +132,8 @@ fn has_word(cell: Str, words: [Str]) -> Bool {
   lowered = cell.lower_ascii()
   lowered.words().list().any(word => words.has(word))
 }
+
+fn has_text(cell: Str, texts: [Str]) -> Bool { texts.any(text => cell.lower_ascii().contains(text)) }
 
 pub fn cell_at(cells: [Text], at: Size) -> Text { cells.get(at)?.trim() else "" }
 

@@ -12,7 +12,7 @@ pub fn lines_of(text: Str) -> List<Text> {
 
 // A row begins on `line`, and a quoted cell may run on below it. A broken row stands for all that
 // follows a quotation mark that's out of place.
-pub data Row { line: Size, fields: List<Text> = [], is_broken: Bool = false }
+pub data Row { line: Size, fields: List<Text> = [], separator: Separator = ',', is_broken: Bool = false }
 
 pub fn rows_of(lines: [Text]) -> List<Row> {
   (strict, separator) = strict_csv(lines)
@@ -25,7 +25,7 @@ pub fn rows_of(lines: [Text]) -> List<Row> {
     }
 
     if not has_row { return rows }
-    rows.push(Row { line: reader.line, fields: reader.row })
+    rows.push(Row { line: reader.line, fields: reader.row, separator })
   }
 }
 
@@ -33,6 +33,8 @@ pub fn rows_of(lines: [Text]) -> List<Row> {
 pub fn Row.cells(self) -> List<Text> {
   if @fields is [line] { line.split(',').list().map(cell => "{cell}") } else { copy @fields }
 }
+
+pub fn Row.is_cut_at_commas(self) -> Bool { @separator == ',' or @fields.size == 1 }
 
 // Each line keeps its number.
 fn strict_csv(lines: [Text]) -> (Text, Separator) {

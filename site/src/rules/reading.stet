@@ -128,7 +128,7 @@ fn fate_of(row: Row, side: Side, lines: [Text], layout: Columns) -> Fate {
     return :refused(Problem { side, line, message })
   }
 
-  read_cells(side, row.cells(), layout) catch bad {
+  read_row(side, row, layout) catch bad {
     :refused(Problem { side, line: row.line, message: bad.message })
   }
 }
@@ -169,9 +169,10 @@ fn has_date_and_hours(line: Str, layout: Columns) -> Bool {
   })
 }
 
-fn read_cells(side: Side, cells: [Text], layout: Columns) -> Fate {
-  claim if succeeds { does_justice(result, cells, side, layout) }
+fn read_row(side: Side, row: Row, layout: Columns) -> Fate {
+  claim if succeeds { does_justice(result, row.cells(), side, layout) }
 
+  cells = row.cells()
   first = cells.first_where(cell => not cell.is_blank()) else return :skipped
   if first.trim().lower_ascii() is "total" | "totals" | "subtotal" | "grand total" {
     if read_date(cell_at(cells, layout.date)) is none { return :skipped }
@@ -179,17 +180,18 @@ fn read_cells(side: Side, cells: [Text], layout: Columns) -> Fate {
   }
 
   if read_headings(cells, side) is some(found) { return :headings(found) }
-  if read_entry(side, cells, layout) is some(entry) { :entry(entry) } else { :skipped }
+  if read_entry(side, row, layout) is some(entry) { :entry(entry) } else { :skipped }
 }
 
 // Returns none for a line of no hours, such as a day off.
-fn read_entry(side: Side, cells: [Text], layout: Columns) -> Entry? {
+fn read_entry(side: Side, row: Row, layout: Columns) -> Entry? {
   claim if succeeds {
-    read_hours(cell_at(cells, layout.hours)) == (result?.hours else 0)
+    read_hours(cell_at(row.cells(), layout.hours)) == (result?.hours else 0)
   }
 
   claim if succeeds and result is some(entry) { entry.side() == side }
 
+  cells = row.cells()
   written = date_in(cell_at(cells, layout.date))
   remark = layout.text_at(cells, layout.remark)
   if layout.more_hours.any(at => looks_like_hours(cell_at(cells, at))) {
@@ -222,9 +224,8 @@ fn read_entry(side: Side, cells: [Text], layout: Columns) -> Entry? {
   date = if layout.dates_start_weeks { days_after(written, 6) } else { written }
   codes = layout.pay_codes.map(at => layout.text_at(cells, at))
   shown = if codes.is_empty() { remark } else { codes.filter(it => not it.is_empty()).join(", ") }
-  is_leave = codes.any(code => means_leave(code)) or names_leave(subject) or names_leave(shown)
   Entry {
-    source: if is_leave { :leave } else { :worked },
+    source: if is_leave(row, layout) { :leave } else { :worked },
     date,
     week_ending: date,
     hours,
@@ -302,9 +303,35 @@ const leave_words = [
 
 const work_words = ["reg", "regular", "ot", "overtime", "worked"]
 
+fn is_leave(row: Row, layout: Columns) -> Bool {
+  cells = row.cells()
+  if names_leave(cell_at(cells, layout.subject)) { return true }
+  for at in layout.pay_codes {
+    if means_leave(layout.text_at(cells, at)) { return true }
+
+    // After a comma, "worked" may be the rest of the pay code. After a tab, it's another column.
+    if not row.is_cut_at_commas() and means_leave(cell_at(cells, at)) { return true }
+
+    // The date and the hours were in their places, so only text after both can have moved it.
+    if at > max(layout.date, layout.hours) + 1
+        and layout.pushed_along(cells, at).any(cell => means_leave(cell)) {
+      fail too_many_cells()
+    }
+  }
+
+  // Unless it's plain which column has the pay code, it may be in any.
+  if layout.has_pay_code_heading
+      or layout.pay_codes.any(at => means_work(layout.text_at(cells, at))) {
+    return false
+  }
+
+  any at in 0..max(layout.count, layout.remark + 1) { names_leave(layout.text_at(cells, at)) }
+}
+
+fn means_work(pay_code: Str) -> Bool { words_of(pay_code).any(word => work_words.has(word)) }
+
 fn means_leave(pay_code: Str) -> Bool {
-  words = words_of(pay_code)
-  words.any(word => leave_words.has(word)) and not words.any(word => work_words.has(word))
+  words_of(pay_code).any(word => leave_words.has(word)) and not means_work(pay_code)
 }
 
 // All of a job's name or a note has to be about leave, since a job can be at the Holiday Inn.
