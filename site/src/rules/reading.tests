@@ -512,3 +512,13 @@ test "leave is never taken for work when a note's commas push its pay code along
   found = sources_under("Notes,Pay code{heading}", cells)
   expect found == [:leave] or (note.size > 1 and found == [])
 }
+
+test "a timesheet isn't dated by its pay day" {
+  text = "Pay date,Period end,Job,Hours\n7/17/26,7/12/26,Mercy Clinic,40"
+  expect read_records("", text).entries == [paid(12, 40_00)]
+}
+
+test "conduit on a light commercial job isn't credited as lighting" {
+  text = "Date,Hours,Type of job,Type of work\n7/6/26,8,Light commercial,Conduit"
+  expect read_records(text, "").entries.map(it => it.source) == [:logged(:conduit)]
+}
