@@ -522,3 +522,51 @@ test "conduit on a light commercial job isn't credited as lighting" {
   text = "Date,Hours,Type of job,Type of work\n7/6/26,8,Light commercial,Conduit"
   expect read_records(text, "").entries.map(it => it.source) == [:logged(:conduit)]
 }
+
+test "a timesheet is in its own week, whatever other dates are beside it" (places: [u8; 4]) {
+  (heading, date) = each(
+    ("Week ending", 12),
+    ("W/E", 12),
+    ("W.E.", 12),
+    ("Period end", 12),
+    ("End date", 12),
+    ("To date", 12),
+    ("Date", 12),
+    ("Week ending (starts Monday)", 12),
+    ("Week of", 6),
+    ("Week commencing", 6),
+    ("Week begin", 6),
+    ("Begin date", 6),
+    ("From date", 6),
+    ("Start date", 6),
+    ("Period start", 6),
+  )
+
+  columns: List<(u8, List<Text>)> = [
+    (places[0], [each("Pay date", "Check date", "Date paid"), "7/17/26"]),
+    (places[1], [heading, "{july(date)}"]),
+    (places[2], ["Job", "Mercy Clinic"]),
+    (places[3], ["Hours", "40"]),
+  ]
+
+  expect read_records("", pasted_from(columns)) == Reading { entries: [paid(12, 40_00)] }
+}
+
+test "a day has its own date and kind of work, whatever columns are beside them" (places: [u8; 4]) {
+  (decoy, cell) = each(
+    ("Job type", "Light commercial"),
+    ("Kind of project", "Distribution center"),
+    ("Work site", "General Hospital"),
+    ("Date signed", "7/31/26"),
+  )
+
+  columns: List<(u8, List<Text>)> = [
+    (places[0], [decoy, cell]),
+    (places[1], [each("Date", "Work date"), "7/6/26"]),
+    (places[2], [each("Kind of work", "Type of work", "Work"), "Conduit"]),
+    (places[3], [each("Hours", "Work hours"), "8"]),
+  ]
+
+  expect read_records(pasted_from(columns), "").entries.map(it => (it.date, it.source))
+    == [(july(6), :logged(:conduit))]
+}
