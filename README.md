@@ -40,6 +40,10 @@ cell is Total, Totals, Subtotal or Grand total. If it also has a date in the dat
 refused, since it could be an entry for a job of that name. So is a dated line that has something like
 “Weekly total” or “Total hours” for its job or kind of work, or under Pay code. Total Wine is a job.
 
+**Headings.** One that's probably about something else, such as Pay date or a logbook's Job type, gives
+the date or the kind of work only if no other does. A timesheet's date is its week's last day, unless
+its heading has “week of”, “start”, “begin”, “commencing” or “from”, and doesn't have “end” or “ending”.
+
 **One figure to a line.** A line is refused if it also has a figure under a heading that suggests
 hours, such as Hrs., ST, O/T, Double time or PTO, or in the next filled cell if that has no heading.
 If the hours are headed OT or Overtime, a figure under any heading but a rate's is enough. A line is

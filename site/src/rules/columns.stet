@@ -28,7 +28,7 @@ const hours_words = ["hours", "hrs", "reg", "regular", "ot", "overtime", "total"
 // In these, the likeliest word comes first.
 table date_words(side: Side) -> List<Str> {
   :logbook    => ["date", "day"]
-  :timesheets => ["ending", "w/e", "week", "date"]
+  :timesheets => ["ending", "w/e", "w.e.", "week", "date", "period"]
 }
 
 table subject_words(side: Side) -> List<Str> {
@@ -41,6 +41,13 @@ table remark_words(side: Side) -> List<Str> {
   :timesheets => ["code", "type", "earning", "memo", "note", "notes", "description"]
 }
 
+// A heading with one of these in it is probably about something else, and is a last resort.
+const date_decoys = ["pay date", "paid", "check", "signed", "approved", "entered", "hire"]
+table subject_decoys(side: Side) -> List<Str> {
+  :logbook    => ["date", "hours", "job type", "of job", "project", "site", "note", "description"]
+  :timesheets => ["date", "hours"]
+}
+
 // Returns none if the row isn't a row of headings.
 pub fn read_headings(cells: [Text], side: Side) -> Columns? {
   // Headings have no digits, so they can't be a line with a date or a figure.
@@ -50,12 +57,12 @@ pub fn read_headings(cells: [Text], side: Side) -> Columns? {
   }
 
   if cells.any(cell => cell.bytes.any(byte => byte.is_digit())) { return none }
-  date = try find_heading(cells, date_words(side))
+  date = try find_likeliest(cells, date_words(side), date_decoys)
   hours = try find_heading(cells, hours_words)
   if date == hours { return none }  // That's a note, such as "regular day".
   if cells.count(cell => has_word(cell, hours_words)) > 1 { fail two_columns_of_hours() }
 
-  subject = find_heading(cells, subject_words(side))
+  subject = find_likeliest(cells, subject_words(side), subject_decoys(side))
     else fail BadRow { message: "One of the headings has to be “{subject_words(side)[0]}”." }
   others = cells.map(cell => if cell == cells[subject] { "" } else { "{cell}" })
   remark = find_heading(others, remark_words(side))
@@ -70,7 +77,8 @@ pub fn read_headings(cells: [Text], side: Side) -> Columns? {
     count: cells.size,
     has_remark_heading: remark is not none,
     has_pay_code_heading: cells.any(cell => is_pay_code_heading(cell)),
-    dates_start_weeks: has_text(cells[date], ["week of", "start", "beginning"]),
+    dates_start_weeks: has_text(cells[date], ["week of", "start", "begin", "commenc", "from"])
+      and not mentions(cells[date], ["end", "ending"]),
   }
 }
 
@@ -118,6 +126,11 @@ fn is_pay_code_heading(heading: Str) -> Bool {
 
 fn is_about_the_job(heading: Str) -> Bool {
   has_text(heading, ["cost"]) or has_text(heading, subject_words(:timesheets))
+}
+
+fn find_likeliest(cells: [Text], words: [Str], decoys: [Str]) -> Size? {
+  likely = cells.map(cell => if has_text(cell, decoys) { "" } else { "{cell}" })
+  find_heading(likely, words) else find_heading(cells, words)
 }
 
 fn find_heading(cells: [Text], words: [Str]) -> Size? {
