@@ -181,3 +181,10 @@ test "a slipped date needs a call if the raise depends on that day" {
   expect summary(lacking(8_00, 0, [logged(10, :controls, 8_00), paid(19, 8_00)]))
     == (:in_doubt, [:phone])
 }
+
+test "the raise isn't out of reach just because two weeks look like a slipped date" {
+  var ledger = lacking(8_00, 0, [logged(10, :wiring, 8_00), paid(19, 8_00)])
+  expect summary(ledger) == (:in_doubt, [:phone, :wait])
+  ledger.settle([ledger.open[1]], accept(:timesheets, :controls))
+  expect summary(ledger).0 == :met
+}
