@@ -1,4 +1,4 @@
-import ./entries { Entry, Side, excess_of }
+import ./entries { Entry, Side, excess_of, in_week, weeks_of }
 import ./helpers { Jotting, accept, logged, paid }
 import ./pairing { pair_what_agrees }
 
@@ -187,4 +187,28 @@ test "the raise isn't out of reach just because two weeks look like a slipped da
   expect summary(ledger) == (:in_doubt, [:phone, :wait])
   ledger.settle([ledger.open[1]], accept(:timesheets, :controls))
   expect summary(ledger).0 == :met
+}
+
+test "a raise that's called out of reach can't be earned by settling each week by itself" (
+  weeks: [Week; 3],
+  controls: Shortfall,
+  alarm: Shortfall,
+) {
+  ledger = lacking(controls * 4_00, alarm * 4_00, entries_of(weeks))
+  if standing_of(ledger, :third).outlook != :short { return }
+
+  var endings: List<Ledger> = [ledger]
+  for week in weeks_of(ledger.open) {
+    for ending in copy endings {
+      for verdict in [
+        accept(:logbook), accept(:timesheets, :controls), accept(:timesheets, :alarm),
+      ] {
+        var next = copy ending
+        next.settle(in_week(ledger.open, week), verdict) catch :credited_on_other_side { continue }
+        endings.push(next)
+      }
+    }
+  }
+
+  expect not endings.any(it => goals.all(goal => it.credit(goal) >= Step.third.required(goal)))
 }
