@@ -11,9 +11,10 @@ whose pages are experimental.
 
 ## Open questions
 
-- **Should a slipped date be a call whenever any kind of work is short?** Today its two weeks count
-  for no more than she logged. If the guess is wrong, the week that was paid and not logged could
-  bring in hours of another kind, and so earn a raise that the page called out of reach.
+- **Should a slipped date be a call whenever any kind of work is short?** If the guess is wrong, the
+  week that was paid and not logged could bring in hours of another kind. Today that's looked into
+  only once the raise would otherwise be out of reach. Asking at once would give the sample a fourth
+  call.
 - **Should neighboring weeks be added up before they're compared?** Today one decision is compared
   with one other. So two days of 8 hours that are accepted one at a time don't stop 16 hours from
   being accepted from the next week's timesheet, unless those weeks are settled together.
@@ -122,7 +123,8 @@ where its proof stops, and what's named there is only tested.
   Then the same answers to the calls give the same finding, however many requirements are short. And
   if the page said that the raise would be earned, or couldn't be, that comes true. Nothing is
   claimed about a dispute that's settled in pieces, or together with another.
-  - That a dispute which can't matter isn't made a call, and the order among the calls.
+  - That a dispute which can't matter isn't made a call, and the order among the calls. That a
+    raise which is called out of reach can't be earned by settling each week by itself.
 - **Undoing a match returns both sides exactly as they were.** Undoing an older one reopens just
   its own entries, and leaves the other decisions alone.
   - The Undo and Redo buttons at the top.
@@ -163,6 +165,8 @@ These are checked as the page runs.
 - Timesheets don't give the kind of work, so you choose which kind gains or loses a difference.
 - A dispute “could decide the raise” if it bears on a requirement that's missed at the lower
   figures and met at the higher ones. Rejecting both figures is outside that reckoning.
+- A slipped date counts for no more than she logged. But if that guess alone would put the raise out
+  of reach, its two weeks become separate disputes. They can still be ticked and joined.
 - One unreadable line stops the matching until it's corrected. Hours are never rounded, so 7:20 has
   to be written as 7.33. Headings, totals and lines of 0 hours are skipped. Dates have the month
   first, and need a year. Weeks end on whichever day the timesheets use.

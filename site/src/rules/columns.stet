@@ -43,6 +43,7 @@ table remark_words(side: Side) -> List<Str> {
 
 // A heading with one of these in it is probably about something else, and is a last resort.
 const date_decoys = ["pay date", "paid", "check", "signed", "approved", "entered", "hire"]
+
 table subject_decoys(side: Side) -> List<Str> {
   :logbook    => ["date", "hours", "job type", "of job", "project", "site", "note", "description"]
   :timesheets => ["date", "hours"]
@@ -84,8 +85,8 @@ pub fn read_headings(cells: [Text], side: Side) -> Columns? {
 
 // These are too vague to choose a column by, since "St" may be a state.
 const hints_of_hours = [
-  "hours", "hour", "hrs", "hr", "reg", "regular", "st", "straight", "ot", "overtime", "dt", "double",
-  "doubletime", "holiday", "hol", "vacation", "vac", "sick", "pto", "leave",
+  "hours", "hour", "hrs", "hr", "reg", "regular", "st", "straight", "ot", "overtime", "dt",
+  "double", "doubletime", "holiday", "hol", "vacation", "vac", "sick", "pto", "leave",
 ]
 
 // The other columns that may hold hours. Beside overtime, any of them may.
@@ -146,7 +147,9 @@ fn has_word(cell: Str, words: [Str]) -> Bool {
   lowered.words().list().any(word => words.has(word))
 }
 
-fn has_text(cell: Str, texts: [Str]) -> Bool { texts.any(text => cell.lower_ascii().contains(text)) }
+fn has_text(cell: Str, texts: [Str]) -> Bool {
+  texts.any(text => cell.lower_ascii().contains(text))
+}
 
 pub fn cell_at(cells: [Text], at: Size) -> Text { cells.get(at)?.trim() else "" }
 

@@ -14,7 +14,7 @@ pub type Dispute { pub readonly parts: List<Part>, pub readonly reason: Reason }
   // Only a slipped date covers two weeks.
   claim is_one_week(@parts) or excess_of(@parts) == 0
 
-pub fn find_disputes(ledger: Ledger) -> List<Dispute> {
+pub fn find_disputes(ledger: Ledger, guesses_slips: Bool = true) -> List<Dispute> {
   // Every unresolved part is in just one dispute, and nothing else is in any.
   claim is_permutation(result.flat_map(it => it.parts), ledger.open)
 
@@ -28,7 +28,9 @@ pub fn find_disputes(ledger: Ledger) -> List<Dispute> {
     invariant every parts in weeks { not parts.is_empty() and is_one_week(parts) }
 
     week = weeks.remove(0)
-    if weeks.first() is some(next) and (slip(week, next) else slip(next, week)) is some(reason) {
+    if guesses_slips
+        and weeks.first() is some(next)
+        and (slip(week, next) else slip(next, week)) is some(reason) {
       found.push(Dispute { parts: week + weeks.remove(0), reason })
     } else {
       found.append(disputes_in_week(week, ledger.entries))

@@ -12,7 +12,12 @@ pub fn lines_of(text: Str) -> List<Text> {
 
 // A row begins on `line`, and a quoted cell may run on below it. A broken row stands for all that
 // follows a quotation mark that's out of place.
-pub data Row { line: Size, fields: List<Text> = [], separator: Separator = ',', is_broken: Bool = false }
+pub data Row {
+  line: Size,
+  fields: List<Text> = [],
+  separator: Separator = ',',
+  is_broken: Bool = false,
+}
 
 pub fn rows_of(lines: [Text]) -> List<Row> {
   (strict, separator) = strict_csv(lines)

@@ -103,7 +103,7 @@ pub fn standing_of(ledger: Ledger, step: Step) -> Standing {
   }
 
   proof only_confirmed_hours_count(ledger)
-  found = find_disputes(ledger)
+  found = disputes_for(ledger, step)
   progress = goals.map(goal => progress_toward(goal, step, ledger, found))
   is_earned = goals.all(goal => ledger.credit(goal) >= step.required(goal))
   outlook = if is_earned { Outlook.met } else { prospects(progress, found) }
@@ -128,6 +128,22 @@ pub fn standing_of(ledger: Ledger, step: Step) -> Standing {
   }
 
   Standing { outlook, progress, disputes }
+}
+
+// A slipped date is only a guess. Where that guess alone would put the raise out of reach, each
+// week is taken by itself, since the one that was paid and not logged may have been any kind of
+// work.
+fn disputes_for(ledger: Ledger, step: Step) -> List<Dispute> {
+  claim is_permutation(result.flat_map(it => it.parts), ledger.open)
+
+  guessed = find_disputes(ledger)
+  if is_within_reach(ledger, step, guessed) { return guessed }
+  apart = find_disputes(ledger, guesses_slips: false)
+  if is_within_reach(ledger, step, apart) { apart } else { guessed }
+}
+
+fn is_within_reach(ledger: Ledger, step: Step, found: [Dispute]) -> Bool {
+  prospects(goals.map(goal => progress_toward(goal, step, ledger, found)), found) != :short
 }
 
 fn progress_toward(goal: Goal, step: Step, ledger: Ledger, found: [Dispute]) -> Progress {

@@ -35,7 +35,7 @@ test "unlogged hours need a kind of work, and one answer can make another call n
   expect tab.texts(css(".calls h3")) == ["Missing timesheet"]
 }
 
-test "two answers against her put the raise out of reach" {
+test "three answers against her put the raise out of reach" {
   tab = open_tab("/")
   for dispute in ["Missing timesheet, Week ending Dec 6", "Weekend not paid, Week ending Oct 25"] {
     expect tab.is_visible("Step 3 is not yet confirmed.")
@@ -43,6 +43,11 @@ test "two answers against her put the raise out of reach" {
     record(tab, "Reject these hours")
   }
 
+  // August 17 is blank, and that's only guessed to be a slipped date.
+  expect tab.is_visible("Step 3 is not yet confirmed.")
+  expect tab.texts(css(".calls .eyebrow")) == ["Week ending Aug 23", "Week ending Nov 8"]
+  tab.click("Settle: Day not logged, Week ending Aug 23")
+  record(tab, "Accept the logbook")
   expect tab.is_visible("Step 3 is not earned.") and tab.count(css(".calls")) == 0
 }
 
