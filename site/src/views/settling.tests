@@ -157,3 +157,20 @@ test "the notices of two decisions don't hide the buttons for a third" {
   record(tab, "Accept the timesheets")
   expect (confirmed(tab)[4], total_confirmed(tab)) == ("89.00", "810.00")
 }
+
+test "a slipped day isn't credited from each record without a word, though the figures differ" {
+  warning = "The other record's word was already taken for a neighboring week. Check that these aren't the same hours."
+  tab = open_tab("/")
+  paste_records(tab, "7/10/26, wire, 8.25", "7/19/26, Depot, 8")
+  tab.click("Match the records")
+  tab.click("Settle: Missing timesheet, Week ending Jul 12")
+  tab.click(role(:radio, "Accept the logbook"))
+  expect not tab.is_visible(warning)
+  record(tab, "Accept the logbook")
+  tab.click("Settle: Hours not logged, Week ending Jul 19")
+  tab.click(role(:radio, "Accept the timesheets"))
+  tab.type("Kind of work for the extra 8 hours", "Wire and cable")
+  expect tab.is_visible(warning)
+  record(tab, "Accept the timesheets")
+  expect total_confirmed(tab) == "16.25"
+}
