@@ -4,6 +4,8 @@ import ../helpers {
   total_confirmed,
 }
 
+import ../rules/entries { Side }
+
 with test_tabs
 
 test "a figure is accepted only with a note, and has the effect that was shown" {
@@ -173,4 +175,41 @@ test "a slipped day isn't credited from each record without a word, though the f
   expect tab.is_visible(warning)
   record(tab, "Accept the timesheets")
   expect total_confirmed(tab) == "16.25"
+}
+
+type Piece = Int where 2 <= it <= 4
+type Pieces = List<Piece> where 1 <= it.size <= 2
+
+test "however neighboring weeks are cut up, the second record's word is refused or warned of" (
+  logged: Pieces,
+  paid: Pieces,
+  is_paid_later: Bool,
+  is_logbook_first: Bool,
+) {
+  set_time_limit(120s)
+  sunday = if is_paid_later { 19 } else { 5 }
+  var logbook = "", timesheets = "", lines = List<(Side, Text)>()
+  for at, hours in logged {
+    logbook += "7/{6 + at}/26, wire, {hours}\n"
+    lines.push((:logbook, "{["Mon", "Tue"][at]} Jul {6 + at}, Wire and cable, {hours} hours"))
+  }
+
+  for at, hours in paid {
+    timesheets += "7/{sunday}/26, Job {at}, {hours}\n"
+    lines.push((:timesheets, "Week to Jul {sunday}, Job {at}, {hours} hours"))
+  }
+
+  if not is_logbook_first { lines.reverse() }
+  tab = open_tab("/")
+  paste_records(tab, logbook, timesheets)
+  tab.click("Match the records")
+  for (side, line) in lines {
+    tab.click(line)
+    tab.click("Settle with a note…")
+    tab.click(role(:radio, "Accept the {side.name}"))
+    if side == :timesheets { tab.type(css("dialog select"), "Wire and cable") }
+    expect tab.is_visible(css("dialog .alert")) == (side != lines[0].0)
+    if tab.is_disabled("Record decision") { return }
+    record(tab, "Accept the {side.name}")
+  }
 }
