@@ -15,9 +15,9 @@ whose pages are experimental.
   week that was paid and not logged could bring in hours of another kind. Today that's looked into
   only once the raise would otherwise be out of reach. Asking at once would give the sample a fourth
   call.
-- **Should neighboring weeks be added up before they're compared?** Today one decision is compared
-  with one other. So two days of 8 hours that are accepted one at a time don't stop 16 hours from
-  being accepted from the next week's timesheet, unless those weeks are settled together.
+- **Should unequal hours from each record in neighboring weeks be refused?** Today only two decisions
+  for the same number of hours are. 8.25 against 8, or two days of 8 against 16, gets a warning and
+  can be recorded. Refusing would also stop an unpaid Saturday beside a day that she forgot to log.
 
 ## Using it
 
@@ -107,7 +107,7 @@ where its proof stops, and what's named there is only tested.
   of the two records' figures for those weeks.** Paid leave is in neither figure. A new review starts
   out so, and every change and new paste keeps it so. A saved review is checked for it instead.
   - Refusing the same number of hours in a neighboring week. It's proved only that no two decisions
-    which that check objects to are ever both on record.
+    which that check objects to are ever both on record. The warning about any other number.
 - **A fair decision on unresolved entries is accepted.** It needs equal figures or a note. Beyond
   that, it's refused only if it might count the same hours from each record (see below). Rejecting
   hours, and crediting what both records show for one week, are never refused.
@@ -159,7 +159,8 @@ These are checked as the page runs.
   the same week, or in weeks that are settled together with it. Weeks are settled together when a
   decision credits hours across them, directly or through other weeks, so a join can be refused too.
   So is a decision for the same number of hours in a neighboring week. Settle the entries together,
-  or add the missing line to its record. The page can't recognize hours that are further apart.
+  or add the missing line to its record. Any other number of hours in a neighboring week gets a
+  warning. The page can't recognize hours that are further apart.
 - Paid leave is never credited. A repeated line is never paired for you, but you can credit it
   after a warning, since two equal lines may both be real.
 - Timesheets don't give the kind of work, so you choose which kind gains or loses a difference.

@@ -1,4 +1,5 @@
 // A decision that the coordinator is still filling in.
+import time
 import ./decision { Decision, Ruling, Verdict, figures_agree }
 import ./entries { Entry, Part, Side, figure_of, hours_from, is_second_copy }
 import ./ledger { Ledger, Refusal }
@@ -52,6 +53,18 @@ const twice_warning = """
   week, one beside it or one that's settled with it. Undo that decision, and settle the entries
   together. If the hours really are different, have the missing line added to its record.
   """
+
+// The ledger refuses the same number of hours from each record in neighboring weeks. Any other
+// number may be a slipped day too, rounded or taken in pieces, but it may well be different work.
+pub fn may_be_a_slipped_day(ledger: Ledger, decision: Decision) -> Bool {
+  ledger.decisions.any(earlier => {
+    takes_each_word = (earlier.on_word_of(:logbook) > 0 and decision.on_word_of(:timesheets) > 0)
+      or (earlier.on_word_of(:timesheets) > 0 and decision.on_word_of(:logbook) > 0)
+    takes_each_word and earlier.parts.any(one => decision.parts.any(other => {
+      time.days_between(one.entry.week_ending, other.entry.week_ending).abs() == 7
+    }))
+  })
+}
 
 // Two equal lines on one date may both be real, so this is a warning and not a refusal.
 pub fn relies_on_a_repeat(ledger: Ledger, decision: Decision) -> Bool {

@@ -5,7 +5,7 @@ import ../desk
 import ../repeats { RepeatWarning }
 import ../rules/advice { main_kind, weeks_in_words }
 import ../rules/decision { Decision, Ruling, Verdict }
-import ../rules/drafts { Draft, draft_of, relies_on_a_repeat, rulings_for }
+import ../rules/drafts { Draft, draft_of, may_be_a_slipped_day, relies_on_a_repeat, rulings_for }
 import ../rules/entries { Part, Side, figure_of, on_side }
 import ../rules/findings { credit_in_words }
 import ../rules/hours { in_words, short_figure }
@@ -156,6 +156,12 @@ view Effect(decision: Decision) {
     }
   </div>
   <RepeatWarning ledger={desk.ledger} decision={decision}/>
+  if may_be_a_slipped_day(desk.ledger, decision) {
+    <p class="alert warning">
+      "The other record's word was already taken for a neighboring week. "
+      "Check that these aren't the same hours."
+    </p>
+  }
 }
 
 table label_of(ruling: Ruling) -> Text {
