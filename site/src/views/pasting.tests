@@ -1,4 +1,4 @@
-import test_tabs { BrowserTab, css, open_tab, role }
+import test_tabs { BrowserTab, css, open_tab, role, wait }
 import ../helpers {
   accounts, confirmed, paste_records, record, rows_of, take_suggestion, total_confirmed,
 }
@@ -193,4 +193,24 @@ test "work that only sounds like a kind is refused, and plain forms of its name 
 // A logbook with 8 hours a day, from July 6.
 fn july_week(kinds: [Str]) -> Text {
   List.filled_by(kinds.size, i => "7/{6 + i}/26, {kinds[i]}, 8").join("\n")
+}
+
+test "he's asked before a reload throws away records that aren't matched yet" {
+  tab = open_tab("/")
+  paste_records(tab, "7/6/26, wire, 8", "")
+  tab.reload()
+  expect tab.browser_messages() == ["Leave site?"]
+}
+
+test "a name that's corrected in one tab doesn't erase a timesheet that was added in another" {
+  (one, other) = (open_tab("/"), open_tab("/"))
+  one.click("Records")
+  one.type("Training coordinator", "Bo")
+  other.click("Records")
+  other.paste(role(:field, "Timesheets"), "12/6/26, Alder Lofts, 16\n")
+  other.click("Match the records")
+  wait(1s)
+  one.click("Match the records")
+  wait(1s)
+  expect total_confirmed(other) == "779.00"
 }
