@@ -214,3 +214,56 @@ test "a name that's corrected in one tab doesn't erase a timesheet that was adde
   wait(1s)
   expect total_confirmed(other) == "779.00"
 }
+
+test "he's asked before leaving just while something that he typed isn't saved" {
+  tab = open_tab("/")
+  (opener, field, saver) = each(
+    ("Records", "Apprentice", "Match the records"),
+    ("Records", "Logbook", "Match the records"),
+    ("Records", "Timesheets", "Match the records"),
+    ("Settle: Rounding, Week ending Oct 18", "Note for the statement", "Record decision"),
+  )
+
+  (is_typed, is_saved) = each((false, false), (true, false), (true, true))
+  is_full = is_saved and each(false, true)
+  tab.set_storage_full(is_full)
+  tab.click(opener)
+  if is_typed { tab.type(role(:field, field), "7/6/26, wire, 8") }
+  if is_saved { tab.click(saver) }
+  tab.reload()
+  expect tab.browser_messages().has("Leave site?") == (is_typed and (is_full or not is_saved))
+}
+
+test "no button but Discard changes throws away his edits without asking" {
+  tab = open_tab("/")
+  field = role(:field, each("Apprentice", "Logbook"))
+  tab.click(each("Records", "Paste your own"))
+  tab.type(field, "7/6/26, wire, 8")
+  button = each("Start a new review", "Load the sample")
+  tab.click(button)
+  tab.click("Cancel")
+  expect tab.value(field) == "7/6/26, wire, 8"
+  tab.click(button)
+  tab.click("Discard them")
+  expect tab.value(field) != "7/6/26, wire, 8"
+  tab.click(button)
+  expect not tab.is_visible("Discard them")
+}
+
+test "records that were matched while he was editing are replaced only if he says so" {
+  (one, other) = (open_tab("/"), open_tab("/"))
+  one.click("Records")
+  if each(true, false) { one.type("Employer", "Volt Co.") } else { one.click("Load the sample") }
+  other.click("Records")
+  field = role(:field, each("Apprentice", "Logbook"))
+  other.type(field, "7/6/26, wire, 8")
+  for target in ["Match the records", "Records"] { other.click(target) }
+
+  for answer in ["Cancel", "Replace them"] {
+    wait(1s)
+    one.click("Match the records")
+    one.click(answer)
+    wait(1s)
+    expect (other.value(field) == "7/6/26, wire, 8") == (answer == "Cancel")
+  }
+}
