@@ -31,6 +31,10 @@ The page opens on an invented half year, with twelve disputes, of which three ar
    two lists, to join, split or settle them by hand. Every match has an **Undo**.
 3. **Statement.** Print the finding, the hours and every decision, to be signed.
 
+Records are saved when they're matched, and a note when its decision is recorded. Until then, or if
+saving fails, the browser asks before the page is closed or reloaded. The page asks before a new
+review discards your edits, and before a match replaces records that were saved while you edited.
+
 Notices are hidden while a dialog is open, so that none covers its fields or buttons.
 
 ## How a paste is read

@@ -1,4 +1,5 @@
 // The review that's on the coordinator's desk. Other files change it only by the functions here.
+import router
 import storage
 import extra/undo { History }
 import ./repeats
@@ -29,6 +30,12 @@ pub live is_save_unreadable = @saved.is_unreadable
 // This stays the same from one decision to the next, so the records aren't read again for each.
 live saved_entries = @ledger.entries
 pub live is_save_misread = not @records.read_as(@saved_entries)
+
+task guard_unsaved_work {
+  run while @saved.has_failed
+
+  await router.ask_before_leaving("Leave, although this review couldn't be saved?")
+}
 
 // After another tab has saved, a step back here would erase its work.
 fn start_afresh() {

@@ -1,5 +1,7 @@
 // The form in which the two records are pasted.
+import router
 import uploads
+import widgets/dialog
 import widgets/toasts
 import ../desk
 import ../rules/entries { Side }
@@ -18,10 +20,14 @@ var draft: Records = desk.records
 // What the draft was before he began to edit it.
 var original: Records = desk.records
 
+// The records that the draft is meant to replace. Another tab, or an undo, may change the desk's.
+var replaces: Records = desk.records
+
 // A new review takes over none of the decisions of the one that it replaces.
 var is_new = false
 
-pub live is_edited = @is_new or @draft != @original
+live has_typing = @draft != @original
+pub live is_edited = @is_new or @has_typing
 
 live found = read_records(@draft.logbook, @draft.timesheets)
 live proposed = Review.of(@draft, if @is_new { Ledger([]) } else { desk.ledger })
@@ -32,19 +38,46 @@ task follow_the_desk {
   if not @is_edited { discard_edits() }
 }
 
+task guard_the_draft {
+  run while @has_typing
+
+  await router.ask_before_leaving("Leave without matching the records?")
+}
+
 fn discard_edits() {
   @draft = desk.records
   @original = desk.records
+  @replaces = desk.records
   @is_new = false
 }
 
 pub fn start_new(take records: Records) {
   @draft = records
+  @original = records
+  @replaces = desk.records
   @is_new = true
 }
 
+action start_over(records: Records) {
+  skip if running
+
+  if @has_typing {
+    question = "Discard the changes that aren't matched yet?"
+    if not await dialog.confirm(question, accept: "Discard them", is_destructive: true) { return }
+  }
+
+  start_new(records)
+}
+
 pub view RecordsForm(on.done) {
-  fn send() {
+  action send() {
+    skip if running
+
+    if desk.records != @replaces {
+      question = "Replace the records that were saved while you were editing?"
+      if not await dialog.confirm(question, accept: "Replace them", is_destructive: true) { return }
+    }
+
     desk.replace_review(@proposed else return)
     discard_edits()
     on.done()
@@ -53,8 +86,8 @@ pub view RecordsForm(on.done) {
   <form on.submit={send()}>
     <header>
       <h2>"Paste the two records"</h2>
-      <button type="button" on.click={start_new(Records {})}>"Start a new review"</button>
-      <button type="button" on.click={start_new(sample_records)}>"Load the sample"</button>
+      <button type="button" on.click={start_over(Records {})}>"Start a new review"</button>
+      <button type="button" on.click={start_over(sample_records)}>"Load the sample"</button>
     </header>
     <Particulars/>
     <div class="boxes">

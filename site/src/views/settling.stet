@@ -1,4 +1,5 @@
 // The dialog in which the coordinator joins some entries, or accepts one side's figure for them.
+import router
 import widgets/dialog
 import widgets/toasts
 import ../desk
@@ -60,6 +61,12 @@ view VerdictForm(parts: List<Part>, suggested: Verdict?) {
   live gain = @credited - figure_of(parts, :logbook)
   live adjusted = if @gain > 0 { @gainer } else { some(@loser) }
   live draft = draft_of(desk.ledger, parts, @ruling, @adjusted, @note.trim())
+
+  task guard_the_note {
+    run while not @note.is_blank() and @note != suggested?.note
+
+    await router.ask_before_leaving("Leave without recording this decision?")
+  }
 
   fn choose(chosen: Ruling) {
     // The suggested note would be a false reason for any other ruling.
