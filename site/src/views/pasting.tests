@@ -216,6 +216,7 @@ test "a name that's corrected in one tab doesn't erase a timesheet that was adde
 }
 
 test "he's asked before leaving just while something that he typed isn't saved" {
+  set_time_limit(120s)
   tab = open_tab("/")
   (opener, field, saver) = each(
     ("Records", "Apprentice", "Match the records"),

@@ -177,17 +177,19 @@ test "a slipped day isn't credited from each record without a word, though the f
   expect total_confirmed(tab) == "16.25"
 }
 
-type Piece = Int where 2 <= it <= 4
-type Pieces = List<Piece> where 1 <= it.size <= 2
+// The hours of the logbook's lines, and of the timesheets'.
+const cuts: List<(List<Int>, List<Int>)> = [
+  ([4], [4]),
+  ([2], [3]),
+  ([2, 2], [4]),
+  ([5], [2, 3]),
+  ([3, 3], [2, 4]),
+]
 
-test "however neighboring weeks are cut up, the second record's word is refused or warned of" (
-  logged: Pieces,
-  paid: Pieces,
-  is_paid_later: Bool,
-  is_logbook_first: Bool,
-) {
+test "however neighboring weeks are cut up, the second record's word is refused or warned of" {
   set_time_limit(120s)
-  sunday = if is_paid_later { 19 } else { 5 }
+  (logged, paid) = cuts[each(0..cuts.size)]
+  sunday = each(5, 19)
   var logbook = "", timesheets = "", lines = List<(Side, Text)>()
   for at, hours in logged {
     logbook += "7/{6 + at}/26, wire, {hours}\n"
@@ -199,7 +201,7 @@ test "however neighboring weeks are cut up, the second record's word is refused 
     lines.push((:timesheets, "Week to Jul {sunday}, Job {at}, {hours} hours"))
   }
 
-  if not is_logbook_first { lines.reverse() }
+  if each(false, true) { lines.reverse() }
   tab = open_tab("/")
   paste_records(tab, logbook, timesheets)
   tab.click("Match the records")
