@@ -1,5 +1,5 @@
 import test_tabs { css, open_tab }
-import ../helpers { accounts, record, total_confirmed }
+import ../helpers { accounts, paste_records, record, total_confirmed }
 
 with test_tabs
 
@@ -34,4 +34,22 @@ test "the strip marks the weeks that matter, and leads to a pairing that can be 
   tab.click("Settle these entries: The totals agree, Week ending Jun 28")
   tab.click("Record decision")
   expect total_confirmed(tab) == "763.00"
+}
+
+test "an account's labels stay apart and on the screen, however small or large its figures" {
+  tab = open_tab("/")
+  if each(true, false) {
+    paste_records(tab, "7/6/26, wire, 8", "")
+    tab.click("Match the records")
+  }
+
+  for width in [1280, 360] {
+    tab.resize(width, 800)
+    labels = tab.bounding_boxes(css(".account:first-child dt"))
+    for at in 1..4 {
+      expect labels[at].x >= labels[at - 1].x + labels[at - 1].width + 4.0
+    }
+
+    expect not tab.overflows_horizontally(css("html"))
+  }
 }
