@@ -268,3 +268,11 @@ test "records that were matched while he was editing are replaced only if he say
     expect (other.value(field) == "7/6/26, wire, 8") == (answer == "Cancel")
   }
 }
+
+test "a CSV file in Windows' own encoding is refused with advice that works" {
+  tab = open_tab("/")
+  tab.click("Paste your own")
+  tab.add_file("pay.csv", "text/csv", concat(["7/12/26,Caf", [0xe9], ",40"]))
+  tab.type(css(".timesheets input[type=file]"), "pay.csv")
+  expect tab.has_text(css(".toast"), "CSV UTF-8")
+}
