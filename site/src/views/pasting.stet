@@ -133,7 +133,10 @@ view PasteBox(side: Side, edit text: Text) {
 
     match await Files.read_text(file) {
       some(content) => @text = content
-      none => toasts.show("That file isn't text. Save it as CSV first.", kind: :error)
+      none => toasts.show(
+        "That file can't be read. Save it as CSV UTF-8, or paste its rows.",
+        kind: :error,
+      )
     }
   }
 
