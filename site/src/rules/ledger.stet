@@ -116,6 +116,10 @@ pub fn Ledger.account(self, side: Side) -> Account {
   claim result.confirmed + result.rejected + result.unresolved == result.pasted
   claim result.confirmed >= 0 and result.rejected >= 0 and result.unresolved >= 0
 
+  // An account of zeros would add up too, and so would one with its figures in the wrong places.
+  claim result.pasted == @entries.sum(it => if it.side() == side { it.hours } else { 0 })
+  claim result.unresolved == @open.sum(it => if it.side() == side { it.hours } else { 0 })
+
   Account {
     pasted: pasted(@entries, side),
     confirmed: @decisions.sum(it => it.confirmed(side)),
@@ -291,6 +295,7 @@ pub fn Ledger.can_unsplit(self, part: Part) -> Bool {
 
 pub fn Ledger.unsplit(edit self, part: Part) fails Refusal {
   claim @entries == old @entries and @decisions == old @decisions
+  claim if succeeds { @open.has(Part.whole(part.index, part.entry)) }
 
   if not @can_unsplit(part) { fail Refusal.not_open }
   proof removing_an_entry(@open, part.index, part.side())
