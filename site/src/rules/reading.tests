@@ -570,3 +570,35 @@ test "a day has its own date and kind of work, whatever columns are beside them"
   expect read_records(pasted_from(columns), "").entries.map(it => (it.date, it.source))
     == [(july(6), :logged(:conduit))]
 }
+
+// Random text seldom gets past the first cell.
+const scraps: List<Text> = [
+  ",",
+  ",",
+  "\t",
+  ";",
+  "\n",
+  "\r",
+  `"`,
+  `""`,
+  " ",
+  "7/6/26",
+  "wire",
+  "8",
+  "0",
+  "HOL",
+  "Total",
+  "é",
+  "\u{feff}",
+  "7/6/26,wire,8,",
+  "\nDate,Job type,Notes,Hours\n",
+  "\nDate,Job,OT,Notes,Pay code,St\n",
+]
+
+test "no jumble of cells, headings and quotation marks makes the reader panic" (picks: List<u8>) {
+  text = picks.map(it => scraps[it % scraps.size]).join("")
+  lines = read_records(text, text).problems.map(it => (it.side, it.line))
+
+  // The form lists the problems by their lines.
+  expect Set.of(lines).size == lines.size
+}
