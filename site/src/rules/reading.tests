@@ -378,7 +378,7 @@ test "a dated subtotal never adds to the hours, however it's worded and wherever
     (places[0], ["Week ending", "7/12/26", "7/12/26"]),
     (places[1], ["Job", each("Mercy", "Total Wine"), subtotal.job]),
     (places[2], ["Hours", "8", "8"]),
-    (places[3], ["Pay code", "REG", subtotal.code]),
+    (places[3], [each("Pay code", "Earnings", "Type"), "REG", subtotal.code]),
   ]
 
   found = read_records("", pasted_from(columns))
@@ -490,6 +490,16 @@ test "a line that says it's leave is leave, whatever that column is called" (pla
   ]
 
   expect read_records("", pasted_from(columns)).entries.map(it => it.source) == [:worked, :leave]
+}
+
+test "hours are leave if that's all their heading says" {
+  (heading, source) = each(
+    ("Holiday hours", Source.leave),
+    ("PTO hrs", Source.leave),
+    ("Hours less holiday", Source.worked),
+  )
+  found = read_records("", "Week ending,Job,{heading}\n7/12/26,Mercy,8")
+  expect found.entries.map(it => it.source) == [source]
 }
 
 test "no note in another column turns leave into work, or work into leave" (note: Code) {
