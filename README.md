@@ -43,7 +43,8 @@ Notices are hidden while a dialog is open, so that none covers its fields or but
 Headings have no digits, and name the date and the hours in different cells. A total's first filled
 cell is Total, Totals, Subtotal or Grand total. If it also has a date in the date's column, it's
 refused, since it could be an entry for a job of that name. So is a dated line that has something like
-“Weekly total” or “Total hours” for its job or kind of work, or under Pay code. Total Wine is a job.
+“Weekly total” or “Total hours” for its job or kind of work, or under a pay code's heading. Total Wine
+is a job.
 
 **Headings.** One that's probably about something else, such as Pay date or a logbook's Job type, gives
 the date or the kind of work only if no other does. A timesheet's date is its week's last day, unless
@@ -69,9 +70,9 @@ bereavement, jury or personal, unless it also has REG, regular, OT, overtime or 
 matter. No list can cover every payroll, and **any other code is taken for work.**
 
 A job's name means leave only if it has nothing but holiday, hol, vacation, vac, sick, PTO or leave,
-with or without paid, pay, day, days or time. So the Holiday Inn is a job. The same goes for a note
-or any other cell, unless a column is headed Pay code, Pay type or Earning code, or the line's pay
-code has one of the words for work.
+with or without paid, pay, day, days, time, hours or hrs. So the Holiday Inn is a job. The same goes
+for the heading over the hours. It also goes for a note or any other cell, unless a column is headed
+Pay code, Pay type or Earning code, or the line's pay code has one of the words for work.
 
 **Kinds of work.** A kind is named only by one of these whole words, in the logbook's column for it.
 Capitals don't matter. The page goes by these words alone: “Fire” and “Wireway” name nothing, and

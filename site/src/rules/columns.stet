@@ -8,6 +8,7 @@ pub data Columns {
   date: Size = 0,
   subject: Size = 1,
   hours: Size = 2,
+  hours_heading: Text? = none,
   more_hours: List<Size> = [],
   remark: Size = 3,
   pay_codes: List<Size> = [3],
@@ -72,6 +73,7 @@ pub fn read_headings(cells: [Text], side: Side) -> Columns? {
     date,
     subject,
     hours,
+    hours_heading: cells[hours],
     more_hours: find_more_hours(cells, hours, taken: pay_codes + [date, subject, hours]),
     remark: remark else cells.size,
     pay_codes,

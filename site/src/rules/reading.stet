@@ -239,7 +239,7 @@ fn total_label(cells: [Text], layout: Columns) -> Text? {
   subject = cell_at(cells, layout.subject)
   if subject.is_empty() { return copy cells.first_where(cell => names_total(cell)) }
   if names_total(subject) { return subject }
-  if not layout.has_pay_code_heading { return none }
+  if layout.hours_heading is none { return none }  // The fourth column may be only a note.
   copy layout.pay_codes.map(at => cell_at(cells, at)).first_where(code => names_total(code))
 }
 
@@ -306,6 +306,7 @@ const work_words = ["reg", "regular", "ot", "overtime", "worked"]
 fn is_leave(row: Row, layout: Columns) -> Bool {
   cells = row.cells()
   if names_leave(cell_at(cells, layout.subject)) { return true }
+  if layout.hours_heading is some(heading) and names_leave(heading) { return true }
   for at in layout.pay_codes {
     if means_leave(layout.text_at(cells, at)) { return true }
 
@@ -336,7 +337,8 @@ fn means_leave(pay_code: Str) -> Bool {
 
 // All of a job's name or a note has to be about leave, since a job can be at the Holiday Inn.
 fn names_leave(cell: Str) -> Bool {
-  words = words_of(cell).filter(word => word is not "paid" | "pay" | "day" | "days" | "time")
+  words = words_of(cell)
+    .filter(word => word is not "paid" | "pay" | "day" | "days" | "time" | "hours" | "hrs")
   not words.is_empty()
     and words.all(word => word is "holiday" | "hol" | "vacation" | "vac" | "sick" | "pto" | "leave")
 }
