@@ -18,6 +18,15 @@ whose pages are experimental.
 - **Should unequal hours from each record in neighboring weeks be refused?** Today only two decisions
   for the same number of hours are. 8.25 against 8, or two days of 8 against 16, gets a warning and
   can be recorded. Refusing would also stop an unpaid Saturday beside a day that she forgot to log.
+- **Should “Holiday - not worked” mean leave?** Today it's credited, since it has the word “worked”.
+  So is `HOL, regular rate` at the end of a line with commas, and a code such as 03 under Pay code,
+  even if its description is Holiday. Such lines could be refused instead.
+- **Should any figure in a column that isn't read be refused?** Today overtime under an unfamiliar
+  heading is missed, and `7,5` before a column of notes is 7 hours. Refusing would also stop
+  employee numbers, floors and rooms.
+- **Should a date that's far from the rest be refused?** Today a day with the wrong year becomes a
+  dispute of its own, shown without its year, and can be credited once from each record.
+- **Should Escape keep a note that's half written?** Today it discards it, as Cancel does.
 
 ## Using it
 
@@ -118,7 +127,8 @@ where its proof stops, and what's named there is only tested.
   hours, and crediting what both records show for one week, are never refused.
   - That the dialog offers both figures, and that the page's suggestions are accepted.
 - **On each side, confirmed, rejected and unresolved hours add up to what was pasted,** and none of
-  the three is negative.
+  the three is negative. The pasted hours are those of all its entries, and the unresolved ones those
+  of its open parts.
 - **Unresolved hours never count.** Credit comes from decisions alone, and the raise is found to be
   earned exactly when that credit meets every requirement.
 - **Every unresolved part is in exactly one dispute.**
@@ -127,7 +137,8 @@ where its proof stops, and what's named there is only tested.
   at either of its figures and for any kind of work, though one that can wait may also be rejected.
   Then the same answers to the calls give the same finding, however many requirements are short. And
   if the page said that the raise would be earned, or couldn't be, that comes true. Nothing is
-  claimed about a dispute that's settled in pieces, or together with another.
+  claimed about a dispute that's settled in pieces, or together with another. Nor is it claimed that
+  every answer can be recorded, since a higher figure is refused if it might credit hours twice.
   - That a dispute which can't matter isn't made a call, and the order among the calls. That a
     raise which is called out of reach can't be earned by settling each week by itself.
 - **Undoing a match returns both sides exactly as they were.** Undoing an older one reopens just
