@@ -9,25 +9,6 @@ whose pages are experimental.
     stet test
     stet prove
 
-## Open questions
-
-- **Should a slipped date be a call whenever any kind of work is short?** If the guess is wrong, the
-  week that was paid and not logged could bring in hours of another kind. Today that's looked into
-  only once the raise would otherwise be out of reach. Asking at once would give the sample a fourth
-  call.
-- **Should unequal hours from each record in neighboring weeks be refused?** Today only two decisions
-  for the same number of hours are. 8.25 against 8, or two days of 8 against 16, gets a warning and
-  can be recorded. Refusing would also stop an unpaid Saturday beside a day that she forgot to log.
-- **Should “Holiday - not worked” mean leave?** Today it's credited, since it has the word “worked”.
-  So is `HOL, regular rate` at the end of a line with commas, and a code such as 03 under Pay code,
-  even if its description is Holiday. Such lines could be refused instead.
-- **Should any figure in a column that isn't read be refused?** Today overtime under an unfamiliar
-  heading is missed, and `7,5` before a column of notes is 7 hours. Refusing would also stop
-  employee numbers, floors and rooms.
-- **Should a date that's far from the rest be refused?** Today a day with the wrong year becomes a
-  dispute of its own, shown without its year, and can be credited once from each record.
-- **Should Escape keep a note that's half written?** Today it discards it, as Cancel does.
-
 ## Using it
 
 The page opens on an invented half year, with twelve disputes, of which three are worth a call.
@@ -43,6 +24,7 @@ The page opens on an invented half year, with twelve disputes, of which three ar
 Records are saved when they're matched, and a note when its decision is recorded. Until then, or if
 saving fails, the browser asks before the page is closed or reloaded. The page asks before a new
 review discards your edits, and before a match replaces records that were saved while you edited.
+Escape discards a half-written note without asking, as Cancel does.
 
 Notices are hidden while a dialog is open, so that none covers its fields or buttons.
 
@@ -63,11 +45,13 @@ its heading has “week of”, “start”, “begin”, “commencing” or “
 hours, such as Hrs., ST, O/T, Double time or PTO, or in the next filled cell if that has no heading.
 If the hours are headed OT or Overtime, a figure under any heading but a rate's is enough. A line is
 also refused if commas in its note may have pushed its hours along. **Other columns aren't read for
-hours,** so overtime under a heading such as Extra would be missed.
+hours,** and a figure in one isn't refused. So overtime under a heading such as Extra is missed, and
+`7,5` just before a column headed Notes is 7 hours with the note “5”.
 
 **Quotation marks.** In either record, a cell that's only a `"` is plain text. It doesn't repeat the
 line above. A quoted note may run over several lines. But if one of them has a date and hours of its
-own, as an entry does, the paste is refused, and the line where the quotation opens is named.
+own, as an entry does, the paste is refused, and the line where the quotation opens is named. That
+holds even if it really is a note. A quoted line whose date or hours can't be read is part of the note.
 
 **Paid leave.** The pay code is in the column headed Pay code, Pay type or Earning code, wherever it
 stands. Failing that, it's under any other heading with “code”, “type” or “earning” that isn't about
@@ -76,7 +60,9 @@ one that means leave is enough. In the last column of a line with commas, a pay 
 
 A pay code means leave if it has any of the whole words holiday, hol, vacation, vac, sick, PTO, leave,
 bereavement, jury or personal, unless it also has REG, regular, OT, overtime or worked. Capitals don't
-matter. No list can cover every payroll, and **any other code is taken for work.**
+matter. No list can cover every payroll, and **any other code is taken for work.** That includes
+“Holiday - not worked”, `HOL, regular rate` at the end of a line with commas, and a code such as 03
+under Pay code, even if its description is Holiday.
 
 A job's name means leave only if it has nothing but holiday, hol, vacation, vac, sick, PTO or leave,
 with or without paid, pay, day, days, time, hours or hrs. So the Holiday Inn is a job. The same goes
@@ -176,14 +162,17 @@ These are checked as the page runs.
   decision credits hours across them, directly or through other weeks, so a join can be refused too.
   So is a decision for the same number of hours in a neighboring week. Settle the entries together,
   or add the missing line to its record. Any other number of hours in a neighboring week gets a
-  warning. The page can't recognize hours that are further apart.
+  warning and can be recorded, as 8.25 against 8 can, or two days of 8 against 16. The page can't
+  recognize hours that are further apart.
 - Paid leave is never credited. A repeated line is never paired for you, but you can credit it
-  after a warning, since two equal lines may both be real.
+  after a warning, since two equal lines may both be real. Repeats that were joined earlier aren't
+  flagged.
 - Timesheets don't give the kind of work, so you choose which kind gains or loses a difference.
 - A dispute “could decide the raise” if it bears on a requirement that's missed at the lower
   figures and met at the higher ones. Rejecting both figures is outside that reckoning.
-- A slipped date counts for no more than she logged. But if that guess alone would put the raise out
-  of reach, its two weeks become separate disputes. They can still be ticked and joined.
+- A slipped date counts for no more than she logged. Its two weeks become separate disputes only if
+  that guess alone would put the raise out of reach, and they can still be ticked and joined. Until
+  then, no call asks whether the week that was paid and not logged had work of another kind.
 - One unreadable line stops the matching until it's corrected. Hours are never rounded, so 7:20 has
   to be written as 7.33. Headings, totals and lines of 0 hours are skipped. Dates have the month
   first, and need a year. Weeks end on whichever day the timesheets use.

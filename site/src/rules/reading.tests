@@ -612,3 +612,12 @@ test "no jumble of cells, headings and quotation marks makes the reader panic" (
   // The form lists the problems by their lines.
   expect Set.of(lines).size == lines.size
 }
+
+test "the limits that README.md gives for leave and for unread columns" {
+  expect sources_under("Pay code", each("Holiday - not worked", "HOL, regular rate")) == [:worked]
+  expect sources_under("Pay code,Description", "03,Holiday") == [:worked]
+  expect read_records(
+    "Date,Kind,Hours,Notes\n7/6/26,wire,7,5",
+    "Week,Job,Hours,Extra\n7/12/26,A,40,6",
+  ) == Reading { entries: [logged(6, :wiring, 7_00, remark: "5"), paid(12, 40_00, job: "A")] }
+}
