@@ -1,5 +1,5 @@
 // Ways to read and work the page, for its tests.
-import test_tabs { BrowserTab, css, role }
+import test_tabs { BrowserTab, css, open_tab, role }
 
 // Each row of a table, with its cells that aren't empty.
 pub fn rows_of(tab: BrowserTab, table: Str) -> List<Text> {
@@ -36,6 +36,14 @@ pub fn paste_records(tab: BrowserTab, logbook: Str, timesheets: Str) {
   tab.type("Employer", "Volt Co.")
   tab.paste(role(:field, "Logbook"), logbook)
   tab.paste(role(:field, "Timesheets"), timesheets)
+}
+
+// Matches 8 hours of conduit on each of these dates against the timesheets.
+pub fn conduit_review(dates: [Str], timesheets: Str) -> BrowserTab {
+  tab = open_tab("/")
+  paste_records(tab, dates.map(date => "{date}, Conduit, 8").join("\n"), timesheets)
+  tab.click("Match the records")
+  tab
 }
 
 // Settles a dispute in the way that the page suggests.

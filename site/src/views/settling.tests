@@ -1,7 +1,7 @@
-import test_tabs { css, open_tab, role, wait }
+import test_tabs { BrowserTab, css, open_tab, role, wait }
 import ../helpers {
-  confirmed, is_under_a_notice, paste_records, record, repeat_warning, take_suggestion,
-  total_confirmed,
+  conduit_review, confirmed, is_under_a_notice, paste_records, record, repeat_warning,
+  take_suggestion, total_confirmed,
 }
 
 import ../rules/entries { Side }
@@ -214,4 +214,46 @@ test "however neighboring weeks are cut up, the second record's word is refused 
     if tab.is_disabled("Record decision") { return }
     record(tab, "Accept the {side.name}")
   }
+}
+
+// Accepts one side's figure for a row of the two lists, and returns the warnings that were shown.
+fn warnings_on_accepting(tab: BrowserTab, row: Int, side: Side) -> List<Text> {
+  tab.click(css(".matches li:nth-child({row}) .state button"))
+  tab.click(role(:radio, "Accept the {side.name}"))
+  if tab.is_visible(css("dialog select")) { tab.type(css("dialog select"), "Conduit and raceway") }
+  warnings = tab.texts(css("dialog .alert"))
+  record(tab, "Accept the {side.name}")
+  warnings
+}
+
+fn year_warning(week: Str) -> Text {
+  "A year may be mistyped, and these hours already credited from the other record in the week ending {week}. Check that they aren't the same hours."
+}
+
+test "a day with last year's date is credited from both records only after a warning" {
+  tab = conduit_review(["7/6/26", "7/7/26", "7/8/26", "7/9/26", "7/10/25"], "7/12/26, Mercy, 40")
+  expect warnings_on_accepting(tab, 1, :logbook) == []
+  if each(true, false) {
+    expect warnings_on_accepting(tab, 2, :timesheets) == [year_warning("Jul 13, 2025")]
+    expect total_confirmed(tab) == "48.00"
+  } else {
+    expect warnings_on_accepting(tab, 2, :logbook) == []
+    expect total_confirmed(tab) == "40.00"
+  }
+}
+
+test "a mistyped year is warned of in the other order too, for unequal hours 53 weeks apart" {
+  tab = conduit_review(
+    ["7/13/25", "7/14/26", "7/15/26", "7/16/26", "7/17/26"],
+    "7/19/26, Mercy, 40.5",
+  )
+  expect warnings_on_accepting(tab, 2, :timesheets) == []
+  expect warnings_on_accepting(tab, 1, :logbook) == [year_warning("Jul 19, 2026")]
+}
+
+test "a day that's two months from the rest gets no warning" {
+  tab = conduit_review(["7/6/26", "7/7/26", "7/8/26", "7/9/26", "5/8/26"], "7/12/26, Mercy, 40")
+  expect warnings_on_accepting(tab, 1, :logbook) == []
+  expect warnings_on_accepting(tab, 2, :timesheets) == []
+  expect total_confirmed(tab) == "48.00"
 }
