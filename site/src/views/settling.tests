@@ -257,3 +257,61 @@ test "a day that's two months from the rest gets no warning" {
   expect warnings_on_accepting(tab, 2, :timesheets) == []
   expect total_confirmed(tab) == "48.00"
 }
+
+// A day and the end of its week, with one of them a year out. These are 52 and 53 weeks apart, in
+// each direction and in each record, and some cross February 29 or New Year.
+const mistyped: List<(Str, Str)> = [
+  ("7/6/25", "7/12/26"),
+  ("7/12/27", "7/12/26"),
+  ("12/31/27", "1/3/27"),
+  ("7/7/27", "7/9/28"),
+  ("7/10/26", "7/12/25"),
+  ("7/5/27", "7/11/28"),
+]
+
+test "whichever date is a year out, the second record's word is warned of, and the first isn't" {
+  set_time_limit(120s)
+  (day, week) = mistyped[each(0..mistyped.size)]
+  tab = conduit_review([day], "{week}, Mercy, 8")
+  sides = each([Side.logbook, :timesheets], [Side.timesheets, :logbook])
+  for side in sides {
+    row = if tab.is_visible(css(".matches li:first-child .{side.name} .entry")) { 1 } else { 2 }
+    warnings = warnings_on_accepting(tab, row, side)
+    expect warnings.any(it => it.starts_with("A year may be mistyped")) == (side != sides[0])
+  }
+
+  expect total_confirmed(tab) == "16.00"
+}
+
+test "joining a mistyped day to another week doesn't get around the warning, whatever comes last" {
+  set_time_limit(120s)
+  tab = open_tab("/")
+  paste_records(
+    tab,
+    "7/10/25, pipe, 8\n7/25/25, wire, 8.25",
+    "7/27/25, Depot, 8\n7/12/26, Mercy, 8",
+  )
+  tab.click("Match the records")
+  for at, line in each(
+    ["Depot", "Wire", "Mercy"],
+    ["Mercy", "Depot", "Wire"],
+    ["Wire", "Mercy", "Depot"],
+  ) {
+    tab.click(css("input[aria-label*={line}]"))
+    if line == "Depot" {
+      tab.click(css("input[aria-label*=Conduit]"))
+      tab.click("Join")
+    } else {
+      tab.click("Settle with a note…")
+      tab.click(css(".rulings label:first-child input"))
+      if line == "Mercy" { tab.type(css("dialog select"), "Conduit and raceway") }
+      tab.type("Note for the statement", "Phoned.")
+    }
+
+    expect tab.screen().contains("A year may be mistyped") == (at == 2)
+    if tab.is_visible("Record decision") { tab.click("Record decision") }
+  }
+
+  // That's 8 more than either record has.
+  expect total_confirmed(tab) == "24.25"
+}
