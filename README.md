@@ -143,6 +143,11 @@ where its proof stops, and what's named there is only tested.
   that.
   - That the warning can then be seen, and stops counting when its dialog closes. That pairing does
     pair what agrees.
+- **Each record's word is taken in weeks that are 52 or 53 weeks apart only with a warning.** The
+  second decision is due one for the other week, whatever the order and the hours. As with a repeat,
+  it's recorded only while the warning's view says that it's drawn.
+  - That a date which is a year out lands that far from its week. The warning where weeks are linked
+    by a third decision, such as a join. That there's none otherwise, and that it can be seen.
 
 Saving, and everything that's drawn, are only tested.
 
@@ -162,8 +167,14 @@ These are checked as the page runs.
   decision credits hours across them, directly or through other weeks, so a join can be refused too.
   So is a decision for the same number of hours in a neighboring week. Settle the entries together,
   or add the missing line to its record. Any other number of hours in a neighboring week gets a
-  warning and can be recorded, as 8.25 against 8 can, or two days of 8 against 16. The page can't
-  recognize hours that are further apart.
+  warning and can be recorded, as 8.25 against 8 can, or two days of 8 against 16.
+- A date that's far from the rest isn't refused, since layoffs are real. But taking each record's word
+  in weeks that are 52 or 53 weeks apart gets a warning, in either order and for any number of hours.
+  It names the other week, and says that a year may be mistyped. The decision can still be recorded.
+  Weeks that are settled together count as one here too, so a join can get the warning.
+  **Other slips aren't recognized,** such as a wrong month or a date that's two years out. Nor is a
+  wrong year that another error cancels, so that one of the two weeks agrees. Decisions that are
+  already on record aren't flagged.
 - Paid leave is never credited. A repeated line is never paired for you, but you can credit it
   after a warning, since two equal lines may both be real. Repeats that were joined earlier aren't
   flagged.

@@ -2,14 +2,14 @@
 import router
 import storage
 import extra/undo { History }
-import ./repeats
 import ./rules/decision { Decision }
 import ./rules/drafts { relies_on_a_repeat }
 import ./rules/entries { Part }
-import ./rules/linking { overcredited_weeks }
+import ./rules/linking { overcredited_weeks, weeks_a_year_out }
 import ./rules/review { Review }
 import ./rules/standing { standing_of }
 import ./sample/sample { sample_review }
+import ./warnings
 
 live saved =
   storage.slot("review", sample_review(), area: :unsent, on.outside_change: start_afresh())
@@ -70,7 +70,11 @@ pub fn replace_review(review: Review) { change(it => it = copy review) }
 
 pub fn settle(decision: Decision) {
   // A repeated line is credited only while the warning for this very decision is drawn.
-  proved require repeats.warned_of == decision or not relies_on_a_repeat(@ledger, decision)
+  proved require warnings.warned_of == decision or not relies_on_a_repeat(@ledger, decision)
+
+  // The same goes for taking each record's word in weeks that are a year apart.
+  proved require warnings.warned_of == decision
+    or weeks_a_year_out(@ledger.decisions, decision).is_empty()
 
   // So what's recorded has to be this decision, and not another that's made from its parts.
   proved require decision.parts == @ledger.open.filter(part => decision.parts.has(part))

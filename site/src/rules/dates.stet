@@ -45,6 +45,9 @@ pub fn month_and_day(date: Date) -> Text {
   "{time.month_names[date.month - 1].first_bytes(3)} {date.day}"
 }
 
+// As in "Jul 6, 2026".
+pub fn date_with_year(date: Date) -> Text { "{month_and_day(date)}, {date.year}" }
+
 // As in "Mon Jul 6".
 pub fn short_date(date: Date) -> Text { "{day_name(date).first_bytes(3)} {month_and_day(date)}" }
 

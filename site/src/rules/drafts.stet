@@ -3,6 +3,7 @@ import time
 import ./decision { Decision, Ruling, Verdict, figures_agree }
 import ./entries { Entry, Part, Side, figure_of, hours_from, is_second_copy }
 import ./ledger { Ledger, Refusal }
+import ./linking { weeks_a_year_out }
 import ./pairing { is_repeat }
 import ./program { Kind }
 
@@ -64,6 +65,12 @@ pub fn may_be_a_slipped_day(ledger: Ledger, decision: Decision) -> Bool {
       time.days_between(one.entry.week_ending, other.entry.week_ending).abs() == 7
     }))
   })
+}
+
+// Such a decision may credit hours twice, and is recorded only while the page says so.
+pub fn needs_warning(ledger: Ledger, decision: Decision) -> Bool {
+  relies_on_a_repeat(ledger, decision)
+    or not weeks_a_year_out(ledger.decisions, decision).is_empty()
 }
 
 // Two equal lines on one date may both be real, so this is a warning and not a refusal.

@@ -75,15 +75,75 @@ pub fn weeks_on_both_words(decisions: [Decision], decision: Decision) -> List<Da
 
   if is_harmless(decision) { return none }
   weeks = settled_with(decision.parts[0].entry.week_ending, decisions)
-  has_both = Side.all.all(side => decisions.any(it => {
-    it.on_word_of(side) > 0 and it.parts.any(part => weeks.has(part.entry.week_ending))
-  }))
-
+  has_both = Side.all.all(side => has_word_of(side, weeks, decisions))
   prove if not has_both and decisions.has(decision) { is_clear(decision, decisions) } by {
     clearing(decision, weeks, decisions)
   }
 
   if has_both { weeks } else { none }
+}
+
+fn has_word_of(side: Side, weeks: [Date], decisions: [Decision]) -> Bool {
+  decisions.any(it => {
+    it.on_word_of(side) > 0 and it.parts.any(part => weeks.has(part.entry.week_ending))
+  })
+}
+
+spec fn are_a_year_apart(one: Date, other: Date) -> Bool {
+  days = one.day_number() - other.day_number()
+  max(days, -days) == 52 * 7 or max(days, -days) == 53 * 7
+}
+
+// A day with the wrong year lands 52 or 53 weeks from its own. If this decision would leave its
+// weeks on one record's word, returns the weeks that far away which are on the other's. A week is
+// on a record's word if any that's settled together with it is, so a join can have such weeks too.
+pub fn weeks_a_year_out(earlier: [Decision], decision: Decision) -> List<Date> {
+  // Whatever the order and the hours, taking each record's word names the other week.
+  claim every other in earlier {
+    if (decision.on_word_of(:logbook) > 0 and other.on_word_of(:timesheets) > 0)
+        or (decision.on_word_of(:timesheets) > 0 and other.on_word_of(:logbook) > 0) {
+      every near in decision.parts {
+        every far in other.parts {
+          if are_a_year_apart(near.entry.week_ending, far.entry.week_ending) {
+            result.has(far.entry.week_ending)
+          }
+        }
+      }
+    }
+  }
+
+  if is_harmless(decision) { return [] }
+
+  all = earlier + [decision]
+  here = settled_with(decision.parts[0].entry.week_ending, all)
+  decided = earlier.flat_map(it => it.parts)
+  prove lies_in(decision, here)
+  prove every other in earlier {
+    all.has(other) and every far in other.parts { decided.has(far) }
+  }
+
+  prove every side: Side {
+    decision.on_word_of(side) == 0 or has_word_of(side, here, all)
+  }
+
+  weeks_of(decided).filter(week => is_a_year_out(week, here, all))
+}
+
+fn is_a_year_out(week: Date, here: [Date], all: [Decision]) -> Bool {
+  claim every other in all {
+    if is_in(other, week)
+        and (any near in here { are_a_year_apart(near, week) })
+        and ((has_word_of(:logbook, here, all) and other.on_word_of(:timesheets) > 0)
+          or (has_word_of(:timesheets, here, all) and other.on_word_of(:logbook) > 0)) {
+      result
+    }
+  }
+
+  if not here.any(it => time.days_between(it, week).abs() is 364 | 371) { return false }
+
+  there = settled_with(week, all)
+  (has_word_of(:logbook, here, all) and has_word_of(:timesheets, there, all))
+    or (has_word_of(:timesheets, here, all) and has_word_of(:logbook, there, all))
 }
 
 // Most decisions take nobody's word, and tie no weeks together.

@@ -3,14 +3,14 @@ import router
 import widgets/dialog
 import widgets/toasts
 import ../desk
-import ../repeats { RepeatWarning }
 import ../rules/advice { main_kind, weeks_in_words }
 import ../rules/decision { Decision, Ruling, Verdict }
-import ../rules/drafts { Draft, draft_of, may_be_a_slipped_day, relies_on_a_repeat, rulings_for }
+import ../rules/drafts { Draft, draft_of, may_be_a_slipped_day, needs_warning, rulings_for }
 import ../rules/entries { Part, Side, figure_of, on_side }
 import ../rules/findings { credit_in_words }
 import ../rules/hours { in_words, short_figure }
 import ../rules/program { Kind }
+import ../warnings { Warnings }
 import ./entry_line { EntryLine }
 
 data Request { parts: List<Part>, suggested: Verdict? }
@@ -18,7 +18,7 @@ data Request { parts: List<Part>, suggested: Verdict? }
 var request: Request? = none
 
 // A warning stops counting once its dialog has closed.
-tested claim @request is not none or repeats.warned_of is none
+tested claim @request is not none or warnings.warned_of is none
 
 pub fn start_settling(take parts: List<Part>, take suggested: Verdict?) {
   @request = Request { parts, suggested }
@@ -80,7 +80,7 @@ view VerdictForm(parts: List<Part>, suggested: Verdict?) {
   fn send() {
     @was_sent = true
     :ready(decision) = @draft else return
-    if relies_on_a_repeat(desk.ledger, decision) and repeats.warned_of != decision { return }
+    if needs_warning(desk.ledger, decision) and warnings.warned_of != decision { return }
     desk.settle(decision)
     toasts.show("Recorded. {credit_in_words(decision)}", kind: :success)
     @request = none
@@ -162,7 +162,7 @@ view Effect(decision: Decision) {
       </p>
     }
   </div>
-  <RepeatWarning ledger={desk.ledger} decision={decision}/>
+  <Warnings ledger={desk.ledger} decision={decision}/>
   if may_be_a_slipped_day(desk.ledger, decision) {
     <p class="alert warning">
       "The other record's word was already taken for a neighboring week. "

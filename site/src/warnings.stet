@@ -1,0 +1,41 @@
+// The warnings without which a decision can't be recorded. Only this file can say that they're on
+// the screen, and it does so only by drawing them.
+import ./rules/dates { date_with_year }
+import ./rules/decision { Decision }
+import ./rules/drafts { needs_warning, relies_on_a_repeat }
+import ./rules/findings { listed }
+import ./rules/ledger { Ledger }
+import ./rules/linking { weeks_a_year_out }
+
+// The decision whose warnings are drawn now.
+pub var warned_of: Decision? = none
+
+pub view Warnings(ledger: Ledger, decision: Decision) {
+  if needs_warning(ledger, decision) { <Alerts ledger={ledger} decision={decision}/> }
+}
+
+view Alerts(ledger: Ledger, decision: Decision) {
+  task vouch {
+    restart on decision
+
+    @warned_of = decision
+    _drawn = on_exit(() => @warned_of = none)
+    await sleep(forever)
+  }
+
+  if relies_on_a_repeat(ledger, decision) {
+    <p class="alert warning">
+      "This counts a line that repeats another. Check that both were worked."
+    </p>
+  }
+
+  weeks = weeks_a_year_out(ledger.decisions, decision)
+
+  if not weeks.is_empty() {
+    <p class="alert warning">
+      "A year may be mistyped, and these hours already credited from the other record in the "
+      "{if weeks.size == 1 { "week" } else { "weeks" }} ending {listed(weeks.map(date_with_year))}. "
+      "Check that they aren't the same hours."
+    </p>
+  }
+}
