@@ -1,4 +1,5 @@
 import test_tabs { css, open_tab }
+import ../helpers { conduit_review }
 
 with test_tabs
 
@@ -36,4 +37,14 @@ test "each call explains its difference in hours and dates" {
     "The employer paid 8 hours more than was logged, and the logbook is blank for Wed Nov 4.",
     "The logbook has 7 hours on Saturday, Oct 24. Payroll may have missed a call-out.",
   ]
+}
+
+test "the disputes have their years just when the records aren't all in one" {
+  (stray, first, second) = each(
+    ("7/10/25", "Week ending Jul 13, 2025", "Week ending Jul 12, 2026"),
+    ("5/8/26", "Week ending May 10", "Week ending Jul 12"),
+  )
+
+  tab = conduit_review(["7/6/26", "7/7/26", "7/8/26", "7/9/26", stray], "7/12/26, Mercy, 40")
+  expect tab.texts(css(".can-wait small")) == [first, second]
 }

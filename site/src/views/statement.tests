@@ -1,5 +1,5 @@
 import test_tabs { css, open_tab }
-import ../helpers { record, rows_of, take_suggestion }
+import ../helpers { conduit_review, record, rows_of, take_suggestion }
 
 with test_tabs
 
@@ -71,4 +71,11 @@ test "a printout has the statement with all of its columns, and none of the page
   tab.set_printing(true)
   expect not tab.is_visible("Reconcile") and not tab.is_visible(css(".print-bar"))
   expect rows_of(tab, ".requirements")[5] == "Fire alarm | 52.00 | 60 | 16.00 | In doubt"
+}
+
+test "the statement gives each week's year, though the records are all in one" {
+  tab = conduit_review(["7/6/26", "7/7/26", "7/8/26", "7/9/26", "5/8/26"], "7/12/26, Mercy, 40")
+  tab.click("Statement")
+  expect tab.texts(css(".unresolved b"))
+    == ["Week ending May 10, 2026.", "Week ending Jul 12, 2026."]
 }
