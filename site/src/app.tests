@@ -1,5 +1,7 @@
 import test_tabs { css, open_tab, role }
+import time { Date }
 import ./helpers { is_under_a_notice, notices, rows_of, take_suggestion }
+import ./rules/dates { days_after }
 
 with test_tabs
 
@@ -60,6 +62,49 @@ test "no notice covers a dialog's fields or buttons, in a window of any size" {
   tab.click("Cancel")
   expect tab.bounding_boxes(notices()).size == 2
   expect tab.has_text(role(:alert), "couldn't be saved")
+}
+
+// For each time that a text names one of the sample's weeks, whether the year follows. They end on
+// Sundays, when she never worked.
+fn years_given(text: Str) -> Set<Bool> {
+  var found = Set<Bool>()
+  for week in 0..26 {
+    sunday = days_after(Date { year: 2026, month: 6, day: 28 }, week * 7)
+    for rest in text.split_text(month_and_day(sunday)).list()[1..] {
+      if rest.is_empty() or not rest[0].is_digit() { found.add(rest.starts_with(", 2026")) }
+    }
+  }
+
+  found
+}
+
+test "wherever a week is named, it has its year just if there are several, or on the statement" {
+  set_time_limit(120s)
+  tab = open_tab("/")
+  take_suggestion(tab, "Rounding, Week ending Oct 18")
+
+  // The last of these is dated in 2026, though its week ends in 2027.
+  (box, line, has_years) = each(
+    ("Logbook", "7/10/25, wire, 8\n", true),
+    ("Timesheets", "1/3/27, Depot, 8\n", true),
+    ("Logbook", "12/31/26, wire, 8\n", false),
+  )
+
+  tab.click("Records")
+  tab.paste(role(:field, box), line)
+  for target in ["Match the records", "All weeks"] { tab.click(target) }
+
+  expect years_given(tab.screen()).keys() == [has_years]
+  tab.click(css("input[aria-label^='Week to Nov 8']"))
+  for opener in ["Settle with a note…", "Split…"] {
+    tab.click(opener)
+    expect years_given(tab.texts(css("dialog .eyebrow, dialog .when")).join("|")).keys()
+      == [has_years]
+    tab.click("Cancel")
+  }
+
+  tab.click("Statement")
+  expect years_given(tab.screen()).keys() == [true]
 }
 
 test "clicking and typing at random never breaks the page" {

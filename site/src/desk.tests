@@ -123,3 +123,12 @@ test "a review that was saved with hours credited twice opens, and says so until
   tab.click("Undo: Logbook accepted, Week ending Jul 26")
   expect total_confirmed(tab) == "16.00" and not tab.is_visible(role(:alert))
 }
+
+test "the weeks that were credited twice have their years, if those differ" {
+  tab = open_tab("/")
+  moved =
+    overcredited_review.replace("2026-07-20", "2027-07-19").replace("2026-07-26", "2027-07-25")
+  tab.store(:unsent, "review", moved.replace("7/20/26", "7/19/27").replace("7/26/26", "7/25/27"))
+  tab.reload()
+  expect tab.has_text(role(:alert), "The weeks ending Jul 12, 2026 and Jul 25, 2027 are settled")
+}
