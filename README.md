@@ -26,6 +26,9 @@ saving fails, the browser asks before the page is closed or reloaded. The page a
 review discards your edits, and before a match replaces records that were saved while you edited.
 Escape discards a half-written note without asking, as Cancel does.
 
+The statement always names a week with its year. So do the disputes, the two lists and the dialogs,
+whenever the entries' dates aren't all in one calendar year.
+
 Notices are hidden while a dialog is open, so that none covers its fields or buttons.
 
 ## How a paste is read

@@ -4,7 +4,7 @@ import widgets/tabs
 import widgets/toasts
 import widgets/tooltips
 import ./desk
-import ./rules/dates { month_and_day }
+import ./rules/dates { week_name }
 import ./rules/findings { listed }
 import ./rules/ledger { Ledger }
 import ./rules/review { Records, Review }
@@ -45,8 +45,9 @@ view Page() {
         </p>
       }
       if desk.doubtful_weeks is some(weeks) {
+        names = weeks.map(week => week_name(week, desk.spans_years))
         <p class="alert warning" role="alert">
-          "The weeks ending {listed(weeks.map(month_and_day))} are settled together, and may have "
+          "The weeks ending {listed(names)} are settled together, and may have "
           "the same hours credited once from each record. Undo one of their decisions."
         </p>
       }

@@ -1,7 +1,7 @@
 import test_tabs { css, open_tab, role }
 import time { Date }
 import ./helpers { is_under_a_notice, notices, rows_of, take_suggestion }
-import ./rules/dates { days_after }
+import ./rules/dates { days_after, month_and_day }
 
 with test_tabs
 

@@ -30,6 +30,7 @@ pub live is_save_unreadable = @saved.is_unreadable
 // This stays the same from one decision to the next, so the records aren't read again for each.
 live saved_entries = @ledger.entries
 pub live is_save_misread = not @records.read_as(@saved_entries)
+pub live spans_years = Set.of(@saved_entries.map(it => it.date.year)).size > 1
 
 task guard_unsaved_work {
   run while @saved.has_failed

@@ -65,7 +65,7 @@ test "five years of records can be pasted, settled and reloaded" {
   tab = open_tab("/")
   paste_records(tab, days, weeks)
   tab.click("Match the records")
-  take_suggestion(tab, "Rounding, Week ending Jul 12")
+  take_suggestion(tab, "Rounding, Week ending Jul 12, 2026")
   tab.reload()
   expect total_confirmed(tab) == "7,839.00"
 }

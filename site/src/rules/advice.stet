@@ -1,5 +1,5 @@
 // Puts a dispute into words: what seems to have happened, what to ask, and how it might be settled.
-import ./dates { day_name, month_and_day, short_date }
+import ./dates { day_name, month_and_day, short_date, week_name }
 import ./decision { Verdict }
 import ./disputes { Dispute }
 import ./entries { Part, excess_of, hours_from, on_side, weeks_of }
@@ -24,7 +24,7 @@ pub table title_of(reason: Reason) -> Text {
   :unexplained        => "No clear reason"
 }
 
-pub fn explanation(dispute: Dispute) -> Text {
+pub fn explanation(dispute: Dispute, with_year: Bool) -> Text {
   gap = in_words(excess_of(dispute.parts).abs())
   first = dispute.parts[0].entry
   match dispute.reason {
@@ -32,7 +32,7 @@ pub fn explanation(dispute: Dispute) -> Text {
     :paid_leave => "Leave is paid, but its {in_words(dispute.parts.sum(it => it.hours))} can't count as training."
     :duplicate =>
       "A line for {short_date(first.date)} repeats an earlier one in the {first.side().name}."
-    :slipped_date(day, to_week) => "Both weeks would agree if the {in_words(day.hours)} dated {short_date(day.date)} moved to the week ending {month_and_day(to_week)}."
+    :slipped_date(day, to_week) => "Both weeks would agree if the {in_words(day.hours)} dated {short_date(day.date)} moved to the week ending {week_name(to_week, with_year)}."
     :class_time(day) =>
       "The entry for {short_date(day.date)} reads “{day.remark}”, and wasn't paid."
     :weekend(day) => "The logbook has {gap} on {day_name(day.date)}, {month_and_day(day.date)}. Payroll may have missed a call-out."
@@ -90,8 +90,8 @@ pub fn main_kind(parts: [Part]) -> Kind {
     else :other
 }
 
-// As in "Week ending Jul 12".
-pub fn weeks_in_words(parts: [Part]) -> Text {
-  weeks = weeks_of(parts).map(month_and_day)
+// As in "Week ending Jul 12" or "Week ending Jul 12, 2026".
+pub fn weeks_in_words(parts: [Part], with_year: Bool) -> Text {
+  weeks = weeks_of(parts).map(week => week_name(week, with_year))
   "{if weeks.size == 1 { "Week" } else { "Weeks" }} ending {listed(weeks)}"
 }

@@ -48,6 +48,11 @@ pub fn month_and_day(date: Date) -> Text {
 // As in "Jul 6, 2026".
 pub fn date_with_year(date: Date) -> Text { "{month_and_day(date)}, {date.year}" }
 
+// A week goes by its last day.
+pub fn week_name(week: Date, with_year: Bool) -> Text {
+  if with_year { date_with_year(week) } else { month_and_day(week) }
+}
+
 // As in "Mon Jul 6".
 pub fn short_date(date: Date) -> Text { "{day_name(date).first_bytes(3)} {month_and_day(date)}" }
 

@@ -84,8 +84,8 @@ dd {
 
 .routine li + li { border-top: 1px solid var(--border) }
 .routine li > div:first-child { flex: 1 1 15rem; min-width: 0 }
-.routine h3 { display: inline; margin-inline-end: 0.5rem; font-size: 1.02rem }
-.routine small { white-space: nowrap }
+.routine h3 { display: inline-block; margin-inline-end: 0.5rem; font-size: 1.02rem }
+.routine small { display: inline-block }
 .routine .why { font-size: 0.82rem; color: var(--muted-foreground) }
 
 .actions { display: flex; gap: 0.35rem }

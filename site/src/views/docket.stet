@@ -41,12 +41,12 @@ view Call(ranked: Ranked) {
   dispute = ranked.dispute
 
   <li>
-    <p class="eyebrow">{weeks_in_words(dispute.parts)}</p>
+    <p class="eyebrow">{weeks_in_words(dispute.parts, desk.spans_years)}</p>
     <header>
       <h3>{title_of(dispute.reason)}</h3>
       <Figures dispute={dispute}/>
     </header>
-    <p class="why">{explanation(dispute)}</p>
+    <p class="why">{explanation(dispute, desk.spans_years)}</p>
     <p class="decides">
       "At stake:"
       for goal in ranked.decides key goal { <span>{goal.label()}</span> }
@@ -67,8 +67,8 @@ view Routine(title: Str, disputes: List<Ranked>, children: view(), ...section) {
         <li>
           <div>
             <h3>{title_of(dispute.reason)}</h3>
-            <small>{weeks_in_words(dispute.parts)}</small>
-            <p class="why">{explanation(dispute)}</p>
+            <small>{weeks_in_words(dispute.parts, desk.spans_years)}</small>
+            <p class="why">{explanation(dispute, desk.spans_years)}</p>
           </div>
           <Figures dispute={dispute}/>
           <Actions dispute={dispute} is_call={false}/>
@@ -92,7 +92,7 @@ view Figures(dispute: Dispute) {
 }
 
 view Actions(dispute: Dispute, is_call: Bool) {
-  name = "{title_of(dispute.reason)}, {weeks_in_words(dispute.parts)}"
+  name = "{title_of(dispute.reason)}, {weeks_in_words(dispute.parts, desk.spans_years)}"
 
   <div class="actions">
     <button

@@ -1,4 +1,5 @@
-import ../rules/dates { month_and_day, short_date }
+import ../desk
+import ../rules/dates { short_date, week_name }
 import ../rules/entries { Part }
 import ../rules/hours { figure, in_words, short_figure }
 
@@ -20,7 +21,11 @@ pub fn name_of(part: Part) -> Text {
 
 fn date_of(part: Part) -> Text {
   date = part.entry.date
-  if part.side() == :logbook { short_date(date) } else { "Week to {month_and_day(date)}" }
+  if part.side() == :logbook {
+    short_date(date)
+  } else {
+    "Week to {week_name(date, desk.spans_years)}"
+  }
 }
 
 fn subject_of(part: Part) -> Text { part.entry.kind()?.label else part.entry.job }

@@ -2,7 +2,7 @@
 import time { Date }
 import ../desk
 import ../rules/advice { suggestion, title_of, weeks_in_words }
-import ../rules/dates { month_and_day }
+import ../rules/dates { week_name }
 import ../rules/decision { Decision }
 import ../rules/disputes { Dispute }
 import ../rules/entries { Side, hours_on, on_side }
@@ -51,10 +51,10 @@ view WeekStrip() {
     for (week, state) in week_states(@all) key week {
       <button
         class="plain {state.name}"
-        aria-label="{month_and_day(week)}: {state.label}"
+        aria-label="{week_name(week, desk.spans_years)}: {state.label}"
         on.click={go_to_week(week)}
       >
-        {month_and_day(week)}
+        {week_name(week, desk.spans_years)}
       </button>
     }
   </div>
@@ -92,7 +92,7 @@ view MatchRow(found: Match) {
 
   <li id="match-{parts[0].index}-{parts[0].start}" class="{found.state().name}">
     <div class="between">
-      <small>{weeks_in_words(parts)}</small>
+      <small>{weeks_in_words(parts, desk.spans_years)}</small>
       <p class="sums">
         "{short_figure(logged)} {if logged == paid { "=" } else { "≠" }} {short_figure(paid)}"
       </p>
@@ -126,7 +126,7 @@ view Pending(dispute: Dispute) {
     <span>{title}</span>
     <button
       class="link"
-      aria-label="Settle these entries: {title}, {weeks_in_words(dispute.parts)}"
+      aria-label="Settle these entries: {title}, {weeks_in_words(dispute.parts, desk.spans_years)}"
       on.click={start_settling(dispute.parts, suggestion(dispute))}
     >
       "Settle…"
@@ -141,7 +141,7 @@ view Outcome(decision: Decision) {
     <span>{ruling}</span>
     <button
       class="link"
-      aria-label="Undo: {ruling}, {weeks_in_words(decision.parts)}"
+      aria-label="Undo: {ruling}, {weeks_in_words(decision.parts, desk.spans_years)}"
       on.click={desk.undo_decision(decision)}
     >
       "Undo"

@@ -29,7 +29,7 @@ pub view SettleDialog() {
 
   // A stray click outside mustn't throw away a note that was taken on the phone.
   <dialog.AlertDialog class="settling" aria-label="Settle these hours" on.close={@request = none}>
-    <p class="eyebrow">{weeks_in_words(asked.parts)}</p>
+    <p class="eyebrow">{weeks_in_words(asked.parts, desk.spans_years)}</p>
     <h2>"Settle these hours"</h2>
     <div class="evidence">
       for side in Side.all {

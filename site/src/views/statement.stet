@@ -127,7 +127,7 @@ view Unresolved() {
 }
 
 view Subject(parts: List<Part>) {
-  <b>"{weeks_in_words(parts)}."</b>
+  <b>"{weeks_in_words(parts, with_year: true)}."</b>
   " Hours at issue: {short_figure(hours_on(parts, :logbook))} logged, "
   "{short_figure(hours_on(parts, :timesheets))} paid. "
 }

@@ -38,12 +38,12 @@ test "three calls and three closed disputes earn the raise, and the statement sa
   ]
 
   expect tab.texts(css(".decisions li")) == [
-    "Weeks ending Aug 16 and Aug 23. Hours at issue: 80 logged, 80 paid. Joined. Credits 8 hours to conduit and raceway, 32 hours to wire and cable, and 40 hours to lighting and devices. One day is dated in the wrong week.",
-    "Week ending Sep 20. Hours at issue: 42.5 logged, 40 paid. Timesheets accepted. Credits 40 hours to lighting and devices. Unpaid lunch breaks were logged as work.",
-    "Week ending Oct 18. Hours at issue: 24.25 logged, 24 paid. Timesheets accepted. Credits 24 hours to panels and gear. The difference is rounding.",
-    "Week ending Oct 25. Hours at issue: 7 logged, 0 paid. Logbook accepted. Credits 7 hours to motors and controls. Payroll agrees.",
-    "Week ending Nov 8. Hours at issue: 16 logged, 24 paid. Timesheets accepted. Credits 16 hours to motors and controls and 8 hours to other site work. She was in the shop.",
-    "Week ending Dec 6. Hours at issue: 16 logged, 0 paid. Logbook accepted. Credits 16 hours to fire alarm. Payroll agrees.",
+    "Weeks ending Aug 16, 2026 and Aug 23, 2026. Hours at issue: 80 logged, 80 paid. Joined. Credits 8 hours to conduit and raceway, 32 hours to wire and cable, and 40 hours to lighting and devices. One day is dated in the wrong week.",
+    "Week ending Sep 20, 2026. Hours at issue: 42.5 logged, 40 paid. Timesheets accepted. Credits 40 hours to lighting and devices. Unpaid lunch breaks were logged as work.",
+    "Week ending Oct 18, 2026. Hours at issue: 24.25 logged, 24 paid. Timesheets accepted. Credits 24 hours to panels and gear. The difference is rounding.",
+    "Week ending Oct 25, 2026. Hours at issue: 7 logged, 0 paid. Logbook accepted. Credits 7 hours to motors and controls. Payroll agrees.",
+    "Week ending Nov 8, 2026. Hours at issue: 16 logged, 24 paid. Timesheets accepted. Credits 16 hours to motors and controls and 8 hours to other site work. She was in the shop.",
+    "Week ending Dec 6, 2026. Hours at issue: 16 logged, 0 paid. Logbook accepted. Credits 16 hours to fire alarm. Payroll agrees.",
   ]
 
   expect tab.count(css(".unresolved li")) == 6
@@ -60,7 +60,7 @@ test "an early statement says who it's for, and what could still decide the rais
   ]
 
   expect tab.texts(css(".unresolved li"))[0]
-    == "Week ending Dec 6. Hours at issue: 16 logged, 0 paid. Apparent reason: missing timesheet. This could decide the raise."
+    == "Week ending Dec 6, 2026. Hours at issue: 16 logged, 0 paid. Apparent reason: missing timesheet. This could decide the raise."
   expect tab.count(css(".unresolved i")) == 3
 }
 
