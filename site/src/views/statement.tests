@@ -1,5 +1,9 @@
 import test_tabs { css, open_tab }
-import ../helpers { conduit_review, record, rows_of, take_suggestion }
+import time { Date }
+import ../helpers {
+  conduit_review, confirmed, paste_records, record, rows_of, take_suggestion, total_confirmed,
+}
+import ../rules/dates { days_after }
 
 with test_tabs
 
@@ -78,4 +82,42 @@ test "the statement gives each week's year, though the records are all in one" {
   tab.click("Statement")
   expect tab.texts(css(".unresolved b"))
     == ["Week ending May 10, 2026.", "Week ending Jul 12, 2026."]
+}
+
+test "a refusal that no one row explains says which kinds the unlogged hours can't fill" {
+  kinds = [
+    ("Conduit", 34), ("Wire", 29), ("Lighting", 20), ("Panels", 5), ("Other", each(26, 25)),
+  ].flat_map(((kind, days)) => List.filled(days, "{kind}"))
+  logbook = List.filled_by(kinds.size, at => "{day(at / 5, at % 5)}, {kinds[at]}, 8")
+  tab = open_tab("/")
+  paste_records(
+    tab,
+    logbook.join("\n"),
+    List.filled_by(23, week => "{day(week, 6)}, Mercy, 40").join("\n"),
+  )
+  tab.click("Match the records")
+  expect confirmed(tab)[..2] == ["272.00", "232.00"] and total_confirmed(tab) == "880.00"
+
+  is_refused = kinds.size == 114
+  shortfalls = "The confirmed hours fall short by 8 hours in conduit and raceway, 8 hours in wire and cable, and 20 hours in all work."
+  finding: List<Text> = if is_refused {
+    [
+      "Step 2 is not earned.",
+      "{shortfalls} With every unresolved hour in the logbook, conduit and raceway (8) and wire and cable (8) would still lack 16 hours between them, while only 8 paid but unlogged hours are in dispute.",
+      "The open disputes can't make that up, even at their higher figures.",
+    ]
+  } else {
+    ["Step 2 is not yet confirmed.", shortfalls, "1 dispute could decide it."]
+  }
+
+  expect tab.texts(css(".finding > *"))[1..] == finding
+  expect tab.count(css(".calls li")) == if is_refused { 0 } else { 1 }
+  tab.click("Statement")
+  expect tab.texts(css(".finding")) == [finding.join(" ")]
+  expect tab.texts(css(".outlook"))[..2] == ["In doubt", "In doubt"]
+}
+
+// Weeks count from Monday, July 6, 2026, and days from Monday.
+fn day(week: Int, weekday: Int) -> Date {
+  days_after(Date { year: 2026, month: 7, day: 6 }, week * 7 + weekday)
 }
