@@ -1,5 +1,7 @@
-import ./entries { Entry, Side, excess_of, in_week, weeks_of }
-import ./helpers { Jotting, accept, logged, paid }
+import ./entries { Entry, Side, excess_of, hours_on, in_week, weeks_of }
+import ./findings { grounds, status_of }
+import ./helpers { Jotting, accept, holiday, logged, paid }
+import ./hours { short_figure }
 import ./pairing { pair_what_agrees }
 
 // Earlier weeks meet all of step 3's minimums, but for the given hours of controls and fire alarm.
@@ -211,4 +213,38 @@ test "a raise that's called out of reach can't be earned by settling each week b
   }
 
   expect not endings.any(it => goals.all(goal => it.credit(goal) >= Step.third.required(goal)))
+}
+
+test "she can check any refusal from the statement's rows, disputes and finding" (
+  weeks: [Week; 3],
+) {
+  disputed = entries_of(weeks) + [holiday(12)]
+  ledger =
+    lacking(each(0, 3_50, 8_00, 12_00), each(0, 4_00, 8_00), disputed, spare: each(80_00, -4_00))
+  standing = standing_of(ledger, :third)
+  finding = grounds(standing)
+  unlogged = standing.disputes
+    .map(it => it.dispute)
+    .filter(it => it.reason != :paid_leave)
+    .sum(it => max(0, hours_on(it.parts, :timesheets) - hours_on(it.parts, :logbook)))
+
+  var has_short_row = false, together = 0, names = List<Text>()
+  for row in standing.progress {
+    missing = row.required - row.confirmed - logged_toward(ledger.open, row.goal)
+    expect (status_of(row) == "Short") == (missing > unlogged)
+    if missing > unlogged { has_short_row = true }
+    if missing > 0 and row.goal is :kind(kind) {
+      together += missing
+      names.push("{kind.label.lower_ascii()} ({short_figure(missing)})")
+    }
+  }
+
+  expect (standing.outlook == :short) == (has_short_row or together > unlogged)
+  if standing.outlook == :short and not has_short_row {
+    expect finding.contains(
+      ", {names.join(" and ")} would still lack {short_figure(together)} hours between them, while only {short_figure(unlogged)} paid"
+    )
+  } else {
+    expect not finding.contains("unlogged")
+  }
 }
