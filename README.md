@@ -130,6 +130,11 @@ where its proof stops, and what's named there is only tested.
   every answer can be recorded, since a higher figure is refused if it might credit hours twice.
   - That a dispute which can't matter isn't made a call, and the order among the calls. That a
     raise which is called out of reach can't be earned by settling each week by itself.
+- **Every “not earned” follows from the statement's figures.** Either one row's confirmed and
+  unresolved hours, with all the paid but unlogged hours in dispute, are under its minimum, which is
+  just when that row is Short. Or what the kinds lack beyond their unresolved hours adds up to more
+  than those unlogged hours.
+  - The sentence in the finding that says so, and that the listed disputes show the unlogged hours.
 - **Undoing a match returns both sides exactly as they were.** Undoing an older one reopens just
   its own entries, and leaves the other decisions alone.
   - The Undo and Redo buttons at the top.
@@ -182,6 +187,10 @@ These are checked as the page runs.
   after a warning, since two equal lines may both be real. Repeats that were joined earlier aren't
   flagged.
 - Timesheets don't give the kind of work, so you choose which kind gains or loses a difference.
+- An hour that was paid but not logged could be of any kind, but can't fill two. So the raise may be
+  not earned though no row is Short. The finding then names the kinds that her logged hours can't
+  fill, what they'd still lack between them, and how many paid but unlogged hours are in dispute.
+  Those are what each dispute has paid over what's logged, leaving out paid leave.
 - A dispute “could decide the raise” if it bears on a requirement that's missed at the lower
   figures and met at the higher ones. Rejecting both figures is outside that reckoning.
 - A slipped date counts for no more than she logged. Its two weeks become separate disputes only if

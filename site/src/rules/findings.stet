@@ -1,6 +1,6 @@
 // Puts the apprentice's standing into words, for the top of the page and for the statement.
 import ./decision { Decision, Ruling }
-import ./hours { in_words }
+import ./hours { in_words, short_figure }
 import ./program { Goal, Kind, Step }
 import ./standing { Outlook, Progress, Standing }
 
@@ -17,7 +17,22 @@ pub fn grounds(standing: Standing) -> Text {
     .filter(it => it.lacking() > 0)
     .map(it => "{in_words(it.lacking())} in {goal_in_words(it.goal)}")
   if shortfalls.is_empty() { return "The confirmed hours meet every requirement." }
-  "The confirmed hours fall short by {listed(shortfalls)}."
+  sentence = "The confirmed hours fall short by {listed(shortfalls)}."
+  if standing.outlook != :short or standing.progress.any(it => it.outlook() == :short) {
+    return sentence
+  }
+
+  "{sentence} {shared_shortfall(standing)}"
+}
+
+// The unlogged hours could fill any one of these kinds, so no row shows that they can't fill all.
+fn shared_shortfall(standing: Standing) -> Text {
+  rows = standing.progress.filter(it => it.unfilled() > 0)
+  kinds = listed(rows.map(it => "{goal_in_words(it.goal)} ({short_figure(it.unfilled())})"))
+  lacking = in_words(rows.sum(it => it.unfilled()))
+  hours_are = if standing.unlogged == 1_00 { "hour is" } else { "hours are" }
+  "With every unresolved hour in the logbook, {kinds} would still lack {lacking} between them, "
+    + "while only {short_figure(standing.unlogged)} paid but unlogged {hours_are} in dispute."
 }
 
 pub fn what_remains(standing: Standing) -> Text {

@@ -56,6 +56,7 @@ pub proof fn only_one_kind_gains(decision: Decision, parts: [Part]) {
 // A slipped date is only a guess, so the low figure takes each week by itself.
 pub fn stake_of(dispute: Dispute, goal: Goal) -> Stake {
   claim 0 <= result.low <= result.high
+  claim result.high == logged_toward(dispute.parts, goal) + unlogged_in(dispute.parts)
   claim every decision: Decision {
     if is_permutation(decision.parts, dispute.parts) and takes_a_figure(decision) {
       result.low <= decision.credit(goal) <= result.high

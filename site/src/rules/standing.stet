@@ -15,7 +15,15 @@ part proofs/standing
 pub type Outlook = met | assured | in_doubt | short
 
 // `least` and `most` are what would be confirmed if every dispute went against her, or for her.
-pub data Progress { goal: Goal, required: Int, confirmed: Int, least: Int, most: Int }
+// `unresolved` has only the hours that she logged.
+pub data Progress {
+  goal: Goal,
+  required: Int,
+  confirmed: Int,
+  unresolved: Int,
+  least: Int,
+  most: Int,
+}
 
 pub fn Progress.outlook(self) -> Outlook {
   if @confirmed >= @required { return :met }
@@ -23,6 +31,11 @@ pub fn Progress.outlook(self) -> Outlook {
 }
 
 pub fn Progress.lacking(self) -> Int { max(0, @required - @confirmed) }
+
+// What a kind of work would still lack if all that she logged for it were credited.
+pub fn Progress.unfilled(self) -> Int {
+  if @goal == :total { 0 } else { max(0, @required - @confirmed - @unresolved) }
+}
 
 fn Progress.turns_on(self, stake: Stake) -> Bool {
   @outlook() == :in_doubt and stake.low < stake.high
@@ -42,7 +55,13 @@ pub type Urgency = phone | close | wait
 // `decides` has the requirements that turn on whose figure is right.
 pub data Ranked { dispute: Dispute, urgency: Urgency, decides: List<Goal> }
 
-pub data Standing { outlook: Outlook, progress: List<Progress>, disputes: List<Ranked> }
+// `unlogged` is the hours in dispute that were paid and not logged.
+pub data Standing {
+  outlook: Outlook,
+  progress: List<Progress>,
+  disputes: List<Ranked>,
+  unlogged: Int,
+}
 
 // One decision for each dispute, each with its own side and kind of work. A dispute that can wait
 // may also be rejected outright, which credits the same as leaving it open.
@@ -96,6 +115,20 @@ pub fn standing_of(ledger: Ledger, step: Step) -> Standing {
     }
   }
 
+  // A refusal follows from the figures that she's shown.
+  claim every row in result.progress {
+    row.required == step.required(row.goal)
+      and row.confirmed == ledger.credit(row.goal)
+      and row.unresolved == result.disputes.sum(it => logged_toward(it.dispute.parts, row.goal))
+      and (row.outlook() == :short)
+        == (row.confirmed + row.unresolved + result.unlogged < row.required)
+  }
+
+  claim result.unlogged == result.disputes.sum(it => unlogged_in(it.dispute.parts))
+  claim if result.outlook == :short and not result.progress.any(it => it.outlook() == :short) {
+    result.progress.sum(it => unlogged_need(it)) > result.unlogged
+  }
+
   // He's asked to phone only while the raise is in doubt, and the calls come first.
   claim every ranked in result.disputes { ranked.urgency != :phone or result.outlook == :in_doubt }
   claim every i in 1..result.disputes.size {
@@ -127,7 +160,18 @@ pub fn standing_of(ledger: Ledger, step: Step) -> Standing {
     outlook_holds(ledger, step, found, progress, disputes, outlook, answers)
   }
 
-  Standing { outlook, progress, disputes }
+  unlogged = unlogged_among(found)
+  proof ranking_keeps_a_sum(disputes, found, it => unlogged_in(it.parts))
+  prove every row in progress {
+    row.unresolved == disputes.sum(it => logged_toward(it.dispute.parts, row.goal))
+      and row.most == row.confirmed + row.unresolved + unlogged
+      and row.confirmed <= row.least <= row.most
+  } by {
+    ranking_keeps_a_sum(disputes, found, it => logged_toward(it.parts, row.goal))
+    row_adds_up(row, ledger, step, found)
+  }
+
+  Standing { outlook, progress, disputes, unlogged }
 }
 
 // A slipped date is only a guess. Where that guess alone would put the raise out of reach, each
@@ -155,6 +199,7 @@ fn progress_toward(goal: Goal, step: Step, ledger: Ledger, found: [Dispute]) -> 
     goal,
     required: step.required(goal),
     confirmed,
+    unresolved: found.sum(dispute => logged_toward(dispute.parts, goal)),
     least: confirmed + at_stake.sum(stake => stake.low),
     most: confirmed + at_stake.sum(stake => stake.high),
   }
@@ -164,14 +209,12 @@ fn prospects(progress: [Progress], found: [Dispute]) -> Outlook {
   claim result != :met and follows_from(result, progress, found)
 
   // An hour that she didn't log could be of any kind, but it can't make up for two kinds at once.
-  unlogged = found.sum(dispute => unlogged_in(dispute.parts))
-  needed = progress.filter(it => it.goal != :total).sum(it => {
-    max(0, it.lacking() - found.sum(dispute => logged_toward(dispute.parts, it.goal)))
-  })
-
-  if needed > unlogged or progress.any(it => it.outlook() == :short) { return :short }
+  if progress.sum(it => it.unfilled()) > unlogged_among(found) { return :short }
+  if progress.any(it => it.outlook() == :short) { return :short }
   if progress.any(it => it.outlook() == :in_doubt) { :in_doubt } else { :assured }
 }
+
+fn unlogged_among(found: [Dispute]) -> Int { found.sum(dispute => unlogged_in(dispute.parts)) }
 
 // Among the calls to make, those that could bring in most of the missing hours come first.
 fn rank(found: [Dispute], progress: [Progress], outlook: Outlook) -> List<Ranked> {

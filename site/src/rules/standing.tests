@@ -248,3 +248,6 @@ test "she can check any refusal from the statement's rows, disputes and finding"
     expect not finding.contains("unlogged")
   }
 }
+
+expect grounds(standing_of(lacking(1_00, 1_00, [paid(12, 1_00)]), :third))
+  .ends_with("only 1 paid but unlogged hour is in dispute.")

@@ -4,7 +4,6 @@ import extra/data_table { column }
 import ../desk
 import ../rules/findings { grounds, headline, status_of, what_remains }
 import ../rules/hours { figure, short_figure }
-import ../rules/stakes { logged_toward }
 import ../rules/standing { Outlook }
 
 data Line {
@@ -21,7 +20,7 @@ Line is fields.Fields
 live lines = desk.standing.progress.map(it => Line {
   work: it.goal.label(),
   confirmed: it.confirmed,
-  unresolved: logged_toward(desk.ledger.open, it.goal),
+  unresolved: it.unresolved,
   required: it.required,
   outlook: it.outlook(),
   status: status_of(it),

@@ -13,13 +13,27 @@ proof fn ranking_keeps_the_parts(ranked: [Ranked], found: [Dispute]) {
   }
 }
 
+proof fn ranking_keeps_a_sum(ranked: [Ranked], found: [Dispute], value: fn(Dispute) -> Int) {
+  require is_permutation(ranked.map(it => it.dispute), found)
+  claim ranked.sum(it => value(it.dispute)) == found.sum(value)
+
+  permutation_sum(ranked.map(it => it.dispute), found, value)
+}
+
 spec fn is_measured(progress: Progress, ledger: Ledger, step: Step, found: [Dispute]) -> Bool {
   goal = progress.goal
   (every dispute in found { stake_of(dispute, goal) returns _ })
     and progress.required == step.required(goal)
     and progress.confirmed == ledger.decisions.sum(it => it.credit(goal))
+    and progress.unresolved == found.sum(it => logged_toward(it.parts, goal))
     and progress.least == progress.confirmed + found.sum(it => stake_of(it, goal).low)
     and progress.most == progress.confirmed + found.sum(it => stake_of(it, goal).high)
+}
+
+proof fn row_adds_up(row: Progress, ledger: Ledger, step: Step, found: [Dispute]) {
+  require is_measured(row, ledger, step, found)
+  claim row.most == row.confirmed + row.unresolved + found.sum(it => unlogged_in(it.parts))
+  claim row.confirmed <= row.least <= row.most
 }
 
 spec fn are_measured(all: [Progress], ledger: Ledger, step: Step, found: [Dispute]) -> Bool {
@@ -28,14 +42,9 @@ spec fn are_measured(all: [Progress], ledger: Ledger, step: Step, found: [Disput
   }
 }
 
-spec fn unlogged_need(progress: Progress, found: [Dispute]) -> Int {
+spec fn unlogged_need(progress: Progress) -> Int {
   if progress.goal == :total { return 0 }
-  max(
-    0,
-    progress.required
-      - progress.confirmed
-      - found.sum(it => logged_toward(it.parts, progress.goal)),
-  )
+  max(0, progress.required - progress.confirmed - progress.unresolved)
 }
 
 spec fn follows_from(outlook: Outlook, progress: [Progress], found: [Dispute]) -> Bool {
@@ -44,7 +53,7 @@ spec fn follows_from(outlook: Outlook, progress: [Progress], found: [Dispute]) -
     :assured => progress.all(it => it.outlook() is :met | :assured)
     :in_doubt => true
     :short => progress.any(it => it.most < it.required)
-      or progress.sum(it => unlogged_need(it, found)) > found.sum(it => unlogged_in(it.parts))
+      or progress.sum(it => unlogged_need(it)) > found.sum(it => unlogged_in(it.parts))
   }
 }
 
@@ -166,10 +175,10 @@ proof fn outlook_holds(
 
     gains_are_shared(found, disputes, answers)
     prove every progress in all {
-      unlogged_need(progress, found) <= gains_toward(answers, progress.goal)
+      unlogged_need(progress) <= gains_toward(answers, progress.goal)
     }
 
-    adding_in_step(all, it => unlogged_need(it, found), goals, goal => gains_toward(answers, goal))
+    adding_in_step(all, it => unlogged_need(it), goals, goal => gains_toward(answers, goal))
   }
 }
 
