@@ -276,3 +276,22 @@ test "a CSV file in Windows' own encoding is refused with advice that works" {
   tab.type(css(".timesheets input[type=file]"), "pay.csv")
   expect tab.has_text(css(".toast"), "CSV UTF-8")
 }
+
+test "a subtotal in the pay code's place is refused, though there are no headings" {
+  tab = open_tab("/")
+  paste_records(
+    tab,
+    "",
+    "7/12/26, Mercy, 40, REG\n7/12/26, Mercy, 6, OT\n7/12/26, Mercy, 46, Total",
+  )
+  expect tab.texts(css(".problems li"))
+    == ["Line 3: This could be a total or an entry. Take it out, or reword “Total”."]
+  expect tab.is_disabled("Match the records")
+}
+
+test "a total in a logbook's note is only a note, and Total Wine is a job" {
+  tab = open_tab("/")
+  paste_records(tab, "7/6/26, Conduit, 8, 200 ft total", "7/12/26, Total Wine, 8, REG")
+  tab.click("Match the records")
+  expect accounts(tab) == ["8.00 8.00 0.00 0.00", "8.00 8.00 0.00 0.00"]
+}
