@@ -385,6 +385,22 @@ test "a dated subtotal never adds to the hours, however it's worded and wherever
   expect (found.entries.sum(it => it.hours), found.problems.map(it => it.line)) == (8_00, [3])
 }
 
+test "a line in the usual order is read the same with headings and without" (
+  subtotal: Subtotal,
+  other: Subtotal,
+) {
+  last = each(other.job, other.code, "OT", "HOL", "200 ft total", "Total Wine")
+  separator = each(",", "\t")
+  day = ["7/6/26", "wire", "8", last].join(separator)
+  week = ["7/12/26", each("Mercy", subtotal.job), "8", last].join(separator)
+  bare = read_records("\n{day}", "\n{week}")
+  expect bare.entries.any(it => it.side() == :logbook)
+  expect bare == read_records(
+    "Date,Kind,Hours,Notes\n".replace(",", separator) + day,
+    "Week ending,Job,Hours,Pay code\n".replace(",", separator) + week,
+  )
+}
+
 // Lays out columns, each with its heading first, in the order of their places.
 fn pasted_from(columns: [(u8, List<Text>)], separator: Str = ",") -> Text {
   ordered = columns.sorted_by(it => it.0)
