@@ -37,8 +37,9 @@ Notices are hidden while a dialog is open, so that none covers its fields or but
 Headings have no digits, and name the date and the hours in different cells. A total's first filled
 cell is Total, Totals, Subtotal or Grand total. If it also has a date in the date's column, it's
 refused, since it could be an entry for a job of that name. So is a dated line that has something like
-“Weekly total” or “Total hours” for its job or kind of work, or under a pay code's heading. Total Wine
-is a job.
+“Weekly total” or “Total hours” for its job or kind of work, under a pay code's heading, or in the
+fourth column of a timesheet with no headings. Total Wine is a job, and a logbook's note is only a
+note. A subtotal that names its job, and says Total in some other cell, is taken for an entry.
 
 **Headings.** One that's probably about something else, such as Pay date or a logbook's Job type, gives
 the date or the kind of work only if no other does. A timesheet's date is its week's last day, unless

@@ -208,7 +208,7 @@ fn read_entry(side: Side, row: Row, layout: Columns) -> Entry? {
   }
 
   hours = try hours_in(cell_at(cells, layout.hours))
-  if total_label(cells, layout) is some(label) { fail doubtful_total(label) }
+  if total_label(side, cells, layout) is some(label) { fail doubtful_total(label) }
 
   subject = cell_at(cells, layout.subject)
   if side == :logbook {
@@ -235,11 +235,13 @@ fn read_entry(side: Side, row: Row, layout: Columns) -> Entry? {
 }
 
 // A subtotal may keep its date, and say what it is in place of the job or the pay code.
-fn total_label(cells: [Text], layout: Columns) -> Text? {
+fn total_label(side: Side, cells: [Text], layout: Columns) -> Text? {
   subject = cell_at(cells, layout.subject)
   if subject.is_empty() { return copy cells.first_where(cell => names_total(cell)) }
   if names_total(subject) { return subject }
-  if layout.hours_heading is none { return none }  // The fourth column may be only a note.
+
+  // A logbook's fourth column is only a note.
+  if side == :logbook and layout.hours_heading is none { return none }
   copy layout.pay_codes.map(at => cell_at(cells, at)).first_where(code => names_total(code))
 }
 

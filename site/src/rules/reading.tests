@@ -292,7 +292,7 @@ test "headings with no column for the kind of work or the job are refused" {
 
 type Outcome = read | refused | skipped
 
-// Each of these means the same in either record. A slash stands for the separator.
+// Each of these can be in either record. A slash stands for the separator.
 table PastedRow | cells: Str                          | outcome: Outcome {
   plain         | "DAY/wire/HOURS"                    | :read
   ditto         | `DAY/wire/HOURS/"`                  | :read
@@ -319,10 +319,18 @@ test "in any mix of lines, each is an entry, is refused by its number, or is rig
   rows: List<(PastedRow, SampleDay, Hours)>,
 ) {
   separator = each(",", ", ", "\t", ";", "|")
-  var text = "", read = List<(Date, Hours)>(), refused = List<Int>()
+  var text = "", read = List<(Date, Hours)>(), refused = List<Int>(), has_notes = side == :logbook
   for (row, day, hours) in rows {
-    if row.outcome == :read { read.push((july(day), hours)) }
-    if row.outcome == :refused { refused.push(text.count("\n") + 1) }
+    // Until it's headed Notes, a timesheet's fourth column is its pay code.
+    if row == :headings { has_notes = true }
+    outcome = if not has_notes and row is :total_note | :long_note {
+      Outcome.refused
+    } else {
+      row.outcome
+    }
+
+    if outcome == :read { read.push((july(day), hours)) }
+    if outcome == :refused { refused.push(text.count("\n") + 1) }
     written = row.cells.replace("DAY", "{july(day)}").replace("HOURS", figure(hours))
     text += "{written.replace("/", separator)}\n"
   }
