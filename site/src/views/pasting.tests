@@ -295,3 +295,25 @@ test "a total in a logbook's note is only a note, and Total Wine is a job" {
   tab.click("Match the records")
   expect accounts(tab) == ["8.00 8.00 0.00 0.00", "8.00 8.00 0.00 0.00"]
 }
+
+const payroll = "7/12/26, Mercy, 40"
+
+fn open_payroll(tab: BrowserTab, side: Side) {
+  tab.add_file("pay.csv", "text/csv", payroll.bytes)
+  tab.type(css(".{side.name} input[type=file]"), "pay.csv")
+}
+
+test "a file replaces five pasted days only if he says so" {
+  days = july_week(["Conduit"; 5])
+  tab = open_tab("/")
+  paste_records(tab, days, "")
+  open_payroll(tab, :logbook)
+  expect tab.value(css("#pasted-logbook")) == days
+  tab.click("Cancel")
+  expect tab.value(role(:field, "Logbook")) == days
+  open_payroll(tab, :logbook)
+  tab.click("Replace it")
+  expect tab.value(role(:field, "Logbook")) == payroll
+  open_payroll(tab, :timesheets)
+  expect not tab.is_visible("Replace it") and tab.value(role(:field, "Timesheets")) == payroll
+}
