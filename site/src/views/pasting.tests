@@ -317,3 +317,69 @@ test "a file replaces five pasted days only if he says so" {
   open_payroll(tab, :timesheets)
   expect not tab.is_visible("Replace it") and tab.value(role(:field, "Timesheets")) == payroll
 }
+
+// How a box came by what it holds, and whether that's text which isn't saved.
+table Filling             | is_unsaved: Bool {
+  untouched               | false
+  blanked                 | false
+  beside_an_edit          | false
+  retyped                 | false
+  matched                 | false
+  added_to                | true
+  from_the_other_box      | true
+  from_a_file             | true
+  matched_with_no_room    | true
+  replaced_in_another_tab | true
+}
+
+fn fill(tab: BrowserTab, side: Side, how: Filling) {
+  (box, other_box) = (role(:field, side.label), role(:field, Side.all[1 - Int(side)].label))
+  line = "7/6/26, wire, 8"
+  match how {
+    :untouched => {}
+    :blanked => tab.type(box, " \n")
+    :beside_an_edit => tab.type(other_box, line)
+    :retyped => {
+      saved = tab.value(box)
+      tab.click("Start a new review")
+      tab.paste(box, saved)
+    }
+    :matched | :matched_with_no_room => {
+      tab.set_storage_full(how == :matched_with_no_room)
+      tab.type(box, line)
+      for target in ["Match the records", "Records"] { tab.click(target) }
+    }
+    :added_to => tab.paste(box, line)
+    :from_the_other_box => tab.type(box, tab.value(other_box))
+    :from_a_file => {
+      tab.add_file("first.csv", "text/csv", line.bytes)
+      tab.type(css(".{side.name} input[type=file]"), "first.csv")
+    }
+    :replaced_in_another_tab => {
+      tab.type("Apprentice", "Bo")
+      other = open_tab("/")
+      other.click("Records")
+      fill(other, side, :matched)
+      wait(1s)
+    }
+  }
+}
+
+test "a file is asked about just if its box has text that isn't saved, however that got there" {
+  set_time_limit(120s)
+  (side, how) = (each(Side.logbook, Side.timesheets), Filling.all[each(0..Filling.all.size)])
+  box = css("#pasted-{side.name}")
+  tab = open_tab("/")
+  tab.click("Records")
+  fill(tab, side, how)
+  before = tab.value(box)
+  open_payroll(tab, side)
+  if how.is_unsaved {
+    tab.press("escape")
+    expect tab.value(box) == before
+    open_payroll(tab, side)
+    tab.click("Replace it")
+  }
+
+  expect tab.value(box) == payroll
+}
