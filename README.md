@@ -24,7 +24,8 @@ The page opens on an invented half year, with twelve disputes, of which three ar
 Records are saved when they're matched, and a note when its decision is recorded. Until then, or if
 saving fails, the browser asks before the page is closed or reloaded. The page asks before a new
 review discards your edits, and before a match replaces records that were saved while you edited.
-Escape discards a half-written note without asking, as Cancel does.
+It also asks before a file replaces a box's text, unless the box is empty or holds just what's saved.
+While saving fails, nothing counts as saved. Escape discards a half-written note without asking, as Cancel does.
 
 The statement always names a week with its year. So do the disputes, the two lists and the dialogs,
 whenever the entries' dates aren't all in one calendar year.

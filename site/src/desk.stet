@@ -26,6 +26,7 @@ pub live doubtful_weeks = overcredited_weeks(@ledger.decisions)
 pub live can_step_back = @history.can_undo()
 pub live can_step_forward = @history.can_redo()
 pub live is_save_unreadable = @saved.is_unreadable
+pub live has_save_failed = @saved.has_failed
 
 // This stays the same from one decision to the next, so the records aren't read again for each.
 live saved_entries = @ledger.entries

@@ -1,6 +1,6 @@
 // One apprentice's application for a raise, and the coordinator's work on it.
 import json { Json }
-import ./entries { Entry }
+import ./entries { Entry, Side }
 import ./ledger { Ledger }
 import ./linking { takes_one_word }
 import ./program { Step }
@@ -15,6 +15,10 @@ pub data Records {
   step: Step = :second,
   logbook: Text = "",
   timesheets: Text = "",
+}
+
+pub fn Records.text_of(self, side: Side) -> Str {
+  if side == :logbook { @logbook } else { @timesheets }
 }
 
 // A saved review's entries may have been read by the rules of an earlier version of the page.

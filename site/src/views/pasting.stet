@@ -131,13 +131,19 @@ view PasteBox(side: Side, edit text: Text) {
   action open_file(file: File) {
     queue if running
 
-    match await Files.read_text(file) {
-      some(content) => @text = content
-      none => toasts.show(
-        "That file can't be read. Save it as CSV UTF-8, or paste its rows.",
-        kind: :error,
-      )
+    content = (await Files.read_text(file)) else {
+      toasts.show("That file can't be read. Save it as CSV UTF-8, or paste its rows.", kind: :error)
+      return
     }
+
+    // This comes after the file is read, since he may have typed meanwhile.
+    is_saved = @text == desk.records.text_of(side) and not desk.has_save_failed
+    if not @text.is_blank() and not is_saved {
+      question = "Replace the unsaved text in the {side.label} box with this file?"
+      if not await dialog.confirm(question, accept: "Replace it", is_destructive: true) { return }
+    }
+
+    @text = content
   }
 
   <div class="box {side.name}">
@@ -187,7 +193,7 @@ view Tally(side: Side) {
 }
 
 fn go_to_line(side: Side, line: Int) {
-  lines = if side == :logbook { @draft.logbook.lines() } else { @draft.timesheets.lines() }
+  lines = @draft.text_of(side).lines()
   Window.focus("pasted-{side.name}")
   Window.place_caret("pasted-{side.name}", lines[..min(line, lines.size)].join("\n"))
 }

@@ -350,7 +350,10 @@ fn fill(tab: BrowserTab, side: Side, how: Filling) {
       for target in ["Match the records", "Records"] { tab.click(target) }
     }
     :added_to => tab.paste(box, line)
-    :from_the_other_box => tab.type(box, tab.value(other_box))
+    :from_the_other_box => {
+      tab.type(box, "")
+      tab.paste(box, tab.value(other_box))
+    }
     :from_a_file => {
       tab.add_file("first.csv", "text/csv", line.bytes)
       tab.type(css(".{side.name} input[type=file]"), "first.csv")
