@@ -31,7 +31,7 @@ fn shared_shortfall(standing: Standing) -> Text {
   kinds = listed(rows.map(it => "{goal_in_words(it.goal)} ({short_figure(it.unfilled())})"))
   lacking = in_words(rows.sum(it => it.unfilled()))
   hours_are = if standing.unlogged == 1_00 { "hour is" } else { "hours are" }
-  "With every unresolved hour in the logbook, {kinds} would still lack {lacking} between them, "
+  "Even with their unresolved hours credited, {kinds} would still lack {lacking} between them, "
     + "while only {short_figure(standing.unlogged)} paid but unlogged {hours_are} in dispute."
 }
 

@@ -103,7 +103,7 @@ test "a refusal that no one row explains says which kinds the unlogged hours can
   finding: List<Text> = if is_refused {
     [
       "Step 2 is not earned.",
-      "{shortfalls} With every unresolved hour in the logbook, conduit and raceway (8) and wire and cable (8) would still lack 16 hours between them, while only 8 paid but unlogged hours are in dispute.",
+      "{shortfalls} Even with their unresolved hours credited, conduit and raceway (8) and wire and cable (8) would still lack 16 hours between them, while only 8 paid but unlogged hours are in dispute.",
       "The open disputes can't make that up, even at their higher figures.",
     ]
   } else {
