@@ -49,3 +49,14 @@ test "no other distance is taken for a mistyped year, and nor is any other rulin
   expect weeks_a_year_out([day], Decision(parts, Verdict { ruling, note: "Phoned." })).size
     == if is_due { 1 } else { 0 }
 }
+
+test "a mistyped year is found at the far end of two years of joined weeks" {
+  var earlier = List.filled_by(104, week => {
+    lines = [logged(6 + week * 7, :wiring, 8_00), paid(19 + week * 7, 8_00)]
+    Decision(whole_parts(lines), Verdict { ruling: :joined })
+  })
+
+  earlier.push(Decision(whole_parts([paid(12 + 156 * 7, 8_00)]), accept(:timesheets)))
+  day = Decision(whole_parts([logged(7, :alarm, 3_00)]), accept(:logbook))
+  expect weeks_a_year_out(earlier, day) == [july(12 + 156 * 7)]
+}

@@ -315,3 +315,15 @@ test "joining a mistyped day to another week doesn't get around the warning, wha
   // That's 8 more than either record has.
   expect total_confirmed(tab) == "24.25"
 }
+
+test "the warning about a year reaches a dialog that's already open in another tab" {
+  one = conduit_review(["7/10/25"], "7/12/26, Mercy, 8")
+  other = open_tab("/")
+  one.click("Settle: Missing timesheet, Week ending Jul 13, 2025")
+  one.click(role(:radio, "Accept the logbook"))
+  expect warnings_on_accepting(other, 2, :timesheets) == []
+  wait(1s)
+  expect one.texts(css("dialog .alert")) == [year_warning("Jul 12, 2026")]
+  record(one, "Accept the logbook")
+  expect total_confirmed(one) == "16.00"
+}
