@@ -7,6 +7,7 @@ proof fn weeks_apart_are_no_higher(parts: [Part], weeks: [Date], lows: [Int], go
   claim 0 <= lows.sum() <= logged_toward(parts, goal)
   claim if is_one_week(parts) { lows.sum() <= stake_in(parts, goal).low }
 
+  // Each part counts in just one week.
   prove every part in parts {
     weeks.sum(week => share(part, week, goal)) == toward(part, goal)
   } by {
@@ -25,11 +26,13 @@ proof fn weeks_apart_are_no_higher(parts: [Part], weeks: [Date], lows: [Int], go
   }
 
   logged_part_by_part(parts, parts[0].entry.week_ending, goal)
+
+  // No week's low figure is over what was logged in it.
   adding_in_step(lows, it => it, weeks, week => parts.sum(part => share(part, week, goal)))
   if is_one_week(parts) {
     spec only = parts[0].entry.week_ending
     spec low = stake_in(parts, goal).low
-    filter_all(parts, part => part.entry.week_ending == only)
+    filter_all(parts, part => part.entry.week_ending == only)  // That week has all the parts.
     adding_in_step(lows, it => it, weeks, week => if week == only { low } else { 0 })
     adding_just_one(weeks, only, week => if week == only { low } else { 0 })
   }
