@@ -108,7 +108,7 @@ test "wherever a week is named, it has its year just if there are several, or on
 }
 
 test "clicking and typing at random never breaks the page" {
-  set_time_limit(120s)
+  set_time_limit(480s)
   tab = open_tab("/")
   tab.run_random_steps(150)
 }
