@@ -25,7 +25,9 @@ Records are saved when they're matched, and a note when its decision is recorded
 saving fails, the browser asks before the page is closed or reloaded. The page asks before a new
 review discards your edits, and before a match replaces records that were saved while you edited.
 It also asks before a file replaces a box's text, unless the box is empty or holds just what's saved.
-While saving fails, nothing counts as saved. Escape discards a half-written note without asking, as Cancel does.
+While saving fails, nothing counts as saved.
+
+Escape discards a half-written note without asking, as Cancel does.
 
 The statement always names a week with its year. So do the disputes, the two lists and the dialogs,
 whenever the entries' dates aren't all in one calendar year.
@@ -56,7 +58,8 @@ hours,** and a figure in one isn't refused. So overtime under a heading such as 
 **Quotation marks.** In either record, a cell that's only a `"` is plain text. It doesn't repeat the
 line above. A quoted note may run over several lines. But if one of them has a date and hours of its
 own, as an entry does, the paste is refused, and the line where the quotation opens is named. That
-holds even if it really is a note. A quoted line whose date or hours can't be read is part of the note.
+holds even if it really is a note. A quoted line with no readable date, or no figure for its hours, is
+part of the note.
 
 **Paid leave.** The pay code is in the column headed Pay code, Pay type or Earning code, wherever it
 stands. Failing that, it's under any other heading with “code”, “type” or “earning” that isn't about
@@ -155,7 +158,8 @@ where its proof stops, and what's named there is only tested.
     pair what agrees.
 - **Each record's word is taken in weeks that are 52 or 53 weeks apart only with a warning.** The
   second decision is due one for the other week, whatever the order and the hours. As with a repeat,
-  it's recorded only while the warning's view says that it's drawn.
+  it's recorded only while the warning's view says that it's drawn. A saved review isn't checked for
+  such weeks.
   - That a date which is a year out lands that far from its week. The warning where weeks are linked
     by a third decision, such as a join. That there's none otherwise, and that it can be seen.
 
