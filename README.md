@@ -2,8 +2,8 @@
 
 An electrical apprentice says she has earned her next raise. This page lets her training coordinator
 match her logbook against the employer's timesheets, see which few disagreements could decide it,
-and print a statement. It has no server, and saves one review in the browser. It's written in Stet,
-whose pages are experimental.
+grant the raise and print a statement. It has no server, and keeps each apprentice's file in the
+browser. It's written in Stet, whose pages are experimental.
 
     stet run --watch    # Serves the page. It needs Node 22.15 or later.
     stet test
@@ -33,6 +33,53 @@ The statement always names a week with its year. So do the disputes, the two lis
 whenever the entries' dates aren't all in one calendar year.
 
 Notices are hidden while a dialog is open, so that none covers its fields or buttons.
+
+## The caseload
+
+**Apprentices** lists each one's name, employer, step, finding and number of calls. Those with calls
+come first, and each group goes by name. You can open one, or remove one after being asked. Opening
+another asks before it discards edits that aren't matched. A reload returns to the one that was open
+in that tab, and a new tab starts on the one that was opened last.
+
+A new review adds an apprentice, and replaces nobody. That goes for **Load the sample** too. Two can't
+share a name, ignoring capitals and outer spaces, so a match, an Undo or a withdrawal that would give
+her another's name is refused. The one review that an earlier version saved is the first file.
+
+Undo and Redo cover only the open file, back to when it was opened, a raise was granted or withdrawn,
+or another tab changed it. They never add or remove an apprentice, or grant or withdraw a raise.
+
+## From one raise to the next
+
+**The date earned** is the last day of the first week by which her credit, with any hours brought
+forward, meets every requirement. A decision counts in its latest week. If the hours brought forward
+are enough by themselves, it's the last raise's closing date.
+
+**Grant the raise** closes her records through that date, once you confirm it. If a decision has entries
+on both sides of it, they close at the first later week's end where none has. Granting is refused while
+anything in those weeks is unresolved, and the page names the disputes. It's also refused while a
+review from an earlier version is misread, or has those weeks credited twice (see below).
+
+The raise uses exactly the step's total: each kind's minimum, then the rest from Other site work, and
+then from each kind in the table's order. What's left is carried forward, by kind. The grant keeps a
+statement of just the weeks that it closed, and **Statement** lists these. The latest grant can be
+withdrawn there, after a question that says what later work will be lost. Her file is then exactly as
+it was before that grant.
+
+**She then applies for the next step,** and no other. After Step 5 her file is complete, and can't be
+edited. Later weeks keep their decisions, splits and disputes. Hours brought forward have their own
+column, and count toward the finding and the choice of calls.
+
+**Closed lines.** Paste her whole logbook again, or everything after the closing date. As ever, a paste
+replaces the last one. A line is closed if it's dated on or before that date, taking a timesheet's line
+by its week's last day. Closed lines are never paired, disputed, settled or credited. They count as
+rejected, and each account says how many of its rejected hours are closed.
+
+A closed line that no grant had is pointed out by its number, and doesn't stop the matching. A grant
+had a line if the weeks that it closed had one with the same date, job, hours and kind of work or leave.
+A second copy of such a line is pointed out, and a reworded note isn't.
+
+The refusal and the warnings about neighboring weeks and mistyped years also look at the decisions in
+her closed weeks, even if her weeks now end on another day.
 
 ## How a paste is read
 
@@ -175,7 +222,8 @@ These are checked as the page runs.
 ## Where the brief was silent
 
 - The program is invented. Steps 2 to 5 each need a total and a minimum for each kind of work,
-  since the last raise. They're in `program.stet`. Paste only the records since that raise.
+  since the last raise. They're in `program.stet`. For a new apprentice, paste only the records since
+  that raise, since the page knows only of those that it granted.
 - If hours were accepted from one record alone, hours from the other record alone are refused in
   the same week, or in weeks that are settled together with it. Weeks are settled together when a
   decision credits hours across them, directly or through other weeks, so a join can be refused too.
