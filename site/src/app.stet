@@ -3,6 +3,7 @@ import widgets/dialog
 import widgets/tabs
 import widgets/toasts
 import widgets/tooltips
+import ./cabinet
 import ./desk
 import ./rules/dates { week_name }
 import ./rules/findings { listed }
@@ -30,9 +31,24 @@ claim never uses Ledger.holding except [Review.of]
 var screen = Screen.reconcile
 
 view Page() {
+  if cabinet.is_loading {
+    <p class="empty" role="status">"Opening the files…"</p>
+    return
+  }
+
   <div class="page">
     <Masthead/>
     <main>
+      if cabinet.is_unavailable {
+        <p class="alert warning" role="alert">
+          "This browser won't open the saved files, so some apprentices may be missing."
+        </p>
+      }
+      if cabinet.unreadable_count > 0 {
+        <p class="alert warning" role="alert">
+          "{cabinet.unreadable_count.with_noun("saved file", "saved files")} can't be read, and can't be listed."
+        </p>
+      }
       if desk.is_save_unreadable {
         <p class="alert warning" role="alert">
           "The review that was saved here can't be read, so this is the sample."

@@ -1,74 +1,116 @@
-// The review that's on the coordinator's desk. Other files change it only by the functions here.
-import router
-import storage
+// The file that's open on the coordinator's desk. Other files change it only by the functions here.
+import page
 import extra/undo { History }
+import widgets/toasts
+import ./cabinet
 import ./rules/decision { Decision }
 import ./rules/drafts { relies_on_a_repeat }
 import ./rules/entries { Part }
+import ./rules/files { ApprenticeFile }
+import ./rules/ledger { Ledger }
 import ./rules/linking { overcredited_weeks, weeks_a_year_out }
-import ./rules/review { Review }
+import ./rules/review { Records, Review }
 import ./rules/standing { standing_of }
-import ./sample/sample { sample_review }
 import ./warnings
 
-live saved =
-  storage.slot("review", sample_review(), area: :unsent, on.outside_change: start_afresh())
+// If its file is removed, the desk stays empty, so that nothing meant for her lands on someone
+// else.
+pub var open_key = ""
 
+// The open file as this tab last left it, and the steps that led there.
+var left_as: ApprenticeFile? = none
 var history = History<Review>.new(max_steps: 100)
 
 // The open parts that are ticked in the two lists.
 pub var picked = List<Part>()
 
-pub live records = @saved.value.records
-pub live ledger = @saved.value.ledger
+pub live file = cabinet.file_at(@open_key)
+pub live review: Review = @file?.review else Review { records: Records {}, ledger: Ledger([]) }
+pub live records = @review.records
+pub live ledger = @review.ledger
 pub live standing = standing_of(@ledger, @records.step)
 pub live doubtful_weeks = overcredited_weeks(@ledger.decisions)
 pub live can_step_back = @history.can_undo()
 pub live can_step_forward = @history.can_redo()
-pub live is_save_unreadable = @saved.is_unreadable
-pub live has_save_failed = @saved.has_failed
+pub live is_save_unreadable = @open_key == cabinet.first_key and cabinet.is_old_review_unreadable
 
 // This stays the same from one decision to the next, so the records aren't read again for each.
 live saved_entries = @ledger.entries
 pub live is_save_misread = not @records.read_as(@saved_entries)
 pub live spans_years = Set.of(@saved_entries.map(it => it.date.year)).size > 1
 
-task guard_unsaved_work {
-  run while @saved.has_failed
+// A reload returns to this tab's file, and a new tab starts on the one that was opened last.
+task reopen {
+  run while not cabinet.is_loading
 
-  await router.ask_before_leaving("Leave, although this review couldn't be saved?")
+  remembered = [Storage.get(:session, "open"), Storage.get(:local, "open")].filter_map(key => key)
+  key = (remembered + cabinet.names.keys()).first_where(it => cabinet.names.has(it)) else return
+  open(key)
 }
 
-// After another tab has saved, a step back here would erase its work.
+pub fn open(key: Str) {
+  @open_key = key
+  for area in [page.StorageArea.session, :local] { _ = Storage.set(area, "open", key) }
+
+  start_afresh()
+}
+
+// After another tab has changed this file, a step back here would erase its work.
+task hear_other_tabs {
+  restart on @file
+
+  if @file != @left_as { start_afresh() }
+}
+
 fn start_afresh() {
+  @left_as = @file
   @history.clear()
   clear_picks()
 }
 
-fn change<E>(make_change: pure fn(edit Review) fails E) fails E {
-  before = @saved.change(review => {
-    unchanged = copy review
-    make_change(edit review)
-    unchanged
-  })
+pub fn add_apprentice(take first: Review) {
+  key = page.uuid()
+  if cabinet.save(key, ApprenticeFile(first)) { open(key) }
+}
 
-  if before != @saved.value { @history.record(before) }
+// Returns whether the open file was changed.
+fn save_review(take next: Review) -> Bool {
+  var changed = copy @file else return false
+  changed.set_review(next)
+  if not cabinet.save(@open_key, changed) {
+    name = changed.review.records.apprentice
+    toasts.show(
+      "That would name her {name}, and another apprentice now has that name.",
+      kind: :error,
+    )
+    return false
+  }
+
+  @left_as = changed
+  true
+}
+
+fn change<E>(make_change: pure fn(edit Review) fails E) fails E {
+  before = copy @review
+  var after = copy before
+  make_change(edit after)
+  if after != before and save_review(after) { @history.record(before) }
   clear_picks()
 }
 
 pub fn step_back() {
-  var review = copy @saved.value
-  if @history.undo(edit review) { @saved.set(review) }
+  var earlier = copy @review
+  if @history.undo(edit earlier) and not save_review(earlier) { @history.redo(edit earlier) }
   clear_picks()
 }
 
 pub fn step_forward() {
-  var review = copy @saved.value
-  if @history.redo(edit review) { @saved.set(review) }
+  var later = copy @review
+  if @history.redo(edit later) and not save_review(later) { @history.undo(edit later) }
   clear_picks()
 }
 
-pub fn replace_review(review: Review) { change(it => it = copy review) }
+pub fn replace_review(next: Review) { change(it => it = copy next) }
 
 pub fn settle(decision: Decision) {
   // A repeated line is credited only while the warning for this very decision is drawn.

@@ -1,8 +1,9 @@
 import json
 import test_tabs { css, open_tab, role, wait }
 import time
-import ./helpers { paste_records, take_suggestion, total_confirmed }
+import ./helpers { paste_records, replace_records, take_suggestion, total_confirmed }
 import ./rules/dates { days_after }
+import ./sample/sample { sample_review }
 
 with test_tabs
 
@@ -18,7 +19,7 @@ test "the work is still there after a reload" {
 test "any change can be taken back and made again, even a new paste" {
   tab = open_tab("/")
   take_suggestion(tab, rounding)
-  paste_records(tab, "7/6/26, wire, 8", "7/12/26, Depot, 8")
+  replace_records(tab, "7/6/26, wire, 8", "7/12/26, Depot, 8")
   tab.click("Match the records")
   expect total_confirmed(tab) == "8.00" and tab.is_visible("The two records agree in every week.")
   tab.click("Undo the last change")
@@ -98,13 +99,13 @@ test "a review that was misread says so, and matching it again reopens only the 
 }
 
 test "saved entries are misread if a line has become leave, or is now refused" {
-  review = json.decode<Review>(earlier_review.replace("Fire watch", "Fire alarm"))
-  var mended = review.records
-  expect not mended.read_as(review.ledger.entries)
+  saved = json.decode<Review>(earlier_review.replace("Fire watch", "Fire alarm"))
+  var mended = saved.records
+  expect not mended.read_as(saved.ledger.entries)
   mended.timesheets = mended.timesheets.replace("HOL", "REG")
-  expect mended.read_as(review.ledger.entries)
+  expect mended.read_as(saved.ledger.entries)
   mended.logbook += "\n9/8/26, Wireway, 8"
-  expect not mended.read_as(review.ledger.entries)
+  expect not mended.read_as(saved.ledger.entries)
 }
 
 // An earlier version saved this too. Each record has 16 hours in two weeks, and 24 are credited.

@@ -38,6 +38,15 @@ pub fn paste_records(tab: BrowserTab, logbook: Str, timesheets: Str) {
   tab.paste(role(:field, "Timesheets"), timesheets)
 }
 
+// Puts these in place of the open apprentice's records.
+pub fn replace_records(tab: BrowserTab, logbook: Str, timesheets: Str) {
+  tab.click("Records")
+  for (box, text) in [("Logbook", logbook), ("Timesheets", timesheets)] {
+    tab.type(role(:field, box), "")
+    tab.paste(role(:field, box), text)
+  }
+}
+
 // Matches 8 hours of conduit on each of these dates against the timesheets.
 pub fn conduit_review(dates: [Str], timesheets: Str) -> BrowserTab {
   tab = open_tab("/")

@@ -3,6 +3,7 @@ import router
 import uploads
 import widgets/dialog
 import widgets/toasts
+import ../cabinet
 import ../desk
 import ../rules/entries { Side }
 import ../rules/hours { in_words }
@@ -23,14 +24,16 @@ var original: Records = desk.records
 // The records that the draft is meant to replace. Another tab, or an undo, may change the desk's.
 var replaces: Records = desk.records
 
-// A new review takes over none of the decisions of the one that it replaces.
 var is_new = false
+
+// A new review adds an apprentice. So do edits to a file that another tab has since removed.
+live adds_apprentice = @is_new or desk.file is none
 
 live has_typing = @draft != @original
 pub live is_edited = @is_new or @has_typing
 
 live found = read_records(@draft.logbook, @draft.timesheets)
-live proposed = Review.of(@draft, if @is_new { Ledger([]) } else { desk.ledger })
+live proposed = Review.of(@draft, if @adds_apprentice { Ledger([]) } else { desk.ledger })
 
 task follow_the_desk {
   restart on desk.records
@@ -73,12 +76,16 @@ pub view RecordsForm(on.done) {
   action send() {
     skip if running
 
-    if desk.records != @replaces {
+    if not @adds_apprentice and desk.records != @replaces {
       question = "Replace the records that were saved while you were editing?"
       if not await dialog.confirm(question, accept: "Replace them", is_destructive: true) { return }
     }
 
-    desk.replace_review(@proposed else return)
+    // Another tab may have taken her name meanwhile.
+    if @obstacle is not none { return }
+
+    review = @proposed else return
+    if @adds_apprentice { desk.add_apprentice(review) } else { desk.replace_review(review) }
     discard_edits()
     on.done()
   }
@@ -137,7 +144,7 @@ view PasteBox(side: Side, edit text: Text) {
     }
 
     // This comes after the file is read, since he may have typed meanwhile.
-    is_saved = @text == desk.records.text_of(side) and not desk.has_save_failed
+    is_saved = @text == desk.records.text_of(side) and not cabinet.has_save_failed
     if not @text.is_blank() and not is_saved {
       question = "Replace the unsaved text in the {side.label} box with this file?"
       if not await dialog.confirm(question, accept: "Replace it", is_destructive: true) { return }
@@ -204,6 +211,8 @@ live obstacle: Text? = if not @found.problems.is_empty() {
   "Paste some entries first."
 } else if @draft.apprentice.is_blank() or @draft.employer.is_blank() {
   "Name the apprentice and the employer."
+} else if cabinet.is_name_taken(@draft.apprentice, if @is_new { none } else { desk.open_key }) {
+  "Another apprentice already has that name."
 } else {
   none
 }
@@ -219,9 +228,11 @@ view Footer() {
 }
 
 fn consequence() -> Text {
+  if @adds_apprentice { return "This adds an apprentice, and replaces nobody." }
+
   made = desk.ledger.decided_by_hand().size
   lost = made - (@proposed?.ledger.decided_by_hand().size else 0)
   if made == 0 { return "" }
   if lost == 0 { return "Your decisions will be kept." }
-  "This drops {lost.with_noun("decision", "decisions")} of yours{if @is_new { "" } else { ", where the lines have changed" }}."
+  "This drops {lost.with_noun("decision", "decisions")} of yours, where the lines have changed."
 }

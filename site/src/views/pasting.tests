@@ -5,7 +5,7 @@ import ../helpers {
 
 with test_tabs
 
-test "his own records replace the sample, and stand against the step that he chose" {
+test "his own records open in place of the sample, and stand against the step that he chose" {
   tab = open_tab("/")
   paste_records(tab, "7/6/26\tEMT\t8\n7/7/26\twire\t7.5\n7/13/26\twire\t4", "7/11/26\tDepot\t15.5")
   tab.type("Applying for", "Step 4")
@@ -52,11 +52,14 @@ test "a late timesheet reopens only its own week" {
   expect accounts(tab) == ["1,006.75 779.00 8.00 219.75", "1,003.00 779.00 0.00 224.00"]
 }
 
-test "loading the sample starts it afresh" {
+test "loading the sample starts it afresh, as an apprentice with a name of her own" {
   tab = open_tab("/")
   take_suggestion(tab, "Rounding, Week ending Oct 18")
-  for target in ["Records", "Load the sample", "Match the records"] { tab.click(target) }
+  for target in ["Records", "Load the sample"] { tab.click(target) }
 
+  expect tab.is_disabled("Match the records")
+  tab.type("Apprentice", "Bo")
+  tab.click("Match the records")
   expect total_confirmed(tab) == "763.00"
 }
 
@@ -79,7 +82,8 @@ test "a bad line's number leads to that line" {
 
 test "the form follows an undone paste, unless it has edits that would be lost" {
   tab = open_tab("/")
-  paste_records(tab, "7/6/26, wire, 8", "")
+  tab.click("Records")
+  tab.type("Apprentice", "Ann Lee")
   for target in ["Match the records", "Records", "Undo the last change"] { tab.click(target) }
 
   expect tab.value("Apprentice") == "Marisol Vega"
@@ -254,7 +258,7 @@ test "no button but Discard changes throws away his edits without asking" {
 test "records that were matched while he was editing are replaced only if he says so" {
   (one, other) = (open_tab("/"), open_tab("/"))
   one.click("Records")
-  if each(true, false) { one.type("Employer", "Volt Co.") } else { one.click("Load the sample") }
+  one.type("Employer", "Volt Co.")
   other.click("Records")
   field = role(:field, each("Apprentice", "Logbook"))
   other.type(field, "7/6/26, wire, 8")
