@@ -10,6 +10,7 @@ import ./rules/findings { listed }
 import ./rules/ledger { Ledger }
 import ./rules/review { Records, Review }
 import ./sample/sample { sample_records }
+import ./views/apprentices { Apprentices }
 import ./views/docket { Docket }
 import ./views/lists { Lists }
 import ./views/pasting { RecordsForm }
@@ -19,6 +20,7 @@ import ./views/splitting { SplitDialog }
 import ./views/statement { Statement }
 
 table Screen | label: Str {
+  apprentices | "Apprentices"
   records    | "Records"
   reconcile  | "Reconcile"
   statement  | "Statement"
@@ -28,7 +30,12 @@ table Screen | label: Str {
 claim never uses Ledger.settle except [desk.settle, Review.of]
 claim never uses Ledger.holding except [Review.of]
 
+claim before cabinet.remove(_) { dialog.confirm returned true }
+
 var screen = Screen.reconcile
+
+live screens: List<Screen> = if desk.file is none { [:apprentices, :records] } else { Screen.all }
+live shown = if @screens.has(@screen) { @screen } else { :apprentices }
 
 view Page() {
   if cabinet.is_loading {
@@ -68,7 +75,8 @@ view Page() {
         </p>
       }
       <tabs.Panel id="screens">
-        match @screen {
+        match @shown {
+          :apprentices => <Apprentices on.open={@screen = :reconcile} on.add={@screen = :records}/>
           :records => <RecordsForm on.done={@screen = :reconcile}/>
           :reconcile => {
             <Overview/>
@@ -91,21 +99,25 @@ view Masthead() {
   <header class="masthead">
     <hgroup>
       <p class="eyebrow">"Apprentice Hours Reconciliation"</p>
-      <h1>{desk.records.apprentice}</h1>
-      <p>
-        "Electrical apprentice at {desk.records.employer}"
-        if desk.records == sample_records {
-          " · These are sample records. "
-          <button class="link" on.click={paste_own_records()}>"Paste your own"</button>
-        }
-      </p>
+      if desk.file is none {
+        <h1>"No file is open"</h1>
+      } else {
+        <h1>{desk.records.apprentice}</h1>
+        <p>
+          "Electrical apprentice at {desk.records.employer}"
+          if desk.records == sample_records {
+            " · These are sample records. "
+            <button class="link" on.click={paste_own_records()}>"Paste your own"</button>
+          }
+        </p>
+      }
     </hgroup>
     <HistoryButtons/>
     <tabs.Tabs
       id="screens"
       aria-label="Screens"
-      items={Screen.all}
-      selected={@screen}
+      items={@screens}
+      selected={@shown}
       on.select={@screen = value}
     >
       view label(item) {

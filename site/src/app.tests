@@ -36,7 +36,7 @@ test "fire alarm's bar stops short of the line, and its unresolved hours cross i
 test "every screen fits a phone" {
   tab = open_tab("/")
   tab.resize(360, 800)
-  for name in ["Records", "Reconcile", "Statement"] {
+  for name in ["Apprentices", "Records", "Reconcile", "Statement"] {
     tab.click(name)
     expect not tab.overflows_horizontally(css("html"))
   }

@@ -67,3 +67,9 @@ pub fn save(key: Str, take file: ApprenticeFile) -> Bool {
   @folders.set(key, Folder { file })
   true
 }
+
+pub fn remove(key: Str) {
+  if key != first_key { return @folders.remove(key) }
+  @folders.set(key, Folder { file: none })
+  if @only_review.found is not none { _ = Storage.set(:unsent, "review", none) }
+}

@@ -1,5 +1,6 @@
 // Ways to read and work the page, for its tests.
 import test_tabs { BrowserTab, css, open_tab, role }
+import ./rules/review { Records }
 
 // Each row of a table, with its cells that aren't empty.
 pub fn rows_of(tab: BrowserTab, table: Str) -> List<Text> {
@@ -36,6 +37,23 @@ pub fn paste_records(tab: BrowserTab, logbook: Str, timesheets: Str) {
   tab.type("Employer", "Volt Co.")
   tab.paste(role(:field, "Logbook"), logbook)
   tab.paste(role(:field, "Timesheets"), timesheets)
+}
+
+pub fn add_apprentice(tab: BrowserTab, records: Records) {
+  for target in ["Apprentices", "Start a new review"] { tab.click(target) }
+
+  tab.paste("Apprentice", records.apprentice)
+  tab.paste("Employer", records.employer)
+  tab.type("Applying for", "Step {records.step.number}")
+  tab.paste(role(:field, "Logbook"), records.logbook)
+  tab.paste(role(:field, "Timesheets"), records.timesheets)
+  tab.click("Match the records")
+}
+
+// Goes to the list of apprentices, and reads it without its buttons and its badge.
+pub fn caseload(tab: BrowserTab) -> List<Text> {
+  tab.click("Apprentices")
+  rows_of(tab, ".caseload").map(row => row.replace(" | Remove…", "").replace(" Open |", " |"))
 }
 
 // Puts these in place of the open apprentice's records.

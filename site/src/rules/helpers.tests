@@ -6,6 +6,7 @@ import ./entries { Entry, Part, Side, Source }
 import ./hours { Hours }
 import ./ledger { Ledger }
 import ./program { Kind }
+import ./review { Records }
 
 pub fn july(day: Int) -> Date { days_after(Date { year: 2026, month: 6, day: 30 }, day) }
 
@@ -71,4 +72,25 @@ pub fn after_moves(jottings: [Jotting], moves: [Move]) -> Ledger {
   }
 
   ledger
+}
+
+// Eight hours every weekday, from the Monday that's so many weeks after January 5, 2026. Each week
+// is paid at 40.
+pub fn full_weeks(runs: [(Str, Int)], first_week: Int = 0) -> Records {
+  monday = days_after(Date { year: 2026, month: 1, day: 5 }, first_week * 7)
+  var records = Records { apprentice: "Apprentice A", employer: "Volt Co." }
+  for at, kind in runs.flat_map(((kind, days)) => List.filled(days, "{kind}")) {
+    day = days_after(monday, at / 5 * 7 + at % 5)
+    records.logbook += "{as_typed(day)}, {kind}, 8\n"
+    if at % 5 == 0 { records.timesheets += "{as_typed(days_after(day, 6))}, Mercy, 40\n" }
+  }
+
+  records
+}
+
+fn as_typed(date: Date) -> Text { "{date.month}/{date.day}/{date.year % 100}" }
+
+// She applies for Step 2, with 24 weeks that end from January 11 to June 21.
+pub fn apprentice_a() -> Records {
+  full_weeks([("Conduit", 40), ("Wire", 30), ("Lighting", 20), ("Panels", 10), ("Other", 20)])
 }

@@ -24,7 +24,7 @@ var original: Records = desk.records
 // The records that the draft is meant to replace. Another tab, or an undo, may change the desk's.
 var replaces: Records = desk.records
 
-var is_new = false
+pub var is_new = false
 
 // A new review adds an apprentice. So do edits to a file that another tab has since removed.
 live adds_apprentice = @is_new or desk.file is none
@@ -47,7 +47,7 @@ task guard_the_draft {
   await router.ask_before_leaving("Leave without matching the records?")
 }
 
-fn discard_edits() {
+pub fn discard_edits() {
   @draft = desk.records
   @original = desk.records
   @replaces = desk.records
@@ -61,15 +61,15 @@ pub fn start_new(take records: Records) {
   @is_new = true
 }
 
+pub fn may_discard_edits() -> Bool {
+  question = "Discard the changes that aren't matched yet?"
+  not @has_typing or await dialog.confirm(question, accept: "Discard them", is_destructive: true)
+}
+
 action start_over(records: Records) {
   skip if running
 
-  if @has_typing {
-    question = "Discard the changes that aren't matched yet?"
-    if not await dialog.confirm(question, accept: "Discard them", is_destructive: true) { return }
-  }
-
-  start_new(records)
+  if await may_discard_edits() { start_new(records) }
 }
 
 pub view RecordsForm(on.done) {
