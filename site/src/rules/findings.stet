@@ -16,8 +16,14 @@ pub fn grounds(standing: Standing) -> Text {
   shortfalls = standing.progress
     .filter(it => it.lacking() > 0)
     .map(it => "{in_words(it.lacking())} in {goal_in_words(it.goal)}")
-  if shortfalls.is_empty() { return "The confirmed hours meet every requirement." }
-  sentence = "The confirmed hours fall short by {listed(shortfalls)}."
+  hours = if standing.progress.any(it => it.brought > 0) {
+    "With those brought forward, the confirmed hours"
+  } else {
+    "The confirmed hours"
+  }
+
+  if shortfalls.is_empty() { return "{hours} meet every requirement." }
+  sentence = "{hours} fall short by {listed(shortfalls)}."
   if standing.outlook != :short or standing.progress.any(it => it.outlook() == :short) {
     return sentence
   }

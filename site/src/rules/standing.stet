@@ -1,4 +1,5 @@
 // Where the apprentice stands against a step's requirements, and which disputes matter.
+import ./carrying { HoursByKind }
 import ./counting { adding_in_step, counting_in_groups }
 import ./decision { Decision }
 import ./disputes { Dispute, find_disputes, times_in }
@@ -15,10 +16,11 @@ part proofs/standing
 pub type Outlook = met | assured | in_doubt | short
 
 // `least` and `most` are what would be confirmed if every dispute went against her, or for her.
-// `unresolved` has only the hours that she logged.
+// `unresolved` has only the hours that she logged. `confirmed` includes those `brought` forward.
 pub data Progress {
   goal: Goal,
   required: Int,
+  brought: Int,
   confirmed: Int,
   unresolved: Int,
   least: Int,
@@ -78,22 +80,38 @@ spec fn agree_on_calls(one: [Decision], another: [Decision], disputes: [Ranked])
     and every i, ranked in disputes { ranked.urgency != :phone or one[i] == another[i] }
 }
 
-spec fn is_earned_with(answers: [Decision], ledger: Ledger, step: Step) -> Bool {
-  every goal: Goal { is_met_with(answers, ledger, step, goal) }
+spec fn is_earned_with(
+  answers: [Decision],
+  ledger: Ledger,
+  brought: HoursByKind,
+  step: Step,
+) -> Bool {
+  every goal: Goal { is_met_with(answers, ledger, brought, step, goal) }
 }
 
-spec fn is_met_with(answers: [Decision], ledger: Ledger, step: Step, goal: Goal) -> Bool {
-  ledger.decisions.sum(it => it.credit(goal)) + answers.sum(it => it.credit(goal))
+spec fn is_met_with(
+  answers: [Decision],
+  ledger: Ledger,
+  brought: HoursByKind,
+  step: Step,
+  goal: Goal,
+) -> Bool {
+  brought.toward(goal)
+      + ledger.decisions.sum(it => it.credit(goal))
+      + answers.sum(it => it.credit(goal))
     >= step.required(goal)
 }
 
-pub fn standing_of(ledger: Ledger, step: Step) -> Standing {
-  // Settled hours alone earn the raise.
-  claim (result.outlook == :met) == every goal: Goal { ledger.credit(goal) >= step.required(goal) }
+pub fn standing_of(ledger: Ledger, step: Step, brought: HoursByKind = HoursByKind {}) -> Standing {
+  // Settled hours alone earn the raise, with those that the last raise left.
+  claim (result.outlook == :met) == every goal: Goal {
+    brought.toward(goal) + ledger.credit(goal) >= step.required(goal)
+  }
+
   claim if result.outlook == :met {
     spec logbook = ledger.account(:logbook)
     logbook.pasted - logbook.unresolved - logbook.rejected + ledger.on_word_of(:timesheets)
-      >= step.required(:total)
+      >= step.required(:total) - brought.toward(:total)
   }
 
   // Every unresolved part is listed in just one dispute.
@@ -103,7 +121,7 @@ pub fn standing_of(ledger: Ledger, step: Step) -> Standing {
   claim every one: List<Decision> {
     every another: List<Decision> {
       if agree_on_calls(one, another, result.disputes) {
-        is_earned_with(one, ledger, step) == is_earned_with(another, ledger, step)
+        is_earned_with(one, ledger, brought, step) == is_earned_with(another, ledger, brought, step)
       }
     }
   }
@@ -111,14 +129,15 @@ pub fn standing_of(ledger: Ledger, step: Step) -> Standing {
   // She isn't promised a raise that a dispute could cost her, or denied one that they could bring.
   claim every answers: List<Decision> {
     if settles(answers, result.disputes) and result.outlook != :in_doubt {
-      is_earned_with(answers, ledger, step) == (result.outlook != :short)
+      is_earned_with(answers, ledger, brought, step) == (result.outlook != :short)
     }
   }
 
   // A refusal follows from the figures that she's shown.
   claim every row in result.progress {
     row.required == step.required(row.goal)
-      and row.confirmed == ledger.credit(row.goal)
+      and row.brought == brought.toward(row.goal)
+      and row.confirmed == row.brought + ledger.credit(row.goal)
       and row.unresolved == result.disputes.sum(it => logged_toward(it.dispute.parts, row.goal))
       and (row.outlook() == :short)
         == (row.confirmed + row.unresolved + result.unlogged < row.required)
@@ -136,28 +155,28 @@ pub fn standing_of(ledger: Ledger, step: Step) -> Standing {
   }
 
   proof only_confirmed_hours_count(ledger)
-  found = disputes_for(ledger, step)
-  progress = goals.map(goal => progress_toward(goal, step, ledger, found))
-  is_earned = goals.all(goal => ledger.credit(goal) >= step.required(goal))
+  found = disputes_for(ledger, brought, step)
+  progress = goals.map(goal => progress_toward(goal, step, ledger, brought, found))
+  is_earned = goals.all(goal => brought.toward(goal) + ledger.credit(goal) >= step.required(goal))
   outlook = if is_earned { Outlook.met } else { prospects(progress, found) }
   disputes = rank(found, progress, outlook)
   proof ranking_keeps_the_parts(disputes, found)
   prove every one: List<Decision> {
     every another: List<Decision> {
       if agree_on_calls(one, another, disputes) and outlook == :in_doubt {
-        is_earned_with(one, ledger, step) == is_earned_with(another, ledger, step)
+        is_earned_with(one, ledger, brought, step) == is_earned_with(another, ledger, brought, step)
       }
     }
   } by {
-    calls_decide(ledger, step, found, progress, disputes, one, another)
+    calls_decide(ledger, brought, step, found, progress, disputes, one, another)
   }
 
   prove every answers: List<Decision> {
     if settles(answers, disputes) and outlook != :in_doubt {
-      is_earned_with(answers, ledger, step) == (outlook != :short)
+      is_earned_with(answers, ledger, brought, step) == (outlook != :short)
     }
   } by {
-    outlook_holds(ledger, step, found, progress, disputes, outlook, answers)
+    outlook_holds(ledger, brought, step, found, progress, disputes, outlook, answers)
   }
 
   unlogged = unlogged_among(found)
@@ -168,7 +187,7 @@ pub fn standing_of(ledger: Ledger, step: Step) -> Standing {
       and row.confirmed <= row.least <= row.most
   } by {
     ranking_keeps_a_sum(disputes, found, it => logged_toward(it.parts, row.goal))
-    row_adds_up(row, ledger, step, found)
+    row_adds_up(row, ledger, brought, step, found)
   }
 
   Standing { outlook, progress, disputes, unlogged }
@@ -177,27 +196,34 @@ pub fn standing_of(ledger: Ledger, step: Step) -> Standing {
 // A slipped date is only a guess. Where that guess alone would put the raise out of reach, each
 // week is taken by itself, since the one that was paid and not logged may have been any kind of
 // work.
-fn disputes_for(ledger: Ledger, step: Step) -> List<Dispute> {
+fn disputes_for(ledger: Ledger, brought: HoursByKind, step: Step) -> List<Dispute> {
   claim is_permutation(result.flat_map(it => it.parts), ledger.open)
 
   guessed = find_disputes(ledger)
-  if is_within_reach(ledger, step, guessed) { return guessed }
+  if is_within_reach(ledger, brought, step, guessed) { return guessed }
   apart = find_disputes(ledger, guesses_slips: false)
-  if is_within_reach(ledger, step, apart) { apart } else { guessed }
+  if is_within_reach(ledger, brought, step, apart) { apart } else { guessed }
 }
 
-fn is_within_reach(ledger: Ledger, step: Step, found: [Dispute]) -> Bool {
-  prospects(goals.map(goal => progress_toward(goal, step, ledger, found)), found) != :short
+fn is_within_reach(ledger: Ledger, brought: HoursByKind, step: Step, found: [Dispute]) -> Bool {
+  prospects(goals.map(goal => progress_toward(goal, step, ledger, brought, found)), found) != :short
 }
 
-fn progress_toward(goal: Goal, step: Step, ledger: Ledger, found: [Dispute]) -> Progress {
-  claim result.goal == goal and is_measured(result, ledger, step, found)
+fn progress_toward(
+  goal: Goal,
+  step: Step,
+  ledger: Ledger,
+  brought: HoursByKind,
+  found: [Dispute],
+) -> Progress {
+  claim result.goal == goal and is_measured(result, ledger, brought, step, found)
 
-  confirmed = ledger.credit(goal)
+  confirmed = brought.toward(goal) + ledger.credit(goal)
   at_stake = found.map(dispute => stake_of(dispute, goal))
   Progress {
     goal,
     required: step.required(goal),
+    brought: brought.toward(goal),
     confirmed,
     unresolved: found.sum(dispute => logged_toward(dispute.parts, goal)),
     least: confirmed + at_stake.sum(stake => stake.low),

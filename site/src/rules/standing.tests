@@ -47,6 +47,21 @@ test "a dispute needs a call only if its two figures lead to different answers" 
   expect summary(lacking(8_01, 0, eight_or_six)) == (:short, [:wait])
 }
 
+test "hours brought forward count toward the finding and the calls, for their own kind alone" {
+  ledger = lacking(12_00, 0, [logged(6, :controls, 8_00), paid(12, 6_00)])
+  (kind, hours, expected) = each(
+    (Kind.controls, 3_99, (Outlook.short, Urgency.wait)),
+    (Kind.controls, 4_00, (Outlook.in_doubt, Urgency.phone)),
+    (Kind.controls, 6_00, (Outlook.assured, Urgency.close)),
+    (Kind.controls, 12_00, (Outlook.met, Urgency.wait)),
+    (Kind.alarm, 12_00, (Outlook.short, Urgency.wait)),
+  )
+
+  standing = standing_of(ledger, :third, HoursByKind.each(it => if it == kind { hours } else { 0 }))
+  expect (standing.outlook, standing.disputes[0].urgency) == expected
+  expect grounds(standing).starts_with("With those brought forward, the confirmed hours")
+}
+
 test "two small disputes that decide it together come before a large one that doesn't" {
   ledger = lacking(5_00, 0, [
     logged(6, :wiring, 12_00), logged(13, :controls, 2_00), logged(20, :controls, 3_00),

@@ -20,25 +20,44 @@ proof fn ranking_keeps_a_sum(ranked: [Ranked], found: [Dispute], value: fn(Dispu
   permutation_sum(ranked.map(it => it.dispute), found, value)
 }
 
-spec fn is_measured(progress: Progress, ledger: Ledger, step: Step, found: [Dispute]) -> Bool {
+spec fn is_measured(
+  progress: Progress,
+  ledger: Ledger,
+  brought: HoursByKind,
+  step: Step,
+  found: [Dispute],
+) -> Bool {
   goal = progress.goal
   (every dispute in found { stake_of(dispute, goal) returns _ })
     and progress.required == step.required(goal)
-    and progress.confirmed == ledger.decisions.sum(it => it.credit(goal))
+    and progress.brought == brought.toward(goal)
+    and progress.confirmed == progress.brought + ledger.decisions.sum(it => it.credit(goal))
     and progress.unresolved == found.sum(it => logged_toward(it.parts, goal))
     and progress.least == progress.confirmed + found.sum(it => stake_of(it, goal).low)
     and progress.most == progress.confirmed + found.sum(it => stake_of(it, goal).high)
 }
 
-proof fn row_adds_up(row: Progress, ledger: Ledger, step: Step, found: [Dispute]) {
-  require is_measured(row, ledger, step, found)
+proof fn row_adds_up(
+  row: Progress,
+  ledger: Ledger,
+  brought: HoursByKind,
+  step: Step,
+  found: [Dispute],
+) {
+  require is_measured(row, ledger, brought, step, found)
   claim row.most == row.confirmed + row.unresolved + found.sum(it => unlogged_in(it.parts))
   claim row.confirmed <= row.least <= row.most
 }
 
-spec fn are_measured(all: [Progress], ledger: Ledger, step: Step, found: [Dispute]) -> Bool {
+spec fn are_measured(
+  all: [Progress],
+  ledger: Ledger,
+  brought: HoursByKind,
+  step: Step,
+  found: [Dispute],
+) -> Bool {
   all.size == goals.size and every i, progress in all {
-    progress.goal == goals[i] and is_measured(progress, ledger, step, found)
+    progress.goal == goals[i] and is_measured(progress, ledger, brought, step, found)
   }
 }
 
@@ -69,13 +88,14 @@ spec fn is_weighed(ranked: Ranked, all: [Progress], outlook: Outlook) -> Bool {
 
 proof fn answers_are_in_range(
   ledger: Ledger,
+  brought: HoursByKind,
   step: Step,
   found: [Dispute],
   progress: Progress,
   disputes: [Ranked],
   answers: [Decision],
 ) {
-  require is_measured(progress, ledger, step, found) and settles(answers, disputes)
+  require is_measured(progress, ledger, brought, step, found) and settles(answers, disputes)
   require is_permutation(disputes.map(it => it.dispute), found)
 
   spec goal = progress.goal
@@ -103,6 +123,7 @@ spec fn place_of(goal: Goal) -> Int {
 
 proof fn calls_decide(
   ledger: Ledger,
+  brought: HoursByKind,
   step: Step,
   found: [Dispute],
   all: [Progress],
@@ -110,17 +131,18 @@ proof fn calls_decide(
   one: [Decision],
   another: [Decision],
 ) {
-  require are_measured(all, ledger, step, found) and agree_on_calls(one, another, disputes)
+  require are_measured(all, ledger, brought, step, found) and agree_on_calls(one, another, disputes)
   require is_permutation(disputes.map(it => it.dispute), found)
   require every ranked in disputes { is_weighed(ranked, all, :in_doubt) }
-  claim is_earned_with(one, ledger, step) == is_earned_with(another, ledger, step)
+  claim is_earned_with(one, ledger, brought, step) == is_earned_with(another, ledger, brought, step)
 
   prove every goal: Goal {
-    is_met_with(one, ledger, step, goal) == is_met_with(another, ledger, step, goal)
+    is_met_with(one, ledger, brought, step, goal)
+      == is_met_with(another, ledger, brought, step, goal)
   } by {
     spec progress = all[place_of(goal)]
-    answers_are_in_range(ledger, step, found, progress, disputes, one)
-    answers_are_in_range(ledger, step, found, progress, disputes, another)
+    answers_are_in_range(ledger, brought, step, found, progress, disputes, one)
+    answers_are_in_range(ledger, brought, step, found, progress, disputes, another)
     if progress.outlook() == :in_doubt { the_rest_are_fixed(disputes, one, another, goal) }
   }
 }
@@ -151,6 +173,7 @@ proof fn the_rest_are_fixed(disputes: [Ranked], one: [Decision], another: [Decis
 
 proof fn outlook_holds(
   ledger: Ledger,
+  brought: HoursByKind,
   step: Step,
   found: [Dispute],
   all: [Progress],
@@ -158,19 +181,19 @@ proof fn outlook_holds(
   outlook: Outlook,
   answers: [Decision],
 ) {
-  require are_measured(all, ledger, step, found) and settles(answers, disputes)
+  require are_measured(all, ledger, brought, step, found) and settles(answers, disputes)
   require is_permutation(disputes.map(it => it.dispute), found)
   require every ranked in disputes { is_weighed(ranked, all, outlook) }
   require follows_from(outlook, all, found) and outlook != :in_doubt
-  claim is_earned_with(answers, ledger, step) == (outlook != :short)
+  claim is_earned_with(answers, ledger, brought, step) == (outlook != :short)
 
   if outlook != :short {
-    prove every goal: Goal { is_met_with(answers, ledger, step, goal) } by {
-      answers_are_in_range(ledger, step, found, all[place_of(goal)], disputes, answers)
+    prove every goal: Goal { is_met_with(answers, ledger, brought, step, goal) } by {
+      answers_are_in_range(ledger, brought, step, found, all[place_of(goal)], disputes, answers)
     }
-  } else if is_earned_with(answers, ledger, step) {
+  } else if is_earned_with(answers, ledger, brought, step) {
     prove every progress in all { progress.most >= progress.required } by {
-      answers_are_in_range(ledger, step, found, progress, disputes, answers)
+      answers_are_in_range(ledger, brought, step, found, progress, disputes, answers)
     }
 
     gains_are_shared(found, disputes, answers)
