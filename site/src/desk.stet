@@ -3,6 +3,8 @@ import page
 import extra/undo { History }
 import widgets/toasts
 import ./cabinet
+import ./rules/carrying { HoursByKind }
+import ./rules/closing { terms_of }
 import ./rules/decision { Decision }
 import ./rules/drafts { relies_on_a_repeat }
 import ./rules/entries { Part }
@@ -29,6 +31,7 @@ pub live review: Review = @file?.review else Review { records: Records {}, ledge
 pub live records = @review.records
 pub live ledger = @review.ledger
 pub live standing = standing_of(@ledger, @records.step)
+pub live terms = terms_of(@ledger, @records.step, HoursByKind {}, none)
 pub live doubtful_weeks = overcredited_weeks(@ledger.decisions)
 pub live can_step_back = @history.can_undo()
 pub live can_step_forward = @history.can_redo()

@@ -1,4 +1,6 @@
 // Puts the apprentice's standing into words, for the top of the page and for the statement.
+import time { Date }
+import ./dates { long_date }
 import ./decision { Decision, Ruling }
 import ./hours { in_words, short_figure }
 import ./program { Goal, Kind, Step }
@@ -11,6 +13,8 @@ pub fn headline(outlook: Outlook, step: Step) -> Text {
     :short => "Step {step.number} is not earned."
   }
 }
+
+pub fn back_pay(earned: Date) -> Text { "The date earned, for back pay, is {long_date(earned)}." }
 
 pub fn grounds(standing: Standing) -> Text {
   shortfalls = standing.progress

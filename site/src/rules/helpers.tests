@@ -6,9 +6,11 @@ import ./entries { Entry, Part, Side, Source }
 import ./hours { Hours }
 import ./ledger { Ledger }
 import ./program { Kind }
-import ./review { Records }
+import ./review { Records, Review }
 
 pub fn july(day: Int) -> Date { days_after(Date { year: 2026, month: 6, day: 30 }, day) }
+
+pub fn june(day: Int) -> Date { july(day - 30) }
 
 pub fn logged(day: Int, kind: Kind, hours: Hours, remark: Str = "") -> Entry {
   date = july(day)
@@ -93,4 +95,8 @@ fn as_typed(date: Date) -> Text { "{date.month}/{date.day}/{date.year % 100}" }
 // She applies for Step 2, with 24 weeks that end from January 11 to June 21.
 pub fn apprentice_a() -> Records {
   full_weeks([("Conduit", 40), ("Wire", 30), ("Lighting", 20), ("Panels", 10), ("Other", 20)])
+}
+
+pub fn reviewed(records: Records) -> Review {
+  Review.of(records, Ledger([])) else panic("the records can be read")
 }

@@ -2,7 +2,7 @@
 import fields
 import extra/data_table { column }
 import ../desk
-import ../rules/findings { grounds, headline, status_of, what_remains }
+import ../rules/findings { back_pay, grounds, headline, status_of, what_remains }
 import ../rules/hours { figure, short_figure }
 import ../rules/standing { Outlook }
 
@@ -34,6 +34,7 @@ pub view Overview() {
       <p class="eyebrow">"Raise to {step.percent}% of journey rate"</p>
       <h2>{headline(desk.standing.outlook, step)}</h2>
       <p class="grounds">{grounds(desk.standing)}</p>
+      if desk.terms is some(terms) { <p class="grounds">{back_pay(terms.earned)}</p> }
       <p class="remains">{what_remains(desk.standing)}</p>
     </div>
     <div>

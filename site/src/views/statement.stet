@@ -7,7 +7,9 @@ import ../desk
 import ../rules/advice { title_of, weeks_in_words }
 import ../rules/dates { long_date }
 import ../rules/entries { Part, Side, hours_on }
-import ../rules/findings { credit_in_words, grounds, headline, ruling_in_words, what_remains }
+import ../rules/findings {
+  back_pay, credit_in_words, grounds, headline, ruling_in_words, what_remains,
+}
 import ../rules/hours { figure, in_words, short_figure }
 import ./requirements { RequirementsTable }
 
@@ -26,7 +28,9 @@ pub view Statement() {
     <h3>"1. Finding"</h3>
     <p class="finding">
       <b>{headline(desk.standing.outlook, desk.records.step)}</b>
-      " {grounds(desk.standing)} {what_remains(desk.standing)}"
+      " {grounds(desk.standing)} "
+      if desk.terms is some(terms) { "{back_pay(terms.earned)} " }
+      {what_remains(desk.standing)}
     </p>
     <h3>"2. Hours by kind of work"</h3>
     <RequirementsTable has_bars={false}/>

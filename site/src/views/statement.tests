@@ -30,7 +30,7 @@ test "three calls and three closed disputes earn the raise, and the statement sa
 
   tab.click("Statement")
   expect tab.texts(css(".finding")) == [
-    "Step 3 is earned. The confirmed hours meet every requirement. The unresolved hours are not counted, and are not needed.",
+    "Step 3 is earned. The confirmed hours meet every requirement. The date earned, for back pay, is December 13, 2026. The unresolved hours are not counted, and are not needed.",
   ]
 
   expect rows_of(tab, ".requirements")[7] == "All work | 954.00 | 900 | 58.00 | Met"
