@@ -9,6 +9,7 @@ import ./rules/dates { week_name }
 import ./rules/findings { listed }
 import ./rules/ledger { Ledger }
 import ./rules/review { Records, Review }
+import ./rules/revising { only_weeks }
 import ./sample/sample { sample_records }
 import ./views/apprentices { Apprentices }
 import ./views/docket { Docket }
@@ -28,7 +29,7 @@ table Screen | label: Str {
 
 // No handler goes around `desk.settle`, and its warning. A new paste only pairs and carries over.
 claim never uses Ledger.settle except [desk.settle, Review.of]
-claim never uses Ledger.holding except [Review.of]
+claim never uses Ledger.holding except [Review.of, only_weeks]
 
 claim before cabinet.remove(_) { dialog.confirm returned true }
 

@@ -79,7 +79,7 @@ pub fn add_apprentice(take first: Review) {
 // Returns whether the open file was changed.
 fn save_review(take next: Review) -> Bool {
   var changed = copy @file else return false
-  changed.set_review(next)
+  changed.set_review(next) catch _ { return false }
   if not cabinet.save(@open_key, changed) {
     name = changed.review.records.apprentice
     toasts.show(

@@ -30,6 +30,12 @@ pub fn Entry.kind(self) -> Kind? {
   if @source is :logged(kind) { kind } else { none }
 }
 
+// This goes by a timesheet's own date, since `week_ending` moves if a later employer's weeks end on
+// another day, and a line that has been closed has to stay so.
+pub fn Entry.is_closed(self, through: Date?) -> Bool {
+  through is some(date) and @date.day_number() <= date.day_number()
+}
+
 // Once a line is known to be work or leave, no decision rests on the text of its pay code.
 pub fn Entry.without_pay_code(self) -> Entry {
   claim Entry { ..result, remark: @remark } == self

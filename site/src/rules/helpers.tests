@@ -100,3 +100,14 @@ pub fn apprentice_a() -> Records {
 pub fn reviewed(records: Records) -> Review {
   Review.of(records, Ledger([])) else panic("the records can be read")
 }
+
+// Her records to July 26, either from the start or from June 15.
+pub fn summer(is_whole: Bool = true) -> Records {
+  first = if is_whole { apprentice_a() } else { full_weeks([("Other", 5)], first_week: 23) }
+  more = full_weeks([("Panels", 5), ("Controls", 10), ("Alarm", 10)], first_week: 24)
+  Records {
+    ..first,
+    logbook: first.logbook + more.logbook,
+    timesheets: first.timesheets + more.timesheets,
+  }
+}

@@ -56,7 +56,7 @@ pub fn hours_of(parts: [Part], index: Int) -> Int {
   parts.sum(part => if part.index == index { part.hours } else { 0 })
 }
 
-fn pasted(entries: [Entry], side: Side) -> Int {
+pub fn pasted(entries: [Entry], side: Side) -> Int {
   entries.sum(entry => if entry.side() == side { entry.hours } else { 0 })
 }
 

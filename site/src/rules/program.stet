@@ -42,6 +42,8 @@ pub table Step | number: Int | percent: Int {
   fifth        | 5           | 75
 }
 
+pub fn Step.next(self) -> Step? { Step.all.get(Int(self) + 1) }
+
 // The hours that have to be worked since the last raise. The total is more than the kinds add up
 // to, and the rest can be of any kind.
 pub fn Step.required(self, goal: Goal) -> Int { minimums(goal)[Int(self)] * 100 }

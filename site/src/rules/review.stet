@@ -1,7 +1,8 @@
 // One apprentice's application for a raise, and the coordinator's work on it.
 import json { Json }
+import time { Date }
 import ./entries { Entry, Side }
-import ./ledger { Ledger }
+import ./ledger { Account, Ledger, pasted }
 import ./linking { takes_one_word }
 import ./program { Step }
 import ./reading { read_records }
@@ -22,21 +23,45 @@ pub fn Records.text_of(self, side: Side) -> Str {
 }
 
 // A saved review's entries may have been read by the rules of an earlier version of the page.
-pub fn Records.read_as(self, saved: [Entry]) -> Bool {
+pub fn Records.read_as(self, saved: [Entry], closed_through: Date? = none) -> Bool {
   found = read_records(@logbook, @timesheets)
+  later = found.entries.filter(it => not it.is_closed(closed_through))
   found.problems.is_empty()
-    and found.entries.map(it => it.without_pay_code()) == saved.map(it => it.without_pay_code())
+    and later.map(it => it.without_pay_code()) == saved.map(it => it.without_pay_code())
 }
 
-pub data Review { records: Records, ledger: Ledger }
+// The hours of the lines that a raise has closed. Those are kept out of the ledger, so nothing can
+// pair, dispute, settle or credit them.
+pub data ClosedHours { logbook: Size = 0, timesheets: Size = 0 }
+
+pub fn ClosedHours.on(self, side: Side) -> Size {
+  if side == :logbook { @logbook } else { @timesheets }
+}
+
+pub fn ClosedHours.adding(self, lines: [Entry]) -> ClosedHours {
+  ClosedHours {
+    logbook: @logbook + pasted(lines, :logbook),
+    timesheets: @timesheets + pasted(lines, :timesheets),
+  }
+}
+
+pub data Review { records: Records, ledger: Ledger, closed: ClosedHours = ClosedHours {} }
 pub Review is Json
 
 // Returns none unless every line can be read, since the totals would leave its hours out.
-pub fn Review.of(take records: Records, earlier: Ledger) -> Review? {
-  spec pasted = read_records(old records.logbook, old records.timesheets)
-  claim (result is none) == not pasted.problems.is_empty()
+pub fn Review.of(take records: Records, earlier: Ledger, closed_through: Date? = none) -> Review? {
+  spec paste = read_records(old records.logbook, old records.timesheets)
+  claim (result is none) == not paste.problems.is_empty()
   claim if result is some(review) {
-    review.ledger.entries == pasted.entries and review.records == old records
+    review.ledger.entries == paste.entries.filter(it => not it.is_closed(closed_through))
+      and review.records == old records
+  }
+
+  // With the closed hours, each account has all that was pasted.
+  claim if result is some(review) {
+    every side: Side {
+      review.closed.on(side) + pasted(review.ledger.entries, side) == pasted(paste.entries, side)
+    }
   }
 
   claim if result is some(review) and takes_one_word(earlier.decisions) {
@@ -45,5 +70,25 @@ pub fn Review.of(take records: Records, earlier: Ledger) -> Review? {
 
   found = read_records(records.logbook, records.timesheets)
   if not found.problems.is_empty() { return none }
-  Review { records, ledger: revise(earlier, found.entries) }
+  Review {
+    records,
+    ledger: revise(earlier, found.entries.filter(it => not it.is_closed(closed_through))),
+    closed: ClosedHours {}.adding(found.entries.filter(it => it.is_closed(closed_through))),
+  }
+}
+
+// Closed hours count as rejected.
+pub fn Review.account(self, side: Side) -> Account {
+  claim result.confirmed + result.rejected + result.unresolved == result.pasted
+  claim result.confirmed >= 0 and result.rejected >= @closed.on(side) and result.unresolved >= 0
+  claim result.pasted == @closed.on(side) + pasted(@ledger.entries, side)
+  claim result.confirmed == @ledger.account(side).confirmed
+  claim result.unresolved == @ledger.account(side).unresolved
+
+  later = @ledger.account(side)
+  Account {
+    ..later,
+    pasted: later.pasted + @closed.on(side),
+    rejected: later.rejected + @closed.on(side),
+  }
 }

@@ -53,6 +53,20 @@ pub fn revise(earlier: Ledger, all: List<Entry>) -> Ledger {
   ledger
 }
 
+// Just these weeks of a ledger, as he left them.
+pub fn only_weeks(ledger: Ledger, weeks: [Date]) -> Ledger {
+  spec kept = ledger.decisions.filter(it => it.parts.all(part => weeks.has(part.entry.week_ending)))
+  claim result.entries == ledger.entries.filter(it => weeks.has(it.week_ending))
+  claim if takes_one_word(ledger.decisions) { takes_one_word(result.decisions) }
+  claim kept.size == result.decisions.size
+    and every i, decision in kept { is_same_decision(decision, result.decisions[i]) }
+  claim every part in ledger.open {
+    if weeks.has(part.entry.week_ending) { result.open.any(it => is_alike(part, it)) }
+  }
+
+  carry_over(ledger, ledger.entries.filter(it => weeks.has(it.week_ending)), weeks)
+}
+
 fn unchanged_weeks(before: [Entry], after: [Entry]) -> List<Date> {
   claim every week in result { is_unchanged(week, before, after) }
   claim every entry in before + after {

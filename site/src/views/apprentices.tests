@@ -15,7 +15,8 @@ fn saved_sample() -> Text {
   var review = sample_review()
   parts = review.ledger.open.filter(it => it.entry.week_ending == july(5))
   review.ledger.settle(parts, Verdict { ruling: :rejected, note: "A holiday." })
-  json.encode(review)
+  (older_fields, _) = json.encode(review).cut_text(`,"closed":`)
+  "{older_fields}}"
 }
 
 test "the saved review is the first file, and a second is added, kept apart and removed" {
