@@ -13,6 +13,7 @@ import ./rules/revising { only_weeks }
 import ./sample/sample { sample_records }
 import ./views/apprentices { Apprentices }
 import ./views/docket { Docket }
+import ./views/granting { Completed }
 import ./views/lists { Lists }
 import ./views/pasting { RecordsForm }
 import ./views/requirements { Overview }
@@ -20,22 +21,24 @@ import ./views/settling { SettleDialog }
 import ./views/splitting { SplitDialog }
 import ./views/statement { Statement }
 
-table Screen | label: Str {
+table Screen  | label: Str {
   apprentices | "Apprentices"
-  records    | "Records"
-  reconcile  | "Reconcile"
-  statement  | "Statement"
+  records     | "Records"
+  reconcile   | "Reconcile"
+  statement   | "Statement"
 }
 
 // No handler goes around `desk.settle`, and its warning. A new paste only pairs and carries over.
 claim never uses Ledger.settle except [desk.settle, Review.of]
 claim never uses Ledger.holding except [Review.of, only_weeks]
 
+// He's asked before a file is removed, or a raise is granted.
 claim before cabinet.remove(_) { dialog.confirm returned true }
+claim before desk.grant(_) { dialog.confirm returned true }
 
 var screen = Screen.reconcile
 
-live screens: List<Screen> = if desk.file is none { [:apprentices, :records] } else { Screen.all }
+live screens: List<Screen> = if not desk.is_open { [:apprentices, :records] } else { Screen.all }
 live shown = if @screens.has(@screen) { @screen } else { :apprentices }
 
 view Page() {
@@ -79,6 +82,7 @@ view Page() {
         match @shown {
           :apprentices => <Apprentices on.open={@screen = :reconcile} on.add={@screen = :records}/>
           :records => <RecordsForm on.done={@screen = :reconcile}/>
+          :reconcile if desk.is_complete => <Completed/>
           :reconcile => {
             <Overview/>
             <Docket/>
@@ -100,7 +104,7 @@ view Masthead() {
   <header class="masthead">
     <hgroup>
       <p class="eyebrow">"Apprentice Hours Reconciliation"</p>
-      if desk.file is none {
+      if not desk.is_open {
         <h1>"No file is open"</h1>
       } else {
         <h1>{desk.records.apprentice}</h1>

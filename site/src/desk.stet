@@ -1,10 +1,10 @@
 // The file that's open on the coordinator's desk. Other files change it only by the functions here.
 import page
+import time { Date }
 import extra/undo { History }
 import widgets/toasts
 import ./cabinet
-import ./rules/carrying { HoursByKind }
-import ./rules/closing { terms_of }
+import ./rules/closing { is_by }
 import ./rules/decision { Decision }
 import ./rules/drafts { relies_on_a_repeat }
 import ./rules/entries { Part }
@@ -12,7 +12,6 @@ import ./rules/files { ApprenticeFile }
 import ./rules/ledger { Ledger }
 import ./rules/linking { overcredited_weeks, weeks_a_year_out }
 import ./rules/review { Records, Review }
-import ./rules/standing { standing_of }
 import ./warnings
 
 // If its file is removed, the desk stays empty, so that nothing meant for her lands on someone
@@ -26,12 +25,27 @@ var history = History<Review>.new(max_steps: 100)
 // The open parts that are ticked in the two lists.
 pub var picked = List<Part>()
 
-pub live file = cabinet.file_at(@open_key)
-pub live review: Review = @file?.review else Review { records: Records {}, ledger: Ledger([]) }
+live found = cabinet.file_at(@open_key)
+pub live is_open = @found is not none
+
+// On an empty desk, it's a blank one.
+pub live file: ApprenticeFile =
+  @found else ApprenticeFile(Review { records: Records {}, ledger: Ledger([]) })
+
+pub live review = @file.review
 pub live records = @review.records
 pub live ledger = @review.ledger
-pub live standing = standing_of(@ledger, @records.step)
-pub live terms = terms_of(@ledger, @records.step, HoursByKind {}, none)
+pub live grants = @file.grants
+pub live closed_through = @file.closed_through()
+pub live is_complete = @file.is_complete()
+pub live standing = @file.standing()
+pub live terms = @file.terms()
+pub live hindrance = if @terms is some(due) { @file.hindrance(due) } else { none }
+
+pub live in_the_way = @standing.disputes.filter(it => {
+  @terms is some(due) and it.dispute.parts.any(part => is_by(part, due.closed))
+})
+
 pub live doubtful_weeks = overcredited_weeks(@ledger.decisions)
 pub live can_step_back = @history.can_undo()
 pub live can_step_forward = @history.can_redo()
@@ -39,7 +53,7 @@ pub live is_save_unreadable = @open_key == cabinet.first_key and cabinet.is_old_
 
 // This stays the same from one decision to the next, so the records aren't read again for each.
 live saved_entries = @ledger.entries
-pub live is_save_misread = not @records.read_as(@saved_entries)
+pub live is_save_misread = not @records.read_as(@saved_entries, closed_through: @closed_through)
 pub live spans_years = Set.of(@saved_entries.map(it => it.date.year)).size > 1
 
 // A reload returns to this tab's file, and a new tab starts on the one that was opened last.
@@ -60,13 +74,13 @@ pub fn open(key: Str) {
 
 // After another tab has changed this file, a step back here would erase its work.
 task hear_other_tabs {
-  restart on @file
+  restart on @found
 
-  if @file != @left_as { start_afresh() }
+  if @found != @left_as { start_afresh() }
 }
 
 fn start_afresh() {
-  @left_as = @file
+  @left_as = @found
   @history.clear()
   clear_picks()
 }
@@ -76,10 +90,9 @@ pub fn add_apprentice(take first: Review) {
   if cabinet.save(key, ApprenticeFile(first)) { open(key) }
 }
 
-// Returns whether the open file was changed.
-fn save_review(take next: Review) -> Bool {
-  var changed = copy @file else return false
-  changed.set_review(next) catch _ { return false }
+// These two return whether the open file was changed.
+fn save(take changed: ApprenticeFile) -> Bool {
+  if not @is_open { return false }
   if not cabinet.save(@open_key, changed) {
     name = changed.review.records.apprentice
     toasts.show(
@@ -91,6 +104,19 @@ fn save_review(take next: Review) -> Bool {
 
   @left_as = changed
   true
+}
+
+fn save_review(take next: Review) -> Bool {
+  var changed = copy @file
+  changed.set_review(next) catch _ { return false }
+  save(changed)
+}
+
+// Undo stops here, since a grant is taken back only after a question.
+pub fn grant(today: Date) {
+  var changed = copy @file
+  changed.grant(today)
+  if save(changed) { start_afresh() }
 }
 
 fn change<E>(make_change: pure fn(edit Review) fails E) fails E {

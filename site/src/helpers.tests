@@ -50,6 +50,21 @@ pub fn add_apprentice(tab: BrowserTab, records: Records) {
   tab.click("Match the records")
 }
 
+pub fn open_with(records: Records) -> BrowserTab {
+  tab = open_tab("/")
+  add_apprentice(tab, records)
+  tab
+}
+
+pub fn grant(tab: BrowserTab) {
+  for target in ["Grant the raise", "Grant it"] { tab.click(target) }
+}
+
+pub fn match_records(tab: BrowserTab, records: Records) {
+  replace_records(tab, records.logbook, records.timesheets)
+  tab.click("Match the records")
+}
+
 // Goes to the list of apprentices, and reads it without its buttons and its badge.
 pub fn caseload(tab: BrowserTab) -> List<Text> {
   tab.click("Apprentices")

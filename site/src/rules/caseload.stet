@@ -2,20 +2,20 @@
 import unicode
 import ./files { ApprenticeFile }
 import ./program { Step }
-import ./standing { Outlook, standing_of }
+import ./standing { Outlook }
 
 pub data Listing { key: Text, name: Text, employer: Text, step: Step, finding: Text, calls: Int }
 
 pub fn listing_of(key: Str, file: ApprenticeFile) -> Listing {
   records = file.review.records
-  standing = standing_of(file.review.ledger, records.step)
+  standing = file.standing()
   Listing {
     key,
     name: records.apprentice,
     employer: records.employer,
     step: records.step,
-    finding: in_brief(standing.outlook),
-    calls: standing.with_urgency(:phone).size,
+    finding: if file.is_complete() { "Complete" } else { in_brief(standing.outlook) },
+    calls: if file.is_complete() { 0 } else { standing.with_urgency(:phone).size },
   }
 }
 

@@ -1,6 +1,5 @@
 import ./decision { Verdict }
 import ./helpers { accept, apprentice_a, june, reviewed }
-import ./review { Records }
 
 fn terms_for(ledger: Ledger) -> Terms? { terms_of(ledger, :second, HoursByKind {}, none) }
 

@@ -71,7 +71,8 @@ pub fn Grant.closed_weeks(self) -> Ledger { only_weeks(@before.ledger, @weeks(ar
 // Her review as this grant leaves it.
 pub fn Grant.after(self) -> Review {
   claim result.records == Records { ..@before.records, step: @next_step() }
-  claim result.ledger.entries == @before.ledger.entries.filter(it => not it.is_closed(@terms.closed))
+  claim result.ledger.entries
+    == @before.ledger.entries.filter(it => not it.is_closed(@terms.closed))
 
   // Each hour that was confirmed is credited either to this raise or toward the next.
   claim every kind: Kind {

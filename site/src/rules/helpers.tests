@@ -84,7 +84,9 @@ pub fn full_weeks(runs: [(Str, Int)], first_week: Int = 0) -> Records {
   for at, kind in runs.flat_map(((kind, days)) => List.filled(days, "{kind}")) {
     day = days_after(monday, at / 5 * 7 + at % 5)
     records.logbook += "{as_typed(day)}, {kind}, 8\n"
-    if at % 5 == 0 { records.timesheets += "{as_typed(days_after(day, 6))}, Mercy, 40\n" }
+    if at % 5 == 0 {
+      records.timesheets += "{as_typed(days_after(day, 6))}, Mercy, 40\n"
+    }
   }
 
   records
@@ -110,4 +112,24 @@ pub fn summer(is_whole: Bool = true) -> Records {
     logbook: first.logbook + more.logbook,
     timesheets: first.timesheets + more.timesheets,
   }
+}
+
+// Her records with one day misdated, or with the week ending January 11 paid at 32.
+pub fn misdated(day: Str, as_day: Str) -> Records {
+  Records { ..apprentice_a(), logbook: apprentice_a().logbook.replace(day, as_day) }
+}
+
+pub fn underpaid(records: Records) -> Records {
+  Records {
+    ..records,
+    timesheets: records.timesheets.replace("1/11/26, Mercy, 40", "1/11/26, Mercy, 32"),
+  }
+}
+
+pub fn for_step_five() -> Records {
+  runs = [
+    ("Conduit", 15), ("Wire", 15), ("Lighting", 10), ("Panels", 25), ("Controls", 25),
+    ("Alarm", 30),
+  ]
+  Records { ..full_weeks(runs), step: :fifth }
 }

@@ -31,7 +31,14 @@ pub view Docket() {
     >
       "Their hours are needed, but either figure will do."
     </Routine>
-    <Routine class="can-wait" title="These can wait" disputes={desk.standing.with_urgency(:wait)}>
+    <Routine class="to-grant" title="Settle these to grant the raise" disputes={desk.in_the_way}>
+      "They're in the weeks that it would close."
+    </Routine>
+    <Routine
+      class="can-wait"
+      title="These can wait"
+      disputes={desk.standing.with_urgency(:wait).filter(it => not desk.in_the_way.has(it))}
+    >
       "They don't change the outcome."
     </Routine>
   </div>

@@ -51,6 +51,7 @@
 .account dl div { display: flex; flex-direction: column-reverse; text-align: end }
 .account dt { margin: 0; font-size: 0.72rem; font-weight: 400; color: var(--muted-foreground) }
 .account dd { margin: 0; font-weight: 700 }
+.account .closed { flex-basis: 100%; font-size: 0.8rem; color: var(--muted-foreground) }
 .account div + div dt { margin-inline-start: 0.5rem }
 
 .account div + div dd::before {

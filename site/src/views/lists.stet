@@ -2,7 +2,7 @@
 import time { Date }
 import ../desk
 import ../rules/advice { suggestion, title_of, weeks_in_words }
-import ../rules/dates { week_name }
+import ../rules/dates { long_date, week_name }
 import ../rules/decision { Decision }
 import ../rules/disputes { Dispute }
 import ../rules/entries { Side, hours_on, on_side }
@@ -41,7 +41,11 @@ pub view Lists() {
     <ol class="matches" tabindex="-1">
       for found in shown key found.parts()[0] { <MatchRow found={found}/> }
     </ol>
-    if shown.is_empty() { <p class="empty">"The two records agree in every week."</p> }
+    if @all.is_empty() {
+      <p class="empty">"Nothing has been pasted since her last raise."</p>
+    } else if shown.is_empty() {
+      <p class="empty">"The two records agree in every week."</p>
+    }
   </section>
   <PickBar/>
 }
@@ -73,7 +77,7 @@ pub action go_to_week(week: Date) {
 }
 
 view Account(side: Side) {
-  account = desk.ledger.account(side)
+  account = desk.review.account(side)
 
   <div class="account">
     <h3>{side.label}</h3>
@@ -83,6 +87,11 @@ view Account(side: Side) {
       <div><dt>"rejected"</dt><dd>{figure(account.rejected)}</dd></div>
       <div><dt>"unresolved"</dt><dd>{figure(account.unresolved)}</dd></div>
     </dl>
+    if desk.closed_through is some(date) {
+      <p class="closed">
+        "{figure(desk.review.closed.on(side))} of the rejected hours are closed, through {long_date(date)}."
+      </p>
+    }
   </div>
 }
 

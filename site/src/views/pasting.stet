@@ -5,6 +5,7 @@ import widgets/dialog
 import widgets/toasts
 import ../cabinet
 import ../desk
+import ../rules/dates { long_date }
 import ../rules/entries { Side }
 import ../rules/hours { in_words }
 import ../rules/ledger { Ledger }
@@ -27,18 +28,36 @@ var replaces: Records = desk.records
 pub var is_new = false
 
 // A new review adds an apprentice. So do edits to a file that another tab has since removed.
-live adds_apprentice = @is_new or desk.file is none
+live adds_apprentice = @is_new or not desk.is_open
 
 live has_typing = @draft != @original
 pub live is_edited = @is_new or @has_typing
 
 live found = read_records(@draft.logbook, @draft.timesheets)
-live proposed = Review.of(@draft, if @adds_apprentice { Ledger([]) } else { desk.ledger })
+
+live proposed = if @adds_apprentice {
+  Review.of(@draft, Ledger([]))
+} else {
+  desk.file.review_of(@draft)
+}
+
+live closed_through = if @adds_apprentice { none } else { desk.closed_through }
+live is_complete = not @adds_apprentice and desk.is_complete
 
 task follow_the_desk {
   restart on desk.records
 
   if not @is_edited { discard_edits() }
+}
+
+// Edits that are under way follow her to the step that a grant or a withdrawal leaves her on.
+task follow_the_raises {
+  restart on desk.grants.size
+
+  if @adds_apprentice { return }
+  @draft.step = desk.records.step
+  @original.step = desk.records.step
+  @replaces.step = desk.records.step
 }
 
 task guard_the_draft {
@@ -96,18 +115,27 @@ pub view RecordsForm(on.done) {
       <button type="button" on.click={start_over(Records {})}>"Start a new review"</button>
       <button type="button" on.click={start_over(sample_records)}>"Load the sample"</button>
     </header>
-    <Particulars/>
-    <div class="boxes">
-      <PasteBox side={:logbook} text={edit @draft.logbook}/>
-      <PasteBox side={:timesheets} text={edit @draft.timesheets}/>
-    </div>
-    <p class="muted">
-      "Copy the rows from a spreadsheet, or separate them with commas. Nothing leaves this browser. "
-      "The kinds of work are: {Kind.all.map(kind => kind.label).join(", ")}. "
-      "One word will do, such as “conduit” or “motors”."
-    </p>
+    if not @is_complete { <Fields/> }
     <Footer/>
   </form>
+}
+
+view Fields() {
+  <Particulars/>
+  if @closed_through is some(date) {
+    <p>
+      "Her records are closed through {long_date(date)}. Paste them whole, or all that's dated after that."
+    </p>
+  }
+  <div class="boxes">
+    <PasteBox side={:logbook} text={edit @draft.logbook}/>
+    <PasteBox side={:timesheets} text={edit @draft.timesheets}/>
+  </div>
+  <p class="muted">
+    "Copy the rows from a spreadsheet, or separate them with commas. Nothing leaves this browser. "
+    "The kinds of work are: {Kind.all.map(kind => kind.label).join(", ")}. "
+    "One word will do, such as “conduit” or “motors”."
+  </p>
 }
 
 view Particulars() {
@@ -117,7 +145,7 @@ view Particulars() {
     <label>"Training coordinator"<input value={edit @draft.coordinator}/></label>
     <label>
       "Applying for"
-      <select value={edit @draft.step}>
+      <select value={edit @draft.step} disabled={@closed_through is not none}>
         for step in Step.all { <option value={step.name}>"Step {step.number}"</option> }
       </select>
     </label>
@@ -205,7 +233,9 @@ fn go_to_line(side: Side, line: Int) {
   Window.place_caret("pasted-{side.name}", lines[..min(line, lines.size)].join("\n"))
 }
 
-live obstacle: Text? = if not @found.problems.is_empty() {
+live obstacle: Text? = if @is_complete {
+  "Her file is complete, and takes no more records."
+} else if not @found.problems.is_empty() {
   "Correct the lines listed above, so that no hours are left out."
 } else if @found.entries.is_empty() {
   "Paste some entries first."

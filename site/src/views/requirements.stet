@@ -5,9 +5,12 @@ import ../desk
 import ../rules/findings { back_pay, grounds, headline, status_of, what_remains }
 import ../rules/hours { figure, short_figure }
 import ../rules/standing { Outlook }
+import ./granting { GrantOffer }
 
 data Line {
   work: Text,
+  brought: Int,
+  credited: Int,
   confirmed: Int,
   unresolved: Int,
   required: Int,
@@ -19,6 +22,8 @@ Line is fields.Fields
 
 live lines = desk.standing.progress.map(it => Line {
   work: it.goal.label(),
+  brought: it.brought,
+  credited: it.confirmed - it.brought,
   confirmed: it.confirmed,
   unresolved: it.unresolved,
   required: it.required,
@@ -36,6 +41,7 @@ pub view Overview() {
       <p class="grounds">{grounds(desk.standing)}</p>
       if desk.terms is some(terms) { <p class="grounds">{back_pay(terms.earned)}</p> }
       <p class="remains">{what_remains(desk.standing)}</p>
+      <GrantOffer/>
     </div>
     <div>
       <RequirementsTable has_bars={true}/>
@@ -49,6 +55,7 @@ pub view Overview() {
 }
 
 pub view RequirementsTable(has_bars: Bool) {
+  live is_first = desk.grants.is_empty()
   live columns = [
     column("work", "Kind of work", sortable: false),
     column(
@@ -58,7 +65,20 @@ pub view RequirementsTable(has_bars: Bool) {
       cell_class: "bar-cell wide-only",
       has_data: false,
     ),
-    column("confirmed", "Confirmed", sortable: false, cell_class: "wide-only"),
+    column(
+      "brought",
+      "Brought forward",
+      sortable: false,
+      hidden: @is_first,
+      cell_class: "wide-only",
+    ),
+    column("credited", "Confirmed", sortable: false, hidden: @is_first, cell_class: "wide-only"),
+    column(
+      "confirmed",
+      if @is_first { "Confirmed" } else { "In all" },
+      sortable: false,
+      cell_class: "wide-only",
+    ),
     column("required", "Required", sortable: false, cell_class: "wide-only"),
     column("unresolved", "Unresolved", sortable: false, cell_class: "wide-only"),
     column("status", "Standing", sortable: false, cell_class: "card-top"),
@@ -70,6 +90,8 @@ pub view RequirementsTable(has_bars: Bool) {
     view cell(line, field) {
       match field {
         "bar" => if line.required > 0 { <Bar line={line}/> }
+        "brought" => "{figure(line.brought)}"
+        "credited" => "{figure(line.credited)}"
         "confirmed" => <b>{figure(line.confirmed)}</b>
         "required" => "{short_figure(line.required)}"
         "unresolved" => <span class="muted">{figure(line.unresolved)}</span>
@@ -89,6 +111,7 @@ view Work(line: Line, has_bar: Bool) {
     if has_bar { <Bar line={line}/> }
     "{short_figure(line.confirmed)}"
     if line.required > 0 { " of {short_figure(line.required)}" }
+    if line.brought > 0 { ", with {short_figure(line.brought)} brought forward" }
     ", {short_figure(line.unresolved)} unresolved"
   </span>
 }

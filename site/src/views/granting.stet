@@ -1,0 +1,70 @@
+// Granting a raise that's earned.
+import locale
+import widgets/dialog
+import widgets/toasts
+import ../desk
+import ../rules/advice { title_of, weeks_in_words }
+import ../rules/closing { Terms }
+import ../rules/dates { long_date }
+import ../rules/files { ApprenticeFile }
+import ../rules/findings { back_pay }
+
+pub view GrantOffer() {
+  terms = desk.terms else return
+
+  <div class="offer">
+    <button class="primary" disabled={desk.hindrance is not none} on.click={ask_to_grant(terms)}>
+      "Grant the raise"
+    </button>
+    match desk.hindrance {
+      some(:unresolved) => {
+        <p>"It can't be granted until everything through {long_date(terms.closed)} is settled:"</p>
+        <ul>
+          for ranked in desk.in_the_way key ranked.dispute.parts[0] {
+            dispute = ranked.dispute
+            <li>"{weeks_in_words(dispute.parts, desk.spans_years)}: {title_of(dispute.reason)}"</li>
+          }
+        </ul>
+      }
+      some(:credited_twice) => <p>"It can't be granted while hours may be credited twice."</p>
+      some(:misread) => <p>"It can't be granted until the records are matched again."</p>
+      some(:not_earned) | none => {}
+    }
+  </div>
+}
+
+action ask_to_grant(terms: Terms) {
+  skip if running
+
+  asked_about = copy desk.file
+  step = desk.records.step
+  reason = if terms.closed == terms.earned {
+    ""
+  } else {
+    " The records close later than that, since a decision has entries on both sides of it."
+  }
+
+  is_sure = await dialog.confirm(
+    "Grant Step {step.number}, and close her records through {long_date(terms.closed)}?",
+    detail: "{back_pay(terms.earned)}{reason} Nothing more can be credited in the closed weeks.",
+    accept: "Grant it",
+  )
+  if not is_sure or not is_unchanged(asked_about) { return }
+
+  desk.grant(locale.local_date(Clock.now()) else panic("a browser knows its own time zone"))
+  toasts.show("Step {step.number} is granted.", kind: :success)
+}
+
+// His answer was about the file as it was when he was asked.
+fn is_unchanged(asked_about: ApprenticeFile) -> Bool {
+  if desk.file == asked_about { return true }
+  toasts.show("Her file was changed in another tab, so nothing was done.", kind: :error)
+  false
+}
+
+pub view Completed() {
+  <section class="completed">
+    <h2>"Her file is complete."</h2>
+    <p>"Step 5 is granted, and there are no more steps. Her statements are under Statement."</p>
+  </section>
+}
