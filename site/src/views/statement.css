@@ -1,5 +1,15 @@
 .print-bar, .statement { max-width: 52rem; margin-inline: auto }
-.print-bar { display: flex; justify-content: end; margin-block: 0.5rem 0.75rem }
+.print-bar {
+  display: flex;
+  flex-wrap: wrap;
+  justify-content: end;
+  gap: 0.5rem;
+  margin-block: 0.5rem 0.75rem;
+}
+
+.raises { display: flex; flex-basis: 100%; flex-wrap: wrap; gap: 0.4rem; margin: 0; padding: 0 }
+.raises li { margin: 0; list-style: none }
+.raises [aria-pressed=true] { border-color: var(--ink); background: var(--ink-tint); font-weight: 700 }
 
 .statement {
   padding: clamp(1rem, 6vw, 4rem);
@@ -20,7 +30,7 @@ h3 { margin: 1.4rem 0 0.4rem; font-size: 1.1rem; break-after: avoid }
 dt, dd { margin: 0; font: inherit }
 dt { color: #555 }
 
-.sources { margin-top: 0.6rem }
+.sources, .closed { margin-top: 0.6rem }
 ol { margin: 0; padding-inline-start: 1.6rem; list-style: lower-alpha }
 li { margin-top: 0.4rem; break-inside: avoid }
 

@@ -2,29 +2,59 @@
 import fields
 import icons { Icon }
 import locale
+import time { Date }
 import extra/data_table { column }
 import ../desk
 import ../rules/advice { title_of, weeks_in_words }
-import ../rules/dates { long_date }
+import ../rules/dates { date_with_year, long_date }
 import ../rules/entries { Part, Side, hours_on }
 import ../rules/findings {
   back_pay, credit_in_words, grounds, headline, ruling_in_words, what_remains,
 }
+import ../rules/grants { Grant }
 import ../rules/hours { figure, in_words, short_figure }
+import ../rules/ledger { Ledger }
+import ../rules/program { Step, goals }
+import ../rules/review { ClosedHours, Review }
 import ./requirements { RequirementsTable }
 
 pub view Statement() {
+  // The raise whose statement is shown, if it isn't the one that's under review.
+  var chosen: Step? = none
+  live grant = desk.grants.first_where(it => it.step() == @chosen)
+    else if desk.is_complete { desk.grants.last() } else { none }
+
   <div class="print-bar">
+    if not desk.grants.is_empty() {
+      <ul class="raises" aria-label="Her statements">
+        for it in desk.grants key it.step() {
+          <li>
+            <button aria-pressed={it.step() == @grant?.step()} on.click={@chosen = it.step()}>
+              "Step {it.step().number}, granted {date_with_year(it.granted)}"
+            </button>
+          </li>
+        }
+        if not desk.is_complete {
+          <li>
+            <button aria-pressed={@grant is none} on.click={@chosen = none}>
+              "Step {desk.records.step.number}, under review"
+            </button>
+          </li>
+        }
+      </ul>
+    }
     <button class="primary" on.click={Window.print()}>
       <Icon name={icons.printer}/>"Print or save as PDF"
     </button>
   </div>
-  <article class="statement light">
-    <header>
-      <p class="eyebrow">"Three Rivers Electrical Apprenticeship Program"</p>
-      <h2>"Statement of On-the-Job Hours"</h2>
-    </header>
-    <Particulars/>
+  if @grant is some(shown) { <Granted grant={shown}/> } else { <UnderReview/> }
+}
+
+view UnderReview() {
+  var today = locale.local_date(Clock.now())
+  dates = [("Last raise closed", desk.closed_through), ("Issued", @today)]
+
+  <Sheet review={desk.review} dates={dates.filter_map(((label, date)) => ("{label}", try date))}>
     <h3>"1. Finding"</h3>
     <p class="finding">
       <b>{headline(desk.standing.outlook, desk.records.step)}</b>
@@ -35,42 +65,108 @@ pub view Statement() {
     <h3>"2. Hours by kind of work"</h3>
     <RequirementsTable has_bars={false}/>
     <h3>"3. Account of the two records"</h3>
-    <Accounts/>
+    <Accounts review={desk.review}/>
     <h3>"4. Decisions of the coordinator"</h3>
-    <Decisions/>
+    <Decisions ledger={desk.ledger}/>
     <h3>"5. Unresolved hours, which are not counted"</h3>
     <Unresolved/>
+  </Sheet>
+}
+
+// This reads nothing but the grant, so no later work can change it.
+view Granted(grant: Grant) {
+  live review = Review {
+    records: grant.before.records,
+    ledger: grant.closed_weeks(),
+    closed: ClosedHours {},
+  }
+
+  dates: List<(Text, Date)> = [
+    ("Earned", grant.terms.earned),
+    ("Closed through", grant.terms.closed),
+    ("Granted", grant.granted),
+  ]
+
+  <Sheet review={@review} dates={dates}>
+    <h3>"1. Finding"</h3>
+    <p class="finding">
+      <b>"Step {grant.step().number} is granted."</b>
+      " {back_pay(grant.terms.earned)} The raise uses {in_words(grant.used.toward(:total))}, and "
+      "leaves {in_words(grant.carried.toward(:total))} to carry forward."
+    </p>
+    <h3>"2. Hours by kind of work"</h3>
+    <Shares grant={grant}/>
+    <h3>"3. Account of the two records, for the weeks that this raise closed"</h3>
+    <Accounts review={@review}/>
+    <h3>"4. Decisions of the coordinator"</h3>
+    <Decisions ledger={@review.ledger}/>
+  </Sheet>
+}
+
+view Sheet(review: Review, dates: List<(Text, Date)>, children: view()) {
+  <article class="statement light">
+    <header>
+      <p class="eyebrow">"Three Rivers Electrical Apprenticeship Program"</p>
+      <h2>"Statement of On-the-Job Hours"</h2>
+    </header>
+    <Particulars review={review} dates={dates}/>
+    children()
     <footer>
-      <p>"Training coordinator"<b>{desk.records.coordinator}</b></p>
-      <p>"Apprentice"<b>{desk.records.apprentice}</b></p>
+      <p>"Training coordinator"<b>{review.records.coordinator}</b></p>
+      <p>"Apprentice"<b>{review.records.apprentice}</b></p>
     </footer>
   </article>
 }
 
-view Particulars() {
-  var today = locale.local_date(Clock.now())
-  step = desk.records.step
+view Particulars(review: Review, dates: List<(Text, Date)>) {
+  step = review.records.step
+  entries = review.ledger.entries
 
   <dl class="particulars">
-    <div><dt>"Apprentice"</dt><dd>{desk.records.apprentice}</dd></div>
-    <div><dt>"Employer"</dt><dd>{desk.records.employer}</dd></div>
+    <div><dt>"Apprentice"</dt><dd>{review.records.apprentice}</dd></div>
+    <div><dt>"Employer"</dt><dd>{review.records.employer}</dd></div>
     <div>
       <dt>"Applying for"</dt><dd>"Step {step.number}, at {step.percent}% of journey rate"</dd>
     </div>
-    if desk.ledger.entries.first() is some(first) and desk.ledger.entries.last() is some(last) {
+    if entries.first() is some(first) and entries.last() is some(last) {
       <div>
         <dt>"Records dated"</dt><dd>"{long_date(first.date)} to {long_date(last.date)}"</dd>
       </div>
     }
-    if @today is some(date) { <div><dt>"Issued"</dt><dd>{long_date(date)}</dd></div> }
+    for (label, date) in dates key label { <div><dt>{label}</dt><dd>{long_date(date)}</dd></div> }
   </dl>
+}
+
+data Share { work: Text, brought: Text, credited: Text, used: Text, carried: Text }
+Share is fields.Fields
+
+view Shares(grant: Grant) {
+  live columns = [
+    column("work", "Kind of work", sortable: false),
+    column("brought", "Brought forward", sortable: false, numeric: true),
+    column("credited", "Credited", sortable: false, numeric: true),
+    column("used", "Used", sortable: false, numeric: true),
+    column("carried", "Carried forward", sortable: false, numeric: true),
+  ]
+
+  live shares = goals.map(goal => Share {
+    work: goal.label(),
+    brought: figure(grant.brought.toward(goal)),
+    credited: figure(grant.credited.toward(goal)),
+    used: figure(grant.used.toward(goal)),
+    carried: figure(grant.carried.toward(goal)),
+  })
+
+  live table = data_table.table(@shares, share => share.work, @columns)
+
+  <data_table.Table table={@table} label="Hours by kind of work" class="shares totaled"/>
 }
 
 data Line { record: Text, confirmed: Text, rejected: Text, unresolved: Text, submitted: Text }
 Line is fields.Fields
 
-fn line_for(side: Side) -> Line {
-  account = desk.ledger.account(side)
+fn line_for(review: Review, side: Side) -> Line {
+  account = review.account(side)
   Line {
     record: side.label,
     confirmed: figure(account.confirmed),
@@ -80,7 +176,7 @@ fn line_for(side: Side) -> Line {
   }
 }
 
-view Accounts() {
+view Accounts(review: Review) {
   live columns = [
     column("record", "Record", sortable: false),
     column("confirmed", "Confirmed", sortable: false, numeric: true),
@@ -89,12 +185,19 @@ view Accounts() {
     column("submitted", "Submitted", sortable: false, numeric: true),
   ]
 
-  live table = data_table.table(Side.all.map(side => line_for(side)), line => line.record, @columns)
-  credited = desk.ledger.credit(:total)
+  live table =
+    data_table.table(Side.all.map(side => line_for(review, side)), line => line.record, @columns)
+  credited = review.ledger.credit(:total)
   (by_logbook, by_timesheets) =
-    (desk.ledger.on_word_of(:logbook), desk.ledger.on_word_of(:timesheets))
+    (review.ledger.on_word_of(:logbook), review.ledger.on_word_of(:timesheets))
 
   <data_table.Table table={@table} label="Account of the two records" class="two-records"/>
+  if review.closed != ClosedHours {} {
+    <p class="closed">
+      "Of the rejected hours, {short_figure(review.closed.logbook)} in the logbook and "
+      "{short_figure(review.closed.timesheets)} in the timesheets are closed by an earlier raise."
+    </p>
+  }
   <p class="sources">
     "Of the {in_words(credited)} credited, both records show "
     "{short_figure(credited - by_logbook - by_timesheets)}, the logbook alone "
@@ -102,8 +205,8 @@ view Accounts() {
   </p>
 }
 
-view Decisions() {
-  made = desk.ledger.decided_by_hand().sorted_by(it => it.parts[0].index)
+view Decisions(ledger: Ledger) {
+  made = ledger.decided_by_hand().sorted_by(it => it.parts[0].index)
 
   <p>"Entries that agreed exactly were paired, and needed no decision."</p>
   <ol class="decisions">

@@ -1,9 +1,12 @@
-import test_tabs { css, open_tab }
+import test_tabs { css, open_tab, wait }
 import time { Date }
 import ../helpers {
-  conduit_review, confirmed, paste_records, record, rows_of, take_suggestion, total_confirmed,
+  conduit_review, confirmed, grant, match_records, open_with, paste_records, record, rows_of,
+  take_suggestion, total_confirmed,
 }
 import ../rules/dates { days_after }
+import ../rules/helpers as examples { apprentice_a, for_step_five, full_weeks, summer }
+import ../rules/review { Records }
 
 with test_tabs
 
@@ -120,4 +123,87 @@ test "a refusal that no one row explains says which kinds the unlogged hours can
 // Weeks count from Monday, July 6, 2026, and days from Monday.
 fn day(week: Int, weekday: Int) -> Date {
   days_after(Date { year: 2026, month: 7, day: 6 }, week * 7 + weekday)
+}
+
+const step_two = "Step 2, granted Mar 1, 2027"
+
+test "a grant's statement has just the weeks that it closed, and stays as it was" {
+  tab = open_with(apprentice_a())
+  grant(tab)
+  tab.click("Statement")
+  expect tab.texts(css(".raises li")) == [step_two, "Step 3, under review"]
+  expect rows_of(tab, ".two-records")[0] == "Logbook | 40.00 | 920.00 | 0.00 | 960.00"
+  expect tab.texts(css(".closed")) == [
+    "Of the rejected hours, 920 in the logbook and 920 in the timesheets are closed by an earlier raise.",
+  ]
+
+  tab.click(step_two)
+  expect tab.texts(css(".particulars div"))[3..] == [
+    "Records dated January 5, 2026 to June 14, 2026",
+    "Earned June 14, 2026",
+    "Closed through June 14, 2026",
+    "Granted March 1, 2027",
+  ]
+
+  expect rows_of(tab, ".shares") == [
+    "Conduit and raceway | 0.00 | 320.00 | 320.00 | 0.00",
+    "Wire and cable | 0.00 | 240.00 | 240.00 | 0.00",
+    "Lighting and devices | 0.00 | 160.00 | 160.00 | 0.00",
+    "Panels and gear | 0.00 | 80.00 | 60.00 | 20.00",
+    "Motors and controls | 0.00 | 0.00 | 0.00 | 0.00",
+    "Fire alarm | 0.00 | 0.00 | 0.00 | 0.00",
+    "Other site work | 0.00 | 120.00 | 120.00 | 0.00",
+    "All work | 0.00 | 920.00 | 900.00 | 20.00",
+  ]
+
+  expect rows_of(tab, ".two-records")
+    == ["Logbook | 920.00 | 0.00 | 0.00 | 920.00", "Timesheets | 920.00 | 0.00 | 0.00 | 920.00"]
+
+  printed = tab.texts(css(".statement"))
+  var later = summer(is_whole: each(true, false))
+  later.logbook += "3/7/26, Conduit, 6"
+  match_records(tab, later)
+  tab.click("Records")
+  for field in ["Apprentice", "Employer", "Training coordinator"] { tab.type(field, "Bo") }
+
+  tab.click("Match the records")
+  wait(48h)
+  tab.reload()
+  for target in ["Statement", step_two] { tab.click(target) }
+
+  expect tab.texts(css(".statement")) == printed
+}
+
+test "a second grant's statement starts from what the first one left" {
+  tab = open_with(apprentice_a())
+  grant(tab)
+  runs = [
+    ("Conduit", 30), ("Wire", 25), ("Lighting", 20), ("Panels", 10), ("Controls", 10),
+    ("Alarm", 15),
+  ]
+  (old_part, new_part) = (apprentice_a(), full_weeks(runs, first_week: 24))
+  match_records(tab, Records {
+    logbook: old_part.logbook + new_part.logbook,
+    timesheets: old_part.timesheets + new_part.timesheets,
+  })
+
+  grant(tab)
+  for target in ["Statement", "Step 3, granted Mar 1, 2027"] { tab.click(target) }
+
+  expect tab.texts(css(".particulars dd"))[3] == "June 15, 2026 to November 15, 2026"
+  expect rows_of(tab, ".shares")[3] == "Panels and gear | 20.00 | 80.00 | 100.00 | 0.00"
+  expect rows_of(tab, ".shares")[7] == "All work | 20.00 | 880.00 | 900.00 | 0.00"
+  expect rows_of(tab, ".two-records")[0] == "Logbook | 880.00 | 0.00 | 0.00 | 880.00"
+}
+
+test "a complete file's statement can still be printed" {
+  tab = open_with(for_step_five())
+  grant(tab)
+  tab.click("Statement")
+  expect tab.texts(css(".raises li")) == ["Step 5, granted Mar 1, 2027"]
+  expect tab.is_enabled("Print or save as PDF")
+  tab.set_printing(true)
+  expect not tab.is_visible(css(".raises"))
+  expect rows_of(tab, ".shares")[5] == "Fire alarm | 0.00 | 240.00 | 230.00 | 10.00"
+  expect rows_of(tab, ".shares")[7] == "All work | 0.00 | 960.00 | 950.00 | 10.00"
 }
