@@ -6,6 +6,7 @@ import widgets/tooltips
 import ./cabinet
 import ./desk
 import ./rules/dates { week_name }
+import ./rules/files { ApprenticeFile }
 import ./rules/findings { listed }
 import ./rules/ledger { Ledger }
 import ./rules/review { Records, Review }
@@ -32,9 +33,12 @@ table Screen  | label: Str {
 claim never uses Ledger.settle except [desk.settle, Review.of]
 claim never uses Ledger.holding except [Review.of, only_weeks]
 
-// He's asked before a file is removed, or a raise is granted.
+// He's asked before a file is removed, or a raise is granted or withdrawn.
 claim before cabinet.remove(_) { dialog.confirm returned true }
 claim before desk.grant(_) { dialog.confirm returned true }
+claim before desk.withdraw() { dialog.confirm returned true }
+claim never uses ApprenticeFile.grant except [desk.grant]
+claim never uses ApprenticeFile.withdraw except [desk.withdraw]
 
 var screen = Screen.reconcile
 

@@ -119,6 +119,12 @@ pub fn grant(today: Date) {
   if save(changed) { start_afresh() }
 }
 
+pub fn withdraw() {
+  var changed = copy @file
+  changed.withdraw()
+  if save(changed) { start_afresh() }
+}
+
 fn change<E>(make_change: pure fn(edit Review) fails E) fails E {
   before = copy @review
   var after = copy before

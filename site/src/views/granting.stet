@@ -1,4 +1,4 @@
-// Granting a raise that's earned.
+// Granting a raise that's earned, and withdrawing it.
 import locale
 import widgets/dialog
 import widgets/toasts
@@ -8,6 +8,7 @@ import ../rules/closing { Terms }
 import ../rules/dates { long_date }
 import ../rules/files { ApprenticeFile }
 import ../rules/findings { back_pay }
+import ../rules/withdrawing { later_work }
 
 pub view GrantOffer() {
   terms = desk.terms else return
@@ -53,6 +54,28 @@ action ask_to_grant(terms: Terms) {
 
   desk.grant(locale.local_date(Clock.now()) else panic("a browser knows its own time zone"))
   toasts.show("Step {step.number} is granted.", kind: :success)
+}
+
+pub view WithdrawButton() {
+  latest = desk.grants.last() else return
+
+  <button class="ghost" on.click={ask_to_withdraw()}>
+    "Withdraw Step {latest.step().number}…"
+  </button>
+}
+
+action ask_to_withdraw() {
+  skip if running
+
+  asked_about = copy desk.file
+  latest = asked_about.grants.last() else return
+  is_sure = await dialog.confirm(
+    "Withdraw the grant of Step {latest.step().number}?",
+    detail: "Its statement goes, and her file returns to how it was just before the grant. {later_work(latest.after(), asked_about.review)}",
+    accept: "Withdraw it",
+    is_destructive: true,
+  )
+  if is_sure and is_unchanged(asked_about) { desk.withdraw() }
 }
 
 // His answer was about the file as it was when he was asked.

@@ -1,4 +1,4 @@
-import test_tabs { css, open_tab, role, wait }
+import test_tabs { BrowserTab, css, open_tab, role, wait }
 import ../helpers {
   accounts, add_apprentice, caseload, confirmed, grant, match_records, open_with, record, rows_of,
   take_suggestion, total_confirmed,
@@ -128,4 +128,69 @@ test "edits that were begun before a grant are matched toward the next step" {
   tab.click(css("[role=tab]", showing: "Records"))
   tab.click("Match the records")
   expect tab.is_visible("Step 3 is not earned.") and total_confirmed(tab) == "60.00"
+}
+
+fn ask_to_withdraw_step(tab: BrowserTab, step: Int) {
+  for target in ["Statement", "Withdraw Step {step}…"] { tab.click(target) }
+}
+
+test "withdrawing says what will be lost, and leaves her file as it was before the grant" {
+  tab = open_with(underpaid(apprentice_a()))
+  tab.click("Settle: No clear reason, Week ending Jan 11")
+  record(tab, "Accept the timesheets", note: "Payroll is sure.")
+  tab.reload()
+  before = tab.screen()
+  grant(tab)
+  tab.reload()
+  match_records(tab, underpaid(summer()))
+  ask_to_withdraw_step(tab, 2)
+  expect tab.has_text(
+    css("dialog"),
+    "You'll lose the changes to her logbook and the changes to her timesheets.",
+  )
+  tab.click("Cancel")
+  expect total_confirmed(tab) == "252.00"
+
+  for target in ["Withdraw Step 2…", "Withdraw it", "Reconcile"] { tab.click(target) }
+
+  expect tab.screen() == before and total_confirmed(tab) == "952.00"
+  expect tab.texts(css(".note")) == ["Credits 32 hours to conduit and raceway. Payroll is sure."]
+  tab.click("Records")
+  expect tab.value("Applying for") == "second" and tab.is_enabled("Applying for")
+  expect tab.value(role(:field, "Logbook")) == apprentice_a().logbook
+}
+
+test "Step 5 can be withdrawn too" {
+  tab = open_with(for_step_five())
+  grant(tab)
+  ask_to_withdraw_step(tab, 5)
+  expect tab.has_text(css("dialog"), "No later work will be lost.")
+  tab.click("Withdraw it")
+  expect caseload(tab)[1] == "Apprentice A | Volt Co. | Step 5 | Earned | 0"
+}
+
+test "a raise isn't withdrawn if another tab does more work while he's being asked" {
+  one = open_with(apprentice_a())
+  grant(one)
+  other = open_tab("/")
+  ask_to_withdraw_step(one, 2)
+  match_records(other, summer())
+  wait(1s)
+  one.click("Withdraw it")
+  expect total_confirmed(one) == "260.00" and one.has_text(css(".toast"), "nothing was done")
+}
+
+test "a raise isn't withdrawn while someone else has the name that she had then" {
+  tab = open_with(apprentice_a())
+  grant(tab)
+  tab.click("Records")
+  tab.type("Apprentice", "Bo")
+  tab.click("Match the records")
+  add_apprentice(tab, for_step_five())
+  for target in ["Apprentices", "Open Bo"] { tab.click(target) }
+
+  ask_to_withdraw_step(tab, 2)
+  tab.click("Withdraw it")
+  expect tab.has_text(css(".toast"), "another apprentice now has that name")
+  expect caseload(tab)[2] == "Bo | Volt Co. | Step 3 | Not earned | 0"
 }

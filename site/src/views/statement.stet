@@ -16,6 +16,7 @@ import ../rules/hours { figure, in_words, short_figure }
 import ../rules/ledger { Ledger }
 import ../rules/program { Step, goals }
 import ../rules/review { ClosedHours, Review }
+import ./granting { WithdrawButton }
 import ./requirements { RequirementsTable }
 
 pub view Statement() {
@@ -43,6 +44,7 @@ pub view Statement() {
         }
       </ul>
     }
+    <WithdrawButton/>
     <button class="primary" on.click={Window.print()}>
       <Icon name={icons.printer}/>"Print or save as PDF"
     </button>

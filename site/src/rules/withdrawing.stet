@@ -1,0 +1,41 @@
+// Puts into words the work that withdrawing a raise would lose.
+import ./decision { Decision, Verdict }
+import ./entries { Entry, Part, Side }
+import ./findings { listed }
+import ./review { Records, Review }
+
+// `granted` is her review as the grant left it.
+pub fn later_work(granted: Review, now: Review) -> Text {
+  var lost = Side.all
+    .filter(side => now.records.text_of(side) != granted.records.text_of(side))
+    .map(side => "the changes to her {side.name}")
+  if names_in(now.records) != names_in(granted.records) { lost.push("the changes to the names") }
+
+  was_decided = granted.ledger.decisions.map(gist_of)
+  decisions = now.ledger.decided_by_hand().count(it => not was_decided.has(gist_of(it)))
+  if decisions > 0 {
+    lost.push("{decisions.with_noun("decision", "decisions")} of yours")
+  }
+
+  // A line that was pasted since is already among the changes to its record.
+  was_open = granted.ledger.open.map(piece_of)
+  opened = now.ledger.open.filter(it => not was_open.has(piece_of(it)))
+  splits = Set.of(opened.filter(it => it.is_split()).map(it => it.index)).size
+  if splits > 0 { lost.push(splits.with_noun("split", "splits")) }
+  if opened.any(it => not it.is_split() and granted.ledger.entries.has(it.entry)) {
+    lost.push("the undoing of earlier matches or splits")
+  }
+
+  if lost.is_empty() { "No later work will be lost." } else { "You'll lose {listed(lost)}." }
+}
+
+fn names_in(records: Records) -> Records { Records { ..records, logbook: "", timesheets: "" } }
+
+// A line's place in the ledger moves with each paste, so these leave it out.
+fn piece_of(part: Part) -> (Entry, Int, Int) {
+  (part.entry.without_pay_code(), part.start, part.hours)
+}
+
+fn gist_of(decision: Decision) -> (Verdict, List<(Entry, Int, Int)>) {
+  (decision.verdict, decision.parts.map(piece_of))
+}
