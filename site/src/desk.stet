@@ -6,7 +6,7 @@ import widgets/toasts
 import ./cabinet
 import ./rules/closing { is_by }
 import ./rules/decision { Decision }
-import ./rules/drafts { relies_on_a_repeat }
+import ./rules/drafts { relies_on_a_repeat, repeats_closed_hours }
 import ./rules/entries { Part }
 import ./rules/files { ApprenticeFile }
 import ./rules/ledger { Ledger }
@@ -37,6 +37,8 @@ pub live records = @review.records
 pub live ledger = @review.ledger
 pub live grants = @file.grants
 pub live closed_through = @file.closed_through()
+pub live closed_decisions = @file.closed_decisions()
+pub live on_record = @closed_decisions + @ledger.decisions
 pub live is_complete = @file.is_complete()
 pub live standing = @file.standing()
 pub live terms = @file.terms()
@@ -152,8 +154,10 @@ pub fn settle(decision: Decision) {
   proved require warnings.warned_of == decision or not relies_on_a_repeat(@ledger, decision)
 
   // The same goes for taking each record's word in weeks that are a year apart.
-  proved require warnings.warned_of == decision
-    or weeks_a_year_out(@ledger.decisions, decision).is_empty()
+  proved require warnings.warned_of == decision or weeks_a_year_out(@on_record, decision).is_empty()
+
+  // Hours that a raise has had from one record aren't credited again from the other.
+  proved require not repeats_closed_hours(@closed_decisions, decision)
 
   // So what's recorded has to be this decision, and not another that's made from its parts.
   proved require decision.parts == @ledger.open.filter(part => decision.parts.has(part))

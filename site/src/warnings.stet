@@ -10,11 +10,13 @@ import ./rules/linking { weeks_a_year_out }
 // The decision whose warnings are drawn now.
 pub var warned_of: Decision? = none
 
-pub view Warnings(ledger: Ledger, decision: Decision) {
-  if needs_warning(ledger, decision) { <Alerts ledger={ledger} decision={decision}/> }
+pub view Warnings(ledger: Ledger, on_record: List<Decision>, decision: Decision) {
+  if needs_warning(ledger, on_record, decision) {
+    <Alerts ledger={ledger} on_record={on_record} decision={decision}/>
+  }
 }
 
-view Alerts(ledger: Ledger, decision: Decision) {
+view Alerts(ledger: Ledger, on_record: List<Decision>, decision: Decision) {
   task vouch {
     restart on decision
 
@@ -29,7 +31,7 @@ view Alerts(ledger: Ledger, decision: Decision) {
     </p>
   }
 
-  weeks = weeks_a_year_out(ledger.decisions, decision)
+  weeks = weeks_a_year_out(on_record, decision)
 
   if not weeks.is_empty() {
     <p class="alert warning">

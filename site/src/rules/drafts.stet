@@ -1,6 +1,6 @@
 // A decision that the coordinator is still filling in.
 import time
-import ./decision { Decision, Ruling, Verdict, figures_agree }
+import ./decision { Decision, Ruling, Verdict, figures_agree, may_credit_twice }
 import ./entries { Entry, Part, Side, figure_of, hours_from, is_second_copy }
 import ./ledger { Ledger, Refusal }
 import ./linking { weeks_a_year_out }
@@ -17,17 +17,30 @@ pub fn rulings_for(parts: [Part]) -> List<Ruling> {
 pub type Draft = ready(Decision) | needs_note(Decision) | incomplete(Text) | refused(Text)
 
 // The ledger is asked before the form is complete, so that a refusal comes before a note is
-// written.
-pub fn draft_of(ledger: Ledger, parts: [Part], chosen: Ruling?, kind: Kind?, note: Str) -> Draft {
+// written. `closed` has the decisions in the weeks that her raises have closed.
+pub fn draft_of(
+  ledger: Ledger,
+  closed: [Decision],
+  parts: [Part],
+  chosen: Ruling?,
+  kind: Kind?,
+  note: Str,
+) -> Draft {
   // A fair decision that's filled in can be recorded, and it's the one that he chose.
   claim if chosen is some(choice) and kind is some(adjusted) and choice != :paired {
     spec filled_in = Verdict { ruling: choice, adjusted, note }
     if result is :ready(made) {
       made.verdict == filled_in
     } else {
-      not ledger.should_accept(parts, filled_in)
+      not ledger.should_accept(parts, filled_in) or any made: Decision {
+        made.parts == ledger.open.filter(it => parts.has(it))
+          and made.verdict.ruling == choice
+          and repeats_closed_hours(closed, made)
+      }
     }
   }
+
+  claim if result is :ready(made) { not repeats_closed_hours(closed, made) }
 
   ruling = chosen else return :incomplete("Choose which figure to credit.")
   lacks_note = note.is_blank() and ruling != :joined
@@ -42,6 +55,7 @@ pub fn draft_of(ledger: Ledger, parts: [Part], chosen: Ruling?, kind: Kind?, not
     return :refused("These entries have been changed in another tab.")
   }
 
+  if repeats_closed_hours(closed, decision) { return :refused(closed_warning) }
   if kind is none {
     return :incomplete("Choose the kind of work for the extra hours.")
   }
@@ -55,22 +69,57 @@ const twice_warning = """
   together. If the hours really are different, have the missing line added to its record.
   """
 
-// The ledger refuses the same number of hours from each record in neighboring weeks. Any other
-// number may be a slipped day too, rounded or taken in pieces, but it may well be different work.
-pub fn may_be_a_slipped_day(ledger: Ledger, decision: Decision) -> Bool {
-  ledger.decisions.any(earlier => {
-    takes_each_word = (earlier.on_word_of(:logbook) > 0 and decision.on_word_of(:timesheets) > 0)
-      or (earlier.on_word_of(:timesheets) > 0 and decision.on_word_of(:logbook) > 0)
-    takes_each_word and earlier.parts.any(one => decision.parts.any(other => {
-      time.days_between(one.entry.week_ending, other.entry.week_ending).abs() == 7
-    }))
+const closed_warning = """
+  That might credit the same hours twice. As many were already accepted from the other record alone in
+  the week before, which a raise has closed. If they're the same hours, accept the lower figure here.
+  If they really are different, have the missing line added to its record.
+  """
+
+// This is the ledger's refusal for neighboring weeks, for the decisions that it no longer holds.
+pub fn repeats_closed_hours(closed: [Decision], decision: Decision) -> Bool {
+  // Closing a week lets nothing through that the ledger would have refused.
+  claim every it in closed {
+    if may_credit_twice(it, decision) or may_credit_twice(decision, it) {
+      result
+        or decision.parts.any(
+          one => it.parts.any(other => one.entry.week_ending == other.entry.week_ending)
+        )
+    }
+  }
+
+  claim if result {
+    decision.on_word_of(:logbook) > 0 or decision.on_word_of(:timesheets) > 0
+  }
+
+  (logged, paid) = (decision.on_word_of(:logbook), decision.on_word_of(:timesheets))
+  closed.any(it => {
+    is_as_many = (logged > 0 and logged == it.on_word_of(:timesheets))
+      or (paid > 0 and paid == it.on_word_of(:logbook))
+    is_as_many and are_neighbors(it, decision)
   })
 }
 
-// Such a decision may credit hours twice, and is recorded only while the page says so.
-pub fn needs_warning(ledger: Ledger, decision: Decision) -> Bool {
-  relies_on_a_repeat(ledger, decision)
-    or not weeks_a_year_out(ledger.decisions, decision).is_empty()
+// Weeks are 7 days apart, unless they've ended on another day since her records were closed.
+fn are_neighbors(one: Decision, other: Decision) -> Bool {
+  one.parts.any(a => other.parts.any(b => {
+    time.days_between(a.entry.week_ending, b.entry.week_ending).abs() is 1..=13
+  }))
+}
+
+// The ledger refuses the same number of hours from each record in neighboring weeks. Any other
+// number may be a slipped day too, rounded or taken in pieces, but it may well be different work.
+pub fn may_be_a_slipped_day(on_record: [Decision], decision: Decision) -> Bool {
+  on_record.any(earlier => {
+    takes_each_word = (earlier.on_word_of(:logbook) > 0 and decision.on_word_of(:timesheets) > 0)
+      or (earlier.on_word_of(:timesheets) > 0 and decision.on_word_of(:logbook) > 0)
+    takes_each_word and are_neighbors(earlier, decision)
+  })
+}
+
+// Such a decision may credit hours twice, and is recorded only while the page says so. `on_record`
+// has the ledger's decisions, and those in her closed weeks.
+pub fn needs_warning(ledger: Ledger, on_record: [Decision], decision: Decision) -> Bool {
+  relies_on_a_repeat(ledger, decision) or not weeks_a_year_out(on_record, decision).is_empty()
 }
 
 // Two equal lines on one date may both be real, so this is a warning and not a refusal.

@@ -3,6 +3,7 @@ import json { Json }
 import time { Date }
 import ./carrying { HoursByKind }
 import ./closing { Terms, counts_by, is_by, terms_of }
+import ./decision { Decision }
 import ./grants { Grant }
 import ./linking { overcredited_weeks }
 import ./program { Kind }
@@ -39,6 +40,10 @@ pub fn ApprenticeFile.brought(self) -> HoursByKind { left_by(@grants) }
 pub fn ApprenticeFile.closed_through(self) -> Date? { @grants.last()?.terms.closed }
 
 pub fn ApprenticeFile.is_complete(self) -> Bool { @grants.last()?.step() == :fifth }
+
+pub fn ApprenticeFile.closed_decisions(self) -> List<Decision> {
+  @grants.flat_map(it => it.decisions())
+}
 
 pub fn ApprenticeFile.standing(self) -> Standing {
   standing_of(@review.ledger, @review.records.step, @brought())

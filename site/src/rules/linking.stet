@@ -139,7 +139,8 @@ fn is_a_year_out(week: Date, here: [Date], all: [Decision]) -> Bool {
     }
   }
 
-  if not here.any(it => time.days_between(it, week).abs() is 364 | 371) { return false }
+  // That's 364 or 371 days, unless weeks have ended on another day since her records were closed.
+  if not here.any(it => time.days_between(it, week).abs() is 358..=377) { return false }
 
   there = settled_with(week, all)
   (has_word_of(:logbook, here, all) and has_word_of(:timesheets, there, all))

@@ -3,7 +3,11 @@ import ../helpers {
   accounts, add_apprentice, caseload, confirmed, grant, match_records, open_with, record, rows_of,
   take_suggestion, total_confirmed,
 }
-import ../rules/helpers as examples { apprentice_a, for_step_five, misdated, summer, underpaid }
+import ../rules/dates { short_date }
+import ../rules/helpers as examples {
+  apprentice_a, for_step_five, june, misdated, summer, underpaid,
+}
+import ../rules/review { Records }
 
 with test_tabs
 
@@ -193,4 +197,77 @@ test "a raise isn't withdrawn while someone else has the name that she had then"
   tab.click("Withdraw it")
   expect tab.has_text(css(".toast"), "another apprentice now has that name")
   expect caseload(tab)[2] == "Bo | Volt Co. | Step 3 | Not earned | 0"
+}
+
+// Her day of June 15 is dated Saturday the 13th. That's accepted by itself, and the raise granted.
+fn granted_with_saturday() -> BrowserTab {
+  tab = open_with(misdated("6/15/26", "6/13/26"))
+  for target in ["Sat Jun 13, Other site work, 8 hours", "Settle with a note…"] {
+    tab.click(target)
+  }
+
+  record(tab, "Accept the logbook")
+  tab.click("Grant the raise")
+  expect tab.is_visible("Grant Step 2, and close her records through June 14, 2026?")
+  tab.click("Grant it")
+  tab
+}
+
+// Opens the only dispute, and returns what the dialog has against taking the timesheets' word.
+fn objections(tab: BrowserTab) -> List<Text> {
+  tab.click(css(".matches .open .state button"))
+  tab.click(role(:radio, "Accept the timesheets"))
+  tab.type(css("dialog select"), "Other site work")
+  tab.texts(css("dialog .alert"))
+}
+
+test "hours that a raise had from the logbook can't be had again from the next week's timesheet" {
+  tab = granted_with_saturday()
+  expect confirmed(tab)[3] == "28.00" and tab.texts(css(".sums")) == ["32 ≠ 40"]
+  expect objections(tab)[0].starts_with("That might credit the same hours twice.")
+  expect tab.is_disabled("Record decision")
+  record(tab, "Accept the logbook")
+  expect total_confirmed(tab) == "60.00"
+}
+
+test "the refusal and the warnings look at closed weeks, though weeks now end on another day" {
+  set_time_limit(120s)
+  neighbor = "The other record's word was already taken for a neighboring week."
+  year = "A year may be mistyped, and these hours already credited from the other record in the week ending Jun 14, 2026."
+  (line, expected) = each(
+    ("6/20/26, Depot, 8", "That might credit the same hours twice."),
+    ("6/21/26, Depot, 7", neighbor),
+    ("6/19/26, Depot, 7", neighbor),
+    ("6/13/27, Depot, 7", year),
+    ("6/12/27, Depot, 8", year),
+    ("6/28/26, Depot, 8", ""),
+  )
+
+  tab = granted_with_saturday()
+  match_records(tab, Records { timesheets: line })
+  found = objections(tab)
+  expect if expected.is_empty() {
+    found.is_empty()
+  } else {
+    found is [only] and only.starts_with(expected)
+  }
+
+  expect tab.is_disabled("Record decision") == expected.starts_with("That")
+}
+
+test "hours that a raise had from the timesheets can't be had again from the next week's logbook" {
+  tab = open_with(misdated("6/12/26", "6/20/26"))
+  for target in ["Week to Jun 14, Mercy, 40 hours"]
+      + [8, 9, 10, 11].map(day => "{short_date(june(day))}, Other site work, 8 hours") {
+    tab.click(target)
+  }
+
+  tab.click("Settle with a note…")
+  tab.click(role(:radio, "Accept the timesheets"))
+  tab.type(css("dialog select"), "Other site work")
+  record(tab, "Accept the timesheets")
+  grant(tab)
+  tab.click(css(".matches .open .state button"))
+  tab.click(role(:radio, "Accept the logbook"))
+  expect tab.is_disabled("Record decision") and tab.has_text(css("dialog"), "the same hours twice")
 }

@@ -65,7 +65,7 @@ fn comparison(parts: [Part]) -> Text {
 fn join(parts: List<Part>) {
   verdict = Verdict { ruling: :joined }
   decision = desk.ledger.propose(parts, verdict) catch _ { return start_settling(parts, verdict) }
-  if needs_warning(desk.ledger, decision) { return start_settling(parts, verdict) }
+  if needs_warning(desk.ledger, desk.on_record, decision) { return start_settling(parts, verdict) }
   desk.settle(decision)
   toasts.show("Joined. Credits {in_words(hours_on(parts, :logbook))}.", kind: :success)
 }

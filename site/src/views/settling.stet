@@ -60,7 +60,7 @@ view VerdictForm(parts: List<Part>, suggested: Verdict?) {
   live credited = @ruling?.figure(parts) else 0
   live gain = @credited - figure_of(parts, :logbook)
   live adjusted = if @gain > 0 { @gainer } else { some(@loser) }
-  live draft = draft_of(desk.ledger, parts, @ruling, @adjusted, @note.trim())
+  live draft = draft_of(desk.ledger, desk.closed_decisions, parts, @ruling, @adjusted, @note.trim())
 
   task guard_the_note {
     run while not @note.is_blank() and @note != suggested?.note
@@ -80,7 +80,10 @@ view VerdictForm(parts: List<Part>, suggested: Verdict?) {
   fn send() {
     @was_sent = true
     :ready(decision) = @draft else return
-    if needs_warning(desk.ledger, decision) and warnings.warned_of != decision { return }
+    if needs_warning(desk.ledger, desk.on_record, decision) and warnings.warned_of != decision {
+      return
+    }
+
     desk.settle(decision)
     toasts.show("Recorded. {credit_in_words(decision)}", kind: :success)
     @request = none
@@ -162,8 +165,8 @@ view Effect(decision: Decision) {
       </p>
     }
   </div>
-  <Warnings ledger={desk.ledger} decision={decision}/>
-  if may_be_a_slipped_day(desk.ledger, decision) {
+  <Warnings ledger={desk.ledger} on_record={desk.on_record} decision={decision}/>
+  if may_be_a_slipped_day(desk.on_record, decision) {
     <p class="alert warning">
       "The other record's word was already taken for a neighboring week. "
       "Check that these aren't the same hours."
