@@ -33,6 +33,17 @@ pub fn read_records(logbook: Str, timesheets: Str) -> Reading {
   Reading { entries, problems: fates.filter_map(it => it.as_problem()) }
 }
 
+// One record's entries, each with the number of the line that it begins on.
+pub fn numbered_entries(side: Side, text: Str) -> List<(Int, Entry)> {
+  rows = rows_of(lines_of(text))
+  var found = List<(Int, Entry)>()
+  for at, fate in read_record(side, text) {
+    if fate is :entry(entry) { found.push((rows[at].line, entry)) }
+  }
+
+  found
+}
+
 fn Fate.as_entry(self) -> Entry? {
   claim result == if self is :entry(found) { some(found) } else { none }
 

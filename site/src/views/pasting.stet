@@ -13,6 +13,7 @@ import ../rules/program { Kind, Step }
 import ../rules/reading { read_records }
 import ../rules/review { Records, Review }
 import ../sample/sample { sample_records }
+import ./late_lines { LateLines }
 
 const problems_shown = 6
 
@@ -224,6 +225,13 @@ view Tally(side: Side) {
       }
       if problems.size > problems_shown { <li>"And {problems.size - problems_shown} more."</li> }
     </ul>
+  }
+  if not @adds_apprentice {
+    <LateLines side={side} text={@draft.text_of(side)}>
+      view number(line) {
+        <button type="button" class="link" on.click={go_to_line(side, line)}>"Line {line}"</button>
+      }
+    </LateLines>
   }
 }
 

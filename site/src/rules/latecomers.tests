@@ -1,0 +1,26 @@
+import ./files { ApprenticeFile }
+import ./helpers { apprentice_a, july, reviewed }
+
+fn late_in(side: Side, text: Str) -> List<Int> {
+  var file = ApprenticeFile(reviewed(apprentice_a()))
+  file.grant(july(1))
+  late_lines(side, text, file.grants)
+}
+
+expect late_lines(:logbook, "3/7/26, Conduit, 6", []) == []
+expect late_in(:logbook, apprentice_a().logbook) == []
+expect late_in(:logbook, "Date, Kind, Hours\n\n6/14/26, Wire, 1\n6/15/26, Wire, 1") == [3]
+
+expect late_in(:logbook, "1/5/26, Conduit, 8, \"two\nlines\"\n1/6/26, Conduit, 9\n1/7/26, Wire, 8")
+  == [3, 4]
+
+expect late_in(:logbook, "1/5/26, Conduit, 8\n1/5/26, Conduit, 8") == [2]
+expect late_in(:logbook, "1/5/26, Conduit, 8, night shift\n1/5/26, Conduit, 8") == [1]
+
+expect late_in(:timesheets, "6/14/26, Mercy, 40, REG\n6/14/26, Mercy, 6, OT\n6/21/26, Mercy, 6")
+  == [2]
+
+expect late_in(
+  :timesheets,
+  "Week of, Job, Hours\n6/8/26, Mercy, 40\n6/8/26, Depot, 4\n6/9/26, Depot, 4",
+) == [3]
