@@ -32,6 +32,7 @@ h1, h2, h3, h4, p { margin: 0 }
 }
 
 .masthead h1 { font-size: 1.9rem; overflow-wrap: anywhere }
+.masthead [role=tablist] { flex-wrap: wrap }
 .history { display: flex; margin-inline-start: auto }
 
 .eyebrow {

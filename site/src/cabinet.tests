@@ -1,5 +1,10 @@
+import json
 import test_tabs { BrowserTab, css, open_tab, role, wait }
-import ./helpers { conduit_review, paste_records, take_suggestion, total_confirmed }
+import ./helpers {
+  add_apprentice, conduit_review, grant, paste_records, take_suggestion, total_confirmed,
+}
+import ./rules/helpers as examples { full_weeks, july, reviewed }
+import ./rules/review { Records }
 
 with test_tabs
 
@@ -60,4 +65,40 @@ test "a file that can't be read is reported, and the sample doesn't take its pla
   tab.reload()
   expect tab.has_text(role(:alert), "1 saved file can't be read")
   expect not tab.screen().contains("Marisol Vega")
+}
+
+// These earn all four raises. Each day has a note, as a real logbook's does.
+fn two_years() -> Records {
+  half_year: List<(Str, Int)> = [
+    ("Conduit", 35), ("Wire", 30), ("Lighting", 20), ("Panels", 15), ("Controls", 15),
+    ("Alarm", 10), ("Other", 5),
+  ]
+  var records = full_weeks(half_year + half_year + half_year + half_year)
+  records.logbook = records.logbook.replace("\n", ", Mercy Clinic second floor east wing\n")
+  records
+}
+
+test "there's room for sixty apprentices, each with two years of records" {
+  set_time_limit(300s)
+  var file = ApprenticeFile(reviewed(two_years()))
+  for _ in 0..3 { file.grant(july(1)) }
+
+  saved = json.encode(Folder { file })
+  tab = open_tab("/")
+
+  // Asking about the layout moves this test to Chromium, whose storage has real limits.
+  expect not tab.overflows_horizontally(css("html"))
+  for number in 1..60 {
+    tab.store_file("apprentices/{number}", saved.replace("Apprentice A", "Number {number}").bytes)
+  }
+
+  tab.reload()
+  add_apprentice(tab, two_years())
+  grant(tab)
+  tab.reload()
+  expect tab.texts(css("h1")) == ["Apprentice A"] and tab.is_visible("Step 3 is earned.")
+  tab.click("Apprentices")
+  expect tab.count(css(".caseload tbody tr")) == 61
+  expect tab.count(css(".caseload tbody tr"), showing: "Step 5") == 59
+  expect not tab.is_visible(role(:alert))
 }

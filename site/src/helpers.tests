@@ -68,7 +68,7 @@ pub fn match_records(tab: BrowserTab, records: Records) {
 // Goes to the list of apprentices, and reads it without its buttons and its badge.
 pub fn caseload(tab: BrowserTab) -> List<Text> {
   tab.click("Apprentices")
-  rows_of(tab, ".caseload").map(row => row.replace(" | Remove…", "").replace(" Open |", " |"))
+  rows_of(tab, ".caseload").map(row => row.replace(" | Remove…", "").replace(" Now open |", " |"))
 }
 
 // Puts these in place of the open apprentice's records.

@@ -33,7 +33,9 @@ pub view Apprentices(on.open, on.add) {
     data_table.actions_column("Remove", width: 96),
   ]
 
-  live table = data_table.table(lines(), line => line.key, @columns)
+  var query = data_table.Query { page_size: 100 }
+  live table =
+    data_table.table(lines(), line => line.key, @columns, query: @query, on.query: @query = value)
 
   action open(key: Text) {
     skip if running
@@ -67,7 +69,7 @@ pub view Apprentices(on.open, on.add) {
             <button class="link" aria-label="Open {line.name}" on.click={open(line.key)}>
               {line.name}
             </button>
-            if line.key == desk.open_key { " "<span class="badge">"Open"</span> }
+            if line.key == desk.open_key { " "<span class="badge">"Now open"</span> }
           }
           "calls" => <span class.has-calls={line.calls > 0}>"{line.calls}"</span>
           "actions" => <button
@@ -81,6 +83,7 @@ pub view Apprentices(on.open, on.add) {
         }
       }
     </data_table.Table>
+    if @table.page_count > 1 { <data_table.Footer table={@table}/> }
   </section>
 }
 
