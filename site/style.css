@@ -49,6 +49,13 @@ thead th { background: var(--card) }
 .totaled tbody tr:last-child > * { font-weight: 700 }
 .bar-cell { width: 32% }
 
+@media (min-width: 48rem), print {
+  .crowded tr > * + * { padding-inline: 0.75rem 0 }
+  .crowded tr > :first-child { padding-inline-end: 0 }
+  .crowded thead th, .crowded thead th * { white-space: normal }
+  .crowded .bar-cell { width: 20% }
+}
+
 .heading {
   display: flex;
   flex-wrap: wrap;

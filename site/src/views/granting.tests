@@ -271,3 +271,25 @@ test "hours that a raise had from the timesheets can't be had again from the nex
   tab.click(role(:radio, "Accept the logbook"))
   expect tab.is_disabled("Record decision") and tab.has_text(css("dialog"), "the same hours twice")
 }
+
+test "the column for hours brought forward pushes no other out of sight" {
+  set_time_limit(120s)
+  tab = open_with(apprentice_a())
+  grant(tab)
+  match_records(tab, Records { logbook: "6/22/26, Alarm, 70", timesheets: "6/28/26, Depot, 69" })
+  expect tab.is_visible("Met once settled")
+  for screen in ["Reconcile", "Statement"] {
+    tab.click(screen)
+    for width in [360, 780, 1100, 1280] {
+      tab.resize(width, 800)
+      expect not tab.overflows_horizontally(css("html, .requirements"))
+    }
+  }
+
+  tab.resize(640, 900)
+  tab.set_printing(true)
+
+  // On paper, a table's empty padding hangs into the margin, so this measures the table itself.
+  table = tab.bounding_box(css(".requirements table"))
+  expect table.x >= 0.0 and table.x + table.width <= 640.0
+}

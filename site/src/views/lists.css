@@ -39,6 +39,7 @@
 .account {
   display: flex;
   flex-wrap: wrap;
+  align-content: start;
   align-items: center;
   justify-content: space-between;
   gap: 0 0.75rem;

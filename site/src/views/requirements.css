@@ -53,3 +53,8 @@ i.minimum { width: 2px; background: var(--foreground); outline: 1px solid var(--
 @media (max-width: 68rem) {
   .overview { grid-template-columns: minmax(0, 1fr); padding-inline: 1rem }
 }
+
+/* After a raise, the table has two more columns. */
+@media (max-width: 78rem) {
+  .overview.later-step { grid-template-columns: minmax(0, 1fr) }
+}

@@ -34,7 +34,7 @@ live lines = desk.standing.progress.map(it => Line {
 pub view Overview() {
   step = desk.records.step
 
-  <section class="overview" aria-label="Standing">
+  <section class="overview" class.later-step={not desk.grants.is_empty()} aria-label="Standing">
     <div class="finding {desk.standing.outlook.name}">
       <p class="eyebrow">"Raise to {step.percent}% of journey rate"</p>
       <h2>{headline(desk.standing.outlook, step)}</h2>
@@ -86,7 +86,7 @@ pub view RequirementsTable(has_bars: Bool) {
 
   live table = data_table.table(@lines, line => line.work, @columns)
 
-  <data_table.Table table={@table} label="Requirements" class="requirements totaled">
+  <data_table.Table table={@table} label="Requirements" class="requirements totaled" class.crowded={not @is_first}>
     view cell(line, field) {
       match field {
         "bar" => if line.required > 0 { <Bar line={line}/> }
