@@ -29,7 +29,9 @@ pub fn credit_by(ledger: Ledger, date: Date, goal: Goal) -> Int {
 
 pub fn is_earned_by(ledger: Ledger, step: Step, brought: HoursByKind, date: Date) -> Bool {
   claim result == every goal: Goal {
-    brought.toward(goal) + credit_by(ledger, date, goal) >= step.required(goal)
+    spec credited =
+      ledger.decisions.sum(it => if counts_by(it, date) { it.credit(goal) } else { 0 })
+    brought.toward(goal) + credited >= step.required(goal)
   }
 
   goals.all(goal => brought.toward(goal) + credit_by(ledger, date, goal) >= step.required(goal))
@@ -57,13 +59,24 @@ pub fn terms_of(ledger: Ledger, step: Step, brought: HoursByKind, last_closed: D
     }
   }
 
-  // Her credit only changes in a week that has a decision.
-  var weeks = weeks_of(ledger.decisions.flat_map(it => it.parts))
-  if last_closed is some(date) { weeks.push(date) }
-
-  if not is_earned_by(ledger, step, brought, try weeks.max_by(it => it.day_number())) {
-    return none
+  // Whenever the finding is that it's earned, there's a date.
+  claim if not ledger.decisions.is_empty() or last_closed is not none {
+    (result is not none) == every goal: Goal {
+      brought.toward(goal) + ledger.decisions.sum(it => it.credit(goal)) >= step.required(goal)
+    }
   }
+
+  // Her credit only changes in a week that has a decision.
+  decided = ledger.decisions.flat_map(it => it.parts)
+  var weeks = weeks_of(decided)
+  if last_closed is some(date) { weeks.push(date) }
+  prove every decision in ledger.decisions {
+    every part in decision.parts { decided.has(part) and weeks.has(part.entry.week_ending) }
+  }
+
+  last = try weeks.max_by(it => it.day_number())
+  prove every decision in ledger.decisions { counts_by(decision, last) }
+  if not is_earned_by(ledger, step, brought, last) { return none }
 
   earned = try earliest(weeks, it => is_earned_by(ledger, step, brought, it))
   closed = try earliest(weeks, week => {
@@ -73,6 +86,13 @@ pub fn terms_of(ledger: Ledger, step: Step, brought: HoursByKind, last_closed: D
   Terms { earned, closed }
 }
 
-fn earliest(dates: [Date], is_wanted: fn(Date) -> Bool) -> Date? {
+fn earliest(dates: [Date], is_wanted: pure fn(Date) -> Bool) -> Date? {
+  claim match result {
+    some(found) => dates.has(found) and is_wanted(found) and every date in dates {
+      found.day_number() <= date.day_number() or not is_wanted(date)
+    }
+    none => every date in dates { not is_wanted(date) }
+  }
+
   copy dates.sorted_by(it => it.day_number()).first_where(is_wanted)
 }

@@ -2,8 +2,9 @@
 import json { Json }
 import time { Date }
 import ./carrying { HoursByKind }
-import ./closing { Terms, counts_by, is_by, terms_of }
+import ./closing { Terms, counts_by, credit_by, is_by, terms_of }
 import ./decision { Decision }
+import ./entries { Part }
 import ./grants { Grant }
 import ./linking { overcredited_weeks }
 import ./program { Kind }
@@ -30,6 +31,37 @@ fn follows(review: Review, grants: [Grant]) -> Bool {
 }
 
 fn left_by(grants: [Grant]) -> HoursByKind { grants.last()?.carried else HoursByKind {} }
+
+// No line that a raise credited is among those for a later raise, granted or applied for.
+pub proof fn no_line_counts_twice(file: ApprenticeFile, at: Int, decision: Decision, part: Part) {
+  require 0 <= at < file.grants.size
+
+  spec grant = file.grants[at]
+
+  require grant.before.ledger.decisions.has(decision) and counts_by(decision, grant.terms.closed)
+  require decision.parts.has(part)
+
+  claim every line in file.review.ledger.entries { line.date != part.entry.date }
+  claim every later in at + 1..file.grants.size {
+    every line in file.grants[later].before.ledger.entries { line.date != part.entry.date }
+  }
+}
+
+// Every hour that her raises credited was used by one of them, or is still hers.
+pub proof fn no_hour_is_lost(file: ApprenticeFile, kind: Kind) {
+  claim file.grants.sum(it => it.credited.of(kind))
+    == file.grants.sum(it => it.used.of(kind)) + file.brought().of(kind)
+
+  carrying_along(file.grants, kind)
+}
+
+proof fn carrying_along(grants: [Grant], kind: Kind) {
+  require every at, grant in grants { grant.brought == left_by(grants[..at]) }
+  claim grants.sum(it => it.credited.of(kind))
+    == grants.sum(it => it.used.of(kind)) + left_by(grants).of(kind)
+
+  if not grants.is_empty() { carrying_along(grants[..grants.size - 1], kind) }
+}
 
 pub fn ApprenticeFile.new(take review: Review) -> ApprenticeFile {
   ApprenticeFile { review, grants: [] }
@@ -98,6 +130,13 @@ pub fn ApprenticeFile.grant(edit self, today: Date) fails Hindrance {
       and made.terms == (old self).terms()
       and made.used.toward(:total) == made.step().required(:total)
       and every kind: Kind { made.used.of(kind) >= made.step().required(:kind(kind)) }
+  }
+
+  // It credits just the decisions in the weeks that it closes.
+  claim if succeeds and @grants.last() is some(made) {
+    every kind: Kind {
+      made.credited.of(kind) == credit_by(made.before.ledger, made.terms.closed, :kind(kind))
+    }
   }
 
   // What she has toward her next raise goes down by just what this one uses.

@@ -64,7 +64,12 @@ pub fn only_weeks(ledger: Ledger, weeks: [Date]) -> Ledger {
     if weeks.has(part.entry.week_ending) { result.open.any(it => is_alike(part, it)) }
   }
 
-  carry_over(ledger, ledger.entries.filter(it => weeks.has(it.week_ending)), weeks)
+  lines = ledger.entries.filter(it => weeks.has(it.week_ending))
+  prove every week in weeks { is_unchanged(week, ledger.entries, lines) } by {
+    keeping_a_week(week, weeks, ledger.entries)
+  }
+
+  carry_over(ledger, lines, weeks)
 }
 
 fn unchanged_weeks(before: [Entry], after: [Entry]) -> List<Date> {

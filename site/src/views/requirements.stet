@@ -86,7 +86,12 @@ pub view RequirementsTable(has_bars: Bool) {
 
   live table = data_table.table(@lines, line => line.work, @columns)
 
-  <data_table.Table table={@table} label="Requirements" class="requirements totaled" class.crowded={not @is_first}>
+  <data_table.Table
+    table={@table}
+    label="Requirements"
+    class="requirements totaled"
+    class.crowded={not @is_first}
+  >
     view cell(line, field) {
       match field {
         "bar" => if line.required > 0 { <Bar line={line}/> }

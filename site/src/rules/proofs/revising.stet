@@ -143,3 +143,13 @@ proof fn origins_are_kept(before: [Entry], after: [Entry], weeks: [Date]) {
     tracing_back(index, before, after, weeks)
   }
 }
+
+proof fn keeping_a_week(week: Date, weeks: [Date], all: [Entry]) {
+  require weeks.has(week)
+  claim identical(
+    all.filter(it => weeks.has(it.week_ending)).filter(it => it.week_ending == week),
+    all.filter(it => it.week_ending == week),
+  )
+
+  if not all.is_empty() { keeping_a_week(week, weeks, all[..all.size - 1]) }
+}
