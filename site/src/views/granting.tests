@@ -1,7 +1,7 @@
 import test_tabs { BrowserTab, css, open_tab, role, wait }
 import ../helpers {
-  accounts, add_apprentice, caseload, confirmed, grant, match_records, open_with, record, rows_of,
-  take_suggestion, total_confirmed,
+  accounts, add_apprentice, caseload, confirmed, grant, match_records, open_with, record,
+  replace_records, rows_of, take_suggestion, total_confirmed,
 }
 import ../rules/dates { short_date }
 import ../rules/helpers as examples {
@@ -228,6 +228,16 @@ test "hours that a raise had from the logbook can't be had again from the next w
   expect tab.is_disabled("Record decision")
   record(tab, "Accept the logbook")
   expect total_confirmed(tab) == "60.00"
+}
+
+test "he's warned if the day that a raise had is moved to the week after, where it would be paired" {
+  warning =
+    "This no longer has 8 hours dated Jun 13, 2026, which a raise credited on its word alone."
+  tab = granted_with_saturday()
+  replace_records(tab, apprentice_a().logbook, apprentice_a().timesheets)
+  expect tab.has_text(role(:alert), warning)
+  tab.click("Match the records")
+  expect tab.has_text(role(:alert), warning)
 }
 
 test "the refusal and the warnings look at closed weeks, though weeks now end on another day" {

@@ -1,18 +1,28 @@
 import ../desk
+import ../rules/dates { date_with_year }
 import ../rules/entries { Side }
-import ../rules/latecomers { late_lines }
+import ../rules/findings { listed }
+import ../rules/hours { in_words }
+import ../rules/latecomers { changes_to_closed }
 
-// Points out the closed lines of one record that no grant had.
+// Points out how one record's closed lines differ from those that her grants had.
 pub view LateLines(side: Side, text: Str, number: view(Int)) {
-  live lines = late_lines(side, text, desk.grants)
+  live changes = changes_to_closed(side, text, desk.grants)
 
-  if @lines.is_empty() { return }
-
-  <p class="late" role="status">
-    "Dated in closed weeks, but no raise had {if @lines.size == 1 { "it" } else { "them" }}, and none can: "
-    for at, line in @lines key line {
-      if at > 0 { ", " }
-      number(line)
-    }
-  </p>
+  if not @changes.late.is_empty() {
+    <p class="late" role="status">
+      "Dated in closed weeks, but no raise had {if @changes.late.size == 1 { "it" } else { "them" }}, and none can: "
+      for at, line in @changes.late key line {
+        if at > 0 { ", " }
+        number(line)
+      }
+    </p>
+  }
+  if not @changes.gone.is_empty() {
+    days = @changes.gone.map(it => "{in_words(it.hours)} dated {date_with_year(it.date)}")
+    <p class="late" role="alert">
+      "This no longer has {listed(days)}, which a raise credited on its word alone. "
+      "If those hours were moved to a later date, withdraw that raise first, or they'll count twice."
+    </p>
+  }
 }
