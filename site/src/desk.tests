@@ -1,8 +1,9 @@
 import json
 import test_tabs { css, open_tab, role, wait }
 import time
-import ./helpers { paste_records, replace_records, take_suggestion, total_confirmed }
+import ./helpers { paste_records, record, replace_records, take_suggestion, total_confirmed }
 import ./rules/dates { days_after }
+import ./rules/helpers as examples { full_weeks }
 import ./sample/sample { sample_review }
 
 with test_tabs
@@ -132,4 +133,25 @@ test "the weeks that were credited twice have their years, if those differ" {
   tab.store(:unsent, "review", moved.replace("7/20/26", "7/19/27").replace("7/26/26", "7/25/27"))
   tab.reload()
   expect tab.has_text(role(:alert), "The weeks ending Jul 12, 2026 and Jul 25, 2027 are settled")
+}
+
+test "a raise isn't granted over weeks that were credited twice, until that's undone" {
+  saved = json.decode<Review>(overcredited_review)
+  more =
+    full_weeks([("Conduit", 40), ("Wire", 30), ("Lighting", 20), ("Panels", 25)], first_week: 30)
+  tab = open_tab("/")
+  tab.store(:unsent, "review", overcredited_review)
+  tab.reload()
+  replace_records(
+    tab,
+    "{saved.records.logbook}\n{more.logbook}",
+    "{saved.records.timesheets}\n{more.timesheets}",
+  )
+  tab.click("Match the records")
+  expect tab.is_disabled("Grant the raise")
+  expect tab.is_visible("It can't be granted while hours may be credited twice.")
+  tab.click("Undo: Logbook accepted, Week ending Jul 26, 2026")
+  tab.click(css(".to-grant button"))
+  record(tab, "Reject these hours")
+  expect tab.is_enabled("Grant the raise")
 }

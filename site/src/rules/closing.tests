@@ -1,5 +1,5 @@
 import ./decision { Verdict }
-import ./helpers { accept, apprentice_a, june, reviewed }
+import ./helpers { accept, apprentice_a, june, misdated, reviewed, underpaid }
 
 fn terms_for(ledger: Ledger) -> Terms? { terms_of(ledger, :second, HoursByKind {}, none) }
 
@@ -12,9 +12,7 @@ test "a raise is earned in the first week that brings enough hours" {
 }
 
 test "an early week counts toward the date only once it's settled" {
-  var records = apprentice_a()
-  records.timesheets = records.timesheets.replace("1/11/26, Mercy, 40", "1/11/26, Mercy, 32")
-  var ledger = reviewed(records).ledger
+  var ledger = reviewed(underpaid(apprentice_a())).ledger
   expect terms_for(ledger) == dates(21, 21)
   ledger.settle(copy ledger.open, accept(:timesheets, :conduit))
   expect terms_for(ledger) == dates(14, 14)
@@ -23,9 +21,7 @@ test "an early week counts toward the date only once it's settled" {
 test "a decision counts in its latest week, and the records can't close in the middle of one" {
   (day, slipped, expected) =
     each(("6/15/26", "6/13/26", dates(14, 21)), ("6/12/26", "6/20/26", dates(21, 21)))
-  var records = apprentice_a()
-  records.logbook = records.logbook.replace(day, slipped)
-  var ledger = reviewed(records).ledger
+  var ledger = reviewed(misdated(day, slipped)).ledger
   ledger.settle(copy ledger.open, Verdict { ruling: :joined })
   expect terms_for(ledger) == expected
 }

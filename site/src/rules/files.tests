@@ -1,6 +1,8 @@
 import ./decision { Verdict }
 import ./entries { Side }
-import ./helpers { Move, accept, apprentice_a, full_weeks, july, june, play, reviewed, summer }
+import ./helpers {
+  Move, accept, apprentice_a, full_weeks, july, june, misdated, play, reviewed, summer,
+}
 import ./ledger { Account }
 import ./program { Step }
 
@@ -51,8 +53,7 @@ test "a review with a closed line, or for another step, can't be put in her file
 
 test "a joined slip closes the later week too, and its hours are carried forward" {
   (day, slipped) = each(("6/15/26", "6/13/26"), ("6/12/26", "6/20/26"))
-  var review =
-    reviewed(Records { ..apprentice_a(), logbook: apprentice_a().logbook.replace(day, slipped) })
+  var review = reviewed(misdated(day, slipped))
   review.ledger.settle(copy review.ledger.open, Verdict { ruling: :joined })
   var file = ApprenticeFile(review)
   file.grant(july(1))

@@ -123,6 +123,21 @@ test "a raise isn't granted if another tab changes her file while he's being ask
   expect one.is_visible("Step 2 is earned.") and one.has_text(css(".toast"), "nothing was done")
 }
 
+test "two tabs that grant the same raise at once grant it just once" {
+  one = open_with(apprentice_a())
+  other = open_tab("/")
+  for target in ["Grant the raise", "Grant it"] {
+    for tab in [one, other] { tab.click(target) }
+  }
+
+  wait(1s)
+  for tab in [one, other] {
+    tab.click("Statement")
+    expect tab.texts(css(".raises li")) == ["Step 2, granted Mar 1, 2027", "Step 3, under review"]
+    expect total_confirmed(tab) == "60.00"
+  }
+}
+
 test "edits that were begun before a grant are matched toward the next step" {
   tab = open_with(apprentice_a())
   tab.click("Records")
