@@ -120,12 +120,6 @@ proof fn on_one_side(decision: Decision, lines: [Entry], later_weeks: [Date], da
 
   claim decision.parts.all(part => later_weeks.has(part.entry.week_ending))
     != counts_by(decision, date)
-
-  prove every part in decision.parts {
-    later_weeks.has(part.entry.week_ending) != is_by(part, date)
-  }
-
-  prove is_by(decision.parts[0], date) == counts_by(decision, date)
 }
 
 proof fn parting_credit(all: [Decision], carried: [Decision], date: Date, goal: Goal) {
