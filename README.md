@@ -9,6 +9,16 @@ browser. It's written in Stet, whose pages are experimental.
     stet test
     stet prove
 
+## Open questions
+
+- **Should a day that's moved past the closing date stop the matching?** Say a raise credited Saturday,
+  June 13 on her word, and she then corrects it to Monday the 15th. That week now agrees, so it's
+  paired, and the hours count again. The page warns of this if the paste goes back far enough to show
+  that the Saturday is gone, but it still matches. With only the new part pasted, it can't tell the
+  moved day from a missing line that was added.
+- **When is a raise earned if the hours brought forward are enough by themselves?** The page says on the
+  last raise's closing date, and granting it closes no more weeks.
+
 ## Using it
 
 The page opens on an invented half year, with twelve disputes, of which three are worth a call.
@@ -20,6 +30,7 @@ The page opens on an invented half year, with twelve disputes, of which three ar
    Press **Settle…** to join the entries or accept one figure with a note. Or tick entries in the
    two lists, to join, split or settle them by hand. Every match has an **Undo**.
 3. **Statement.** Print the finding, the hours and every decision, to be signed.
+4. **Grant the raise,** under an earned finding, and go on to her next step.
 
 Records are saved when they're matched, and a note when its decision is recorded. Until then, or if
 saving fails, the browser asks before the page is closed or reloaded. The page asks before a new
@@ -48,11 +59,17 @@ her another's name is refused. The one review that an earlier version saved is t
 Undo and Redo cover only the open file, back to when it was opened, a raise was granted or withdrawn,
 or another tab changed it. They never add or remove an apprentice, or grant or withdraw a raise.
 
+If another tab changes her file while you're being asked to grant or withdraw, nothing is done. If it
+removes her while you're editing her records, matching them adds her afresh, without her raises.
+
+Each file is saved by itself, in IndexedDB. Sixty files, each with two years of records and three
+raises, took about a second and a half to open in Chromium. If two tabs save the same file at the same
+moment, the later save wins. A file that can't be read is left alone, and every screen says so.
+
 ## From one raise to the next
 
 **The date earned** is the last day of the first week by which her credit, with any hours brought
-forward, meets every requirement. A decision counts in its latest week. If the hours brought forward
-are enough by themselves, it's the last raise's closing date.
+forward, meets every requirement. A decision counts in its latest week.
 
 **Grant the raise** closes her records through that date, once you confirm it. If a decision has entries
 on both sides of it, they close at the first later week's end where none has. Granting is refused while
@@ -76,7 +93,8 @@ rejected, and each account says how many of its rejected hours are closed.
 
 A closed line that no grant had is pointed out by its number, and doesn't stop the matching. A grant
 had a line if the weeks that it closed had one with the same date, job, hours and kind of work or leave.
-A second copy of such a line is pointed out, and a reworded note isn't.
+A second copy of such a line is pointed out, and a reworded note isn't. There's also a warning if a
+line that a raise credited on one record's word is gone from a paste that goes back that far.
 
 The refusal and the warnings about neighboring weeks and mistyped years also look at the decisions in
 her closed weeks, even if her weeks now end on another day.
@@ -152,7 +170,7 @@ where its proof stops, and what's named there is only tested.
 - **No pasted row is lost.** Each becomes one entry with the hours in its hours column, is refused by
   its line number, or is skipped. A skipped row is blank, a total with no date, a line of 0 hours,
   or, as headings are, free of digits. The records are matched just when no row is refused, and the
-  review then has exactly those entries.
+  review then has exactly those entries, apart from the closed ones, whose hours it counts.
   - Cutting the text into rows, quotation marks included, and finding the columns. Reading a date, a
     figure, a kind of work or a pay code, and finding a line's week. That a good row isn't refused.
 - **No hour is credited twice.** Each entry's hours are shared out exactly between its unresolved
@@ -164,14 +182,16 @@ where its proof stops, and what's named there is only tested.
   - Refusing the same number of hours in a neighboring week. It's proved only that no two decisions
     which that check objects to are ever both on record. The warning about any other number.
 - **A fair decision on unresolved entries is accepted.** It needs equal figures or a note. Beyond
-  that, it's refused only if it might count the same hours from each record (see below). Rejecting
-  hours, and crediting what both records show for one week, are never refused.
+  that, it's refused only if it might count the same hours from each record (see below), in closed
+  weeks or open ones. Rejecting hours, and crediting what both records show for one week, are never
+  refused.
   - That the dialog offers both figures, and that the page's suggestions are accepted.
 - **On each side, confirmed, rejected and unresolved hours add up to what was pasted,** and none of
   the three is negative. The pasted hours are those of all its entries, and the unresolved ones those
-  of its open parts.
+  of its open parts. Closed hours are among the pasted and the rejected.
+  - That a grant adds the hours of the lines that it closes to those that were closed already.
 - **Unresolved hours never count.** Credit comes from decisions alone, and the raise is found to be
-  earned exactly when that credit meets every requirement.
+  earned exactly when that credit, with the hours brought forward, meets every requirement.
 - **Every unresolved part is in exactly one dispute.**
   - Guessing its reason.
 - **Only the calls change the outcome, and they come first.** Say that each dispute is settled whole,
@@ -183,9 +203,9 @@ where its proof stops, and what's named there is only tested.
   - That a dispute which can't matter isn't made a call, and the order among the calls. That a
     raise which is called out of reach can't be earned by settling each week by itself.
 - **Every “not earned” follows from the statement's figures.** Either one row's confirmed and
-  unresolved hours, with all the paid but unlogged hours in dispute, are under its minimum, which is
-  just when that row is Short. Or what the kinds lack beyond their unresolved hours adds up to more
-  than those unlogged hours.
+  unresolved hours, with any brought forward and all the paid but unlogged hours in dispute, are under
+  its minimum, which is just when that row is Short. Or what the kinds lack beyond their unresolved
+  hours adds up to more than those unlogged hours.
   - The sentence in the finding that says so, and that the listed disputes show the unlogged hours.
 - **Undoing a match returns both sides exactly as they were.** Undoing an older one reopens just
   its own entries, and leaves the other decisions alone.
@@ -209,13 +229,43 @@ where its proof stops, and what's named there is only tested.
   such weeks.
   - That a date which is a year out lands that far from its week. The warning where weeks are linked
     by a third decision, such as a join. That there's none otherwise, and that it can be seen.
+- **No line counts toward two of her raises.** Once a raise has credited a line, no line with that
+  date is among those for a later raise, whether that's granted or applied for.
+  - This goes by dates. That the same hours aren't credited again under another date rests on the
+    next rule, and on the warnings (see Open questions).
+- **What's refused beside an open week is refused beside a closed one.** No decision is recorded that
+  takes one record's word for the same number of hours as a closed decision took the other's, a week
+  away. The warning about a year covers closed decisions too.
+  - Gathering the decisions of her closed weeks. The warning about any other number of hours.
+- **No hour is lost between raises.** For each kind, what's brought forward and credited equals what's
+  used and carried forward, and each raise starts from just what the last one left. A grant lowers
+  what she has toward her next raise by exactly what it uses.
+  - That later weeks keep their notes, splits and disputes.
+- **A raise uses exactly its step's total,** with at least each kind's minimum, and no more of a kind
+  than she has. A kind gives more than its minimum only once Other site work, and the kinds above it,
+  are spent.
+- **A raise is granted only on confirmed hours.** It credits just the decisions in the weeks that it
+  closes. Nothing there is unresolved, and no decision has entries on both sides of the closing date.
+  Her credit meets every requirement by the date earned, and by no earlier week that has a decision.
+  The closing date passes over such a week only if a decision has entries on both sides of it.
+  - That an earned raise with nothing in its way can be granted, and that the disputes are named.
+- **Only granting and withdrawing change her list of raises.** Withdrawing takes off the latest, and
+  puts back exactly the review that it was granted on. Neither is done, and no file is removed, until
+  a question has been answered yes. After a raise she's on the next step, and after Step 5 her review
+  can't be changed.
+  - That a statement is drawn from its grant alone, and what the questions say.
 
-Saving, and everything that's drawn, are only tested.
+Saving, and everything that's drawn, are only tested. So are that work on one apprentice leaves the
+others' files alone, that no two share a name, the list of apprentices, and the closed lines that are
+pointed out. The banner for a browser that won't open its storage is neither proved nor tested.
 
 These are checked as the page runs.
 
 - A saved review is loaded only if its hours are shared out exactly, and its decisions are complete
   and don't clash two at a time.
+- A saved file is loaded only if its raises follow on from each other, and their hours add up. Each
+  change, including an Undo, is checked for closed lines and for her step before it's saved.
+- When a raise is granted, the lines dated by its closing date are just those whose weeks have ended.
 - The review is searched for weeks that are settled together and credited from each record alone.
   It's proved that if none are found, the limit above holds.
 
@@ -261,4 +311,5 @@ It uses the starter's look, data_table, dialog, tabs, toasts, tooltips, uploads,
 The two lists aren't a data_table or panes, since several days have to stay level with one timesheet
 line, with their match between them. They aren't a diff_view, since the records are compared by
 their sums and not by their text. The disputes are cards and sentences in a fixed order, so they're
-plain lists. There are too few commands to need shortcuts.
+plain lists. Her statements are chosen with plain buttons, since they're documents within the
+Statement tab, and there are at most four. There are too few commands to need shortcuts.
