@@ -30,6 +30,7 @@ table Screen  | label: Str {
 }
 
 // No handler goes around `desk.settle`, and its warning. A new paste only pairs and carries over.
+// A grant only carries over.
 claim never uses Ledger.settle except [desk.settle, Review.of]
 claim never uses Ledger.holding except [Review.of, only_weeks]
 
