@@ -9,16 +9,6 @@ browser. It's written in Stet, whose pages are experimental.
     stet test
     stet prove
 
-## Open questions
-
-- **Should a day that's moved past the closing date stop the matching?** Say a raise credited Saturday,
-  June 13 on her word, and she then corrects it to Monday the 15th. That week now agrees, so it's
-  paired, and the hours count again. The page warns of this if the paste goes back far enough to show
-  that the Saturday is gone, but it still matches. With only the new part pasted, it can't tell the
-  moved day from a missing line that was added.
-- **When is a raise earned if the hours brought forward are enough by themselves?** The page says on the
-  last raise's closing date, and granting it closes no more weeks.
-
 ## Using it
 
 The page opens on an invented half year, with twelve disputes, of which three are worth a call.
@@ -69,7 +59,8 @@ moment, the later save wins. A file that can't be read is left alone, and every 
 ## From one raise to the next
 
 **The date earned** is the last day of the first week by which her credit, with any hours brought
-forward, meets every requirement. A decision counts in its latest week.
+forward, meets every requirement. A decision counts in its latest week. If the hours brought forward
+are enough by themselves, it's the last closing date, and granting that raise closes no more weeks.
 
 **Grant the raise** closes her records through that date, once you confirm it. If a decision has entries
 on both sides of it, they close at the first later week's end where none has. Granting is refused while
@@ -95,6 +86,11 @@ A closed line that no grant had is pointed out by its number, and doesn't stop t
 had a line if the weeks that it closed had one with the same date, job, hours and kind of work or leave.
 A second copy of such a line is pointed out, and a reworded note isn't. There's also a warning if a
 line that a raise credited on one record's word is gone from a paste that goes back that far.
+
+**A day that's moved past the closing date can count twice.** Say a raise credited Saturday, June 13 on
+her word, and she then corrects it to Monday the 15th. That week now agrees, so it's paired, and the
+hours count again. The page gives that warning, and doesn't stop the matching. **There's no warning when
+only the new part is pasted,** since the moved day then looks like a missing line that was added.
 
 The refusal and the warnings about neighboring weeks and mistyped years also look at the decisions in
 her closed weeks, even if her weeks now end on another day.
@@ -232,7 +228,7 @@ where its proof stops, and what's named there is only tested.
 - **No line counts toward two of her raises.** Once a raise has credited a line, no line with that
   date is among those for a later raise, whether that's granted or applied for.
   - This goes by dates. That the same hours aren't credited again under another date rests on the
-    next rule, and on the warnings (see Open questions).
+    next rule, and on the warnings (see the limit on a moved day, above).
 - **What's refused beside an open week is refused beside a closed one.** No decision is recorded that
   takes one record's word for the same number of hours as a closed decision took the other's, a week
   away. The warning about a year covers closed decisions too.
