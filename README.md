@@ -9,6 +9,13 @@ browser. It's written in Stet, whose pages are experimental.
     stet test
     stet prove
 
+## Open questions
+
+- **Should “Take suggestions” leave out one that needs a warning?** Say two equal logbook lines make
+  their week agree, so the page suggests joining them. The button covers that, as the ticket says, and
+  its question has the warning that the dispute's own dialog would have. The only suggestions that it
+  leaves out are those that the dialog would refuse, since they might credit the same hours twice.
+
 ## Using it
 
 The page opens on an invented half year, with twelve disputes, of which three are worth a call.
@@ -34,6 +41,24 @@ The statement always names a week with its year. So do the disputes, the two lis
 whenever the entries' dates aren't all in one calendar year.
 
 Notices are hidden while a dialog is open, so that none covers its fields or buttons.
+
+## Taking the suggestions all at once
+
+A button above the routine disputes, such as **Take 8 suggestions…**, covers those that aren't calls and
+whose dialog opens with an answer chosen. With none, there's no button. It asks once, and lists each
+one's weeks, its reason, the hours that it would credit and any warning. If another tab changes her file
+while you're being asked, nothing is done.
+
+On yes, it records just those, with their notes, earliest week first. Where rounding adds hours, they go
+to the kind that she logged most in that dispute or, on a tie, the one that she logged first. The dialog
+for a single dispute still asks for that kind. A notice says how many were settled and how many remain.
+
+Each is then an ordinary decision, with its own Undo. The Undo at the top takes back the whole lot. The
+button never settles a call, changes an earlier decision or grants a raise.
+
+Each suggestion is checked against those before it, as well as the decisions on record. One that its own
+dialog would then refuse isn't counted or listed, and its dispute stays open. If settling them brings a
+new suggestion to light, such as a slipped date that a doubled line hid, the button offers that next.
 
 ## The caseload
 
