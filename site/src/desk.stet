@@ -151,10 +151,10 @@ pub fn replace_review(next: Review) { change(it => it = copy next) }
 
 pub fn settle(decision: Decision) {
   // A repeated line is credited only while the warning for this very decision is drawn.
-  proved require warnings.warned_of == decision or not relies_on_a_repeat(@ledger, decision)
+  proved require warnings.warned_of.has(decision) or not relies_on_a_repeat(@ledger, decision)
 
   // The same goes for taking each record's word in weeks that are a year apart.
-  proved require warnings.warned_of == decision or weeks_a_year_out(@on_record, decision).is_empty()
+  proved require warnings.warned_of.has(decision) or weeks_a_year_out(@on_record, decision).is_empty()
 
   // Hours that a raise has had from one record aren't credited again from the other.
   proved require not repeats_closed_hours(@closed_decisions, decision)

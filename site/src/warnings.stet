@@ -2,17 +2,23 @@
 // the screen, and it does so only by drawing them.
 import ./rules/dates { date_with_year }
 import ./rules/decision { Decision }
-import ./rules/drafts { needs_warning, relies_on_a_repeat }
+import ./rules/drafts { may_be_a_slipped_day, needs_warning, relies_on_a_repeat }
 import ./rules/findings { listed }
 import ./rules/ledger { Ledger }
 import ./rules/linking { weeks_a_year_out }
 
-// The decision whose warnings are drawn now.
-pub var warned_of: Decision? = none
+// The decisions whose warnings are drawn now.
+pub var warned_of = List<Decision>()
 
 pub view Warnings(ledger: Ledger, on_record: List<Decision>, decision: Decision) {
   if needs_warning(ledger, on_record, decision) {
     <Alerts ledger={ledger} on_record={on_record} decision={decision}/>
+  }
+  if may_be_a_slipped_day(on_record, decision) {
+    <p class="alert warning">
+      "The other record's word was already taken for a neighboring week. "
+      "Check that these aren't the same hours."
+    </p>
   }
 }
 
@@ -20,8 +26,9 @@ view Alerts(ledger: Ledger, on_record: List<Decision>, decision: Decision) {
   task vouch {
     restart on decision
 
-    @warned_of = decision
-    _drawn = on_exit(() => @warned_of = none)
+    shown = copy decision
+    @warned_of.push(shown)
+    _drawn = on_exit(() => @warned_of.retain(it => it != shown))
     await sleep(forever)
   }
 

@@ -5,7 +5,7 @@ import widgets/toasts
 import ../desk
 import ../rules/advice { main_kind, weeks_in_words }
 import ../rules/decision { Decision, Ruling, Verdict }
-import ../rules/drafts { Draft, draft_of, may_be_a_slipped_day, needs_warning, rulings_for }
+import ../rules/drafts { Draft, draft_of, needs_warning, rulings_for }
 import ../rules/entries { Part, Side, figure_of, on_side }
 import ../rules/findings { credit_in_words }
 import ../rules/hours { in_words, short_figure }
@@ -18,7 +18,7 @@ data Request { parts: List<Part>, suggested: Verdict? }
 var request: Request? = none
 
 // A warning stops counting once its dialog has closed.
-tested claim @request is not none or warnings.warned_of is none
+tested claim @request is not none or warnings.warned_of.is_empty()
 
 pub fn start_settling(take parts: List<Part>, take suggested: Verdict?) {
   @request = Request { parts, suggested }
@@ -80,7 +80,8 @@ view VerdictForm(parts: List<Part>, suggested: Verdict?) {
   fn send() {
     @was_sent = true
     :ready(decision) = @draft else return
-    if needs_warning(desk.ledger, desk.on_record, decision) and warnings.warned_of != decision {
+    if needs_warning(desk.ledger, desk.on_record, decision)
+        and not warnings.warned_of.has(decision) {
       return
     }
 
@@ -166,12 +167,6 @@ view Effect(decision: Decision) {
     }
   </div>
   <Warnings ledger={desk.ledger} on_record={desk.on_record} decision={decision}/>
-  if may_be_a_slipped_day(desk.on_record, decision) {
-    <p class="alert warning">
-      "The other record's word was already taken for a neighboring week. "
-      "Check that these aren't the same hours."
-    </p>
-  }
 }
 
 table label_of(ruling: Ruling) -> Text {
