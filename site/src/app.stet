@@ -5,6 +5,7 @@ import widgets/toasts
 import widgets/tooltips
 import ./cabinet
 import ./desk
+import ./rules/batch { Batch }
 import ./rules/dates { week_name }
 import ./rules/files { ApprenticeFile }
 import ./rules/findings { listed }
@@ -13,6 +14,7 @@ import ./rules/review { Records, Review }
 import ./rules/revising { only_weeks }
 import ./sample/sample { sample_records }
 import ./views/apprentices { Apprentices }
+import ./views/batching { BatchDialog }
 import ./views/docket { Docket }
 import ./views/granting { Completed }
 import ./views/lists { Lists }
@@ -30,8 +32,10 @@ table Screen  | label: Str {
 }
 
 // No handler goes around `desk.settle`, and its warning. A new paste only pairs and carries over.
-// A grant only carries over.
-claim never uses Ledger.settle except [desk.settle, Review.of]
+// A grant only carries over. What a batch settles gets out only through `desk.settle_all`, which
+// needs the same warnings.
+claim never uses Ledger.settle except [desk.settle, Review.of, Batch.of]
+claim never uses Batch.outcome except [desk.settle_all]
 claim never uses Ledger.holding except [Review.of, only_weeks]
 
 // He's asked before a file is removed, or a raise is granted or withdrawn.
@@ -99,6 +103,7 @@ view Page() {
     </main>
     <SettleDialog/>
     <SplitDialog/>
+    <BatchDialog/>
     <dialog.ConfirmDialog/>
     <toasts.ToastList/>
     <tooltips.Tooltips/>

@@ -4,6 +4,7 @@ import time { Date }
 import extra/undo { History }
 import widgets/toasts
 import ./cabinet
+import ./rules/batch { Batch }
 import ./rules/closing { is_by }
 import ./rules/decision { Decision }
 import ./rules/drafts { relies_on_a_repeat, repeats_closed_hours }
@@ -114,6 +115,13 @@ fn save_review(take next: Review) -> Bool {
   save(changed)
 }
 
+// His answer was about the file as it was when he was asked.
+pub fn is_unchanged(asked_about: ApprenticeFile) -> Bool {
+  if @file == asked_about { return true }
+  toasts.show("Her file was changed in another tab, so nothing was done.", kind: :error)
+  false
+}
+
 // Undo stops here, since a grant is taken back only after a question.
 pub fn grant(today: Date) {
   var changed = copy @file
@@ -163,6 +171,15 @@ pub fn settle(decision: Decision) {
   proved require decision.parts == @ledger.open.filter(part => decision.parts.has(part))
 
   change(it => { it.ledger.settle(decision.parts, decision.verdict) })
+}
+
+// This is one change, so one Undo takes back the whole lot.
+pub fn settle_all(batch: Batch) {
+  // Her file is as it was when he was shown these, and the warnings that `settle` needs are drawn.
+  proved require batch.before == @file
+  proved require batch.is_warned_of(warnings.warned_of)
+
+  replace_review(batch.outcome())
 }
 
 pub fn undo_decision(decision: Decision) { change(it => it.ledger.undo(decision)) }

@@ -2,7 +2,7 @@
 import ./advice { suggestion }
 import ./decision { Decision }
 import ./disputes { Dispute }
-import ./drafts { draft_of }
+import ./drafts { draft_of, needs_warning }
 import ./entries { weeks_of }
 import ./files { ApprenticeFile }
 import ./ledger { Ledger }
@@ -41,6 +41,20 @@ fn routine_by_week(disputes: [Ranked]) -> List<Dispute> {
     .filter(it => it.urgency != :phone)
     .map(it => it.dispute)
     .sorted_by(it => (weeks_of(it.parts)[0].day_number(), it.parts[0].index))
+}
+
+// The decisions that come before the suggestion at this place, those in her closed weeks included.
+pub fn Batch.on_record_before(self, at: Int) -> List<Decision> {
+  earlier = @suggestions[..at].map(it => it.decision)
+  @before.closed_decisions() + @before.review.ledger.decisions + earlier
+}
+
+// Whether `warned_of` has every one of these decisions that's recorded only with a warning.
+pub fn Batch.is_warned_of(self, warned_of: [Decision]) -> Bool {
+  every at, it in @suggestions {
+    warned_of.has(it.decision)
+      or not needs_warning(@before.review.ledger, @on_record_before(at), it.decision)
+  }
 }
 
 // Her review once the suggestions are taken.

@@ -6,6 +6,7 @@ import ../rules/disputes { Dispute }
 import ../rules/entries { Side, hours_on }
 import ../rules/hours { short_figure }
 import ../rules/standing { Ranked }
+import ./batching { BatchButton }
 import ./lists
 import ./settling { start_settling }
 
@@ -23,6 +24,7 @@ pub view Docket() {
       </ol>
     </section>
   }
+  <BatchButton/>
   <div class="routine">
     <Routine
       class="to-close"

@@ -6,7 +6,6 @@ import ../desk
 import ../rules/advice { title_of, weeks_in_words }
 import ../rules/closing { Terms }
 import ../rules/dates { long_date }
-import ../rules/files { ApprenticeFile }
 import ../rules/findings { back_pay }
 import ../rules/withdrawing { later_work }
 
@@ -50,7 +49,7 @@ action ask_to_grant(terms: Terms) {
     detail: "{back_pay(terms.earned)}{reason} Nothing more can be credited in the closed weeks.",
     accept: "Grant it",
   )
-  if not is_sure or not is_unchanged(asked_about) { return }
+  if not is_sure or not desk.is_unchanged(asked_about) { return }
 
   desk.grant(locale.local_date(Clock.now()) else panic("a browser knows its own time zone"))
   toasts.show("Step {step.number} is granted.", kind: :success)
@@ -75,14 +74,7 @@ action ask_to_withdraw() {
     accept: "Withdraw it",
     is_destructive: true,
   )
-  if is_sure and is_unchanged(asked_about) { desk.withdraw() }
-}
-
-// His answer was about the file as it was when he was asked.
-fn is_unchanged(asked_about: ApprenticeFile) -> Bool {
-  if desk.file == asked_about { return true }
-  toasts.show("Her file was changed in another tab, so nothing was done.", kind: :error)
-  false
+  if is_sure and desk.is_unchanged(asked_about) { desk.withdraw() }
 }
 
 pub view Completed() {

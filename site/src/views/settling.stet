@@ -11,6 +11,7 @@ import ../rules/findings { credit_in_words }
 import ../rules/hours { in_words, short_figure }
 import ../rules/program { Kind }
 import ../warnings { Warnings }
+import ./batching
 import ./entry_line { EntryLine }
 
 data Request { parts: List<Part>, suggested: Verdict? }
@@ -18,7 +19,7 @@ data Request { parts: List<Part>, suggested: Verdict? }
 var request: Request? = none
 
 // A warning stops counting once its dialog has closed.
-tested claim @request is not none or warnings.warned_of.is_empty()
+tested claim @request is not none or batching.is_asking or warnings.warned_of.is_empty()
 
 pub fn start_settling(take parts: List<Part>, take suggested: Verdict?) {
   @request = Request { parts, suggested }

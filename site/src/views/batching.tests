@@ -1,0 +1,154 @@
+import test_tabs { BrowserTab, css, open_tab, wait }
+import ../helpers {
+  accounts, confirmed, grant, open_with, rows_of, take_suggestion, total_confirmed,
+}
+import ../rules/helpers as examples { apprentice_a }
+import ../rules/review { Records }
+
+with test_tabs
+
+fn offer(tab: BrowserTab) -> List<Text> { tab.texts(css(".take-all button")) }
+
+fn take_all(tab: BrowserTab) {
+  for target in [".take-all button", "dialog .primary"] { tab.click(css(target)) }
+}
+
+// The reasons of the open disputes.
+fn disputes(tab: BrowserTab) -> List<Text> { tab.texts(css(".calls h3, .routine h3")) }
+
+// Apprentice A, with one week paid short and a holiday in another.
+fn paid_short(week: Str, hours: Str, holiday: Str) -> Records {
+  timesheets = apprentice_a().timesheets.replace("{week}, Mercy, 40", "{week}, Mercy, {hours}")
+  Records { ..apprentice_a(), timesheets: "{timesheets}{holiday}, Holiday, 8, HOL" }
+}
+
+fn ann(logbook: Str, timesheets: Str) -> Records {
+  Records { apprentice: "Ann Lee", employer: "Volt Co.", logbook, timesheets }
+}
+
+test "the sample's eight suggestions are listed, and Cancel or Escape changes nothing" {
+  tab = open_tab("/")
+  before = tab.screen()
+  tab.click("Take 8 suggestions…")
+  expect tab.texts(css("dialog li > *")).chunks(3).map(it => it.join(" | ")) == [
+    "Paid leave | Week ending Jul 5 | Credits no hours. Paid leave is not training.",
+    "Entered twice | Week ending Jul 19 | Credits no hours. Entered twice.",
+    "Slipped date | Weeks ending Aug 16 and Aug 23 | Credits 8 hours to conduit and raceway, 32 hours to wire and cable, and 40 hours to lighting and devices. One day is dated in the wrong week.",
+    "Paid leave | Week ending Sep 13 | Credits no hours. Paid leave is not training.",
+    "Lunch breaks logged | Week ending Sep 20 | Credits 40 hours to lighting and devices. Unpaid lunch breaks were logged as work.",
+    "Class logged as work | Week ending Oct 11 | Credits no hours. Class time is not work on the job.",
+    "Rounding | Week ending Oct 18 | Credits 24 hours to panels and gear. The difference is rounding.",
+    "Paid leave | Week ending Nov 29 | Credits no hours. Paid leave is not training.",
+  ]
+
+  if each(true, false) { tab.click("Cancel") } else { tab.press("escape") }
+  expect tab.screen() == before and total_confirmed(tab) == "763.00"
+  expect tab.is_disabled("Undo the last change")
+}
+
+test "yes records just what was listed, and leaves the calls and the swapped digits" {
+  tab = open_tab("/")
+  tab.click("Take 8 suggestions…")
+  listed = tab.texts(css("dialog li p"))
+  tab.click("Record them")
+  expect not tab.is_visible(css("dialog")) and offer(tab).is_empty()
+  expect tab.has_text(css(".toast"), "8 disputes were settled, and 4 remain.")
+  expect confirmed(tab)[..4] == ["231.00", "229.50", "200.50", "120.00"]
+  expect total_confirmed(tab) == "907.00"
+  expect accounts(tab) == ["1,006.75 907.00 18.75 81.00", "987.00 907.00 32.00 48.00"]
+  expect tab.texts(css(".calls h3")) == ["Missing timesheet", "Day not logged", "Weekend not paid"]
+  expect tab.texts(css(".routine h3, .routine small")) == ["Swapped digits", "Week ending Aug 2"]
+
+  tab.click("Statement")
+  lines = tab.texts(css(".decisions li"))
+  expect lines.size == 8 and every at, line in lines { line.ends_with(listed[at]) }
+}
+
+test "the Undo at the top takes back the whole lot, and each has an Undo of its own" {
+  tab = open_tab("/")
+  take_all(tab)
+  tab.click("Undo the last change")
+  expect total_confirmed(tab) == "763.00" and disputes(tab).size == 12
+  expect tab.is_disabled("Undo the last change")
+  tab.click("Redo")
+  expect total_confirmed(tab) == "907.00"
+  tab.reload()
+  expect total_confirmed(tab) == "907.00"
+  tab.click("Undo: Timesheets accepted, Week ending Oct 18")
+  expect total_confirmed(tab) == "883.00" and tab.count(css(".note")) == 7
+  expect offer(tab) == ["Take 1 suggestion…"]
+}
+
+test "it clears the way for a raise, and doesn't grant it" {
+  var records = paid_short("1/11/26", "39.5", "5/31/26")
+  records.logbook += "2/3/26, Conduit, 8"
+  tab = open_with(records)
+  expect tab.is_visible("The date earned, for back pay, is June 21, 2026.")
+  expect tab.is_disabled("Grant the raise") and offer(tab) == ["Take 3 suggestions…"]
+  take_all(tab)
+  expect tab.has_text(css(".toast"), "3 disputes were settled, and 0 remain.")
+  expect total_confirmed(tab) == "959.50" and disputes(tab).is_empty()
+  expect tab.is_visible("Step 2 is earned.")
+  expect tab.is_visible("The date earned, for back pay, is June 14, 2026.")
+  grant(tab)
+  expect rows_of(tab, ".requirements")[3]
+    == "Panels and gear | 19.50 | 0.00 | 19.50 | 100 | 0.00 | Short"
+}
+
+test "rounding that could decide the raise is left for a call" {
+  tab = open_with(paid_short("3/8/26", "39.5", "5/31/26"))
+  tab.click("Take 1 suggestion…")
+  expect tab.texts(css("dialog h3")) == ["Paid leave"]
+  tab.click("Record it")
+  expect tab.has_text(css(".toast"), "1 dispute was settled, and 1 remains.")
+  expect total_confirmed(tab) == "920.00" and offer(tab).is_empty()
+  expect tab.texts(css(".calls h3")) == ["Rounding"]
+}
+
+test "the hours that rounding adds get a kind here, though a single dispute still asks for it" {
+  (logbook, hours, conduit, wire) = each(
+    ("7/6/26, Conduit, 7.5\n7/7/26, Wire, 8\n7/8/26, Wire, 8", "24", "7.5", "16.5"),
+    ("7/6/26, Wire, 8\n7/7/26, Conduit, 8", "16.5", "8", "8.5"),
+  )
+
+  tab = open_with(ann(logbook, "7/12/26, Mercy, {hours}"))
+  take_suggestion(tab, "Rounding, Week ending Jul 12")
+  expect tab.is_visible("Choose the kind of work for the extra hours.")
+  for target in ["Cancel", "Take 1 suggestion…", "Record it"] { tab.click(target) }
+
+  expect tab.texts(css(".note")) == [
+    "Credits {conduit} hours to conduit and raceway and {wire} hours to wire and cable. The difference is rounding.",
+  ]
+}
+
+fn step_two_statement(tab: BrowserTab) -> List<Text> {
+  for target in ["Statement", "Step 2, granted Mar 1, 2027"] { tab.click(target) }
+
+  lines = tab.texts(css(".statement"))
+  tab.click("Reconcile")
+  lines
+}
+
+test "after a grant, it counts toward the next step and leaves the raise's statement alone" {
+  tab = open_with(paid_short("6/21/26", "39.75", "6/21/26"))
+  grant(tab)
+  before = step_two_statement(tab)
+  for target in ["Take 2 suggestions…", "Record them"] { tab.click(target) }
+
+  expect tab.is_visible("Step 3 is not earned.") and total_confirmed(tab) == "59.75"
+  expect before[0].contains("Step 2 is granted.") and step_two_statement(tab) == before
+}
+
+test "nothing is done if another tab changes her file while he's being asked" {
+  (one, other) = (open_tab("/"), open_tab("/"))
+  one.click("Take 8 suggestions…")
+  take_suggestion(other, "Paid leave, Week ending Jul 5")
+  wait(1s)
+  expect one.count(css("dialog li")) == 8
+  one.click("Record them")
+  expect one.has_text(css(".toast"), "Her file was changed in another tab, so nothing was done.")
+  wait(1s)
+  for tab in [one, other] {
+    expect total_confirmed(tab) == "763.00" and offer(tab) == ["Take 7 suggestions…"]
+  }
+}
