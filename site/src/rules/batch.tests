@@ -1,6 +1,7 @@
 import ../sample/sample { sample_review }
 import ./advice { title_of, weeks_in_words }
 import ./carrying { HoursByKind }
+import ./decision { Verdict }
 import ./entries { Entry, hours_from }
 import ./findings { credit_in_words }
 import ./helpers { Jotting, Move, accept, holiday, july, logged, misdated, paid, play, reviewed }
@@ -91,6 +92,30 @@ test "a suggestion is left out if a raise had as many hours from the logbook the
   file.grant(july(1))
   expect file.standing().disputes.map(it => it.dispute.reason) == [Reason.rounding]
   expect offered(file).size == count
+}
+
+// The logbook's word is taken for July 6, and July 10 seems to have slipped from the week after.
+fn slipped_beside_her_word(later: [Entry]) -> Ledger {
+  var ledger = Ledger([logged(6, :alarm, 3_00), logged(10, :wiring, 8_00), paid(19, 8_00)] + later)
+  ledger.settle(copy ledger.open[..1], accept(:logbook))
+  ledger
+}
+
+test "a suggestion is left out if an earlier one ties its week to one on the logbook's word" {
+  var ledger = slipped_beside_her_word([logged(17, :panels, 2_00), paid(26, 2_00)] + rounded_up(20))
+  ledger.settle(copy ledger.open[2..4], Verdict { ruling: :joined })
+  file = file_with(ledger)
+  expect offered(file)
+    == ["Weeks ending Jul 12 and Jul 19: Slipped date. Credits 8 hours to wire and cable."]
+  expect Batch.of(file, file.standing().disputes[1..]).suggestions[0].reason == :rounding
+}
+
+test "a suggestion needs the warning about a year if an earlier one gives cause for it" {
+  file = file_with(slipped_beside_her_word(rounded_up(13 + 53 * 7)))
+  batch = batch_for(file)
+  expect batch.suggestions.size == 2
+  expect not batch.is_warned_of([]) and batch.is_warned_of([batch.suggestions[1].decision])
+  expect Batch.of(file, file.standing().disputes[1..]).is_warned_of([])
 }
 
 test "a slipped date that a doubled line hid is only offered afterward" {

@@ -1,8 +1,9 @@
 import test_tabs { BrowserTab, css, open_tab, wait }
 import ../helpers {
-  accounts, confirmed, grant, open_with, rows_of, take_suggestion, total_confirmed,
+  accounts, confirmed, grant, open_with, record, repeat_warning, rows_of, take_suggestion,
+  total_confirmed,
 }
-import ../rules/helpers as examples { apprentice_a }
+import ../rules/helpers as examples { apprentice_a, full_weeks }
 import ../rules/review { Records }
 
 with test_tabs
@@ -151,4 +152,105 @@ test "nothing is done if another tab changes her file while he's being asked" {
   for tab in [one, other] {
     expect total_confirmed(tab) == "763.00" and offer(tab) == ["Take 7 suggestions…"]
   }
+}
+
+test "two tabs that say yes at once record each decision just once" {
+  (one, other) = (open_tab("/"), open_tab("/"))
+  for target in ["Take 8 suggestions…", "Record them"] {
+    for tab in [one, other] { tab.click(target) }
+  }
+
+  wait(1s)
+  for tab in [one, other] {
+    expect total_confirmed(tab) == "907.00" and tab.count(css(".note")) == 8
+  }
+}
+
+test "nothing is done if another tab grants her raise, or removes her, while he's being asked" {
+  one = open_with(paid_short("6/21/26", "39.75", "6/21/26"))
+  other = open_tab("/")
+  one.click("Take 2 suggestions…")
+  is_removed = each(false, true)
+  if is_removed {
+    for target in ["Apprentices", "Remove Apprentice A", "Remove her file"] { other.click(target) }
+  } else {
+    grant(other)
+  }
+
+  wait(1s)
+  one.click("Record them")
+  expect one.has_text(css(".toast"), "nothing was done")
+  expect if is_removed { one.is_visible("1 apprentice") } else { total_confirmed(one) == "20.00" }
+}
+
+test "work on another apprentice doesn't stop it" {
+  one = open_tab("/")
+  one.click("Take 8 suggestions…")
+  other = open_with(paid_short("3/8/26", "39.5", "5/31/26"))
+  take_all(other)
+  wait(1s)
+  one.click("Record them")
+  expect total_confirmed(one) == "907.00" and total_confirmed(other) == "920.00"
+}
+
+test "each join of a repeated line has its warning in the list, however often he's asked" {
+  tab = open_with(
+    ann(
+      "7/6/26, Wire, 8\n7/6/26, Wire, 8\n7/13/26, Wire, 8.25\n7/20/26, Alarm, 4\n7/20/26, Alarm, 4",
+      "7/12/26, Mercy, 16\n7/19/26, Mercy, 8\n7/26/26, Mercy, 8",
+    )
+  )
+
+  for answer in ["Cancel", "Record them"] {
+    tab.click("Take 3 suggestions…")
+    expect tab.texts(css("dialog h3, dialog .alert"))
+      == ["The totals agree", repeat_warning, "Rounding", "The totals agree", repeat_warning]
+    tab.click(answer)
+  }
+
+  expect total_confirmed(tab) == "32.00"
+}
+
+test "rounding up is warned of, or left out, where the logbook's word was taken for another week" {
+  set_time_limit(120s)
+  (line, week, warning) = each(
+    ("7/10/25, Alarm, 8.25", "7/13/25", some("A year may be mistyped")),
+    (
+      "7/2/26, Alarm, 8.25",
+      "7/5/26",
+      "The other record's word was already taken for a neighboring",
+    ),
+    ("7/2/26, Alarm, 8.5", "7/5/26", none),
+  )
+
+  tab = open_with(ann("{line}\n7/6/26, Wire, 7.5", "{week}, Depot, 8\n7/12/26, Mercy, 8"))
+  expect offer(tab) == ["Take 2 suggestions…"]
+  tab.click(css(".can-wait li:first-child button"))
+  record(tab, "Accept the logbook")
+  if warning is some(words) {
+    tab.click("Take 1 suggestion…")
+    expect tab.has_text(css("dialog .alert"), words)
+    tab.click("Record it")
+    expect total_confirmed(tab) == "16.25"
+  } else {
+    expect offer(tab).is_empty() and disputes(tab) == ["Rounding"]
+  }
+}
+
+test "a long list opens at its top on a phone, and its buttons are past its end" {
+  tab = open_tab("/")
+  tab.resize(360, 500)
+  tab.click("Take 8 suggestions…")
+  expect tab.bounding_box(css("dialog h2")).y > 0.0
+    and not tab.overflows_horizontally(css("dialog"))
+  expect tab.bounding_box("Record them").y > tab.bounding_box(css("dialog li:last-child")).y
+}
+
+test "five years of suggestions are taken at once" {
+  set_time_limit(120s)
+  weeks = full_weeks([("Wire", 260 * 5)])
+  tab = open_with(Records { ..weeks, timesheets: weeks.timesheets.replace(", 40", ", 40.25") })
+  for target in ["Take 260 suggestions…", "Record them"] { tab.click(target) }
+
+  expect total_confirmed(tab) == "10,465.00" and disputes(tab).is_empty()
 }
