@@ -162,7 +162,8 @@ pub fn settle(decision: Decision) {
   proved require warnings.warned_of.has(decision) or not relies_on_a_repeat(@ledger, decision)
 
   // The same goes for taking each record's word in weeks that are a year apart.
-  proved require warnings.warned_of.has(decision) or weeks_a_year_out(@on_record, decision).is_empty()
+  proved require warnings.warned_of.has(decision)
+    or weeks_a_year_out(@on_record, decision).is_empty()
 
   // Hours that a raise has had from one record aren't credited again from the other.
   proved require not repeats_closed_hours(@closed_decisions, decision)
@@ -178,6 +179,7 @@ pub fn settle_all(batch: Batch) {
   // Her file is as it was when he was shown these, and the warnings that `settle` needs are drawn.
   proved require batch.before == @file
   proved require batch.is_warned_of(warnings.warned_of)
+  claim never uses ApprenticeFile.grant
 
   replace_review(batch.outcome())
 }

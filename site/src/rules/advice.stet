@@ -84,8 +84,14 @@ fn by_timesheets(dispute: Dispute, adjusted: Kind, note: Str) -> Verdict {
   Verdict { ruling: if has_timesheet { :accepted(:timesheets) } else { :rejected }, adjusted, note }
 }
 
-// The kind with the most hours logged.
+// The kind with the most hours logged or, on a tie, the one that comes first. Parts go by date.
 pub fn main_kind(parts: [Part]) -> Kind {
+  claim every part in parts {
+    if part.entry.kind() is some(kind) {
+      hours_from(parts, :logged(kind)) <= hours_from(parts, :logged(result))
+    }
+  }
+
   parts.filter_map(part => part.entry.kind()).max_by(kind => hours_from(parts, :logged(kind)))
     else :other
 }

@@ -2,10 +2,11 @@
 import ./advice { suggestion }
 import ./decision { Decision }
 import ./disputes { Dispute }
-import ./drafts { draft_of, needs_warning }
-import ./entries { weeks_of }
+import ./drafts { draft_of, needs_warning, repeats_closed_hours }
+import ./entries { Part, weeks_of }
 import ./files { ApprenticeFile }
 import ./ledger { Ledger }
+import ./linking { takes_one_word }
 import ./reasons { Reason }
 import ./review { Review }
 import ./standing { Ranked }
@@ -19,24 +20,69 @@ pub type Batch {
   pub readonly suggestions: List<Suggestion>,
   after: Ledger,
 }
+  // Just what's listed is recorded, in that order, and every earlier decision stands.
+  claim @after.entries == @before.review.ledger.entries
+  claim @after.decisions == @before.review.ledger.decisions + @suggestions.map(it => it.decision)
+  // No hours are credited from each record, in open weeks or beside closed ones.
+  claim takes_one_word(@after.decisions) or not takes_one_word(@before.review.ledger.decisions)
+  claim every it in @suggestions {
+    not repeats_closed_hours(@before.closed_decisions(), it.decision)
+  }
+
+spec fn is_routine(part: Part, disputes: [Ranked]) -> Bool {
+  any ranked in disputes { ranked.urgency != :phone and ranked.dispute.parts.has(part) }
+}
+
+// It settles the whole of this dispute and nothing else, with the answer that its dialog opens on.
+spec fn answers(made: Suggestion, dispute: Dispute) -> Bool {
+  made.reason == dispute.reason
+    and suggestion(dispute) == made.decision.verdict
+    and every part: Part { made.decision.parts.has(part) == dispute.parts.has(part) }
+}
 
 pub fn Batch.of(file: ApprenticeFile, disputes: [Ranked]) -> Batch {
+  claim identical(result.before, file)
+  claim every made in result.suggestions {
+    any ranked in disputes { ranked.urgency != :phone and answers(made, ranked.dispute) }
+  }
+
+  // Whatever only a call is about stays unresolved.
+  claim every part in file.review.ledger.open {
+    result.after.open.has(part) or is_routine(part, disputes)
+  }
+
   closed = file.closed_decisions()
   var after = copy file.review.ledger, suggestions = List<Suggestion>()
   for dispute in routine_by_week(disputes) {
+    invariant every it in suggestions {
+      any ranked in disputes { ranked.urgency != :phone and answers(it, ranked.dispute) }
+    }
+
+    invariant every part in file.review.ledger.open {
+      after.open.has(part) or is_routine(part, disputes)
+    }
+
     verdict = suggestion(dispute) else continue
 
     // What the dispute's own dialog would refuse is left open.
     draft = draft_of(after, closed, dispute.parts, verdict.ruling, verdict.adjusted, verdict.note)
     :ready(decision) = draft else continue
+    made = Suggestion { reason: dispute.reason, decision }
+    prove any ranked in disputes { ranked.urgency != :phone and ranked.dispute == dispute }
+    prove answers(made, dispute)
+    prove every part in decision.parts { is_routine(part, disputes) }
     after.settle(decision.parts, decision.verdict) catch _ { panic("a ready draft is accepted") }
-    suggestions.push(Suggestion { reason: dispute.reason, decision })
+    suggestions.push(made)
   }
 
   Batch { before: file, suggestions, after }
 }
 
 fn routine_by_week(disputes: [Ranked]) -> List<Dispute> {
+  claim every dispute: Dispute {
+    result.has(dispute) == any it in disputes { it.urgency != :phone and it.dispute == dispute }
+  }
+
   disputes
     .filter(it => it.urgency != :phone)
     .map(it => it.dispute)
@@ -45,6 +91,11 @@ fn routine_by_week(disputes: [Ranked]) -> List<Dispute> {
 
 // The decisions that come before the suggestion at this place, those in her closed weeks included.
 pub fn Batch.on_record_before(self, at: Int) -> List<Decision> {
+  require 0 <= at <= @suggestions.size
+  claim every it in @before.closed_decisions() { result.has(it) }
+  claim every it in @before.review.ledger.decisions { result.has(it) }
+  claim every i in 0..at { result.has(@suggestions[i].decision) }
+
   earlier = @suggestions[..at].map(it => it.decision)
   @before.closed_decisions() + @before.review.ledger.decisions + earlier
 }
@@ -58,4 +109,10 @@ pub fn Batch.is_warned_of(self, warned_of: [Decision]) -> Bool {
 }
 
 // Her review once the suggestions are taken.
-pub fn Batch.outcome(self) -> Review { Review { ..@before.review, ledger: @after } }
+pub fn Batch.outcome(self) -> Review {
+  claim identical(result, Review { ..@before.review, ledger: @after })
+  claim result.ledger.decisions
+    == @before.review.ledger.decisions + @suggestions.map(it => it.decision)
+
+  Review { ..@before.review, ledger: @after }
+}

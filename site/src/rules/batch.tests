@@ -5,7 +5,6 @@ import ./decision { Verdict }
 import ./entries { Entry, hours_from }
 import ./findings { credit_in_words }
 import ./helpers { Jotting, Move, accept, holiday, july, logged, misdated, paid, play, reviewed }
-import ./pairing { pair_what_agrees }
 import ./program { Kind }
 import ./review { Records }
 import ./standing { standing_of }

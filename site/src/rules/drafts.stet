@@ -41,6 +41,9 @@ pub fn draft_of(
   }
 
   claim if result is :ready(made) { not repeats_closed_hours(closed, made) }
+  claim if result is :ready(made) {
+    every part: Part { made.parts.has(part) == parts.has(part) }
+  }
 
   ruling = chosen else return :incomplete("Choose which figure to credit.")
   lacks_note = note.is_blank() and ruling != :joined
