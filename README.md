@@ -25,7 +25,8 @@ The page opens on an invented half year, with twelve disputes, of which three ar
 2. **Reconcile.** Confirmed hours stand against each requirement. Below them are the disputes to
    phone about, those that only need closing, and those that can wait, each with a likely reason.
    Press **Settle…** to join the entries or accept one figure with a note. Or tick entries in the
-   two lists, to join, split or settle them by hand. Every match has an **Undo**.
+   two lists, to join, split or settle them by hand. Every match has an **Undo**. **Take 8
+   suggestions…** settles the routine disputes that have a likely answer, all at once.
 3. **Statement.** Print the finding, the hours and every decision, to be signed.
 4. **Grant the raise,** under an earned finding, and go on to her next step.
 
@@ -250,6 +251,13 @@ where its proof stops, and what's named there is only tested.
   such weeks.
   - That a date which is a year out lands that far from its week. The warning where weeks are linked
     by a third decision, such as a join. That there's none otherwise, and that it can be seen.
+- **Taking the suggestions records just those on its list,** after every earlier decision, and grants
+  no raise. Each settles the whole of one dispute that isn't a call, with the page's suggestion for it.
+  Every other unresolved part stays so. It's done only if her file is as it was when the list was made.
+  The refusals and the two warnings above hold for each, counting those before it on the list.
+  - That the list is drawn, and that he's asked. That it's made from the disputes as they're ranked on
+    the page. That it has every suggestion that isn't refused, earliest week first. Which kind gains
+    from rounding, and that one Undo takes back the lot.
 - **No line counts toward two of her raises.** Once a raise has credited a line, no line with that
   date is among those for a later raise, whether that's granted or applied for.
   - This goes by dates. That the same hours aren't credited again under another date rests on the
@@ -311,7 +319,8 @@ These are checked as the page runs.
 - Paid leave is never credited. A repeated line is never paired for you, but you can credit it
   after a warning, since two equal lines may both be real. Repeats that were joined earlier aren't
   flagged.
-- Timesheets don't give the kind of work, so you choose which kind gains or loses a difference.
+- Timesheets don't give the kind of work, so you choose which kind gains or loses a difference,
+  unless you take the suggestions all at once.
 - An hour that was paid but not logged could be of any kind, but can't fill two. So the raise may be
   not earned though no row is Short. The finding then names the kinds that her logged hours can't
   fill, what they'd still lack between them, and how many paid but unlogged hours are in dispute.
@@ -332,5 +341,6 @@ It uses the starter's look, data_table, dialog, tabs, toasts, tooltips, uploads,
 The two lists aren't a data_table or panes, since several days have to stay level with one timesheet
 line, with their match between them. They aren't a diff_view, since the records are compared by
 their sums and not by their text. The disputes are cards and sentences in a fixed order, so they're
-plain lists. Her statements are chosen with plain buttons, since they're documents within the
-Statement tab, and there are at most four. There are too few commands to need shortcuts.
+plain lists. So are the suggestions that you're asked about, each with its warnings under it. Her
+statements are chosen with plain buttons, since they're documents within the Statement tab, and there
+are at most four. There are too few commands to need shortcuts.
