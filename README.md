@@ -41,6 +41,8 @@ Escape discards a half-written note without asking, as Cancel does.
 The statement always names a week with its year. So do the disputes, the two lists and the dialogs,
 whenever the entries' dates aren't all in one calendar year.
 
+A reload keeps that tab's choice between **Disputed weeks** and **All weeks**.
+
 Notices are hidden while a dialog is open, so that none covers its fields or buttons.
 
 ## Taking the suggestions all at once

@@ -14,10 +14,16 @@ import ./late_lines { LateLines }
 import ./picking { PickBar, PickableLine }
 import ./settling { start_settling }
 
-var wants_all_weeks = false
+// A reload keeps the scroll position, so it has to bring back the list that was scrolled.
+var wants_all_weeks = Storage.get(:session, "weeks") == "all"
 
 live all = line_up(desk.ledger, desk.standing.disputes)
 live disputed = in_disputed_weeks(@all)
+
+fn show_all_weeks(is_wanted: Bool) {
+  @wants_all_weeks = is_wanted
+  _ = Storage.set(:session, "weeks", if is_wanted { "all" } else { "disputed" })
+}
 
 pub view Lists() {
   shown = if @wants_all_weeks { @all } else { @disputed }
@@ -27,12 +33,10 @@ pub view Lists() {
       <h2>"The two records"</h2>
       <p>"Tick unresolved entries to join, split or settle them by hand."</p>
       <div class="segmented end" role="group" aria-label="Weeks to show">
-        <button aria-pressed={not @wants_all_weeks} on.click={@wants_all_weeks = false}>
+        <button aria-pressed={not @wants_all_weeks} on.click={show_all_weeks(false)}>
           "Disputed weeks"
         </button>
-        <button aria-pressed={@wants_all_weeks} on.click={@wants_all_weeks = true}>
-          "All weeks"
-        </button>
+        <button aria-pressed={@wants_all_weeks} on.click={show_all_weeks(true)}>"All weeks"</button>
       </div>
     </header>
     <WeekStrip/>
@@ -72,7 +76,7 @@ pub action go_to_week(week: Date) {
   restart if running
 
   part = (@all.first_where(it => it.touches(week)) else return).parts()[0]
-  if not @disputed.any(it => it.touches(week)) { @wants_all_weeks = true }
+  if not @disputed.any(it => it.touches(week)) { show_all_weeks(true) }
   await next_draw()
   Window.scroll_to("match-{part.index}-{part.start}")
 }

@@ -53,3 +53,17 @@ test "an account's labels stay apart and on the screen, however small or large i
     expect not tab.overflows_horizontally(css("html"))
   }
 }
+
+test "a reload far down all the weeks comes back to the same place, and can be scrolled from it" {
+  tab = open_tab("/")
+  see = "See the week: Day not logged, Week ending Nov 8"
+  for target in ["All weeks", see] { tab.click(target) }
+
+  before = (tab.bounding_box(see), tab.count(css(".matches li")))
+  tab.reload()
+  expect (tab.bounding_box(see), tab.count(css(".matches li"))) == before
+  for target in [see, "Disputed weeks"] { tab.click(target) }
+
+  tab.reload()
+  expect tab.attribute("Disputed weeks", "aria-pressed") == "true"
+}
