@@ -255,7 +255,7 @@ where its proof stops, and what's named there is only tested.
     by a third decision, such as a join. That there's none otherwise, and that it can be seen.
 - **Taking the suggestions records just those on its list,** after every earlier decision, and grants
   no raise. Each settles the whole of one dispute that isn't a call, with the page's suggestion for it.
-  Every other unresolved part stays so. It's done only if her file is as it was when the list was made.
+  The calls' entries stay unresolved. It's done only if her file is as it was when the list was made.
   The refusals and the two warnings above hold for each, counting those before it on the list.
   - That the list is drawn, and that he's asked. That it's made from the disputes as they're ranked on
     the page. That it has every suggestion that isn't refused, earliest week first. Which kind gains
