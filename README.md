@@ -188,107 +188,119 @@ has such weeks, every screen names them until one of their decisions is undone.
 
 ## The rules that it keeps
 
-These are proved, in `site/src/rules/` and `desk.stet`, for every call that returns. Under each is
-where its proof stops, and what's named there is only tested.
+The rules below are proved, in `site/src/rules/` and `desk.stet`, for every call that doesn't panic. Under
+a rule is any part of it that's only tested. Three gaps are shared by many of them:
+
+- **The proofs go by each line's date and week, and can't tell that two lines are the same work.** So
+  work that's dated wrongly can still be credited twice, in one raise or in two.
+- **Putting a line in its week is only tested,** and it goes wrong when her timesheets end on different
+  days of the week (see REVIEWS.md).
+- **The page around the rules is only tested.** That's saving, everything that's drawn, and that a button
+  applies the rule that it names. So are the program's minimums, and the order of its steps.
+
+### Reading and crediting
 
 - **No pasted row is lost.** Each becomes one entry with the hours in its hours column, is refused by
-  its line number, or is skipped. A skipped row is blank, a total with no date, a line of 0 hours,
-  or, as headings are, free of digits. The records are matched just when no row is refused, and the
-  review then has exactly those entries, apart from the closed ones, whose hours it counts.
-  - Cutting the text into rows, quotation marks included, and finding the columns. Reading a date, a
-    figure, a kind of work or a pay code, and finding a line's week. That a good row isn't refused.
-- **No hour is credited twice.** Each entry's hours are shared out exactly between its unresolved
-  parts and the decisions that hold them. A decision credits the figure that was chosen, and its
-  credits to the kinds of work add up to that.
-- **The decisions within a week, or within weeks settled together, never credit more than the higher
-  of the two records' figures for those weeks.** Paid leave is in neither figure. A new review starts
-  out so, and every change and new paste keeps it so. A saved review is checked for it instead.
-  - Refusing the same number of hours in a neighboring week. It's proved only that no two decisions
-    which that check objects to are ever both on record. The warning about any other number.
-- **A fair decision on unresolved entries is accepted.** It needs equal figures or a note. Beyond
-  that, it's refused only if it might count the same hours from each record (see below), in closed
-  weeks or open ones. Rejecting hours, and crediting what both records show for one week, are never
-  refused.
-  - That the dialog offers both figures, and that the page's suggestions are accepted.
-- **On each side, confirmed, rejected and unresolved hours add up to what was pasted,** and none of
-  the three is negative. The pasted hours are those of all its entries, and the unresolved ones those
-  of its open parts. Closed hours are among the pasted and the rejected.
-  - That a grant adds the hours of the lines that it closes to those that were closed already.
-- **Unresolved hours never count.** Credit comes from decisions alone, and the raise is found to be
-  earned exactly when that credit, with the hours brought forward, meets every requirement.
-- **Every unresolved part is in exactly one dispute.**
-  - Guessing its reason.
-- **Only the calls change the outcome, and they come first.** Say that each dispute is settled whole,
-  at either of its figures and for any kind of work, though one that can wait may also be rejected.
-  Then the same answers to the calls give the same finding, however many requirements are short. And
-  if the page said that the raise would be earned, or couldn't be, that comes true. Nothing is
-  claimed about a dispute that's settled in pieces, or together with another. Nor is it claimed that
-  every answer can be recorded, since a higher figure is refused if it might credit hours twice.
-  - That a dispute which can't matter isn't made a call, and the order among the calls. That a
-    raise which is called out of reach can't be earned by settling each week by itself.
-- **Every “not earned” follows from the statement's figures.** Either one row's confirmed and
-  unresolved hours, with any brought forward and all the paid but unlogged hours in dispute, are under
-  its minimum, which is just when that row is Short. Or what the kinds lack beyond their unresolved
-  hours adds up to more than those unlogged hours.
-  - The sentence in the finding that says so, and that the listed disputes show the unlogged hours.
-- **Undoing a match returns both sides exactly as they were.** Undoing an older one reopens just
-  its own entries, and leaves the other decisions alone.
-  - The Undo and Redo buttons at the top.
-- **A new paste keeps each decision whose weeks are unchanged,** with its note and its credit. What
-  was unresolved in those weeks stays so, split as it was. Any other decision is a new pairing in a
-  week that changed. Moving the decisions over can't panic.
+  its line number, or is skipped. A skipped row is blank, a total with no date, a line of 0 hours, or a
+  row with no digits, such as the headings. The records can be matched just when no row is refused. The
+  review then has exactly those entries, except that closed ones are only added up.
+  - Only tested: cutting the text into rows, and finding the columns. Reading a date, a figure, a kind of
+    work or a pay code. That a good row isn't refused.
+- **No entry's hours are credited twice.** Each of its hours is either unresolved or in one decision. A
+  decision credits the figure that you chose, and its credits to the kinds of work add up to that.
+- **No week is credited with more than the higher record shows for it,** leaving out paid leave. Weeks
+  that are settled together count as one. A review that was saved earlier is checked for this instead.
+- **Taking each record's word for the same number of hours in neighboring weeks is refused,** even if a
+  raise has closed one of them. It's proved that no decision gets past the check for this.
+  - Only tested: that the check finds every such pair, and is given all the decisions of her closed weeks.
+    The warning about any other number of hours.
+- **A decision on unresolved entries is accepted if it has equal figures or a note,** unless it might
+  count the same hours from each record. Rejecting hours, and crediting what both records show for one
+  week, are never refused.
+  - Only tested: that the check against closed weeks refuses no more than it should. That the dialog
+    offers both figures, and that the page's suggestions are accepted.
 - **Hours that only one record shows are credited only with a note.**
 - **A line that was read as paid leave is never confirmed.** Any decision on it rejects its hours.
-- **A repeated line is credited only with a warning.** A line is a repeat just if an earlier one has
-  the same date, job and hours, and the same kind of work or leave. Pairing never takes one. A join
-  is due a warning just when it has a repeated line of work. Any decision is due one if its other
-  lines don't bear out its credit, in all or for a kind of work. Such a decision is recorded only
-  while the warning's own view says that it's drawn for that decision, and no handler can go around
-  that.
-  - That the warning can then be seen, and stops counting when its dialog closes. That pairing does
-    pair what agrees.
-- **Each record's word is taken in weeks that are 52 or 53 weeks apart only with a warning.** The
-  second decision is due one for the other week, whatever the order and the hours. As with a repeat,
-  it's recorded only while the warning's view says that it's drawn. A saved review isn't checked for
-  such weeks.
-  - That a date which is a year out lands that far from its week. The warning where weeks are linked
-    by a third decision, such as a join. That there's none otherwise, and that it can be seen.
-- **Taking the suggestions records just those on its list,** after every earlier decision, and grants
-  no raise. Each settles the whole of one dispute that isn't a call, with the page's suggestion for it.
-  The calls' entries stay unresolved. It's done only if her file is as it was when the list was made.
-  The refusals and the two warnings above hold for each, counting those before it on the list.
-  - That the list is drawn, and that he's asked. That it's made from the disputes as they're ranked on
-    the page. That it has every suggestion that isn't refused, earliest week first. Which kind gains
-    from rounding, and that one Undo takes back the lot.
-- **No line counts toward two of her raises.** Once a raise has credited a line, no line with that
-  date is among those for a later raise, whether that's granted or applied for.
-  - This goes by dates. That the same hours aren't credited again under another date rests on the
-    next rule, and on the warnings (see the limit on a moved day, above).
-- **What's refused beside an open week is refused beside a closed one.** No decision is recorded that
-  takes one record's word for the same number of hours as a closed decision took the other's, a week
-  away. The warning about a year covers closed decisions too.
-  - Gathering the decisions of her closed weeks. The warning about any other number of hours.
+- **A repeated line is credited only with a warning.** A repeat has the same date, job and hours as an
+  earlier line, and the same kind of work or leave. It's never paired for you. A join needs the warning
+  just when it has a repeated line of work. So does any decision that credits more, in all or for one
+  kind of work, than its other lines show. Such a decision can't be recorded until its warning is drawn.
+  - Only tested: that the warning can be seen, and stops counting when its dialog closes. That what
+    agrees is paired.
+- **Taking each record's word in weeks that are 52 or 53 weeks apart needs a warning,** in either order
+  and for any hours, even if a raise has closed one of them. The second decision can't be recorded until
+  the warning is drawn. Decisions that were already saved aren't checked.
+  - Only tested: that a date with the wrong year lands that far from its week. The warning where a third
+    decision, such as a join, links the weeks. That it can be seen, and isn't given otherwise.
+- **On each side, confirmed, rejected and unresolved hours add up to what was pasted,** and none of
+  the three is negative. Closed hours count as pasted and as rejected.
+  - Only tested: that a grant adds the hours that it closes to those that were closed already.
+
+### The finding
+
+- **Unresolved hours never count.** Only decisions give credit. The raise is found to be earned exactly
+  when that credit, with the hours brought forward, meets every requirement.
+- **Every unresolved hour is in exactly one dispute.**
+  - Only tested: guessing its reason.
+- **Only the calls change the outcome, and they come first.** The same answers to the calls give the same
+  finding, however the other disputes go. If the page says that the raise will be earned, or can't be,
+  that comes true. This holds if each dispute, as it's listed now, is settled whole at one of its two
+  figures. One that can wait may also be rejected.
+  - Not covered: a dispute that's settled in pieces, or with another. The list can also change after a
+    decision, so a slipped date that wasn't a call can become two disputes, and one of them a call. And a
+    higher figure may be refused, if it might credit hours twice.
+  - Only tested: that every call matters, and the order among them. That a raise which is called out of
+    reach can't be earned by settling each week by itself.
+- **Every “not earned” follows from the statement's figures.** A row is Short just when it misses its
+  minimum even with its unresolved hours and all the disputed hours that were paid but not logged. If no
+  row is Short, those unlogged hours are too few to fill all the kinds that need them.
+  - Only tested: the sentence that says so, and that the listed disputes show the unlogged hours.
+
+### Changing your work
+
+- **Undoing a match returns both sides exactly as they were.** Undoing an older one reopens just
+  its own entries, and leaves the other decisions alone.
+  - Only tested: the Undo and Redo buttons at the top.
+- **A new paste keeps each decision whose weeks are unchanged,** with its note and its credit. What
+  was unresolved in those weeks stays so, split as it was. The only decisions that it adds are pairings
+  in weeks that changed. If the page takes weeks to end on another day than before, they've all changed.
+- **Taking the suggestions records just those on its list,** keeps every earlier decision, and grants
+  no raise. Each is the page's suggestion for the whole of one dispute that isn't a call, and the calls
+  stay unresolved. It's done only if her file is as it was when the list was made. The refusals and
+  warnings above hold for each, counting those before it on the list.
+  - Only tested: that you're asked, and that the list goes by the same calls as the page shows. That it
+    has every suggestion that isn't refused, earliest week first. Which kind gains from rounding, and
+    that one Undo takes back the lot.
+
+### Raises
+
+- **No date counts toward two of her raises.** Once a raise has credited a line, no line with that
+  date counts toward a later one.
+  - Not covered: the same work under a later date. That doesn't always get a warning (see REVIEWS.md).
 - **No hour is lost between raises.** For each kind, what's brought forward and credited equals what's
   used and carried forward, and each raise starts from just what the last one left. A grant lowers
   what she has toward her next raise by exactly what it uses.
-  - That later weeks keep their notes, splits and disputes.
+  - Only tested: that later weeks keep their notes, splits and disputes.
 - **A raise uses exactly its step's total,** with at least each kind's minimum, and no more of a kind
   than she has. A kind gives more than its minimum only once Other site work, and the kinds above it,
   are spent.
 - **A raise is granted only on confirmed hours.** It credits just the decisions in the weeks that it
   closes. Nothing there is unresolved, and no decision has entries on both sides of the closing date.
-  Her credit meets every requirement by the date earned, and by no earlier week that has a decision.
-  The closing date passes over such a week only if a decision has entries on both sides of it.
-  - That an earned raise with nothing in its way can be granted, and that the disputes are named.
+  She meets every requirement by the date earned, and by no earlier week that has a decision. The
+  records close after the date earned only to keep a decision's entries together.
+  - Only tested: that an earned raise with nothing in its way can be granted, and that the disputes in
+    its way are named.
 - **Only granting and withdrawing change her list of raises.** Withdrawing takes off the latest, and
   puts back exactly the review that it was granted on. Neither is done, and no file is removed, until
-  a question has been answered yes. After a raise she's on the next step, and after Step 5 her review
+  you've answered yes to a question. After a raise she's on the next step, and after Step 5 her review
   can't be changed.
-  - That a statement is drawn from its grant alone, and what the questions say.
+  - Only tested: that a statement is drawn from its grant alone, and what the questions say.
 
-Saving, and everything that's drawn, are only tested. So are that work on one apprentice leaves the
-others' files alone, that no two share a name, the list of apprentices, and the closed lines that are
-pointed out. The banner for a browser that won't open its storage is neither proved nor tested.
+### The rest
+
+It's only tested that work on one apprentice leaves the others' files alone, and that no two share a
+name. So are the list of apprentices, and the closed lines that are pointed out. The banner for a browser
+that won't open its storage is neither proved nor tested.
 
 These are checked as the page runs.
 
@@ -298,7 +310,7 @@ These are checked as the page runs.
   change, including an Undo, is checked for closed lines and for her step before it's saved.
 - When a raise is granted, the lines dated by its closing date are just those whose weeks have ended.
 - The review is searched for weeks that are settled together and credited from each record alone.
-  It's proved that if none are found, the limit above holds.
+  It's proved that if none are found, no week is credited with more than the higher record shows.
 
 ## Where the brief was silent
 
