@@ -81,3 +81,99 @@ Each of these was seen, and could hurt someone, but may be what you want.
   - Overtime under a heading Extra is left out, and `7,5` before Notes is 7 hours.
   - `Holiday - not worked`, `FMLA`, a job named Labor Day and a subtotal that says Total only under Notes are
     all read as work. “Traffic control” is read as Motors and controls.
+
+## 2027-01-08, second review, at cb80f7e
+
+I read the code again, apart from the proofs, and looked where the first review hadn't. I worked the page
+from tests that aren't committed, and the built site in Chromium. The code hasn't changed, so the three
+bugs above are still open.
+
+These held up: a tab that was frozen, or left and returned to, while another worked; storage that's
+blocked, or cleared while the page is open; markup, a NUL and half an emoji through a grant and a reload;
+a PDF from dark mode, with a long note; double clicks on Undo and Grant; negative hours; and five years at
+three lines a day, where no step took more than 4 seconds.
+
+### Bugs
+
+**4. Pasting the same lines in another order drops decisions and their notes, and can credit hours that he
+rejected.**
+
+- Input: take the sample's 8 suggestions. Paste both records again with their rows reversed, so that the
+  newest comes first, and the headings still on top. Match them.
+- Right: 907 hours and all eight decisions. README.md says “A new paste keeps your work in every week whose
+  lines haven't changed”, and a spreadsheet is often sorted afresh.
+- Seen: “This drops 5 decisions of yours, where the lines have changed”, though none has, and **803 hours**.
+  It doesn't say which five.
+- Two jobs changing places is enough. Match `7/6/26, Conduit, 8` and `7/7/26, Wire, 6` with
+  `7/12/26, Mercy, 8` and `7/12/26, Alder, 6`. Undo the pairing, and reject the week with a note. Swap the
+  two timesheet lines, and match again. After the same sentence, the **14 rejected hours are confirmed**,
+  there's no dispute, and the note is gone from the statement.
+
+**5. A timesheet with two date columns can be put in the wrong week, though one of them plainly gives the
+week's end.** No line is refused or pointed out.
+
+    Pay period ending, Week ending, Job, Hours        Start date, End date, Job, Hours
+    7/19/26, 7/12/26, Mercy, 40                       7/6/26, 7/7/26, Mercy, 16
+    7/19/26, 7/19/26, Mercy, 40                       7/8/26, 7/10/26, Lincoln, 24
+                                                      7/13/26, 7/17/26, Lincoln, 40
+
+- Input: either of these, against 8 hours of Conduit every weekday from 7/6/26 to 7/17/26.
+- Right: 80 hours confirmed and no dispute, or else a refusal. README.md says that a heading that's
+  probably about something else gives the date only if no other does.
+- Seen, on the left: 40 confirmed, a “Missing timesheet” and an “Entered twice”. **Take 1 suggestion** then
+  rejects a real week's pay. Apprentice A, paid every two weeks like this, has **480 hours of 960, and 24
+  calls**. With the two columns the other way around, she has 960 and none.
+- Seen, on the right: **nothing confirmed**. The hours of July 8 to 10 are in the week ending Jul 19, so the
+  weeks read 40 ≠ 16 and 40 ≠ 64.
+
+**6. Once he has rejected the first copy of a doubled line, the button rejects the other copy too.**
+
+- Input: `7/6/26, Conduit, 8, wrong job`, `7/6/26, Conduit, 8, Mercy` and `7/7/26, Wire, 7.75`, against
+  `7/12/26, Mercy, 16`. Tick the line noted “wrong job”, and reject it with a note.
+- Right: what's left is 15.75 against 16, which is rounding, and leads to 16 hours. That's what he gets if
+  it's the second copy that's rejected. She worked that Monday once, and was paid for it.
+- Seen: the copy that he kept is still “Entered twice”, and the rest is “No clear reason”. **Take 1
+  suggestion** rejects it with no warning, so **both copies are rejected**, and none of her hours is confirmed.
+
+**7. A small one: a good paste is refused on every line if its text has enough of another separator.**
+
+- Input: copy two spreadsheet rows without their headings, so with tabs between the cells: `7/12/26`,
+  `Mercy Clinic, 12 Main St, Peoria, IL` and `40`, and the same for `7/19/26`.
+- Right: two entries, as there are when the headings are copied too. README.md says that headings aren't
+  needed.
+- Seen: each line is refused, as in “‘7/12/26 Mercy Clinic’ isn't a date”, which doesn't say what to correct.
+  So are `7/6/26, Conduit, 8, Mercy; second floor` and `7/7/26, Conduit, 8, Mercy; rooms 1, 2` together. All
+  of Apprentice A's lines are refused in each way.
+
+### For the owner to decide
+
+Each of these was seen, and could hurt someone, but may be what you want.
+
+- **Should a dispute that decides her back pay be a call?** Give Apprentice A 80 days of Other in place of
+  20, and then 5 more of Wire, and pay the week ending 3/8/26 at 39.5. The raise is earned either way, so the
+  statement says that the unresolved hours “are not needed”, and the button takes the rounding. That dates
+  her back pay **September 20**. Accepting the logbook's half hour makes it **June 14**, and nothing says so.
+- **Should a dispute that can't change the outcome be a call?** Take out Apprentice A's timesheet for 3/8/26,
+  and pay the other 23 weeks at 40.25. The page says “24 disputes could decide it”, and the statement says so
+  of each. Only the missing timesheet can: whichever way it's answered, no call is left. That follows
+  README.md's definition of a call, but README.md also says it's tested “that every call matters”.
+- **Should a raise close a week that isn't over?** Shift Apprentice A to start on 8/3/26, and stop her
+  logbook on Wednesday 1/6/27, with no timesheet yet for that week. Accept the logbook, and grant Step 2 on
+  January 8. It's “earned” and closed on January 10. The 16 hours that she works that Thursday and Friday
+  can then be credited only by withdrawing the raise.
+- **Should a paste that loses confirmed weeks say so?** Only decisions made by hand are counted in the
+  warning. Both of these are matched without a word:
+  - Grant Apprentice A's Step 2, and paste just the week of June 22. Her 40 hours from June 15 to 19 are gone.
+  - After that grant, put only her records from June 15 in the boxes. Withdraw the raise, and then match
+    them. Her first 23 weeks are gone, and Step 2 is “not earned”.
+- **Should a line that's noted as a class be joined as a slipped date?** The logbook is `7/6/26, Conduit, 8`,
+  `7/11/26, Controls, 8, PLC class at the hall` and `7/13/26, Wire, 8`, with 8 and 16 paid on 7/12 and 7/19.
+  The button credits the class as 8 hours of motors and controls, and its list doesn't show her note.
+- **Are these limits on reading acceptable?** None gets a warning or a refusal:
+  - A row that's pasted onto the end of the last, with no line break, becomes part of its note or pay code.
+    `6/14/26, Mercy, 40, REG6/21/26, Mercy, 40, REG` is 40 hours pasted, and not 80.
+  - The wrong column can be taken for the hours. Under `Date, Kind, OJT, Class hours`, only the class hours
+    are read. Under `Week ending, Job, Worked, PTO hours`, only the leave is. A line with 0 there is skipped,
+    whatever she worked.
+  - `Week off, no job, no hours` among the timesheets is taken for headings, and every timesheet below it is
+    dated six days late.
