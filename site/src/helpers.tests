@@ -50,6 +50,10 @@ pub fn add_apprentice(tab: BrowserTab, records: Records) {
   tab.click("Match the records")
 }
 
+pub fn ann(logbook: Str, timesheets: Str) -> Records {
+  Records { apprentice: "Ann Lee", employer: "Volt Co.", logbook, timesheets }
+}
+
 pub fn open_with(records: Records) -> BrowserTab {
   tab = open_tab("/")
   add_apprentice(tab, records)
@@ -93,6 +97,15 @@ pub fn take_suggestion(tab: BrowserTab, dispute: Str) {
   tab.click("Settle: {dispute}")
   tab.click("Record decision")
 }
+
+pub fn offer(tab: BrowserTab) -> List<Text> { tab.texts(css(".take-all button")) }
+
+pub fn take_all(tab: BrowserTab) {
+  for target in [".take-all button", "dialog .primary"] { tab.click(css(target)) }
+}
+
+// The reasons of the open disputes.
+pub fn disputes(tab: BrowserTab) -> List<Text> { tab.texts(css(".calls h3, .routine h3")) }
 
 pub const repeat_warning = "This counts a line that repeats another. Check that both were worked."
 

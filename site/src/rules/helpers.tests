@@ -92,6 +92,17 @@ pub fn full_weeks(runs: [(Str, Int)], first_week: Int = 0) -> Records {
   records
 }
 
+// Eight hours of this kind on each weekday from one date through another.
+pub fn every_weekday(kind: Str, first: Date, last: Date) -> Text {
+  days = first.through(last).filter(day => day.weekday() <= 5)
+  days.map(day => "{as_typed(day)}, {kind}, 8\n").join("")
+}
+
+// Timesheets for 40 hours, a week apart.
+pub fn paid_weekly(job: Str, first: Date, count: Int) -> Text {
+  List.filled_by(count, week => "{as_typed(days_after(first, week * 7))}, {job}, 40\n").join("")
+}
+
 fn as_typed(date: Date) -> Text { "{date.month}/{date.day}/{date.year % 100}" }
 
 // She applies for Step 2, with 24 weeks that end from January 11 to June 21.

@@ -1,30 +1,17 @@
 import test_tabs { BrowserTab, css, open_tab, wait }
 import ../helpers {
-  accounts, confirmed, grant, open_with, record, repeat_warning, rows_of, take_suggestion,
-  total_confirmed,
+  accounts, ann, confirmed, disputes, grant, offer, open_with, record, repeat_warning, rows_of,
+  take_all, take_suggestion, total_confirmed,
 }
 import ../rules/helpers as examples { apprentice_a, full_weeks }
 import ../rules/review { Records }
 
 with test_tabs
 
-fn offer(tab: BrowserTab) -> List<Text> { tab.texts(css(".take-all button")) }
-
-fn take_all(tab: BrowserTab) {
-  for target in [".take-all button", "dialog .primary"] { tab.click(css(target)) }
-}
-
-// The reasons of the open disputes.
-fn disputes(tab: BrowserTab) -> List<Text> { tab.texts(css(".calls h3, .routine h3")) }
-
 // Apprentice A, with one week paid short and a holiday in another.
 fn paid_short(week: Str, hours: Str, holiday: Str) -> Records {
   timesheets = apprentice_a().timesheets.replace("{week}, Mercy, 40", "{week}, Mercy, {hours}")
   Records { ..apprentice_a(), timesheets: "{timesheets}{holiday}, Holiday, 8, HOL" }
-}
-
-fn ann(logbook: Str, timesheets: Str) -> Records {
-  Records { apprentice: "Ann Lee", employer: "Volt Co.", logbook, timesheets }
 }
 
 test "the sample's eight suggestions are listed, and Cancel or Escape changes nothing" {

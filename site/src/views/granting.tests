@@ -1,11 +1,11 @@
 import test_tabs { BrowserTab, css, open_tab, role, wait }
 import ../helpers {
-  accounts, add_apprentice, caseload, confirmed, grant, match_records, open_with, record,
+  accounts, add_apprentice, caseload, confirmed, disputes, grant, match_records, open_with, record,
   replace_records, rows_of, take_suggestion, total_confirmed,
 }
 import ../rules/dates { short_date }
 import ../rules/helpers as examples {
-  apprentice_a, for_step_five, june, misdated, summer, underpaid,
+  apprentice_a, every_weekday, for_step_five, july, june, misdated, paid_weekly, summer, underpaid,
 }
 import ../rules/review { Records }
 
@@ -50,6 +50,24 @@ test "her whole logbook, or only the new part, gives the same hours toward the n
   expect confirmed(tab) == ["0.00", "0.00", "0.00", "60.00", "80.00", "80.00", "40.00", "260.00"]
   account = if is_whole { "1,160.00 240.00 920.00 0.00" } else { "240.00 240.00 0.00 0.00" }
   expect accounts(tab) == [account, account]
+}
+
+test "so they do when the closed timesheets end on Fridays, and the new ones on Sundays" {
+  first = Records {
+    ..apprentice_a(),
+    logbook: apprentice_a().logbook.cut_text("6/15/26").0,
+    timesheets: paid_weekly("Mercy", june(12 - 22 * 7), 23),
+  }
+
+  tab = open_with(first)
+  grant(tab)
+  kept = each(first, Records {})
+  match_records(tab, Records {
+    logbook: kept.logbook + every_weekday("Other", june(15), july(10)),
+    timesheets: kept.timesheets + paid_weekly("Depot", june(21), 4),
+  })
+
+  expect total_confirmed(tab) == "180.00" and disputes(tab).is_empty()
 }
 
 test "granting is refused while a week that it would close is in dispute, and names it" {

@@ -1,6 +1,7 @@
 import test_tabs { BrowserTab, css, open_tab, role, wait }
 import ../helpers {
-  accounts, confirmed, paste_records, record, rows_of, take_suggestion, total_confirmed,
+  accounts, ann, confirmed, disputes, open_with, paste_records, record, replace_records, rows_of,
+  take_all, take_suggestion, total_confirmed,
 }
 
 with test_tabs
@@ -389,4 +390,41 @@ test "a file is asked about just if its box has text that isn't saved, however t
   }
 
   expect tab.value(box) == payroll
+}
+
+test "after a change of employer, each day is paired with the timesheet that covers it" {
+  tab = open_with(
+    ann(
+      ["7/6", "7/13", "7/20", "7/27", "8/3"].map(day => "{day}/26, Wire, 8").join("\n"),
+      "7/10/26, A, 8\n7/17/26, A, 8\n7/24/26, A, 8\n8/2/26, B, 8\n8/9/26, B, 8",
+    )
+  )
+
+  expect total_confirmed(tab) == "40.00" and disputes(tab).is_empty()
+}
+
+test "two employers' timesheets in one week make one week, which ends with the later" {
+  tab = open_with(
+    ann([6, 7, 8, 9].map(day => "7/{day}/26, Wire, 8").join("\n"), "7/10/26, A, 16\n7/12/26, B, 16")
+  )
+
+  expect total_confirmed(tab) == "32.00" and disputes(tab).is_empty()
+  tab.click("All weeks")
+  expect tab.texts(css(".between small")) == ["Week ending Jul 12"]
+}
+
+test "a new employer's timesheets drop no decision about the last one's" {
+  (logbook, timesheets) =
+    ("7/6/26, Conduit, 8.25\n7/13/26, Conduit, 8.25\n", "7/12/26, A, 8\n7/19/26, A, 8\n")
+  tab = open_with(ann(logbook, timesheets))
+  take_all(tab)
+  replace_records(
+    tab,
+    "{logbook}7/20/26, Wire, 8\n7/27/26, Wire, 8\n8/3/26, Wire, 8",
+    "{timesheets}7/24/26, B, 8\n7/31/26, B, 8\n8/7/26, B, 8",
+  )
+  expect tab.is_visible("Your decisions will be kept.")
+  tab.click("Match the records")
+  expect total_confirmed(tab) == "40.00" and disputes(tab).is_empty()
+  expect tab.count(css(".note")) == 2
 }
