@@ -354,6 +354,48 @@ test "every entry falls in its week, and all the weeks end on the same day" (
   }
 }
 
+type DayInTenWeeks = Int where 0 <= it < 70
+
+// She logs each of those days, and some on either side, against timesheets with these dates.
+fn against_timesheets(dates: [Date]) -> List<Entry> {
+  logbook = july(-10).through(july(80)).map(day => "{day},wire,8")
+  read_records(logbook.join("\n"), dates.map(date => "{date},Depot,8").join("\n")).entries
+}
+
+test "on whatever days the timesheets end, a line is in the week of the earliest that covers it" (
+  days: List<DayInTenWeeks>,
+) {
+  dates = days.map(july)
+  for entry in against_timesheets(dates) {
+    covering = dates.filter(date => days_after(date, -6).through(date).has(entry.date))
+    if covering.min() is some(earliest) {
+      expect entry.week_ending == dates.filter(it => it.iso_week() == earliest.iso_week()).max()
+    } else {
+      expect not dates.has(entry.week_ending)
+      expect time.days_between(entry.date, entry.week_ending) is 0..=6
+    }
+  }
+}
+
+// Otherwise a raise that closed one week would close part of another.
+test "no line is dated by the end of an earlier week than its own" (days: List<DayInTenWeeks>) {
+  found = against_timesheets(days.map(july))
+  for week in Set.of(found.map(it => it.week_ending)) {
+    expect found.all(it => (it.date <= week) == (it.week_ending <= week))
+  }
+}
+
+test "later timesheets don't move a week that ended before their days, even one that has none" (
+  first: DayInTenWeeks,
+  days: List<DayInTenWeeks>,
+  later: List<DayInTenWeeks>,
+) {
+  dates = (days + [first]).map(july)
+  before = against_timesheets(dates).filter(it => it.week_ending <= july(76))
+  after = against_timesheets(dates + later.map(day => july(83 + day)))
+  expect after[..before.size] == before
+}
+
 test "a title or a line of spaces above a spreadsheet's rows doesn't get them refused" {
   expect problems_in("  \n7/6/26\twire\t8") == []
   expect problems_in("Logbook\n7/6/26\twire\t8") == ["1: “Logbook” isn't a date such as 7/6/2026."]
