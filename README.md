@@ -137,6 +137,17 @@ note. A subtotal that names its job, and says Total in some other cell, is taken
 the date or the kind of work only if no other does. A timesheet's date is its week's last day, unless
 its heading has “week of”, “start”, “begin”, “commencing” or “from”, and doesn't have “end” or “ending”.
 
+**Weeks.** A timesheet covers the seven days that end on its date, and a logged day goes with the one
+that covers it. Timesheets that are dated in the same Monday-to-Sunday week make one week, which ends on
+the latest date. Otherwise a day that two cover goes with the earlier, **even if the later one paid it.**
+Both weeks are then in dispute, and have to be ticked and settled together. That also happens to a
+weekend's work if timesheets are dated day by day.
+
+A day that no timesheet covers is in a week that ends on the same weekday as the timesheet before it, or
+else the first one. That week ends early if the next timesheet's days begin. With no timesheets, weeks
+end on Sunday. So after a change of employer, leaving the earlier timesheets out of a paste can move such
+a week, and reopen it.
+
 **One figure to a line.** A line is refused if it also has a figure under a heading that suggests
 hours, such as Hrs., ST, O/T, Double time or PTO, or in the next filled cell if that has no heading.
 If the hours are headed OT or Overtime, a figure under any heading but a rate's is enough. A line is
@@ -193,8 +204,7 @@ a rule is any part of it that's only tested. Three gaps are shared by many of th
 
 - **The proofs go by each line's date and week, and can't tell that two lines are the same work.** So
   work that's dated wrongly can still be credited twice, in one raise or in two.
-- **Putting a line in its week is only tested,** and it goes wrong when her timesheets end on different
-  days of the week (see REVIEWS.md).
+- **Putting a line in its week is only tested.**
 - **The page around the rules is only tested.** That's saving, everything that's drawn, and that a button
   applies the rule that it names. So are the program's minimums, and the order of its steps.
 
@@ -263,7 +273,7 @@ a rule is any part of it that's only tested. Three gaps are shared by many of th
   - Only tested: the Undo and Redo buttons at the top.
 - **A new paste keeps each decision whose weeks are unchanged,** with its note and its credit. What
   was unresolved in those weeks stays so, split as it was. The only decisions that it adds are pairings
-  in weeks that changed. If the page takes weeks to end on another day than before, they've all changed.
+  in weeks that changed. A week has changed if a new timesheet makes it end on another day.
 - **Taking the suggestions records just those on its list,** keeps every earlier decision, and grants
   no raise. Each is the page's suggestion for the whole of one dispute that isn't a call, and the calls
   stay unresolved. It's done only if her file is as it was when the list was made. The refusals and
@@ -346,7 +356,7 @@ These are checked as the page runs.
   then, no call asks whether the week that was paid and not logged had work of another kind.
 - One unreadable line stops the matching until it's corrected. Hours are never rounded, so 7:20 has
   to be written as 7.33. Headings, totals and lines of 0 hours are skipped. Dates have the month
-  first, and need a year. Weeks end on whichever day the timesheets use.
+  first, and need a year.
 - A new paste keeps your work in every week whose lines haven't changed.
 
 ## Stet's parts

@@ -19,7 +19,7 @@ test "any pasted date that's a year out is found, whenever the employer's weeks 
   week = week_ending(july(day), last_weekday)
   (day_out, week_out) = each((1, 0), (-1, 0), (0, 1), (0, -1))
 
-  // Without other lines, a mistyped timesheet also moves the day on which weeks end.
+  // A mistyped timesheet ends on another day of the week than the others.
   others = "{days_after(week, 70)}, Depot, 40\n".repeat(each(0, 2))
   found = read_records(
     "{written(july(day), day_out)}, wire, {figure(hours.0)}",

@@ -1,7 +1,7 @@
 // Reads the two pasted records. A line that can't be read is reported, and never left out quietly.
 import time { Date }
 import ./columns { BadRow, Columns, cell_at, read_headings, two_columns_of_hours }
-import ./dates { days_after, read_date, week_ending }
+import ./dates { days_after, read_date, week_among }
 import ./entries { Entry, Side }
 import ./hours { Hours, read_hours }
 import ./program { Kind, words_for }
@@ -27,8 +27,8 @@ pub fn read_records(logbook: Str, timesheets: Str) -> Reading {
 
   fates = read_record(:logbook, logbook) + read_record(:timesheets, timesheets)
   found = fates.filter_map(it => it.as_entry())
-  last_weekday = usual_last_weekday(found)
-  var entries = found.map(it => Entry { ..it, week_ending: week_ending(it.date, last_weekday) })
+  dates = found.filter(it => it.side() == :timesheets).map(it => it.date).sorted()
+  var entries = found.map(it => Entry { ..it, week_ending: week_among(it.date, dates) })
   entries.sort_by(entry => entry.date.day_number())
   Reading { entries, problems: fates.filter_map(it => it.as_problem()) }
 }
@@ -54,12 +54,6 @@ fn Fate.as_problem(self) -> Problem? {
   claim result == if self is :refused(found) { some(found) } else { none }
 
   if self is :refused(problem) { problem } else { none }
-}
-
-// Employers end their weeks on different days. With no timesheets to go by, it's Sunday.
-fn usual_last_weekday(entries: [Entry]) -> Int {
-  weekdays = entries.filter(it => it.side() == :timesheets).map(it => it.date.weekday())
-  weekdays.max_by(day => weekdays.count(other => other == day)) else 7
 }
 
 spec fn accounts_for(fate: Fate, row: Row, side: Side, layout: Columns) -> Bool {

@@ -1,3 +1,4 @@
+import ./dates { week_ending }
 import ./entries { Source }
 import ./helpers { SampleDay, holiday, july, logged, paid }
 import ./hours { figure }
@@ -340,17 +341,20 @@ test "in any mix of lines, each is an entry, is refused by its number, or is rig
   expect found.entries.map(it => (it.date, it.hours)) == read.sorted_by(it => it.0.day_number())
 }
 
-test "every entry falls in its week, and all the weeks end on the same day" (
+type Weekday = Int where 1 <= it <= 7
+
+test "if the timesheets all end on one day of the week, so does every week, or else on Sunday" (
   days: List<u8>,
   weeks: List<u8>,
+  weekday: Weekday,
 ) {
-  (logbook, timesheets) =
-    (days.map(it => "{july(it)},wire,8"), weeks.map(it => "{july(it)},Depot,8"))
+  logbook = days.map(it => "{july(it)},wire,8")
+  timesheets = weeks.map(it => "{week_ending(july(it), weekday)},Depot,8")
   found = read_records(logbook.join("\n"), timesheets.join("\n")).entries
   expect found.size == days.size + weeks.size
   for entry in found {
     expect time.days_between(entry.date, entry.week_ending) is 0..=6
-    expect entry.week_ending.weekday() == found[0].week_ending.weekday()
+    expect entry.week_ending.weekday() == if weeks.is_empty() { 7 } else { weekday }
   }
 }
 
