@@ -13,6 +13,9 @@ with test_tabs
 
 fn earned_on(date: Str) -> Text { "The date earned, for back pay, is {date}." }
 
+const raise_warning =
+  "This week includes days that Step 2 credited. Check that these aren't the same hours."
+
 test "granting closes her records, and she starts on the next step with what's left" {
   tab = open_with(apprentice_a())
   expect total_confirmed(tab) == "960.00" and tab.is_visible(earned_on("June 14, 2026"))
@@ -296,6 +299,38 @@ test "the refusal and the warnings look at closed weeks, though weeks now end on
   }
 
   expect tab.is_disabled("Record decision") == expected.starts_with("That")
+}
+
+test "a timesheet whose days a raise credited is taken at its word only after a warning" {
+  tab = open_with(apprentice_a())
+  grant(tab)
+  match_records(tab, Records {
+    logbook: every_weekday("Other", june(11), june(17)),
+    timesheets: "6/17/26, Depot, 40",
+  })
+
+  expect tab.texts(css(".sums")) == ["24 ≠ 40"]
+  expect objections(tab) == [raise_warning]
+  (choice, alerts, total) =
+    each(("Accept the timesheets", 1, "60.00"), ("Accept the logbook", 0, "44.00"))
+  tab.click(role(:radio, choice))
+  expect tab.count(css("dialog .alert")) == alerts
+  record(tab, choice)
+  expect total_confirmed(tab) == total
+}
+
+test "the same timesheet gets a warning before the raise is granted" {
+  tab = open_with(Records {
+    ..apprentice_a(),
+    logbook: apprentice_a().logbook.cut_text("6/18/26").0,
+    timesheets: apprentice_a().timesheets.replace("6/21/26, Mercy", "6/17/26, Depot"),
+  })
+
+  expect objections(tab) == [
+    "A timesheet covers days that are in another week, and both would be credited. Check that these aren't the same hours.",
+  ]
+  record(tab, "Accept the timesheets")
+  expect total_confirmed(tab) == "960.00"
 }
 
 test "hours that a raise had from the timesheets can't be had again from the next week's logbook" {

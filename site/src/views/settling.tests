@@ -177,6 +177,14 @@ test "a slipped day isn't credited from each record without a word, though the f
   expect total_confirmed(tab) == "16.25"
 }
 
+test "a week that two employers paid touches the one before, though they end nine days apart" {
+  tab = conduit_review(["7/3/26"], "7/10/26, A, 4\n7/12/26, B, 4")
+  expect warnings_on_accepting(tab, 1, :logbook) == []
+  tab.click("Settle: Hours not logged, Week ending Jul 12")
+  tab.click(role(:radio, "Accept the timesheets"))
+  expect tab.is_disabled("Record decision") and tab.has_text(css("dialog"), "the same hours twice")
+}
+
 // The hours of the logbook's lines, and of the timesheets'.
 const cuts: List<(List<Int>, List<Int>)> = [
   ([4], [4]),
