@@ -119,9 +119,25 @@ pub fn may_be_a_slipped_day(on_record: [Decision], decision: Decision) -> Bool {
   })
 }
 
+spec fn pays_for_a_day_of(one: Decision, other: Decision) -> Bool {
+  one.on_word_of(:timesheets) > 0 and other.figure() > 0 and any sheet in one.parts {
+    any day in other.parts {
+      sheet.entry.source == :worked
+        and day.side() == :logbook
+        and day.entry.week_ending != sheet.entry.week_ending
+        and 0 <= sheet.entry.date.day_number() - day.entry.date.day_number() < 7
+    }
+  }
+}
+
 // Such a decision may credit hours twice, and is recorded only while the page says so. `on_record`
 // has the ledger's decisions, and those in her closed weeks.
 pub fn needs_warning(ledger: Ledger, on_record: [Decision], decision: Decision) -> Bool {
+  // A day that's credited in one week isn't credited again on another week's timesheet unremarked.
+  claim every earlier in on_record {
+    if pays_for_a_day_of(decision, earlier) or pays_for_a_day_of(earlier, decision) { result }
+  }
+
   relies_on_a_repeat(ledger, decision) or not weeks_a_year_out(on_record, decision).is_empty()
 }
 

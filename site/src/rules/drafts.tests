@@ -1,0 +1,90 @@
+import time { Date }
+import ./dates { days_after, week_ending }
+import ./entries { in_week, weeks_of }
+import ./helpers { accept, july }
+import ./review { Records, Review }
+
+type Weekday = Int where 1 <= it <= 7
+type ChangeDay = Int where 8 <= it <= 20
+
+// She logs 8 hours on each day that she works in July. After `last_day`, her weeks end on another
+// day. The first new timesheet may pay all of its seven days, though the old ones paid some.
+data Change {
+  worked: [Bool; 28],
+  from: Weekday,
+  to: Weekday,
+  last_day: ChangeDay,
+  pays_again: Bool,
+}
+
+fn Change.days(self) -> List<Date> {
+  july(1).through(july(28)).filter(day => @worked[day.day - 1])
+}
+
+fn Change.records(self) -> Records {
+  last_old = week_ending(july(@last_day), @from)
+  first_new = week_ending(july(@last_day + 1), @to)
+
+  // Timesheets in one Monday-to-Sunday week are one week, whose dialog shows what both paid.
+  is_paid_again = @pays_again
+    and first_new.monday() != last_old.monday()
+    and first_new.monday() != days_after(last_old, -7).monday()
+  var paid = Map<(Date, Text), Int>()
+  for day in @days() {
+    is_old = day <= july(@last_day)
+    if is_old { paid.get_or_insert((week_ending(day, @from), "A"), 0) += 8 }
+    if not is_old or (is_paid_again and week_ending(day, @to) == first_new) {
+      paid.get_or_insert((week_ending(day, @to), "B"), 0) += 8
+    }
+  }
+
+  Records {
+    logbook: @days().map(day => "{day}, Wire, 8").join("\n"),
+    timesheets: paid.map((sheet, hours) => "{sheet.0}, {sheet.1}, {hours}").join("\n"),
+  }
+}
+
+// He takes the higher figure for each of these weeks, unless the page refuses it or warns him.
+fn settle_in_her_favor(edit ledger: Ledger, closed: [Decision], weeks: [Date]) {
+  for week in weeks {
+    parts = in_week(ledger.open, week)
+    for side in Side.all.sorted_by(side => -figure_of(parts, side)) {
+      :ready(made) =
+        draft_of(ledger, closed, parts, :accepted(side), :wiring, "Phoned.") else continue
+      on_record = closed + ledger.decisions
+      if needs_warning(ledger, on_record, made) or may_be_a_slipped_day(on_record, made) {
+        continue
+      }
+
+      ledger.settle(parts, accept(side, :wiring))
+      break
+    }
+  }
+}
+
+fn matched(records: Records, closed_through: Date? = none) -> Ledger {
+  Review.of(records, Ledger([]), closed_through: closed_through)?.ledger
+    else panic("the records can be read")
+}
+
+test "however her weeks change, if he heeds the page she gets no more hours than she worked" (
+  change: Change,
+) {
+  var ledger = matched(change.records())
+  weeks = weeks_of(ledger.open)
+  settle_in_her_favor(edit ledger, [], each(weeks, weeks.reversed()))
+  expect ledger.credit(:total) <= change.days().size * 8_00
+}
+
+test "nor does she if a raise closed the old timesheets before the new ones came" (change: Change) {
+  records = change.records()
+  through = days_after(week_ending(july(change.last_day + 1), change.from), -7)
+  old_sheets = records.timesheets.lines().filter(line => line.contains("A")).join("\n")
+  var first = matched(Records { ..records, timesheets: old_sheets })
+  settle_in_her_favor(edit first, [], weeks_of(first.open).filter(week => week <= through))
+  closed = first.decisions.filter(it => it.parts[0].entry.week_ending <= through)
+
+  var later = matched(records, closed_through: through)
+  settle_in_her_favor(edit later, closed, weeks_of(later.open))
+  expect closed.sum(it => it.figure()) + later.credit(:total) <= change.days().size * 8_00
+}
