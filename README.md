@@ -121,7 +121,8 @@ hours count again. The page gives that warning, and doesn't stop the matching. *
 only the new part is pasted,** since the moved day then looks like a missing line that was added.
 
 The refusal and the warnings about neighboring weeks and mistyped years also look at the decisions in
-her closed weeks, even if her weeks now end on another day.
+her closed weeks, even if her weeks now end on another day. Crediting hours on a timesheet's word gets a
+warning that names the raise, if its seven days include one that the raise credited.
 
 ## How a paste is read
 
@@ -242,6 +243,13 @@ a rule is any part of it that's only tested. Three gaps are shared by many of th
   the warning is drawn. Decisions that were already saved aren't checked.
   - Only tested: that a date with the wrong year lands that far from its week. The warning where a third
     decision, such as a join, links the weeks. That it can be seen, and isn't given otherwise.
+- **Crediting a timesheet on its word, and a logged day of another week that it covers, needs a warning,**
+  in either order, and even if a raise has closed that day. The second decision can't be recorded until
+  the warning is drawn.
+  - Not covered: a day that a later paste pairs for you, or a timesheet that you join by hand to days
+    that it doesn't cover.
+  - Only tested: two timesheets that overlap and are each taken at their word. That the warning can be
+    seen, names the raise, and isn't given otherwise.
 - **On each side, confirmed, rejected and unresolved hours add up to what was pasted,** and none of
   the three is negative. Closed hours count as pasted and as rejected.
   - Only tested: that a grant adds the hours that it closes to those that were closed already.
@@ -333,6 +341,12 @@ These are checked as the page runs.
   So is a decision for the same number of hours in a neighboring week. Settle the entries together,
   or add the missing line to its record. Any other number of hours in a neighboring week gets a
   warning and can be recorded, as 8.25 against 8 can, or two days of 8 against 16.
+- Weeks that touch or overlap are neighbors. If a change of employer leaves a few days between two, they
+  get the warning but not the refusal, unless a raise has closed the first.
+- Two weeks that share days get the same warning before a raise as after it. Each day that she logged in a
+  decision that credits hours counts as credited, and so do all seven of a timesheet that's taken at its
+  word. Timesheets in one Monday-to-Sunday week are just added up, like two jobs. If both paid the same
+  day, all that shows it is that more was paid than logged.
 - A date that's far from the rest isn't refused, since layoffs are real. But taking each record's word
   in weeks that are 52 or 53 weeks apart gets a warning, in either order and for any number of hours.
   It names the other week, and says that a year may be mistyped. The decision can still be recorded.

@@ -7,7 +7,7 @@ import ./cabinet
 import ./rules/batch { Batch }
 import ./rules/closing { is_by }
 import ./rules/decision { Decision }
-import ./rules/drafts { relies_on_a_repeat, repeats_closed_hours }
+import ./rules/drafts { relies_on_a_repeat, repeats_closed_hours, shares_credited_days }
 import ./rules/entries { Part }
 import ./rules/files { ApprenticeFile }
 import ./rules/ledger { Ledger }
@@ -164,6 +164,9 @@ pub fn settle(decision: Decision) {
   // The same goes for taking each record's word in weeks that are a year apart.
   proved require warnings.warned_of.has(decision)
     or weeks_a_year_out(@on_record, decision).is_empty()
+
+  // And for crediting two weeks that share a day, on a timesheet's word.
+  proved require warnings.warned_of.has(decision) or not shares_credited_days(@on_record, decision)
 
   // Hours that a raise has had from one record aren't credited again from the other.
   proved require not repeats_closed_hours(@closed_decisions, decision)

@@ -2,17 +2,18 @@
 // the screen, and it does so only by drawing them.
 import ./rules/dates { date_with_year }
 import ./rules/decision { Decision }
-import ./rules/drafts { may_be_a_slipped_day, needs_warning, relies_on_a_repeat }
+import ./rules/drafts { may_be_a_slipped_day, needs_warning, relies_on_a_repeat, shares_credited_days }
 import ./rules/findings { listed }
+import ./rules/grants { Grant }
 import ./rules/ledger { Ledger }
 import ./rules/linking { weeks_a_year_out }
 
 // The decisions whose warnings are drawn now.
 pub var warned_of = List<Decision>()
 
-pub view Warnings(ledger: Ledger, on_record: List<Decision>, decision: Decision) {
+pub view Warnings(ledger: Ledger, grants: List<Grant>, on_record: List<Decision>, decision: Decision) {
   if needs_warning(ledger, on_record, decision) {
-    <Alerts ledger={ledger} on_record={on_record} decision={decision}/>
+    <Alerts ledger={ledger} grants={grants} on_record={on_record} decision={decision}/>
   }
   if may_be_a_slipped_day(on_record, decision) {
     <p class="alert warning">
@@ -22,7 +23,7 @@ pub view Warnings(ledger: Ledger, on_record: List<Decision>, decision: Decision)
   }
 }
 
-view Alerts(ledger: Ledger, on_record: List<Decision>, decision: Decision) {
+view Alerts(ledger: Ledger, grants: List<Grant>, on_record: List<Decision>, decision: Decision) {
   task vouch {
     restart on decision
 
@@ -35,6 +36,22 @@ view Alerts(ledger: Ledger, on_record: List<Decision>, decision: Decision) {
   if relies_on_a_repeat(ledger, decision) {
     <p class="alert warning">
       "This counts a line that repeats another. Check that both were worked."
+    </p>
+  }
+
+  raises = grants.filter(it => shares_credited_days(it.decisions(), decision))
+
+  // Between open weeks, the warning about a neighboring week says as much as the second of these.
+  if not raises.is_empty() {
+    <p class="alert warning">
+      "This week includes days that {listed(raises.map(it => "Step {it.step().number}"))} credited. "
+      "Check that these aren't the same hours."
+    </p>
+  } else if shares_credited_days(on_record, decision)
+      and not may_be_a_slipped_day(on_record, decision) {
+    <p class="alert warning">
+      "A timesheet covers days that are in another week, and both would be credited. "
+      "Check that these aren't the same hours."
     </p>
   }
 

@@ -102,7 +102,7 @@ pub fn repeats_closed_hours(closed: [Decision], decision: Decision) -> Bool {
   })
 }
 
-// Weeks are 7 days apart, unless they've ended on another day since her records were closed.
+// Weeks are 7 days apart, unless they end on different days. Two that touch are at most 13 apart.
 fn are_neighbors(one: Decision, other: Decision) -> Bool {
   one.parts.any(a => other.parts.any(b => {
     time.days_between(a.entry.week_ending, b.entry.week_ending).abs() is 1..=13
@@ -117,6 +117,33 @@ pub fn may_be_a_slipped_day(on_record: [Decision], decision: Decision) -> Bool {
       or (earlier.on_word_of(:timesheets) > 0 and decision.on_word_of(:logbook) > 0)
     takes_each_word and are_neighbors(earlier, decision)
   })
+}
+
+// When her weeks end on a new day, a timesheet may cover days of another week. This is whether
+// crediting both this decision and one of those might count such a day twice.
+pub fn shares_credited_days(others: [Decision], decision: Decision) -> Bool {
+  others.any(other => covers_days_of(decision, other) or covers_days_of(other, decision))
+}
+
+fn covers_days_of(by_timesheets: Decision, other: Decision) -> Bool {
+  by_timesheets.verdict.ruling == :accepted(:timesheets)
+    and by_timesheets.parts.any(sheet => {
+      sheet.entry.source == :worked and other.parts.any(line => {
+        line.entry.week_ending != sheet.entry.week_ending
+          and time.days_between(line.entry.date, sheet.entry.date) is 0..=6
+          and credits_the_day_of(other, line)
+      })
+    })
+    and by_timesheets.on_word_of(:timesheets) > 0
+}
+
+// Hours that only a timesheet shows may have been worked on any of its days.
+fn credits_the_day_of(decision: Decision, line: Part) -> Bool {
+  match line.entry.source {
+    :logged(_) => decision.figure() > 0
+    :worked => decision.on_word_of(:timesheets) > 0
+    :leave => false
+  }
 }
 
 spec fn pays_for_a_day_of(one: Decision, other: Decision) -> Bool {
@@ -138,7 +165,9 @@ pub fn needs_warning(ledger: Ledger, on_record: [Decision], decision: Decision) 
     if pays_for_a_day_of(decision, earlier) or pays_for_a_day_of(earlier, decision) { result }
   }
 
-  relies_on_a_repeat(ledger, decision) or not weeks_a_year_out(on_record, decision).is_empty()
+  relies_on_a_repeat(ledger, decision)
+    or shares_credited_days(on_record, decision)
+    or not weeks_a_year_out(on_record, decision).is_empty()
 }
 
 // Two equal lines on one date may both be real, so this is a warning and not a refusal.

@@ -1,7 +1,7 @@
 import time { Date }
 import ./dates { days_after, week_ending }
 import ./entries { in_week, weeks_of }
-import ./helpers { accept, july }
+import ./helpers { accept, july, logged, paid, whole_parts }
 import ./review { Records, Review }
 
 type Weekday = Int where 1 <= it <= 7
@@ -87,4 +87,23 @@ test "nor does she if a raise closed the old timesheets before the new ones came
   var later = matched(records, closed_through: through)
   settle_in_her_favor(edit later, closed, weeks_of(later.open))
   expect closed.sum(it => it.figure()) + later.credit(:total) <= change.days().size * 8_00
+}
+
+test "a timesheet's word needs a warning just if one of its seven days is credited in another week" {
+  (sunday, monday) = (logged(12, :wiring, 8_00), logged(6, :wiring, 8_00))
+  (lines, ruling, last_warned) = each(
+    ([sunday, paid(12, 8_00)][..], Ruling.paired, 18),
+    ([logged(10, :wiring, 8_00), paid(12, 8_00)][..], Ruling.paired, 16),
+    ([monday, paid(12, 8_00)][..], Ruling.paired, 12),
+    ([monday, paid(12, 9_00)][..], Ruling.accepted(:timesheets), 18),
+    ([sunday][..], Ruling.accepted(:logbook), 18),
+    ([sunday, paid(12, 8_00)][..], Ruling.rejected, 12),
+  )
+
+  earlier = Decision(whole_parts(lines), Verdict { ruling, note: "Phoned." })
+  for day in 13..=20 {
+    later = Decision(whole_parts([paid(day, 4_00)]), accept(:timesheets))
+    expect shares_credited_days([earlier], later) == (day <= last_warned)
+    expect shares_credited_days([later], earlier) == (day <= last_warned)
+  }
 }

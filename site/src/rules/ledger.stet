@@ -4,7 +4,7 @@ import json { Json }
 import time { Date }
 import ./counting { adding_in_groups }
 import ./decision { Decision, Flaw, Verdict, may_credit_twice }
-import ./entries { Entry, Part, Side, figure_of, hours_on, is_one_week }
+import ./entries { Entry, Part, Side, figure_of, hours_on, is_one_week, weeks_touch }
 import ./linking {
   are_settled_together, is_harmless, keeping_to_one_word, one_word_a_week, lies_in, takes_one_word,
   weeks_on_both_words,
@@ -170,30 +170,42 @@ pub proof fn open_parts_count_for_nothing(one: Ledger, another: Ledger, goal: Go
 
 // Crediting nothing is always fair, and so is crediting what both records show for one week. Any
 // other decision is, unless it might count the same hours from each record.
-pub spec fn is_fair(decision: Decision, earlier: [Decision]) -> Bool {
+pub spec fn is_fair(decision: Decision, earlier: [Decision], all: [Entry]) -> Bool {
   shown_by_both = min(figure_of(decision.parts, :logbook), figure_of(decision.parts, :timesheets))
   decision.figure() == 0
     or (decision.figure() == shown_by_both and is_one_week(decision.parts))
     or (takes_one_word(earlier + [decision]) and every other in earlier {
-      not may_have_slipped(decision, other) and not may_have_slipped(other, decision)
+      not may_have_slipped(decision, other, all) and not may_have_slipped(other, decision, all)
     })
 }
 
-spec fn may_have_slipped(one: Decision, other: Decision) -> Bool {
-  0 < one.on_word_of(:logbook)
-    and one.on_word_of(:logbook) == other.on_word_of(:timesheets)
-    and any day in one.parts {
-      any line in other.parts {
-        -7 <= day.entry.week_ending.day_number() - line.entry.week_ending.day_number() <= 7
-      }
-    }
+// Whether one takes the logbook's word, and the other the timesheets', for as many hours in weeks
+// that touch. `may_credit_twice` can't see that of a long week, since it lacks the other lines.
+fn may_have_slipped(one: Decision, other: Decision, all: [Entry]) -> Bool {
+  claim result
+    == (0 < one.on_word_of(:logbook)
+      and one.on_word_of(:logbook) == other.on_word_of(:timesheets)
+      and any day in one.parts {
+        any line in other.parts {
+          weeks_touch(day.entry.week_ending, line.entry.week_ending, all)
+        }
+      })
+
+  if one.verdict.ruling != :accepted(:logbook) { return false }
+
+  hours = one.on_word_of(:logbook)
+  hours > 0 and hours == other.on_word_of(:timesheets) and one.parts.any(day => {
+    other.parts.any(line => weeks_touch(day.entry.week_ending, line.entry.week_ending, all))
+  })
 }
 
 // Whether these are open parts, on which this verdict makes a fair decision.
 pub spec fn Ledger.should_accept(self, picked: [Part], verdict: Verdict) -> Bool {
   parts = @open.filter(part => picked.has(part))
   picked.all(part => @open.has(part)) and any decision: Decision {
-    decision.parts == parts and decision.verdict == verdict and is_fair(decision, @decisions)
+    decision.parts == parts
+      and decision.verdict == verdict
+      and is_fair(decision, @decisions, @entries)
   }
 }
 
@@ -203,12 +215,23 @@ pub fn Ledger.propose(self, picked: [Part], verdict: Verdict) -> Decision fails 
   claim if succeeds { result.parts == @open.filter(part => result.parts.has(part)) }
   claim if succeeds and takes_one_word(@decisions) { takes_one_word(@decisions + [result]) }
   claim if @should_accept(picked, verdict) { succeeds }
+  claim if succeeds {
+    every it in @decisions {
+      not may_have_slipped(it, result, @entries) and not may_have_slipped(result, it, @entries)
+    }
+  }
 
   if not picked.all(part => @open.has(part)) { fail Refusal.not_open }
   decision = Decision(@open.filter(part => picked.has(part)), verdict)
-  prove if @should_accept(picked, verdict) { is_fair(decision, @decisions) }
-  proof fair_decision_passes(decision, @decisions)
+  prove if @should_accept(picked, verdict) { is_fair(decision, @decisions, @entries) }
+  proof fair_decision_passes(decision, @decisions, @entries)
   if @decisions.any(it => may_credit_twice(it, decision) or may_credit_twice(decision, it)) {
+    fail Refusal.credited_on_other_side
+  }
+
+  if @decisions.any(it => {
+    may_have_slipped(it, decision, @entries) or may_have_slipped(decision, it, @entries)
+  }) {
     fail Refusal.credited_on_other_side
   }
 

@@ -1,4 +1,6 @@
-import ./helpers { Move, Shifts, accept, holiday, logged, paid, play }
+import ./dates { days_after }
+import ./helpers { Move, Shifts, accept, holiday, july, logged, paid, play }
+import ./reading { read_records }
 
 fn short_week() -> Ledger {
   Ledger([logged(6, :conduit, 8_00), logged(7, :panels, 6_00), paid(12, 12_00), holiday(12)])
@@ -115,6 +117,31 @@ test "rejecting lines of two weeks at once doesn't tie those weeks together" {
   ledger.settle([lines[1]], accept(:timesheets))
   ledger.settle([lines[2]], accept(:logbook))
   expect ledger.credit(:total) == 16_00
+}
+
+type DayInFiveWeeks = Int where 0 <= it < 35
+
+test "as many hours from each record are refused just if their weeks have days that touch" (
+  day: DayInFiveWeeks,
+  sheet: DayInFiveWeeks,
+  others: [DayInFiveWeeks; 3],
+) {
+  depot = others.map(it => "{july(it)}, Depot, 1\n").join("")
+  var ledger = Ledger(read_records("{july(day)}, Wire, 8", "{depot}{july(sheet)}, A, 8").entries)
+  lines = ledger.open.filter(it => it.entry.job != "Depot")
+  days = lines.map(line => {
+    week = line.entry.week_ending
+    sheets = ledger.entries.filter(it => it.side() == :timesheets and it.week_ending == week)
+    (sheets.map(it => it.date) + [week]).flat_map(last => days_after(last, -6).through(last))
+  })
+
+  (first, second) = each((lines[0], lines[1]), (lines[1], lines[0]))
+  ledger.settle([first], accept(first.side()))
+  if days[0].any(one => days[1].any(other => time.days_between(one, other).abs() <= 1)) {
+    expect ledger.settle([second], accept(second.side())) fails Refusal.credited_on_other_side
+  } else {
+    expect ledger.settle([second], accept(second.side())) succeeds
+  }
 }
 
 // What a plain model knows of a week. Weeks that were settled together have the same `group`.

@@ -139,7 +139,7 @@ fn is_a_year_out(week: Date, here: [Date], all: [Decision]) -> Bool {
     }
   }
 
-  // That's 364 or 371 days, unless weeks have ended on another day since her records were closed.
+  // That's 364 or 371 days, unless her weeks have ended on different days.
   if not here.any(it => time.days_between(it, week).abs() is 358..=377) { return false }
 
   there = settled_with(week, all)

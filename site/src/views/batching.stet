@@ -42,6 +42,7 @@ pub view BatchDialog() {
           <p><b>{credit_in_words(decision)}</b>" {decision.verdict.note}"</p>
           <Warnings
             ledger={batch.before.review.ledger}
+            grants={batch.before.grants}
             on_record={batch.on_record_before(at)}
             decision={decision}
           />

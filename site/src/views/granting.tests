@@ -280,25 +280,21 @@ test "the refusal and the warnings look at closed weeks, though weeks now end on
   set_time_limit(120s)
   neighbor = "The other record's word was already taken for a neighboring week."
   year = "A year may be mistyped, and these hours already credited from the other record in the week ending Jun 14, 2026."
-  (line, expected) = each(
-    ("6/20/26, Depot, 8", "That might credit the same hours twice."),
-    ("6/21/26, Depot, 7", neighbor),
-    ("6/19/26, Depot, 7", neighbor),
-    ("6/13/27, Depot, 7", year),
-    ("6/12/27, Depot, 8", year),
-    ("6/28/26, Depot, 8", ""),
+  (line, expected): (Str, List<Text>) = each(
+    ("6/20/26, Depot, 8", ["That might credit the same hours twice."]),
+    ("6/21/26, Depot, 7", [neighbor]),
+    ("6/20/26, Depot, 7", [neighbor]),
+    ("6/19/26, Depot, 7", [raise_warning, neighbor]),
+    ("6/13/27, Depot, 7", [year]),
+    ("6/12/27, Depot, 8", [year]),
+    ("6/28/26, Depot, 8", []),
   )
 
   tab = granted_with_saturday()
   match_records(tab, Records { timesheets: line })
   found = objections(tab)
-  expect if expected.is_empty() {
-    found.is_empty()
-  } else {
-    found is [only] and only.starts_with(expected)
-  }
-
-  expect tab.is_disabled("Record decision") == expected.starts_with("That")
+  expect found.size == expected.size and every at, it in expected { found[at].starts_with(it) }
+  expect tab.is_disabled("Record decision") == expected.any(it => it.starts_with("That"))
 }
 
 test "a timesheet whose days a raise credited is taken at its word only after a warning" {

@@ -167,7 +167,12 @@ view Effect(decision: Decision) {
       </p>
     }
   </div>
-  <Warnings ledger={desk.ledger} on_record={desk.on_record} decision={decision}/>
+  <Warnings
+    ledger={desk.ledger}
+    grants={desk.grants}
+    on_record={desk.on_record}
+    decision={decision}
+  />
 }
 
 table label_of(ruling: Ruling) -> Text {

@@ -103,13 +103,13 @@ proof fn adding_up_work(parts: [Part], weeks: [Date], side: Side) {
   }
 }
 
-proof fn fair_decision_passes(decision: Decision, earlier: [Decision]) {
-  claim if is_fair(decision, earlier) {
+proof fn fair_decision_passes(decision: Decision, earlier: [Decision], all: [Entry]) {
+  claim if is_fair(decision, earlier, all) {
     is_harmless(decision) or takes_one_word(earlier + [decision])
   }
 
   claim every other in earlier {
-    if is_fair(decision, earlier) {
+    if is_fair(decision, earlier, all) {
       not may_credit_twice(other, decision) and not may_credit_twice(decision, other)
     }
   } by {
