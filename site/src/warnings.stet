@@ -2,7 +2,9 @@
 // the screen, and it does so only by drawing them.
 import ./rules/dates { date_with_year }
 import ./rules/decision { Decision }
-import ./rules/drafts { may_be_a_slipped_day, needs_warning, relies_on_a_repeat, shares_credited_days }
+import ./rules/drafts {
+  may_be_a_slipped_day, needs_warning, relies_on_a_repeat, shares_credited_days,
+}
 import ./rules/findings { listed }
 import ./rules/grants { Grant }
 import ./rules/ledger { Ledger }
@@ -11,7 +13,12 @@ import ./rules/linking { weeks_a_year_out }
 // The decisions whose warnings are drawn now.
 pub var warned_of = List<Decision>()
 
-pub view Warnings(ledger: Ledger, grants: List<Grant>, on_record: List<Decision>, decision: Decision) {
+pub view Warnings(
+  ledger: Ledger,
+  grants: List<Grant>,
+  on_record: List<Decision>,
+  decision: Decision,
+) {
   if needs_warning(ledger, on_record, decision) {
     <Alerts ledger={ledger} grants={grants} on_record={on_record} decision={decision}/>
   }

@@ -114,7 +114,8 @@ pub fn weeks_of(parts: [Part]) -> List<Date> {
   weeks.sorted_by(week => week.day_number())
 }
 
-// A week begins six days before its earliest timesheet, so one with several can be longer than seven.
+// A week begins six days before its earliest timesheet, so one with several can be longer than
+// seven.
 pub fn weeks_touch(one: Date, other: Date, all: [Entry]) -> Bool {
   time.days_between(one, other).abs() <= 7 or all.any(line => {
     line.side() == :timesheets

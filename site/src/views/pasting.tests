@@ -1,8 +1,9 @@
 import test_tabs { BrowserTab, css, open_tab, role, wait }
 import ../helpers {
-  accounts, ann, confirmed, disputes, open_with, paste_records, record, replace_records, rows_of,
-  take_all, take_suggestion, total_confirmed,
+  accounts, ann, confirmed, disputes, match_records, open_with, paste_records, record,
+  replace_records, rows_of, take_all, take_suggestion, total_confirmed,
 }
+import ../sample/sample { sample_records }
 
 with test_tabs
 
@@ -427,4 +428,42 @@ test "a new employer's timesheets drop no decision about the last one's" {
   tab.click("Match the records")
   expect total_confirmed(tab) == "40.00" and disputes(tab).is_empty()
   expect tab.count(css(".note")) == 2
+}
+
+fn newest_first(text: Str) -> Text {
+  (text.lines()[..1] + text.lines()[1..].reversed()).join("\n")
+}
+
+test "sorting the sample newest first keeps every decision and its note" {
+  tab = open_tab("/")
+  take_all(tab)
+  before = tab.texts(css(".matches li"))
+  replace_records(
+    tab,
+    newest_first(sample_records.logbook),
+    newest_first(sample_records.timesheets),
+  )
+  expect tab.is_visible("Your decisions will be kept.")
+  tab.click("Match the records")
+  expect total_confirmed(tab) == "907.00" and tab.count(css(".note")) == 8
+  tab.reload()
+  expect tab.texts(css(".matches li")) == before and not tab.is_visible(role(:alert))
+}
+
+test "a week that he rejected stays rejected when its two jobs change places" {
+  logbook = "7/6/26, Conduit, 8\n7/7/26, Wire, 6"
+  tab = open_with(ann(logbook, "7/12/26, Mercy, 8\n7/12/26, Alder, 6"))
+  for target in [
+    "All weeks",
+    "Undo: Paired, Week ending Jul 12",
+    "Settle: The totals agree, Week ending Jul 12",
+  ] {
+    tab.click(target)
+  }
+
+  record(tab, "Reject these hours", note: "She was in class.")
+  match_records(tab, ann(logbook, "7/12/26, Alder, 6\n7/12/26, Mercy, 8"))
+  expect total_confirmed(tab) == "0.00"
+  tab.click("Statement")
+  expect tab.texts(css(".decisions i")) == ["She was in class."]
 }
