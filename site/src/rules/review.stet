@@ -1,6 +1,7 @@
 // One apprentice's application for a raise, and the coordinator's work on it.
 import json { Json }
 import time { Date }
+import ./decision { is_same_decision }
 import ./entries { Entry, Side }
 import ./ledger { Account, Ledger, pasted }
 import ./linking { takes_one_word }
@@ -66,6 +67,18 @@ pub fn Review.of(take records: Records, earlier: Ledger, closed_through: Date? =
 
   claim if result is some(review) and takes_one_word(earlier.decisions) {
     takes_one_word(review.ledger.decisions)
+  }
+
+  // The same lines, in whatever order, change no decision and add none.
+  claim if result is some(review)
+      and is_permutation(
+        paste.entries.filter(it => not it.is_closed(closed_through)),
+        earlier.entries,
+      ) {
+    review.ledger.decisions.size == earlier.decisions.size
+      and every i, decision in earlier.decisions {
+        is_same_decision(decision, review.ledger.decisions[i])
+      }
   }
 
   found = read_records(records.logbook, records.timesheets)
