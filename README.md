@@ -282,6 +282,10 @@ a rule is any part of it that's only tested. Three gaps are shared by many of th
 - **A new paste keeps each decision whose weeks are unchanged,** with its note and its credit. What
   was unresolved in those weeks stays so, split as it was. The only decisions that it adds are pairings
   in weeks that changed. A week has changed if a new timesheet makes it end on another day.
+- **Pasting the same lines in another order changes no decision, and adds none.** Reordering a week's
+  lines doesn't count as changing it, whatever happens to the other weeks.
+  - Only tested: that reordered rows are read as the same lines, and that two which differ only in their
+    pay codes each keep their own decision.
 - **Taking the suggestions records just those on its list,** keeps every earlier decision, and grants
   no raise. Each is the page's suggestion for the whole of one dispute that isn't a call, and the calls
   stay unresolved. It's done only if her file is as it was when the list was made. The refusals and
@@ -371,7 +375,8 @@ These are checked as the page runs.
 - One unreadable line stops the matching until it's corrected. Hours are never rounded, so 7:20 has
   to be written as 7.33. Headings, totals and lines of 0 hours are skipped. Dates have the month
   first, and need a year.
-- A new paste keeps your work in every week whose lines haven't changed.
+- A new paste keeps your work in every week whose lines haven't changed, in whatever order they come. Such
+  a week keeps the order that it had. A reworded note in the logbook is a change.
 
 ## Stet's parts
 

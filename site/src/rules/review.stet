@@ -5,9 +5,10 @@ import ./decision { is_same_decision }
 import ./entries { Entry, Side }
 import ./ledger { Account, Ledger, pasted }
 import ./linking { takes_one_word }
+import ./ordering { has_same_lines, in_earlier_order, same_lines_each_week }
 import ./program { Step }
 import ./reading { read_records }
-import ./revising { revise }
+import ./revising { is_unchanged, revise }
 
 // What the coordinator types and pastes.
 pub data Records {
@@ -28,7 +29,8 @@ pub fn Records.read_as(self, saved: [Entry], closed_through: Date? = none) -> Bo
   found = read_records(@logbook, @timesheets)
   later = found.entries.filter(it => not it.is_closed(closed_through))
   found.problems.is_empty()
-    and later.map(it => it.without_pay_code()) == saved.map(it => it.without_pay_code())
+    and in_earlier_order(saved, later).map(it => it.without_pay_code())
+      == saved.map(it => it.without_pay_code())
 }
 
 // The hours of the lines that a raise has closed. Those are kept out of the ledger, so nothing can
@@ -52,10 +54,10 @@ pub Review is Json
 // Returns none unless every line can be read, since the totals would leave its hours out.
 pub fn Review.of(take records: Records, earlier: Ledger, closed_through: Date? = none) -> Review? {
   spec paste = read_records(old records.logbook, old records.timesheets)
+  spec lines = paste.entries.filter(it => not it.is_closed(closed_through))
   claim (result is none) == not paste.problems.is_empty()
   claim if result is some(review) {
-    review.ledger.entries == paste.entries.filter(it => not it.is_closed(closed_through))
-      and review.records == old records
+    is_permutation(review.ledger.entries, lines) and review.records == old records
   }
 
   // With the closed hours, each account has all that was pasted.
@@ -69,12 +71,17 @@ pub fn Review.of(take records: Records, earlier: Ledger, closed_through: Date? =
     takes_one_word(review.ledger.decisions)
   }
 
+  // A week with the same lines, in whatever order, is one that `revise` keeps as he left it.
+  claim if result is some(review) {
+    every week: Date {
+      if has_same_lines(week, earlier.entries, lines) {
+        is_unchanged(week, earlier.entries, review.ledger.entries)
+      }
+    }
+  }
+
   // The same lines, in whatever order, change no decision and add none.
-  claim if result is some(review)
-      and is_permutation(
-        paste.entries.filter(it => not it.is_closed(closed_through)),
-        earlier.entries,
-      ) {
+  claim if result is some(review) and is_permutation(lines, earlier.entries) {
     review.ledger.decisions.size == earlier.decisions.size
       and every i, decision in earlier.decisions {
         is_same_decision(decision, review.ledger.decisions[i])
@@ -83,9 +90,16 @@ pub fn Review.of(take records: Records, earlier: Ledger, closed_through: Date? =
 
   found = read_records(records.logbook, records.timesheets)
   if not found.problems.is_empty() { return none }
+  later = found.entries.filter(it => not it.is_closed(closed_through))
+  all = in_earlier_order(earlier.entries, later)
+  prove every side: Side { pasted(all, side) == pasted(later, side) } by {
+    permutation_sum(all, later, entry => if entry.side() == side { entry.hours } else { 0 })
+  }
+
+  proof same_lines_each_week(earlier.entries, later)
   Review {
     records,
-    ledger: revise(earlier, found.entries.filter(it => not it.is_closed(closed_through))),
+    ledger: revise(earlier, all),
     closed: ClosedHours {}.adding(found.entries.filter(it => it.is_closed(closed_through))),
   }
 }

@@ -8,7 +8,7 @@ import ./pairing { is_safe_pairing, pair_what_agrees }
 
 part proofs/revising
 
-spec fn is_unchanged(week: Date, before: [Entry], after: [Entry]) -> Bool {
+pub spec fn is_unchanged(week: Date, before: [Entry], after: [Entry]) -> Bool {
   before.filter(it => it.week_ending == week).map(it => it.without_pay_code())
     == after.filter(it => it.week_ending == week).map(it => it.without_pay_code())
 }
@@ -40,6 +40,12 @@ pub fn revise(earlier: Ledger, all: List<Entry>) -> Ledger {
     if is_unchanged(part.entry.week_ending, earlier.entries, all) {
       result.open.any(it => is_alike(part, it))
     }
+  }
+
+  // So if no week has changed, he has just the decisions that he had.
+  claim if every week: Date { is_unchanged(week, earlier.entries, all) } {
+    result.decisions.size == earlier.decisions.size
+      and every i, decision in earlier.decisions { is_same_decision(decision, result.decisions[i]) }
   }
 
   kept_weeks = unchanged_weeks(earlier.entries, all)
