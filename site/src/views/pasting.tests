@@ -1,8 +1,9 @@
 import test_tabs { BrowserTab, css, open_tab, role, wait }
 import ../helpers {
-  accounts, ann, confirmed, disputes, match_records, open_with, paste_records, record,
+  accounts, ann, confirmed, disputes, grant, match_records, open_with, paste_records, record,
   replace_records, rows_of, take_all, take_suggestion, total_confirmed,
 }
+import ../rules/helpers as examples { apprentice_a, every_weekday, june }
 import ../sample/sample { sample_records }
 
 with test_tabs
@@ -466,4 +467,18 @@ test "a week that he rejected stays rejected when its two jobs change places" {
   expect total_confirmed(tab) == "0.00"
   tab.click("Statement")
   expect tab.texts(css(".decisions i")) == ["She was in class."]
+}
+
+test "a paste that leaves out an open week with confirmed hours says so, and names no closed one" {
+  tab = open_with(apprentice_a())
+  grant(tab)
+  (logbook, timesheets, said, total): (Text, Text, List<Text>, Text) = each(
+    ("", "", ["This leaves out the week ending Jun 21, with 40 confirmed hours."], "28.00"),
+    (every_weekday("Other", june(15), june(19)), "6/21/26, Mercy, 40\n", [], "68.00"),
+  )
+
+  replace_records(tab, "{logbook}6/22/26, Wire, 8", "{timesheets}6/28/26, Mercy, 8")
+  expect tab.texts(css(".left-out")) == said
+  tab.click("Match the records")
+  expect total_confirmed(tab) == total
 }
