@@ -482,3 +482,36 @@ test "a paste that leaves out an open week with confirmed hours says so, and nam
   tab.click("Match the records")
   expect total_confirmed(tab) == total
 }
+
+// Each week's name, lines and confirmed hours. One is paired, one is settled by the button, one is
+// rejected by it, and one has no timesheet and stays unresolved.
+const mixed_weeks: List<(Text, Text, Text, Int)> = [
+  ("Jul 12", "7/6/26, Wire, 5\n", "7/12/26, Mercy, 5\n", 5),
+  ("Jul 19", "7/13/26, Wire, 7.25\n", "7/19/26, Mercy, 7\n", 7),
+  ("Jul 26", "", "7/26/26, Holiday, 8\n", 0),
+  ("Aug 2", "7/27/26, Wire, 3\n", "", 0),
+]
+
+test "whichever weeks are left out, he's first told of all the confirmed hours that go with them" {
+  set_time_limit(120s)
+  are_kept = [each(true, false), each(true, false), each(true, false), each(true, false)]
+  var kept = ann("8/3/26, Wire, 1\n", ""), whole = copy kept, names = List<Text>(), lost = 0
+  for at, (name, logbook, timesheets, hours) in mixed_weeks {
+    whole = ann(whole.logbook + logbook, whole.timesheets + timesheets)
+    if are_kept[at] {
+      kept = ann(kept.logbook + logbook, kept.timesheets + timesheets)
+    } else if hours > 0 {
+      names.push(name)
+      lost += hours
+    }
+  }
+
+  tab = open_with(whole)
+  take_all(tab)
+  replace_records(tab, kept.logbook, kept.timesheets)
+  weeks = "{if names.size == 1 { "week" } else { "weeks" }} ending {names.join(" and ")}"
+  expect tab.texts(css(".left-out")).join("")
+    == if lost == 0 { "" } else { "This leaves out the {weeks}, with {lost} confirmed hours." }
+  tab.click("Match the records")
+  expect total_confirmed(tab) == "{12 - lost}.00"
+}
