@@ -36,6 +36,10 @@ review discards your edits, and before a match replaces records that were saved 
 It also asks before a file replaces a box's text, unless the box is empty or holds just what's saved.
 While saving fails, nothing counts as saved.
 
+A paste replaces the last one. Before you match it, the page names each open week with confirmed hours
+that it leaves out altogether, and totals those hours. It doesn't name a week that keeps any of its lines,
+so leaving out just a day or a timesheet reopens that week unannounced, unless you had decided it by hand.
+
 Escape discards a half-written note without asking, as Cancel does.
 
 The statement always names a week with its year. So do the disputes, the two lists and the dialogs,
@@ -321,8 +325,8 @@ a rule is any part of it that's only tested. Three gaps are shared by many of th
 ### The rest
 
 It's only tested that work on one apprentice leaves the others' files alone, and that no two share a
-name. So are the list of apprentices, and the closed lines that are pointed out. The banner for a browser
-that won't open its storage is neither proved nor tested.
+name. So are the list of apprentices, the closed lines that are pointed out, and the weeks that a paste is
+said to leave out. The banner for a browser that won't open its storage is neither proved nor tested.
 
 These are checked as the page runs.
 

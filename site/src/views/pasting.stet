@@ -5,10 +5,12 @@ import widgets/dialog
 import widgets/toasts
 import ../cabinet
 import ../desk
-import ../rules/dates { long_date }
+import ../rules/dates { long_date, week_name }
 import ../rules/entries { Side }
-import ../rules/hours { in_words }
+import ../rules/findings { listed }
+import ../rules/hours { in_words, short_figure }
 import ../rules/ledger { Ledger }
+import ../rules/omissions { omitted_from }
 import ../rules/program { Kind, Step }
 import ../rules/reading { read_records }
 import ../rules/review { Records, Review }
@@ -117,6 +119,7 @@ pub view RecordsForm(on.done) {
       <button type="button" on.click={start_over(sample_records)}>"Load the sample"</button>
     </header>
     if not @is_complete { <Fields/> }
+    if not @adds_apprentice and @obstacle is none { <LeftOut/> }
     <Footer/>
   </form>
 }
@@ -253,6 +256,19 @@ live obstacle: Text? = if @is_complete {
   "Another apprentice already has that name."
 } else {
   none
+}
+
+view LeftOut() {
+  omitted = omitted_from((@proposed else return).ledger.entries, desk.ledger)
+
+  if omitted.weeks.is_empty() { return }
+
+  names = omitted.weeks.map(week => week_name(week, desk.spans_years))
+
+  <p class="alert warning left-out" role="alert">
+    "This leaves out the {if names.size == 1 { "week" } else { "weeks" }} ending {listed(names)}, with "
+    "{short_figure(omitted.hours)} confirmed {if omitted.hours == 1_00 { "hour" } else { "hours" }}."
+  </p>
 }
 
 view Footer() {
