@@ -198,6 +198,64 @@ test "each join of a repeated line has its warning in the list, however often he
   expect total_confirmed(tab) == "32.00"
 }
 
+fn after_rejecting_the_wrong_job(paid: Str) -> BrowserTab {
+  tab = open_with(
+    ann(
+      "7/6/26, Conduit, 8, wrong job\n7/6/26, Conduit, 8, Mercy\n7/7/26, Wire, 7.75",
+      "7/12/26, Mercy, {paid}",
+    )
+  )
+
+  for target in [css(".pickable", showing: "wrong job"), "Settle with a note…"] {
+    tab.click(target)
+  }
+
+  record(tab, "Reject these hours")
+  tab
+}
+
+test "once one copy of a doubled line is rejected, the button doesn't reject the other" {
+  tab = after_rejecting_the_wrong_job("16")
+  expect disputes(tab) == ["Rounding"]
+  take_all(tab)
+  expect confirmed(tab)[..2] == ["8.25", "7.75"]
+}
+
+test "nor is the last copy of a doubled line entered twice, though the week agrees without it" {
+  tab = after_rejecting_the_wrong_job("7.75")
+  expect tab.texts(css(".open .sums")) == ["15.75 ≠ 7.75"] and offer(tab).is_empty()
+}
+
+test "an afternoon that equals her morning isn't taken for a doubled line" {
+  tab = open_with(
+    ann(
+      "7/6/26, Wire, 4, morning\n7/6/26, Wire, 4, afternoon\n7/7/26, Wire, 7.75",
+      "7/12/26, Mercy, 16",
+    )
+  )
+
+  tab.click(css(".take-all button"))
+  expect tab.texts(css("dialog h3, dialog .alert")) == ["Rounding", repeat_warning]
+  tab.click("Record it")
+  expect total_confirmed(tab) == "16.00"
+}
+
+test "overtime that equals her regular hours isn't taken for a doubled line" {
+  tab = open_with(
+    ann("7/10/26, Wire, 8\n7/11/26, Wire, 8.25", "7/12/26, Mercy, 8, REG\n7/12/26, Mercy, 8, OT")
+  )
+
+  take_all(tab)
+  expect accounts(tab) == ["16.25 16.00 0.25 0.00", "16.00 16.00 0.00 0.00"]
+}
+
+test "a doubled line in each record loses one copy from each" {
+  tab = open_with(ann("7/6/26, Wire, 8\n".repeat(2), "7/12/26, Mercy, 8\n".repeat(2)))
+  expect disputes(tab) == ["Entered twice", "Entered twice"]
+  take_all(tab)
+  expect accounts(tab) == ["16.00 8.00 8.00 0.00", "16.00 8.00 8.00 0.00"]
+}
+
 test "rounding up is warned of, or left out, where the logbook's word was taken for another week" {
   set_time_limit(120s)
   (line, week, warning) = each(
