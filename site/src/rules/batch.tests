@@ -2,9 +2,12 @@ import ../sample/sample { sample_review }
 import ./advice { title_of, weeks_in_words }
 import ./carrying { HoursByKind }
 import ./decision { Verdict }
-import ./entries { Entry, hours_from }
+import ./disputes { find_disputes }
+import ./entries { Entry, excess_of, hours_from }
 import ./findings { credit_in_words }
-import ./helpers { Jotting, Move, accept, holiday, july, logged, misdated, paid, play, reviewed }
+import ./helpers {
+  Jotting, Move, Shifts, accept, holiday, july, logged, misdated, paid, play, reviewed,
+}
 import ./program { Kind }
 import ./review { Records }
 import ./standing { standing_of }
@@ -158,5 +161,48 @@ test "it's the same as settling the routine disputes one by one, and the calls s
   expect ledger.decisions == earlier + batch.suggestions.map(it => it.decision)
   for call in disputes.filter(it => it.urgency == :phone) {
     expect call.dispute.parts.all(part => batch.outcome().ledger.open.has(part))
+  }
+}
+
+// These come from one week and a few figures, so that most lines have copies.
+type Copied = day(is_class: Bool) | other_day(Shifts) | sheet(Shifts)
+
+table line_for(copied: Copied) -> Entry {
+  :day(is_class)     => logged(6, :wiring, 4_00, remark: if is_class { "class" } else { "" })
+  :other_day(shifts) => logged(7, :alarm, shifts * 4_00 - 25)
+  :sheet(shifts)     => paid(12, shifts * 4_00)
+}
+
+fn is_copy(one: Part, other: Part) -> Bool {
+  one.index != other.index and Entry { ..one.entry, remark: other.entry.remark } == other.entry
+}
+
+test "whatever he did, what's rejected as entered twice leaves a copy, and its week no further off" (
+  lines: List<Copied>,
+  moves: List<Move>,
+) {
+  var ledger = Ledger(lines.map(line_for))
+  for move in moves {
+    play(edit ledger, move) catch _ { continue }
+  }
+
+  // The button is pressed until it has nothing more to offer.
+  loop {
+    batch = batch_for(file_with(ledger))
+    if batch.suggestions.is_empty() { break }
+
+    doubled = find_disputes(ledger).filter(it => it.reason == :duplicate).flat_map(it => it.parts)
+    expect excess_of(ledger.open.filter(it => not doubled.has(it))).abs()
+      <= excess_of(ledger.open).abs()
+
+    ledger = batch.outcome().ledger
+    left = ledger.open + ledger.decisions.flat_map(decision => decision.parts.filter(part => {
+      decision.confirmed(part.side()) > 0
+        and (part.entry.kind() is not some(kind) or decision.credit(:kind(kind)) > 0)
+    }))
+
+    for made in batch.suggestions.filter(it => it.reason == :duplicate) {
+      expect made.decision.parts.all(part => left.any(other => is_copy(part, other)))
+    }
   }
 }

@@ -2,7 +2,7 @@
 import time { Date }
 import ./counting { counting_in_groups }
 import ./decision { figures_agree }
-import ./entries { Entry, Part, excess_of, in_week, is_one_week, on_side, weeks_of }
+import ./entries { Entry, Part, are_copies, excess_of, in_week, is_one_week, on_side, weeks_of }
 import ./ledger { Ledger }
 import ./pairing { is_repeat }
 import ./reasons { Reason, guess_reason }
@@ -14,9 +14,25 @@ pub type Dispute { pub readonly parts: List<Part>, pub readonly reason: Reason }
   // Only a slipped date covers two weeks.
   claim is_one_week(@parts) or excess_of(@parts) == 0
 
+// Rejecting this part leaves another copy of its line. That one has been credited, or else it's
+// unresolved and comes first, so it's either kept or spare in its turn.
+spec fn is_spare(part: Part, ledger: Ledger) -> Bool {
+  (any other in ledger.open { other.index < part.index and are_copies(other.entry, part.entry) })
+    or any decision in ledger.decisions {
+      decision.confirmed(part.side()) > 0 and any other in decision.parts {
+        other.index != part.index and are_copies(other.entry, part.entry)
+      }
+    }
+}
+
 pub fn find_disputes(ledger: Ledger, guesses_slips: Bool = true) -> List<Dispute> {
   // Every unresolved part is in just one dispute, and nothing else is in any.
   claim is_permutation(result.flat_map(it => it.parts), ledger.open)
+
+  // A line's last copy is never said to be entered twice.
+  claim every dispute in result {
+    dispute.reason != :duplicate or every part in dispute.parts { is_spare(part, ledger) }
+  }
 
   work = ledger.open.filter(part => part.entry.source != :leave)
   var weeks = by_week(work), found = List<Dispute>()

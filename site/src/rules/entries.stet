@@ -69,13 +69,13 @@ pub spec fn are_alike(ones: [Part], others: [Part]) -> Bool {
   ones.size == others.size and every i, one in ones { is_alike(one, others[i]) }
 }
 
-// Whether an earlier line is this part's line in other words. A line's week follows from its date.
+// The same line in other words. A line's week follows from its date.
+pub spec fn are_copies(one: Entry, other: Entry) -> Bool {
+  Entry { ..one, remark: other.remark, week_ending: other.week_ending } == other
+}
+
 pub spec fn is_second_copy(all: [Entry], part: Part) -> Bool {
-  line = part.entry
-  any index, earlier in all {
-    index < part.index
-      and Entry { ..earlier, remark: line.remark, week_ending: line.week_ending } == line
-  }
+  any index, earlier in all { index < part.index and are_copies(earlier, part.entry) }
 }
 
 pub fn hours_on(parts: [Part], side: Side) -> Int {
