@@ -64,8 +64,9 @@ Each is then an ordinary decision, with its own Undo. The Undo at the top takes 
 button never settles a call, changes an earlier decision or grants a raise.
 
 Each suggestion is checked against those before it, as well as the decisions on record. One that its own
-dialog would then refuse isn't counted or listed, and its dispute stays open. If settling them brings a
-new suggestion to light, such as a slipped date that a doubled line hid, the button offers that next.
+dialog would then refuse isn't counted or listed, and its dispute stays open. Nor is one that would then
+reject a line's last copy as “Entered twice”. If settling them brings a new suggestion to light, such as
+a slipped date that a doubled line hid, the button offers that next.
 
 ## The caseload
 
@@ -264,6 +265,10 @@ a rule is any part of it that's only tested. Three gaps are shared by many of th
   when that credit, with the hours brought forward, meets every requirement.
 - **Every unresolved hour is in exactly one dispute.**
   - Only tested: guessing its reason.
+- **A line's last copy is never called “Entered twice”.** A line that's called that has an earlier copy
+  that's unresolved, or another copy in a decision that confirms hours of its record.
+  - Only tested: that this decision credits its kind of work, and that the button doesn't reject the other
+    copy first. That the week is no further from agreeing without its repeats.
 - **Only the calls change the outcome, and they come first.** The same answers to the calls give the same
   finding, however the other disputes go. If the page says that the raise will be earned, or can't be,
   that comes true. This holds if each dispute, as it's listed now, is settled whole at one of its two
@@ -365,6 +370,12 @@ These are checked as the page runs.
 - Paid leave is never credited. A repeated line is never paired for you, but you can credit it
   after a warning, since two equal lines may both be real. Repeats that were joined earlier aren't
   flagged.
+- A week's repeats are called “Entered twice” only if its unresolved work is no further from agreeing
+  without them, taken together, and never when a line's other copies are all rejected. Otherwise they stay
+  in their week's dispute. This goes by the totals alone. **Two real, equal lines are still called that if
+  their week is underpaid or has no timesheet,** and the button then rejects one. So are equal regular and
+  overtime lines in a week that she didn't log in full. A true double in a week whose record is short of
+  other hours isn't, and gets only the warning.
 - Timesheets don't give the kind of work, so you choose which kind gains or loses a difference,
   unless you take the suggestions all at once.
 - An hour that was paid but not logged could be of any kind, but can't fill two. So the raise may be

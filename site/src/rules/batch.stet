@@ -1,7 +1,7 @@
 // The page's suggestions for the routine disputes, to be taken all at once.
 import ./advice { suggestion }
 import ./decision { Decision }
-import ./disputes { Dispute }
+import ./disputes { Dispute, is_doubled }
 import ./drafts { draft_of, needs_warning, repeats_closed_hours }
 import ./entries { Part, weeks_of }
 import ./files { ApprenticeFile }
@@ -63,6 +63,9 @@ pub fn Batch.of(file: ApprenticeFile, disputes: [Ranked]) -> Batch {
     }
 
     verdict = suggestion(dispute) else continue
+
+    // An earlier suggestion may have rejected its other copy, as a class.
+    if dispute.reason == :duplicate and not is_doubled(dispute.parts[0], after) { continue }
 
     // What the dispute's own dialog would refuse is left open.
     draft = draft_of(after, closed, dispute.parts, verdict.ruling, verdict.adjusted, verdict.note)

@@ -206,3 +206,11 @@ test "whatever he did, what's rejected as entered twice leaves a copy, and its w
     }
   }
 }
+
+test "of a class that's logged twice, the last copy is rejected as a class" {
+  lesson = logged(10, :other, 3_00, remark: "Code class")
+  file = file_with(Ledger([lesson, lesson]))
+  expected = "Week ending Jul 12: Class logged as work. Credits no hours."
+  expect offered(file) == [expected]
+  expect offered(ApprenticeFile(batch_for(file).outcome())) == [expected]
+}

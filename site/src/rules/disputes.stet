@@ -1,8 +1,8 @@
 // Gathers the open parts into disputes, each of which can be settled by one decision.
 import time { Date }
 import ./counting { counting_in_groups }
-import ./decision { figures_agree }
-import ./entries { Entry, Part, are_copies, excess_of, in_week, is_one_week, on_side, weeks_of }
+import ./decision { Decision }
+import ./entries { Part, are_copies, excess_of, in_week, is_one_week, on_side, weeks_of }
 import ./ledger { Ledger }
 import ./pairing { is_repeat }
 import ./reasons { Reason, guess_reason }
@@ -17,7 +17,9 @@ pub type Dispute { pub readonly parts: List<Part>, pub readonly reason: Reason }
 // Rejecting this part leaves another copy of its line. That one has been credited, or else it's
 // unresolved and comes first, so it's either kept or spare in its turn.
 spec fn is_spare(part: Part, ledger: Ledger) -> Bool {
-  (any other in ledger.open { other.index < part.index and are_copies(other.entry, part.entry) })
+  (any other in ledger.open {
+    other.index < part.index and are_copies(other.entry, part.entry)
+  })
     or any decision in ledger.decisions {
       decision.confirmed(part.side()) > 0 and any other in decision.parts {
         other.index != part.index and are_copies(other.entry, part.entry)
@@ -25,14 +27,16 @@ spec fn is_spare(part: Part, ledger: Ledger) -> Bool {
     }
 }
 
+spec fn spares_a_copy(dispute: Dispute, ledger: Ledger) -> Bool {
+  dispute.reason != :duplicate or every part in dispute.parts { is_spare(part, ledger) }
+}
+
 pub fn find_disputes(ledger: Ledger, guesses_slips: Bool = true) -> List<Dispute> {
   // Every unresolved part is in just one dispute, and nothing else is in any.
   claim is_permutation(result.flat_map(it => it.parts), ledger.open)
 
   // A line's last copy is never said to be entered twice.
-  claim every dispute in result {
-    dispute.reason != :duplicate or every part in dispute.parts { is_spare(part, ledger) }
-  }
+  claim every dispute in result { spares_a_copy(dispute, ledger) }
 
   work = ledger.open.filter(part => part.entry.source != :leave)
   var weeks = by_week(work), found = List<Dispute>()
@@ -42,6 +46,7 @@ pub fn find_disputes(ledger: Ledger, guesses_slips: Bool = true) -> List<Dispute
     }
 
     invariant every parts in weeks { not parts.is_empty() and is_one_week(parts) }
+    invariant every dispute in found { spares_a_copy(dispute, ledger) }
 
     week = weeks.remove(0)
     if guesses_slips
@@ -49,7 +54,7 @@ pub fn find_disputes(ledger: Ledger, guesses_slips: Bool = true) -> List<Dispute
         and (slip(week, next) else slip(next, week)) is some(reason) {
       found.push(Dispute { parts: week + weeks.remove(0), reason })
     } else {
-      found.append(disputes_in_week(week, ledger.entries))
+      found.append(disputes_in_week(week, ledger))
     }
   }
 
@@ -76,6 +81,7 @@ fn by_week(parts: [Part]) -> List<List<Part>> {
 // A date has slipped if one week is over by just one day's hours, and its neighbor is as far under.
 fn slip(over: [Part], under: [Part]) -> Reason? {
   claim if result is not none { excess_of(over) + excess_of(under) == 0 }
+  claim result != some(Reason.duplicate)
 
   to_week = under[0].entry.week_ending
   if days_apart(over[0].entry.week_ending, to_week) != 7 { return none }
@@ -93,17 +99,19 @@ fn slip(over: [Part], under: [Part]) -> Reason? {
 
 fn days_apart(a: Date, b: Date) -> Int { time.days_between(a, b).abs() }
 
-// Each repeated line is a dispute of its own, unless the week needs it to add up.
-fn disputes_in_week(parts: [Part], all: [Entry]) -> List<Dispute> {
+// Each repeated line is a dispute of its own, unless the week is further from agreeing without
+// them.
+fn disputes_in_week(parts: [Part], ledger: Ledger) -> List<Dispute> {
   proved require not parts.is_empty() and is_one_week(parts)
   claim every part: Part { times_in(result, part) == parts.count_of(part) }
+  claim every dispute in result { spares_a_copy(dispute, ledger) }
 
-  rest = parts.filter(part => not is_repeat(all, part))
-  if figures_agree(parts) and excess_of(rest) != 0 {
-    return [Dispute { parts, reason: :agreement }]
+  rest = parts.filter(part => not is_doubled(part, ledger))
+  if excess_of(rest).abs() > excess_of(parts).abs() {
+    return [Dispute { parts, reason: guess_reason(parts, ledger.entries) }]
   }
 
-  repeats = parts.filter(part => is_repeat(all, part))
+  repeats = parts.filter(part => is_doubled(part, ledger))
   var found = repeats.map(part => Dispute { parts: [part], reason: :duplicate })
   prove every part: Part { times_in(found, part) == repeats.count_of(part) }
   prove every part: Part {
@@ -111,8 +119,27 @@ fn disputes_in_week(parts: [Part], all: [Entry]) -> List<Dispute> {
   }
 
   if not rest.is_empty() {
-    found.push(Dispute { parts: rest, reason: guess_reason(rest, all) })
+    found.push(Dispute { parts: rest, reason: guess_reason(rest, ledger.entries) })
   }
 
   found
+}
+
+// Whether this is a repeat that can be rejected without losing its line's last copy.
+pub fn is_doubled(part: Part, ledger: Ledger) -> Bool {
+  claim if result { is_spare(part, ledger) }
+
+  if not is_repeat(ledger.entries, part) { return false }
+
+  ledger.open.any(it => it.index < part.index and it.entry.is_copy_of(part.entry))
+    or ledger.decisions.any(decision => {
+      decision.parts.any(it => it.index != part.index and it.entry.is_copy_of(part.entry))
+        and credits_any_of(decision, part)
+    })
+}
+
+// A decision that takes the lower figure may take all of one kind of work off.
+fn credits_any_of(decision: Decision, line: Part) -> Bool {
+  decision.confirmed(line.side()) > 0
+    and (line.entry.kind() is not some(kind) or decision.credit(:kind(kind)) > 0)
 }

@@ -1,7 +1,7 @@
 import ./advice { suggestion }
 import ./decision { Decision, Verdict }
 import ./drafts { rulings_for }
-import ./entries { Side, figure_of }
+import ./entries { Entry, Side, figure_of }
 import ./helpers { Jotting, holiday, july, logged, paid }
 import ./pairing { pair_what_agrees }
 
@@ -25,6 +25,26 @@ test "a day that's logged twice is a duplicate, and so is a timesheet" {
 test "a week that's pasted twice on both sides is all duplicates, and not an agreement" {
   week = [logged(6, :wiring, 8_00), paid(12, 8_00)]
   expect reasons_for(week[..] + week) == [:duplicate, :duplicate]
+}
+
+test "repeats are entered twice just if their week is no further from agreeing without them all" {
+  (hours, expected): (Int, List<Reason>) = each(
+    (16_00, [Reason.duplicate, :duplicate]),
+    (24_00, [Reason.duplicate, :duplicate, :unexplained]),
+    (24_01, [Reason.unexplained]),
+    (31_75, [Reason.rounding]),
+    (32_00, [Reason.agreement]),
+  )
+
+  expect reasons_for(days_of([6, 6, 7, 7]) + [paid(12, hours)]) == expected
+}
+
+test "of three copies, one is left unless another has been credited" {
+  var ledger = Ledger(days_of([6, 6, 6]))
+  ledger.settle([ledger.open[0]], Verdict { ruling: :rejected, note: "Wrong job." })
+  expect find_disputes(ledger).map(it => it.reason) == [:duplicate, :no_timesheet]
+  ledger.settle([ledger.open[1]], Verdict { ruling: :accepted(:logbook), note: "Phoned." })
+  expect find_disputes(ledger).map(it => it.reason) == [:duplicate]
 }
 
 test "a date can slip into the week before or after" {

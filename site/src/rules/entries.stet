@@ -69,6 +69,13 @@ pub spec fn are_alike(ones: [Part], others: [Part]) -> Bool {
   ones.size == others.size and every i, one in ones { is_alike(one, others[i]) }
 }
 
+// A day that's written up twice is seldom worded the same way, so remarks aren't compared.
+pub fn Entry.is_copy_of(self, other: Entry) -> Bool {
+  claim result == are_copies(self, other)
+
+  @date == other.date and @source == other.source and @hours == other.hours and @job == other.job
+}
+
 // The same line in other words. A line's week follows from its date.
 pub spec fn are_copies(one: Entry, other: Entry) -> Bool {
   Entry { ..one, remark: other.remark, week_ending: other.week_ending } == other

@@ -77,17 +77,10 @@ fn pairable(ledger: Ledger, week: Date) -> List<Part> {
     .filter(part => part.entry.source != :leave and not is_repeat(ledger.entries, part))
 }
 
-// A day that's written up twice is seldom worded the same way, so remarks aren't compared.
 pub fn is_repeat(all: [Entry], part: Part) -> Bool {
   claim result == is_second_copy(all, part)
 
-  entry = part.entry
-  all[..part.index].any(it => {
-    it.date == entry.date
-      and it.source == entry.source
-      and it.hours == entry.hours
-      and it.job == entry.job
-  })
+  all[..part.index].any(it => it.is_copy_of(part.entry))
 }
 
 // Each job's timesheet lines, with the days whose remarks name that job and no other.
