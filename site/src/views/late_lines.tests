@@ -1,6 +1,6 @@
-import test_tabs { css }
-import ../helpers { accounts, grant, open_with, replace_records, total_confirmed }
-import ../rules/helpers as examples { apprentice_a, summer }
+import test_tabs { css, role }
+import ../helpers { accounts, grant, open_with, record, replace_records, total_confirmed }
+import ../rules/helpers as examples { apprentice_a, misdated, summer }
 
 with test_tabs
 
@@ -18,4 +18,25 @@ test "a late Saturday alone is pointed out, and isn't credited" {
   expect tab.texts(css(".late")) == [notice]
   expect total_confirmed(tab) == "260.00" and accounts(tab)[0] == account
   expect tab.is_visible("The two records agree in every week.")
+}
+
+test "correcting a day that a raise had on her word is warned of, unless the paste starts partway" {
+  set_time_limit(120s)
+  (day, named) =
+    each(("6/15/25", "Jun 15, 2025"), ("1/3/26", "Jan 3, 2026"), ("3/7/26", "Mar 7, 2026"))
+  tab = open_with(misdated("6/15/26", day))
+  tab.click(css(".to-grant button"))
+  record(tab, "Accept the logbook")
+  grant(tab)
+
+  whole = apprentice_a().logbook
+  is_whole = each(true, false)
+  logbook = if is_whole { whole } else { "6/8/26{whole.cut_text("6/8/26").1 else ""}" }
+  replace_records(tab, logbook, apprentice_a().timesheets)
+  for next in ["Match the records", "Records"] {
+    expect tab.texts(role(:alert))
+        .map(it => it.starts_with("This no longer has 8 hours dated {named},"))
+      == if is_whole { [true][..] } else { [] }
+    tab.click(next)
+  }
 }
