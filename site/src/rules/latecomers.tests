@@ -1,5 +1,9 @@
+import ./dates { days_after, read_date }
+import ./decision { Verdict }
+import ./entries { in_week, weeks_of }
 import ./files { ApprenticeFile }
 import ./helpers { accept, apprentice_a, july, june, misdated, reviewed }
+import ./review { Records }
 
 fn late_in(side: Side, text: Str) -> List<Int> {
   var file = ApprenticeFile(reviewed(apprentice_a()))
@@ -39,4 +43,62 @@ test "a day that a raise had on her word is missed just if the paste goes back t
 
   gone = changes_to_closed(:logbook, logbook, file.grants).gone.map(it => it.date)
   expect gone == if is_missed { [june(13)][..] } else { [] }
+}
+
+// Her records start 23 weeks before June 15.
+type WeeksEarly = Int where 1 <= it <= 80
+type WeeksSkipped = Int where 0 <= it <= 23
+
+fn from_week(text: Str, skipped: Int) -> Text {
+  start = days_after(june(15), (skipped - 23) * 7)
+  text.lines().filter(line => read_date(line.cut(',').0) is some(date) and date >= start).join("\n")
+}
+
+test "wherever a line on one record's word was dated, it's missed by a whole paste, or one from before" (
+  side: Side,
+  early: WeeksEarly,
+  skipped: WeeksSkipped,
+  is_whole: Bool,
+  has_rejected_stray: Bool,
+) {
+  var records = apprentice_a()
+  records.timesheets += "6/21/26, Depot, 8"
+  right: Text = records.text_of(side)
+  wrong = days_after(june(if side == :logbook { 20 } else { 21 }), -7 * early)
+  stray = if has_rejected_stray { "6/2/24, Wire, 3\n" } else { "" }
+  if side == :logbook {
+    records.logbook = stray + right.replace("6/15/26", "{wrong}")
+  } else {
+    records.timesheets = stray + right.replace("6/21/26, Depot", "{wrong}, Depot")
+  }
+
+  var review = reviewed(records)
+  for week in weeks_of(review.ledger.open).filter(week => week <= june(14)) {
+    verdict = if week.year == 2024 and week.month < 7 {
+      Verdict { ruling: :rejected, note: "Someone else's." }
+    } else {
+      accept(side)
+    }
+
+    review.ledger.settle(in_week(review.ledger.open, week), verdict)
+  }
+
+  var file = ApprenticeFile(review)
+  file.grant(july(1))
+  start = if is_whole { 0 } else { skipped }
+  gone = changes_to_closed(side, from_week(right, start), file.grants).gone
+  expect gone.map(it => it.date) == if start == 0 or start <= 23 - early { [wrong][..] } else { [] }
+}
+
+test "a paste that starts partway says nothing of earlier lines, though a raise had all on her word" {
+  var review = reviewed(Records { ..misdated("6/15/26", "6/15/25"), timesheets: "" })
+  for week in weeks_of(review.ledger.open) {
+    review.ledger.settle(in_week(review.ledger.open, week), accept(:logbook))
+  }
+
+  var file = ApprenticeFile(review)
+  file.grant(july(1))
+  (skipped, missed) = each((0, 1), (22, 0), (23, 0))
+  logbook = from_week(apprentice_a().logbook, skipped)
+  expect changes_to_closed(:logbook, logbook, file.grants).gone.size == missed
 }
