@@ -118,12 +118,18 @@ rejected, and each account says how many of its rejected hours are closed.
 A closed line that no grant had is pointed out by its number, and doesn't stop the matching. A grant
 had a line if the weeks that it closed had one with the same date, job, hours and kind of work or leave.
 A second copy of such a line is pointed out, and a reworded note isn't. There's also a warning if a
-line that a raise credited on one record's word is gone from a paste that goes back that far.
+line that a raise credited on one record's word is gone from a paste that's whole, or goes back that far.
+
+A paste is whole if it has more of her closed lines than it lacks before them, and the other record didn't
+bear out any that it lacks there. So a day with last year's date is missed, though it came before all the
+rest. So are first weeks that had no timesheet, if the paste starts just after them. A paste that starts
+any later says nothing of earlier lines.
 
 **A day that's moved past the closing date can count twice.** Say a raise credited Saturday, June 13 on
 her word, and she then corrects it to Monday the 15th. That week now agrees, so it's paired, and the
 hours count again. The page gives that warning, and doesn't stop the matching. **There's no warning when
-only the new part is pasted,** since the moved day then looks like a missing line that was added.
+only the new part is pasted,** since the moved day then looks like a missing line that was added. Nor is
+there one if the raise had that day from both records.
 
 The refusal and the warnings about neighboring weeks and mistyped years also look at the decisions in
 her closed weeks, even if her weeks now end on another day. Crediting hours on a timesheet's word gets a
@@ -307,7 +313,7 @@ a rule is any part of it that's only tested. Three gaps are shared by many of th
 
 - **No date counts toward two of her raises.** Once a raise has credited a line, no line with that
   date counts toward a later one.
-  - Not covered: the same work under a later date. That doesn't always get a warning (see REVIEWS.md).
+  - Not covered: the same work under a later date. That doesn't always get a warning (see above).
 - **No hour is lost between raises.** For each kind, what's brought forward and credited equals what's
   used and carried forward, and each raise starts from just what the last one left. A grant lowers
   what she has toward her next raise by exactly what it uses.

@@ -102,3 +102,13 @@ test "a paste that starts partway says nothing of earlier lines, though a raise 
   logbook = from_week(apprentice_a().logbook, skipped)
   expect changes_to_closed(:logbook, logbook, file.grants).gone.size == missed
 }
+
+test "a paste is still whole if its first day's hours were corrected too" {
+  var review = reviewed(misdated("6/15/26", "6/15/25"))
+  review.ledger.settle([review.ledger.open[0]], accept(:logbook))
+  var file = ApprenticeFile(review)
+  file.grant(july(1))
+  (first_day, missed) = each(("1/5/26, Conduit, 7", 1), ("", 0))
+  logbook = apprentice_a().logbook.replace("1/5/26, Conduit, 8", first_day)
+  expect changes_to_closed(:logbook, logbook, file.grants).gone.size == missed
+}
