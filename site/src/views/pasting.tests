@@ -3,7 +3,7 @@ import ../helpers {
   accounts, ann, confirmed, disputes, grant, match_records, open_with, paste_records, record,
   replace_records, rows_of, take_all, take_suggestion, total_confirmed,
 }
-import ../rules/helpers as examples { apprentice_a, every_weekday, june }
+import ../rules/helpers as examples { apprentice_a, every_weekday, july, june }
 import ../sample/sample { sample_records }
 
 with test_tabs
@@ -514,4 +514,28 @@ test "whichever weeks are left out, he's first told of all the confirmed hours t
     == if lost == 0 { "" } else { "This leaves out the {weeks}, with {lost} confirmed hours." }
   tab.click("Match the records")
   expect total_confirmed(tab) == "{12 - lost}.00"
+}
+
+test "a timesheet with two dates is in its own week, whichever of them comes first" {
+  rows: List<Text> = each(
+    [
+      "Pay period ending, Week ending, Job, Hours",
+      "7/19/26, 7/12/26, Mercy, 40",
+      "7/19/26, 7/19/26, Mercy, 40",
+    ][..],
+    [
+      "Start date, End date, Job, Hours",
+      "7/6/26, 7/7/26, Mercy, 16",
+      "7/8/26, 7/10/26, Lincoln, 24",
+      "7/13/26, 7/17/26, Lincoln, 40",
+    ][..],
+  ).map(row => "{row}")
+
+  swapped = rows.map(row => {
+    cells = row.split_text(", ").list()
+    [cells[1], cells[0], cells[2], cells[3]].join(", ")
+  })
+
+  tab = open_with(ann(every_weekday("Conduit", july(6), july(17)), each(rows, swapped).join("\n")))
+  expect total_confirmed(tab) == "80.00" and disputes(tab).is_empty()
 }
