@@ -632,6 +632,51 @@ test "a timesheet is in its own week, whatever other dates are beside it" (place
   expect read_records("", pasted_from(columns)) == Reading { entries: [paid(12, 40_00)] }
 }
 
+// Headings for a timesheet's date, from the best to the worst, and whether each starts its week.
+const date_headings: List<(List<Text>, Bool)> = [
+  (["Week ending", "W/E", "W.E.", "Week end date", "Pay week ending", "Wk ending"], false),
+  (["Week of", "Week starting", "Week start date", "Week commencing"], true),
+  (["End date", "Ending date", "To date", "Date to", "Thru date"], false),
+  (["Start date", "Begin date", "From date", "Date from"], true),
+  (["Pay period ending", "Period end", "Pay period end date", "Period to"], false),
+  (["Pay period start", "Period beginning", "Period start date"], true),
+  (["Pay date", "Check date", "Payment date", "Date submitted"], false),
+]
+
+test "of any date columns in any order, the best gives a timesheet's week" (
+  first: (u8, u8, u8),
+  others: List<(u8, u8, u8)>,
+  places: [u8; 2],
+) {
+  var columns: List<(u8, List<Text>)> = [(places[0], ["Job", "Mercy"]), (places[1], ["Hours", "8"])]
+  var ranks = List<Int>()
+  for (choice, wording, place) in [first] + others {
+    rank = Int(choice) % date_headings.size
+    (headings, is_start) = date_headings[rank]
+    ranks.push(rank)
+
+    // Each rank has a week of its own.
+    date = july(12 + rank * 7 - if is_start { 6 } else { 0 })
+    columns.push((place, [headings[wording % headings.size], "{date}"]))
+  }
+
+  best = ranks.min() else never
+  expect read_records("", pasted_from(columns))
+    == Reading { entries: [paid(12 + best * 7, 8_00, job: "Mercy")] }
+}
+
+test "a column that's about the week, and has no date, doesn't win" (places: [u8; 3]) {
+  (heading, cell) = each(("Week no.", "28"), ("Week #", "28"), ("Day of week", "Sun"))
+  columns: List<(u8, List<Text>)> = [
+    (places[0], [heading, cell]),
+    (places[1], ["Period ending", "7/12/26"]),
+    (places[2], ["Job", "Mercy Clinic"]),
+    (places[2], [each("Hours", "Week total", "Hours to date"), "40"]),
+  ]
+
+  expect read_records("", pasted_from(columns)) == Reading { entries: [paid(12, 40_00)] }
+}
+
 test "a day has its own date and kind of work, whatever columns are beside them" (places: [u8; 4]) {
   (decoy, cell) = each(
     ("Job type", "Light commercial"),
