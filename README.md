@@ -149,6 +149,11 @@ note. A subtotal that names its job, and says Total in some other cell, is taken
 the date or the kind of work only if no other does. A timesheet's date is its week's last day, unless
 its heading has “week of”, “start”, “begin”, “commencing” or “from”, and doesn't have “end” or “ending”.
 
+Of a timesheet's other date columns, one that names the week wins, and a pay period's comes last. Between
+the rest, an end date wins over a start date. This goes by the headings alone, so an Invoice date beats
+Period ending, and week numbers under a plain Week get every line refused. A date that's used alone is
+taken to start or end seven days, even if the job began midweek or the period was two weeks.
+
 **Weeks.** A timesheet covers the seven days that end on its date, and a logged day goes with the one
 that covers it. Timesheets that are dated in the same Monday-to-Sunday week make one week, which ends on
 the latest date. Otherwise a day that two cover goes with the earlier, **even if the later one paid it.**

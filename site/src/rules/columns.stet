@@ -59,7 +59,7 @@ pub fn read_headings(cells: [Text], side: Side) -> Columns? {
   }
 
   if cells.any(cell => cell.bytes.any(byte => byte.is_digit())) { return none }
-  date = try find_likeliest(cells, date_words(side), date_decoys)
+  date = try find_date(cells, side)
   hours = try find_heading(cells, hours_words)
   if date == hours { return none }  // That's a note, such as "regular day".
   if cells.count(cell => has_word(cell, hours_words)) > 1 { fail two_columns_of_hours() }
@@ -80,9 +80,41 @@ pub fn read_headings(cells: [Text], side: Side) -> Columns? {
     count: cells.size,
     has_remark_heading: remark is not none,
     has_pay_code_heading: cells.any(cell => is_pay_code_heading(cell)),
-    dates_start_weeks: has_text(cells[date], ["week of", "start", "begin", "commenc", "from"])
-      and not mentions(cells[date], ["end", "ending"]),
+    dates_start_weeks: is_start_date(cells[date]),
   }
+}
+
+// A timesheet's date is the week's if there is one, and a pay period's only if there's no other.
+fn find_date(cells: [Text], side: Side) -> Size? {
+  if side == :logbook { return find_likeliest(cells, date_words(side), date_decoys) }
+
+  var rivals = cells.filter(cell => has_word(cell, date_words(side)))
+  prefer(edit rivals, it => not has_text(it, date_decoys) and not is_beside_the_point(it))
+  prefer(edit rivals, it => mentions(it, ["week", "wk"]) or has_word(it, ["w/e", "w.e."]))
+  prefer(edit rivals, it => not mentions(it, ["period"]))
+  if rivals.any(it => is_end_date(it)) { prefer(edit rivals, it => not is_start_date(it)) }
+  cells.find(rivals[try find_heading(rivals, date_words(side))])
+}
+
+fn prefer(edit headings: List<Text>, is_better: pure fn(Text) -> Bool) {
+  if headings.any(is_better) { headings.retain(is_better) }
+}
+
+// These would otherwise beat a pay period's date, though they don't say when the work was done.
+fn is_beside_the_point(heading: Str) -> Bool {
+  has_text(heading, ["#", "day of", "year to", "payment", "submitted", "printed"])
+    or mentions(heading, ["no", "num", "number"])
+    or has_word(heading, hours_words)
+}
+
+fn is_start_date(heading: Str) -> Bool {
+  has_text(heading, ["week of", "start", "begin", "commenc", "from"])
+    and not mentions(heading, ["end", "ending"])
+}
+
+fn is_end_date(heading: Str) -> Bool {
+  mentions(heading, ["end", "ends", "ended", "ending", "finish", "to", "thru", "through"])
+    or has_word(heading, ["w/e", "w.e."])
 }
 
 // These are too vague to choose a column by, since "St" may be a state.
