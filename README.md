@@ -9,13 +9,6 @@ browser. It's written in Stet, whose pages are experimental.
     stet test
     stet prove
 
-## Open questions
-
-- **Should “Take suggestions” leave out one that needs a warning?** Say two equal logbook lines make
-  their week agree, so the page suggests joining them. The button covers that, as the ticket says, and
-  its question has the warning that the dispute's own dialog would have. The only suggestions that it
-  leaves out are those that the dialog would refuse, since they might credit the same hours twice.
-
 ## Using it
 
 The page opens on an invented half year, with twelve disputes, of which three are worth a call.
@@ -49,12 +42,32 @@ A reload keeps that tab's choice between **Disputed weeks** and **All weeks**.
 
 Notices are hidden while a dialog is open, so that none covers its fields or buttons.
 
+## Limits that could cost her hours or pay
+
+The page warns of none of these, so check them yourself. The sections below have a few more.
+
+- **A dispute that only moves her back pay isn't a call.** The statement says that its hours aren't needed,
+  and the button may settle it, though half an hour can put the date earned off by months.
+- **The button goes by guesses,** and its list doesn't show her notes. It rejects an unpaid day whose note
+  has “class”, “course” or “exam”, even “Class 2 cable”. It may join a class as a slipped date, and joining
+  a slip can settle a week that would later have become a call.
+- **Lunch breaks come off one kind,** the one that she logged most in that dispute, and not off each day's.
+  Rounding goes to that kind too. The dialog for a single dispute lets you choose another.
+- **A raise can close a week that isn't over.** Her later days in it count only if the raise is withdrawn.
+- **Hours can be misread.** Under `OJT, Class hours` or `Worked, PTO hours`, only the second is read. A row
+  that's pasted onto the end of another is lost in its note or pay code. A row with no digits, such as
+  `Week off, no job, no hours`, can pass for headings, and misdate the timesheets below it.
+- **A ditto mark for a pay code is work,** even under a holiday. So are FMLA and a job named Labor Day.
+- **Nothing checks that the records are believable.** 80 hours in a day pass unremarked, since a line may
+  have up to 168. A payroll report for several people is all read as hers, and her logbook agrees with
+  itself if it's pasted into both boxes.
+
 ## Taking the suggestions all at once
 
 A button above the routine disputes, such as **Take 8 suggestions…**, covers those that aren't calls and
 whose dialog opens with an answer chosen. With none, there's no button. It asks once, and lists each
-one's weeks, its reason, the hours that it would credit and any warning. If another tab changes her file
-while you're being asked, nothing is done.
+one's weeks, its reason and the hours that it would credit. One that needs a warning is covered too, with
+the warning under it. If another tab changes her file while you're being asked, nothing is done.
 
 On yes, it records just those, with their notes, earliest week first. Where rounding adds hours, they go
 to the kind that she logged most in that dispute or, on a tie, the one that she logged first. The dialog
@@ -80,7 +93,8 @@ share a name, ignoring capitals and outer spaces, so a match, an Undo or a withd
 her another's name is refused. The one review that an earlier version saved is the first file.
 
 Undo and Redo cover only the open file, back to when it was opened, a raise was granted or withdrawn,
-or another tab changed it. They never add or remove an apprentice, or grant or withdraw a raise.
+or another tab changed it, and at most 100 changes. They never add or remove an apprentice, or grant or
+withdraw a raise.
 
 If another tab changes her file while you're being asked to grant or withdraw, nothing is done. If it
 removes her while you're editing her records, matching them adds her afresh, without her raises.
@@ -121,9 +135,9 @@ A second copy of such a line is pointed out, and a reworded note isn't. There's 
 line that a raise credited on one record's word is gone from a paste that's whole, or goes back that far.
 
 A paste is whole if it has more of her closed lines than it lacks before them, and the other record didn't
-bear out any that it lacks there. So a day with last year's date is missed, though it came before all the
-rest. So are first weeks that had no timesheet, if the paste starts just after them. A paste that starts
-any later says nothing of earlier lines.
+bear out those that it lacks there. So a day with last year's date gets the warning, though it came before
+all the rest. So do first weeks that had no timesheet, if the paste starts just after them. A paste that
+starts any later says nothing of earlier lines.
 
 **A day that's moved past the closing date can count twice.** Say a raise credited Saturday, June 13 on
 her word, and she then corrects it to Monday the 15th. That week now agrees, so it's paired, and the
@@ -138,12 +152,15 @@ warning that names the raise, if its seven days include one that the raise credi
 ## How a paste is read
 
 **Skipped lines.** Only these are skipped: a blank line, a line of 0 hours, headings and a total.
-Headings have no digits, and name the date and the hours in different cells. A total's first filled
-cell is Total, Totals, Subtotal or Grand total. If it also has a date in the date's column, it's
+Any row with no digits that names the date and the hours in different cells is headings. A total's first
+filled cell is Total, Totals, Subtotal or Grand total. If it also has a date in the date's column, it's
 refused, since it could be an entry for a job of that name. So is a dated line that has something like
 “Weekly total” or “Total hours” for its job or kind of work, under a pay code's heading, or in the
 fourth column of a timesheet with no headings. Total Wine is a job, and a logbook's note is only a
 note. A subtotal that names its job, and says Total in some other cell, is taken for an entry.
+
+**Separators.** Commas, tabs, semicolons or bars are guessed from the text. With no headings, jobs or notes
+that have enough of another can get every line refused. Pasting the headings too may mend that.
 
 **Headings.** One that's probably about something else, such as Pay date or a logbook's Job type, gives
 the date or the kind of work only if no other does. A timesheet's date is its week's last day, unless
@@ -287,8 +304,10 @@ a rule is any part of it that's only tested. Three gaps are shared by many of th
   - Not covered: a dispute that's settled in pieces, or with another. The list can also change after a
     decision, so a slipped date that wasn't a call can become two disputes, and one of them a call. And a
     higher figure may be refused, if it might credit hours twice.
-  - Only tested: that every call matters, and the order among them. That a raise which is called out of
-    reach can't be earned by settling each week by itself.
+  - Not covered: that every call matters. While a requirement is in doubt, each dispute that bears on it
+    is a call, even one that's too small to decide it.
+  - Only tested: the order among the calls. That a raise which is called out of reach can't be earned by
+    settling each week by itself.
 - **Every “not earned” follows from the statement's figures.** A row is Short just when it misses its
   minimum even with its unresolved hours and all the disputed hours that were paid but not logged. If no
   row is Short, those unlogged hours are too few to fill all the kinds that need them.

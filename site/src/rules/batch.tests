@@ -71,6 +71,13 @@ test "rounding adds to the kind that she logged most, or on a tie the one that s
     == [gainer]
 }
 
+test "lunch breaks all come off the kind that she logged most, as README.md says" {
+  days = [logged(6, :alarm, 8_50), logged(7, :wiring, 8_50), logged(8, :wiring, 8_50)]
+  expect offered(file_with(Ledger(days[..] + [paid(12, 24_00)]))) == [
+    "Week ending Jul 12: Lunch breaks logged. Credits 15.5 hours to wire and cable and 8.5 hours to fire alarm.",
+  ]
+}
+
 test "a suggestion is left out if it might credit hours twice, beside an earlier decision" {
   var ledger = Ledger([logged(6, :wiring, 8_50), paid(12, 8_00)] + rounded_up(13) + [holiday(19)])
   leave = "Week ending Jul 19: Paid leave. Credits no hours."

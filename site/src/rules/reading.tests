@@ -731,6 +731,8 @@ test "no jumble of cells, headings and quotation marks makes the reader panic" (
 test "the limits that README.md gives for leave and for unread columns" {
   expect sources_under("Pay code", each("Holiday - not worked", "HOL, regular rate")) == [:worked]
   expect sources_under("Pay code,Description", "03,Holiday") == [:worked]
+  expect sources_under("Pay code", "HOL\n7/12/26,Depot,8,\"") == [:leave, :worked]
+  expect read_records("7/6/26,wire,80", "") == Reading { entries: [logged(6, :wiring, 80_00)] }
   expect read_records(
     "Date,Kind,Hours,Notes\n7/6/26,wire,7,5",
     "Week,Job,Hours,Extra\n7/12/26,A,40,6",
