@@ -329,6 +329,26 @@ test "the same timesheet gets a warning before the raise is granted" {
   expect total_confirmed(tab) == "960.00"
 }
 
+test "a corrected timesheet doesn't pair days that another week's was accepted for" {
+  logbook = every_weekday("Other", june(8), june(17))
+  tab = open_with(Records {
+    ..apprentice_a(),
+    logbook,
+    timesheets: "6/14/26, Mercy, 30\n6/17/26, Depot, 40",
+  })
+
+  tab.click("Settle: No clear reason, Week ending Jun 17")
+  tab.click(role(:radio, "Accept the timesheets"))
+  tab.type(css("dialog select"), "Other site work")
+  record(tab, "Accept the timesheets")
+  match_records(tab, Records { logbook, timesheets: "6/14/26, Mercy, 40\n6/17/26, Depot, 40" })
+  expect total_confirmed(tab) == "40.00"
+  tab.click("Settle: The totals agree, Week ending Jun 14")
+  expect tab.has_text(css("dialog .alert"), "A timesheet covers days that are in another week")
+  tab.click("Record decision")
+  expect total_confirmed(tab) == "80.00"
+}
+
 test "hours that a raise had from the timesheets can't be had again from the next week's logbook" {
   tab = open_with(misdated("6/12/26", "6/20/26"))
   for target in ["Week to Jun 14, Mercy, 40 hours"]
