@@ -76,6 +76,23 @@ test "however her weeks change, if he heeds the page she gets no more hours than
   expect ledger.credit(:total) <= change.days().size * 8_00
 }
 
+test "nor does she if he settles the new timesheets before the old records come" (change: Change) {
+  records = change.records()
+  first = Records {
+    logbook: change.days()
+      .filter(it => it.day > change.last_day)
+      .map(it => "{it}, Wire, 8")
+      .join("\n"),
+    timesheets: records.timesheets.lines().filter(line => line.contains("B")).join("\n"),
+  }
+
+  var earlier = matched(first)
+  settle_in_her_favor(edit earlier, [], weeks_of(earlier.open))
+  var ledger = Review.of(records, earlier)?.ledger else panic("the records can be read")
+  settle_in_her_favor(edit ledger, [], weeks_of(ledger.open))
+  expect ledger.credit(:total) <= change.days().size * 8_00
+}
+
 test "nor does she if a raise closed the old timesheets before the new ones came" (change: Change) {
   records = change.records()
   through = days_after(week_ending(july(change.last_day + 1), change.from), -7)
