@@ -279,10 +279,9 @@ a rule is any part of it that's only tested. Three gaps are shared by many of th
 - **Crediting a timesheet on its word, and a logged day of another week that it covers, needs a warning,**
   in either order, and even if a raise has closed that day. The second decision can't be recorded until
   the warning is drawn.
-  - Not covered: a day that a later paste pairs for you, or a timesheet that you join by hand to days
-    that it doesn't cover.
-  - Only tested: two timesheets that overlap and are each taken at their word. That the warning can be
-    seen, names the raise, and isn't given otherwise.
+  - Not covered: a timesheet that you join by hand to days that it doesn't cover.
+  - Only tested: that a later paste doesn't pair such a day for you. Two timesheets that overlap and are
+    each taken at their word. That the warning can be seen, names the raise, and isn't given otherwise.
 - **On each side, confirmed, rejected and unresolved hours add up to what was pasted,** and none of
   the three is negative. Closed hours count as pasted and as rejected.
   - Only tested: that a grant adds the hours that it closes to those that were closed already.

@@ -1,7 +1,7 @@
 // What it means to settle some entries: how many hours are confirmed, rejected and credited.
 import json { Json }
 import time
-import ./entries { Part, Side, Source, are_alike, figure_of, hours_from, hours_on }
+import ./entries { Entry, Part, Side, Source, are_alike, figure_of, hours_from, hours_on }
 import ./program { Goal, Kind }
 
 // The page pairs what agrees. The other rulings are the coordinator's.
@@ -138,6 +138,17 @@ pub fn may_credit_twice(by_logbook: Decision, by_timesheets: Decision) -> Bool {
   by_logbook.parts.any(one => by_timesheets.parts.any(other => {
     time.days_between(one.entry.week_ending, other.entry.week_ending).abs() <= reach
   }))
+}
+
+// Whether this takes the word of a timesheet whose seven days have the date of another week's line.
+pub fn Decision.may_have_paid_for(self, line: Entry) -> Bool {
+  @verdict.ruling == :accepted(:timesheets)
+    and @parts.any(sheet => {
+      sheet.entry.source == :worked
+        and sheet.entry.week_ending != line.week_ending
+        and time.days_between(line.date, sheet.entry.date) is 0..=6
+    })
+    and @on_word_of(:timesheets) > 0
 }
 
 pub spec fn is_same_decision(one: Decision, other: Decision) -> Bool {

@@ -126,15 +126,9 @@ pub fn shares_credited_days(others: [Decision], decision: Decision) -> Bool {
 }
 
 fn covers_days_of(by_timesheets: Decision, other: Decision) -> Bool {
-  by_timesheets.verdict.ruling == :accepted(:timesheets)
-    and by_timesheets.parts.any(sheet => {
-      sheet.entry.source == :worked and other.parts.any(line => {
-        line.entry.week_ending != sheet.entry.week_ending
-          and time.days_between(line.entry.date, sheet.entry.date) is 0..=6
-          and credits_the_day_of(other, line)
-      })
-    })
-    and by_timesheets.on_word_of(:timesheets) > 0
+  by_timesheets.verdict.ruling == :accepted(:timesheets) and other.parts.any(line => {
+    by_timesheets.may_have_paid_for(line.entry) and credits_the_day_of(other, line)
+  })
 }
 
 // Hours that only a timesheet shows may have been worked on any of its days.

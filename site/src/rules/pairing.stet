@@ -69,12 +69,16 @@ fn try_pairing(edit ledger: Ledger, take parts: List<Part>) -> ignorable Bool {
   true
 }
 
-// Leave and repeated lines are left to the coordinator, even if they'd make a week add up.
+// Leave and repeated lines are left to the coordinator, even if they'd make a week add up. So is a
+// day that he may already have credited on another week's timesheet.
 fn pairable(ledger: Ledger, week: Date) -> List<Part> {
   claim every part in result { part.index < ledger.entries.size }
 
-  in_week(ledger.open, week)
-    .filter(part => part.entry.source != :leave and not is_repeat(ledger.entries, part))
+  in_week(ledger.open, week).filter(part => {
+    part.entry.source != :leave
+      and not is_repeat(ledger.entries, part)
+      and not (part.side() == :logbook and ledger.decisions.any(it => it.may_have_paid_for(part.entry)))
+  })
 }
 
 pub fn is_repeat(all: [Entry], part: Part) -> Bool {
