@@ -64,6 +64,7 @@ fn in_order_of(earlier: [Entry], lines: [Entry]) -> List<Entry>? {
 
   var found = List<Entry>(), left: List<Entry> = copy lines
   for done, line in earlier {
+    // Each line is either found or left, and those that are found read as the earlier ones did.
     invariant every it: Entry { found.count_of(it) + left.count_of(it) == lines.count_of(it) }
     invariant found.map(it => it.without_pay_code())
       == earlier[..done].map(it => it.without_pay_code())
@@ -78,6 +79,5 @@ fn in_order_of(earlier: [Entry], lines: [Entry]) -> List<Entry>? {
     found.push(left.remove(at))
   }
 
-  proof counting_alike(earlier, lines, found, left, earlier.size)
   if left.is_empty() { found } else { none }
 }

@@ -77,7 +77,8 @@ fn pairable(ledger: Ledger, week: Date) -> List<Part> {
   in_week(ledger.open, week).filter(part => {
     part.entry.source != :leave
       and not is_repeat(ledger.entries, part)
-      and not (part.side() == :logbook and ledger.decisions.any(it => it.may_have_paid_for(part.entry)))
+      and not (part.side() == :logbook
+        and ledger.decisions.any(it => it.may_have_paid_for(part.entry)))
   })
 }
 

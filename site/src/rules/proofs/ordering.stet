@@ -7,17 +7,10 @@ proof fn adding_a_week(all: [Entry], lines: [Entry], week: Date) {
       (all + lines).filter(it => it.week_ending == other),
       all.filter(it => it.week_ending == other) + if other == week { lines } else { [] },
     )
-  } by {
-    filter_join(all, lines, it => it.week_ending == other)
-    if other == week {
-      filter_all(lines, it => it.week_ending == other)
-    } else {
-      filter_none(lines, it => it.week_ending == other)
-    }
   }
 }
 
-// If they're the same lines, those that are left are the rest of the earlier ones.
+// If they're the same lines, the next of the earlier ones is among those that are left.
 proof fn counting_alike(
   earlier: [Entry],
   lines: [Entry],
@@ -25,23 +18,15 @@ proof fn counting_alike(
   left: [Entry],
   done: Int,
 ) {
-  require 0 <= done <= earlier.size
+  require 0 <= done < earlier.size
   require every it: Entry { found.count_of(it) + left.count_of(it) == lines.count_of(it) }
   require found.map(it => it.without_pay_code()) == earlier[..done].map(it => it.without_pay_code())
   claim if are_same_lines(earlier, lines) {
-    if done == earlier.size {
-      left.is_empty()
-    } else {
-      any it in left { it.without_pay_code() == earlier[done].without_pay_code() }
-    }
+    any it in left { it.without_pay_code() == earlier[done].without_pay_code() }
   }
 
-  prove is_permutation(found + left, lines)
-
   permutation_map(found + left, lines, it => it.without_pay_code())
-  permutation_size(found + left, lines)
-  permutation_size(earlier.map(it => it.without_pay_code()), lines.map(it => it.without_pay_code()))
-  if done < earlier.size and are_same_lines(earlier, lines) {
+  if are_same_lines(earlier, lines) {
     spec next = earlier[done].without_pay_code()
     spec (passed, rest) =
       (found.map(it => it.without_pay_code()), left.map(it => it.without_pay_code()))
@@ -51,7 +36,6 @@ proof fn counting_alike(
       passed + earlier[done..].map(it => it.without_pay_code()),
     )
     prove earlier.map(it => it.without_pay_code()).count_of(next) > passed.count_of(next)
-    prove rest.count_of(next) > 0
   }
 }
 
@@ -60,7 +44,6 @@ pub proof fn same_lines_each_week(before: [Entry], after: [Entry]) {
   claim every week: Date {
     if is_permutation(after, before) { has_same_lines(week, before, after) }
   } by {
-    permutation_filter(before, after, it => it.week_ending == week)
     permutation_map(
       before.filter(it => it.week_ending == week),
       after.filter(it => it.week_ending == week),
