@@ -179,17 +179,30 @@ pub spec fn is_fair(decision: Decision, earlier: [Decision], all: [Entry]) -> Bo
     })
 }
 
+spec fn may_have_slipped(one: Decision, other: Decision, all: [Entry]) -> Bool {
+  0 < one.on_word_of(:logbook)
+    and one.on_word_of(:logbook) == other.on_word_of(:timesheets)
+    and any day in one.parts {
+      any line in other.parts {
+        reaches_back_to(day.entry.week_ending, line.entry.week_ending, all)
+          and reaches_back_to(line.entry.week_ending, day.entry.week_ending, all)
+      }
+    }
+}
+
+// The week has begun by the day after this date, going by its own end or by any of its timesheets.
+spec fn reaches_back_to(week: Date, date: Date, all: [Entry]) -> Bool {
+  week.day_number() - 6 <= date.day_number() + 1 or any sheet in all {
+    sheet.side() == :timesheets
+      and sheet.week_ending == week
+      and sheet.date.day_number() - 6 <= date.day_number() + 1
+  }
+}
+
 // Whether one takes the logbook's word, and the other the timesheets', for as many hours in weeks
 // that touch. `may_credit_twice` can't see that of a long week, since it lacks the other lines.
-fn may_have_slipped(one: Decision, other: Decision, all: [Entry]) -> Bool {
-  claim result
-    == (0 < one.on_word_of(:logbook)
-      and one.on_word_of(:logbook) == other.on_word_of(:timesheets)
-      and any day in one.parts {
-        any line in other.parts {
-          weeks_touch(day.entry.week_ending, line.entry.week_ending, all)
-        }
-      })
+fn repeats_neighboring_hours(one: Decision, other: Decision, all: [Entry]) -> Bool {
+  claim result == may_have_slipped(one, other, all)
 
   if one.verdict.ruling != :accepted(:logbook) { return false }
 
@@ -230,7 +243,8 @@ pub fn Ledger.propose(self, picked: [Part], verdict: Verdict) -> Decision fails 
   }
 
   if @decisions.any(it => {
-    may_have_slipped(it, decision, @entries) or may_have_slipped(decision, it, @entries)
+    repeats_neighboring_hours(it, decision, @entries)
+      or repeats_neighboring_hours(decision, it, @entries)
   }) {
     fail Refusal.credited_on_other_side
   }

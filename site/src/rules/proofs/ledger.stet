@@ -110,6 +110,12 @@ proof fn fair_decision_passes(decision: Decision, earlier: [Decision], all: [Ent
 
   claim every other in earlier {
     if is_fair(decision, earlier, all) {
+      not may_have_slipped(other, decision, all) and not may_have_slipped(decision, other, all)
+    }
+  }
+
+  claim every other in earlier {
+    if is_fair(decision, earlier, all) {
       not may_credit_twice(other, decision) and not may_credit_twice(decision, other)
     }
   } by {
