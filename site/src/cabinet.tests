@@ -1,7 +1,7 @@
 import json
 import test_tabs { BrowserTab, css, open_tab, role, wait }
 import ./helpers {
-  add_apprentice, conduit_review, grant, paste_records, take_suggestion, total_confirmed,
+  add_apprentice, ann, conduit_on, grant, open_with, start_review, take_suggestion, total_confirmed,
 }
 import ./rules/helpers as examples { full_weeks, july, reviewed }
 import ./rules/review { Records }
@@ -17,7 +17,7 @@ fn rename(tab: BrowserTab, name: Str) {
 test "a new review replaces nobody, and each tab's reload returns to its own apprentice" {
   one = open_tab("/")
   take_suggestion(one, "Rounding, Week ending Oct 18")
-  other = conduit_review(["7/6/26"], "7/12/26, Mercy, 8")
+  other = open_with(ann(conduit_on(["7/6/26"]), "7/12/26, Mercy, 8"))
   expect other.is_disabled("Undo the last change")
   wait(1s)
   for tab in [one, other] { tab.reload() }
@@ -27,13 +27,13 @@ test "a new review replaces nobody, and each tab's reload returns to its own app
 }
 
 test "a new tab starts on the apprentice who was opened last" {
-  _ = conduit_review(["7/6/26"], "7/12/26, Mercy, 8")
+  _ = open_with(ann(conduit_on(["7/6/26"]), "7/12/26, Mercy, 8"))
   expect open_tab("/").texts(css("h1")) == ["Ann Lee"]
 }
 
 test "a name that another tab has just taken can't be matched" {
   (one, other) = (open_tab("/"), open_tab("/"))
-  paste_records(one, "7/6/26, wire, 8", "")
+  start_review(one, ann("7/6/26, wire, 8", ""))
   expect one.is_visible("This adds an apprentice, and replaces nobody.")
   rename(other, "ANN LEE ")
   wait(1s)
@@ -43,7 +43,7 @@ test "a name that another tab has just taken can't be matched" {
 
 test "another tab's work on someone else leaves Undo alone, but Undo can't take her name" {
   (one, other) = (open_tab("/"), open_tab("/"))
-  paste_records(other, "7/6/26, wire, 8", "")
+  start_review(other, ann("7/6/26, wire, 8", ""))
   rename(one, "Bo")
   take_suggestion(one, "Rounding, Week ending Oct 18")
   wait(1s)

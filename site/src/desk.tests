@@ -1,7 +1,7 @@
 import json
 import test_tabs { css, open_tab, role, wait }
 import time
-import ./helpers { paste_records, record, replace_records, take_suggestion, total_confirmed }
+import ./helpers { ann, open_with, record, replace_records, take_suggestion, total_confirmed }
 import ./rules/dates { days_after }
 import ./rules/helpers as examples { full_weeks }
 import ./sample/sample { sample_review }
@@ -64,9 +64,7 @@ test "five years of records can be pasted, settled and reloaded" {
     weeks += "{days_after(monday, week * 7 + 6)}, Depot, {if week == 0 { 39 } else if week % 4 == 0 { 37 } else { 40 }}\n"
   }
 
-  tab = open_tab("/")
-  paste_records(tab, days, weeks)
-  tab.click("Match the records")
+  tab = open_with(ann(days, weeks))
   take_suggestion(tab, "Rounding, Week ending Jul 12, 2026")
   tab.reload()
   expect total_confirmed(tab) == "7,839.00"

@@ -1,5 +1,7 @@
 // Ways to read and work the page, for its tests.
 import test_tabs { BrowserTab, css, open_tab, role }
+import ./rules/entries { Side }
+import ./rules/program { Kind }
 import ./rules/review { Records }
 
 // Each row of a table, with its cells that aren't empty.
@@ -20,6 +22,28 @@ pub fn record(tab: BrowserTab, choice: Str, note: Str = "Phoned.") {
   tab.click("Record decision")
 }
 
+// Opens the dialog for the dispute in this row of the two lists, counting from 1.
+pub fn open_row(tab: BrowserTab, row: Int) {
+  tab.click(css(".matches li:nth-child({row}) .state button"))
+}
+
+pub fn open_only_dispute(tab: BrowserTab) { tab.click(css(".matches .open .state button")) }
+
+// In the dialog that's open, chooses one record's figure, and returns the refusal or the warnings.
+// The timesheets' has to be the higher figure, and `kind` gets its extra hours.
+pub fn choose_figure(tab: BrowserTab, side: Side, kind: Kind = :wiring) -> ignorable List<Text> {
+  tab.click(role(:radio, "Accept the {side.name}"))
+  if side == :timesheets { tab.type(css("dialog select"), kind.label) }
+  tab.texts(css("dialog .alert"))
+}
+
+// Chooses that figure and records it, and returns the warnings that were shown.
+pub fn record_figure(tab: BrowserTab, side: Side, kind: Kind = :wiring) -> ignorable List<Text> {
+  shown = choose_figure(tab, side, kind)
+  record(tab, "Accept the {side.name}")
+  shown
+}
+
 // The confirmed hours for each kind of work, and then their total.
 pub fn confirmed(tab: BrowserTab) -> List<Text> { tab.texts(css(".requirements b")) }
 
@@ -31,15 +55,15 @@ pub fn accounts(tab: BrowserTab) -> List<Text> {
   [figures[..4].join(" "), figures[4..].join(" ")]
 }
 
-pub fn paste_records(tab: BrowserTab, logbook: Str, timesheets: Str) {
-  tab.click("Paste your own")
-  tab.type("Apprentice", "Ann Lee")
-  tab.type("Employer", "Volt Co.")
-  tab.paste(role(:field, "Logbook"), logbook)
-  tab.paste(role(:field, "Timesheets"), timesheets)
+pub fn ann(logbook: Str, timesheets: Str) -> Records {
+  Records { apprentice: "Ann Lee", employer: "Volt Co.", logbook, timesheets }
 }
 
-pub fn add_apprentice(tab: BrowserTab, records: Records) {
+// A logbook with 8 hours of conduit on each of these dates.
+pub fn conduit_on(dates: [Str]) -> Text { dates.map(date => "{date}, Conduit, 8").join("\n") }
+
+// Fills in the form for a new review. The next two go on from there.
+pub fn start_review(tab: BrowserTab, records: Records) {
   for target in ["Apprentices", "Start a new review"] { tab.click(target) }
 
   tab.paste("Apprentice", records.apprentice)
@@ -47,13 +71,14 @@ pub fn add_apprentice(tab: BrowserTab, records: Records) {
   tab.type("Applying for", "Step {records.step.number}")
   tab.paste(role(:field, "Logbook"), records.logbook)
   tab.paste(role(:field, "Timesheets"), records.timesheets)
+}
+
+pub fn add_apprentice(tab: BrowserTab, records: Records) {
+  start_review(tab, records)
   tab.click("Match the records")
 }
 
-pub fn ann(logbook: Str, timesheets: Str) -> Records {
-  Records { apprentice: "Ann Lee", employer: "Volt Co.", logbook, timesheets }
-}
-
+// Opens a tab, and matches these records in it.
 pub fn open_with(records: Records) -> BrowserTab {
   tab = open_tab("/")
   add_apprentice(tab, records)
@@ -82,14 +107,6 @@ pub fn replace_records(tab: BrowserTab, logbook: Str, timesheets: Str) {
     tab.type(role(:field, box), "")
     tab.paste(role(:field, box), text)
   }
-}
-
-// Matches 8 hours of conduit on each of these dates against the timesheets.
-pub fn conduit_review(dates: [Str], timesheets: Str) -> BrowserTab {
-  tab = open_tab("/")
-  paste_records(tab, dates.map(date => "{date}, Conduit, 8").join("\n"), timesheets)
-  tab.click("Match the records")
-  tab
 }
 
 // Settles a dispute in the way that the page suggests.

@@ -1,6 +1,8 @@
 import json
 import test_tabs { css, open_tab, role, wait }
-import ../helpers { accounts, add_apprentice, caseload, conduit_review, total_confirmed }
+import ../helpers {
+  accounts, add_apprentice, ann, caseload, conduit_on, open_with, total_confirmed,
+}
 import ../rules/decision { Verdict }
 import ../rules/helpers as examples { apprentice_a, july }
 import ../sample/sample { sample_review }
@@ -8,7 +10,7 @@ import ../sample/sample { sample_review }
 with test_tabs
 
 const marisol = "Marisol Vega | Harlan & Pike Electric | Step 3 | Not yet confirmed | 3"
-const ann = "Ann Lee | Volt Co. | Step 2 | Not earned | 0"
+const ann_lee = "Ann Lee | Volt Co. | Step 2 | Not earned | 0"
 
 // The sample with the week ending Jul 5 rejected, as the page saved it when it kept one review.
 fn saved_sample() -> Text {
@@ -56,7 +58,7 @@ test "the saved review is the first file, and a second is added, kept apart and 
 }
 
 test "opening another asks before it discards edits, and Undo starts afresh" {
-  tab = conduit_review(["7/6/26"], "7/12/26, Mercy, 8")
+  tab = open_with(ann(conduit_on(["7/6/26"]), "7/12/26, Mercy, 8"))
   for target in ["All weeks", "Undo: Paired, Week ending Jul 12", "Records"] { tab.click(target) }
 
   tab.type("Employer", "Amp Inc.")
@@ -89,7 +91,7 @@ test "once the first file is removed, it doesn't come back" {
 }
 
 test "edits to someone whom another tab removes never land on anyone else" {
-  one = conduit_review(["7/6/26"], "7/12/26, Mercy, 8")
+  one = open_with(ann(conduit_on(["7/6/26"]), "7/12/26, Mercy, 8"))
   one.click("Records")
   one.type("Training coordinator", "Bo")
   other = open_tab("/")
@@ -100,5 +102,5 @@ test "edits to someone whom another tab removes never land on anyone else" {
   one.click("Match the records")
   expect accounts(one) == ["8.00 8.00 0.00 0.00", "8.00 8.00 0.00 0.00"]
   wait(1s)
-  expect caseload(other) == [marisol, ann]
+  expect caseload(other) == [marisol, ann_lee]
 }

@@ -1,5 +1,5 @@
 import test_tabs { css, open_tab }
-import ../helpers { conduit_review }
+import ../helpers { ann, conduit_on, open_with }
 
 with test_tabs
 
@@ -45,6 +45,8 @@ test "the disputes have their years just when the records aren't all in one" {
     ("5/8/26", "Week ending May 10", "Week ending Jul 12"),
   )
 
-  tab = conduit_review(["7/6/26", "7/7/26", "7/8/26", "7/9/26", stray], "7/12/26, Mercy, 40")
+  tab = open_with(
+    ann(conduit_on(["7/6/26", "7/7/26", "7/8/26", "7/9/26", stray]), "7/12/26, Mercy, 40")
+  )
   expect tab.texts(css(".can-wait small")) == [first, second]
 }

@@ -1,7 +1,8 @@
 import test_tabs { BrowserTab, css, open_tab, role, wait }
 import ../helpers {
-  accounts, add_apprentice, caseload, confirmed, disputes, grant, match_records, open_with, record,
-  replace_records, rows_of, take_suggestion, total_confirmed,
+  accounts, add_apprentice, caseload, choose_figure, confirmed, disputes, grant, match_records,
+  open_only_dispute, open_with, record, record_figure, replace_records, rows_of, take_suggestion,
+  total_confirmed,
 }
 import ../rules/dates { short_date }
 import ../rules/helpers as examples {
@@ -249,18 +250,11 @@ fn granted_with_saturday() -> BrowserTab {
   tab
 }
 
-// Opens the only dispute, and returns what the dialog has against taking the timesheets' word.
-fn objections(tab: BrowserTab) -> List<Text> {
-  tab.click(css(".matches .open .state button"))
-  tab.click(role(:radio, "Accept the timesheets"))
-  tab.type(css("dialog select"), "Other site work")
-  tab.texts(css("dialog .alert"))
-}
-
 test "hours that a raise had from the logbook can't be had again from the next week's timesheet" {
   tab = granted_with_saturday()
   expect confirmed(tab)[3] == "28.00" and tab.texts(css(".sums")) == ["32 ≠ 40"]
-  expect objections(tab)[0].starts_with("That might credit the same hours twice.")
+  open_only_dispute(tab)
+  expect choose_figure(tab, :timesheets)[0].starts_with("That might credit the same hours twice.")
   expect tab.is_disabled("Record decision")
   record(tab, "Accept the logbook")
   expect total_confirmed(tab) == "60.00"
@@ -292,7 +286,8 @@ test "the refusal and the warnings look at closed weeks, though weeks now end on
 
   tab = granted_with_saturday()
   match_records(tab, Records { timesheets: line })
-  found = objections(tab)
+  open_only_dispute(tab)
+  found = choose_figure(tab, :timesheets)
   expect found.size == expected.size and every at, it in expected { found[at].starts_with(it) }
   expect tab.is_disabled("Record decision") == expected.any(it => it.starts_with("That"))
 }
@@ -306,7 +301,8 @@ test "a timesheet whose days a raise credited is taken at its word only after a 
   })
 
   expect tab.texts(css(".sums")) == ["24 ≠ 40"]
-  expect objections(tab) == [raise_warning]
+  open_only_dispute(tab)
+  expect choose_figure(tab, :timesheets) == [raise_warning]
   (choice, alerts, total) =
     each(("Accept the timesheets", 1, "60.00"), ("Accept the logbook", 0, "44.00"))
   tab.click(role(:radio, choice))
@@ -322,7 +318,8 @@ test "the same timesheet gets a warning before the raise is granted" {
     timesheets: apprentice_a().timesheets.replace("6/21/26, Mercy", "6/17/26, Depot"),
   })
 
-  expect objections(tab) == [
+  open_only_dispute(tab)
+  expect choose_figure(tab, :timesheets) == [
     "A timesheet covers days that are in another week, and both would be credited. Check that these aren't the same hours.",
   ]
   record(tab, "Accept the timesheets")
@@ -338,9 +335,7 @@ test "a corrected timesheet doesn't pair days that another week's was accepted f
   })
 
   tab.click("Settle: No clear reason, Week ending Jun 17")
-  tab.click(role(:radio, "Accept the timesheets"))
-  tab.type(css("dialog select"), "Other site work")
-  record(tab, "Accept the timesheets")
+  record_figure(tab, :timesheets, :other)
   match_records(tab, Records { logbook, timesheets: "6/14/26, Mercy, 40\n6/17/26, Depot, 40" })
   expect total_confirmed(tab) == "40.00"
   tab.click("Settle: The totals agree, Week ending Jun 14")
@@ -357,11 +352,9 @@ test "hours that a raise had from the timesheets can't be had again from the nex
   }
 
   tab.click("Settle with a note…")
-  tab.click(role(:radio, "Accept the timesheets"))
-  tab.type(css("dialog select"), "Other site work")
-  record(tab, "Accept the timesheets")
+  record_figure(tab, :timesheets, :other)
   grant(tab)
-  tab.click(css(".matches .open .state button"))
+  open_only_dispute(tab)
   tab.click(role(:radio, "Accept the logbook"))
   expect tab.is_disabled("Record decision") and tab.has_text(css("dialog"), "the same hours twice")
 }

@@ -1,5 +1,5 @@
 import test_tabs { css, open_tab }
-import ../helpers { accounts, paste_records, record, total_confirmed }
+import ../helpers { accounts, add_apprentice, ann, record, total_confirmed }
 
 with test_tabs
 
@@ -38,10 +38,7 @@ test "the strip marks the weeks that matter, and leads to a pairing that can be 
 
 test "an account's labels stay apart and on the screen, however small or large its figures" {
   tab = open_tab("/")
-  if each(true, false) {
-    paste_records(tab, "7/6/26, wire, 8", "")
-    tab.click("Match the records")
-  }
+  if each(true, false) { add_apprentice(tab, ann("7/6/26, wire, 8", "")) }
 
   for width in [1280, 360] {
     tab.resize(width, 800)

@@ -1,7 +1,7 @@
 import test_tabs { BrowserTab, css, open_tab, role, wait }
 import ../helpers {
-  accounts, ann, confirmed, disputes, grant, match_records, open_with, paste_records, record,
-  replace_records, rows_of, take_all, take_suggestion, total_confirmed,
+  accounts, ann, caseload, confirmed, disputes, grant, match_records, open_with, record,
+  replace_records, rows_of, start_review, take_all, take_suggestion, total_confirmed,
 }
 import ../rules/helpers as examples { apprentice_a, every_weekday, july, june }
 import ../sample/sample { sample_records }
@@ -10,7 +10,10 @@ with test_tabs
 
 test "his own records open in place of the sample, and stand against the step that he chose" {
   tab = open_tab("/")
-  paste_records(tab, "7/6/26\tEMT\t8\n7/7/26\twire\t7.5\n7/13/26\twire\t4", "7/11/26\tDepot\t15.5")
+  start_review(
+    tab,
+    ann("7/6/26\tEMT\t8\n7/7/26\twire\t7.5\n7/13/26\twire\t4", "7/11/26\tDepot\t15.5"),
+  )
   tab.type("Applying for", "Step 4")
   expect tab.texts(css(".tally")) == ["3 entries, 19.5 hours", "1 entry, 15.5 hours"]
   tab.click("Match the records")
@@ -19,9 +22,23 @@ test "his own records open in place of the sample, and stand against the step th
   expect rows_of(tab, ".requirements")[1] == "Wire and cable | 7.50 | 140 | 4.00 | Short"
 }
 
+test "Paste your own starts a blank review, which adds an apprentice" {
+  tab = open_tab("/")
+  tab.click("Paste your own")
+  for (field, text) in [
+    ("Apprentice", "Bo"), ("Employer", "Volt Co."), ("Logbook", "7/6/26, wire, 8"),
+  ] {
+    expect tab.value(role(:field, field)) == ""
+    tab.type(role(:field, field), text)
+  }
+
+  tab.click("Match the records")
+  expect caseload(tab).size == 2 and tab.texts(css("h1")) == ["Bo"]
+}
+
 test "nothing is matched while a line can't be read, or the form is half filled" {
   tab = open_tab("/")
-  paste_records(tab, "", "")
+  start_review(tab, ann("", ""))
   expect tab.is_visible("Paste some entries first.") and tab.is_disabled("Match the records")
   tab.type(role(:field, "Logbook"), "7/6/26, wire, 8\n7/7/26, wire")
   expect tab.texts(css(".problems li")) == ["Line 2: The hours are missing."]
@@ -33,7 +50,7 @@ test "nothing is matched while a line can't be read, or the form is half filled"
 
 test "a draft outlasts a look at the review, which it leaves alone" {
   tab = open_tab("/")
-  paste_records(tab, "7/6/26, wire, 8", "")
+  start_review(tab, ann("7/6/26, wire, 8", ""))
   tab.click("Reconcile")
   expect total_confirmed(tab) == "763.00" and tab.is_visible("Not matched yet")
   tab.click("Paste your own")
@@ -76,7 +93,7 @@ test "a record can be opened from a file" {
 
 test "a bad line's number leads to that line" {
   tab = open_tab("/")
-  paste_records(tab, "7/6/26, wire\n7/7/26, wire, 8", "")
+  start_review(tab, ann("7/6/26, wire\n7/7/26, wire, 8", ""))
   tab.click("Line 1")
   for key in [",", "4"] { tab.press(key) }
 
@@ -105,7 +122,7 @@ test "a ditto mark for a note loses no day" {
     """
   logbook = "{days}{each(`, "`, "")}".replace(", ", each(", ", "\t"))
   tab = open_tab("/")
-  paste_records(tab, logbook, "7/12/26, Mercy, 40, REG")
+  start_review(tab, ann(logbook, "7/12/26, Mercy, 40, REG"))
   expect tab.texts(css(".tally"))[0] == "5 entries, 40 hours"
   tab.click("Match the records")
   expect accounts(tab) == ["40.00 40.00 0.00 0.00", "40.00 40.00 0.00 0.00"]
@@ -113,10 +130,9 @@ test "a ditto mark for a note loses no day" {
 
 test "a quoted note may run over several lines, but not over an entry" {
   tab = open_tab("/")
-  paste_records(
+  start_review(
     tab,
-    "7/6/26, Conduit, 8, \"Second floor,\neast wing\"\n7/7/26, Conduit, 8, 3/4\" EMT",
-    "",
+    ann("7/6/26, Conduit, 8, \"Second floor,\neast wing\"\n7/7/26, Conduit, 8, 3/4\" EMT", ""),
   )
   expect tab.texts(css(".tally"))[0] == "2 entries, 16 hours"
   expect tab.is_enabled("Match the records")
@@ -125,15 +141,9 @@ test "a quoted note may run over several lines, but not over an entry" {
   expect tab.is_disabled("Match the records")
 }
 
-// Matches 8 hours a day, up to Friday, September 11, against these timesheets.
-fn labor_day_week(timesheets: Str, first_day: Int = 7) -> BrowserTab {
-  var logbook = ""
-  for day in first_day..=11 { logbook += "9/{day}/26, Conduit, 8\n" }
-
-  tab = open_tab("/")
-  paste_records(tab, logbook, timesheets)
-  tab.click("Match the records")
-  tab
+// She logs 8 hours a day, up to Friday, September 11.
+fn labor_day_week(first_day: Int = 7) -> Text {
+  List.filled_by(12 - first_day, at => "9/{first_day + at}/26, Conduit, 8\n").join("")
 }
 
 fn with_cost_codes(heading: Str) -> Text {
@@ -147,46 +157,48 @@ fn with_cost_codes(heading: Str) -> Text {
 fn with_second_code(code: Str) -> Text { "9/13/26, Mercy, 32, REG\n9/13/26, Mercy, 8, {code}" }
 
 test "a day of leave isn't paired with a day that she logged" {
-  tab = labor_day_week(
-    each(
-      with_cost_codes("Pay code"),
-      with_cost_codes("Pay type"),
-      with_second_code("Holiday - Labor Day"),
-      with_second_code("HOL, Labor Day"),
-      with_second_code("Bereavement leave"),
-      with_second_code("Jury duty"),
-      with_second_code("Personal day"),
-    )
+  timesheets = each(
+    with_cost_codes("Pay code"),
+    with_cost_codes("Pay type"),
+    with_second_code("Holiday - Labor Day"),
+    with_second_code("HOL, Labor Day"),
+    with_second_code("Bereavement leave"),
+    with_second_code("Jury duty"),
+    with_second_code("Personal day"),
   )
+
+  tab = open_with(ann(labor_day_week(), timesheets))
   expect accounts(tab) == ["40.00 0.00 0.00 40.00", "40.00 0.00 0.00 40.00"]
   expect tab.texts(css(".sums")) == ["40 ≠ 32", "0 ≠ 8"]
   expect tab.texts(css(".state span")) == ["No clear reason", "Paid leave"]
 }
 
 test "leave that she didn't log is the only dispute" {
-  tab = labor_day_week(with_cost_codes(each("Pay code", "Pay type")), first_day: 8)
+  tab = open_with(ann(labor_day_week(first_day: 8), with_cost_codes(each("Pay code", "Pay type"))))
   expect accounts(tab) == ["32.00 32.00 0.00 0.00", "40.00 32.00 0.00 8.00"]
   expect tab.texts(css(".state span")) == ["Paired", "Paid leave"]
   expect tab.texts(css(".timesheets .what")) == ["Mercy REG", "Mercy HOL"]
 }
 
 test "work on a holiday is credited, and so is work at the Holiday Inn" {
-  tab = labor_day_week(
-    each(
-      with_second_code("Holiday worked"),
-      with_second_code("Holiday OT"),
-      "9/13/26, Holiday Inn, 40, REG",
-    )
+  timesheets = each(
+    with_second_code("Holiday worked"),
+    with_second_code("Holiday OT"),
+    "9/13/26, Holiday Inn, 40, REG",
   )
+
+  tab = open_with(ann(labor_day_week(), timesheets))
   expect accounts(tab) == ["40.00 40.00 0.00 0.00", "40.00 40.00 0.00 0.00"]
 }
 
 test "work that only sounds like a kind is refused, and plain forms of its name are credited" {
   tab = open_tab("/")
-  paste_records(
+  start_review(
     tab,
-    july_week(["Firestopping", "Fire caulk", "Fire watch", "Lightning protection", "Wireway"]),
-    "7/12/26, Mercy, 40, REG",
+    ann(
+      july_week(["Firestopping", "Fire caulk", "Fire watch", "Lightning protection", "Wireway"]),
+      "7/12/26, Mercy, 40, REG",
+    ),
   )
   expect tab.texts(css(".problems button")) == ["Line 1", "Line 2", "Line 3", "Line 4", "Line 5"]
   tab.type(
@@ -204,7 +216,7 @@ fn july_week(kinds: [Str]) -> Text {
 
 test "he's asked before a reload throws away records that aren't matched yet" {
   tab = open_tab("/")
-  paste_records(tab, "7/6/26, wire, 8", "")
+  start_review(tab, ann("7/6/26, wire, 8", ""))
   tab.reload()
   expect tab.browser_messages() == ["Leave site?"]
 }
@@ -286,10 +298,9 @@ test "a CSV file in Windows' own encoding is refused with advice that works" {
 
 test "a subtotal in the pay code's place is refused, though there are no headings" {
   tab = open_tab("/")
-  paste_records(
+  start_review(
     tab,
-    "",
-    "7/12/26, Mercy, 40, REG\n7/12/26, Mercy, 6, OT\n7/12/26, Mercy, 46, Total",
+    ann("", "7/12/26, Mercy, 40, REG\n7/12/26, Mercy, 6, OT\n7/12/26, Mercy, 46, Total"),
   )
   expect tab.texts(css(".problems li"))
     == ["Line 3: This could be a total or an entry. Take it out, or reword “Total”."]
@@ -297,9 +308,7 @@ test "a subtotal in the pay code's place is refused, though there are no heading
 }
 
 test "a total in a logbook's note is only a note, and Total Wine is a job" {
-  tab = open_tab("/")
-  paste_records(tab, "7/6/26, Conduit, 8, 200 ft total", "7/12/26, Total Wine, 8, REG")
-  tab.click("Match the records")
+  tab = open_with(ann("7/6/26, Conduit, 8, 200 ft total", "7/12/26, Total Wine, 8, REG"))
   expect accounts(tab) == ["8.00 8.00 0.00 0.00", "8.00 8.00 0.00 0.00"]
 }
 
@@ -313,7 +322,7 @@ fn open_payroll(tab: BrowserTab, side: Side) {
 test "a file replaces five pasted days only if he says so" {
   days = july_week(["Conduit"; 5])
   tab = open_tab("/")
-  paste_records(tab, days, "")
+  start_review(tab, ann(days, ""))
   open_payroll(tab, :logbook)
   expect tab.value(css("#pasted-logbook")) == days
   tab.click("Cancel")

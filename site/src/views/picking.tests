@@ -1,5 +1,8 @@
 import test_tabs { BrowserTab, css, open_tab, role }
-import ../helpers { accounts, confirmed, paste_records, record, repeat_warning, total_confirmed }
+import ../helpers {
+  accounts, ann, confirmed, open_with, record, record_figure, repeat_warning, total_confirmed,
+}
+import ../rules/entries { Side }
 
 with test_tabs
 
@@ -67,9 +70,7 @@ test "accepting the days and then their timesheet doesn't credit them twice" {
 }
 
 test "repeated lines are joined only after a warning, which can be cancelled" {
-  tab = open_tab("/")
-  paste_records(tab, "7/6/26, Conduit, 8\n".repeat(2), "7/12/26, Mercy, 8, REG\n".repeat(2))
-  tab.click("Match the records")
+  tab = open_with(ann("7/6/26, Conduit, 8\n".repeat(2), "7/12/26, Mercy, 8, REG\n".repeat(2)))
   before: List<Text> = ["16.00 8.00 0.00 8.00", "16.00 8.00 0.00 8.00"]
   for target in [
     "Mon Jul 6, Conduit and raceway, 8 hours",
@@ -88,18 +89,14 @@ test "repeated lines are joined only after a warning, which can be cancelled" {
 }
 
 test "a join that would credit two weeks more than either record has is refused, and says why" {
-  tab = open_tab("/")
-  paste_records(tab, "7/6/26, wire, 8\n7/7/26, wire, 5", "7/26/26, Depot, 8\n7/26/26, Mercy, 4")
-  tab.click("Match the records")
-  for (line, choice) in [
-    ("Tue Jul 7, Wire and cable, 5 hours", "Accept the logbook"),
-    ("Week to Jul 26, Mercy, 4 hours", "Accept the timesheets"),
+  tab = open_with(ann("7/6/26, wire, 8\n7/7/26, wire, 5", "7/26/26, Depot, 8\n7/26/26, Mercy, 4"))
+  for (line, side) in [
+    ("Tue Jul 7, Wire and cable, 5 hours", Side.logbook),
+    ("Week to Jul 26, Mercy, 4 hours", Side.timesheets),
   ] {
     for target in [line, "Settle with a note…"] { tab.click(target) }
 
-    tab.click(role(:radio, choice))
-    if line.starts_with("Week") { tab.type("Kind of work for the extra 4 hours", "Fire alarm") }
-    record(tab, choice)
+    record_figure(tab, side, :alarm)
   }
 
   for target in ["Mon Jul 6, Wire and cable, 8 hours", "Week to Jul 26, Depot, 8 hours", "Join"] {

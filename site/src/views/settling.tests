@@ -1,7 +1,7 @@
-import test_tabs { BrowserTab, css, open_tab, role, wait }
+import test_tabs { css, open_tab, role, wait }
 import ../helpers {
-  conduit_review, confirmed, is_under_a_notice, paste_records, record, repeat_warning,
-  take_suggestion, total_confirmed,
+  ann, choose_figure, conduit_on, confirmed, is_under_a_notice, open_row, open_with, record,
+  record_figure, repeat_warning, take_suggestion, total_confirmed,
 }
 
 import ../rules/entries { Side }
@@ -99,9 +99,7 @@ test "a repeated line can be credited after he rewords the note, changes his min
 }
 
 test "he chooses which kind of work loses the rejected hours" {
-  tab = open_tab("/")
-  paste_records(tab, "7/6/26, pipe, 8\n7/7/26, wire, 6", "7/12/26, Depot, 11")
-  tab.click("Match the records")
+  tab = open_with(ann("7/6/26, pipe, 8\n7/7/26, wire, 6", "7/12/26, Depot, 11"))
   tab.click("Settle: No clear reason, Week ending Jul 12")
   tab.click(role(:radio, "Accept the timesheets"))
   tab.type("Take the 3 hours first from", "Wire and cable")
@@ -110,17 +108,13 @@ test "he chooses which kind of work loses the rejected hours" {
 }
 
 test "class time is taken from its own kind of work, and not from the week's largest" {
-  tab = open_tab("/")
-  paste_records(tab, "7/6/26, pipe, 8\n7/7/26, wire, 3, code class", "7/12/26, Depot, 8")
-  tab.click("Match the records")
+  tab = open_with(ann("7/6/26, pipe, 8\n7/7/26, wire, 3, code class", "7/12/26, Depot, 8"))
   take_suggestion(tab, "Class logged as work, Week ending Jul 12")
   expect confirmed(tab)[..2] == ["8.00", "0.00"]
 }
 
 test "there's a warning if another kind of work loses hours in place of a repeated line" {
-  tab = open_tab("/")
-  paste_records(tab, "7/6/26, alarm, 8\n7/6/26, alarm, 8\n7/7/26, wire, 8", "7/12/26, Depot, 15")
-  tab.click("Match the records")
+  tab = open_with(ann("7/6/26, alarm, 8\n7/6/26, alarm, 8\n7/7/26, wire, 8", "7/12/26, Depot, 15"))
   for line in [
     "0-0 .logbook :nth-child(1)",
     "0-0 .logbook :nth-child(2)",
@@ -148,8 +142,7 @@ test "the notices of two decisions don't hide the buttons for a third" {
 
   expect tab.bounding_boxes(css(".toast")).size == 2
   tab.click("Settle: Day not logged, Week ending Nov 8")
-  tab.click(role(:radio, "Accept the timesheets"))
-  tab.type("Kind of work for the extra 8 hours", "Motors and controls")
+  choose_figure(tab, :timesheets, :controls)
   for name in ["Record decision", "Cancel"] {
     button = tab.bounding_box(name)
     expect button.y + button.height <= 800.0
@@ -162,24 +155,18 @@ test "the notices of two decisions don't hide the buttons for a third" {
 
 test "a slipped day isn't credited from each record without a word, though the figures differ" {
   warning = "The other record's word was already taken for a neighboring week. Check that these aren't the same hours."
-  tab = open_tab("/")
-  paste_records(tab, "7/10/26, wire, 8.25", "7/19/26, Depot, 8")
-  tab.click("Match the records")
+  tab = open_with(ann("7/10/26, wire, 8.25", "7/19/26, Depot, 8"))
   tab.click("Settle: Missing timesheet, Week ending Jul 12")
-  tab.click(role(:radio, "Accept the logbook"))
-  expect not tab.is_visible(warning)
-  record(tab, "Accept the logbook")
+  expect record_figure(tab, :logbook) == []
   tab.click("Settle: Hours not logged, Week ending Jul 19")
-  tab.click(role(:radio, "Accept the timesheets"))
-  tab.type("Kind of work for the extra 8 hours", "Wire and cable")
-  expect tab.is_visible(warning)
-  record(tab, "Accept the timesheets")
+  expect record_figure(tab, :timesheets) == [warning]
   expect total_confirmed(tab) == "16.25"
 }
 
 test "a week that two employers paid touches the one before, though they end nine days apart" {
-  tab = conduit_review(["7/3/26"], "7/10/26, A, 4\n7/12/26, B, 4")
-  expect warnings_on_accepting(tab, 1, :logbook) == []
+  tab = open_with(ann(conduit_on(["7/3/26"]), "7/10/26, A, 4\n7/12/26, B, 4"))
+  open_row(tab, 1)
+  expect record_figure(tab, :logbook) == []
   tab.click("Settle: Hours not logged, Week ending Jul 12")
   tab.click(role(:radio, "Accept the timesheets"))
   expect tab.is_disabled("Record decision") and tab.has_text(css("dialog"), "the same hours twice")
@@ -210,28 +197,15 @@ test "however neighboring weeks are cut up, the second record's word is refused 
   }
 
   if each(false, true) { lines.reverse() }
-  tab = open_tab("/")
-  paste_records(tab, logbook, timesheets)
-  tab.click("Match the records")
+  tab = open_with(ann(logbook, timesheets))
   for (side, line) in lines {
     tab.click(line)
     tab.click("Settle with a note…")
-    tab.click(role(:radio, "Accept the {side.name}"))
-    if side == :timesheets { tab.type(css("dialog select"), "Wire and cable") }
+    choose_figure(tab, side)
     expect tab.is_visible(css("dialog .alert")) == (side != lines[0].0)
     if tab.is_disabled("Record decision") { return }
     record(tab, "Accept the {side.name}")
   }
-}
-
-// Accepts one side's figure for a row of the two lists, and returns the warnings that were shown.
-fn warnings_on_accepting(tab: BrowserTab, row: Int, side: Side) -> List<Text> {
-  tab.click(css(".matches li:nth-child({row}) .state button"))
-  tab.click(role(:radio, "Accept the {side.name}"))
-  if tab.is_visible(css("dialog select")) { tab.type(css("dialog select"), "Conduit and raceway") }
-  warnings = tab.texts(css("dialog .alert"))
-  record(tab, "Accept the {side.name}")
-  warnings
 }
 
 fn year_warning(week: Str) -> Text {
@@ -239,30 +213,40 @@ fn year_warning(week: Str) -> Text {
 }
 
 test "a day with last year's date is credited from both records only after a warning" {
-  tab = conduit_review(["7/6/26", "7/7/26", "7/8/26", "7/9/26", "7/10/25"], "7/12/26, Mercy, 40")
-  expect warnings_on_accepting(tab, 1, :logbook) == []
+  tab = open_with(
+    ann(conduit_on(["7/6/26", "7/7/26", "7/8/26", "7/9/26", "7/10/25"]), "7/12/26, Mercy, 40")
+  )
+  open_row(tab, 1)
+  expect record_figure(tab, :logbook) == []
   if each(true, false) {
-    expect warnings_on_accepting(tab, 2, :timesheets) == [year_warning("Jul 13, 2025")]
+    open_row(tab, 2)
+    expect record_figure(tab, :timesheets) == [year_warning("Jul 13, 2025")]
     expect total_confirmed(tab) == "48.00"
   } else {
-    expect warnings_on_accepting(tab, 2, :logbook) == []
+    open_row(tab, 2)
+    expect record_figure(tab, :logbook) == []
     expect total_confirmed(tab) == "40.00"
   }
 }
 
 test "a mistyped year is warned of in the other order too, for unequal hours 53 weeks apart" {
-  tab = conduit_review(
-    ["7/13/25", "7/14/26", "7/15/26", "7/16/26", "7/17/26"],
-    "7/19/26, Mercy, 40.5",
+  tab = open_with(
+    ann(conduit_on(["7/13/25", "7/14/26", "7/15/26", "7/16/26", "7/17/26"]), "7/19/26, Mercy, 40.5")
   )
-  expect warnings_on_accepting(tab, 2, :timesheets) == []
-  expect warnings_on_accepting(tab, 1, :logbook) == [year_warning("Jul 19, 2026")]
+  open_row(tab, 2)
+  expect record_figure(tab, :timesheets) == []
+  open_row(tab, 1)
+  expect record_figure(tab, :logbook) == [year_warning("Jul 19, 2026")]
 }
 
 test "a day that's two months from the rest gets no warning" {
-  tab = conduit_review(["7/6/26", "7/7/26", "7/8/26", "7/9/26", "5/8/26"], "7/12/26, Mercy, 40")
-  expect warnings_on_accepting(tab, 1, :logbook) == []
-  expect warnings_on_accepting(tab, 2, :timesheets) == []
+  tab = open_with(
+    ann(conduit_on(["7/6/26", "7/7/26", "7/8/26", "7/9/26", "5/8/26"]), "7/12/26, Mercy, 40")
+  )
+  open_row(tab, 1)
+  expect record_figure(tab, :logbook) == []
+  open_row(tab, 2)
+  expect record_figure(tab, :timesheets) == []
   expect total_confirmed(tab) == "48.00"
 }
 
@@ -280,11 +264,12 @@ const mistyped: List<(Str, Str)> = [
 test "whichever date is a year out, the second record's word is warned of, and the first isn't" {
   set_time_limit(120s)
   (day, week) = mistyped[each(0..mistyped.size)]
-  tab = conduit_review([day], "{week}, Mercy, 8")
+  tab = open_with(ann(conduit_on([day]), "{week}, Mercy, 8"))
   sides = each([Side.logbook, :timesheets], [Side.timesheets, :logbook])
   for side in sides {
     row = if tab.is_visible(css(".matches li:first-child .{side.name} .entry")) { 1 } else { 2 }
-    warnings = warnings_on_accepting(tab, row, side)
+    open_row(tab, row)
+    warnings = record_figure(tab, side)
     expect warnings.any(it => it.starts_with("A year may be mistyped")) == (side != sides[0])
   }
 
@@ -293,13 +278,9 @@ test "whichever date is a year out, the second record's word is warned of, and t
 
 test "joining a mistyped day to another week doesn't get around the warning, whatever comes last" {
   set_time_limit(120s)
-  tab = open_tab("/")
-  paste_records(
-    tab,
-    "7/10/25, pipe, 8\n7/25/25, wire, 8.25",
-    "7/27/25, Depot, 8\n7/12/26, Mercy, 8",
+  tab = open_with(
+    ann("7/10/25, pipe, 8\n7/25/25, wire, 8.25", "7/27/25, Depot, 8\n7/12/26, Mercy, 8")
   )
-  tab.click("Match the records")
   for at, line in each(
     ["Depot", "Wire", "Mercy"],
     ["Mercy", "Depot", "Wire"],
@@ -311,8 +292,7 @@ test "joining a mistyped day to another week doesn't get around the warning, wha
       tab.click("Join")
     } else {
       tab.click("Settle with a note…")
-      tab.click(css(".rulings label:first-child input"))
-      if line == "Mercy" { tab.type(css("dialog select"), "Conduit and raceway") }
+      choose_figure(tab, if line == "Mercy" { :timesheets } else { :logbook })
       tab.type("Note for the statement", "Phoned.")
     }
 
@@ -325,11 +305,12 @@ test "joining a mistyped day to another week doesn't get around the warning, wha
 }
 
 test "the warning about a year reaches a dialog that's already open in another tab" {
-  one = conduit_review(["7/10/25"], "7/12/26, Mercy, 8")
+  one = open_with(ann(conduit_on(["7/10/25"]), "7/12/26, Mercy, 8"))
   other = open_tab("/")
   one.click("Settle: Missing timesheet, Week ending Jul 13, 2025")
   one.click(role(:radio, "Accept the logbook"))
-  expect warnings_on_accepting(other, 2, :timesheets) == []
+  open_row(other, 2)
+  expect record_figure(other, :timesheets) == []
   wait(1s)
   expect one.texts(css("dialog .alert")) == [year_warning("Jul 12, 2026")]
   record(one, "Accept the logbook")

@@ -1,8 +1,8 @@
 import test_tabs { css, open_tab, wait }
 import time { Date }
 import ../helpers {
-  conduit_review, confirmed, grant, match_records, open_with, paste_records, record, rows_of,
-  take_suggestion, total_confirmed,
+  ann, conduit_on, confirmed, grant, match_records, open_with, record, rows_of, take_suggestion,
+  total_confirmed,
 }
 import ../rules/dates { days_after }
 import ../rules/helpers as examples { apprentice_a, for_step_five, full_weeks, summer }
@@ -81,7 +81,9 @@ test "a printout has the statement with all of its columns, and none of the page
 }
 
 test "the statement gives each week's year, though the records are all in one" {
-  tab = conduit_review(["7/6/26", "7/7/26", "7/8/26", "7/9/26", "5/8/26"], "7/12/26, Mercy, 40")
+  tab = open_with(
+    ann(conduit_on(["7/6/26", "7/7/26", "7/8/26", "7/9/26", "5/8/26"]), "7/12/26, Mercy, 40")
+  )
   tab.click("Statement")
   expect tab.texts(css(".unresolved b"))
     == ["Week ending May 10, 2026.", "Week ending Jul 12, 2026."]
@@ -92,13 +94,9 @@ test "a refusal that no one row explains says which kinds the unlogged hours can
     ("Conduit", 34), ("Wire", 29), ("Lighting", 20), ("Panels", 5), ("Other", each(26, 25)),
   ].flat_map(((kind, days)) => List.filled(days, "{kind}"))
   logbook = List.filled_by(kinds.size, at => "{day(at / 5, at % 5)}, {kinds[at]}, 8")
-  tab = open_tab("/")
-  paste_records(
-    tab,
-    logbook.join("\n"),
-    List.filled_by(23, week => "{day(week, 6)}, Mercy, 40").join("\n"),
+  tab = open_with(
+    ann(logbook.join("\n"), List.filled_by(23, week => "{day(week, 6)}, Mercy, 40").join("\n"))
   )
-  tab.click("Match the records")
   expect confirmed(tab)[..2] == ["272.00", "232.00"] and total_confirmed(tab) == "880.00"
 
   is_refused = kinds.size == 114
