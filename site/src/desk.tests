@@ -1,7 +1,9 @@
 import json
 import test_tabs { css, open_tab, role, wait }
 import time
-import ./helpers { ann, open_with, record, replace_records, take_suggestion, total_confirmed }
+import ./helpers {
+  ann, disputes, open_with, record, replace_records, take_suggestion, total_confirmed,
+}
 import ./rules/dates { days_after }
 import ./rules/helpers as examples { full_weeks }
 import ./sample/sample { sample_review }
@@ -105,6 +107,22 @@ test "saved entries are misread if a line has become leave, or is now refused" {
   expect mended.read_as(saved.ledger.entries)
   mended.logbook += "\n9/8/26, Wireway, 8"
   expect not mended.read_as(saved.ledger.entries)
+}
+
+// The page at commit 86f4916 saved this. It ended every week on Friday, though job B's end on
+// Sunday.
+const mixed_weekdays_file: Str = embed "mixed_weekdays_file.json"
+
+test "a file that was saved with days in the wrong weeks opens as it was, until it's matched again" {
+  tab = open_tab("/")
+  tab.store_file("apprentices/first", mixed_weekdays_file.bytes)
+  tab.reload()
+  expect total_confirmed(tab) == "32.00" and disputes(tab).size == 2
+  expect tab.has_text(role(:alert), "Some lines are read differently")
+  for target in ["Records", "Match the records"] { tab.click(target) }
+
+  expect total_confirmed(tab) == "40.00" and disputes(tab).is_empty()
+  expect not tab.is_visible(role(:alert))
 }
 
 // An earlier version saved this too. Each record has 16 hours in two weeks, and 24 are credited.

@@ -1,8 +1,15 @@
 import test_tabs { css, role }
-import ../helpers { accounts, grant, open_with, record, replace_records, total_confirmed }
+import ../helpers {
+  accounts, grant, open_only_dispute, open_with, record, record_figure, replace_records,
+  total_confirmed,
+}
 import ../rules/helpers as examples { apprentice_a, misdated, summer }
+import ../rules/review { Records }
 
 with test_tabs
+
+// A record's lines, from the one that has this date.
+fn from(date: Str, text: Str) -> Text { "{date}{text.cut_text(date).1 else ""}" }
 
 test "a late Saturday alone is pointed out, and isn't credited" {
   (is_whole, line, account) =
@@ -31,7 +38,7 @@ test "correcting a day that a raise had on her word is warned of, unless the pas
 
   whole = apprentice_a().logbook
   is_whole = each(true, false)
-  logbook = if is_whole { whole } else { "6/8/26{whole.cut_text("6/8/26").1 else ""}" }
+  logbook = if is_whole { whole } else { from("6/8/26", whole) }
   replace_records(tab, logbook, apprentice_a().timesheets)
   for next in ["Match the records", "Records"] {
     expect tab.texts(role(:alert))
@@ -39,4 +46,22 @@ test "correcting a day that a raise had on her word is warned of, unless the pas
       == if is_whole { [true][..] } else { [] }
     tab.click(next)
   }
+}
+
+test "a first week that had no timesheet is missed just by a paste that starts right after it" {
+  whole = apprentice_a()
+  tab = open_with(Records { ..whole, timesheets: from("1/18/26", whole.timesheets) })
+  open_only_dispute(tab)
+  record_figure(tab, :logbook)
+  grant(tab)
+
+  replace_records(tab, from("1/12/26", whole.logbook), from("1/18/26", whole.timesheets))
+  days = [5, 6, 7, 8].map(day => "8 hours dated Jan {day}, 2026, ").join("")
+  expect tab.texts(role(:alert)) == [
+    "This no longer has {days}and 8 hours dated Jan 9, 2026, which a raise credited on its word alone. If those hours were moved to a later date, withdraw that raise first, or they'll count twice.",
+  ]
+
+  tab.click("Discard changes")
+  replace_records(tab, from("1/19/26", whole.logbook), from("1/25/26", whole.timesheets))
+  expect not tab.is_visible(role(:alert))
 }

@@ -548,3 +548,51 @@ test "a timesheet with two dates is in its own week, whichever of them comes fir
   tab = open_with(ann(every_weekday("Conduit", july(6), july(17)), each(rows, swapped).join("\n")))
   expect total_confirmed(tab) == "80.00" and disputes(tab).is_empty()
 }
+
+test "Jury duty and Personal mean leave as pay codes but not as jobs, and Sick day does as a job" {
+  (line, total, reasons): (Str, Text, List<Text>) = each(
+    ("Jury duty, 8", "8.00", []),
+    ("Personal, 8", "8.00", []),
+    ("Mercy, 8, Jury duty", "0.00", ["Missing timesheet", "Paid leave"]),
+    ("Sick day, 8, REG", "0.00", ["Missing timesheet", "Paid leave"]),
+  )
+
+  tab = open_with(ann("7/6/26, Wire, 8", "7/12/26, {line}"))
+  expect total_confirmed(tab) == total and disputes(tab) == reasons
+}
+
+test "Hrs heads the hours, but with a period after it the row isn't taken for headings" {
+  (heading, problems): (Str, List<Text>) =
+    each(("Hrs", []), ("Hrs.", ["Line 1: “Date” isn't a date such as 7/6/2026."]))
+  tab = open_tab("/")
+  start_review(tab, ann("Date, Kind, {heading}\n7/6/26, Wire, 8", ""))
+  expect tab.texts(css(".problems li")) == problems
+  expect tab.texts(css(".tally"))[0] == "1 entry, 8 hours"
+}
+
+test "a line of up to 168 hours is confirmed with no warning" {
+  hours = each(80, 168)
+  tab = open_with(ann("7/6/26, Wire, {hours}", "7/12/26, Mercy, {hours}"))
+  expect total_confirmed(tab) == "{hours}.00" and not tab.is_visible(css(".alert"))
+}
+
+test "a line of more than 168 hours is refused, in either record" {
+  tab = open_tab("/")
+  start_review(tab, ann("7/6/26, Wire, 168.01", "7/12/26, Mercy, 168.01"))
+  expect tab.texts(css(".problems li"))
+    == List.filled(2, "Line 1: The hours have to be from 0 to 168.")
+}
+
+test "the weeks that a paste leaves out have their years if those differ, and 1 hour is singular" {
+  (day, week) = ("1/4/27, Wire, 8", "1/10/27, Mercy, 8")
+  tab = open_with(
+    ann(
+      "12/21/26, Wire, 0.5\n12/28/26, Wire, 0.5\n{day}",
+      "12/27/26, Mercy, 0.5\n1/3/27, Mercy, 0.5\n{week}",
+    )
+  )
+
+  replace_records(tab, day, week)
+  expect tab.texts(css(".left-out"))
+    == ["This leaves out the weeks ending Dec 27, 2026 and Jan 3, 2027, with 1 confirmed hour."]
+}
