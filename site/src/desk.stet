@@ -7,11 +7,12 @@ import ./cabinet
 import ./rules/batch { Batch }
 import ./rules/closing { is_by }
 import ./rules/decision { Decision }
-import ./rules/drafts { relies_on_a_repeat, repeats_closed_hours, shares_credited_days }
+import ./rules/double_credit/linking { overcredited_weeks, weeks_a_year_out }
+import ./rules/double_credit/refusals { repeats_closed_hours }
+import ./rules/drafts { relies_on_a_repeat, shares_credited_days }
 import ./rules/entries { Part }
 import ./rules/files { ApprenticeFile }
 import ./rules/ledger { Ledger }
-import ./rules/linking { overcredited_weeks, weeks_a_year_out }
 import ./rules/review { Records, Review }
 import ./warnings
 

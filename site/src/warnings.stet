@@ -2,13 +2,13 @@
 // the screen, and it does so only by drawing them.
 import ./rules/dates { date_with_year }
 import ./rules/decision { Decision }
+import ./rules/double_credit/linking { weeks_a_year_out }
 import ./rules/drafts {
   may_be_a_slipped_day, needs_warning, relies_on_a_repeat, shares_credited_days,
 }
 import ./rules/findings { listed }
 import ./rules/grants { Grant }
 import ./rules/ledger { Ledger }
-import ./rules/linking { weeks_a_year_out }
 
 // The decisions whose warnings are drawn now.
 pub var warned_of = List<Decision>()

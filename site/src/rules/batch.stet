@@ -2,11 +2,12 @@
 import ./advice { suggestion }
 import ./decision { Decision }
 import ./disputes { Dispute, is_doubled }
-import ./drafts { draft_of, needs_warning, repeats_closed_hours }
+import ./double_credit/linking { takes_one_word }
+import ./double_credit/refusals { repeats_closed_hours }
+import ./drafts { draft_of, needs_warning }
 import ./entries { Part, weeks_of }
 import ./files { ApprenticeFile }
 import ./ledger { Ledger }
-import ./linking { takes_one_word }
 import ./reasons { Reason }
 import ./review { Review }
 import ./standing { Ranked }

@@ -124,22 +124,6 @@ pub proof fn kinds_add_up(decision: Decision) {
   claim Kind.all.sum(kind => decision.credit(:kind(kind))) == decision.credit(:total)
 }
 
-// Whether one decision takes the logbook's word, and the other the timesheets', for what may well
-// be the same hours: those of one week, or the same number in weeks that touch.
-pub fn may_credit_twice(by_logbook: Decision, by_timesheets: Decision) -> Bool {
-  // This is asked of every two decisions, and most can be ruled out without adding anything up.
-  if by_logbook.verdict.ruling != :accepted(:logbook) { return false }
-
-  logged = by_logbook.on_word_of(:logbook)
-  paid = by_timesheets.on_word_of(:timesheets)
-  if logged == 0 or paid == 0 { return false }
-
-  reach = if logged == paid { 7 } else { 0 }
-  by_logbook.parts.any(one => by_timesheets.parts.any(other => {
-    time.days_between(one.entry.week_ending, other.entry.week_ending).abs() <= reach
-  }))
-}
-
 // Whether this takes the word of a timesheet whose seven days have the date of another week's line.
 pub fn Decision.may_have_paid_for(self, line: Entry) -> Bool {
   @verdict.ruling == :accepted(:timesheets)

@@ -39,12 +39,3 @@ test "paid leave is rejected even when the timesheets are accepted" {
   decision = Decision(whole_parts([paid(12, 32_00), holiday(12)]), accept(:timesheets))
   expect (decision.figure(), decision.rejected(:timesheets)) == (32_00, 8_00)
 }
-
-test "hours may be the same if they share a week, or are equal and a week apart" {
-  day = Decision(whole_parts([logged(10, :wiring, 8_00)]), accept(:logbook))
-  (sunday, hours, expected) =
-    each((12, 3_00, true), (5, 8_00, true), (19, 8_00, true), (19, 6_00, false), (26, 8_00, false))
-
-  week = Decision(whole_parts([paid(sunday, hours)]), accept(:timesheets))
-  expect may_credit_twice(day, week) == expected
-}

@@ -1,9 +1,10 @@
 // A decision that the coordinator is still filling in.
-import time
-import ./decision { Decision, Ruling, Verdict, figures_agree, may_credit_twice }
+import ./decision { Decision, Ruling, Verdict, figures_agree }
+import ./double_credit/linking { weeks_a_year_out }
+import ./double_credit/nearness { end_1_to_13_days_apart }
+import ./double_credit/refusals { repeats_closed_hours }
 import ./entries { Entry, Part, Side, figure_of, hours_from, is_second_copy }
 import ./ledger { Ledger, Refusal }
-import ./linking { weeks_a_year_out }
 import ./pairing { is_repeat }
 import ./program { Kind }
 
@@ -54,11 +55,11 @@ pub fn draft_of(
   }
 
   decision = ledger.propose(parts, verdict) catch error {
-    if error is Refusal(:credited_on_other_side) { return :refused(twice_warning) }
+    if error is Refusal(:credited_on_other_side) { return :refused(open_refusal) }
     return :refused("These entries have been changed in another tab.")
   }
 
-  if repeats_closed_hours(closed, decision) { return :refused(closed_warning) }
+  if repeats_closed_hours(closed, decision) { return :refused(closed_refusal) }
   if kind is none {
     return :incomplete("Choose the kind of work for the extra hours.")
   }
@@ -66,48 +67,17 @@ pub fn draft_of(
   if lacks_note { :needs_note(decision) } else { :ready(decision) }
 }
 
-const twice_warning = """
+const open_refusal = """
   That might credit the same hours twice. Hours were already accepted from one record alone in this
   week, one beside it or one that's settled with it. Undo that decision, and settle the entries
   together. If the hours really are different, have the missing line added to its record.
   """
 
-const closed_warning = """
+const closed_refusal = """
   That might credit the same hours twice. As many were already accepted from the other record alone in
   the week before, which a raise has closed. If they're the same hours, accept the lower figure here.
   If they really are different, have the missing line added to its record.
   """
-
-// This is the ledger's refusal for neighboring weeks, for the decisions that it no longer holds.
-pub fn repeats_closed_hours(closed: [Decision], decision: Decision) -> Bool {
-  // Closing a week lets nothing through that the ledger would have refused.
-  claim every it in closed {
-    if may_credit_twice(it, decision) or may_credit_twice(decision, it) {
-      result
-        or decision.parts.any(
-          one => it.parts.any(other => one.entry.week_ending == other.entry.week_ending)
-        )
-    }
-  }
-
-  claim if result {
-    decision.on_word_of(:logbook) > 0 or decision.on_word_of(:timesheets) > 0
-  }
-
-  (logged, paid) = (decision.on_word_of(:logbook), decision.on_word_of(:timesheets))
-  closed.any(it => {
-    is_as_many = (logged > 0 and logged == it.on_word_of(:timesheets))
-      or (paid > 0 and paid == it.on_word_of(:logbook))
-    is_as_many and are_neighbors(it, decision)
-  })
-}
-
-// Weeks are 7 days apart, unless they end on different days. Two that touch are at most 13 apart.
-fn are_neighbors(one: Decision, other: Decision) -> Bool {
-  one.parts.any(a => other.parts.any(b => {
-    time.days_between(a.entry.week_ending, b.entry.week_ending).abs() is 1..=13
-  }))
-}
 
 // The ledger refuses the same number of hours from each record in neighboring weeks. Any other
 // number may be a slipped day too, rounded or taken in pieces, but it may well be different work.
@@ -115,7 +85,9 @@ pub fn may_be_a_slipped_day(on_record: [Decision], decision: Decision) -> Bool {
   on_record.any(earlier => {
     takes_each_word = (earlier.on_word_of(:logbook) > 0 and decision.on_word_of(:timesheets) > 0)
       or (earlier.on_word_of(:timesheets) > 0 and decision.on_word_of(:logbook) > 0)
-    takes_each_word and are_neighbors(earlier, decision)
+    takes_each_word and earlier.parts.any(one => decision.parts.any(other => {
+      end_1_to_13_days_apart(one.entry.week_ending, other.entry.week_ending)
+    }))
   })
 }
 

@@ -121,16 +121,6 @@ pub fn weeks_of(parts: [Part]) -> List<Date> {
   weeks.sorted_by(week => week.day_number())
 }
 
-// A week begins six days before its earliest timesheet, so one with several can be longer than
-// seven.
-pub fn weeks_touch(one: Date, other: Date, all: [Entry]) -> Bool {
-  time.days_between(one, other).abs() <= 7 or all.any(line => {
-    line.side() == :timesheets
-      and line.week_ending == max(one, other)
-      and time.days_between(min(one, other), line.date) <= 7
-  })
-}
-
 pub fn is_one_week(parts: [Part]) -> Bool {
   parts.all(part => part.entry.week_ending == parts[0].entry.week_ending)
 }

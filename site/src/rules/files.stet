@@ -4,9 +4,9 @@ import time { Date }
 import ./carrying { HoursByKind }
 import ./closing { Terms, counts_by, credit_by, is_by, terms_of }
 import ./decision { Decision }
+import ./double_credit/linking { overcredited_weeks }
 import ./entries { Part }
 import ./grants { Grant }
-import ./linking { overcredited_weeks }
 import ./program { Kind }
 import ./review { Records, Review }
 import ./standing { Standing, standing_of }

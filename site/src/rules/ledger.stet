@@ -3,12 +3,12 @@
 import json { Json }
 import time { Date }
 import ./counting { adding_in_groups }
-import ./decision { Decision, Flaw, Verdict, may_credit_twice }
-import ./entries { Entry, Part, Side, figure_of, hours_on, is_one_week, weeks_touch }
-import ./linking {
-  are_settled_together, is_harmless, keeping_to_one_word, one_word_a_week, lies_in, takes_one_word,
-  weeks_on_both_words,
+import ./decision { Decision, Flaw, Verdict }
+import ./double_credit/linking {
+  are_settled_together, keeping_to_one_word, lies_in, takes_one_word,
 }
+import ./double_credit/refusals { clash, is_fair, may_have_slipped, repeats_open_hours }
+import ./entries { Entry, Part, Side, figure_of, hours_on }
 import ./program { Goal }
 
 part proofs/ledger
@@ -31,7 +31,7 @@ pub type Ledger {
   // Nor is an hour credited once from each record.
   // allow(slow-guard): A pay step has a few hundred entries.
   claim every one in @decisions {
-    every other in @decisions { not may_credit_twice(one, other) }
+    every other in @decisions { not clash(one, other) }
   }
   // The open parts have just one possible order, which is what makes an undo exact.
   // allow(slow-guard): A pay step has a few hundred entries.
@@ -91,7 +91,7 @@ pub fn Ledger.holding(
   }
 
   proved require every one in decisions {
-    every other in decisions { not may_credit_twice(one, other) }
+    every other in decisions { not clash(one, other) }
   }
 
   proved require are_parts_of(open, entries)
@@ -168,50 +168,6 @@ pub proof fn open_parts_count_for_nothing(one: Ledger, another: Ledger, goal: Go
   claim if one.decisions.is_empty() { one.credit(goal) == 0 }
 }
 
-// Crediting nothing is always fair, and so is crediting what both records show for one week. Any
-// other decision is, unless it might count the same hours from each record.
-pub spec fn is_fair(decision: Decision, earlier: [Decision], all: [Entry]) -> Bool {
-  shown_by_both = min(figure_of(decision.parts, :logbook), figure_of(decision.parts, :timesheets))
-  decision.figure() == 0
-    or (decision.figure() == shown_by_both and is_one_week(decision.parts))
-    or (takes_one_word(earlier + [decision]) and every other in earlier {
-      not may_have_slipped(decision, other, all) and not may_have_slipped(other, decision, all)
-    })
-}
-
-spec fn may_have_slipped(one: Decision, other: Decision, all: [Entry]) -> Bool {
-  0 < one.on_word_of(:logbook)
-    and one.on_word_of(:logbook) == other.on_word_of(:timesheets)
-    and any day in one.parts {
-      any line in other.parts {
-        reaches_back_to(day.entry.week_ending, line.entry.week_ending, all)
-          and reaches_back_to(line.entry.week_ending, day.entry.week_ending, all)
-      }
-    }
-}
-
-// The week has begun by the day after this date, going by its own end or by any of its timesheets.
-spec fn reaches_back_to(week: Date, date: Date, all: [Entry]) -> Bool {
-  week.day_number() - 6 <= date.day_number() + 1 or any sheet in all {
-    sheet.side() == :timesheets
-      and sheet.week_ending == week
-      and sheet.date.day_number() - 6 <= date.day_number() + 1
-  }
-}
-
-// Whether one takes the logbook's word, and the other the timesheets', for as many hours in weeks
-// that touch. `may_credit_twice` can't see that of a long week, since it lacks the other lines.
-fn repeats_neighboring_hours(one: Decision, other: Decision, all: [Entry]) -> Bool {
-  claim result == may_have_slipped(one, other, all)
-
-  if one.verdict.ruling != :accepted(:logbook) { return false }
-
-  hours = one.on_word_of(:logbook)
-  hours > 0 and hours == other.on_word_of(:timesheets) and one.parts.any(day => {
-    other.parts.any(line => weeks_touch(day.entry.week_ending, line.entry.week_ending, all))
-  })
-}
-
 // Whether these are open parts, on which this verdict makes a fair decision.
 pub spec fn Ledger.should_accept(self, picked: [Part], verdict: Verdict) -> Bool {
   parts = @open.filter(part => picked.has(part))
@@ -237,24 +193,7 @@ pub fn Ledger.propose(self, picked: [Part], verdict: Verdict) -> Decision fails 
   if not picked.all(part => @open.has(part)) { fail Refusal.not_open }
   decision = Decision(@open.filter(part => picked.has(part)), verdict)
   prove if @should_accept(picked, verdict) { is_fair(decision, @decisions, @entries) }
-  proof fair_decision_passes(decision, @decisions, @entries)
-  if @decisions.any(it => may_credit_twice(it, decision) or may_credit_twice(decision, it)) {
-    fail Refusal.credited_on_other_side
-  }
-
-  if @decisions.any(it => {
-    repeats_neighboring_hours(it, decision, @entries)
-      or repeats_neighboring_hours(decision, it, @entries)
-  }) {
-    fail Refusal.credited_on_other_side
-  }
-
-  if not is_harmless(decision)
-      and weeks_on_both_words(@decisions + [decision], decision) is not none {
-    fail Refusal.credited_on_other_side
-  }
-
-  proof keeping_to_one_word(@decisions, @decisions + [decision])
+  if repeats_open_hours(@decisions, decision, @entries) { fail Refusal.credited_on_other_side }
   decision
 }
 

@@ -1,3 +1,4 @@
+import time
 import ./dates { days_after }
 import ./helpers { Move, Shifts, accept, holiday, july, logged, paid, play }
 import ./reading { read_records }

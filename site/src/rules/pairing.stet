@@ -1,9 +1,9 @@
 // Pairs the entries that agree exactly. This only proposes, and the ledger decides.
 import time { Date }
 import ./decision { Decision, Verdict }
+import ./double_credit/linking { takes_one_word }
 import ./entries { Entry, Part, in_week, is_second_copy, on_side, weeks_of }
 import ./ledger { Ledger }
-import ./linking { takes_one_word }
 import ./words { words_of }
 
 pub fn pair_what_agrees(edit ledger: Ledger, except_weeks: List<Date> = []) {

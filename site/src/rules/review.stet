@@ -2,9 +2,9 @@
 import json { Json }
 import time { Date }
 import ./decision { is_same_decision }
+import ./double_credit/linking { takes_one_word }
 import ./entries { Entry, Side }
 import ./ledger { Account, Ledger, pasted }
-import ./linking { takes_one_word }
 import ./ordering { has_same_lines, in_earlier_order, same_lines_each_week }
 import ./program { Step }
 import ./reading { read_records }

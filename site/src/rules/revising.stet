@@ -1,9 +1,10 @@
 // Carries the coordinator's work over to records that have been corrected or added to.
 import time { Date }
-import ./decision { Decision, is_same_decision, may_credit_twice, same_decision_same_credit }
+import ./decision { Decision, is_same_decision, same_decision_same_credit }
+import ./double_credit/linking { keeping_to_one_word, takes_one_word }
+import ./double_credit/refusals { clash }
 import ./entries { Entry, Part, are_alike, is_alike }
 import ./ledger { Ledger, are_parts_of, hours_of }
-import ./linking { keeping_to_one_word, takes_one_word }
 import ./pairing { is_safe_pairing, pair_what_agrees }
 
 part proofs/revising

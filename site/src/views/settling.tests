@@ -3,7 +3,6 @@ import ../helpers {
   ann, choose_figure, conduit_on, confirmed, is_under_a_notice, open_row, open_with, record,
   record_figure, repeat_warning, take_suggestion, total_confirmed,
 }
-
 import ../rules/entries { Side }
 
 with test_tabs

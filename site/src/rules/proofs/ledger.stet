@@ -102,25 +102,3 @@ proof fn adding_up_work(parts: [Part], weeks: [Date], side: Side) {
     work_in(parts, weeks, side) == figure_of(parts, side)
   }
 }
-
-proof fn fair_decision_passes(decision: Decision, earlier: [Decision], all: [Entry]) {
-  claim if is_fair(decision, earlier, all) {
-    is_harmless(decision) or takes_one_word(earlier + [decision])
-  }
-
-  claim every other in earlier {
-    if is_fair(decision, earlier, all) {
-      not may_have_slipped(other, decision, all) and not may_have_slipped(decision, other, all)
-    }
-  }
-
-  claim every other in earlier {
-    if is_fair(decision, earlier, all) {
-      not may_credit_twice(other, decision) and not may_credit_twice(decision, other)
-    }
-  } by {
-    if takes_one_word(earlier + [decision]) {
-      one_word_a_week(earlier + [decision], decision, other)
-    }
-  }
-}

@@ -119,15 +119,15 @@ proof fn tracing_forward(from: Int, to: Int, before: [Entry], after: [Entry], we
 proof fn carrying_adds_no_clash(kept: [Decision], carried: [Decision]) {
   require are_carried(kept, carried)
   require every one in kept {
-    every other in kept { not may_credit_twice(one, other) }
+    every other in kept { not clash(one, other) }
   }
 
   claim every one in carried {
-    every other in carried { not may_credit_twice(one, other) }
+    every other in carried { not clash(one, other) }
   }
 
   prove every i, one in carried {
-    every j, other in carried { not may_credit_twice(one, other) }
+    every j, other in carried { not clash(one, other) }
   } by {
     same_decision_same_credit(kept[i], one)
     same_decision_same_credit(kept[j], other)

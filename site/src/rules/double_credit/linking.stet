@@ -1,8 +1,8 @@
 // Weeks are settled together when one decision credits hours across them. Among such weeks, just as
 // within one, an hour that only the logbook shows may be one that only the timesheets show.
 import time { Date }
-import ./decision { Decision, is_same_decision, same_decision_same_credit }
-import ./entries { Side, is_one_week, weeks_of }
+import ../decision { Decision, is_same_decision, same_decision_same_credit }
+import ../entries { Side, is_one_week, weeks_of }
 
 part proofs/linking
 

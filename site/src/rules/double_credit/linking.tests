@@ -1,9 +1,9 @@
-import ./dates { days_after, week_ending }
-import ./decision { Ruling, Verdict }
-import ./helpers { accept, july, logged, paid, whole_parts }
-import ./hours { Hours, figure }
-import ./ledger { Ledger }
-import ./reading { read_records }
+import ../dates { days_after, week_ending }
+import ../decision { Ruling, Verdict }
+import ../helpers { accept, july, logged, paid, whole_parts }
+import ../hours { Hours, figure }
+import ../ledger { Ledger }
+import ../reading { read_records }
 
 type DayInFourYears = Int where 0 <= it <= 1461
 type Weekday = Int where 1 <= it <= 7

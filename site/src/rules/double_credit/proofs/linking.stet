@@ -120,3 +120,20 @@ pub proof fn one_word_a_week(decisions: [Decision], one: Decision, other: Decisi
 
   prove every day in one.parts { not has_both_words([day.entry.week_ending], decisions) }
 }
+
+// No other decision takes the other record's word in any of a cleared decision's weeks.
+pub proof fn clear_in_each_week(decisions: [Decision], decision: Decision) {
+  require decisions.has(decision) and (is_harmless(decision) or is_clear(decision, decisions))
+  claim every other in decisions {
+    if (decision.on_word_of(:logbook) > 0 and other.on_word_of(:timesheets) > 0)
+        or (decision.on_word_of(:timesheets) > 0 and other.on_word_of(:logbook) > 0) {
+      every own in decision.parts {
+        every line in other.parts { own.entry.week_ending != line.entry.week_ending }
+      }
+    }
+  }
+
+  if not is_harmless(decision) {
+    prove every own in decision.parts { not has_both_words([own.entry.week_ending], decisions) }
+  }
+}
