@@ -7,9 +7,11 @@ import ./cabinet
 import ./rules/batch { Batch }
 import ./rules/closing { is_by }
 import ./rules/decision { Decision }
-import ./rules/double_credit/linking { overcredited_weeks, weeks_a_year_out }
+import ./rules/double_credit/linking { overcredited_weeks }
 import ./rules/double_credit/refusals { repeats_closed_hours }
-import ./rules/drafts { relies_on_a_repeat, shares_credited_days }
+import ./rules/double_credit/warnings as checks {
+  relies_on_a_repeat, shares_credited_days, warnings_for, weeks_a_year_out,
+}
 import ./rules/entries { Part }
 import ./rules/files { ApprenticeFile }
 import ./rules/ledger { Ledger }
@@ -157,6 +159,10 @@ pub fn step_forward() {
 }
 
 pub fn replace_review(next: Review) { change(it => it = copy next) }
+
+pub fn needs_warning(decision: Decision) -> Bool {
+  not warnings_for(@ledger, @grants, @on_record, decision).is_empty()
+}
 
 pub fn settle(decision: Decision) {
   // A repeated line is credited only while the warning for this very decision is drawn.

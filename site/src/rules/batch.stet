@@ -4,7 +4,8 @@ import ./decision { Decision }
 import ./disputes { Dispute, is_doubled }
 import ./double_credit/linking { takes_one_word }
 import ./double_credit/refusals { repeats_closed_hours }
-import ./drafts { draft_of, needs_warning }
+import ./double_credit/warnings { warnings_for }
+import ./drafts { draft_of }
 import ./entries { Part, weeks_of }
 import ./files { ApprenticeFile }
 import ./ledger { Ledger }
@@ -104,11 +105,12 @@ pub fn Batch.on_record_before(self, at: Int) -> List<Decision> {
   @before.closed_decisions() + @before.review.ledger.decisions + earlier
 }
 
-// Whether `warned_of` has every one of these decisions that's recorded only with a warning.
+// Whether `warned_of` has every one of these decisions that has a warning.
 pub fn Batch.is_warned_of(self, warned_of: [Decision]) -> Bool {
   every at, it in @suggestions {
     warned_of.has(it.decision)
-      or not needs_warning(@before.review.ledger, @on_record_before(at), it.decision)
+      or warnings_for(@before.review.ledger, @before.grants, @on_record_before(at), it.decision)
+        .is_empty()
   }
 }
 

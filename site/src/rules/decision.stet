@@ -1,7 +1,6 @@
 // What it means to settle some entries: how many hours are confirmed, rejected and credited.
 import json { Json }
-import time
-import ./entries { Entry, Part, Side, Source, are_alike, figure_of, hours_from, hours_on }
+import ./entries { Part, Side, Source, are_alike, figure_of, hours_from, hours_on }
 import ./program { Goal, Kind }
 
 // The page pairs what agrees. The other rulings are the coordinator's.
@@ -122,17 +121,6 @@ fn logged_before(parts: [Part], count: Int, skipped: Kind) -> Int {
 // Every hour that's credited goes to just one kind of work.
 pub proof fn kinds_add_up(decision: Decision) {
   claim Kind.all.sum(kind => decision.credit(:kind(kind))) == decision.credit(:total)
-}
-
-// Whether this takes the word of a timesheet whose seven days have the date of another week's line.
-pub fn Decision.may_have_paid_for(self, line: Entry) -> Bool {
-  @verdict.ruling == :accepted(:timesheets)
-    and @parts.any(sheet => {
-      sheet.entry.source == :worked
-        and sheet.entry.week_ending != line.week_ending
-        and time.days_between(line.date, sheet.entry.date) is 0..=6
-    })
-    and @on_word_of(:timesheets) > 0
 }
 
 pub spec fn is_same_decision(one: Decision, other: Decision) -> Bool {

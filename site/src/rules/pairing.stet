@@ -2,6 +2,7 @@
 import time { Date }
 import ./decision { Decision, Verdict }
 import ./double_credit/linking { takes_one_word }
+import ./double_credit/warnings { may_have_paid_for }
 import ./entries { Entry, Part, in_week, is_second_copy, on_side, weeks_of }
 import ./ledger { Ledger }
 import ./words { words_of }
@@ -78,7 +79,7 @@ fn pairable(ledger: Ledger, week: Date) -> List<Part> {
     part.entry.source != :leave
       and not is_repeat(ledger.entries, part)
       and not (part.side() == :logbook
-        and ledger.decisions.any(it => it.may_have_paid_for(part.entry)))
+        and ledger.decisions.any(it => may_have_paid_for(it, part.entry)))
   })
 }
 

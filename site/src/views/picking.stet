@@ -2,7 +2,6 @@
 import widgets/toasts
 import ../desk
 import ../rules/decision { Verdict, figures_agree }
-import ../rules/drafts { needs_warning }
 import ../rules/entries { Part, Side, excess_of, hours_on }
 import ../rules/hours { figure, in_words }
 import ./entry_line { EntryLine, name_of }
@@ -65,7 +64,7 @@ fn comparison(parts: [Part]) -> Text {
 fn join(parts: List<Part>) {
   verdict = Verdict { ruling: :joined }
   decision = desk.ledger.propose(parts, verdict) catch _ { return start_settling(parts, verdict) }
-  if needs_warning(desk.ledger, desk.on_record, decision) { return start_settling(parts, verdict) }
+  if desk.needs_warning(decision) { return start_settling(parts, verdict) }
   desk.settle(decision)
   toasts.show("Joined. Credits {in_words(hours_on(parts, :logbook))}.", kind: :success)
 }

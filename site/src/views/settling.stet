@@ -5,7 +5,7 @@ import widgets/toasts
 import ../desk
 import ../rules/advice { main_kind, weeks_in_words }
 import ../rules/decision { Decision, Ruling, Verdict }
-import ../rules/drafts { Draft, draft_of, needs_warning, rulings_for }
+import ../rules/drafts { Draft, draft_of, rulings_for }
 import ../rules/entries { Part, Side, figure_of, on_side }
 import ../rules/findings { credit_in_words }
 import ../rules/hours { in_words, short_figure }
@@ -81,10 +81,7 @@ view VerdictForm(parts: List<Part>, suggested: Verdict?) {
   fn send() {
     @was_sent = true
     :ready(decision) = @draft else return
-    if needs_warning(desk.ledger, desk.on_record, decision)
-        and not warnings.warned_of.has(decision) {
-      return
-    }
+    if not warnings.warned_of.has(decision) and desk.needs_warning(decision) { return }
 
     desk.settle(decision)
     toasts.show("Recorded. {credit_in_words(decision)}", kind: :success)

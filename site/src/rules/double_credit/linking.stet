@@ -14,7 +14,7 @@ pub spec fn lies_in(decision: Decision, weeks: [Date]) -> Bool {
   every part in decision.parts { weeks.has(part.entry.week_ending) }
 }
 
-spec fn is_in(decision: Decision, week: Date) -> Bool {
+pub spec fn is_in(decision: Decision, week: Date) -> Bool {
   any part in decision.parts { part.entry.week_ending == week }
 }
 
@@ -83,68 +83,10 @@ pub fn weeks_on_both_words(decisions: [Decision], decision: Decision) -> List<Da
   if has_both { weeks } else { none }
 }
 
-fn has_word_of(side: Side, weeks: [Date], decisions: [Decision]) -> Bool {
+pub fn has_word_of(side: Side, weeks: [Date], decisions: [Decision]) -> Bool {
   decisions.any(it => {
     it.on_word_of(side) > 0 and it.parts.any(part => weeks.has(part.entry.week_ending))
   })
-}
-
-spec fn are_a_year_apart(one: Date, other: Date) -> Bool {
-  days = one.day_number() - other.day_number()
-  max(days, -days) == 52 * 7 or max(days, -days) == 53 * 7
-}
-
-// A day with the wrong year lands 52 or 53 weeks from its own. If this decision would leave its
-// weeks on one record's word, returns the weeks that far away which are on the other's. A week is
-// on a record's word if any that's settled together with it is, so a join can have such weeks too.
-pub fn weeks_a_year_out(earlier: [Decision], decision: Decision) -> List<Date> {
-  // Whatever the order and the hours, taking each record's word names the other week.
-  claim every other in earlier {
-    if (decision.on_word_of(:logbook) > 0 and other.on_word_of(:timesheets) > 0)
-        or (decision.on_word_of(:timesheets) > 0 and other.on_word_of(:logbook) > 0) {
-      every near in decision.parts {
-        every far in other.parts {
-          if are_a_year_apart(near.entry.week_ending, far.entry.week_ending) {
-            result.has(far.entry.week_ending)
-          }
-        }
-      }
-    }
-  }
-
-  if is_harmless(decision) { return [] }
-
-  all = earlier + [decision]
-  here = settled_with(decision.parts[0].entry.week_ending, all)
-  decided = earlier.flat_map(it => it.parts)
-  prove lies_in(decision, here)
-  prove every other in earlier {
-    all.has(other) and every far in other.parts { decided.has(far) }
-  }
-
-  prove every side: Side {
-    decision.on_word_of(side) == 0 or has_word_of(side, here, all)
-  }
-
-  weeks_of(decided).filter(week => is_a_year_out(week, here, all))
-}
-
-fn is_a_year_out(week: Date, here: [Date], all: [Decision]) -> Bool {
-  claim every other in all {
-    if is_in(other, week)
-        and (any near in here { are_a_year_apart(near, week) })
-        and ((has_word_of(:logbook, here, all) and other.on_word_of(:timesheets) > 0)
-          or (has_word_of(:timesheets, here, all) and other.on_word_of(:logbook) > 0)) {
-      result
-    }
-  }
-
-  // That's 364 or 371 days, unless her weeks have ended on different days.
-  if not here.any(it => time.days_between(it, week).abs() is 358..=377) { return false }
-
-  there = settled_with(week, all)
-  (has_word_of(:logbook, here, all) and has_word_of(:timesheets, there, all))
-    or (has_word_of(:timesheets, here, all) and has_word_of(:logbook, there, all))
 }
 
 // Most decisions take nobody's word, and tie no weeks together.
@@ -153,7 +95,8 @@ pub fn is_harmless(decision: Decision) -> Bool {
     or (is_one_week(decision.parts) and Side.all.all(side => decision.on_word_of(side) == 0))
 }
 
-fn settled_with(week: Date, decisions: [Decision]) -> List<Date> {
+// This week, and all that are settled together with it.
+pub fn settled_with(week: Date, decisions: [Decision]) -> List<Date> {
   claim result.has(week) and are_settled_together(result, decisions)
   claim is_closed(result, decisions)
 
