@@ -2,7 +2,7 @@
 import ./decision { Decision }
 import ./entries { Entry, Side, is_one_week, on_side }
 import ./grants { Grant }
-import ./reading { numbered_entries }
+import ./paste/reading { numbered_entries }
 
 // `late` has the numbers of the closed lines that no grant had, which nothing can now credit.
 // `gone` has the lines that a raise credited on this record's word alone, if the paste lacks them,

@@ -1,7 +1,7 @@
 import time
 import ./dates { days_after }
 import ./helpers { Move, Shifts, accept, holiday, july, logged, paid, play }
-import ./reading { read_records }
+import ./paste/reading { read_records }
 
 fn short_week() -> Ledger {
   Ledger([logged(6, :conduit, 8_00), logged(7, :panels, 6_00), paid(12, 12_00), holiday(12)])

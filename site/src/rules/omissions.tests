@@ -1,6 +1,6 @@
 import ./decision { Verdict }
 import ./helpers { accept, july, logged, paid }
-import ./reading { read_records }
+import ./paste/reading { read_records }
 
 test "a week isn't left out if some of its lines stay, change, or end on another day" {
   var earlier = Ledger([logged(6, :wiring, 8_00), logged(7, :wiring, 8_00)])

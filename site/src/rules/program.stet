@@ -11,17 +11,6 @@ pub table Kind | label: Str {
   other        | "Other site work"
 }
 
-// A logbook names a kind by one of these whole words, and in no other way.
-pub table words_for(kind: Kind) -> Str {
-  :conduit  => "conduit conduits raceway raceways pipe pipes piped piping emt tray trays"
-  :wiring   => "wire wires wired wiring cable cables cabled cabling"
-  :lighting => "light lights lighting device devices fixture fixtures"
-  :panels   => "panel panels panelboard panelboards gear switchgear distribution"
-  :controls => "motor motors control controls controller controllers ctrl"
-  :alarm    => "alarm alarms"
-  :other    => "other general material materials cleanup"
-}
-
 // Something that a step sets a minimum for.
 pub type Goal = kind(Kind) | total
 

@@ -6,8 +6,8 @@ import ./double_credit/linking { takes_one_word }
 import ./entries { Entry, Side }
 import ./ledger { Account, Ledger, pasted }
 import ./ordering { has_same_lines, in_earlier_order, same_lines_each_week }
+import ./paste/reading { read_records }
 import ./program { Step }
-import ./reading { read_records }
 import ./revising { is_unchanged, revise }
 
 // What the coordinator types and pastes.

@@ -11,8 +11,8 @@ import ../rules/findings { listed }
 import ../rules/hours { in_words, short_figure }
 import ../rules/ledger { Ledger }
 import ../rules/omissions { omitted_from }
+import ../rules/paste/reading { read_records }
 import ../rules/program { Kind, Step }
-import ../rules/reading { read_records }
 import ../rules/review { Records, Review }
 import ../sample/sample { sample_records }
 import ./late_lines { LateLines }

@@ -5,7 +5,7 @@ import ../drafts { draft_of }
 import ../entries { in_week, weeks_of }
 import ../helpers { accept, july, logged, paid, whole_parts }
 import ../hours { Hours, figure }
-import ../reading { read_records }
+import ../paste/reading { read_records }
 import ../review { Records, Review }
 
 type Weekday = Int where 1 <= it <= 7

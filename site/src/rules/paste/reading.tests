@@ -1,7 +1,8 @@
-import ./dates { week_ending }
-import ./entries { Source }
-import ./helpers { SampleDay, holiday, july, logged, paid }
-import ./hours { figure }
+import ../dates { week_ending }
+import ../entries { Source }
+import ../helpers { SampleDay, holiday, july, logged, paid }
+import ../hours { figure }
+import ../program { Kind }
 
 fn problems_in(logbook: Str, timesheets: Str = "") -> List<Text> {
   read_records(logbook, timesheets).problems.map(it => "{it.line}: {it.message}")

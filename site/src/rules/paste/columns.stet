@@ -1,6 +1,7 @@
 // Finds which cell of a pasted row holds what.
-import ./entries { Side }
-import ./words { words_of }
+import ../entries { Side }
+import ../words { words_of }
+import ./leave { leave_words }
 
 // `subject` is the kind of work in a logbook, and the job in a timesheet. Rows that have no
 // headings above them are in the order given here.
@@ -22,6 +23,12 @@ pub data BadRow { message: Text }
 
 pub fn two_columns_of_hours() -> BadRow {
   BadRow { message: "There's more than one column of hours. Keep one, with all the hours worked." }
+}
+
+pub fn too_many_cells() -> BadRow {
+  BadRow {
+    message: "This has more cells than there are headings. Take the commas out of its text.",
+  }
 }
 
 const hours_words = ["hours", "hrs", "reg", "regular", "ot", "overtime", "total"]
@@ -118,9 +125,9 @@ fn is_end_date(heading: Str) -> Bool {
 }
 
 // These are too vague to choose a column by, since "St" may be a state.
-const hints_of_hours = [
+const hints_of_hours: List<Str> = leave_words + [
   "hours", "hour", "hrs", "hr", "reg", "regular", "st", "straight", "ot", "overtime", "dt",
-  "double", "doubletime", "holiday", "hol", "vacation", "vac", "sick", "pto", "leave",
+  "double", "doubletime",
 ]
 
 // The other columns that may hold hours. Beside overtime, any of them may.

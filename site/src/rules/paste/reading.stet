@@ -1,12 +1,14 @@
 // Reads the two pasted records. A line that can't be read is reported, and never left out quietly.
 import time { Date }
-import ./columns { BadRow, Columns, cell_at, read_headings, two_columns_of_hours }
-import ./dates { days_after, read_date, week_among }
-import ./entries { Entry, Side }
-import ./hours { Hours, read_hours }
-import ./program { Kind, words_for }
+import ../dates { days_after, read_date, week_among }
+import ../entries { Entry, Side }
+import ../hours { Hours, read_hours }
+import ./columns { BadRow, Columns, cell_at, read_headings }
+import ./figures { hours_of_row }
+import ./kinds { kind_in }
+import ./leave { is_leave }
 import ./quoting { Row, lines_of, rows_of, separators }
-import ./words { words_of }
+import ./totals { is_total_row, refuse_subtotal }
 
 pub data Problem { side: Side, line: Int, message: Text }
 pub data Reading { entries: List<Entry> = [], problems: List<Problem> = [] }
@@ -179,11 +181,7 @@ fn read_row(side: Side, row: Row, layout: Columns) -> Fate {
 
   cells = row.cells()
   first = cells.first_where(cell => not cell.is_blank()) else return :skipped
-  if first.trim().lower_ascii() is "total" | "totals" | "subtotal" | "grand total" {
-    if read_date(cell_at(cells, layout.date)) is none { return :skipped }
-    fail doubtful_total(first)
-  }
-
+  if is_total_row(first, cells, layout) { return :skipped }
   if read_headings(cells, side) is some(found) { return :headings(found) }
   if read_entry(side, row, layout) is some(entry) { :entry(entry) } else { :skipped }
 }
@@ -197,155 +195,44 @@ fn read_entry(side: Side, row: Row, layout: Columns) -> Entry? {
   claim if succeeds and result is some(entry) { entry.side() == side }
 
   cells = row.cells()
-  written = date_in(cell_at(cells, layout.date))
-  remark = layout.text_at(cells, layout.remark)
-  if layout.more_hours.any(at => looks_like_hours(cell_at(cells, at))) {
-    fail two_columns_of_hours()
+  date = date_in(cell_at(cells, layout.date))
+  hours = try hours_of_row(cells, layout)
+  refuse_subtotal(side, cells, layout)
+  match side {
+    :logbook => logbook_entry(cells, layout, date, hours)
+    :timesheets => timesheet_entry(row, cells, layout, date, hours)
   }
+}
 
-  if layout.remark < layout.hours
-      and layout.pushed_along(cells, layout.hours).any(cell => looks_like_hours(cell)) {
-    fail too_many_cells()
-  }
-
-  if has_stray_figure(cells, layout) {
-    fail BadRow { message: "There are two figures for the hours. Write one, such as 7.5." }
-  }
-
-  hours = try hours_in(cell_at(cells, layout.hours))
-  if total_label(side, cells, layout) is some(label) { fail doubtful_total(label) }
-
-  subject = cell_at(cells, layout.subject)
-  if side == :logbook {
-    return Entry {
-      source: :logged(kind_in(subject)),
-      date: written,
-      week_ending: written,
-      hours,
-      remark,
-    }
-  }
-
-  date = if layout.dates_start_weeks { days_after(written, 6) } else { written }
-  codes = layout.pay_codes.map(at => layout.text_at(cells, at))
-  shown = if codes.is_empty() { remark } else { codes.filter(it => not it.is_empty()).join(", ") }
+fn logbook_entry(cells: [Text], layout: Columns, date: Date, hours: Hours) -> Entry {
   Entry {
-    source: if is_leave(row, layout) { :leave } else { :worked },
+    source: :logged(kind_in(cell_at(cells, layout.subject))),
     date,
     week_ending: date,
     hours,
-    job: if subject.is_empty() { "No job" } else { subject },
-    remark: shown,
+    remark: layout.text_at(cells, layout.remark),
   }
 }
 
-// A subtotal may keep its date, and say what it is in place of the job or the pay code.
-fn total_label(side: Side, cells: [Text], layout: Columns) -> Text? {
-  subject = cell_at(cells, layout.subject)
-  if subject.is_empty() { return copy cells.first_where(cell => names_total(cell)) }
-  if names_total(subject) { return subject }
-
-  // A logbook's fourth column is only a note.
-  if side == :logbook and layout.hours_heading is none { return none }
-  copy layout.pay_codes.map(at => cell_at(cells, at)).first_where(code => names_total(code))
-}
-
-// As in "Weekly total", "Total hours" or "Total for Mercy". A job can be at Total Wine.
-fn names_total(cell: Str) -> Bool {
-  words = words_of(cell)
-  at = words.find_where(word => word is "total" | "totals" | "subtotal") else return false
-  (words.get(at + 1) else "") is "" | "for" | "hours" | "hrs" | "week" | "this"
-}
-
-fn doubtful_total(label: Str) -> BadRow {
-  BadRow { message: "This could be a total or an entry. Take it out, or reword “{label.trim()}”." }
-}
-
-// A number after the hours, under no heading, may be overtime or the end of "7,5".
-fn has_stray_figure(cells: [Text], layout: Columns) -> Bool {
-  next = layout.hours + 1
-  is_unnamed = next >= layout.count or (next == layout.remark and not layout.has_remark_heading)
-  filled =
-    cells[min(next, cells.size)..].first_where(it => not it.is_blank() and read_hours(it) != 0)
-  is_unnamed and filled is some(cell) and read_hours(cell) is some(1..=99_00)
-}
-
-// That includes 7:20, which can't be read exactly.
-fn looks_like_hours(cell: Str) -> Bool { read_hours(cell.replace(":", ".")) is some(1..=168_00) }
-
-fn too_many_cells() -> BadRow {
-  BadRow {
-    message: "This has more cells than there are headings. Take the commas out of its text.",
+// Its remark is its pay codes, or its note if the timesheets have no column for those.
+fn timesheet_entry(row: Row, cells: [Text], layout: Columns, written: Date, hours: Hours) -> Entry {
+  date = if layout.dates_start_weeks { days_after(written, 6) } else { written }
+  job = cell_at(cells, layout.subject)
+  codes = layout.pay_codes.map(at => layout.text_at(cells, at))
+  Entry {
+    source: if is_leave(row, cells, layout) { :leave } else { :worked },
+    date,
+    week_ending: date,
+    hours,
+    job: if job.is_empty() { "No job" } else { job },
+    remark: if codes.is_empty() {
+      layout.text_at(cells, layout.remark)
+    } else {
+      codes.filter(it => not it.is_empty()).join(", ")
+    },
   }
 }
 
 fn date_in(cell: Str) -> Date {
   read_date(cell) else fail BadRow { message: "“{cell}” isn't a date such as 7/6/2026." }
-}
-
-fn hours_in(cell: Str) -> Hours? {
-  if cell.is_empty() { fail BadRow { message: "The hours are missing." } }
-  hundredths = read_hours(cell)
-    else fail BadRow { message: "“{cell}” isn't a number of hours such as 7.5 or 7.33." }
-  if hundredths == 0 { return none }
-  Hours.of(hundredths) else fail BadRow { message: "The hours have to be from 0 to 168." }
-}
-
-fn kind_in(cell: Str) -> Kind {
-  words = words_of(cell)
-  kinds = Kind.all.filter(kind => words_for(kind).words().list().any(word => words.has(word)))
-
-  match kinds {
-    [kind] => kind
-    [one, another, ..] => fail BadRow {
-      message: "“{cell}” could be {one.label} or {another.label}. Name one.",
-    }
-    else => fail BadRow { message: "“{cell}” isn't one of the program's kinds of work." }
-  }
-}
-
-const leave_words = [
-  "holiday", "hol", "vacation", "vac", "sick", "pto", "leave", "bereavement", "jury", "personal",
-]
-
-const work_words = ["reg", "regular", "ot", "overtime", "worked"]
-
-fn is_leave(row: Row, layout: Columns) -> Bool {
-  cells = row.cells()
-  if names_leave(cell_at(cells, layout.subject)) { return true }
-  if layout.hours_heading is some(heading) and names_leave(heading) { return true }
-  for at in layout.pay_codes {
-    if means_leave(layout.text_at(cells, at)) { return true }
-
-    // After a comma, "worked" may be the rest of the pay code. After a tab, it's another column.
-    if not row.is_cut_at_commas() and means_leave(cell_at(cells, at)) { return true }
-
-    // The date and the hours were in their places, so only text after both can have moved it.
-    if at > max(layout.date, layout.hours) + 1
-        and layout.pushed_along(cells, at).any(cell => means_leave(cell)) {
-      fail too_many_cells()
-    }
-  }
-
-  // Unless it's plain which column has the pay code, it may be in any.
-  if layout.has_pay_code_heading
-      or layout.pay_codes.any(at => means_work(layout.text_at(cells, at))) {
-    return false
-  }
-
-  any at in 0..max(layout.count, layout.remark + 1) { names_leave(layout.text_at(cells, at)) }
-}
-
-fn means_work(pay_code: Str) -> Bool { words_of(pay_code).any(word => work_words.has(word)) }
-
-fn means_leave(pay_code: Str) -> Bool {
-  words_of(pay_code).any(word => leave_words.has(word)) and not means_work(pay_code)
-}
-
-// All of a job's name or a note has to be about leave, since a job can be at the Holiday Inn.
-fn names_leave(cell: Str) -> Bool {
-  words = words_of(cell)
-    .filter(word => word is not "paid" | "pay" | "day" | "days" | "time" | "hours" | "hrs")
-  not words.is_empty()
-    and words.all(word => word is "holiday" | "hol" | "vacation" | "vac" | "sick" | "pto" | "leave")
 }
