@@ -3,8 +3,9 @@ import time { Date }
 import ../dates { days_after, read_date, week_among }
 import ../entries { Entry, Side }
 import ../hours { Hours, read_hours }
-import ./columns { BadRow, Columns, cell_at, read_headings }
+import ./columns { BadRow, Columns, cell_at }
 import ./figures { hours_of_row }
+import ./headings { read_headings }
 import ./kinds { kind_in }
 import ./leave { is_leave }
 import ./quoting { Row, lines_of, rows_of, separators }
