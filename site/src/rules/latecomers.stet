@@ -2,7 +2,8 @@
 import ./decision { Decision }
 import ./entries { Entry, Side, is_one_week, on_side }
 import ./grants { Grant }
-import ./paste/reading { numbered_entries }
+import ./paste/lines { Line }
+import ./paste/reading { numbered_lines }
 
 // `late` has the numbers of the closed lines that no grant had, which nothing can now credit.
 // `gone` has the lines that a raise credited on this record's word alone, if the paste lacks them,
@@ -13,15 +14,15 @@ pub data Changes { late: List<Int> = [], gone: List<Entry> = [] }
 // Each line that a grant had accounts for just one line of the paste.
 pub fn changes_to_closed(side: Side, text: Str, grants: [Grant]) -> Changes {
   through = (grants.last() else return Changes {}).terms.closed
-  closed = numbered_entries(side, text).filter(((_, entry)) => entry.is_closed(through))
+  closed = numbered_lines(side, text).filter(((_, line)) => line.date <= through)
   var late = copy closed
   var had = grants.flat_map(grant => {
     grant.before.ledger.entries.filter(it => it.is_closed(grant.terms.closed))
   })
 
   // Of two lines that differ only in their notes, it's the one with the new note that's late.
-  cancel_out(edit late, edit had, it => Entry { ..it, week_ending: it.date })
-  cancel_out(edit late, edit had, it => Entry { ..it, week_ending: it.date, remark: "" })
+  cancel_out(edit late, edit had, it => it)
+  cancel_out(edit late, edit had, it => Line { ..it, remark: "" })
 
   decisions = grants.flat_map(it => it.decisions())
   on_its_word = decisions
@@ -50,8 +51,8 @@ fn bears_out(decision: Decision, lines: [Entry], side: Side) -> Bool {
     and hours > 2 * decision.on_word_of(side)
 }
 
-fn cancel_out(edit lines: List<(Int, Entry)>, edit had: List<Entry>, gist_of: fn(Entry) -> Entry) {
-  var gists = had.map(gist_of), left = List<(Int, Entry)>()
+fn cancel_out(edit lines: List<(Int, Line)>, edit had: List<Entry>, gist_of: fn(Line) -> Line) {
+  var gists = had.map(it => gist_of(Line.of(it))), left = List<(Int, Line)>()
   for (line, entry) in lines {
     if gists.find(gist_of(entry)) is some(at) {
       _ = (gists.remove(at), had.remove(at))

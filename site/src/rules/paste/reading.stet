@@ -8,6 +8,7 @@ import ./figures { hours_of_row }
 import ./headings { read_headings }
 import ./kinds { kind_in }
 import ./leave { is_leave }
+import ./lines { Line }
 import ./quoting { Row, lines_of, rows_of, separators }
 import ./totals { is_total_row, refuse_subtotal }
 
@@ -15,42 +16,40 @@ pub data Problem { side: Side, line: Int, message: Text }
 pub data Reading { entries: List<Entry> = [], problems: List<Problem> = [] }
 
 // What becomes of one row.
-type Fate = entry(Entry) | refused(Problem) | headings(Columns) | skipped
+type Fate = line(Line) | refused(Problem) | headings(Columns) | skipped
 
-// The entries come out in order of date.
+// Each line is put in its week, and the entries come out in order of date.
 pub fn read_records(logbook: Str, timesheets: Str) -> Reading {
   spec rows = read_record(:logbook, logbook) + read_record(:timesheets, timesheets)
 
-  // Every row's entry or refusal comes out just once, and nothing else does.
-  claim is_permutation(
-    result.entries.map(it => Entry { ..it, week_ending: it.date }),
-    rows.filter_map(it => it.as_entry()).map(it => Entry { ..it, week_ending: it.date }),
-  )
+  // Every row's line or refusal comes out just once, and nothing else does.
+  claim is_permutation(result.entries.map(it => Line.of(it)), rows.filter_map(it => it.as_line()))
   claim result.problems == rows.filter_map(it => it.as_problem())
 
   fates = read_record(:logbook, logbook) + read_record(:timesheets, timesheets)
-  found = fates.filter_map(it => it.as_entry())
+  found = fates.filter_map(it => it.as_line())
   dates = found.filter(it => it.side() == :timesheets).map(it => it.date).sorted()
-  var entries = found.map(it => Entry { ..it, week_ending: week_among(it.date, dates) })
+  var entries = found.map(it => it.in_week(week_among(it.date, dates)))
+  prove entries.map(it => Line.of(it)) == found
   entries.sort_by(entry => entry.date.day_number())
   Reading { entries, problems: fates.filter_map(it => it.as_problem()) }
 }
 
-// One record's entries, each with the number of the line that it begins on.
-pub fn numbered_entries(side: Side, text: Str) -> List<(Int, Entry)> {
+// One record's lines, each with its number in the paste.
+pub fn numbered_lines(side: Side, text: Str) -> List<(Int, Line)> {
   rows = rows_of(lines_of(text))
-  var found = List<(Int, Entry)>()
+  var found = List<(Int, Line)>()
   for at, fate in read_record(side, text) {
-    if fate is :entry(entry) { found.push((rows[at].line, entry)) }
+    if fate is :line(line) { found.push((rows[at].line, line)) }
   }
 
   found
 }
 
-fn Fate.as_entry(self) -> Entry? {
-  claim result == if self is :entry(found) { some(found) } else { none }
+fn Fate.as_line(self) -> Line? {
+  claim result == if self is :line(found) { some(found) } else { none }
 
-  if self is :entry(entry) { entry } else { none }
+  if self is :line(line) { line } else { none }
 }
 
 fn Fate.as_problem(self) -> Problem? {
@@ -70,8 +69,7 @@ spec fn accounts_for(fate: Fate, row: Row, side: Side, layout: Columns) -> Bool 
 
 spec fn does_justice(fate: Fate, cells: [Text], side: Side, layout: Columns) -> Bool {
   match fate {
-    :entry(entry) =>
-      entry.side() == side and read_hours(cell_at(cells, layout.hours)) == entry.hours
+    :line(line) => line.side() == side and read_hours(cell_at(cells, layout.hours)) == line.hours
     :headings(_) => every cell in cells { not cell.bytes.any(byte => byte.is_digit()) }
     :skipped => may_be_skipped(cells, layout)
     :refused(_) => false
@@ -100,7 +98,7 @@ spec fn layout_after(fates: [Fate]) -> Columns {
 fn read_record(side: Side, text: Str) -> List<Fate> {
   spec pasted = rows_of(lines_of(text))
 
-  // Each row becomes an entry with the hours that it gives, is refused by one of its own lines'
+  // Each row becomes a line with the hours that it gives, is refused by one of its own lines'
   // numbers, or is one of those that README.md says are skipped.
   claim result.size == pasted.size and every at, row in pasted {
     accounts_for(result[at], row, side, layout_after(result[..at]))
@@ -166,7 +164,7 @@ fn quotation_over_entry(row: Row, lines: [Text], layout: Columns) -> Int? {
   none
 }
 
-// This asks less than `read_entry` does, so that an entry with a slip in it, such as an unknown
+// This asks less than `read_line` does, so that an entry with a slip in it, such as an unknown
 // kind of work or 7:20 for its hours, doesn't pass for part of a note.
 fn has_date_and_hours(line: Str, layout: Columns) -> Bool {
   unquoted = line.replace(`"`, "")
@@ -184,46 +182,43 @@ fn read_row(side: Side, row: Row, layout: Columns) -> Fate {
   first = cells.first_where(cell => not cell.is_blank()) else return :skipped
   if is_total_row(first, cells, layout) { return :skipped }
   if read_headings(cells, side) is some(found) { return :headings(found) }
-  if read_entry(side, row, layout) is some(entry) { :entry(entry) } else { :skipped }
+  if read_line(side, row, layout) is some(line) { :line(line) } else { :skipped }
 }
 
 // Returns none for a line of no hours, such as a day off.
-fn read_entry(side: Side, row: Row, layout: Columns) -> Entry? {
+fn read_line(side: Side, row: Row, layout: Columns) -> Line? {
   claim if succeeds {
     read_hours(cell_at(row.cells(), layout.hours)) == (result?.hours else 0)
   }
 
-  claim if succeeds and result is some(entry) { entry.side() == side }
+  claim if succeeds and result is some(line) { line.side() == side }
 
   cells = row.cells()
   date = date_in(cell_at(cells, layout.date))
   hours = try hours_of_row(cells, layout)
   refuse_subtotal(side, cells, layout)
   match side {
-    :logbook => logbook_entry(cells, layout, date, hours)
-    :timesheets => timesheet_entry(row, cells, layout, date, hours)
+    :logbook => logbook_line(cells, layout, date, hours)
+    :timesheets => timesheet_line(row, cells, layout, date, hours)
   }
 }
 
-fn logbook_entry(cells: [Text], layout: Columns, date: Date, hours: Hours) -> Entry {
-  Entry {
+fn logbook_line(cells: [Text], layout: Columns, date: Date, hours: Hours) -> Line {
+  Line {
     source: :logged(kind_in(cell_at(cells, layout.subject))),
     date,
-    week_ending: date,
     hours,
     remark: layout.text_at(cells, layout.remark),
   }
 }
 
 // Its remark is its pay codes, or its note if the timesheets have no column for those.
-fn timesheet_entry(row: Row, cells: [Text], layout: Columns, written: Date, hours: Hours) -> Entry {
-  date = if layout.dates_start_weeks { days_after(written, 6) } else { written }
+fn timesheet_line(row: Row, cells: [Text], layout: Columns, written: Date, hours: Hours) -> Line {
   job = cell_at(cells, layout.subject)
   codes = layout.pay_codes.map(at => layout.text_at(cells, at))
-  Entry {
+  Line {
     source: if is_leave(row, cells, layout) { :leave } else { :worked },
-    date,
-    week_ending: date,
+    date: if layout.dates_start_weeks { days_after(written, 6) } else { written },
     hours,
     job: if job.is_empty() { "No job" } else { job },
     remark: if codes.is_empty() {
