@@ -1,7 +1,7 @@
 // The page's suggestions for the routine disputes, to be taken all at once.
 import ./advice { suggestion }
 import ./decision { Decision }
-import ./disputes { Dispute, is_doubled }
+import ./disputes { Dispute }
 import ./double_credit/linking { takes_one_word }
 import ./double_credit/refusals { repeats_closed_hours }
 import ./double_credit/warnings { warnings_for }
@@ -10,6 +10,7 @@ import ./entries { Part, weeks_of }
 import ./files { ApprenticeFile }
 import ./ledger { Ledger }
 import ./reasons { Reason }
+import ./repeats { is_spare_repeat }
 import ./review { Review }
 import ./standing { Ranked }
 
@@ -67,7 +68,7 @@ pub fn Batch.of(file: ApprenticeFile, disputes: [Ranked]) -> Batch {
     verdict = suggestion(dispute) else continue
 
     // An earlier suggestion may have rejected its other copy, as a class.
-    if dispute.reason == :duplicate and not is_doubled(dispute.parts[0], after) { continue }
+    if dispute.reason == :duplicate and not is_spare_repeat(dispute.parts[0], after) { continue }
 
     // What the dispute's own dialog would refuse is left open.
     draft = draft_of(after, closed, dispute.parts, verdict.ruling, verdict.adjusted, verdict.note)

@@ -1,7 +1,8 @@
 // What it means to settle some entries: how many hours are confirmed, rejected and credited.
 import json { Json }
-import ./entries { Part, Side, Source, are_alike, figure_of, hours_from, hours_on }
+import ./entries { Part, Side, Source, figure_of, hours_from, hours_on }
 import ./program { Goal, Kind }
+import ./sameness { are_alike }
 
 // The page pairs what agrees. The other rulings are the coordinator's.
 pub type Ruling = paired | joined | accepted(Side) | rejected

@@ -1,11 +1,10 @@
 // Gathers the open parts into disputes, each of which can be settled by one decision.
 import time { Date }
 import ./counting { counting_in_groups }
-import ./decision { Decision }
-import ./entries { Part, are_copies, excess_of, in_week, is_one_week, on_side, weeks_of }
+import ./entries { Part, excess_of, in_week, is_one_week, on_side, weeks_of }
 import ./ledger { Ledger }
-import ./pairing { is_repeat }
 import ./reasons { Reason, guess_reason }
+import ./repeats { is_spare, is_spare_repeat }
 
 part proofs/disputes
 
@@ -13,19 +12,6 @@ pub type Dispute { pub readonly parts: List<Part>, pub readonly reason: Reason }
   claim not @parts.is_empty()
   // Only a slipped date covers two weeks.
   claim is_one_week(@parts) or excess_of(@parts) == 0
-
-// Rejecting this part leaves another copy of its line. That one has been credited, or else it's
-// unresolved and comes first, so it's either kept or spare in its turn.
-spec fn is_spare(part: Part, ledger: Ledger) -> Bool {
-  (any other in ledger.open {
-    other.index < part.index and are_copies(other.entry, part.entry)
-  })
-    or any decision in ledger.decisions {
-      decision.confirmed(part.side()) > 0 and any other in decision.parts {
-        other.index != part.index and are_copies(other.entry, part.entry)
-      }
-    }
-}
 
 spec fn spares_a_copy(dispute: Dispute, ledger: Ledger) -> Bool {
   dispute.reason != :duplicate or every part in dispute.parts { is_spare(part, ledger) }
@@ -106,12 +92,12 @@ fn disputes_in_week(parts: [Part], ledger: Ledger) -> List<Dispute> {
   claim every part: Part { times_in(result, part) == parts.count_of(part) }
   claim every dispute in result { spares_a_copy(dispute, ledger) }
 
-  rest = parts.filter(part => not is_doubled(part, ledger))
+  rest = parts.filter(part => not is_spare_repeat(part, ledger))
   if excess_of(rest).abs() > excess_of(parts).abs() {
     return [Dispute { parts, reason: guess_reason(parts, ledger.entries) }]
   }
 
-  repeats = parts.filter(part => is_doubled(part, ledger))
+  repeats = parts.filter(part => is_spare_repeat(part, ledger))
   var found = repeats.map(part => Dispute { parts: [part], reason: :duplicate })
   prove every part: Part { times_in(found, part) == repeats.count_of(part) }
   prove every part: Part {
@@ -123,23 +109,4 @@ fn disputes_in_week(parts: [Part], ledger: Ledger) -> List<Dispute> {
   }
 
   found
-}
-
-// Whether this is a repeat that can be rejected without losing its line's last copy.
-pub fn is_doubled(part: Part, ledger: Ledger) -> Bool {
-  claim if result { is_spare(part, ledger) }
-
-  if not is_repeat(ledger.entries, part) { return false }
-
-  ledger.open.any(it => it.index < part.index and it.entry.is_copy_of(part.entry))
-    or ledger.decisions.any(decision => {
-      decision.parts.any(it => it.index != part.index and it.entry.is_copy_of(part.entry))
-        and credits_any_of(decision, part)
-    })
-}
-
-// A decision that takes the lower figure may take all of one kind of work off.
-fn credits_any_of(decision: Decision, line: Part) -> Bool {
-  decision.confirmed(line.side()) > 0
-    and (line.entry.kind() is not some(kind) or decision.credit(:kind(kind)) > 0)
 }

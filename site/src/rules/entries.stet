@@ -36,14 +36,6 @@ pub fn Entry.is_closed(self, through: Date?) -> Bool {
   through is some(date) and @date.day_number() <= date.day_number()
 }
 
-// Once a line is known to be work or leave, no decision rests on the text of its pay code.
-pub fn Entry.without_pay_code(self) -> Entry {
-  claim Entry { ..result, remark: @remark } == self
-  claim result.remark == if @source is :logged(_) { @remark } else { "" }
-
-  if @side() == :timesheets { Entry { ..self, remark: "" } } else { self }
-}
-
 // Some or all of an entry's hours. `index` is the entry's place in its ledger, and `start` is how
 // many of its hours come before these, which tells two equal halves apart.
 pub data Part { index: Size, entry: Entry, start: Int, hours: Hours }
@@ -57,33 +49,6 @@ pub fn Part.side(self) -> Side { @entry.side() }
 pub fn Part.is_split(self) -> Bool { @hours != @entry.hours }
 
 pub fn Part.is_weekend_day(self) -> Bool { @side() == :logbook and @entry.date.weekday() >= 6 }
-
-// The same hours of lines that read the same, wherever they stand in their pastes.
-pub spec fn is_alike(one: Part, other: Part) -> Bool {
-  one.entry.without_pay_code() == other.entry.without_pay_code()
-    and one.start == other.start
-    and one.hours == other.hours
-}
-
-pub spec fn are_alike(ones: [Part], others: [Part]) -> Bool {
-  ones.size == others.size and every i, one in ones { is_alike(one, others[i]) }
-}
-
-// A day that's written up twice is seldom worded the same way, so remarks aren't compared.
-pub fn Entry.is_copy_of(self, other: Entry) -> Bool {
-  claim result == are_copies(self, other)
-
-  @date == other.date and @source == other.source and @hours == other.hours and @job == other.job
-}
-
-// The same line in other words. A line's week follows from its date.
-pub spec fn are_copies(one: Entry, other: Entry) -> Bool {
-  Entry { ..one, remark: other.remark, week_ending: other.week_ending } == other
-}
-
-pub spec fn is_second_copy(all: [Entry], part: Part) -> Bool {
-  any index, earlier in all { index < part.index and are_copies(earlier, part.entry) }
-}
 
 pub fn hours_on(parts: [Part], side: Side) -> Int {
   claim result >= 0
@@ -124,6 +89,8 @@ pub fn weeks_of(parts: [Part]) -> List<Date> {
 pub fn is_one_week(parts: [Part]) -> Bool {
   parts.all(part => part.entry.week_ending == parts[0].entry.week_ending)
 }
+
+pub fn lines_in(all: [Entry], week: Date) -> List<Entry> { all.filter(it => it.week_ending == week) }
 
 pub fn in_week(parts: [Part], week_ending: Date) -> List<Part> {
   parts.filter(part => part.entry.week_ending == week_ending)

@@ -4,6 +4,7 @@ import ./entries { Entry, Side, is_one_week, on_side }
 import ./grants { Grant }
 import ./paste/lines { Line }
 import ./paste/reading { numbered_lines }
+import ./sameness { without_remark }
 
 // `late` has the numbers of the closed lines that no grant had, which nothing can now credit.
 // `gone` has the lines that a raise credited on this record's word alone, if the paste lacks them,
@@ -22,7 +23,7 @@ pub fn changes_to_closed(side: Side, text: Str, grants: [Grant]) -> Changes {
 
   // Of two lines that differ only in their notes, it's the one with the new note that's late.
   cancel_out(edit late, edit had, it => it)
-  cancel_out(edit late, edit had, it => Line { ..it, remark: "" })
+  cancel_out(edit late, edit had, without_remark)
 
   decisions = grants.flat_map(it => it.decisions())
   on_its_word = decisions

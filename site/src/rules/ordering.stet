@@ -1,7 +1,8 @@
 // A spreadsheet is often sorted afresh, and that isn't a change to its lines.
 import time { Date }
-import ./entries { Entry }
+import ./entries { Entry, lines_in }
 import ./revising { is_unchanged }
+import ./sameness { reads_the_same, without_pay_code }
 
 part proofs/ordering
 
@@ -10,7 +11,7 @@ pub spec fn has_same_lines(week: Date, before: [Entry], after: [Entry]) -> Bool 
 }
 
 spec fn are_same_lines(ones: [Entry], others: [Entry]) -> Bool {
-  is_permutation(ones.map(it => it.without_pay_code()), others.map(it => it.without_pay_code()))
+  is_permutation(ones.map(it => without_pay_code(it)), others.map(it => without_pay_code(it)))
 }
 
 // The new paste, week by week. A week that has the same lines as before has them in the same order,
@@ -52,13 +53,11 @@ pub fn in_earlier_order(before: [Entry], after: [Entry]) -> List<Entry> {
   all
 }
 
-fn lines_in(all: [Entry], week: Date) -> List<Entry> { all.filter(it => it.week_ending == week) }
-
 // Returns none unless these are the earlier lines, pay codes aside.
 fn in_order_of(earlier: [Entry], lines: [Entry]) -> List<Entry>? {
   claim match result {
     some(found) => is_permutation(found, lines)
-      and found.map(it => it.without_pay_code()) == earlier.map(it => it.without_pay_code())
+      and found.map(it => without_pay_code(it)) == earlier.map(it => without_pay_code(it))
     none => not are_same_lines(earlier, lines)
   }
 
@@ -66,12 +65,12 @@ fn in_order_of(earlier: [Entry], lines: [Entry]) -> List<Entry>? {
   for done, line in earlier {
     // Each line is either found or left, and those that are found read as the earlier ones did.
     invariant every it: Entry { found.count_of(it) + left.count_of(it) == lines.count_of(it) }
-    invariant found.map(it => it.without_pay_code())
-      == earlier[..done].map(it => it.without_pay_code())
+    invariant found.map(it => without_pay_code(it))
+      == earlier[..done].map(it => without_pay_code(it))
 
     // Regular hours and as many of overtime each keep their own place.
     at = left.find(line)
-      else left.find_where(it => it.without_pay_code() == line.without_pay_code()) else {
+      else left.find_where(it => reads_the_same(it, line)) else {
         proof counting_alike(earlier, lines, found, left, done)
         return none
       }

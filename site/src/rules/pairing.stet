@@ -3,8 +3,9 @@ import time { Date }
 import ./decision { Decision, Verdict }
 import ./double_credit/linking { takes_one_word }
 import ./double_credit/warnings { may_have_paid_for }
-import ./entries { Entry, Part, in_week, is_second_copy, on_side, weeks_of }
+import ./entries { Entry, Part, in_week, on_side, weeks_of }
 import ./ledger { Ledger }
+import ./repeats { is_repeat, is_second_copy }
 import ./words { words_of }
 
 pub fn pair_what_agrees(edit ledger: Ledger, except_weeks: List<Date> = []) {
@@ -81,12 +82,6 @@ fn pairable(ledger: Ledger, week: Date) -> List<Part> {
       and not (part.side() == :logbook
         and ledger.decisions.any(it => may_have_paid_for(it, part.entry)))
   })
-}
-
-pub fn is_repeat(all: [Entry], part: Part) -> Bool {
-  claim result == is_second_copy(all, part)
-
-  all[..part.index].any(it => it.is_copy_of(part.entry))
 }
 
 // Each job's timesheet lines, with the days whose remarks name that job and no other.

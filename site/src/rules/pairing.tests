@@ -1,4 +1,4 @@
-import ./helpers { Jotting, holiday, july, logged, paid, whole_parts }
+import ./helpers { Jotting, holiday, july, logged, paid }
 import ./hours { Hours }
 
 // The places of the entries that are still open after pairing.
@@ -38,22 +38,6 @@ test "leave and repeated lines are never paired" {
   expect left_open([day, paid(12, 8_00), holiday(12)]) == [2]
   expect left_open([day, day, paid(12, 8_00), paid(12, 8_00)]) == [1, 3]
   expect left_open([day, day, paid(12, 16_00)]) == [0, 1, 2]
-}
-
-test "a line repeats another whatever its remark, but not if anything else differs" {
-  (day, week) = (logged(6, :conduit, 8_00), paid(12, 8_00))
-  (later, expected) = each(
-    (logged(6, :conduit, 8_00, remark: "level 2"), true),
-    (paid(12, 8_00, remark: "OT"), true),
-    (logged(7, :conduit, 8_00), false),
-    (logged(6, :wiring, 8_00), false),
-    (logged(6, :conduit, 8_01), false),
-    (paid(12, 8_00, job: "Depot"), false),
-    (Entry { ..week, source: :leave }, false),
-  )
-
-  all = [day, week, logged(8, :alarm, 1_00), later]
-  expect whole_parts(all).map(part => is_repeat(all, part)) == [false, false, false, expected]
 }
 
 test "pasting lines a second time pairs no more hours, and no fewer" (

@@ -9,6 +9,7 @@ import ./ordering { has_same_lines, in_earlier_order, same_lines_each_week }
 import ./paste/reading { read_records }
 import ./program { Step }
 import ./revising { is_unchanged, revise }
+import ./sameness { all_read_the_same }
 
 // What the coordinator types and pastes.
 pub data Records {
@@ -28,9 +29,7 @@ pub fn Records.text_of(self, side: Side) -> Str {
 pub fn Records.read_as(self, saved: [Entry], closed_through: Date? = none) -> Bool {
   found = read_records(@logbook, @timesheets)
   later = found.entries.filter(it => not it.is_closed(closed_through))
-  found.problems.is_empty()
-    and in_earlier_order(saved, later).map(it => it.without_pay_code())
-      == saved.map(it => it.without_pay_code())
+  found.problems.is_empty() and all_read_the_same(in_earlier_order(saved, later), saved)
 }
 
 // The hours of the lines that a raise has closed. Those are kept out of the ledger, so nothing can

@@ -3,15 +3,16 @@ import time { Date }
 import ./decision { Decision, is_same_decision, same_decision_same_credit }
 import ./double_credit/linking { keeping_to_one_word, takes_one_word }
 import ./double_credit/refusals { clash }
-import ./entries { Entry, Part, are_alike, is_alike }
+import ./entries { Entry, Part, lines_in }
 import ./ledger { Ledger, are_parts_of, hours_of }
 import ./pairing { is_safe_pairing, pair_what_agrees }
+import ./sameness { all_read_the_same, are_alike, is_alike, without_pay_code }
 
 part proofs/revising
 
 pub spec fn is_unchanged(week: Date, before: [Entry], after: [Entry]) -> Bool {
-  before.filter(it => it.week_ending == week).map(it => it.without_pay_code())
-    == after.filter(it => it.week_ending == week).map(it => it.without_pay_code())
+  before.filter(it => it.week_ending == week).map(it => without_pay_code(it))
+    == after.filter(it => it.week_ending == week).map(it => without_pay_code(it))
 }
 
 // A week whose lines are unchanged stays as he left it. Any other is paired afresh, since a late
@@ -93,17 +94,13 @@ fn unchanged_weeks(before: [Entry], after: [Entry]) -> List<Date> {
 
   weeks = Set.of(before.map(it => it.week_ending)).keys()
   prove every entry in before { weeks.has(entry.week_ending) }
-  weeks.filter(week => reads_the_same(week, before, after))
+  weeks.filter(week => week_reads_the_same(week, before, after))
 }
 
-fn reads_the_same(week: Date, before: [Entry], after: [Entry]) -> Bool {
+fn week_reads_the_same(week: Date, before: [Entry], after: [Entry]) -> Bool {
   claim result == is_unchanged(week, before, after)
 
-  substance_of(before, week) == substance_of(after, week)
-}
-
-fn substance_of(all: [Entry], week: Date) -> List<Entry> {
-  all.filter(it => it.week_ending == week).map(it => it.without_pay_code())
+  all_read_the_same(lines_in(before, week), lines_in(after, week))
 }
 
 fn carry_over(earlier: Ledger, all: List<Entry>, weeks: [Date]) -> Ledger {

@@ -1,8 +1,9 @@
 // Puts into words the work that withdrawing a raise would lose.
 import ./decision { Decision, Verdict }
-import ./entries { Entry, Part, Side }
+import ./entries { Side }
 import ./findings { listed }
 import ./review { Records, Review }
+import ./sameness { Piece, piece_of }
 
 // `granted` is her review as the grant left it.
 pub fn later_work(granted: Review, now: Review) -> Text {
@@ -31,11 +32,6 @@ pub fn later_work(granted: Review, now: Review) -> Text {
 
 fn names_in(records: Records) -> Records { Records { ..records, logbook: "", timesheets: "" } }
 
-// A line's place in the ledger moves with each paste, so these leave it out.
-fn piece_of(part: Part) -> (Entry, Int, Int) {
-  (part.entry.without_pay_code(), part.start, part.hours)
-}
-
-fn gist_of(decision: Decision) -> (Verdict, List<(Entry, Int, Int)>) {
+fn gist_of(decision: Decision) -> (Verdict, List<Piece>) {
   (decision.verdict, decision.parts.map(piece_of))
 }

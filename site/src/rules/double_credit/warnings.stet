@@ -2,11 +2,11 @@
 // different hours, so he can still record it. Those that refuse are in refusals.stet.
 import time { Date }
 import ../decision { Decision }
-import ../entries { Entry, Part, Side, figure_of, hours_from, is_second_copy, weeks_of }
+import ../entries { Entry, Part, Side, figure_of, hours_from, weeks_of }
 import ../grants { Grant }
 import ../ledger { Ledger }
-import ../pairing { is_repeat }
 import ../program { Kind, Step }
+import ../repeats { is_repeat, is_second_copy }
 import ./linking { has_word_of, is_harmless, is_in, lies_in, settled_with }
 import ./nearness { end_1_to_13_days_apart }
 

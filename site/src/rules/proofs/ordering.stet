@@ -20,22 +20,22 @@ proof fn counting_alike(
 ) {
   require 0 <= done < earlier.size
   require every it: Entry { found.count_of(it) + left.count_of(it) == lines.count_of(it) }
-  require found.map(it => it.without_pay_code()) == earlier[..done].map(it => it.without_pay_code())
+  require found.map(it => without_pay_code(it)) == earlier[..done].map(it => without_pay_code(it))
   claim if are_same_lines(earlier, lines) {
-    any it in left { it.without_pay_code() == earlier[done].without_pay_code() }
+    any it in left { without_pay_code(it) == without_pay_code(earlier[done]) }
   }
 
-  permutation_map(found + left, lines, it => it.without_pay_code())
+  permutation_map(found + left, lines, it => without_pay_code(it))
   if are_same_lines(earlier, lines) {
-    spec next = earlier[done].without_pay_code()
+    spec next = without_pay_code(earlier[done])
     spec (passed, rest) =
-      (found.map(it => it.without_pay_code()), left.map(it => it.without_pay_code()))
-    prove identical((found + left).map(it => it.without_pay_code()), passed + rest)
+      (found.map(it => without_pay_code(it)), left.map(it => without_pay_code(it)))
+    prove identical((found + left).map(it => without_pay_code(it)), passed + rest)
     prove identical(
-      earlier.map(it => it.without_pay_code()),
-      passed + earlier[done..].map(it => it.without_pay_code()),
+      earlier.map(it => without_pay_code(it)),
+      passed + earlier[done..].map(it => without_pay_code(it)),
     )
-    prove earlier.map(it => it.without_pay_code()).count_of(next) > passed.count_of(next)
+    prove earlier.map(it => without_pay_code(it)).count_of(next) > passed.count_of(next)
   }
 }
 
@@ -47,7 +47,7 @@ pub proof fn same_lines_each_week(before: [Entry], after: [Entry]) {
     permutation_map(
       before.filter(it => it.week_ending == week),
       after.filter(it => it.week_ending == week),
-      it => it.without_pay_code(),
+      it => without_pay_code(it),
     )
   }
 }

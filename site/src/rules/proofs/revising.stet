@@ -74,7 +74,7 @@ proof fn tracing_back(index: Int, before: [Entry], after: [Entry], weeks: [Date]
   claim if weeks.has(after[index].week_ending) {
     0 <= origin < before.size
       and rank_in(before, origin) == rank_in(after, index)
-      and before[origin].without_pay_code() == after[index].without_pay_code()
+      and without_pay_code(before[origin]) == without_pay_code(after[index])
   } else {
     origin == -1
   }
@@ -101,7 +101,7 @@ proof fn tracing_forward(from: Int, to: Int, before: [Entry], after: [Entry], we
   require every week in weeks { is_unchanged(week, before, after) }
   require weeks.has(before[from].week_ending) and before[from].week_ending == after[to].week_ending
   require rank_in(before, from) == rank_in(after, to)
-  claim before[from].without_pay_code() == after[to].without_pay_code()
+  claim without_pay_code(before[from]) == without_pay_code(after[to])
   claim every index in 0..after.size {
     (origin_of(index, before, after, weeks) == from) == (index == to)
   }
