@@ -9,8 +9,8 @@ import ../rules/entries { Side, hours_on, on_side }
 import ../rules/findings { credit_in_words, ruling_in_words }
 import ../rules/hours { figure, short_figure }
 import ../rules/matches { Match, State, in_disputed_weeks, line_up, week_states }
+import ./closed_lines { ClosedLineChanges }
 import ./entry_line { EntryLine }
-import ./late_lines { LateLines }
 import ./picking { PickBar, PickableLine }
 import ./settling { start_settling }
 
@@ -96,9 +96,9 @@ view Account(side: Side) {
       <p class="closed">
         "{figure(desk.review.closed.on(side))} of the rejected hours are closed, through {long_date(date)}."
       </p>
-      <LateLines side={side} text={desk.records.text_of(side)}>
+      <ClosedLineChanges side={side} text={desk.records.text_of(side)}>
         view number(line) { "Line {line}" }
-      </LateLines>
+      </ClosedLineChanges>
     }
   </div>
 }

@@ -15,7 +15,7 @@ import ../rules/paste/reading { read_records }
 import ../rules/program { Kind, Step }
 import ../rules/review { Records, Review }
 import ../sample/sample { sample_records }
-import ./late_lines { LateLines }
+import ./closed_lines { ClosedLineChanges }
 
 const problems_shown = 6
 
@@ -230,11 +230,11 @@ view Tally(side: Side) {
     </ul>
   }
   if not @adds_apprentice {
-    <LateLines side={side} text={@draft.text_of(side)}>
+    <ClosedLineChanges side={side} text={@draft.text_of(side)}>
       view number(line) {
         <button type="button" class="link" on.click={go_to_line(side, line)}>"Line {line}"</button>
       }
-    </LateLines>
+    </ClosedLineChanges>
   }
 }
 

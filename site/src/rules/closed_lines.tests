@@ -41,8 +41,8 @@ test "a day that a raise had on her word is missed just if the paste goes back t
     ("3/7/26, Conduit, 6\n6/15/26, Other, 8", false),
   )
 
-  gone = changes_to_closed(:logbook, logbook, file.grants).gone.map(it => it.date)
-  expect gone == if is_missed { [june(13)][..] } else { [] }
+  missing = changes_to_closed(:logbook, logbook, file.grants).missing.map(it => it.date)
+  expect missing == if is_missed { [june(13)][..] } else { [] }
 }
 
 // Her records start 23 weeks before June 15.
@@ -86,8 +86,9 @@ test "wherever a line on one record's word was dated, it's missed by a whole pas
   var file = ApprenticeFile(review)
   file.grant(july(1))
   start = if is_whole { 0 } else { skipped }
-  gone = changes_to_closed(side, from_week(right, start), file.grants).gone
-  expect gone.map(it => it.date) == if start == 0 or start <= 23 - early { [wrong][..] } else { [] }
+  missing = changes_to_closed(side, from_week(right, start), file.grants).missing
+  expect missing.map(it => it.date)
+    == if start == 0 or start <= 23 - early { [wrong][..] } else { [] }
 }
 
 test "a paste that starts partway says nothing of earlier lines, though a raise had all on her word" {
@@ -100,7 +101,7 @@ test "a paste that starts partway says nothing of earlier lines, though a raise 
   file.grant(july(1))
   (skipped, missed) = each((0, 1), (22, 0), (23, 0))
   logbook = from_week(apprentice_a().logbook, skipped)
-  expect changes_to_closed(:logbook, logbook, file.grants).gone.size == missed
+  expect changes_to_closed(:logbook, logbook, file.grants).missing.size == missed
 }
 
 test "a paste is still whole if its first day's hours were corrected too" {
@@ -110,5 +111,5 @@ test "a paste is still whole if its first day's hours were corrected too" {
   file.grant(july(1))
   (first_day, missed) = each(("1/5/26, Conduit, 7", 1), ("", 0))
   logbook = apprentice_a().logbook.replace("1/5/26, Conduit, 8", first_day)
-  expect changes_to_closed(:logbook, logbook, file.grants).gone.size == missed
+  expect changes_to_closed(:logbook, logbook, file.grants).missing.size == missed
 }

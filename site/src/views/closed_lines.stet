@@ -1,12 +1,12 @@
 import ../desk
+import ../rules/closed_lines { changes_to_closed }
 import ../rules/dates { date_with_year }
 import ../rules/entries { Side }
 import ../rules/findings { listed }
 import ../rules/hours { in_words }
-import ../rules/latecomers { changes_to_closed }
 
 // Points out how one record's closed lines differ from those that her grants had.
-pub view LateLines(side: Side, text: Str, number: view(Int)) {
+pub view ClosedLineChanges(side: Side, text: Str, number: view(Int)) {
   live changes = changes_to_closed(side, text, desk.grants)
 
   if not @changes.late.is_empty() {
@@ -18,8 +18,8 @@ pub view LateLines(side: Side, text: Str, number: view(Int)) {
       }
     </p>
   }
-  if not @changes.gone.is_empty() {
-    days = @changes.gone.map(it => "{in_words(it.hours)} dated {date_with_year(it.date)}")
+  if not @changes.missing.is_empty() {
+    days = @changes.missing.map(it => "{in_words(it.hours)} dated {date_with_year(it.date)}")
     <p class="late" role="alert">
       "This no longer has {listed(days)}, which a raise credited on its word alone. "
       "If those hours were moved to a later date, withdraw that raise first, or they'll count twice."
