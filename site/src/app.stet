@@ -6,14 +6,13 @@ import widgets/tooltips
 import ./cabinet
 import ./desk
 import ./rules/batch { Batch }
-import ./rules/dates { week_name }
 import ./rules/files { ApprenticeFile }
-import ./rules/findings { listed }
 import ./rules/ledger { Ledger }
 import ./rules/review { Records, Review }
 import ./rules/revising { only_weeks }
 import ./sample/sample { sample_records }
 import ./views/apprentices { Apprentices }
+import ./views/banners { Banners }
 import ./views/batching { BatchDialog }
 import ./views/docket { Docket }
 import ./views/granting { Completed }
@@ -59,34 +58,7 @@ view Page() {
   <div class="page">
     <Masthead/>
     <main>
-      if cabinet.is_unavailable {
-        <p class="alert warning" role="alert">
-          "This browser won't open the saved files, so some apprentices may be missing."
-        </p>
-      }
-      if cabinet.unreadable_count > 0 {
-        <p class="alert warning" role="alert">
-          "{cabinet.unreadable_count.with_noun("saved file", "saved files")} can't be read, and can't be listed."
-        </p>
-      }
-      if desk.is_save_unreadable {
-        <p class="alert warning" role="alert">
-          "The review that was saved here can't be read, so this is the sample."
-        </p>
-      }
-      if desk.is_save_misread {
-        <p class="alert warning" role="alert">
-          "Some lines are read differently since this review was saved, so its figures may be wrong. "
-          "Go to Records, and match the records again."
-        </p>
-      }
-      if desk.doubtful_weeks is some(weeks) {
-        names = weeks.map(week => week_name(week, desk.spans_years))
-        <p class="alert warning" role="alert">
-          "The weeks ending {listed(names)} are settled together, and may have "
-          "the same hours credited once from each record. Undo one of their decisions."
-        </p>
-      }
+      <Banners/>
       <tabs.Panel id="screens">
         match @shown {
           :apprentices => <Apprentices on.open={@screen = :reconcile} on.add={@screen = :records}/>

@@ -1,11 +1,10 @@
 // Draws the warnings without which a decision can't be recorded. Only this file can say that
 // they're on the screen, and it does so only by drawing them.
-import ./rules/dates { date_with_year }
 import ./rules/decision { Decision }
 import ./rules/double_credit/warnings as checks { Warning, warnings_for }
-import ./rules/findings { listed }
 import ./rules/grants { Grant }
 import ./rules/ledger { Ledger }
+import ./rules/wording { listed, weeks_ending }
 
 // The decisions whose warnings are drawn now.
 pub var warned_of = List<Decision>()
@@ -44,8 +43,7 @@ fn message_of(warning: Warning) -> Text {
       "A timesheet covers days that are in another week, and both would be credited. {check}"
     :mistyped_year(weeks) =>
       "A year may be mistyped, and these hours already credited from the other record in the "
-        + "{if weeks.size == 1 { "week" } else { "weeks" }} ending {listed(weeks.map(date_with_year))}. "
-        + "Check that they aren't the same hours."
+        + "{weeks_ending(weeks, with_year: true)}. Check that they aren't the same hours."
     :neighboring_week => "The other record's word was already taken for a neighboring week. {check}"
   }
 }

@@ -1,12 +1,12 @@
 // Puts a dispute into words: what seems to have happened, what to ask, and how it might be settled.
-import ./dates { day_name, month_and_day, short_date, week_name }
+import ./dates { day_name, month_and_day, short_date }
 import ./decision { Verdict }
 import ./disputes { Dispute }
-import ./entries { Part, excess_of, hours_from, on_side, weeks_of }
-import ./findings { listed }
+import ./entries { Part, excess_of, hours_from, on_side }
 import ./hours { in_words }
 import ./program { Kind }
 import ./reasons { Reason }
+import ./wording { listed, weeks_ending }
 
 pub table title_of(reason: Reason) -> Text {
   :agreement          => "The totals agree"
@@ -32,7 +32,7 @@ pub fn explanation(dispute: Dispute, with_year: Bool) -> Text {
     :paid_leave => "Leave is paid, but its {in_words(dispute.parts.sum(it => it.hours))} can't count as training."
     :duplicate =>
       "A line for {short_date(first.date)} repeats an earlier one in the {first.side().name}."
-    :slipped_date(day, to_week) => "Both weeks would agree if the {in_words(day.hours)} dated {short_date(day.date)} moved to the week ending {week_name(to_week, with_year)}."
+    :slipped_date(day, to_week) => "Both weeks would agree if the {in_words(day.hours)} dated {short_date(day.date)} moved to the {weeks_ending([to_week], with_year)}."
     :class_time(day) =>
       "The entry for {short_date(day.date)} reads “{day.remark}”, and wasn't paid."
     :weekend(day) => "The logbook has {gap} on {day_name(day.date)}, {month_and_day(day.date)}. Payroll may have missed a call-out."
@@ -94,10 +94,4 @@ pub fn main_kind(parts: [Part]) -> Kind {
 
   parts.filter_map(part => part.entry.kind()).max_by(kind => hours_from(parts, :logged(kind)))
     else :other
-}
-
-// As in "Week ending Jul 12" or "Week ending Jul 12, 2026".
-pub fn weeks_in_words(parts: [Part], with_year: Bool) -> Text {
-  weeks = weeks_of(parts).map(week => week_name(week, with_year))
-  "{if weeks.size == 1 { "Week" } else { "Weeks" }} ending {listed(weeks)}"
 }

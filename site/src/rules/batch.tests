@@ -1,5 +1,5 @@
 import ../sample/sample { sample_review }
-import ./advice { title_of, weeks_in_words }
+import ./advice { title_of }
 import ./carrying { HoursByKind }
 import ./decision { Verdict }
 import ./disputes { find_disputes }
@@ -11,6 +11,7 @@ import ./helpers {
 import ./program { Kind }
 import ./review { Records }
 import ./standing { standing_of }
+import ./wording { weeks_in_words }
 
 fn batch_for(file: ApprenticeFile) -> Batch { Batch.of(file, file.standing().disputes) }
 

@@ -5,6 +5,7 @@ import ./decision { Decision, Ruling }
 import ./hours { in_words, short_figure }
 import ./program { Goal, Kind, Step }
 import ./standing { Outlook, Progress, Standing }
+import ./wording { listed }
 
 pub fn headline(outlook: Outlook, step: Step) -> Text {
   match outlook {
@@ -81,11 +82,3 @@ pub fn credit_in_words(decision: Decision) -> Text {
 }
 
 fn goal_in_words(goal: Goal) -> Text { goal.label().lower_ascii() }
-
-pub fn listed(items: [Text]) -> Text {
-  if items.size <= 2 { return items.join(" and ") }
-  "{items[..items.size - 1].join(", ")}, and {items[items.size - 1]}"
-}
-
-expect listed(["a", "b"]) == "a and b"
-expect listed(["a", "b", "c"]) == "a, b, and c"

@@ -1,9 +1,9 @@
 // Puts into words the work that withdrawing a raise would lose.
 import ./decision { Decision, Verdict }
 import ./entries { Side }
-import ./findings { listed }
 import ./review { Records, Review }
 import ./sameness { Piece, piece_of }
+import ./wording { listed }
 
 // `granted` is her review as the grant left it.
 pub fn later_work(granted: Review, now: Review) -> Text {

@@ -2,9 +2,10 @@
 import widgets/dialog
 import widgets/toasts
 import ../desk
-import ../rules/advice { title_of, weeks_in_words }
+import ../rules/advice { title_of }
 import ../rules/batch { Batch }
 import ../rules/findings { credit_in_words }
+import ../rules/wording { weeks_in_words }
 import ../warnings { Warnings }
 
 // What he's being asked about. It doesn't follow her file, so it's just what a yes would record.

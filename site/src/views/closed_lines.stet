@@ -2,8 +2,8 @@ import ../desk
 import ../rules/closed_lines { changes_to_closed }
 import ../rules/dates { date_with_year }
 import ../rules/entries { Side }
-import ../rules/findings { listed }
 import ../rules/hours { in_words }
+import ../rules/wording { listed }
 
 // Points out how one record's closed lines differ from those that her grants had.
 pub view ClosedLineChanges(side: Side, text: Str, number: view(Int)) {

@@ -1,11 +1,12 @@
 // The open disputes, with those that could decide the raise first.
 import icons { Icon }
 import ../desk
-import ../rules/advice { explanation, question, suggestion, title_of, weeks_in_words }
+import ../rules/advice { explanation, question, suggestion, title_of }
 import ../rules/disputes { Dispute }
 import ../rules/entries { Side, hours_on }
 import ../rules/hours { short_figure }
 import ../rules/standing { Ranked }
+import ../rules/wording { weeks_in_words }
 import ./batching { BatchButton }
 import ./lists
 import ./settling { start_settling }

@@ -3,11 +3,12 @@ import locale
 import widgets/dialog
 import widgets/toasts
 import ../desk
-import ../rules/advice { title_of, weeks_in_words }
+import ../rules/advice { title_of }
 import ../rules/closing { Terms }
 import ../rules/dates { long_date }
 import ../rules/findings { back_pay }
 import ../rules/withdrawing { later_work }
+import ../rules/wording { weeks_in_words }
 
 pub view GrantOffer() {
   terms = desk.terms else return

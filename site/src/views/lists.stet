@@ -1,7 +1,7 @@
 // The logbook and the timesheets, side by side.
 import time { Date }
 import ../desk
-import ../rules/advice { suggestion, title_of, weeks_in_words }
+import ../rules/advice { suggestion, title_of }
 import ../rules/dates { long_date, week_name }
 import ../rules/decision { Decision }
 import ../rules/disputes { Dispute }
@@ -9,6 +9,7 @@ import ../rules/entries { Side, hours_on, on_side }
 import ../rules/findings { credit_in_words, ruling_in_words }
 import ../rules/hours { figure, short_figure }
 import ../rules/matches { Match, State, in_disputed_weeks, line_up, week_states }
+import ../rules/wording { weeks_in_words }
 import ./closed_lines { ClosedLineChanges }
 import ./entry_line { EntryLine }
 import ./picking { PickBar, PickableLine }

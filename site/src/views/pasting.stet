@@ -5,15 +5,15 @@ import widgets/dialog
 import widgets/toasts
 import ../cabinet
 import ../desk
-import ../rules/dates { long_date, week_name }
+import ../rules/dates { long_date }
 import ../rules/entries { Side }
-import ../rules/findings { listed }
 import ../rules/hours { in_words, short_figure }
 import ../rules/ledger { Ledger }
 import ../rules/omissions { omitted_from }
 import ../rules/paste/reading { read_records }
 import ../rules/program { Kind, Step }
 import ../rules/review { Records, Review }
+import ../rules/wording { weeks_ending }
 import ../sample/sample { sample_records }
 import ./closed_lines { ClosedLineChanges }
 
@@ -263,10 +263,8 @@ view LeftOut() {
 
   if omitted.weeks.is_empty() { return }
 
-  names = omitted.weeks.map(week => week_name(week, desk.spans_years))
-
   <p class="alert warning left-out" role="alert">
-    "This leaves out the {if names.size == 1 { "week" } else { "weeks" }} ending {listed(names)}, with "
+    "This leaves out the {weeks_ending(omitted.weeks, desk.spans_years)}, with "
     "{short_figure(omitted.hours)} confirmed {if omitted.hours == 1_00 { "hour" } else { "hours" }}."
   </p>
 }

@@ -3,13 +3,14 @@ import router
 import widgets/dialog
 import widgets/toasts
 import ../desk
-import ../rules/advice { main_kind, weeks_in_words }
+import ../rules/advice { main_kind }
 import ../rules/decision { Decision, Ruling, Verdict }
 import ../rules/drafts { Draft, draft_of, rulings_for }
 import ../rules/entries { Part, Side, figure_of, on_side }
 import ../rules/findings { credit_in_words }
 import ../rules/hours { in_words, short_figure }
 import ../rules/program { Kind }
+import ../rules/wording { weeks_in_words }
 import ../warnings { Warnings }
 import ./batching
 import ./entry_line { EntryLine }
