@@ -82,8 +82,9 @@ thead th { background: var(--card) }
 /* Toasts stay clear of the bar for ticked entries, which is along the bottom. */
 .toasts { --toasts-inset: auto 1rem 5.5rem auto }
 
-/* Notices are drawn over a dialog, and in a small window no corner is clear of it. */
-:root:has(dialog[open]) :is(.toasts, #notices) { display: none }
+/* Stet moves the notices into an open dialog, to draw them over it. In a small window no corner is
+   clear of it, so they're hidden until it closes. */
+dialog[open] :is(.toasts, #notices) { display: none }
 
 @page { margin: 0.8in }
 

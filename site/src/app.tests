@@ -64,6 +64,21 @@ test "no notice covers a dialog's fields or buttons, in a window of any size" {
   expect tab.has_text(role(:alert), "couldn't be saved")
 }
 
+test "the notices are hidden under each of the dialogs that ask a question, until it closes" {
+  set_time_limit(120s)
+  tab = open_tab("/")
+  tab.set_storage_full(true)
+  take_suggestion(tab, "Rounding, Week ending Oct 18")
+  expect tab.bounding_boxes(notices()).size == 2
+  for target in each(["Reconcile", "Take 7 suggestions…"], ["Apprentices", "Remove Marisol Vega"]) {
+    tab.click(target)
+  }
+
+  expect not tab.is_visible(notices())
+  tab.click("Cancel")
+  expect tab.bounding_boxes(notices()).size == 2
+}
+
 // For each time that a text names one of the sample's weeks, whether the year follows. They end on
 // Sundays, when she never worked.
 fn years_given(text: Str) -> Set<Bool> {
