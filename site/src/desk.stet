@@ -118,11 +118,9 @@ fn save_review(take next: Review) -> Bool {
   save(changed)
 }
 
-// His answer was about the file as it was when he was asked.
-pub fn is_unchanged(asked_about: ApprenticeFile) -> Bool {
-  if @file == asked_about { return true }
+// His answer to a question was about her file as it was when he was asked.
+pub fn say_file_has_changed() {
   toasts.show("Her file was changed in another tab, so nothing was done.", kind: :error)
-  false
 }
 
 // Undo stops here, since a grant is taken back only after a question.

@@ -90,7 +90,9 @@ pub fn is_one_week(parts: [Part]) -> Bool {
   parts.all(part => part.entry.week_ending == parts[0].entry.week_ending)
 }
 
-pub fn lines_in(all: [Entry], week: Date) -> List<Entry> { all.filter(it => it.week_ending == week) }
+pub fn lines_in(all: [Entry], week: Date) -> List<Entry> {
+  all.filter(it => it.week_ending == week)
+}
 
 pub fn in_week(parts: [Part], week_ending: Date) -> List<Part> {
   parts.filter(part => part.entry.week_ending == week_ending)

@@ -69,11 +69,10 @@ fn in_order_of(earlier: [Entry], lines: [Entry]) -> List<Entry>? {
       == earlier[..done].map(it => without_pay_code(it))
 
     // Regular hours and as many of overtime each keep their own place.
-    at = left.find(line)
-      else left.find_where(it => reads_the_same(it, line)) else {
-        proof counting_alike(earlier, lines, found, left, done)
-        return none
-      }
+    at = left.find(line) else left.find_where(it => reads_the_same(it, line)) else {
+      proof counting_alike(earlier, lines, found, left, done)
+      return none
+    }
 
     found.push(left.remove(at))
   }

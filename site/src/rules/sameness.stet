@@ -1,11 +1,11 @@
 // When two lines count as the same. The page asks that for three reasons, and each ignores
 // something else. The date, the hours, the job and the kind of work or leave always count.
 //
-// 1. Has a new paste changed a line? `reads_the_same` ignores only a timesheet's pay code. A logbook's
-//    note counts, since it can name a job or a class, and so does the line's week.
+// 1. Has a new paste changed a line? `reads_the_same` ignores only a timesheet's pay code. A
+//    logbook's note counts, since it can name a job or a class, and so does the line's week.
 // 2. Does a line repeat another in its paste? `is_copy`, in repeats.stet, ignores the note too.
-// 3. Did a raise have a closed line? closed_lines.stet compares each as a `Line`, which has no week,
-//    since a later timesheet can move that. What's left over it compares `without_remark`.
+// 3. Did a raise have a closed line? closed_lines.stet compares each as a `Line`, which has no
+//    week, since a later timesheet can move that. What's left over it compares `without_remark`.
 import ./entries { Entry, Part }
 import ./paste/lines { Line }
 

@@ -43,15 +43,6 @@ fn Progress.turns_on(self, stake: Stake) -> Bool {
   @outlook() == :in_doubt and stake.low < stake.high
 }
 
-// If a requirement doesn't turn on a dispute, it makes no difference how that one is settled,
-// whatever hours the rest bring in.
-pub proof fn no_call_is_missed(progress: Progress, stake: Stake, rest: Int) {
-  require progress.confirmed <= progress.least and stake.low <= stake.high
-  require progress.least - stake.low <= rest <= progress.most - stake.high
-  require not progress.turns_on(stake)
-  claim (rest + stake.low >= progress.required) == (rest + stake.high >= progress.required)
-}
-
 pub type Urgency = phone | close | wait
 
 // `decides` has the requirements that turn on whose figure is right.

@@ -62,11 +62,13 @@ pub view BatchDialog() {
 fn record_all() {
   batch = copy @asked else return
   if not batch.is_warned_of(warnings.warned_of) { return }
-  if desk.is_unchanged(batch.before) {
+  if desk.file == batch.before {
     desk.settle_all(batch)
     settled = batch.suggestions.size.with_noun("dispute was", "disputes were")
     left = desk.standing.disputes.size.with_noun("remains", "remain")
     toasts.show("{settled} settled, and {left}.", kind: :success)
+  } else {
+    desk.say_file_has_changed()
   }
 
   @asked = none

@@ -50,7 +50,8 @@ action ask_to_grant(terms: Terms) {
     detail: "{back_pay(terms.earned)}{reason} Nothing more can be credited in the closed weeks.",
     accept: "Grant it",
   )
-  if not is_sure or not desk.is_unchanged(asked_about) { return }
+  if not is_sure { return }
+  if desk.file != asked_about { return desk.say_file_has_changed() }
 
   desk.grant(locale.local_date(Clock.now()) else panic("a browser knows its own time zone"))
   toasts.show("Step {step.number} is granted.", kind: :success)
@@ -75,7 +76,10 @@ action ask_to_withdraw() {
     accept: "Withdraw it",
     is_destructive: true,
   )
-  if is_sure and desk.is_unchanged(asked_about) { desk.withdraw() }
+  if not is_sure { return }
+  if desk.file != asked_about { return desk.say_file_has_changed() }
+
+  desk.withdraw()
 }
 
 pub view Completed() {

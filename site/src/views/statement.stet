@@ -8,7 +8,9 @@ import ../desk
 import ../rules/advice { title_of }
 import ../rules/dates { date_with_year, long_date }
 import ../rules/entries { Part, Side, hours_on }
-import ../rules/findings { back_pay, credit_in_words, grounds, headline, ruling_in_words, what_remains }
+import ../rules/findings {
+  back_pay, credit_in_words, grounds, headline, ruling_in_words, what_remains,
+}
 import ../rules/grants { Grant }
 import ../rules/hours { figure, in_words, short_figure }
 import ../rules/ledger { Ledger }

@@ -98,7 +98,7 @@ pub fn is_harmless(decision: Decision) -> Bool {
 // This week, and all that are settled together with it.
 pub fn settled_with(week: Date, decisions: [Decision]) -> List<Date> {
   claim result.has(week) and are_settled_together(result, decisions)
-  claim is_closed(result, decisions)
+  claim stand_alone(result, decisions)
 
   var weeks: List<Date> = [week]
   while decisions.first_where(it => leads_out_of(weeks, it)) is some(link) {

@@ -71,7 +71,10 @@ fn find_date(cells: [Text], side: Side) -> Size? {
 
   // A timesheet's date is the week's if there is one, and a pay period's only if there's no other.
   if side == :timesheets {
-    prefer(edit rivals, it => has_unpunctuated_word(it, ["week", "wk"]) or has_exact_word(it, ["w/e", "w.e."]))
+    prefer(
+      edit rivals,
+      it => has_unpunctuated_word(it, ["week", "wk"]) or has_exact_word(it, ["w/e", "w.e."]),
+    )
     prefer(edit rivals, it => not has_unpunctuated_word(it, ["period"]))
     if rivals.any(it => is_end_date(it)) { prefer(edit rivals, it => not is_start_date(it)) }
   }
@@ -99,7 +102,9 @@ table subject_decoys(side: Side) -> List<Str> {
 }
 
 fn is_date_decoy(heading: Str, side: Side) -> Bool {
-  if has_substring(heading, ["pay date", "paid", "check", "signed", "approved", "entered", "hire"]) {
+  if has_substring(heading, [
+    "pay date", "paid", "check", "signed", "approved", "entered", "hire",
+  ]) {
     return true
   }
 
@@ -116,8 +121,9 @@ fn is_start_date(heading: Str) -> Bool {
 }
 
 fn is_end_date(heading: Str) -> Bool {
-  has_unpunctuated_word(heading, ["end", "ends", "ended", "ending", "finish", "to", "thru", "through"])
-    or has_exact_word(heading, ["w/e", "w.e."])
+  has_unpunctuated_word(heading, [
+    "end", "ends", "ended", "ending", "finish", "to", "thru", "through",
+  ]) or has_exact_word(heading, ["w/e", "w.e."])
 }
 
 // These are too vague to choose a column by, since "St" may be a state.
@@ -131,7 +137,10 @@ fn find_more_hours(cells: [Text], hours: Size, taken: [Size]) -> List<Size> {
   is_overtime = has_unpunctuated_word(cells[hours], ["ot", "overtime"])
   var found = List<Size>()
   for at, cell in cells {
-    if taken.has(at) or cell.has('$') or has_unpunctuated_word(cell, ["rate", "wage", "per"]) { continue }
+    if taken.has(at) or cell.has('$') or has_unpunctuated_word(cell, ["rate", "wage", "per"]) {
+      continue
+    }
+
     if is_overtime or has_unpunctuated_word(cell, hints_of_hours) { found.push(at) }
   }
 

@@ -14,7 +14,13 @@ pub fn Line.in_week(self, week_ending: Date) -> Entry {
 
 // The line that an entry was made from.
 pub fn Line.of(entry: Entry) -> Line {
-  Line { source: entry.source, date: entry.date, hours: entry.hours, job: entry.job, remark: entry.remark }
+  Line {
+    source: entry.source,
+    date: entry.date,
+    hours: entry.hours,
+    job: entry.job,
+    remark: entry.remark,
+  }
 }
 
 pub fn Line.side(self) -> Side {

@@ -1,6 +1,7 @@
 part of linking
 
-spec fn is_closed(weeks: [Date], decisions: [Decision]) -> Bool {
+// No decision that credits hours ties one of these weeks to any other.
+spec fn stand_alone(weeks: [Date], decisions: [Decision]) -> Bool {
   every it in decisions {
     if it.figure() > 0 and touches(it, weeks) { lies_in(it, weeks) }
   }
@@ -21,18 +22,18 @@ proof fn tying_on(week: Date, weeks: [Date], decisions: [Decision]) {
   claim are_settled_together(weeks + [week], decisions)
 }
 
-// No chain of weeks leads into or out of a closed set of them.
-proof fn staying_inside(weeks: [Date], closed: [Date], decisions: [Decision], count: Int) {
-  require are_settled_together(weeks, decisions) and is_closed(closed, decisions)
+// No chain of weeks leads into or out of a group that stands alone.
+proof fn staying_inside(weeks: [Date], group: [Date], decisions: [Decision], count: Int) {
+  require are_settled_together(weeks, decisions) and stand_alone(group, decisions)
   require 0 <= count <= weeks.size
-  claim every at in 0..count { closed.has(weeks[at]) == closed.has(weeks[0]) }
+  claim every at in 0..count { group.has(weeks[at]) == group.has(weeks[0]) }
 
-  if count > 1 { staying_inside(weeks, closed, decisions, count - 1) }
+  if count > 1 { staying_inside(weeks, group, decisions, count - 1) }
 }
 
-proof fn clearing(decision: Decision, closed: [Date], decisions: [Decision]) {
-  require is_closed(closed, decisions) and lies_in(decision, closed)
-  require not has_both_words(closed, decisions)
+proof fn clearing(decision: Decision, group: [Date], decisions: [Decision]) {
+  require stand_alone(group, decisions) and lies_in(decision, group)
+  require not has_both_words(group, decisions)
   claim is_clear(decision, decisions)
 
   prove every weeks: List<Date> {
@@ -40,7 +41,7 @@ proof fn clearing(decision: Decision, closed: [Date], decisions: [Decision]) {
       not has_both_words(weeks, decisions)
     }
   } by {
-    staying_inside(weeks, closed, decisions, weeks.size)
+    staying_inside(weeks, group, decisions, weeks.size)
   }
 }
 
