@@ -12,6 +12,9 @@ pub fn july(day: Int) -> Date { days_after(Date { year: 2026, month: 6, day: 30 
 
 pub fn june(day: Int) -> Date { july(day - 30) }
 
+// 1 is Monday, and 7 is Sunday.
+pub type Weekday = Int where 1 <= it <= 7
+
 pub fn logged(day: Int, kind: Kind, hours: Hours, remark: Str = "") -> Entry {
   date = july(day)
   Entry { source: :logged(kind), date, week_ending: week_ending(date, 7), hours, remark }

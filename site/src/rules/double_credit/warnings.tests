@@ -3,12 +3,11 @@ import ../dates { days_after, week_ending }
 import ../decision { Ruling, Verdict }
 import ../drafts { draft_of }
 import ../entries { in_week, weeks_of }
-import ../helpers { accept, july, logged, paid, whole_parts }
+import ../helpers { Weekday, accept, july, logged, paid, whole_parts }
 import ../hours { Hours, figure }
 import ../paste/reading { read_records }
 import ../review { Records, Review }
 
-type Weekday = Int where 1 <= it <= 7
 type ChangeDay = Int where 8 <= it <= 20
 
 // She logs 8 hours on each day that she works in July. After `last_day`, her weeks end on another

@@ -1,6 +1,6 @@
 // Reads the two pasted records. A line that can't be read is reported, and never left out quietly.
 import time { Date }
-import ../dates { days_after, read_date, week_among }
+import ../dates { days_after, read_date }
 import ../entries { Entry, Side }
 import ../hours { Hours, read_hours }
 import ./columns { BadRow, Columns, cell_at }
@@ -11,6 +11,7 @@ import ./leave { is_leave }
 import ./lines { Line }
 import ./quoting { Row, lines_of, rows_of, separators }
 import ./totals { is_total_row, refuse_subtotal }
+import ./weeks { week_among }
 
 pub data Problem { side: Side, line: Int, message: Text }
 pub data Reading { entries: List<Entry> = [], problems: List<Problem> = [] }
