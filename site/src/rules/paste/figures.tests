@@ -1,3 +1,5 @@
+import test_tabs { css, open_tab }
+import ../../helpers as page_helpers { ann, open_with, start_review, total_confirmed }
 import ../helpers as examples { logged, paid }
 import ../hours { figure }
 import ./helpers { pasted_from, problems_in }
@@ -85,4 +87,17 @@ test "a long day passes, and figures in other columns are missed, as README.md s
     "Date,Kind,Hours,Notes\n7/6/26,wire,7,5",
     "Week,Job,Hours,Extra\n7/12/26,A,40,6",
   ) == Reading { entries: [logged(6, :wiring, 7_00, remark: "5"), paid(12, 40_00, job: "A")] }
+}
+
+test "a line of up to 168 hours is confirmed with no warning" with test_tabs {
+  hours = each(80, 168)
+  tab = open_with(ann("7/6/26, Wire, {hours}", "7/12/26, Mercy, {hours}"))
+  expect total_confirmed(tab) == "{hours}.00" and not tab.is_visible(css(".alert"))
+}
+
+test "a line of more than 168 hours is refused, in either record" with test_tabs {
+  tab = open_tab("/")
+  start_review(tab, ann("7/6/26, Wire, 168.01", "7/12/26, Mercy, 168.01"))
+  expect tab.texts(css(".problems li"))
+    == List.filled(2, "Line 1: The hours have to be from 0 to 168.")
 }

@@ -1,4 +1,6 @@
-import ../helpers as examples { july, paid }
+import test_tabs { css, open_tab }
+import ../../helpers as page_helpers { ann, disputes, open_with, start_review, total_confirmed }
+import ../helpers as examples { every_weekday, july, paid }
 import ./helpers { pasted_from, problems_in }
 import ./reading { Reading, read_records }
 
@@ -117,4 +119,38 @@ test "a day has its own date and kind of work, whatever columns are beside them"
 
   expect read_records(pasted_from(columns), "").entries.map(it => (it.date, it.source))
     == [(july(6), :logged(:conduit))]
+}
+
+test "a timesheet with two dates is in its own week, whichever of them comes first" with test_tabs {
+  rows: List<Text> = each(
+    [
+      "Pay period ending, Week ending, Job, Hours",
+      "7/19/26, 7/12/26, Mercy, 40",
+      "7/19/26, 7/19/26, Mercy, 40",
+    ][..],
+    [
+      "Start date, End date, Job, Hours",
+      "7/6/26, 7/7/26, Mercy, 16",
+      "7/8/26, 7/10/26, Lincoln, 24",
+      "7/13/26, 7/17/26, Lincoln, 40",
+    ][..],
+  ).map(row => "{row}")
+
+  swapped = rows.map(row => {
+    cells = row.split_text(", ").list()
+    [cells[1], cells[0], cells[2], cells[3]].join(", ")
+  })
+
+  tab = open_with(ann(every_weekday("Conduit", july(6), july(17)), each(rows, swapped).join("\n")))
+  expect total_confirmed(tab) == "80.00" and disputes(tab).is_empty()
+}
+
+test "Hrs heads the hours, but with a period after it the row isn't taken for headings"
+    with test_tabs {
+  (heading, problems): (Str, List<Text>) =
+    each(("Hrs", []), ("Hrs.", ["Line 1: “Date” isn't a date such as 7/6/2026."]))
+  tab = open_tab("/")
+  start_review(tab, ann("Date, Kind, {heading}\n7/6/26, Wire, 8", ""))
+  expect tab.texts(css(".problems li")) == problems
+  expect tab.texts(css(".tally"))[0] == "1 entry, 8 hours"
 }

@@ -1,3 +1,5 @@
+import test_tabs { css }
+import ../../helpers as page_helpers { accounts, ann, disputes, open_with, total_confirmed }
 import ../entries { Source }
 import ../helpers as examples { holiday }
 import ./helpers { pasted_from, sources_under }
@@ -160,4 +162,67 @@ test "leave is taken for work in the cases that README.md gives as limits" {
   expect sources_under("Pay code", each("Holiday - not worked", "HOL, regular rate")) == [:worked]
   expect sources_under("Pay code,Description", "03,Holiday") == [:worked]
   expect sources_under("Pay code", "HOL\n7/12/26,Depot,8,\"") == [:leave, :worked]
+}
+
+// She logs 8 hours a day, up to Friday, September 11.
+fn labor_day_week(first_day: Int = 7) -> Text {
+  List.filled_by(12 - first_day, at => "9/{first_day + at}/26, Conduit, 8\n").join("")
+}
+
+fn with_cost_codes(heading: Str) -> Text {
+  """
+    Week ending, Job, Cost code, Hours, {heading}
+    9/13/26, Mercy, 16-100, 32, REG
+    9/13/26, Mercy, 16-100, 8, HOL
+    """
+}
+
+fn with_second_code(code: Str) -> Text { "9/13/26, Mercy, 32, REG\n9/13/26, Mercy, 8, {code}" }
+
+test "a day of leave isn't paired with a day that she logged" with test_tabs {
+  timesheets = each(
+    with_cost_codes("Pay code"),
+    with_cost_codes("Pay type"),
+    with_second_code("Holiday - Labor Day"),
+    with_second_code("HOL, Labor Day"),
+    with_second_code("Bereavement leave"),
+    with_second_code("Jury duty"),
+    with_second_code("Personal day"),
+  )
+
+  tab = open_with(ann(labor_day_week(), timesheets))
+  expect accounts(tab) == ["40.00 0.00 0.00 40.00", "40.00 0.00 0.00 40.00"]
+  expect tab.texts(css(".sums")) == ["40 ≠ 32", "0 ≠ 8"]
+  expect tab.texts(css(".state span")) == ["No clear reason", "Paid leave"]
+}
+
+test "leave that she didn't log is the only dispute" with test_tabs {
+  tab = open_with(ann(labor_day_week(first_day: 8), with_cost_codes(each("Pay code", "Pay type"))))
+  expect accounts(tab) == ["32.00 32.00 0.00 0.00", "40.00 32.00 0.00 8.00"]
+  expect tab.texts(css(".state span")) == ["Paired", "Paid leave"]
+  expect tab.texts(css(".timesheets .what")) == ["Mercy REG", "Mercy HOL"]
+}
+
+test "work on a holiday is credited, and so is work at the Holiday Inn" with test_tabs {
+  timesheets = each(
+    with_second_code("Holiday worked"),
+    with_second_code("Holiday OT"),
+    "9/13/26, Holiday Inn, 40, REG",
+  )
+
+  tab = open_with(ann(labor_day_week(), timesheets))
+  expect accounts(tab) == ["40.00 40.00 0.00 0.00", "40.00 40.00 0.00 0.00"]
+}
+
+test "Jury duty and Personal mean leave as pay codes but not as jobs, and Sick day does as a job"
+    with test_tabs {
+  (line, total, reasons): (Str, Text, List<Text>) = each(
+    ("Jury duty, 8", "8.00", []),
+    ("Personal, 8", "8.00", []),
+    ("Mercy, 8, Jury duty", "0.00", ["Missing timesheet", "Paid leave"]),
+    ("Sick day, 8, REG", "0.00", ["Missing timesheet", "Paid leave"]),
+  )
+
+  tab = open_with(ann("7/6/26, Wire, 8", "7/12/26, {line}"))
+  expect total_confirmed(tab) == total and disputes(tab) == reasons
 }

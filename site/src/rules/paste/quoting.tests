@@ -1,4 +1,6 @@
 // The ways in which a quotation mark gets into a note.
+import test_tabs { css, open_tab, role }
+import ../../helpers as page_helpers { accounts, ann, start_review }
 import ../entries { Side }
 import ../helpers as examples { SampleDay, july, logged }
 import ../hours { Hours, figure }
@@ -90,4 +92,33 @@ test "a ditto mark and an inch mark in the next column don't shift the pay code"
 test "a title or a line of spaces above a spreadsheet's rows doesn't get them refused" {
   expect problems_in("  \n7/6/26\twire\t8") == []
   expect problems_in("Logbook\n7/6/26\twire\t8") == ["1: “Logbook” isn't a date such as 7/6/2026."]
+}
+
+test "a ditto mark for a note loses no day" with test_tabs {
+  days = """
+    7/6/26, Conduit, 8, Mercy second floor
+    7/7/26, Conduit, 8, "
+    7/8/26, Conduit, 8, "
+    7/9/26, Conduit, 8, "
+    7/10/26, Conduit, 8
+    """
+  logbook = "{days}{each(`, "`, "")}".replace(", ", each(", ", "\t"))
+  tab = open_tab("/")
+  start_review(tab, ann(logbook, "7/12/26, Mercy, 40, REG"))
+  expect tab.texts(css(".tally"))[0] == "5 entries, 40 hours"
+  tab.click("Match the records")
+  expect accounts(tab) == ["40.00 40.00 0.00 0.00", "40.00 40.00 0.00 0.00"]
+}
+
+test "a quoted note may run over several lines, but not over an entry" with test_tabs {
+  tab = open_tab("/")
+  start_review(
+    tab,
+    ann("7/6/26, Conduit, 8, \"Second floor,\neast wing\"\n7/7/26, Conduit, 8, 3/4\" EMT", ""),
+  )
+  expect tab.texts(css(".tally"))[0] == "2 entries, 16 hours"
+  expect tab.is_enabled("Match the records")
+  tab.type(role(:field, "Logbook"), "7/6/26, Conduit, 8, \"big room\n7/7/26, Conduit, 8, bent 2\"")
+  expect tab.texts(css(".problems button")) == ["Line 1"]
+  expect tab.is_disabled("Match the records")
 }

@@ -1,3 +1,5 @@
+import test_tabs { css, open_tab }
+import ../../helpers as page_helpers { accounts, ann, open_with, start_review }
 import ./helpers { pasted_from, problems_in }
 import ./reading { read_records }
 
@@ -55,4 +57,20 @@ test "a line in the usual order is read the same with headings and without" (
     "Date,Kind,Hours,Notes\n".replace(",", separator) + day,
     "Week ending,Job,Hours,Pay code\n".replace(",", separator) + week,
   )
+}
+
+test "a subtotal in the pay code's place is refused, though there are no headings" with test_tabs {
+  tab = open_tab("/")
+  start_review(
+    tab,
+    ann("", "7/12/26, Mercy, 40, REG\n7/12/26, Mercy, 6, OT\n7/12/26, Mercy, 46, Total"),
+  )
+  expect tab.texts(css(".problems li"))
+    == ["Line 3: This could be a total or an entry. Take it out, or reword “Total”."]
+  expect tab.is_disabled("Match the records")
+}
+
+test "a total in a logbook's note is only a note, and Total Wine is a job" with test_tabs {
+  tab = open_with(ann("7/6/26, Conduit, 8, 200 ft total", "7/12/26, Total Wine, 8, REG"))
+  expect accounts(tab) == ["8.00 8.00 0.00 0.00", "8.00 8.00 0.00 0.00"]
 }

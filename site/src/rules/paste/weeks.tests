@@ -1,3 +1,5 @@
+import test_tabs { css }
+import ../../helpers as page_helpers { ann, disputes, open_with, total_confirmed }
 import ../entries { Entry }
 import ../helpers { Weekday, july }
 import ./reading { read_records }
@@ -62,4 +64,27 @@ test "later timesheets don't move a week that ended before their days, even one 
   before = against_timesheets(dates).filter(it => it.week_ending <= july(76))
   after = against_timesheets(dates + later.map(day => july(83 + day)))
   expect after[..before.size] == before
+}
+
+test "after a change of employer, each day is paired with the timesheet that covers it"
+    with test_tabs {
+  tab = open_with(
+    ann(
+      ["7/6", "7/13", "7/20", "7/27", "8/3"].map(day => "{day}/26, Wire, 8").join("\n"),
+      "7/10/26, A, 8\n7/17/26, A, 8\n7/24/26, A, 8\n8/2/26, B, 8\n8/9/26, B, 8",
+    )
+  )
+
+  expect total_confirmed(tab) == "40.00" and disputes(tab).is_empty()
+}
+
+test "two employers' timesheets in one week make one week, which ends with the later"
+    with test_tabs {
+  tab = open_with(
+    ann([6, 7, 8, 9].map(day => "7/{day}/26, Wire, 8").join("\n"), "7/10/26, A, 16\n7/12/26, B, 16")
+  )
+
+  expect total_confirmed(tab) == "32.00" and disputes(tab).is_empty()
+  tab.click("All weeks")
+  expect tab.texts(css(".between small")) == ["Week ending Jul 12"]
 }
