@@ -1,6 +1,7 @@
 // Ways to read and work the page, for its tests.
 import test_tabs { BrowserTab, css, open_tab, role }
 import ./rules/entries { Side }
+import ./rules/helpers as examples { misdated }
 import ./rules/program { Kind }
 import ./rules/review { Records }
 
@@ -87,6 +88,21 @@ pub fn open_with(records: Records) -> BrowserTab {
 
 pub fn grant(tab: BrowserTab) {
   for target in ["Grant the raise", "Grant it"] { tab.click(target) }
+}
+
+// Apprentice A's day of June 15 is dated Saturday the 13th. That's accepted by itself, and Step 2
+// is granted.
+pub fn granted_with_saturday() -> BrowserTab {
+  tab = open_with(misdated("6/15/26", "6/13/26"))
+  for target in ["Sat Jun 13, Other site work, 8 hours", "Settle with a note…"] {
+    tab.click(target)
+  }
+
+  record(tab, "Accept the logbook")
+  tab.click("Grant the raise")
+  expect tab.is_visible("Grant Step 2, and close her records through June 14, 2026?")
+  tab.click("Grant it")
+  tab
 }
 
 pub fn match_records(tab: BrowserTab, records: Records) {

@@ -1,7 +1,7 @@
 import test_tabs { css, role }
 import ../helpers {
-  accounts, grant, open_only_dispute, open_with, record, record_figure, replace_records,
-  total_confirmed,
+  accounts, grant, granted_with_saturday, open_only_dispute, open_with, record, record_figure,
+  replace_records, total_confirmed,
 }
 import ../rules/helpers as examples { apprentice_a, misdated, summer }
 import ../rules/review { Records }
@@ -64,4 +64,14 @@ test "a first week that had no timesheet is missed just by a paste that starts r
   tab.click("Discard changes")
   replace_records(tab, from("1/19/26", whole.logbook), from("1/25/26", whole.timesheets))
   expect not tab.is_visible(role(:alert))
+}
+
+test "he's warned if the day that a raise had is moved to the week after, where it would be paired" {
+  warning =
+    "This no longer has 8 hours dated Jun 13, 2026, which a raise credited on its word alone."
+  tab = granted_with_saturday()
+  replace_records(tab, apprentice_a().logbook, apprentice_a().timesheets)
+  expect tab.has_text(role(:alert), warning)
+  tab.click("Match the records")
+  expect tab.has_text(role(:alert), warning)
 }

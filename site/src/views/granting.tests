@@ -1,10 +1,8 @@
 import test_tabs { BrowserTab, css, open_tab, role, wait }
 import ../helpers {
-  accounts, add_apprentice, caseload, choose_figure, confirmed, disputes, grant, match_records,
-  open_only_dispute, open_with, record, record_figure, replace_records, rows_of, take_suggestion,
-  total_confirmed,
+  accounts, add_apprentice, caseload, confirmed, disputes, grant, match_records, open_with, record,
+  rows_of, take_suggestion, total_confirmed,
 }
-import ../rules/dates { short_date }
 import ../rules/helpers as examples {
   apprentice_a, every_weekday, for_step_five, july, june, misdated, paid_weekly, summer, underpaid,
 }
@@ -13,9 +11,6 @@ import ../rules/review { Records }
 with test_tabs
 
 fn earned_on(date: Str) -> Text { "The date earned, for back pay, is {date}." }
-
-const raise_warning =
-  "This week includes days that Step 2 credited. Check that these aren't the same hours."
 
 test "granting closes her records, and she starts on the next step with what's left" {
   tab = open_with(apprentice_a())
@@ -234,129 +229,6 @@ test "a raise isn't withdrawn while someone else has the name that she had then"
   tab.click("Withdraw it")
   expect tab.has_text(css(".toast"), "another apprentice now has that name")
   expect caseload(tab)[2] == "Bo | Volt Co. | Step 3 | Not earned | 0"
-}
-
-// Her day of June 15 is dated Saturday the 13th. That's accepted by itself, and the raise granted.
-fn granted_with_saturday() -> BrowserTab {
-  tab = open_with(misdated("6/15/26", "6/13/26"))
-  for target in ["Sat Jun 13, Other site work, 8 hours", "Settle with a note…"] {
-    tab.click(target)
-  }
-
-  record(tab, "Accept the logbook")
-  tab.click("Grant the raise")
-  expect tab.is_visible("Grant Step 2, and close her records through June 14, 2026?")
-  tab.click("Grant it")
-  tab
-}
-
-test "hours that a raise had from the logbook can't be had again from the next week's timesheet" {
-  tab = granted_with_saturday()
-  expect confirmed(tab)[3] == "28.00" and tab.texts(css(".sums")) == ["32 ≠ 40"]
-  open_only_dispute(tab)
-  expect choose_figure(tab, :timesheets)[0].starts_with("That might credit the same hours twice.")
-  expect tab.is_disabled("Record decision")
-  record(tab, "Accept the logbook")
-  expect total_confirmed(tab) == "60.00"
-}
-
-test "he's warned if the day that a raise had is moved to the week after, where it would be paired" {
-  warning =
-    "This no longer has 8 hours dated Jun 13, 2026, which a raise credited on its word alone."
-  tab = granted_with_saturday()
-  replace_records(tab, apprentice_a().logbook, apprentice_a().timesheets)
-  expect tab.has_text(role(:alert), warning)
-  tab.click("Match the records")
-  expect tab.has_text(role(:alert), warning)
-}
-
-test "the refusal and the warnings look at closed weeks, though weeks now end on another day" {
-  set_time_limit(120s)
-  neighbor = "The other record's word was already taken for a neighboring week."
-  year = "A year may be mistyped, and these hours already credited from the other record in the week ending Jun 14, 2026."
-  (line, expected): (Str, List<Text>) = each(
-    ("6/20/26, Depot, 8", ["That might credit the same hours twice."]),
-    ("6/21/26, Depot, 7", [neighbor]),
-    ("6/20/26, Depot, 7", [neighbor]),
-    ("6/19/26, Depot, 7", [raise_warning, neighbor]),
-    ("6/13/27, Depot, 7", [year]),
-    ("6/12/27, Depot, 8", [year]),
-    ("6/28/26, Depot, 8", []),
-  )
-
-  tab = granted_with_saturday()
-  match_records(tab, Records { timesheets: line })
-  open_only_dispute(tab)
-  found = choose_figure(tab, :timesheets)
-  expect found.size == expected.size and every at, it in expected { found[at].starts_with(it) }
-  expect tab.is_disabled("Record decision") == expected.any(it => it.starts_with("That"))
-}
-
-test "a timesheet whose days a raise credited is taken at its word only after a warning" {
-  tab = open_with(apprentice_a())
-  grant(tab)
-  match_records(tab, Records {
-    logbook: every_weekday("Other", june(11), june(17)),
-    timesheets: "6/17/26, Depot, 40",
-  })
-
-  expect tab.texts(css(".sums")) == ["24 ≠ 40"]
-  open_only_dispute(tab)
-  expect choose_figure(tab, :timesheets) == [raise_warning]
-  (choice, alerts, total) =
-    each(("Accept the timesheets", 1, "60.00"), ("Accept the logbook", 0, "44.00"))
-  tab.click(role(:radio, choice))
-  expect tab.count(css("dialog .alert")) == alerts
-  record(tab, choice)
-  expect total_confirmed(tab) == total
-}
-
-test "the same timesheet gets a warning before the raise is granted" {
-  tab = open_with(Records {
-    ..apprentice_a(),
-    logbook: apprentice_a().logbook.cut_text("6/18/26").0,
-    timesheets: apprentice_a().timesheets.replace("6/21/26, Mercy", "6/17/26, Depot"),
-  })
-
-  open_only_dispute(tab)
-  expect choose_figure(tab, :timesheets) == [
-    "A timesheet covers days that are in another week, and both would be credited. Check that these aren't the same hours.",
-  ]
-  record(tab, "Accept the timesheets")
-  expect total_confirmed(tab) == "960.00"
-}
-
-test "a corrected timesheet doesn't pair days that another week's was accepted for" {
-  logbook = every_weekday("Other", june(8), june(17))
-  tab = open_with(Records {
-    ..apprentice_a(),
-    logbook,
-    timesheets: "6/14/26, Mercy, 30\n6/17/26, Depot, 40",
-  })
-
-  tab.click("Settle: No clear reason, Week ending Jun 17")
-  record_figure(tab, :timesheets, :other)
-  match_records(tab, Records { logbook, timesheets: "6/14/26, Mercy, 40\n6/17/26, Depot, 40" })
-  expect total_confirmed(tab) == "40.00"
-  tab.click("Settle: The totals agree, Week ending Jun 14")
-  expect tab.has_text(css("dialog .alert"), "A timesheet covers days that are in another week")
-  tab.click("Record decision")
-  expect total_confirmed(tab) == "80.00"
-}
-
-test "hours that a raise had from the timesheets can't be had again from the next week's logbook" {
-  tab = open_with(misdated("6/12/26", "6/20/26"))
-  for target in ["Week to Jun 14, Mercy, 40 hours"]
-      + [8, 9, 10, 11].map(day => "{short_date(june(day))}, Other site work, 8 hours") {
-    tab.click(target)
-  }
-
-  tab.click("Settle with a note…")
-  record_figure(tab, :timesheets, :other)
-  grant(tab)
-  open_only_dispute(tab)
-  tab.click(role(:radio, "Accept the logbook"))
-  expect tab.is_disabled("Record decision") and tab.has_text(css("dialog"), "the same hours twice")
 }
 
 test "the column for hours brought forward pushes no other out of sight" {

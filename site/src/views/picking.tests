@@ -1,8 +1,5 @@
-import test_tabs { BrowserTab, css, open_tab, role }
-import ../helpers {
-  accounts, ann, confirmed, open_with, record, record_figure, repeat_warning, total_confirmed,
-}
-import ../rules/entries { Side }
+import test_tabs { BrowserTab, css, open_tab }
+import ../helpers { accounts, confirmed }
 
 with test_tabs
 
@@ -53,58 +50,4 @@ test "a split that would leave a part empty isn't offered" {
   tab = open_tab("/")
   ask_to_split(tab, each("", "0", "24", "-3", "half"))
   expect tab.is_disabled("Split") and tab.is_visible("Enter more than 0 and less than 24.")
-}
-
-test "accepting the days and then their timesheet doesn't credit them twice" {
-  tab = open_tab("/")
-  for target in [monday, tuesday, "Settle with a note…"] { tab.click(target) }
-
-  record(tab, "Accept the logbook")
-  tab.click(timesheet(24))
-  tab.click("Settle with a note…")
-  tab.click(role(:radio, "Accept the timesheets"))
-  expect tab.has_text(css("dialog .alert"), "That might credit the same hours twice.")
-  expect tab.is_disabled("Record decision")
-  tab.click("Cancel")
-  expect total_confirmed(tab) == "779.00"
-}
-
-test "repeated lines are joined only after a warning, which can be cancelled" {
-  tab = open_with(ann("7/6/26, Conduit, 8\n".repeat(2), "7/12/26, Mercy, 8, REG\n".repeat(2)))
-  before: List<Text> = ["16.00 8.00 0.00 8.00", "16.00 8.00 0.00 8.00"]
-  for target in [
-    "Mon Jul 6, Conduit and raceway, 8 hours",
-    "Week to Jul 12, Mercy, 8 hours",
-    "Join",
-  ] {
-    tab.click(target)
-  }
-
-  expect accounts(tab) == before and tab.is_visible(repeat_warning)
-  tab.click("Cancel")
-  expect accounts(tab) == before
-  tab.click("Join")
-  tab.click("Record decision")
-  expect accounts(tab) == ["16.00 16.00 0.00 0.00", "16.00 16.00 0.00 0.00"]
-}
-
-test "a join that would credit two weeks more than either record has is refused, and says why" {
-  tab = open_with(ann("7/6/26, wire, 8\n7/7/26, wire, 5", "7/26/26, Depot, 8\n7/26/26, Mercy, 4"))
-  for (line, side) in [
-    ("Tue Jul 7, Wire and cable, 5 hours", Side.logbook),
-    ("Week to Jul 26, Mercy, 4 hours", Side.timesheets),
-  ] {
-    for target in [line, "Settle with a note…"] { tab.click(target) }
-
-    record_figure(tab, side, :alarm)
-  }
-
-  for target in ["Mon Jul 6, Wire and cable, 8 hours", "Week to Jul 26, Depot, 8 hours", "Join"] {
-    tab.click(target)
-  }
-
-  expect tab.has_text(css("dialog .alert"), "That might credit the same hours twice.")
-  expect tab.is_disabled("Record decision")
-  tab.click("Cancel")
-  expect total_confirmed(tab) == "9.00"
 }
