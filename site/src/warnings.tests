@@ -97,7 +97,7 @@ test "a timesheet whose days a raise credited is taken at its word only after a 
   expect total_confirmed(tab) == total
 }
 
-test "the same timesheet gets a warning before the raise is granted" {
+test "a timesheet that covers an open week's credited days is taken at its word only after a warning" {
   tab = open_with(Records {
     ..apprentice_a(),
     logbook: apprentice_a().logbook.cut_text("6/18/26").0,
@@ -162,7 +162,7 @@ test "a day with last year's date is credited from both records only after a war
   }
 }
 
-test "a mistyped year is warned of in the other order too, for unequal hours 53 weeks apart" {
+test "a mistyped year is warned of when the logbook's word comes second, for unequal hours 53 weeks apart" {
   tab = open_with(
     ann(conduit_on(["7/13/25", "7/14/26", "7/15/26", "7/16/26", "7/17/26"]), "7/19/26, Mercy, 40.5")
   )
@@ -326,7 +326,7 @@ test "the refusal and the warnings look at closed weeks, though weeks now end on
   expect tab.is_disabled("Record decision") == expected.any(it => it.starts_with("That"))
 }
 
-test "several warnings come in order, and a neighboring week's stands in for shared days'" {
+test "several warnings come in order, and shared days get none beside a neighboring week's" {
   tab = open_with(
     ann(
       "7/16/25, Wire, 3\n7/10/26, Wire, 8\n7/13/26, Wire, 8\n7/14/26, Wire, 5",

@@ -34,7 +34,7 @@ test "the sample's suggestions leave the three calls and the swapped digits" {
     == ["Missing timesheet", "Day not logged", "Weekend not paid", "Swapped digits"]
 }
 
-test "the earliest week comes first, whatever the order of the disputes" {
+test "the suggestions go by week, whatever the order of the disputes" {
   file = file_with(Ledger([
     logged(6, :wiring, 8_25),
     holiday(12),
@@ -139,7 +139,7 @@ test "a slipped date that a doubled line hid is only offered afterward" {
 type Lack = Int where 0 <= it <= 12
 
 // A half hour that's added to a line makes for rounding, and for lunch breaks.
-test "it's the same as settling the routine disputes one by one, and the calls stay open" (
+test "taking the suggestions is the same as settling each in turn, and the calls stay open" (
   jottings: List<(Jotting, Bool)>,
   moves: List<Move>,
   wire_lacking: Lack,

@@ -1,13 +1,15 @@
-fn whole(hours: [Int]) -> HoursByKind { HoursByKind.each(kind => hours[Int(kind)] * 100) }
+fn from_whole_hours(hours: [Int]) -> HoursByKind {
+  HoursByKind.each(kind => hours[Int(kind)] * 100)
+}
 
-expect used_for(:second, whole([320, 240, 160, 80, 0, 0, 120]))
-  == whole([320, 240, 160, 60, 0, 0, 120])
+expect used_for(:second, from_whole_hours([320, 240, 160, 80, 0, 0, 120]))
+  == from_whole_hours([320, 240, 160, 60, 0, 0, 120])
 
-expect used_for(:second, whole([320, 240, 160, 80, 0, 0, 200]))
-  == whole([280, 240, 160, 40, 0, 0, 180])
+expect used_for(:second, from_whole_hours([320, 240, 160, 80, 0, 0, 200]))
+  == from_whole_hours([280, 240, 160, 40, 0, 0, 180])
 
-expect used_for(:fifth, whole([120, 120, 80, 200, 200, 240, 0]))
-  == whole([120, 120, 80, 200, 200, 230, 0])
+expect used_for(:fifth, from_whole_hours([120, 120, 80, 200, 200, 240, 0]))
+  == from_whole_hours([120, 120, 80, 200, 200, 230, 0])
 
 test "a raise uses what it would if the rest were taken an hour at a time" (
   step: Step,
@@ -20,5 +22,5 @@ test "a raise uses what it would if the rest were taken an hour at a time" (
     used[next] += 1
   }
 
-  expect used_for(step, whole(available)) == whole(used)
+  expect used_for(step, from_whole_hours(available)) == from_whole_hours(used)
 }

@@ -16,7 +16,7 @@ fn paste(edit file: ApprenticeFile, records: Records) {
   file.set_review(file.review_of(records) else panic("the records can be read"))
 }
 
-fn whole(hours: HoursByKind) -> List<Int> { Kind.all.map(kind => hours.of(kind) / 100) }
+fn to_whole_hours(hours: HoursByKind) -> List<Int> { Kind.all.map(kind => hours.of(kind) / 100) }
 
 fn toward_next(file: ApprenticeFile) -> List<Int> {
   file.standing().progress.map(it => it.confirmed / 100)
@@ -26,9 +26,9 @@ test "a raise uses its total, and the rest is carried forward or left in the lat
   file = granted(apprentice_a())
   grant = file.grants[0]
   expect grant.terms == Terms { earned: june(14), closed: june(14) }
-  expect whole(grant.credited) == [320, 240, 160, 80, 0, 0, 120]
-  expect whole(grant.used) == [320, 240, 160, 60, 0, 0, 120]
-  expect whole(grant.carried) == [0, 0, 0, 20, 0, 0, 0]
+  expect to_whole_hours(grant.credited) == [320, 240, 160, 80, 0, 0, 120]
+  expect to_whole_hours(grant.used) == [320, 240, 160, 60, 0, 0, 120]
+  expect to_whole_hours(grant.carried) == [0, 0, 0, 20, 0, 0, 0]
   expect file.review.records.step == :third and toward_next(file) == [0, 0, 0, 20, 0, 0, 40, 60]
   expect file.review.account(each(Side.logbook, :timesheets))
     == Account { pasted: 960_00, confirmed: 40_00, rejected: 920_00, unresolved: 0 }
@@ -57,7 +57,8 @@ test "a joined slip closes the later week too, and its hours are carried forward
   review.ledger.settle(copy review.ledger.open, Verdict { ruling: :joined })
   var file = ApprenticeFile(review)
   file.grant(july(1))
-  expect file.closed_through() == june(21) and whole(file.brought()) == [20, 0, 0, 40, 0, 0, 0]
+  expect file.closed_through() == june(21)
+    and to_whole_hours(file.brought()) == [20, 0, 0, 40, 0, 0, 0]
 }
 
 test "a raise isn't granted unearned, over an unresolved line, or on a misread review" {

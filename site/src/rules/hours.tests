@@ -4,7 +4,7 @@ test "hours are read as people write them" {
   expect read_hours("40") == 40_00
 }
 
-test "nothing is rounded or guessed" {
+test "hours that can't be read exactly are never rounded or guessed" {
   expect read_hours(each("7:20", "7.333", "7:3", "7:60", "7,5", "all day", "", "h")) is none
 }
 

@@ -20,7 +20,7 @@ test "a decision that was made before the grant isn't lost, though a paste has m
   expect later_work(granted, now) == "You'll lose the changes to her logbook."
 }
 
-test "each kind of later work is named" {
+test "each kind of later work that a withdrawal would lose is named" {
   var now = as_granted()
   now.records.employer = "Amp Inc."
   now.ledger.settle([now.ledger.open[0]], accept(:logbook))

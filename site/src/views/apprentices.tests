@@ -57,7 +57,7 @@ test "the saved review is the first file, and a second is added, kept apart and 
   expect tab.screen() == before
 }
 
-test "opening another asks before it discards edits, and Undo starts afresh" {
+test "opening another apprentice asks before it discards edits, and Undo starts afresh" {
   tab = open_with(ann(conduit_on(["7/6/26"]), "7/12/26, Mercy, 8"))
   for target in ["All weeks", "Undo: Paired, Week ending Jul 12", "Records"] { tab.click(target) }
 

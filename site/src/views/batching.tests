@@ -34,7 +34,7 @@ test "the sample's eight suggestions are listed, and Cancel or Escape changes no
   expect tab.is_disabled("Undo the last change")
 }
 
-test "yes records just what was listed, and leaves the calls and the swapped digits" {
+test "taking the sample's suggestions records just what was listed, and leaves four disputes" {
   tab = open_tab("/")
   tab.click("Take 8 suggestions…")
   listed = tab.texts(css("dialog li p"))
@@ -52,7 +52,7 @@ test "yes records just what was listed, and leaves the calls and the swapped dig
   expect lines.size == 8 and every at, line in lines { line.ends_with(listed[at]) }
 }
 
-test "the Undo at the top takes back the whole lot, and each has an Undo of its own" {
+test "the Undo at the top takes back all the suggestions, and each has an Undo of its own" {
   tab = open_tab("/")
   take_all(tab)
   tab.click("Undo the last change")
@@ -67,7 +67,7 @@ test "the Undo at the top takes back the whole lot, and each has an Undo of its 
   expect offer(tab) == ["Take 1 suggestion…"]
 }
 
-test "it clears the way for a raise, and doesn't grant it" {
+test "taking the suggestions clears the way for a raise, and doesn't grant it" {
   var records = paid_short("1/11/26", "39.5", "5/31/26")
   records.logbook += "2/3/26, Conduit, 8"
   tab = open_with(records)
@@ -93,7 +93,7 @@ test "rounding that could decide the raise is left for a call" {
   expect tab.texts(css(".calls h3")) == ["Rounding"]
 }
 
-test "the hours that rounding adds get a kind here, though a single dispute still asks for it" {
+test "the button picks a kind for the hours that rounding adds, though a dispute's dialog asks" {
   (logbook, hours, conduit, wire) = each(
     ("7/6/26, Conduit, 7.5\n7/7/26, Wire, 8\n7/8/26, Wire, 8", "24", "7.5", "16.5"),
     ("7/6/26, Wire, 8\n7/7/26, Conduit, 8", "16.5", "8", "8.5"),
@@ -117,7 +117,7 @@ fn step_two_statement(tab: BrowserTab) -> List<Text> {
   lines
 }
 
-test "after a grant, it counts toward the next step and leaves the raise's statement alone" {
+test "suggestions taken after a grant count toward the next step, and leave its statement alone" {
   tab = open_with(paid_short("6/21/26", "39.75", "6/21/26"))
   grant(tab)
   before = step_two_statement(tab)
@@ -127,7 +127,7 @@ test "after a grant, it counts toward the next step and leaves the raise's state
   expect before[0].contains("Step 2 is granted.") and step_two_statement(tab) == before
 }
 
-test "nothing is done if another tab changes her file while he's being asked" {
+test "no suggestion is taken if another tab changes her file while he's being asked" {
   (one, other) = (open_tab("/"), open_tab("/"))
   one.click("Take 8 suggestions…")
   take_suggestion(other, "Paid leave, Week ending Jul 5")
@@ -141,7 +141,7 @@ test "nothing is done if another tab changes her file while he's being asked" {
   }
 }
 
-test "two tabs that say yes at once record each decision just once" {
+test "two tabs that take the suggestions at once record each decision just once" {
   (one, other) = (open_tab("/"), open_tab("/"))
   for target in ["Take 8 suggestions…", "Record them"] {
     for tab in [one, other] { tab.click(target) }
@@ -153,7 +153,7 @@ test "two tabs that say yes at once record each decision just once" {
   }
 }
 
-test "nothing is done if another tab grants her raise, or removes her, while he's being asked" {
+test "no suggestion is taken if another tab grants her raise, or removes her, while he's asked" {
   one = open_with(paid_short("6/21/26", "39.75", "6/21/26"))
   other = open_tab("/")
   one.click("Take 2 suggestions…")
@@ -170,7 +170,7 @@ test "nothing is done if another tab grants her raise, or removes her, while he'
   expect if is_removed { one.is_visible("1 apprentice") } else { total_confirmed(one) == "20.00" }
 }
 
-test "work on another apprentice doesn't stop it" {
+test "another tab's work on someone else doesn't stop the suggestions from being taken" {
   one = open_tab("/")
   one.click("Take 8 suggestions…")
   other = open_with(paid_short("3/8/26", "39.5", "5/31/26"))
@@ -221,7 +221,7 @@ test "once one copy of a doubled line is rejected, the button doesn't reject the
   expect confirmed(tab)[..2] == ["8.25", "7.75"]
 }
 
-test "nor is the last copy of a doubled line entered twice, though the week agrees without it" {
+test "a line's last copy isn't called entered twice, though its week agrees without it" {
   tab = after_rejecting_the_wrong_job("7.75")
   expect tab.texts(css(".open .sums")) == ["15.75 ≠ 7.75"] and offer(tab).is_empty()
 }
@@ -282,7 +282,7 @@ test "rounding up is warned of, or left out, where the logbook's word was taken 
   }
 }
 
-test "a long list opens at its top on a phone, and its buttons are past its end" {
+test "a long list of suggestions opens at its top on a phone, and its buttons are past its end" {
   tab = open_tab("/")
   tab.resize(360, 500)
   tab.click("Take 8 suggestions…")

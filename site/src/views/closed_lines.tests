@@ -11,7 +11,7 @@ with test_tabs
 // A record's lines, from the one that has this date.
 fn from(date: Str, text: Str) -> Text { "{date}{text.cut_text(date).1 else ""}" }
 
-test "a late Saturday alone is pointed out, and isn't credited" {
+test "a Saturday that's added to a closed week is pointed out, and isn't credited" {
   (is_whole, line, account) =
     each((true, 146, "1,166.00 240.00 926.00 0.00"), (false, 31, "246.00 240.00 6.00 0.00"))
   records = summer(is_whole: is_whole)

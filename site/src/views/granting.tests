@@ -51,7 +51,7 @@ test "her whole logbook, or only the new part, gives the same hours toward the n
   expect accounts(tab) == [account, account]
 }
 
-test "so they do when the closed timesheets end on Fridays, and the new ones on Sundays" {
+test "a whole paste and the new part agree when closed weeks end on Fridays, and new on Sundays" {
   first = Records {
     ..apprentice_a(),
     logbook: apprentice_a().logbook.cut_text("6/15/26").0,
@@ -196,7 +196,7 @@ test "withdrawing says what will be lost, and leaves her file as it was before t
   expect tab.value(role(:field, "Logbook")) == apprentice_a().logbook
 }
 
-test "Step 5 can be withdrawn too" {
+test "Step 5 can be withdrawn, though it made her file complete" {
   tab = open_with(for_step_five())
   grant(tab)
   ask_to_withdraw_step(tab, 5)

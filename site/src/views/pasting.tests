@@ -153,7 +153,7 @@ fn fill(tab: BrowserTab, side: Side, how: Filling) {
   }
 }
 
-test "a file is asked about just if its box has text that isn't saved, however that got there" {
+test "opening a file asks first just if its box has unsaved text, however that got there" {
   set_time_limit(120s)
   (side, how) = (each(Side.logbook, Side.timesheets), Filling.all[each(0..Filling.all.size)])
   box = css("#pasted-{side.name}")

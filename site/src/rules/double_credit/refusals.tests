@@ -48,7 +48,7 @@ test "joining across two weeks doesn't free their other lines to be credited aga
   expect ledger.credit(:total) == 16_00
 }
 
-test "two weeks are also settled together through a third" {
+test "each record's word is refused in two weeks that are settled together through a third" {
   var ledger = three_weeks()
   lines = copy ledger.open
   first = ledger.settle([lines[0], lines[3]], Verdict { ruling: :joined })

@@ -76,7 +76,9 @@ test "however her weeks change, if he heeds the page she gets no more hours than
   expect ledger.credit(:total) <= change.days().size * 8_00
 }
 
-test "nor does she if he settles the new timesheets before the old records come" (change: Change) {
+test "she gets no more hours than she worked if new timesheets are settled before the old come" (
+  change: Change,
+) {
   records = change.records()
   first = Records {
     logbook: change.days()
@@ -93,7 +95,9 @@ test "nor does she if he settles the new timesheets before the old records come"
   expect ledger.credit(:total) <= change.days().size * 8_00
 }
 
-test "nor does she if a raise closed the old timesheets before the new ones came" (change: Change) {
+test "she gets no more hours than she worked if a raise closed old timesheets before the new came" (
+  change: Change,
+) {
   records = change.records()
   through = days_after(week_ending(july(change.last_day + 1), change.from), -7)
   old_sheets = records.timesheets.lines().filter(line => line.contains("A")).join("\n")
@@ -158,7 +162,7 @@ test "any pasted date that's a year out is found, whenever the employer's weeks 
   expect weeks_a_year_out(ledger.decisions, decision) == [first.entry.week_ending]
 }
 
-test "no other distance is taken for a mistyped year, and nor is any other ruling" {
+test "a year is called mistyped only for each record's word, 52 or 53 weeks apart" {
   day = Decision(whole_parts([logged(10, :wiring, 8_00)]), accept(:logbook))
   weeks = each(2, 26, 51, 52, 53, 54, 104) * each(1, -1)
   ruling = each(Ruling.accepted(:logbook), Ruling.accepted(:timesheets), Ruling.rejected)

@@ -63,7 +63,7 @@ test "a quotation can't hide an entry that has a slip in it, or that's separated
     == ["1: A quotation opens here and runs over another entry. Close it or take it out."]
 }
 
-test "the line that's named is the quotation's, and not its row's" {
+test "a quotation that's left open is refused by its own line, and not by its row's" {
   text = "7/6/26, wire, 8, \"level 2,\neast\", \"big\n7/7/26, wire, 8{each("", `, 2"`)}"
   expect read_records(text, "").problems.map(it => it.line) == [2]
 }
