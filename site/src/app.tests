@@ -1,6 +1,8 @@
 import test_tabs { css, open_tab, role }
 import time { Date }
-import ./helpers { is_under_a_notice, notices, rows_of, take_suggestion }
+import ./helpers {
+  disputes, is_under_a_notice, notices, record, rows_of, take_suggestion, total_confirmed,
+}
 import ./rules/dates { days_after, month_and_day }
 
 with test_tabs
@@ -24,6 +26,34 @@ test "the sample's confirmed hours stand against step 3's requirements" {
     "Other site work | 16.00 | 0 | 8.00 | No minimum",
     "All work | 763.00 | 900 | 243.75 | Met once settled",
   ]
+}
+
+const readme: Str = embed "../../README.md"
+
+// Whether README.md quotes this, however its lines are broken.
+fn is_quoted(said: Str) -> Bool { readme.words().list().join(" ").contains("“{said}”") }
+
+test "README.md's example runs as shown, and the page says what it quotes" {
+  blocks = readme.split_text("```").list()
+  tab = open_tab("/")
+  tab.click("Paste your own")
+  tab.type("Apprentice", "Ann Lee")
+  tab.type("Employer", "Volt Co.")
+  tab.paste(role(:field, "Logbook"), blocks[3])
+  tab.paste(role(:field, "Timesheets"), blocks[5])
+  tab.click("Match the records")
+  expect total_confirmed(tab) == "16.00" and not tab.is_visible(css(".calls"))
+  said = tab.texts(css(".finding h2")) + disputes(tab)
+  expect said == ["Step 2 is not earned.", "Rounding", "Missing timesheet"]
+  expect said.all(it => is_quoted(it))
+
+  for target in ["Take 1 suggestion…", "Record it"] { tab.click(target) }
+
+  expect total_confirmed(tab) == "24.00"
+  tab.click("Settle: Missing timesheet, Week ending Jul 26")
+  record(tab, "Accept the logbook")
+  tab.click("Statement")
+  expect is_quoted(tab.texts(css(".sources"))[0])
 }
 
 test "fire alarm's bar stops short of the line, and its unresolved hours cross it" {

@@ -1,3 +1,4 @@
+// What a row is read as.
 import time { Date }
 import ../entries { Entry, Side, Source }
 import ../hours { Hours }
