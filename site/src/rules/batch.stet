@@ -57,10 +57,12 @@ pub fn Batch.of(file: ApprenticeFile, disputes: [Ranked]) -> Batch {
   closed = file.closed_decisions()
   var after = copy file.review.ledger, suggestions = List<Suggestion>()
   for dispute in routine_by_week(disputes) {
+    // Each suggestion so far answers a routine dispute.
     invariant every it in suggestions {
       any ranked in disputes { ranked.urgency != :phone and answers(it, ranked.dispute) }
     }
 
+    // Nothing else has been settled.
     invariant every part in file.review.ledger.open {
       after.open.has(part) or is_routine(part, disputes)
     }
@@ -75,8 +77,6 @@ pub fn Batch.of(file: ApprenticeFile, disputes: [Ranked]) -> Batch {
     :ready(decision) = draft else continue
     made = Suggestion { reason: dispute.reason, decision }
     prove any ranked in disputes { ranked.urgency != :phone and ranked.dispute == dispute }
-    prove answers(made, dispute)
-    prove every part in decision.parts { is_routine(part, disputes) }
     after.settle(decision.parts, decision.verdict) catch _ { panic("a ready draft is accepted") }
     suggestions.push(made)
   }

@@ -63,8 +63,10 @@ fn in_order_of(earlier: [Entry], lines: [Entry]) -> List<Entry>? {
 
   var found = List<Entry>(), left: List<Entry> = copy lines
   for done, line in earlier {
-    // Each line is either found or left, and those that are found read as the earlier ones did.
+    // Each line is either found or left.
     invariant every it: Entry { found.count_of(it) + left.count_of(it) == lines.count_of(it) }
+
+    // Those that are found read as the earlier ones did.
     invariant found.map(it => without_pay_code(it))
       == earlier[..done].map(it => without_pay_code(it))
 

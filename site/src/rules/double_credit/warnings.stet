@@ -29,7 +29,8 @@ pub fn warnings_for(
 ) -> List<Warning> {
   claim result.has(:repeated_line) == relies_on_a_repeat(ledger, decision)
   claim if shares_credited_days(on_record, decision) { not result.is_empty() }
-  claim if not weeks_a_year_out(on_record, decision).is_empty() { not result.is_empty() }
+  spec far = weeks_a_year_out(on_record, decision)
+  claim far.is_empty() or result.has(:mistyped_year(far))
 
   // A day that's credited in one week isn't credited again on another week's timesheet unremarked.
   claim every earlier in on_record {
