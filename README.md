@@ -121,16 +121,16 @@ Headings are optional. Any row with no digits that names the date and the hours 
 is taken for them. A heading that's probably about something else, such as Pay date or a logbook's
 Job type, gives the date or the kind of work only if no other does.
 
-If timesheets have several other date columns, one that names the week wins, and a pay period's
-comes last. Between the rest, an end date wins over a start date. The date is taken for the week's
-last day. It's taken for the first if its heading has “week of”, “start”, “begin”, “commencing” or
+Of the timesheets' other date columns, one that names the week wins, and a pay period's comes last.
+Between the rest, an end date wins over a start date. The date is taken for the week's last day.
+It's taken for the week's first day if its heading has “week of”, “start”, “begin”, “commencing” or
 “from”, and doesn't have “end” or “ending”.
 
 ### Kinds of work
 
 A logbook names a kind by one of these whole words, in any capitals, in its column for the kind of
-work. A line that names no kind, or two, is refused. So “Fire” and “Wireway” name nothing, and
-“burglar alarm” is taken for Fire alarm.
+work. So “Fire” and “Wireway” name nothing, and “burglar alarm” is taken for Fire alarm. A line that
+names no kind, or two, is refused.
 
 | Kind | Words |
 |-|-|
@@ -176,10 +176,11 @@ A pay code means leave if it has any of the whole words holiday, hol, vacation, 
 leave, bereavement, jury or personal, in any capitals. But it means work if it also has REG,
 regular, OT, overtime or worked. If a line has several pay codes, one that means leave is enough.
 
-A job's name means leave only if it has nothing but the first seven of those words for leave, with
-or without paid, pay, day, days, time, hours or hrs. So Sick day is leave, and the Holiday Inn is a
-job. The heading over the hours is read in the same way. So is a note or any other cell, unless a
-column is headed Pay code, Pay type or Earning code, or the line's pay code means work.
+A job's name means leave only if it has nothing but those words for leave, with or without paid,
+pay, day, days, time, hours or hrs. Bereavement, jury and personal don't count here. So Sick day is
+leave, and the Holiday Inn is a job. The heading over the hours is read in the same way. So is a
+note or any other cell, unless a column is headed Pay code, Pay type or Earning code, or the line's
+pay code means work.
 
 ### Weeks
 

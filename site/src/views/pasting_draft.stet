@@ -1,6 +1,5 @@
 // The records that he's editing, what stops them from being matched, and the guards against losing
-// them. This is a part of the form's module, since a field can be tied only to its own module's
-// var.
+// them. It's a part of the form's module, since a field can't be tied to another module's var.
 part of pasting
 
 // The draft is kept here, so that it outlasts a look at another tab of the page.

@@ -1,6 +1,6 @@
 // Three ways in which two weeks can be neighbors, from the narrowest to the widest. A week goes by
-// its last day. They agree about any two weeks that end on the same weekday, and so differ only
-// where her timesheets end on different days, as after a change of employer.
+// its last day. They agree about two different weeks that end on the same weekday. So they differ
+// only where her timesheets end on different days, as after a change of employer.
 import time { Date }
 import ../entries { Entry }
 
